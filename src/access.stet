@@ -1,0 +1,12 @@
+// Who is calling, and what they may do.
+import server/auth
+import server/config
+import server/http
+
+pub const maintainer_rank = 2
+
+pub type Maintainer = http.Staff<Text>
+
+pub fn sign_in(maintainers: config.Tokens, request: http.SignInRequest) -> auth.SignIn<Text> {
+  auth.by_proof(auth.verify_token(request.bearer(), maintainers), maintainer_rank)
+}
