@@ -1,12 +1,25 @@
 // Who is calling, and what they may do.
+import codec
 import server/auth
 import server/config
 import server/http
-
-pub const maintainer_rank = 2
+import ./names { Name }
+import ./state { database, maintainer_rank, Role }
 
 pub type Maintainer = http.Staff<Text>
 
+// Maintainers' tokens come from a setting, and everyone else's were issued by a maintainer.
 pub fn sign_in(maintainers: config.Tokens, request: http.SignInRequest) -> auth.SignIn<Text> {
-  auth.by_proof(auth.verify_token(request.bearer(), maintainers), maintainer_rank)
+  if auth.verify_token(request.bearer(), maintainers) is some(proof) {
+    return auth.by_proof(proof, maintainer_rank)
+  }
+
+  auth.by_hash(request.bearer(), hash => {
+    (name, token) =
+      database.state().tokens.find(it => it.hash, codec.hex(hash)) else return :unknown
+    :found(caller_id(token.role, name), token.role.rank)
+  })
 }
+
+// The prefix keeps the holder of an issued token apart from a maintainer of the same name.
+fn caller_id(role: Role, name: Name) -> Text { "{role.name}:{name}" }

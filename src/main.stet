@@ -9,9 +9,11 @@ import server/http
 import server/saved_state
 import ./access
 import ./platform_routes
-import ./state { database }
+import ./state { database, maintainer_rank }
+import ./token_routes
 
 fn add_routes(edit router: http.Router<Text>) {
+  token_routes.add_routes(edit router)
   platform_routes.add_routes(edit router)
   router.health("/healthz", () => true)
 }
@@ -21,7 +23,7 @@ fn main() {
   host = settings.host("HOST") else "127.0.0.1"
   port = settings.port("PORT") else 8080
   maintainers = config.tokens_from_env("MAINTAINER_TOKENS")
-  http_config = http.Config { max_body: 65_536, staff_role: access.maintainer_rank }
+  http_config = http.Config { max_body: 65_536, staff_role: maintainer_rank }
 
   // Check the settings first, since opening the data may upgrade it, and that can't be undone.
   http_config.validate(host)

@@ -1,4 +1,5 @@
 // These tests run the real server on a simulated network, disk and clock.
+import json
 import server/scenarios { TestClient, anonymous, as_user, kill, start }
 
 with scenarios
@@ -11,6 +12,24 @@ fn with_server(scene: fn()) {
 
 fn maintainer() -> TestClient {
   as_user("mia").with_header("authorization", "Bearer {maintainer_token}")
+}
+
+fn issue_token(name: Str, role: Str) -> TestClient {
+  body = json.object().put("name", name).put("role", role).finish()
+  token = maintainer().post("/tokens", body).text_at("token")
+  as_user(name).with_header("authorization", "Bearer {token}")
+}
+
+test "an issued token signs in until it's revoked, and never as a maintainer" {
+  with_server(() => {
+    holder = issue_token("mia", each("contributor", "builder"))
+    expect holder.get("/tokens").status() == 403
+    expect maintainer().get("/tokens").text_at("tokens.0.name") == "mia"
+    expect maintainer().post("/tokens", `{"name":"mia","role":"builder"}`).status() == 409
+    expect maintainer().post("/tokens", `{"name":"bo","role":"maintainer"}`).status() == 400
+    expect maintainer().delete("/tokens/mia").status() == 204
+    expect holder.get("/tokens").status() == 401
+  })
 }
 
 test "a maintainer adds platforms, which survive a crash" {

@@ -1,12 +1,30 @@
 // The stored data, and the rules that every change to it has to follow.
+import error
 import server/saved_state { Tx }
 import server/store
 import ./names { Name }
 
+// The roles that a maintainer can issue a token for. A higher rank may do all that a lower one may.
+pub table Role | rank: Int {
+  contributor  | 0
+  builder      | 1
+}
+
+pub const maintainer_rank = 2
+
+pub data Token { role: Role, hash: Text }
+pub data TokenIndexes { hash: store.Index<Text> }
+
+TokenIndexes is store.Indexes<Name, Token> {
+  fn add_keys(edit self, _name: Name, token: Token) { @hash.add_unique(token.hash) }
+}
+
 pub data Platform {}
 
 pub type State {
-  // Each has to report on every change.
+  pub tokens: store.Table<Name, Token, store.InMemory, TokenIndexes> = store.Table(),
+
+  // Each of these has to report on every change.
   pub platforms: store.Table<Name, Platform> = store.Table(),
 }
 
@@ -15,8 +33,14 @@ pub State is store.Tables
 pub const database = saved_state.Database<State>.new()
 
 pub State is saved_state.Stored {
+  // A token may be revoked while a request that used it is still running.
+  fn check_caller(self, user: saved_state.AppUser, _now: Moment) {
+    hash = user.key_hash else return
+    if @tokens.find(it => it.hash, hash) is none { fail error.new(401, code: "token_revoked") }
+  }
+
   fn rules(_before: State, after: State, edit _tx: Tx) {
     // A new table won't compile until it's listed here.
-    State { platforms: _ } = after
+    State { tokens: _, platforms: _ } = after
   }
 }
