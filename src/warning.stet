@@ -1,0 +1,124 @@
+// A compiler's warning, and the parts of it that stay the same when its code moves.
+import json { Json }
+
+pub type Filled = Text where not it.is_empty(), "can't be empty"
+pub type Position = Int where it >= 0
+
+// A warning as a build machine sends it. `source` is the line that it points at, and `before` and
+// `after` are the lines around that one, in the file's order.
+pub data Reported is Json {
+  file: Filled,
+  line: Position,
+  column: Position? = none,
+  message: Filled,
+  source: Text,
+  before: List<Text> = [],
+  after: List<Text> = [],
+}
+
+// `above` and `below` are the nearest lines of code on each side, without their spacing.
+pub data Warning {
+  file: Text,
+  line: Position,
+  column: Position?,
+  message: Text,
+  source: Text,
+  above: Text,
+  below: Text,
+}
+
+// One line is too often just a brace, and more than two are too often edited.
+const context_lines = 2
+
+pub fn Reported.to_warning(self) -> Warning {
+  Warning {
+    file: plain_path(@file),
+    line: @line,
+    column: @column,
+    message: @message,
+    source: @source.trim(),
+    above: code_lines(@before).last_items(context_lines).join("\n"),
+    below: code_lines(@after).first_items(context_lines).join("\n"),
+  }
+}
+
+// What the warning says, and about which code, with nothing that depends on where that code is.
+pub fn Warning.signature(self) -> Text { "{without_spaces(@source)}\n{without_places(@message)}" }
+
+// Spells a path one way, so that `.\src\old\..\a.c` is the same file as `src/a.c`.
+pub fn plain_path(path: Str) -> Text {
+  slashed = path.replace("\\", "/")
+  var parts = List<Str>()
+  for part in slashed.split('/') {
+    if part == "" or part == "." { continue }
+    if part == ".." and parts.last() is some(last) and last != ".." {
+      _ = parts.pop()
+    } else {
+      parts.push(part)
+    }
+  }
+
+  if slashed.starts_with("/") { "/{parts.join("/")}" } else { parts.join("/") }
+}
+
+fn code_lines(lines: [Text]) -> List<Text> {
+  lines.map(line => without_spaces(line)).filter(line => not line.is_empty())
+}
+
+fn without_spaces(line: Str) -> Text {
+  var code = ""
+  for word in line.words() { code.add(word) }
+  code
+}
+
+// Blanks out the files and line numbers in a message such as "shadows 'n' at lu.c:12:5".
+fn without_places(message: Str) -> Text {
+  var masked = "", rest = message, expects_number = false
+  while not rest.is_empty() {
+    gap = rest.find_in(word_bytes) else rest.size
+    masked.add(rest[..gap])
+    end = rest.skip(gap, word_bytes)
+    word = rest[gap..end]
+    rest = rest[end..]
+    if is_source_file(word) or (word.has('.') and skip_position(rest).size < rest.size) {
+      masked.add("<file>")
+      rest = skip_position(rest)
+    } else {
+      masked.add(if expects_number and starts_with_digit(word) { "<number>" } else { word })
+    }
+
+    expects_number = position_words.any(known => word.equals_no_case_ascii(known))
+  }
+
+  masked
+}
+
+const digits = ascii_set("0123456789")
+
+const word_bytes = ascii_set_where(b => {
+  b.is_letter() or b.is_digit() or b is '_' | '.' | '/' | '\\' | '-' | '+'
+})
+
+const position_words: List<Text> = ["line", "lines", "column"]
+
+const source_endings: List<Text> = [
+  "c", "h", "cc", "hh", "cpp", "hpp", "cxx", "hxx", "inc", "inl", "ipp", "tcc", "cu", "cuh",
+  "f", "for", "f77", "f90", "f95", "f03", "f08", "py", "pyx", "rs",
+]
+
+fn is_source_file(word: Str) -> Bool {
+  ending = word.trim_suffix(".").cut_last('.').1 else return false
+  source_endings.any(known => ending.equals_no_case_ascii(known))
+}
+
+fn starts_with_digit(text: Str) -> Bool { text.skip(0, digits) > 0 }
+
+// Returns what follows a leading `:12:5` or `(12,5`.
+fn skip_position(text: Str) -> Str {
+  var rest = text
+  while rest.get(0) is some(':' | '(' | ',') and starts_with_digit(rest[1..]) {
+    rest = rest[rest.skip(1, digits)..]
+  }
+
+  rest
+}

@@ -1,0 +1,54 @@
+fn signature_of(message: Filled, source: Str) -> Text {
+  Reported { file: "a.c", line: 1, message, source }.to_warning().signature()
+}
+
+test "each path has one spelling" {
+  expect plain_path(each("src/a.c", "./src//a.c", `src\a.c`, `.\src\old\..\a.c`)) == "src/a.c"
+  expect plain_path("../../a.c") == "../../a.c"
+  expect plain_path("/usr/include/math.h") == "/usr/include/math.h"
+}
+
+test "a plain path stays as it is" (path: Text) {
+  expect plain_path(plain_path(path)) == plain_path(path)
+}
+
+test "the context is the two nearest lines of code on each side" {
+  warning = Reported {
+    file: "a.c",
+    line: 9,
+    message: "unused",
+    source: "  int i;\r",
+    before: ["far;", "a = 1;", "", "\tb = 2;\r"],
+    after: [" ", "c = 3;", "d = 4;", "far;"],
+  }.to_warning()
+
+  expect (warning.above, warning.source, warning.below) == ("a=1;\nb=2;", "int i;", "c=3;\nd=4;")
+}
+
+test "a message's files and line numbers aren't part of the signature" {
+  (was, now) = each(
+    ("shadows 'n' at lu.c:12:5", "shadows 'n' at dense/solve.cpp:140:17"),
+    (`see declaration at src\lu.h(12,5)`, `see declaration at src\qr.h(99,1)`),
+    ("‘x’ was declared on line 12.", "‘x’ was declared on line 1200."),
+    ("included from 'lu.F90'", "included from 'qr.f90'"),
+    ("(lambda at gen.m4:3)", "(lambda at made.m4:44)"),
+  )
+
+  expect signature_of(was, "x") == signature_of(now, "x")
+}
+
+test "the rest of a message is part of the signature" {
+  (one, other) = each(
+    ("unused variable 'x1'", "unused variable 'x2'"),
+    ("index 4 is past the end", "index 5 is past the end"),
+    ("'p.x' is uninitialized", "'p.y' is uninitialized"),
+    ("unused ‘α’", "unused ‘β’"),
+  )
+
+  expect signature_of(one, "x") != signature_of(other, "x")
+}
+
+test "a line's code is part of the signature, and its spacing isn't" (message: Filled) {
+  expect signature_of(message, "a=b+c;") == signature_of(message, "\ta = b + c;\r")
+  expect signature_of(message, "a=b+c;") != signature_of(message, "a=b-c;")
+}
