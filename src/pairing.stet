@@ -1,0 +1,30 @@
+// Which old warning excuses which current one. Both are named by their positions in a list.
+
+pub type Pairing {
+  pub readonly old_of: List<Size?>,      // For each current warning, the old one that excuses it.
+  pub readonly current_of: List<Size?>,  // For each old warning, the current one that it excuses.
+}
+  claim every current_at, partner in @old_of {
+    if partner is some(old_at) {
+      old_at < @current_of.size and @current_of[old_at] == some(current_at)
+    }
+  }
+
+  claim every old_at, partner in @current_of {
+    if partner is some(current_at) {
+      current_at < @old_of.size and @old_of[current_at] == some(old_at)
+    }
+  }
+
+pub fn Pairing.new(old_count: Size, current_count: Size) -> Pairing {
+  Pairing { old_of: List.filled(current_count, none), current_of: List.filled(old_count, none) }
+}
+
+// Gives a current warning an old one that is free, and frees the one that it had before.
+pub fn Pairing.link(edit self, current_at: Size, old_at: Size) {
+  require current_at < @old_of.size, old_at < @current_of.size, @current_of[old_at] is none
+
+  if @old_of[current_at] is some(freed) { @current_of[freed] = none }
+  @old_of[current_at] = old_at
+  @current_of[old_at] = current_at
+}
