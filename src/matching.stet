@@ -49,6 +49,7 @@ fn Clue.key(self, trace: Trace) -> Trace {
 pub fn pair(olds: [Trace], currents: [Trace]) -> Pairing {
   var pairing = Pairing(olds.size, currents.size)
   for clue in Clue.all { pair_by(clue, olds, currents, edit pairing) }
+  while untangle(olds, currents, edit pairing) {}
   pairing
 }
 
@@ -66,4 +67,94 @@ fn pair_by(clue: Clue, olds: [Trace], currents: [Trace], edit pairing: Pairing) 
     edit alike = waiting.get(clue.key(current)) else continue
     pairing.link(current_at, alike.pop() else continue)
   }
+}
+
+// An early choice may have taken the only old warning that another could have come from. This looks
+// for chains of trades that excuse one more warning each, which are a bipartite matching's
+// augmenting paths. It returns false if there are none, and then no pairing excuses more.
+fn untangle(olds: [Trace], currents: [Trace], edit pairing: Pairing) -> Bool {
+  var free = Shelf(olds), paired = Shelf(olds), free_signatures = Set<Text>()
+  for old_at, was in olds {
+    if pairing.current_of[old_at] is none {
+      free.add(old_at)
+      free_signatures.add(was.signature)
+    }
+  }
+
+  for old_at, was in olds {
+    if pairing.current_of[old_at] is not none and free_signatures.has(was.signature) {
+      paired.add(old_at)
+    }
+  }
+
+  var found = false
+  for current_at in 0..currents.size {
+    if pairing.old_of[current_at] is not none { continue }
+    if trade_for(current_at, currents, edit free, edit paired, edit pairing) { found = true }
+  }
+
+  found
+}
+
+// Searches depth first. Each warning in the chain could use the old one that the next one has.
+fn trade_for(
+  start: Size,
+  currents: [Trace],
+  edit free: Shelf,
+  edit paired: Shelf,
+  edit pairing: Pairing,
+) -> Bool {
+  var chain: List<Size> = [start]
+  while chain.last() is some(last) {
+    if free.take_for(currents[last]) is some(old_at) {
+      pass_down(chain, old_at, edit pairing)
+      return true
+    }
+
+    if paired.take_for(currents[last]) is some(old_at) {
+      chain.push(pairing.current_of[old_at] else panic("a trade never frees an old warning"))
+    } else {
+      _ = chain.pop()
+    }
+  }
+
+  false
+}
+
+// Gives the chain's last warning a free old one, and each of the others the one that this frees.
+fn pass_down(chain: [Size], free_at: Size, edit pairing: Pairing) {
+  var offered = free_at
+  for current_at in reverse chain {
+    freed = pairing.old_of[current_at]
+    pairing.link(current_at, offered)
+    offered = freed else return
+  }
+}
+
+// Every other clue includes one of these.
+const weakest_clues: List<Clue> = [:file_only, :above_only, :below_only]
+
+// Old warnings, each of which can be taken once, by a current one that may have moved from it.
+type Shelf { olds: [Trace], by_key: Map<(Clue, Trace), List<Size>>, taken: Set<Size> }
+
+fn Shelf.new(olds: [Trace]) -> Shelf { Shelf { olds, by_key: Map(), taken: Set() } }
+
+fn Shelf.add(edit self, old_at: Size) {
+  for clue in weakest_clues {
+    @by_key.get_or_insert((clue, clue.key(@olds[old_at])), []).push(old_at)
+  }
+}
+
+fn Shelf.take_for(edit self, current: Trace) -> Size? {
+  for clue in weakest_clues {
+    edit alike = @by_key.get((clue, clue.key(current))) else continue
+    while alike.pop() is some(old_at) {
+      if not @taken.has(old_at) {
+        @taken.add(old_at)
+        return old_at
+      }
+    }
+  }
+
+  none
 }

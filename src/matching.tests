@@ -1,3 +1,5 @@
+import random
+
 fn at(file: Str, line: Int, above: Str, below: Str) -> Trace {
   Trace { signature: "unused i", file, line, above, below }
 }
@@ -39,4 +41,62 @@ test "of a warning and its copy, the copy is new" {
   expect new_ones([was], [pasted, shifted]) == [0]
   expect new_ones([was], [shifted, pasted]) == [1]
   expect new_ones([was], [at("a.c", 2, "up", "down"), was]) == [0]
+}
+
+test "an early choice doesn't make a moved warning new" {
+  // The first stays in a.c among edited lines, and the second moves to c.c.
+  olds = [at("a.c", 1, "up", "down"), at("b.c", 1, "up", "down")]
+  expect new_ones(olds, [at("a.c", 1, "x", "y"), at("c.c", 1, "up", "down")]) == []
+}
+
+test "thousands of alike warnings are untangled at once" {
+  olds =
+    List.filled(3000, at("a.c", 1, "up", "down")) + List.filled(3000, at("b.c", 1, "up", "down"))
+  stayed = List.filled(3000, at("a.c", 1, "x", "y"))
+  expect new_ones(olds, stayed + List.filled(3001, at("c.c", 1, "up", "down"))).size == 1
+}
+
+// A plain model, from the README's words.
+fn is_same_warning(was: Trace, now: Trace) -> Bool {
+  if was.signature != now.signature { return false }
+  was.file == now.file or was.above == now.above or was.below == now.below
+}
+
+// Tries every way to hand out the old warnings.
+fn most_excused(olds: [Trace], currents: [Trace]) -> Int {
+  first = currents.first() else return 0
+  var best = most_excused(olds, currents[1..])
+  for old_at, was in olds {
+    if not is_same_warning(was, first) { continue }
+    var others = copy olds
+    _ = others.remove(old_at)
+    best = max(best, 1 + most_excused(others, currents[1..]))
+  }
+
+  best
+}
+
+fn random_traces(edit rng: random.Rng) -> List<Trace> {
+  var traces = List<Trace>()
+  for _ in 0..rng.below(7) {
+    trace = at("{rng.below(5)}.c", rng.below(2), "{rng.below(5)}", "{rng.below(5)}")
+    traces.push(Trace { ..trace, signature: if rng.below(8) == 0 { "rare" } else { "common" } })
+  }
+
+  traces
+}
+
+test "no other pairing excuses more warnings, and each pair is a move" (seed: u64) {
+  var rng = random.new(seed)
+  for _ in 0..10 {
+    (olds, currents) = (random_traces(edit rng), random_traces(edit rng))
+    var used = Set<Size>()
+    for current_at, partner in pair(olds, currents).old_of {
+      old_at = partner else continue
+      expect is_same_warning(olds[old_at], currents[current_at]) and not used.has(old_at)
+      used.add(old_at)
+    }
+
+    expect used.size == most_excused(olds, currents)
+  }
 }
