@@ -1,0 +1,89 @@
+// A module's allowance, and how merges and waivers change it.
+
+// Raises an allowance by `count` until it expires. Fixes pay it back, which lowers `count`.
+pub data Waiver { id: Text, count: Size, expires: Moment, reason: Text, granted_by: Text }
+
+pub fn Waiver.count_at(self, now: Moment) -> Size {
+  if now < @expires { @count } else { 0 }
+}
+
+pub data Budget {
+  limit: Size,                 // The allowance without waivers.
+  warnings: Size = 0,          // How many accepted warnings are charged to the module.
+  waivers: List<Waiver> = [],  // The one that expires first comes first.
+}
+
+// The most warnings that the module may have.
+pub fn Budget.allowance(self, now: Moment) -> Int {
+  claim result == @limit + waived(@waivers, now)
+
+  @limit + @waivers.sum(waiver => waiver.count_at(now))
+}
+
+// A waiver counts for nothing from the moment that it expires.
+spec fn waived(waivers: [Waiver], now: Moment) -> Int {
+  waivers.sum(waiver => if waiver.expires <= now { 0 } else { waiver.count })
+}
+
+// How many new warnings a change may add.
+pub fn Budget.room(self, now: Moment) -> Int { max(@allowance(now) - @warnings, 0) }
+
+// How many warnings were merged under waivers that have ended.
+pub fn Budget.overdue(self, now: Moment) -> Int { max(@warnings - @allowance(now), 0) }
+
+// Takes on the warnings that the codebase had at the start.
+pub fn Budget.inherit(edit self, count: Size) {
+  claim @warnings == old @warnings + count and @limit == old @limit + count
+
+  @limit += count
+  @warnings += count
+}
+
+pub fn Budget.grant(edit self, take waiver: Waiver) {
+  claim @limit == old @limit and @warnings == old @warnings
+  claim every time: Moment {
+    waived(@waivers, time) == waived(old @waivers, time) + waived([old waiver], time)
+  }
+
+  @waivers.push(waiver)
+  @waivers.sort_by(each => each.expires)
+}
+
+// Records a merge. Each fix lowers the allowance by one, unless it clears an overdue warning, whose
+// place is already gone. So a fix never makes room for a new warning.
+pub fn Budget.settle(edit self, fixed: Size, added: Size, now: Moment) {
+  require fixed <= @warnings, added <= @room(now)
+  claim @warnings == old @warnings - fixed + added
+  claim @allowance(now) == (old self).allowance(now) - max(fixed - (old self).overdue(now), 0)
+  claim @room(now) == (old self).room(now) - added
+  claim @overdue(now) <= (old self).overdue(now)
+  claim @limit <= old @limit
+  claim every time: Moment { @allowance(time) <= (old self).allowance(time) }
+
+  fall = max(fixed - @overdue(now), 0)
+
+  // Waived places go first, or the module would still be overdue when the waiver expires.
+  waived_in_use = max(min(@warnings, @allowance(now)) - @limit, 0)
+  paid_back = min(fall, waived_in_use)
+  @waivers = after_paying_back(@waivers, paid_back, now)
+  @limit -= fall - paid_back
+  @warnings = @warnings - fixed + added
+}
+
+fn after_paying_back(waivers: [Waiver], count: Size, now: Moment) -> List<Waiver> {
+  claim waived(result, now) == max(waived(waivers, now) - count, 0)
+  claim every time: Moment { waived(result, time) <= waived(waivers, time) }
+
+  var lowered = List<Waiver>(), left = count
+  for at, waiver in waivers {
+    invariant left == max(count - waived(waivers[..at], now), 0)
+    invariant waived(lowered, now) == waived(waivers[..at], now) - (count - left)
+    invariant every time: Moment { waived(lowered, time) <= waived(waivers[..at], time) }
+
+    paid = min(left, waiver.count_at(now))
+    lowered.push(Waiver { ..waiver, count: waiver.count - paid })
+    left -= paid
+  }
+
+  lowered
+}
