@@ -3,10 +3,12 @@ import codec
 import server/auth
 import server/config
 import server/http
+import server/verbs
 import ./names { Name }
 import ./state { database, maintainer_rank, Role }
 
 pub type Maintainer = http.Staff<Text>
+pub type Builder = verbs.HasRole<Text, 1>  // A build machine or a maintainer.
 
 // Maintainers' tokens come from a setting, and everyone else's were issued by a maintainer.
 pub fn sign_in(maintainers: config.Tokens, request: http.SignInRequest) -> auth.SignIn<Text> {

@@ -3,8 +3,10 @@
 // Raises an allowance by `count` until it expires. Fixes pay it back, which lowers `count`.
 pub data Waiver { id: Text, count: Size, expires: Moment, reason: Text, granted_by: Text }
 
-pub fn Waiver.count_at(self, now: Moment) -> Size {
-  if now < @expires { @count } else { 0 }
+pub fn Waiver.has_expired(self, now: Moment) -> Bool { now >= @expires }
+
+fn Waiver.count_at(self, now: Moment) -> Size {
+  if @has_expired(now) { 0 } else { @count }
 }
 
 pub data Budget {

@@ -1,24 +1,10 @@
 // These tests run the real server on a simulated network, disk and clock.
-import json
-import server/scenarios { TestClient, anonymous, as_user, kill, start }
+import server/scenarios { anonymous, kill, start, wait }
+import ./scenes { grant_waiver, issue_token, maintainer, standing }
 
 with scenarios
 
-const maintainer_token = "a-long-token-for-the-tests"
-
-fn with_server(scene: fn()) {
-  scenarios.run(main, settings: ["MAINTAINER_TOKENS=mia:{maintainer_token}"], scene)
-}
-
-fn maintainer() -> TestClient {
-  as_user("mia").with_header("authorization", "Bearer {maintainer_token}")
-}
-
-fn issue_token(name: Str, role: Str) -> TestClient {
-  body = json.object().put("name", name).put("role", role).finish()
-  token = maintainer().post("/tokens", body).text_at("token")
-  as_user(name).with_header("authorization", "Bearer {token}")
-}
+fn with_server(scene: fn()) { scenarios.run(main, settings: scenes.settings, scene) }
 
 test "an issued token signs in until it's revoked, and never as a maintainer" {
   with_server(() => {
@@ -50,5 +36,35 @@ test "there are at most 16 platforms" {
 
     expect maintainer().put("/platforms/p16", "").status() == 409
     expect maintainer().put("/platforms/p0", "").int_at("platforms.size") == 16
+  })
+}
+
+test "a path belongs to one module, however it's spelled" {
+  with_server(() => {
+    expect maintainer().put("/modules/blas", `{"paths":["./src/blas/"],"spare":2}`).status() == 200
+    expect maintainer().put("/modules/lu", `{"paths":["src/blas"]}`).text_at("error")
+      == "path_taken"
+    expect maintainer().put("/modules/lu", `{"paths":["."]}`).status() == 400
+    expect maintainer().put("/modules/lu", `{"paths":[],"spare":-1}`).status() == 400
+    expect maintainer().put("/modules/blas", `{"paths":["src/blas","blas.h"]}`).status() == 200
+    expect standing("blas") == (0, 2, 2, 0)
+  })
+}
+
+test "a waiver raises an allowance until it expires or is removed" {
+  with_server(() => {
+    _ = maintainer().put("/modules/blas", `{"paths":["blas"],"spare":1}`)
+    expect grant_waiver("blas", 2, lasting: 24h).text_at("granted_by") == "mia"
+    id = grant_waiver("blas", 4, lasting: 72h).text_at("id")
+    expect standing("blas") == (0, 7, 7, 0)
+    wait(24h)
+    expect standing("blas") == (0, 5, 5, 0)
+    expect maintainer().delete("/modules/blas/waivers/{id}").status() == 204
+    expect standing("blas") == (0, 1, 1, 0)
+
+    expect grant_waiver("blas", 1, lasting: -1ms).text_at("error") == "already_expired"
+    expect grant_waiver("blas", 0, lasting: 1h).status() == 400
+    expect grant_waiver("lu", 1, lasting: 1h).status() == 404
+    expect maintainer().post("/modules/blas/waivers", `{"count":1,"reason":"a"}`).status() == 400
   })
 }

@@ -2,6 +2,7 @@
 import error
 import server/saved_state { Tx }
 import server/store
+import ./modules { Module }
 import ./names { Name }
 
 // The roles that a maintainer can issue a token for. A higher rank may do all that a lower one may.
@@ -26,6 +27,7 @@ pub type State {
 
   // Each of these has to report on every change.
   pub platforms: store.Table<Name, Platform> = store.Table(),
+  pub modules: store.Table<Name, Module> = store.Table(),
 }
 
 pub State is store.Tables
@@ -41,6 +43,6 @@ pub State is saved_state.Stored {
 
   fn rules(_before: State, after: State, edit _tx: Tx) {
     // A new table won't compile until it's listed here.
-    State { tokens: _, platforms: _ } = after
+    State { tokens: _, platforms: _, modules: _ } = after
   }
 }
