@@ -8,6 +8,7 @@ import server/config
 import server/http
 import server/saved_state
 import ./access
+import ./change_routes
 import ./module_routes
 import ./platform_routes
 import ./state { database, maintainer_rank }
@@ -17,6 +18,7 @@ fn add_routes(edit router: http.Router<Text>) {
   token_routes.add_routes(edit router)
   platform_routes.add_routes(edit router)
   module_routes.add_routes(edit router)
+  change_routes.add_routes(edit router)
   router.health("/healthz", () => true)
 }
 

@@ -1,6 +1,8 @@
 // These tests run the real server on a simulated network, disk and clock.
 import server/scenarios { anonymous, kill, start, wait }
-import ./scenes { grant_waiver, issue_token, maintainer, standing }
+import ./scenes {
+  grant_waiver, issue_token, maintainer, open_change, report, set_up, standing, unused,
+}
 
 with scenarios
 
@@ -66,5 +68,34 @@ test "a waiver raises an allowance until it expires or is removed" {
     expect grant_waiver("blas", 0, lasting: 1h).status() == 400
     expect grant_waiver("lu", 1, lasting: 1h).status() == 404
     expect maintainer().post("/modules/blas/waivers", `{"count":1,"reason":"a"}`).status() == 400
+  })
+}
+
+test "a change's id stands for one commit on one base, for good" {
+  with_server(() => {
+    ci = set_up()
+    expect open_change(ci, "v1", base: none).status() == 201
+    expect open_change(ci, "v1", base: none).status() == 204
+    expect open_change(ci, "v1", base: none, author: "bo").text_at("error") == "id_taken"
+    expect open_change(ci, "v2", base: "unknown").text_at("error") == "wrong_base"
+    expect ci.delete("/changes/v1").status() == 204
+    expect open_change(ci, "v1", base: none).text_at("error") == "id_taken"
+    expect report(ci, "v1", "linux", []).text_at("error") == "closed"
+
+    twice = `{"author":"a","commit":"c","renames":[{"from":"a","to":"b"},{"from":"./a","to":"c"}]}`
+    expect ci.put("/changes/v3", twice).text_at("error") == "renamed_twice"
+  })
+}
+
+test "a report needs a known change and platform, and a finished build needs its list" {
+  with_server(() => {
+    ci = set_up()
+    _ = open_change(ci, "v1", base: none)
+    expect report(ci, "v1", "linux", [unused("i", "blas/dot.c", 5)]).status() == 204
+    expect report(ci, "v1", "vax", []).status() == 404
+    expect report(ci, "v2", "linux", []).status() == 404
+    expect ci.put("/changes/v1/reports/mac", `{"status":"failed"}`).status() == 204
+    bad = each("", `{"status":"built"}`, `{"status":"built","warnings":null}`, `{"warnings":[]}`)
+    expect ci.put("/changes/v1/reports/mac", bad).status() == 400
   })
 }

@@ -8,7 +8,7 @@ import ./budget { Budget, Waiver }
 import ./modules { Module, Owners }
 import ./names { Name }
 import ./state { database }
-import ./warning { Filled, plain_path }
+import ./warning { FilePath, Filled, plain_path }
 
 const max_modules = 1000
 const max_waivers_in_module = 200
@@ -67,8 +67,7 @@ fn list(_: Builder, request: Request) -> ModuleList {
 }
 
 type Places = Int where 0 <= it <= 1_000_000
-type ModulePath = Text where not plain_path(it).is_empty(), "must name a folder or a file"
-data Definition is Json { paths: List<ModulePath>, spare: Places? = none }
+data Definition is Json { paths: List<FilePath>, spare: Places? = none }
 
 fn define(caller: Maintainer, request: Request, name: Name, definition: Definition) -> Response {
   paths = definition.paths.map(path => plain_path(path))

@@ -1,6 +1,7 @@
 // Helpers for the tests that run the real server on a simulated network, disk and clock.
 import json
 import server/scenarios { Reply, TestClient, as_user }
+import ./warning { FilePath, Reported }
 
 const maintainer_token = "a-long-token-for-the-tests"
 
@@ -33,4 +34,35 @@ pub fn standing(name: Str) -> (Int, Int, Int, Int) {
     reply.int_at("modules.{at}.room"),
     reply.int_at("modules.{at}.overdue"),
   )
+}
+
+// Sets up the platforms linux and mac, the module blas with one spare place and lu with none.
+// Returns a build machine.
+pub fn set_up() -> TestClient {
+  for platform in ["linux", "mac"] { _ = maintainer().put("/platforms/{platform}", "") }
+  _ = maintainer().put("/modules/blas", `{"paths":["blas"],"spare":1}`)
+  _ = maintainer().put("/modules/lu", `{"paths":["lu"]}`)
+  issue_token("ci", "builder")
+}
+
+// The change's commit has the same name as the change.
+pub fn open_change(builder: TestClient, id: Str, base: Text?, author: Str = "ann") -> Reply {
+  body = json.object().put("author", author).put("base", base).put("commit", id)
+  builder.put("/changes/{id}", body.finish())
+}
+
+pub fn unused(variable: Str, file: FilePath, line: Size) -> Reported {
+  Reported {
+    file,
+    line,
+    message: "unused variable '{variable}'",
+    source: "int {variable};",
+    before: ["void f() \{"],
+    after: ["}"],
+  }
+}
+
+pub fn report(builder: TestClient, id: Str, platform: Str, warnings: List<Reported>) -> Reply {
+  body = json.object().put("status", "built").put("warnings", warnings)
+  builder.put("/changes/{id}/reports/{platform}", body.finish())
 }

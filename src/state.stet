@@ -2,8 +2,10 @@
 import error
 import server/saved_state { Tx }
 import server/store
+import ./change { Change, Stage }
 import ./modules { Module }
 import ./names { Name }
+import ./survey { Report }
 
 // The roles that a maintainer can issue a token for. A higher rank may do all that a lower one may.
 pub table Role | rank: Int {
@@ -22,17 +24,41 @@ TokenIndexes is store.Indexes<Name, Token> {
 
 pub data Platform {}
 
+pub data ChangeIndexes { stage: store.Index<Text> }
+
+ChangeIndexes is store.Indexes<Name, Change> {
+  fn add_keys(edit self, _id: Name, change: Change) {
+    if change.stage is :open(_) { @stage.add("open") }
+  }
+}
+
 pub type State {
   pub tokens: store.Table<Name, Token, store.InMemory, TokenIndexes> = store.Table(),
 
   // Each of these has to report on every change.
   pub platforms: store.Table<Name, Platform> = store.Table(),
   pub modules: store.Table<Name, Module> = store.Table(),
+  pub changes: store.Table<Name, Change, store.InMemory, ChangeIndexes> = store.Table(),
+
+  // By change and platform. Only open changes have any.
+  pub reports: store.Table<(Name, Name), Report> = store.Table(),
+
+  // The last merged commit.
+  pub head: Name? = none,
 }
 
 pub State is store.Tables
 
 pub const database = saved_state.Database<State>.new()
+
+pub fn State.open_changes(self) -> List<Name> {
+  @changes.all_with_key(it => it.stage, "open").keys()
+}
+
+pub fn State.close_change(edit self, id: Name, stage: Stage) {
+  if not @changes.update(id, change => { change.stage = stage }) { panic("the change exists") }
+  _ = @reports.remove_range(:under(id))
+}
 
 pub State is saved_state.Stored {
   // A token may be revoked while a request that used it is still running.
@@ -43,6 +69,6 @@ pub State is saved_state.Stored {
 
   fn rules(_before: State, after: State, edit _tx: Tx) {
     // A new table won't compile until it's listed here.
-    State { tokens: _, platforms: _, modules: _ } = after
+    State { tokens: _, platforms: _, modules: _, changes: _, reports: _, head: _ } = after
   }
 }

@@ -2,12 +2,13 @@
 import json { Json }
 
 pub type Filled = Text where not it.is_empty(), "can't be empty"
+pub type FilePath = Text where it.size <= 4096 and not plain_path(it).is_empty(), "must be a path"
 pub type Position = Int where it >= 0
 
 // A warning as a build machine sends it. `source` is the line that it points at, and `before` and
 // `after` are the lines around that one, in the file's order.
 pub data Reported is Json {
-  file: Filled,
+  file: FilePath,
   line: Position,
   column: Position? = none,
   message: Filled,

@@ -1,0 +1,9 @@
+// A proposed change to the codebase.
+import ./names { Name }
+
+// One commit, built on one base. A new push or a rebuild on another base is a new change, so a late
+// report can never be taken for a report on other code. The first change has no base.
+pub data Change { author: Name, base: Name?, commit: Name, stage: Stage }
+
+// An open change has the new path of each file that it renames.
+pub type Stage = open(Map<Text, Text>) | withdrawn

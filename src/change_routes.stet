@@ -1,0 +1,94 @@
+// The routes by which build machines open changes and report on them.
+import error
+import json { Json }
+import server/http { Request, Response }
+import server/verbs { Verbs }
+import ./access { Builder }
+import ./change { Change }
+import ./names { Name }
+import ./state { database, State }
+import ./survey { Report }
+import ./warning { FilePath, plain_path, Reported }
+
+const max_open_changes = 1000
+
+// A report, or a change that renames every file, is much larger than other requests.
+const large_body = http.Options { max_body: 16 << 20, cpu: 5s }
+
+pub fn add_routes(edit router: http.Router<Text>) {
+  router.write("DELETE /changes/:id", withdraw)
+  router.with(large_body, group => {
+    group.write("PUT /changes/:id", open)
+    group.write("PUT /changes/:id/reports/:platform", report)
+  })
+}
+
+data Rename is Json { from: FilePath, to: FilePath }
+data Proposal is Json { author: Name, base: Name?, commit: Name, renames: List<Rename> = [] }
+
+fn Proposal.to_change(self) -> Change {
+  renames = Map.of(@renames, rename => (plain_path(rename.from), plain_path(rename.to)))
+  if renames.size != @renames.size {
+    fail error.bad_request("A file is renamed twice.", code: "renamed_twice")
+  }
+
+  Change { author: @author, base: @base, commit: @commit, stage: :open(renames) }
+}
+
+// Each build machine may send this, so a repeat is harmless.
+fn open(builder: Builder, request: Request, id: Name, proposal: Proposal) -> Response {
+  proposed = proposal.to_change()
+  database.write(request, builder.caller, (state, _) => {
+    if state.changes.get(id) is some(known) {
+      if known == proposed { return http.empty(204) }
+      fail error.conflict("That id belongs to another change, or a closed one.", code: "id_taken")
+    }
+
+    if proposed.base != state.head {
+      fail error.conflict("The base isn't the last merged commit.", code: "wrong_base")
+    }
+
+    if state.open_changes().size >= max_open_changes {
+      fail error.conflict("Withdraw some changes first.", code: "too_many_changes")
+    }
+
+    state.changes.insert(id, proposed)
+    http.empty(201)
+  })
+}
+
+type BuildStatus = built | failed
+data Build is Json { status: BuildStatus, warnings: List<Reported>? }
+
+fn Build.to_report(self) -> Report {
+  if @status is :failed { return :failed }
+
+  // A script that lost its list mustn't pass for a clean build.
+  warnings = error.check_field("warnings", @warnings, "is needed, even if it's empty")
+  :built(warnings.map(each => each.to_warning()))
+}
+
+// A platform's latest report replaces its earlier one.
+fn report(builder: Builder, request: Request, id: Name, platform: Name, build: Build) -> Response {
+  sent = build.to_report()
+  database.write(request, builder.caller, (state, _) => {
+    check_open(state, id)
+    if not state.platforms.has(platform) { fail error.not_found("There's no such platform.") }
+    state.reports.put((id, platform), sent)
+    http.empty(204)
+  })
+}
+
+fn withdraw(builder: Builder, request: Request, id: Name) -> Response {
+  database.write(request, builder.caller, (state, _) => {
+    check_open(state, id)
+    state.close_change(id, :withdrawn)
+    http.empty(204)
+  })
+}
+
+fn check_open(state: State, id: Name) {
+  if error.found(state.changes.get(id)).stage is not :open(_) {
+    fail error.conflict("The change is no longer open.", code: "closed")
+  }
+}
