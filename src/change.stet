@@ -5,5 +5,8 @@ import ./names { Name }
 // report can never be taken for a report on other code. The first change has no base.
 pub data Change { author: Name, base: Name?, commit: Name, stage: Stage }
 
-// An open change has the new path of each file that it renames.
-pub type Stage = open(Map<Text, Text>) | withdrawn
+pub type Stage =
+  | open(Map<Text, Text>)  // It has the new path of each file that it renames.
+  | withdrawn
+  | stale    // Another change was merged first.
+  | adopted  // Its warnings became the first accepted list.

@@ -6,7 +6,8 @@ import server/verbs { Verbs }
 import ./access { Builder }
 import ./change { Change }
 import ./names { Name }
-import ./state { database, State }
+import ./review
+import ./state { database }
 import ./survey { Report }
 import ./warning { FilePath, plain_path, Reported }
 
@@ -72,7 +73,7 @@ fn Build.to_report(self) -> Report {
 fn report(builder: Builder, request: Request, id: Name, platform: Name, build: Build) -> Response {
   sent = build.to_report()
   database.write(request, builder.caller, (state, _) => {
-    check_open(state, id)
+    _ = review.open_change(state, id)
     if not state.platforms.has(platform) { fail error.not_found("There's no such platform.") }
     state.reports.put((id, platform), sent)
     http.empty(204)
@@ -81,14 +82,8 @@ fn report(builder: Builder, request: Request, id: Name, platform: Name, build: B
 
 fn withdraw(builder: Builder, request: Request, id: Name) -> Response {
   database.write(request, builder.caller, (state, _) => {
-    check_open(state, id)
+    _ = review.open_change(state, id)
     state.close_change(id, :withdrawn)
     http.empty(204)
   })
-}
-
-fn check_open(state: State, id: Name) {
-  if error.found(state.changes.get(id)).stage is not :open(_) {
-    fail error.conflict("The change is no longer open.", code: "closed")
-  }
 }

@@ -60,3 +60,9 @@ fn kept_and_fixed(
 
   (kept, fixed)
 }
+
+pub fn count_by_module(entries: [Entry]) -> Map<Name, Size> {
+  var counts = Map<Name, Size>()
+  for entry in entries { counts.get_or_insert(entry.charged_to, 0) += 1 }
+  counts
+}

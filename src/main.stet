@@ -11,6 +11,7 @@ import ./access
 import ./change_routes
 import ./module_routes
 import ./platform_routes
+import ./review_routes
 import ./state { database, maintainer_rank }
 import ./token_routes
 
@@ -19,6 +20,7 @@ fn add_routes(edit router: http.Router<Text>) {
   platform_routes.add_routes(edit router)
   module_routes.add_routes(edit router)
   change_routes.add_routes(edit router)
+  review_routes.add_routes(edit router)
   router.health("/healthz", () => true)
 }
 

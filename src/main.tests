@@ -1,7 +1,8 @@
 // These tests run the real server on a simulated network, disk and clock.
 import server/scenarios { anonymous, kill, start, wait }
 import ./scenes {
-  grant_waiver, issue_token, maintainer, open_change, report, set_up, standing, unused,
+  old_warnings, propose, set_up_and_adopt, grant_waiver, issue_token, maintainer, open_change,
+  report, set_up, standing, unused,
 }
 
 with scenarios
@@ -97,5 +98,36 @@ test "a report needs a known change and platform, and a finished build needs its
     expect ci.put("/changes/v1/reports/mac", `{"status":"failed"}`).status() == 204
     bad = each("", `{"status":"built"}`, `{"status":"built","warnings":null}`, `{"warnings":[]}`)
     expect ci.put("/changes/v1/reports/mac", bad).status() == 400
+  })
+}
+
+test "adopting a complete build accepts its warnings, on top of each module's spare places" {
+  with_server(() => {
+    ci = set_up()
+    _ = open_change(ci, "v1", base: none)
+    _ = report(ci, "v1", "linux", old_warnings())
+    expect maintainer().post("/changes/v1/adopt", "").text_at("error") == "incomplete"
+    _ = report(ci, "v1", "mac", [unused("i", `blas\dot.c`, 5), unused("m", "main.c", 1)])
+    expect ci.post("/changes/v1/adopt", "").status() == 403
+    expect maintainer().post("/changes/v1/adopt", "").status() == 204
+    expect standing("blas") == (2, 3, 1, 0)
+    expect standing("lu") == (1, 1, 0, 0) and standing("other") == (1, 1, 0, 0)
+
+    first = ci.get("/warnings?limit=1")
+    expect first.text_at("head") == "v1" and first.int_at("warnings.size") == 2
+    expect first.json_at("warnings.0.platforms") == `["linux","mac"]`
+    expect ci.get("/warnings?from={first.text_at("next")}").int_at("warnings.size") == 2
+  })
+}
+
+test "neither a second adoption nor a module's definition can raise an allowance" {
+  with_server(() => {
+    ci = set_up_and_adopt()
+    propose(ci, "v2", base: "v1", old_warnings() + [unused("n", "lu/solve.c", 1)])
+    expect maintainer().post("/changes/v2/adopt", "").text_at("error") == "already_adopted"
+    expect maintainer().put("/modules/lu", `{"paths":["lu"],"spare":9}`).status() == 409
+    expect maintainer().put("/modules/qr", `{"paths":["qr"],"spare":9}`).status() == 409
+    expect maintainer().put("/modules/qr", `{"paths":["qr"]}`).status() == 200
+    expect standing("lu") == (1, 1, 0, 0) and standing("qr") == (0, 0, 0, 0)
   })
 }

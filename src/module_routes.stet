@@ -83,7 +83,14 @@ fn define(caller: Maintainer, request: Request, name: Name, definition: Definiti
       Budget { limit: 0 }
     }
 
-    if definition.spare is some(spare) { budget.limit = spare }
+    if definition.spare is some(spare) {
+      if state.head is not none {
+        fail error.conflict("Only a waiver can add room now.", code: "already_adopted")
+      }
+
+      budget.limit = spare
+    }
+
     entry = Module { paths, budget }
     state.modules.put(name, entry)
     if state.modules.size() > max_modules { fail error.conflict(code: "too_many_modules") }

@@ -66,3 +66,23 @@ pub fn report(builder: TestClient, id: Str, platform: Str, warnings: List<Report
   body = json.object().put("status", "built").put("warnings", warnings)
   builder.put("/changes/{id}/reports/{platform}", body.finish())
 }
+
+// Opens a change, which both platforms build with these warnings.
+pub fn propose(builder: TestClient, id: Str, base: Text?, warnings: List<Reported>) {
+  expect open_change(builder, id, base).status() == 201
+  for platform in ["linux", "mac"] {
+    expect report(builder, id, platform, warnings).status() == 204
+  }
+}
+
+pub fn old_warnings() -> List<Reported> {
+  [unused("i", "blas/dot.c", 5), unused("j", "blas/dot.c", 9), unused("k", "lu/solve.c", 7)]
+}
+
+// Like `set_up`, and then the commit v1 is adopted with `old_warnings`.
+pub fn set_up_and_adopt() -> TestClient {
+  builder = set_up()
+  propose(builder, "v1", base: none, old_warnings())
+  expect maintainer().post("/changes/v1/adopt", "").status() == 204
+  builder
+}

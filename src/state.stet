@@ -3,6 +3,7 @@ import error
 import server/saved_state { Tx }
 import server/store
 import ./change { Change, Stage }
+import ./comparison { Entry }
 import ./modules { Module }
 import ./names { Name }
 import ./survey { Report }
@@ -43,8 +44,9 @@ pub type State {
   // By change and platform. Only open changes have any.
   pub reports: store.Table<(Name, Name), Report> = store.Table(),
 
-  // The last merged commit.
+  // The last merged commit, and its warnings by file.
   pub head: Name? = none,
+  pub accepted: store.Table<Text, List<Entry>> = store.Table(),
 }
 
 pub State is store.Tables
@@ -69,6 +71,7 @@ pub State is saved_state.Stored {
 
   fn rules(_before: State, after: State, edit _tx: Tx) {
     // A new table won't compile until it's listed here.
-    State { tokens: _, platforms: _, modules: _, changes: _, reports: _, head: _ } = after
+    State { tokens: _, platforms: _, modules: _, changes: _, reports: _, head: _, accepted: _ } =
+      after
   }
 }

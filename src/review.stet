@@ -1,0 +1,88 @@
+// Judges a stored change, and applies it to the accepted list and the allowances.
+import error
+import ./budget { Budget }
+import ./change { Change }
+import ./comparison { Comparison, Entry }
+import ./modules { Module, Owners }
+import ./names { Name }
+import ./state { State }
+import ./survey { Report, Survey }
+
+// Makes the first change's warnings the accepted list.
+pub fn adopt(edit state: State, id: Name) {
+  change = open_change(state, id)
+  if state.head is not none {
+    fail error.conflict("There's already a list.", code: "already_adopted")
+  }
+
+  inherited = compare(state, Map(), complete_survey(state, id)).introduced
+  if not state.modules.has(modules.other) {
+    state.modules.insert(modules.other, Module { paths: [], budget: Budget { limit: 0 } })
+  }
+
+  for name, count in comparison.count_by_module(inherited) {
+    change_budget(edit state, name, budget => budget.inherit(count))
+  }
+
+  save_list(edit state, inherited)
+  advance(edit state, id, change.commit)
+}
+
+pub fn open_change(state: State, id: Name) -> Change {
+  change = error.found(state.changes.get(id))
+  if change.stage is not :open(_) {
+    fail error.conflict("The change is no longer open.", code: "closed")
+  }
+
+  change
+}
+
+fn survey_of(state: State, id: Name) -> Survey? {
+  var reports = Map<Name, Report>()
+  for row in state.reports.all().under(id) { reports[row.key().1] = row.value() }
+  survey.gather(state.platforms.all().keys(), reports)
+}
+
+fn complete_survey(state: State, id: Name) -> Survey {
+  survey_of(state, id)
+    else fail error.conflict("Not every platform has built the change.", code: "incomplete")
+}
+
+fn compare(state: State, renames: Map<Text, Text>, found: Survey) -> Comparison {
+  var accepted = List<Entry>()
+  for row in state.accepted.all() { accepted.extend(row.value()) }
+  comparison.compare(accepted, renames, found, Owners(state.modules.all().to_map()))
+}
+
+fn change_budget(edit state: State, name: Name, apply: fn(edit Budget)) {
+  var entry = state.modules.get(name) else panic("a warning's module is never removed")
+  apply(edit entry.budget)
+  state.modules.put(name, entry)
+}
+
+// Writes only the files whose warnings have changed.
+fn save_list(edit state: State, take entries: List<Entry>) {
+  entries.sort_by_int(entry => entry.warning.line)
+  var by_file = Map<Text, List<Entry>>()
+  for entry in take entries {
+    by_file.get_or_insert(copy entry.warning.file, []).push(entry)
+  }
+
+  for file in state.accepted.all().keys() {
+    if not by_file.has(file) { state.accepted.remove(file) }
+  }
+
+  for file, in_file in by_file {
+    if state.accepted.get(file) != some(in_file) { state.accepted.put(file, in_file) }
+  }
+}
+
+// The other open changes were built without this one. Judged against the new list, they would be
+// blamed for the warnings that it fixed, and credited with fixing those that it added.
+fn advance(edit state: State, id: Name, commit: Name) {
+  for open_id in state.open_changes() {
+    state.close_change(open_id, if open_id == id { :adopted } else { :stale })
+  }
+
+  state.head = commit
+}
