@@ -4,6 +4,7 @@ import server/auth
 import server/config
 import server/http
 import server/verbs
+import ./change { Change }
 import ./names { Name }
 import ./state { database, maintainer_rank, Role }
 
@@ -21,6 +22,11 @@ pub fn sign_in(maintainers: config.Tokens, request: http.SignInRequest) -> auth.
       database.state().tokens.find(it => it.hash, codec.hex(hash)) else return :unknown
     :found(caller_id(token.role, name), token.role.rank)
   })
+}
+
+// Build machines and maintainers see every change, and a contributor sees only their own.
+pub fn may_see(id: Str, rank: Int, change: Change) -> Bool {
+  rank >= Role.builder.rank or id == caller_id(:contributor, change.author)
 }
 
 // The prefix keeps the holder of an issued token apart from a maintainer of the same name.

@@ -131,3 +131,50 @@ test "neither a second adoption nor a module's definition can raise an allowance
     expect standing("lu") == (1, 1, 0, 0) and standing("qr") == (0, 0, 0, 0)
   })
 }
+
+test "a contributor sees only the warnings that they introduced" {
+  with_server(() => {
+    ci = set_up_and_adopt()
+    (ann, bo) = (issue_token("ann", "contributor"), issue_token("bo", "contributor"))
+    moved = [unused("i", "blas/level1/dot.c", 80), unused("k", "lu/solve.c", 70)]
+    propose(ci, "v2", base: "v1", moved + [unused("n", "blas/axpy.c", 3)])
+
+    seen = ann.get("/changes/v2")
+    expect seen.text_at("status") == "passed"
+    expect seen.json_at("charges")
+      == `[{"module":"blas","introduced":1,"fixed":1,"room":1,"fits":true}]`
+    expect seen.int_at("introduced.size") == 1 and seen.text_at("introduced.0.source") == "int n;"
+    for old_one in ["'i'", "'j'", "'k'"] {
+      expect not seen.contains(old_one) and not ann.get("/changes/v1").contains(old_one)
+    }
+
+    expect bo.get("/changes/v2").status() == 404
+    expect ann.get("/warnings").status() == 403
+  })
+}
+
+test "a change is refused if any module lacks room, whatever else it fixes" {
+  with_server(() => {
+    ci = set_up_and_adopt()
+    propose(ci, "v2", base: "v1", [unused("n", each("lu/solve.c", "unlisted.c"), 3)])
+    expect ci.get("/changes/v2").text_at("status") == "refused"
+  })
+}
+
+test "a change has no verdict while a platform is missing or has failed" {
+  with_server(() => {
+    ci = set_up_and_adopt()
+    _ = open_change(ci, "v2", base: "v1")
+    _ = report(ci, "v2", "linux", [])
+    waiting = ci.get("/changes/v2")
+    expect waiting.text_at("status") == "waiting" and not waiting.contains("introduced")
+    expect waiting.json_at("platforms") == `{"linux":"built","mac":"missing"}`
+
+    _ = report(ci, "v2", "mac", [])
+    expect ci.get("/changes/v2").text_at("status") == "passed"
+
+    _ = ci.put("/changes/v2/reports/mac", `{"status":"failed","warnings":[]}`)
+    failed = ci.get("/changes/v2")
+    expect (failed.text_at("status"), failed.text_at("platforms.mac")) == ("waiting", "failed")
+  })
+}

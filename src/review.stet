@@ -7,6 +7,15 @@ import ./modules { Module, Owners }
 import ./names { Name }
 import ./state { State }
 import ./survey { Report, Survey }
+import ./verdict { Verdict }
+
+// Returns none until every platform has built the change.
+pub fn verdict_on(state: State, id: Name, renames: Map<Text, Text>, now: Moment) -> Verdict? {
+  compared = compare(state, renames, try survey_of(state, id))
+  verdict.judge(compared, state.modules.all().to_map(), now)
+}
+
+pub fn is_complete(state: State, id: Name) -> Bool { survey_of(state, id) is not none }
 
 // Makes the first change's warnings the accepted list.
 pub fn adopt(edit state: State, id: Name) {

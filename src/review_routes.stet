@@ -1,12 +1,13 @@
-// The routes that show the accepted list and change it.
+// The routes that show verdicts and the accepted list, and that change that list.
+import error
 import json { Json }
-import server/http { Request, Response }
+import server/http { Request, Response, SignedIn }
 import server/verbs { Verbs }
 import ./access { Builder, Maintainer }
-import ./comparison { Entry }
 import ./names { Name }
 import ./review
 import ./state { database }
+import ./views { change_view, ChangeView, warning_view, WarningView }
 
 // These go through all of the codebase's warnings.
 const whole_list = http.Options { cpu: 5s }
@@ -14,33 +15,9 @@ const whole_list = http.Options { cpu: 5s }
 pub fn add_routes(edit router: http.Router<Text>) {
   router.with(whole_list, group => {
     group.read("GET /warnings", list_accepted)
+    group.read("GET /changes/:id", show)
     group.write("POST /changes/:id/adopt", adopt)
   })
-}
-
-data WarningView {
-  file: Text,
-  line: Int,
-  column: Int?,
-  message: Text,
-  source: Text,
-  platforms: List<Name>,
-  charged_to: Name,
-}
-
-WarningView is Json { charged_to as "module" }
-
-fn warning_view(entry: Entry) -> WarningView {
-  Entry { warning, platforms, charged_to } = entry
-  WarningView {
-    file: warning.file,
-    line: warning.line,
-    column: warning.column,
-    message: warning.message,
-    source: warning.source,
-    platforms,
-    charged_to,
-  }
 }
 
 type PageSize = Int where 1 <= it <= 200
@@ -61,6 +38,16 @@ fn list_accepted(_: Builder, request: Request, wanted: Wanted) -> AcceptedPage {
       warnings: page.items.flat_map(views => views),
       next: page.next,
     }
+  })
+}
+
+// Someone else's change gets 404, as if it didn't exist.
+fn show(caller: SignedIn<Text>, request: Request, id: Name) -> ChangeView {
+  now = Clock.now()
+  database.read(request, state => {
+    change = error.found(state.changes.get(id))
+    if not access.may_see(caller.id, caller.role, change) { fail error.not_found() }
+    change_view(state, id, change, now)
   })
 }
 
