@@ -1,5 +1,6 @@
 // A proposed change to the codebase.
 import ./names { Name }
+import ./verdict { Verdict }
 
 // One commit, built on one base. A new push or a rebuild on another base is a new change, so a late
 // report can never be taken for a report on other code. The first change has no base.
@@ -10,3 +11,4 @@ pub type Stage =
   | withdrawn
   | stale    // Another change was merged first.
   | adopted  // Its warnings became the first accepted list.
+  | merged(Verdict)

@@ -1,8 +1,9 @@
 // These tests run the real server on a simulated network, disk and clock.
+import tasks
 import server/scenarios { anonymous, kill, start, wait }
 import ./scenes {
-  old_warnings, propose, set_up_and_adopt, grant_waiver, issue_token, maintainer, open_change,
-  report, set_up, standing, unused,
+  merge, old_warnings, propose, set_up_and_adopt, grant_waiver, issue_token, maintainer,
+  open_change, report, set_up, standing, unused,
 }
 
 with scenarios
@@ -176,5 +177,92 @@ test "a change has no verdict while a platform is missing or has failed" {
     _ = ci.put("/changes/v2/reports/mac", `{"status":"failed","warnings":[]}`)
     failed = ci.get("/changes/v2")
     expect (failed.text_at("status"), failed.text_at("platforms.mac")) == ("waiting", "failed")
+  })
+}
+
+test "merged fixes lower the allowance, and a fixed warning that comes back is new" {
+  with_server(() => {
+    ci = set_up_and_adopt()
+    propose(ci, "v2", base: "v1", [unused("i", "lu/dot.c", 1)])
+    expect standing("blas") == (2, 3, 1, 0)
+    expect merge(ci, "v2").status() == 204
+    expect merge(ci, "v2").text_at("error") == "closed"
+    expect standing("blas") == (1, 2, 1, 0) and standing("lu") == (0, 0, 0, 0)
+    expect ci.get("/changes/v2").int_at("charges.1.fixed") == 1
+    expect ci.get("/warnings").text_at("warnings.0.file") == "lu/dot.c"
+
+    propose(ci, "v3", base: "v2", old_warnings())
+    expect ci.get("/changes/v3").int_at("introduced.size") == 2
+    expect merge(ci, "v3").text_at("error") == "over_allowance"
+    expect standing("blas") == (1, 2, 1, 0)
+  })
+}
+
+test "a change can't be merged until every platform has built it, nor in place of an adoption" {
+  with_server(() => {
+    ci = set_up()
+    propose(ci, "v1", base: none, old_warnings())
+    expect ci.get("/changes/v1").text_at("status") == "ready"
+    expect merge(ci, "v1").text_at("error") == "not_adopted"
+    _ = maintainer().post("/changes/v1/adopt", "")
+
+    propose(ci, "v2", base: "v1", [])
+    _ = maintainer().put("/platforms/windows", "")
+    expect merge(ci, "v2").text_at("error") == "incomplete"
+    _ = ci.put("/changes/v2/reports/windows", `{"status":"failed"}`)
+    expect merge(ci, "v2").text_at("error") == "incomplete"
+    expect standing("blas") == (2, 3, 1, 0)
+  })
+}
+
+test "an expired waiver lets nothing in, and its warnings aren't blamed on later changes" {
+  with_server(() => {
+    ci = set_up_and_adopt()
+    waived = old_warnings() + [unused("n", "lu/solve.c", 1)]
+    propose(ci, "v2", base: "v1", waived)
+    _ = grant_waiver("lu", 2, lasting: 1h)
+    expect ci.get("/changes/v2").text_at("status") == "passed"
+    wait(1h)
+    expect merge(ci, "v2").text_at("error") == "over_allowance"
+
+    _ = grant_waiver("lu", 2, lasting: 1h)
+    expect merge(ci, "v2").status() == 204
+    expect standing("lu") == (2, 3, 1, 0)
+    wait(1h)
+    expect standing("lu") == (2, 1, 0, 1)
+
+    propose(ci, "v3", base: "v2", waived)
+    expect merge(ci, "v3").status() == 204
+    propose(ci, "v4", base: "v3", old_warnings())
+    expect merge(ci, "v4").status() == 204
+    expect standing("lu") == (1, 1, 0, 0)
+  })
+}
+
+test "when two changes race for the last place, one is merged and the other is stale" {
+  with_server(() => {
+    ci = set_up_and_adopt()
+    for i in 0..2 {
+      propose(ci, "c{i}", base: "v1", old_warnings() + [unused("n{i}", "blas/a.c", 1)])
+    }
+
+    statuses = simulate(only: [], () => tasks.map_index(2, i => merge(ci, "c{i}").status()))
+    expect statuses.has(204) and statuses.has(409)
+    ends = [ci.get("/changes/c0").text_at("status"), ci.get("/changes/c1").text_at("status")]
+    expect ends.has("merged") and ends.has("stale")
+    expect standing("blas") == (3, 3, 0, 0)
+  })
+}
+
+test "whatever fails, a merge is kept once it's acknowledged, and a retry doesn't count it twice" {
+  with_server(() => {
+    ci = set_up_and_adopt()
+    propose(ci, "v2", base: "v1", [unused("i", "blas/dot.c", 5), unused("n", "blas/a.c", 1)])
+    retrying = ci.with_header("idempotency-key", "merge-v2")
+    first = simulate(() => merge(retrying, "v2"))
+    if first.end is :status(204) { expect ci.get("/warnings").text_at("head") == "v2" }
+    expect merge(retrying, "v2").status() == 204
+    expect standing("blas") == (2, 2, 0, 0) and standing("lu") == (0, 0, 0, 0)
+    expect ci.get("/warnings").int_at("warnings.size") == 2
   })
 }

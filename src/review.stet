@@ -1,7 +1,7 @@
 // Judges a stored change, and applies it to the accepted list and the allowances.
 import error
 import ./budget { Budget }
-import ./change { Change }
+import ./change { Change, Stage }
 import ./comparison { Comparison, Entry }
 import ./modules { Module, Owners }
 import ./names { Name }
@@ -19,7 +19,7 @@ pub fn is_complete(state: State, id: Name) -> Bool { survey_of(state, id) is not
 
 // Makes the first change's warnings the accepted list.
 pub fn adopt(edit state: State, id: Name) {
-  change = open_change(state, id)
+  (change, _) = open_change(state, id)
   if state.head is not none {
     fail error.conflict("There's already a list.", code: "already_adopted")
   }
@@ -34,16 +34,37 @@ pub fn adopt(edit state: State, id: Name) {
   }
 
   save_list(edit state, inherited)
-  advance(edit state, id, change.commit)
+  advance(edit state, id, :adopted, change.commit)
 }
 
-pub fn open_change(state: State, id: Name) -> Change {
-  change = error.found(state.changes.get(id))
-  if change.stage is not :open(_) {
-    fail error.conflict("The change is no longer open.", code: "closed")
+// Judges the change afresh, since a waiver or a report may have changed since it last passed.
+// `commit` is what the main branch is at afterward.
+pub fn merge(edit state: State, id: Name, commit: Name, now: Moment) {
+  (change, renames) = open_change(state, id)
+  if change.base is none {
+    fail error.conflict("A maintainer has to adopt the first change.", code: "not_adopted")
   }
 
-  change
+  compared = compare(state, renames, complete_survey(state, id))
+  found = verdict.judge(compared, state.modules.all().to_map(), now)
+  if not found.passes() {
+    fail error.conflict("A module has no room for the new warnings.", code: "over_allowance")
+  }
+
+  for name, charge in found.charges {
+    change_budget(edit state, name, budget => budget.settle(charge.fixed, charge.introduced, now))
+  }
+
+  save_list(edit state, compared.kept + compared.introduced)
+  advance(edit state, id, :merged(found), commit)
+}
+
+// Returns the change and its renames, and fails unless it's open.
+pub fn open_change(state: State, id: Name) -> (Change, Map<Text, Text>) {
+  change = error.found(state.changes.get(id))
+  :open(renames) =
+    change.stage else fail error.conflict("The change is no longer open.", code: "closed")
+  (change, renames)
 }
 
 fn survey_of(state: State, id: Name) -> Survey? {
@@ -88,10 +109,8 @@ fn save_list(edit state: State, take entries: List<Entry>) {
 
 // The other open changes were built without this one. Judged against the new list, they would be
 // blamed for the warnings that it fixed, and credited with fixing those that it added.
-fn advance(edit state: State, id: Name, commit: Name) {
-  for open_id in state.open_changes() {
-    state.close_change(open_id, if open_id == id { :adopted } else { :stale })
-  }
-
+fn advance(edit state: State, id: Name, stage: Stage, commit: Name) {
+  state.close_change(id, stage)
+  for other_id in state.open_changes() { state.close_change(other_id, :stale) }
   state.head = commit
 }

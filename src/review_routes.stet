@@ -17,6 +17,7 @@ pub fn add_routes(edit router: http.Router<Text>) {
     group.read("GET /warnings", list_accepted)
     group.read("GET /changes/:id", show)
     group.write("POST /changes/:id/adopt", adopt)
+    group.write("POST /changes/:id/merge", merge)
   })
 }
 
@@ -54,6 +55,15 @@ fn show(caller: SignedIn<Text>, request: Request, id: Name) -> ChangeView {
 fn adopt(caller: Maintainer, request: Request, id: Name) -> Response {
   database.write(request, caller, (state, _) => {
     review.adopt(edit state, id)
+    http.empty(204)
+  })
+}
+
+data Landing is Json { commit: Name }
+
+fn merge(builder: Builder, request: Request, id: Name, landing: Landing) -> Response {
+  database.write(request, builder.caller, (state, tx) => {
+    review.merge(edit state, id, landing.commit, tx.now)
     http.empty(204)
   })
 }

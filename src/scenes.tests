@@ -86,3 +86,7 @@ pub fn set_up_and_adopt() -> TestClient {
   expect maintainer().post("/changes/v1/adopt", "").status() == 204
   builder
 }
+
+pub fn merge(builder: TestClient, id: Str) -> Reply {
+  builder.post("/changes/{id}/merge", json.object().put("commit", id).finish())
+}

@@ -33,7 +33,7 @@ pub fn warning_view(entry: Entry) -> WarningView {
 }
 
 // A first change is `ready` once it can be adopted.
-pub type Status = waiting | ready | passed | refused | withdrawn | stale | adopted
+pub type Status = waiting | ready | passed | refused | withdrawn | stale | adopted | merged
 pub type Progress = missing | failed | built
 
 pub data ChargeView { name: Name, introduced: Int, fixed: Int, room: Int, fits: Bool }
@@ -70,6 +70,7 @@ pub fn change_view(state: State, id: Name, change: Change, now: Moment) -> Chang
     :withdrawn => view.status = :withdrawn
     :stale => view.status = :stale
     :adopted => view.status = :adopted
+    :merged(found) => view.show(:merged, found)
   }
 
   view
