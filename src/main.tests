@@ -266,3 +266,19 @@ test "whatever fails, a merge is kept once it's acknowledged, and a retry doesn'
     expect ci.get("/warnings").int_at("warnings.size") == 2
   })
 }
+
+test "a retired platform's warnings aren't counted as fixed, and aren't new when it returns" {
+  with_server(() => {
+    ci = set_up_and_adopt()
+    _ = open_change(ci, "v2", base: "v1")
+    _ = report(ci, "v2", "linux", [])
+    expect maintainer().delete("/platforms/mac").status() == 204
+    expect ci.get("/platforms").json_at("platforms") == `["linux"]`
+    expect merge(ci, "v2").status() == 204
+    expect standing("blas") == (2, 3, 1, 0)
+
+    _ = maintainer().put("/platforms/mac", "")
+    propose(ci, "v3", base: "v2", old_warnings())
+    expect ci.get("/changes/v3").int_at("introduced.size") == 0
+  })
+}
