@@ -1,6 +1,8 @@
 // These tests run the real server on a simulated network, disk and clock.
 import tasks
-import server/scenarios { anonymous, kill, start, wait }
+import server/access_test { Customer }
+import server/request_search
+import server/scenarios { TestClient, anonymous, kill, start, wait }
 import ./scenes {
   merge, old_warnings, propose, set_up_and_adopt, grant_waiver, issue_token, maintainer,
   open_change, report, set_up, standing, unused,
@@ -281,4 +283,90 @@ test "a retired platform's warnings aren't counted as fixed, and aren't new when
     propose(ci, "v3", base: "v2", old_warnings())
     expect ci.get("/changes/v3").int_at("introduced.size") == 0
   })
+}
+
+test "each route refuses the roles that may not use it" {
+  with_server(() => {
+    ci = set_up_and_adopt()
+    ann = issue_token("ann", "contributor")
+    for_maintainers = [
+      "GET /tokens",
+      "POST /tokens",
+      "DELETE /tokens/ci",
+      "PUT /platforms/vax",
+      "DELETE /platforms/mac",
+      "PUT /modules/lu",
+      "POST /modules/lu/waivers",
+      "DELETE /modules/lu/waivers/1",
+      "POST /changes/v1/adopt",
+    ]
+
+    for_builders = [
+      "GET /platforms",
+      "GET /modules",
+      "GET /warnings",
+      "PUT /changes/v2",
+      "DELETE /changes/v1",
+      "PUT /changes/v1/reports/mac",
+      "POST /changes/v1/merge",
+    ]
+
+    for route in for_maintainers { expect status_of(ci, route) == 403 }
+    for route in for_maintainers[..] + for_builders {
+      expect status_of(ann, route) == 403 and status_of(anonymous(), route) == 401
+    }
+
+    expect status_of(anonymous(), "GET /changes/v1") == 401
+  })
+}
+
+fn status_of(client: TestClient, route: Str) -> Int {
+  (method, path) = route.cut(' ')
+  client.call(method, path else panic("a route has a path"), "").status()
+}
+
+// Takes one contributor through a waiver, a merge and a change that is still open. The head keeps
+// its name, since looking it up would show one set-up another's warnings, as staff may see them.
+fn set_up_contributor(name: Str) -> Customer {
+  (contributor, ci) = (issue_token(name, "contributor"), issue_token("ci-{name}", "builder"))
+  _ = grant_waiver("lu", 2, lasting: 24h)
+  for id in ["{name}-merged", "{name}-open"] {
+    _ = open_change(ci, id, base: "v1", author: name)
+    warnings = old_warnings() + [unused(id, "lu/solve.c", 1)]
+    for platform in ["linux", "mac"] { _ = report(ci, id, platform, warnings) }
+    if id.ends_with("merged") {
+      expect ci.post("/changes/{id}/merge", `{"commit":"v1"}`).status() == 204
+    }
+
+    expect contributor.get("/changes/{id}").status() == 200
+  }
+
+  Customer {
+    people: [contributor],
+    staff: [maintainer(), ci],
+    staff_only: [
+      "/tokens/*",
+      "/platforms/*",
+      "/modules/*",
+      "/warnings",
+      "PUT POST DELETE /changes/*",
+    ],
+  }
+}
+
+fn with_adopted_list(scene: fn()) {
+  with_server(() => {
+    _ = set_up_and_adopt()
+    scene()
+  })
+}
+
+test "each route keeps contributors apart" {
+  set_time_limit(5m)
+  access_test.run(with_adopted_list, set_up_contributor)
+}
+
+// This sends thousands of generated requests, and fails if one breaks a rule, panics or gets a 500.
+test "no sequence of requests breaks a rule" (seed: request_search.Seed) {
+  request_search.run(with_adopted_list, seed, set_up_contributor)
 }

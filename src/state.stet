@@ -2,6 +2,7 @@
 import error
 import server/saved_state { Tx }
 import server/store
+import ./budget { Budget }
 import ./change { Change, Stage }
 import ./comparison { Entry }
 import ./modules { Module }
@@ -69,9 +70,52 @@ pub State is saved_state.Stored {
     if @tokens.find(it => it.hash, hash) is none { fail error.new(401, code: "token_revoked") }
   }
 
-  fn rules(_before: State, after: State, edit _tx: Tx) {
+  // No route may even try to break one of these. If one does, it saves nothing.
+  fn rules(before: State, after: State, edit tx: Tx) {
     // A new table won't compile until it's listed here.
-    State { tokens: _, platforms: _, modules: _, changes: _, reports: _, head: _, accepted: _ } =
-      after
+    State { tokens: _, platforms: _, modules, changes, reports: _, head, accepted } = after
+    is_maintainer = tx.role >= maintainer_rank
+
+    // The allowances are set before the first list is adopted, and bind from then on.
+    if before.head is not none {
+      tx.guard_rule("the accepted list is never started again", head is not none)
+
+      only_by_waiver = modules.all_changes(before.modules, (_, was, now) => {
+        rises_only_by_waiver(budget_of(was), budget_of(now), is_maintainer, tx.now)
+      })
+
+      tx.guard_rule("an allowance rises only by a maintainer's waiver", only_by_waiver)
+
+      within_allowance = modules.all_changes(before.modules, (_, was, now) => {
+        budget_of(now).warnings <= max(budget_of(was).warnings, budget_of(now).allowance(tx.now))
+      })
+
+      tx.guard_rule("warnings are added only within the allowance", within_allowance)
+    }
+
+    listed = accepted.total_change(before.accepted, entries => entries.size)
+    charged = modules.total_change(before.modules, entry => entry.budget.warnings)
+    tx.guard_rule("as many warnings are charged as are accepted", listed == charged)
+
+    all_built = changes.all_changes(before.changes, (id, _, change) => {
+      change?.stage is not some(:adopted | :merged(_)) or before.is_built_everywhere(id)
+    })
+
+    tx.guard_rule("a change lands only once every platform has built it", all_built)
   }
+}
+
+// A module that doesn't exist has no allowance.
+fn budget_of(entry: Module?) -> Budget {
+  if entry is some(known) { known.budget } else { Budget { limit: 0 } }
+}
+
+fn rises_only_by_waiver(was: Budget, now: Budget, is_maintainer: Bool, time: Moment) -> Bool {
+  now.limit <= was.limit and (is_maintainer or now.allowance(time) <= was.allowance(time))
+}
+
+fn State.is_built_everywhere(self, id: Name) -> Bool {
+  @platforms.all().keys().all(platform => {
+    @reports.read((id, platform), report => report is :built(_)) == true
+  })
 }
