@@ -7,11 +7,16 @@ import ./access { Builder }
 import ./change { Change }
 import ./names { Name }
 import ./review
-import ./state { database }
+import ./state { database, State }
 import ./survey { Report }
 import ./warning { FilePath, plain_path, Reported }
 
 const max_open_changes = 1000
+
+// These are for all of a change's reports together, so that any change can be judged in one
+// request.
+const max_reported_warnings = 200_000
+const max_reported_bytes = 32 << 20
 
 // A report, or a change that renames every file, is much larger than other requests.
 const large_body = http.Options { max_body: 16 << 20, cpu: 5s }
@@ -76,8 +81,22 @@ fn report(builder: Builder, request: Request, id: Name, platform: Name, build: B
     _ = review.open_change(state, id)
     if not state.platforms.has(platform) { fail error.not_found("There's no such platform.") }
     state.reports.put((id, platform), sent)
+    check_size(state, id)
     http.empty(204)
   })
+}
+
+fn check_size(state: State, id: Name) {
+  var count = 0, bytes = 0
+  for row in state.reports.all().under(id) {
+    :built(warnings) = row.value() else continue
+    count += warnings.size
+    bytes += warnings.sum(each => each.text_size())
+  }
+
+  if count > max_reported_warnings or bytes > max_reported_bytes {
+    fail error.new(413, "This change's reports are too large together.", code: "too_many_warnings")
+  }
 }
 
 fn withdraw(builder: Builder, request: Request, id: Name) -> Response {

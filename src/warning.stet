@@ -46,6 +46,10 @@ pub fn Reported.to_warning(self) -> Warning {
 // What the warning says, and about which code, with nothing that depends on where that code is.
 pub fn Warning.signature(self) -> Text { "{without_spaces(@source)}\n{without_places(@message)}" }
 
+pub fn Warning.text_size(self) -> Int {
+  @file.size + @message.size + @source.size + @above.size + @below.size
+}
+
 // Spells a path one way, so that `.\src\old\..\a.c` is the same file as `src/a.c`.
 pub fn plain_path(path: Str) -> Text {
   slashed = path.replace("\\", "/")

@@ -1,0 +1,100 @@
+// Runs the largest change that the limits allow through the built server: 16 platforms with 12,500
+// warnings each, no two of them alike. Then it renames every file, fixes one warning, and checks
+// that the merge outlasts a kill.
+import exec
+import json { Json }
+import settings
+import web
+
+const platform_count = 16
+const warnings_each = 12_500
+const token: Literal = "a-long-token-for-the-script"
+
+data Warning is Json {
+  file: Text,
+  line: Int,
+  message: Text,
+  source: Text,
+  before: List<Text>,
+  after: List<Text>,
+}
+
+data Build is Json { status: Text, warnings: List<Warning> }
+data Standing is Json { warnings: Int, allowance: Int }
+data Modules is Json { modules: List<Standing> }
+data Change is Json { status: Text, introduced: List<json.Tree> }
+
+// Starts the server, and waits until it says that it's ready.
+fn start() -> exec.Child {
+  program = settings.program("PROGRAM") else panic("PROGRAM isn't set")
+  options = exec.Start {
+    output: :pipe,
+    error: :inherit,
+    settings: [exec.EnvVar { name: "MAINTAINER_TOKENS", value: "mia:{token}" }],
+    overrides: exec.any_environment(),
+  }
+
+  :started(server) = exec.start(program, options) else panic("the server didn't start")
+  if Exec.stream(server, :output)?.next() is none { panic("the server didn't start") }
+  server
+}
+
+fn send(api: web.Client, method: Literal, path: Url, body: Str, expected_status: Int) {
+  result = api.send(path, web.Request { method, body: :bytes("application/json", body) })
+  :response(response) = result else panic("{method} got no response")
+  if response.status != expected_status { panic("{method} got {response.status}") }
+}
+
+fn build(platform: Int, folder: Str, count: Size) -> Text {
+  warnings = List.filled_by(count, i => Warning {
+    file: "{folder}/solver{i / 20}.c",
+    line: i % 20 * 9 + folder.size,
+    message: "conversion may change 'n{i % 50}' [-Wcheck{platform}]",
+    source: "  int n{i % 50} = count(matrix, rows);",
+    before: ["  double sum{i} = 0.0;", "  check(matrix);"],
+    after: ["  for (i = 0; i < n; i++)", "    sum{i} += x[i];"],
+  })
+
+  json.encode(Build { status: "built", warnings })
+}
+
+fn report_everywhere(api: web.Client, id: Str, folder: Str) {
+  for platform in 0..platform_count {
+    send(
+      api,
+      "PUT",
+      "/changes/{id}/reports/p{platform}",
+      build(platform, folder, warnings_each),
+      204,
+    )
+  }
+}
+
+fn main() {
+  url = settings.url("URL") else panic("URL isn't set")
+  api = web.Client { site: web.site(url), auth: web.bearer_from_secret(token, url), timeout: 60s }
+  var server = start()
+  for platform in 0..platform_count { send(api, "PUT", "/platforms/p{platform}", "", 200) }
+
+  send(api, "PUT", "/changes/v1", `{"author":"ann","commit":"v1"}`, 201)
+  report_everywhere(api, "v1", "src")
+  send(api, "PUT", "/changes/v1/reports/p0", build(0, "src", warnings_each + 1), 413)
+  send(api, "POST", "/changes/v1/adopt", "", 204)
+
+  send(api, "PUT", "/changes/v2", `{"author":"ann","base":"v1","commit":"v2"}`, 201)
+  report_everywhere(api, "v2", "lib/dense")
+  send(api, "PUT", "/changes/v2/reports/p0", build(0, "lib/dense", warnings_each - 1), 204)
+  if api.get_json<Change>("/changes/v2") != (Change { status: "passed", introduced: [] }) {
+    panic("a moved warning was counted as new")
+  }
+
+  send(api, "POST", "/changes/v2/merge", `{"commit":"v2"}`, 204)
+  _ = exec.stop(server, :kill, 0s)
+  server = start()
+  left = platform_count * warnings_each - 1
+  if api.get_json<Modules>("/modules").modules != [Standing { warnings: left, allowance: left }] {
+    panic("the merge is lost")
+  }
+
+  if exec.stop(server, :term, 10s) is not :exited(0) { panic("the server didn't stop cleanly") }
+}
