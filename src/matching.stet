@@ -35,6 +35,14 @@ table Clue       | file: Bool | above: Bool | below: Bool | line: Bool {
   below_only     | false      | false       | true        | false
 }
 
+spec fn shares(clue: Clue, was: Trace, now: Trace) -> Bool {
+  was.signature == now.signature
+    and (not clue.file or was.file == now.file)
+    and (not clue.above or was.above == now.above)
+    and (not clue.below or was.below == now.below)
+    and (not clue.line or was.line == now.line)
+}
+
 // Two warnings share a clue if they have the same key for it.
 fn Clue.key(self, trace: Trace) -> Trace {
   Trace {
@@ -46,26 +54,107 @@ fn Clue.key(self, trace: Trace) -> Trace {
   }
 }
 
+spec fn pairs_only_moves(pairing: Pairing, olds: [Trace], currents: [Trace]) -> Bool {
+  pairing.old_of.size == currents.size
+    and pairing.current_of.size == olds.size
+    and every at in 0..currents.size {
+      if pairing.old_of[at] is some(old_at) {
+        old_at < olds.size and may_have_moved(olds[old_at], currents[at])
+      }
+    }
+}
+
+spec fn leaves_no_pair(clue: Clue, pairing: Pairing, olds: [Trace], currents: [Trace]) -> Bool {
+  pairing.old_of.size == currents.size
+    and pairing.current_of.size == olds.size
+    and every at in 0..currents.size {
+      every old_at in 0..olds.size {
+        if pairing.old_of[at] is none and pairing.current_of[old_at] is none {
+          not shares(clue, olds[old_at], currents[at])
+        }
+      }
+    }
+}
+
 pub fn pair(olds: [Trace], currents: [Trace]) -> Pairing {
+  claim pairs_only_moves(result, olds, currents)
+
+  // No warning is called new while one that it may have moved from is called fixed.
+  claim every at in 0..currents.size {
+    every old_at in 0..olds.size {
+      if result.old_of[at] is none and result.current_of[old_at] is none {
+        not may_have_moved(olds[old_at], currents[at])
+      }
+    }
+  }
+
   var pairing = Pairing(olds.size, currents.size)
-  for clue in Clue.all { pair_by(clue, olds, currents, edit pairing) }
-  while untangle(olds, currents, edit pairing) {}
-  pairing
+  for done, clue in Clue.all {
+    invariant pairs_only_moves(pairing, olds, currents)
+    invariant every tried: Clue {
+      if Int(tried) < done { leaves_no_pair(tried, pairing, olds, currents) }
+    }
+
+    pair_by(clue, olds, currents, edit pairing)
+  }
+
+  prove leaves_no_pair(:file_only, pairing, olds, currents)
+  prove leaves_no_pair(:above_only, pairing, olds, currents)
+  prove leaves_no_pair(:below_only, pairing, olds, currents)
+  spec first_choices = pairing
+  loop {
+    invariant pairs_only_moves(pairing, olds, currents) and pairing.extends(first_choices)
+
+    if not untangle(olds, currents, edit pairing) { return pairing }
+  }
 }
 
 // Pairs up the leftover warnings that share this clue, in the order of their lists.
 fn pair_by(clue: Clue, olds: [Trace], currents: [Trace], edit pairing: Pairing) {
+  proved require pairs_only_moves(pairing, olds, currents)
+  claim pairs_only_moves(pairing, olds, currents) and pairing.extends(old pairing)
+  claim leaves_no_pair(clue, pairing, olds, currents)
+
   var waiting = Map<Trace, List<Size>>()
   for old_at in reverse 0..olds.size {
+    invariant is_filed(clue, waiting, olds)
+    invariant every at in old_at..olds.size {
+      if pairing.current_of[at] is none {
+        waiting.get(clue.key(olds[at])) is some(alike) and alike.has(at)
+      }
+    }
+
     if pairing.current_of[old_at] is none {
       waiting.get_or_insert(clue.key(olds[old_at]), []).push(old_at)
     }
   }
 
   for current_at, current in currents {
+    invariant pairs_only_moves(pairing, olds, currents) and pairing.extends(old pairing)
+    invariant is_filed(clue, waiting, olds)
+    invariant every at in 0..olds.size {
+      if pairing.current_of[at] is none {
+        waiting.get(clue.key(olds[at])) is some(alike) and alike.has(at)
+      }
+    }
+
+    invariant every at in 0..current_at {
+      every old_at in 0..olds.size {
+        if pairing.old_of[at] is none and pairing.current_of[old_at] is none {
+          not shares(clue, olds[old_at], currents[at])
+        }
+      }
+    }
+
     if pairing.old_of[current_at] is not none { continue }
     edit alike = waiting.get(clue.key(current)) else continue
     pairing.link(current_at, alike.pop() else continue)
+  }
+}
+
+spec fn is_filed(clue: Clue, by_key: Map<Trace, List<Size>>, olds: [Trace]) -> Bool {
+  every key, alike in by_key {
+    every at in alike { at < olds.size and shares(clue, olds[at], key) }
   }
 }
 
@@ -73,6 +162,9 @@ fn pair_by(clue: Clue, olds: [Trace], currents: [Trace], edit pairing: Pairing) 
 // for chains of trades that excuse one more warning each, which are a bipartite matching's
 // augmenting paths. It returns false if there are none, and then no pairing excuses more.
 fn untangle(olds: [Trace], currents: [Trace], edit pairing: Pairing) -> Bool {
+  proved require pairs_only_moves(pairing, olds, currents)
+  claim pairs_only_moves(pairing, olds, currents) and pairing.extends(old pairing)
+
   var free = Shelf(olds), paired = Shelf(olds), free_signatures = Set<Text>()
   for old_at, was in olds {
     if pairing.current_of[old_at] is none {
@@ -89,28 +181,30 @@ fn untangle(olds: [Trace], currents: [Trace], edit pairing: Pairing) -> Bool {
 
   var found = false
   for current_at in 0..currents.size {
+    invariant pairs_only_moves(pairing, olds, currents) and pairing.extends(old pairing)
+
     if pairing.old_of[current_at] is not none { continue }
-    if trade_for(current_at, currents, edit free, edit paired, edit pairing) { found = true }
+    (chain, free_at) =
+      find_chain(current_at, currents, edit free, edit paired, pairing) else continue
+    pass_down(chain, free_at, olds, currents, edit pairing)
+    found = true
   }
 
   found
 }
 
-// Searches depth first. Each warning in the chain could use the old one that the next one has.
-fn trade_for(
+// Searches depth first. Each warning in the chain could use the old one that the next one has, and
+// the last could use the free one that is returned with it.
+fn find_chain(
   start: Size,
   currents: [Trace],
   edit free: Shelf,
   edit paired: Shelf,
-  edit pairing: Pairing,
-) -> Bool {
+  pairing: Pairing,
+) -> (List<Size>, Size)? {
   var chain: List<Size> = [start]
   while chain.last() is some(last) {
-    if free.take_for(currents[last]) is some(old_at) {
-      pass_down(chain, old_at, edit pairing)
-      return true
-    }
-
+    if free.take_for(currents[last]) is some(free_at) { return (chain, free_at) }
     if paired.take_for(currents[last]) is some(old_at) {
       chain.push(pairing.current_of[old_at] else panic("a trade never frees an old warning"))
     } else {
@@ -118,17 +212,44 @@ fn trade_for(
     }
   }
 
-  false
+  none
 }
 
 // Gives the chain's last warning a free old one, and each of the others the one that this frees.
-fn pass_down(chain: [Size], free_at: Size, edit pairing: Pairing) {
+// The search isn't proved, so this checks each trade.
+fn pass_down(
+  chain: [Size],
+  free_at: Size,
+  olds: [Trace],
+  currents: [Trace],
+  edit pairing: Pairing,
+) {
+  proved require pairs_only_moves(pairing, olds, currents)
+  require free_at < olds.size, pairing.current_of[free_at] is none
+  claim pairs_only_moves(pairing, olds, currents) and pairing.extends(old pairing)
+
   var offered = free_at
   for current_at in reverse chain {
+    invariant pairs_only_moves(pairing, olds, currents)
+    invariant every at in 0..currents.size {
+      if pairing.old_of[at] is none { (old pairing).old_of[at] is none }
+    }
+
+    invariant every at in 0..olds.size {
+      if pairing.current_of[at] is none { at == offered or (old pairing).current_of[at] is none }
+    }
+
+    (was, now) = (olds[offered], currents[current_at])
+    if not weakest_clues.any(clue => clue.key(was) == clue.key(now)) {
+      panic("each trade is a move")
+    }
+
     freed = pairing.old_of[current_at]
     pairing.link(current_at, offered)
     offered = freed else return
   }
+
+  panic("a chain starts with a warning that has no old one")
 }
 
 // Every other clue includes one of these.

@@ -17,6 +17,9 @@ pub type Pairing {
   }
 
 pub fn Pairing.new(old_count: Size, current_count: Size) -> Pairing {
+  claim result.old_of.size == current_count and result.current_of.size == old_count
+  claim every partner in result.old_of { partner is none }
+
   Pairing { old_of: List.filled(current_count, none), current_of: List.filled(old_count, none) }
 }
 
@@ -27,4 +30,16 @@ pub fn Pairing.link(edit self, current_at: Size, old_at: Size) {
   if @old_of[current_at] is some(freed) { @current_of[freed] = none }
   @old_of[current_at] = old_at
   @current_of[old_at] = current_at
+}
+
+// Every warning that had a partner in `earlier` still has one.
+pub spec fn Pairing.extends(self, earlier: Pairing) -> Bool {
+  @old_of.size == earlier.old_of.size
+    and @current_of.size == earlier.current_of.size
+    and every at in 0..@old_of.size {
+      if @old_of[at] is none { earlier.old_of[at] is none }
+    }
+    and every at in 0..@current_of.size {
+      if @current_of[at] is none { earlier.current_of[at] is none }
+    }
 }
