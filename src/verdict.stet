@@ -1,5 +1,5 @@
 // Charges a change's new warnings against the allowances.
-import ./comparison { Comparison, count_by_module, Entry }
+import ./comparison { charged, Comparison, count_by_module, Entry }
 import ./modules { Module }
 import ./names { Name }
 
@@ -15,18 +15,41 @@ pub fn Charge.fits(self) -> Bool { @introduced <= @room }
 pub fn Verdict.passes(self) -> Bool { @charges.all((_, charge) => charge.fits()) }
 
 pub fn judge(compared: Comparison, modules: Map<Name, Module>, now: Moment) -> Verdict {
-  require compared.introduced.all(entry => modules.has(entry.charged_to))
-  require compared.fixed.all(entry => modules.has(entry.charged_to))
+  claim result.introduced == compared.introduced
+  claim result.passes()
+    == every name, entry in modules { charged(compared.introduced, name) <= entry.budget.room(now) }
+
+  claim every name: Name {
+    (result.charges.get(name)?.introduced else 0) == charged(compared.introduced, name)
+      and (result.charges.get(name)?.fixed else 0) == charged(compared.fixed, name)
+  }
 
   (introduced, fixed) = (count_by_module(compared.introduced), count_by_module(compared.fixed))
   var charges = Map<Name, Charge>()
-  for name, entry in modules {
-    if not introduced.has(name) and not fixed.has(name) { continue }
+  names = (introduced.keys() + fixed.keys()).sorted()
+  for at, name in names {
+    invariant every done in names[..at] { charges.has(done) }
+    invariant every done, charge in charges {
+      charge.introduced == charged(compared.introduced, done)
+        and charge.fixed == charged(compared.fixed, done)
+        and modules.get(done) is some(known)
+        and charge.room == known.budget.room(now)
+    }
+
+    entry = modules.get(name) else panic("a warning's module is never removed")
     charges[name] = Charge {
       introduced: introduced.get(name) else 0,
       fixed: fixed.get(name) else 0,
       room: entry.budget.room(now),
     }
+  }
+
+  prove every name: Name {
+    if introduced.has(name) or fixed.has(name) { names.has(name) }
+  }
+
+  prove every name: Name {
+    if not charges.has(name) { charged(compared.introduced, name) == 0 }
   }
 
   Verdict { charges, introduced: compared.introduced }
