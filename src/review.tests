@@ -1,0 +1,110 @@
+// Edits a small codebase at random, builds it with a toy compiler, and merges each edit.
+import ./budget { Waiver }
+import ./state { Platform }
+import ./warning { Reported, Warning }
+
+type Pick = Int where 0 <= it < 12
+
+type Edit =
+  | add_plain_line(Pick, Pick)
+  | add_warning(Pick, Pick)
+  | delete_line(Pick, Pick)
+  | move_line_to_top(Pick, Pick)
+  | rename(Pick, Bool)  // The Bool says whether the change declares it.
+
+data File { path: Text, lines: List<Text> }
+
+// Every warning is alike, which is the hardest case for matching.
+const careless = "int i;"
+
+fn compile(files: [File]) -> List<Warning> {
+  var found = List<Warning>()
+  for file in files {
+    for at, source in file.lines {
+      if source != careless { continue }
+      reported = Reported {
+        file: file.path,
+        line: at + 1,
+        message: "unused 'i' at {file.path}:{at + 1}",
+        source,
+        before: file.lines[..at],
+        after: file.lines[at + 1..],
+      }
+
+      found.push(reported.to_warning())
+    }
+  }
+
+  found
+}
+
+// Returns the renames that the change declares.
+fn apply(edit files: List<File>, step: Edit, number: Int) -> Map<Text, Text> {
+  var renames = Map<Text, Text>()
+  match step {
+    :add_plain_line(which, at) => files[which % 3].insert_line(at, "f({number % 2});")
+    :add_warning(which, at) => files[which % 3].insert_line(at, careless)
+    :delete_line(which, at) => _ = files[which % 3].remove_line(at)
+    :move_line_to_top(which, at) => if files[which % 3].remove_line(at) is some(line) {
+      files[which % 3].insert_line(0, line)
+    }
+    :rename(which, is_declared) => {
+      path = "{if number % 2 == 0 { "blas" } else { "lu" }}/{number}.c"
+      if is_declared { renames[files[which % 3].path] = path }
+      files[which % 3].path = path
+    }
+  }
+
+  renames
+}
+
+fn File.insert_line(edit self, at: Pick, line: Str) { @lines.insert(at % (@lines.size + 1), line) }
+
+fn File.remove_line(edit self, at: Pick) -> Text? {
+  if @lines.is_empty() { none } else { @lines.remove(at % @lines.size) }
+}
+
+fn submit(edit state: State, id: Name, files: [File], renames: Map<Text, Text>) {
+  state.changes.insert(id, Change {
+    author: "ann",
+    base: state.head,
+    commit: id,
+    stage: :open(renames),
+  })
+
+  state.reports.put((id, "linux"), :built(compile(files)))
+}
+
+fn total_allowance(state: State) -> Int {
+  state.modules.all().values().sum(entry => entry.budget.allowance(Moment.epoch()))
+}
+
+test "only an added warning is new, and only a deleted one lowers the allowance" (
+  steps: List<Edit>,
+) {
+  var state = State {}, files = List<File>()
+  state.platforms.put("linux", Platform {})
+  for name in ["blas", "lu", "other"] {
+    files.push(File { path: "{name}/first.c", lines: [careless, "f(0);", careless, careless] })
+    state.modules.put(name, Module { paths: [name], budget: Budget { limit: steps.size } })
+  }
+
+  submit(edit state, "first", files, Map())
+  adopt(edit state, "first")
+  for number, step in steps {
+    (count_before, allowance_before) = (compile(files).size, total_allowance(state))
+    renames = apply(edit files, step, number)
+    growth = compile(files).size - count_before
+    id: Name = "c{number}"
+    submit(edit state, id, files, renames)
+    expect verdict_on(state, id, renames, Moment.epoch())?.introduced.size == max(growth, 0)
+
+    merge(edit state, id, id, Moment.epoch())
+    expect total_allowance(state) == allowance_before + min(growth, 0)
+    listed = state.accepted.all().values().flat_map(entries => entries)
+    expect listed.size == compile(files).size
+    for (name, entry) in state.modules.all().to_list() {
+      expect entry.budget.warnings == listed.count(each => each.charged_to == name)
+    }
+  }
+}
