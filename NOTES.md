@@ -20,3 +20,30 @@
    expires.
 5. A platform that failed to report never counts as having no warnings.
 6. Contributors see only the warnings that they introduced.
+
+## Other rules that a user would notice
+- A change's fixes don't pay for its new warnings, and a spare place that was used never comes back.
+- Editing a warning's own line, beyond its spacing, fixes the old warning and introduces a new one.
+- Having no lines on one side counts as having the same lines there, so a builder that sends no
+  context lets a warning move to any file.
+- A warning with the same file, line, column, message and source counts once, however often and on
+  however many platforms it's reported. It's fixed when no platform gives it.
+- A file belongs to the module that lists it or its nearest folder. Any other file belongs to
+  `other`, which has no spare places unless a maintainer gives it some before the adoption.
+- A module that is defined after the adoption starts with no allowance. Changing a module's paths
+  only affects new warnings, and modules can't be removed.
+- Fixes first clear a module's overdue warnings, then pay back the waivers in use, starting with the
+  one that expires first, and then lower its lasting allowance. Paying back lowers a waiver's `count`.
+- Waivers add up, and any change may use one. An expired one is listed until it's removed.
+- A verdict is worked out afresh each time, so a change that passed can be refused when it's merged.
+- A platform's latest report on a change replaces its earlier one, even if it says `failed`.
+- A retired platform's warnings stay accepted, and can't be fixed until it reports again.
+- A change's id is never reused. Opening an open change again with the same details is harmless.
+- Merging a change twice gets 409, unless both requests have the same `idempotency-key`.
+- A stale or withdrawn change's reports are dropped, so it shows no warnings. A merged one keeps its
+  verdict.
+- A contributor's token shows the changes whose `author` is its name. It doesn't show the accepted
+  list, and someone else's change gets 404.
+- Names and ids are 1 to 100 letters, digits or any of `. _ - + @`.
+- There may be 16 platforms, 1,000 modules, 200 waivers in a module, 1,000 open changes and 10,000
+  tokens.

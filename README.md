@@ -1,3 +1,88 @@
 # Shrinking Warning Allowance
 
 An HTTP service that lets an old codebase keep its compiler warnings while it refuses new ones.
+Build machines report each proposed change's warnings. The service finds the accepted ones among
+them, wherever they have moved, and charges the rest against their module's allowance.
+
+## Running it
+
+    stet build
+    MAINTAINER_TOKENS=mia:[REDACTED] tmp/main
+
+`MAINTAINER_TOKENS` is a comma-separated list of `name:token`. `HOST` (127.0.0.1), `PORT` (8080),
+`HOSTS` (its public names) and `DATA` (the folder `data`) are optional.
+
+A maintainer names the platforms and modules, and adopts one full build as the accepted list:
+
+    api() { curl -s -w '\n' -X "$1" "127.0.0.1:8080$2" --json "$3" -H 'Authorization: Bearer [REDACTED]'; }
+    api PUT /platforms/linux ''
+    api PUT /modules/blas '{"paths": ["src/blas"], "spare": 1}'
+    api PUT /changes/first '{"author": "mia", "commit": "a1"}'
+    api PUT /changes/first/reports/linux '{"status": "built", "warnings": [
+      {"file": "src/blas/dot.c", "line": 12, "message": "unused i", "source": "int i;", "before": ["{"], "after": ["s = 0;"]},
+      {"file": "src/blas/dot.c", "line": 30, "message": "unused j", "source": "int j;"}]}'
+    api POST /changes/first/adopt ''
+
+Then each push is a change. This one renames the file and fixes a warning, so it passes, and merging
+it lowers the allowance from 3 to 2:
+
+    api PUT /changes/pr7-b2 '{"author": "ann", "base": "a1", "commit": "b2"}'
+    api PUT /changes/pr7-b2/reports/linux '{"status": "built", "warnings": [
+      {"file": "src/blas/ddot.c", "line": 40, "message": "unused i", "source": "int i;", "before": ["{"], "after": ["s = 0;"]}]}'
+    api GET /changes/pr7-b2 ''
+    api POST /changes/pr7-b2/merge '{"commit": "b2"}'
+    api GET /modules ''
+
+## Routes
+
+Callers send a bearer token. A maintainer may do all that a builder may.
+
+| Route | Who | What it does |
+|-|-|-|
+| `POST /tokens` `{name, role}` | maintainer | Issues a token for a `builder` or a `contributor`, and shows it once |
+| `GET /tokens`, `DELETE /tokens/:name` | maintainer | Lists the holders, or revokes one's token |
+| `PUT` or `DELETE /platforms/:name` | maintainer | Adds or retires a platform that has to build every change |
+| `PUT /modules/:name` `{paths, spare?}` | maintainer | Sets a module's folders and files, and before the adoption its spare places |
+| `POST /modules/:name/waivers` `{count, expires, reason}` | maintainer | Raises an allowance until an RFC 3339 time |
+| `DELETE /modules/:name/waivers/:id` | maintainer | Removes a waiver |
+| `POST /changes/:id/adopt` | maintainer | Accepts the first change's warnings, once |
+| `PUT /changes/:id` `{author, base?, commit, renames?}` | builder | Opens a change on the last merged commit. A rename is `{from, to}` |
+| `PUT /changes/:id/reports/:platform` `{status, warnings}` | builder | Reports `built`, with all of a full build's warnings, or `failed` |
+| `POST /changes/:id/merge` `{commit}` | builder | Merges a change that passes. `commit` is the next change's base |
+| `DELETE /changes/:id` | builder | Withdraws a change |
+| `GET /platforms`, `GET /modules` | builder | Lists them, with each module's `warnings`, `allowance`, `room` and `overdue` |
+| `GET /warnings?from=&limit=` | builder | Shows the `head` commit and the accepted list, `limit` files at a time |
+| `GET /changes/:id` | builder, or its author | Shows its `status`, its `charges` and the warnings that it `introduced` |
+
+A change is `waiting` until every platform has built it, and then `passed` or `refused`, or `ready`
+if it's the first. It ends as `merged`, `adopted`, `withdrawn` or `stale`. A merge makes all other
+open changes stale, so rebuild them on the new base under new ids, as a merge queue does.
+
+A warning is `{file, line, column?, message, source, before?, after?}`. `file` is relative to the
+repository, `source` is the line that it points at, and `before` and `after` are a few lines on each
+side. **It has moved** if an accepted warning has the same message and source, and is either in the
+same file (after `renames`) or has the same two lines of code above it or below it. Spacing in code
+is ignored, and so are the file names and line numbers in a message.
+
+A change's reports may have 200,000 warnings and 32 MiB of text together, and one request 16 MiB.
+Merging that many takes about 3 seconds and 600 MB, and merging 5,000 takes under 0.1 seconds.
+
+## What's proved
+
+- Each old warning is paired with at most one current warning, and only with one that it may have
+  moved to. Where pairs are traded to excuse more, that last rule is checked on every trade.
+- A warning is never called new while one that it may have moved from is called fixed.
+- Warnings are compared only once every listed platform has reported a finished build, and a warning
+  is fixed only if every platform that gave it is among those.
+- A change passes exactly when each module has room for the warnings that were found to be new.
+- Settling a merge lowers a module's allowance by its fixes, apart from those that clear overdue
+  warnings, and never raises it for any time. A waiver counts for nothing once it has expired.
+
+**Checked on every saved change:** after the adoption, an allowance rises only by a maintainer's
+waiver, and a module's warnings grow only within it. As many warnings are charged as are accepted,
+and a change lands only if every platform built it.
+
+**Only tested:** making messages, paths and context comparable; joining the platforms' lists;
+following renames; that no other pairing excuses more warnings; finding a file's module; who may see
+and do what; and the routes' use of all these, including races, crashes and a failing disk. The
+service has to trust a builder that says `built` to have sent all of its warnings.
