@@ -28,7 +28,16 @@ spec fn waived(waivers: [Waiver], now: Moment) -> Int {
 }
 
 // How many new warnings a change may add.
-pub fn Budget.room(self, now: Moment) -> Int { max(@allowance(now) - @warnings, 0) }
+pub fn Budget.room(self, now: Moment) -> Int {
+  claim result >= 0
+  claim every added: Int {
+    if added > 0 {
+      (added <= result) == (@warnings + added <= @limit + waived(@waivers, now))
+    }
+  }
+
+  max(@allowance(now) - @warnings, 0)
+}
 
 // How many warnings were merged under waivers that have ended.
 pub fn Budget.overdue(self, now: Moment) -> Int { max(@warnings - @allowance(now), 0) }

@@ -52,6 +52,7 @@ pub fn merge(edit state: State, id: Name, commit: Name, now: Moment) {
   }
 
   for name, charge in found.charges {
+    // allow(slow-guard): it adds up one module's few waivers.
     change_budget(edit state, name, budget => budget.settle(charge.fixed, charge.introduced, now))
   }
 
