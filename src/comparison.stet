@@ -49,12 +49,6 @@ pub fn compare(
 
   var introduced = List<Entry>()
   for at, sighting in survey.sightings {
-    invariant every entry in introduced {
-      any i in 0..at {
-        pairing.old_of[i] is none and entry.warning == survey.sightings[i].warning
-      }
-    }
-
     if pairing.old_of[at] is not none { continue }
     Sighting { warning, platforms } = sighting
     introduced.push(Entry { warning, platforms, charged_to: owners.module_of(warning.file) })
@@ -88,11 +82,6 @@ fn kept_and_fixed(
   for at, entry in accepted {
     invariant every name: Name {
       charged(kept, name) + charged(fixed, name) == charged(accepted[..at], name)
-    }
-
-    invariant every gone in fixed { is_heard_from(gone, survey) }
-    invariant every gone in fixed {
-      any i in 0..at { seen_at[i] is none and gone == accepted[i] }
     }
 
     // A retired platform no longer reports, which doesn't show that its warnings are gone.

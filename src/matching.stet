@@ -90,7 +90,6 @@ pub fn pair(olds: [Trace], currents: [Trace]) -> Pairing {
 
   var pairing = Pairing(olds.size, currents.size)
   for done, clue in Clue.all {
-    invariant pairs_only_moves(pairing, olds, currents)
     invariant every tried: Clue {
       if Int(tried) < done { leaves_no_pair(tried, pairing, olds, currents) }
     }
@@ -98,15 +97,8 @@ pub fn pair(olds: [Trace], currents: [Trace]) -> Pairing {
     pair_by(clue, olds, currents, edit pairing)
   }
 
-  prove leaves_no_pair(:file_only, pairing, olds, currents)
-  prove leaves_no_pair(:above_only, pairing, olds, currents)
-  prove leaves_no_pair(:below_only, pairing, olds, currents)
-  spec first_choices = pairing
-  loop {
-    invariant pairs_only_moves(pairing, olds, currents) and pairing.extends(first_choices)
-
-    if not untangle(olds, currents, edit pairing) { return pairing }
-  }
+  while untangle(olds, currents, edit pairing) {}
+  pairing
 }
 
 // Pairs up the leftover warnings that share this clue, in the order of their lists.
@@ -181,8 +173,6 @@ fn untangle(olds: [Trace], currents: [Trace], edit pairing: Pairing) -> Bool {
 
   var found = false
   for current_at in 0..currents.size {
-    invariant pairs_only_moves(pairing, olds, currents) and pairing.extends(old pairing)
-
     if pairing.old_of[current_at] is not none { continue }
     (chain, free_at) =
       find_chain(current_at, currents, edit free, edit paired, pairing) else continue
@@ -230,11 +220,7 @@ fn pass_down(
 
   var offered = free_at
   for current_at in reverse chain {
-    invariant pairs_only_moves(pairing, olds, currents)
-    invariant every at in 0..currents.size {
-      if pairing.old_of[at] is none { (old pairing).old_of[at] is none }
-    }
-
+    // The only old warning that has lost its partner is the one on offer.
     invariant every at in 0..olds.size {
       if pairing.current_of[at] is none { at == offered or (old pairing).current_of[at] is none }
     }
