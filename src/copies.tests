@@ -1,0 +1,121 @@
+// Runs the server on routines that were copied from one another, so that their warnings are alike
+// in the two nearest lines on each side.
+import server/scenarios { Reply, kill, start }
+import ./main
+import ./scenes { maintainer, merge, open_change, report, standing }
+import ./warning { FilePath, Reported }
+
+with scenarios
+
+fn routine(name: Str, file: FilePath, line: Size) -> Reported {
+  Reported {
+    file,
+    line,
+    message: "unused j",
+    source: "int j;",
+    before: ["double {name}(int n)", "\{", "int i;"],
+    after: ["double s = 0;", "i = 0;"],
+  }
+}
+
+// Opens a change, builds it on the only platform, and returns what's shown of it.
+fn judged(id: Str, base: Text?, warnings: List<Reported>) -> Reply {
+  expect open_change(maintainer(), id, base).status() == 201
+  expect report(maintainer(), id, "linux", warnings).status() == 204
+  maintainer().get("/changes/{id}")
+}
+
+// The commit v1 is adopted with these warnings. Module blas has no spare place, and lu has one.
+fn with_accepted(warnings: List<Reported>, scene: fn()) {
+  scenarios.run(main.main, settings: scenes.settings, () => {
+    _ = maintainer().put("/platforms/linux", "")
+    _ = maintainer().put("/modules/blas", `{"paths":["blas"]}`)
+    _ = maintainer().put("/modules/lu", `{"paths":["lu"],"spare":1}`)
+    _ = judged("v1", base: none, warnings)
+    expect maintainer().post("/changes/v1/adopt", "").status() == 204
+    scene()
+  })
+}
+
+fn expect_refused_for(change: Reply, file: Str, line: Int) {
+  expect (change.text_at("status"), change.int_at("introduced.size")) == ("refused", 1)
+  expect (change.text_at("introduced.0.file"), change.int_at("introduced.0.line")) == (file, line)
+}
+
+fn expect_only_moves(change: Reply) {
+  expect change.text_at("status") == "passed"
+  expect change.json_at("introduced") == "[]" and change.json_at("charges") == "[]"
+}
+
+test "a copy that takes its original's line is the new one" {
+  with_accepted([routine("ddot", "blas/dot.c", 4)], () => {
+    current = [routine("sdot", "blas/dot.c", 4), routine("ddot", "blas/dot.c", 14)]
+    expect_refused_for(judged("v2", base: "v1", current), "blas/dot.c", 4)
+  })
+}
+
+test "a copy below its original is the new one, even if no line tells them apart" {
+  with_accepted([routine("ddot", "blas/dot.c", 4)], () => {
+    current = [routine("ddot", "blas/dot.c", 4), routine(each("sdot", "ddot"), "blas/dot.c", 14)]
+    expect_refused_for(judged("v2", base: "v1", current), "blas/dot.c", 14)
+  })
+}
+
+test "a copy is charged to its own module when its original moves to another" {
+  with_accepted([routine("ddot", "blas/dot.c", 4)], () => {
+    current = [routine("cdot", "blas/cdot.c", 4), routine("ddot", "lu/ddot.c", 4)]
+    change = judged("v2", base: "v1", current)
+    expect_refused_for(change, "blas/cdot.c", 4)
+    expect change.json_at("charges")
+      == `[{"module":"blas","introduced":1,"fixed":0,"room":0,"fits":false}]`
+  })
+}
+
+test "the copy that is gone is the one that was fixed" {
+  with_accepted([routine("cdot", "blas/cdot.c", 4), routine("ddot", "lu/ddot.c", 4)], () => {
+    change = judged("v2", base: "v1", [routine("ddot", "lu/dot.c", 4)])
+    expect change.text_at("status") == "passed"
+    expect change.json_at("charges")
+      == `[{"module":"blas","introduced":0,"fixed":1,"room":0,"fits":true}]`
+    expect merge(maintainer(), "v2").status() == 204
+    expect standing("blas") == (0, 0, 0, 0) and standing("lu") == (1, 2, 1, 0)
+  })
+}
+
+test "a further line below tells a copy from its original" {
+  var was = routine("ddot", "blas/dot.c", 4), negated = routine("ddot", "blas/dot.c", 4)
+  was.after.push("return s;")
+  negated.after.push("return -s;")
+  with_accepted([was], () => {
+    current = [Reported { ..was, line: 14 }, negated]
+    expect_refused_for(judged("v2", base: "v1", current), "blas/dot.c", 4)
+  })
+}
+
+test "a warning with no copy may move even though its further lines differ" {
+  with_accepted([routine("ddot", "blas/dot.c", 4)], () => {
+    expect_only_moves(judged("v2", base: "v1", [routine("xdot", "lu/xdot.c", 9)]))
+  })
+}
+
+// The data folder of a release that kept only two lines on each side, without its padding. It was
+// set up as in `with_accepted`, with ddot at blas/dot.c:4.
+const two_line_store = embed "../test/two_line_store/"
+
+test "a list that was saved without further lines can tell a copy after its next merge" {
+  files = two_line_store.map(((name, bytes)) => ("data/{name}", bytes))
+  scenarios.run(
+    main.main,
+    settings: scenes.settings,
+    files: files.map(file => (file.0[..], file.1)),
+    () => {
+      expect standing("blas") == (1, 1, 0, 0)
+      expect_only_moves(judged("v2", base: "v1", [routine("ddot", "blas/dot.c", 4)]))
+      expect merge(maintainer(), "v2").status() == 204
+      kill()
+      start([])
+      current = [routine("sdot", "blas/dot.c", 4), routine("ddot", "blas/dot.c", 14)]
+      expect_refused_for(judged("v3", base: "v2", current), "blas/dot.c", 4)
+    },
+  )
+}
