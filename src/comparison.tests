@@ -1,6 +1,8 @@
+import random
 import ./budget { Budget }
 import ./modules { Module }
 import ./survey { Report }
+import ./warning { Reported }
 
 fn unused(variable: Str, file: Str, line: Size, context: Str = "same") -> Warning {
   Warning {
@@ -58,4 +60,145 @@ test "a warning on a platform that no longer reports isn't fixed" {
   expect compare_with(accepted, [was]).kept == accepted
   expect compare_with(accepted, [])
     == Comparison { kept: [in_blas(was, ["vax"])], fixed: [], introduced: [] }
+}
+
+// The rest of this file checks which warning is blamed, against a plain model of the README's rule
+// that reads the lines as a builder sends them.
+
+// How well two warnings match. The first part that differs decides, and more is better.
+data Rank { by_nearest: Int, above: Int, below: Int, is_unmoved: Bool }
+Rank is Ordered
+
+// Zero means that it can't be a move.
+table rank_by_nearest(same_file: Bool, same_above: Bool, same_below: Bool) -> Int {
+  true  | true  | true  => 7
+  true  | true  | false => 6
+  true  | false | true  => 5
+  false | true  | true  => 4
+  true  | false | false => 3
+  false | true  | false => 2
+  false | false | true  => 1
+  false | false | false => 0
+}
+
+fn rank(was: Reported, now: Reported) -> Rank {
+  by_nearest = rank_by_nearest(
+    was.file == now.file,
+    was.before.last_items(2) == now.before.last_items(2),
+    was.after.first_items(2) == now.after.first_items(2),
+  )
+
+  Rank {
+    by_nearest,
+    above: min(was.before.common_suffix(now.before).size, 10),
+    below: min(was.after.common_prefix(now.after).size, 10),
+    is_unmoved: by_nearest == 7 and was.line == now.line,
+  }
+}
+
+// A drawn warning's column is its position in its list, and these name it by that.
+data Move { from: Int, to: Int }
+
+// Takes the best pair that is left until there is none, and never trades.
+fn best_first(olds: [Reported], currents: [Reported]) -> List<Move> {
+  var possible = List<(Rank, Move)>()
+  for to, now in reverse currents {
+    for from, was in reverse olds { possible.push((rank(was, now), Move { from, to })) }
+  }
+
+  possible.sort_by(each => each.0)
+  var taken = List<Move>()
+  for (ranked, move) in reverse possible {
+    is_free = taken.all(other => other.from != move.from and other.to != move.to)
+    if ranked.by_nearest > 0 and is_free { taken.push(move) }
+  }
+
+  taken.sorted_by(move => move.from)
+}
+
+// Each accepted warning is charged to a module of its own, which shows where it went.
+fn moves_found(olds: [Reported], currents: [Reported]) -> List<Move> {
+  accepted = List.filled_by(olds.size, at => {
+    Entry { warning: olds[at].to_warning(), platforms: ["linux"], charged_to: "{at}" }
+  })
+
+  compare_with(accepted, currents.map(now => now.to_warning())).kept.map(entry => Move {
+    from: entry.charged_to.to_int() else panic("it's a position"),
+    to: entry.warning.column else panic("it's a position"),
+  })
+}
+
+// Going outward from a warning, these are one routine's lines with a few edits. They may run out
+// early, or go on past the ten that count.
+fn copied_lines(edit rng: random.Rng, near_variety: Int) -> List<Text> {
+  var lines = List<Text>()
+  for at in 0..(if rng.below(4) == 0 { rng.below(12) } else { 12 }) {
+    version = if at < 2 { rng.below(near_variety) } else { rng.below(6) / 5 }
+    lines.push("f{at}({version});")
+  }
+
+  lines
+}
+
+// They're in the order of their files and lines, as a survey has them.
+fn copies(edit rng: random.Rng, most: Int, files: Int, near_variety: Int) -> List<Reported> {
+  var drawn = List<Reported>()
+  for _ in 0..most - rng.below(3) {
+    drawn.push(Reported {
+      file: "{rng.below(files)}.c",
+      line: rng.below(3),
+      message: "unused j",
+      source: "int j;",
+      before: copied_lines(edit rng, near_variety).reversed(),
+      after: copied_lines(edit rng, near_variety),
+    })
+  }
+
+  drawn.sort_by(each => (each.file[..], each.line))
+  for at in 0..drawn.size { drawn[at].column = at }
+  drawn
+}
+
+// Draws accepted and current warnings. With little variety most are rivals for each other, and with
+// more, pairs often have to be traded.
+fn for_drawn_changes(seed: u64, try_change: fn([Reported], [Reported])) {
+  var rng = random.new(seed)
+  for most in [2, 4, 4, 6, 6, 12, 12, 60] {
+    (files, near_variety) = (1 + rng.below(most), 1 + rng.below(most.isqrt() + 1))
+    olds = copies(edit rng, most, files, near_variety)
+    try_change(olds, copies(edit rng, most, files, near_variety))
+  }
+}
+
+test "no warning is called new or fixed while a worse match takes its place" (seed: u64) {
+  for_drawn_changes(seed, (olds, currents) => {
+    moves = moves_found(olds, currents)
+    introduced = currents.filter(now => moves.all(move => now.column != move.to))
+    fixed = olds.filter(was => moves.all(move => was.column != move.from))
+    for move in moves {
+      (was, now) = (olds[move.from], currents[move.to])
+      for other in introduced { expect rank(was, other) <= rank(was, now) }
+      for other in fixed { expect rank(other, now) <= rank(was, now) }
+    }
+  })
+}
+
+test "the best matches are paired first, unless another pairing excuses more" (seed: u64) {
+  for_drawn_changes(seed, (olds, currents) => {
+    (found, expected) = (moves_found(olds, currents), best_first(olds, currents))
+    if found.size <= expected.size { expect found == expected }
+  })
+}
+
+fn nearest_only(warnings: [Reported]) -> List<Reported> {
+  warnings.map(each => {
+    Reported { ..each, before: each.before.last_items(2), after: each.after.first_items(2) }
+  })
+}
+
+test "further lines never change how many warnings are excused" (seed: u64) {
+  for_drawn_changes(seed, (olds, currents) => {
+    expect moves_found(olds, currents).size
+      == moves_found(nearest_only(olds), nearest_only(currents)).size
+  })
 }
