@@ -19,7 +19,7 @@ const max_reported_warnings = 200_000
 const max_reported_bytes = 32 << 20
 
 // A report, or a change that renames every file, is much larger than other requests.
-const large_body = http.Options { max_body: 16 << 20, cpu: 5s }
+const large_body = http.Options { max_body: 16 << 20, cpu: 5s, memory: 512 << 20 }
 
 pub fn add_routes(edit router: http.Router<Text>) {
   router.write("DELETE /changes/:id", withdraw)

@@ -15,6 +15,10 @@ import ./review_routes
 import ./state { database, maintainer_rank }
 import ./token_routes
 
+// A merge may rewrite the whole accepted list, and save each new warning again in its verdict. With
+// their further lines, the largest lists take more than the store's usual 64 MiB.
+const store_options = saved_state.Options { max_change_bytes: 256 << 20 }
+
 fn add_routes(edit router: http.Router<Text>) {
   token_routes.add_routes(edit router)
   platform_routes.add_routes(edit router)
@@ -33,7 +37,7 @@ fn main() {
 
   // Check the settings first, since opening the data may upgrade it, and that can't be undone.
   http_config.validate(host)
-  with saved_state.Store = database.open() {
+  with saved_state.Store = database.open(store_options) {
     cores.each(config.core_count(port), _ => {
       http.serve(
         host,

@@ -10,7 +10,7 @@ import ./state { database }
 import ./views { change_view, ChangeView, warning_view, WarningView }
 
 // These go through all of the codebase's warnings.
-const whole_list = http.Options { cpu: 20s, memory: 1 << 30 }
+const whole_list = http.Options { cpu: 20s, memory: 2 << 30 }
 
 pub fn add_routes(edit router: http.Router<Text>) {
   router.with(whole_list, group => {

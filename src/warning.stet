@@ -1,5 +1,6 @@
 // A compiler's warning, and the parts of it that stay the same when its code moves.
 import json { Json }
+import xxh
 
 pub type Filled = Text where not it.is_empty(), "can't be empty"
 pub type FilePath = Text where it.size <= 4096 and not plain_path(it).is_empty(), "must be a path"
@@ -17,7 +18,14 @@ pub data Reported is Json {
   after: List<Text> = [],
 }
 
-// `above` and `below` are the nearest lines of code on each side, without their spacing.
+// Stands for a line of code in eight bytes, however long it is. These are saved, so the hash
+// mustn't change.
+pub type LineHash = u64
+
+fn hash_of(code: Str) -> LineHash { xxh.xxh64(code) }
+
+// `above` and `below` are the nearest lines of code on each side, without their spacing. The
+// further lines go on outward from those.
 pub data Warning {
   file: Text,
   line: Position,
@@ -26,26 +34,40 @@ pub data Warning {
   source: Text,
   above: Text,
   below: Text,
+  further_above: List<LineHash> = [],
+  further_below: List<LineHash> = [],
 }
 
 // One line is too often just a brace, and more than two are too often edited.
-const context_lines = 2
+const nearest_lines = 2
+
+// How many lines count on each side, including the nearest.
+const counted_lines = 10
 
 pub fn Reported.to_warning(self) -> Warning {
+  (before, after) = (code_lines(@before), code_lines(@after))
   Warning {
     file: plain_path(@file),
     line: @line,
     column: @column,
     message: @message,
     source: @source.trim(),
-    above: code_lines(@before).last_items(context_lines).join("\n"),
-    below: code_lines(@after).first_items(context_lines).join("\n"),
+    above: before.last_items(nearest_lines).join("\n"),
+    below: after.first_items(nearest_lines).join("\n"),
+    further_above: further_lines(before.last_items(counted_lines).reversed()),
+    further_below: further_lines(after.first_items(counted_lines)),
   }
+}
+
+fn further_lines(outward: [Text]) -> List<LineHash> {
+  if outward.size <= nearest_lines { return [] }
+  outward[nearest_lines..].map(line => hash_of(line))
 }
 
 // What the warning says, and about which code, with nothing that depends on where that code is.
 pub fn Warning.signature(self) -> Text { "{without_spaces(@source)}\n{without_places(@message)}" }
 
+// The further lines aren't kept as text, so the limit on how many warnings there are bounds them.
 pub fn Warning.text_size(self) -> Int {
   @file.size + @message.size + @source.size + @above.size + @below.size
 }

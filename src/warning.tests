@@ -25,6 +25,18 @@ test "the context is the two nearest lines of code on each side" {
   expect (warning.above, warning.source, warning.below) == ("a=1;\nb=2;", "int i;", "c=3;\nd=4;")
 }
 
+test "the further lines are the third to the tenth lines of code, and don't count as text" {
+  outward = List.filled_by(12, at => "  f( {at + 1} );\r").flat_map(line => [line, " "])
+  near = Reported { file: "a.c", line: 9, message: "unused", source: "int i;" }
+  warning = Reported { ..near, before: outward.reversed(), after: outward }.to_warning()
+  expected = List.filled_by(8, at => hash_of("f({at + 3});"))
+  expect warning.further_above == expected and warning.further_below == expected
+
+  short = Reported { ..near, before: outward[..4].reversed(), after: outward[..4] }.to_warning()
+  expect short == Warning { ..warning, further_above: [], further_below: [] }
+  expect short.text_size() == warning.text_size()
+}
+
 test "a message's files and line numbers aren't part of the signature" {
   (was, now) = each(
     ("shadows 'n' at lu.c:12:5", "shadows 'n' at dense/solve.cpp:140:17"),

@@ -1,6 +1,6 @@
 // Runs the largest change that the limits allow through the built server: 16 platforms with 12,500
-// warnings each, no two of them alike. Then it renames every file, fixes one warning, and checks
-// that the merge outlasts a kill.
+// warnings each, no two of them alike, with nearly 32 MiB of text and ten lines on each side. Then
+// it renames every file, fixes one warning, and checks that the merge outlasts a kill.
 import exec
 import json { Json }
 import settings
@@ -46,16 +46,24 @@ fn send(api: web.Client, method: Literal, path: Url, body: Str, expected_status:
 }
 
 fn build(platform: Int, folder: Str, count: Size) -> Text {
+  further = List.filled_by(8, at => "  work[{at}] = scale * matrix[rows * {at} + column];")
   warnings = List.filled_by(count, i => Warning {
     file: "{folder}/solver{i / 20}.c",
     line: i % 20 * 9 + folder.size,
-    message: "conversion may change 'n{i % 50}' [-Wcheck{platform}]",
+    message: "conversion may change the value of 'n{i % 50}' [-Wcheck{platform}]",
     source: "  int n{i % 50} = count(matrix, rows);",
-    before: ["  double sum{i} = 0.0;", "  check(matrix);"],
-    after: ["  for (i = 0; i < n; i++)", "    sum{i} += x[i];"],
+    before: further + ["  double sum{i} = 0.0;", "  check(matrix);"],
+    after: ["  for (i = 0; i < n; i++)", "    sum{i} += x[i];"] + further,
   })
 
   json.encode(Build { status: "built", warnings })
+}
+
+// Nearly 16 MiB of the shortest lines, which take the most memory for their size.
+fn build_of_short_lines() -> Text {
+  lines = List<Text>.filled(10, ";")
+  warning = Warning { file: "a", line: 1, message: "m", source: "", before: lines, after: lines }
+  json.encode(Build { status: "built", warnings: List.filled(112_000, warning) })
 }
 
 fn report_everywhere(api: web.Client, id: Str, folder: Str) {
@@ -77,6 +85,7 @@ fn main() {
   for platform in 0..platform_count { send(api, "PUT", "/platforms/p{platform}", "", 200) }
 
   send(api, "PUT", "/changes/v1", `{"author":"ann","commit":"v1"}`, 201)
+  send(api, "PUT", "/changes/v1/reports/p0", build_of_short_lines(), 204)
   report_everywhere(api, "v1", "src")
   send(api, "PUT", "/changes/v1/reports/p0", build(0, "src", warnings_each + 1), 413)
   send(api, "POST", "/changes/v1/adopt", "", 204)
