@@ -1,5 +1,6 @@
 // Compares a change's warnings with the accepted list.
-import ./matching { trace_of }
+import ./clues { trace_of }
+import ./matching
 import ./modules { Owners }
 import ./names { Name }
 import ./survey { Sighting, Survey }
