@@ -1,7 +1,17 @@
 // What a warning is recognized by, and what two warnings may have in common.
-import ./warning { Warning }
+import ./warning { LineHash, Warning }
 
-pub data Trace { signature: Text, file: Text, line: Int, above: Text, below: Text }
+// `above` and `below` are the nearest lines, which say whether a warning may have moved. The lists
+// have all the lines, going outward, and only choose among moves.
+pub data Trace {
+  signature: Text,
+  file: Text,
+  line: Int,
+  above: Text,
+  below: Text,
+  lines_above: List<LineHash>,
+  lines_below: List<LineHash>,
+}
 
 pub fn trace_of(warning: Warning) -> Trace {
   Trace {
@@ -10,20 +20,21 @@ pub fn trace_of(warning: Warning) -> Trace {
     line: warning.line,
     above: warning.above,
     below: warning.below,
+    lines_above: warning.lines_above(),
+    lines_below: warning.lines_below(),
   }
 }
 
 // What two warnings have in common besides their signature, with the strongest evidence first. The
 // order decides which of several alike warnings is shown as the new one.
-pub table Clue   | file: Bool | above: Bool | below: Bool | line: Bool {
-  unmoved        | true       | true        | true        | true
-  shifted        | true       | true        | true        | false
-  file_and_above | true       | true        | false       | false
-  file_and_below | true       | false       | true        | false
-  both_sides     | false      | true        | true        | false
-  file_only      | true       | false       | false       | false
-  above_only     | false      | true        | false       | false
-  below_only     | false      | false       | true        | false
+pub table Clue   | file: Bool | above: Bool | below: Bool {
+  file_and_both  | true       | true        | true
+  file_and_above | true       | true        | false
+  file_and_below | true       | false       | true
+  both_sides     | false      | true        | true
+  file_only      | true       | false       | false
+  above_only     | false      | true        | false
+  below_only     | false      | false       | true
 }
 
 pub spec fn shares(clue: Clue, was: Trace, now: Trace) -> Bool {
@@ -31,16 +42,33 @@ pub spec fn shares(clue: Clue, was: Trace, now: Trace) -> Bool {
     and (not clue.file or was.file == now.file)
     and (not clue.above or was.above == now.above)
     and (not clue.below or was.below == now.below)
-    and (not clue.line or was.line == now.line)
 }
 
 // Two warnings share a clue if they have the same key for it.
-pub fn Clue.key(self, trace: Trace) -> Trace {
-  Trace {
+pub data ClueKey { clue: Clue, signature: Str, file: Str, above: Str, below: Str }
+
+pub fn Clue.key(self, trace: Trace) -> ClueKey {
+  ClueKey {
+    clue: self,
     signature: trace.signature,
     file: if @file { trace.file } else { "" },
-    line: if @line { trace.line } else { 0 },
     above: if @above { trace.above } else { "" },
     below: if @below { trace.below } else { "" },
+  }
+}
+
+// A line number is only evidence if the file and the nearest lines are the same too.
+pub fn Clue.counts_line(self) -> Bool { self is :file_and_both }
+
+// What decides between pairs that share a clue: how many lines agree above, then how many below,
+// and then the line number. The greater is the closer pair.
+pub data Agreement { above: Size = 0, below: Size = 0, is_unmoved: Bool = false }
+pub Agreement is Ordered
+
+pub fn Clue.agreement(self, one: Trace, other: Trace) -> Agreement {
+  Agreement {
+    above: one.lines_above.common_prefix(other.lines_above).size,
+    below: one.lines_below.common_prefix(other.lines_below).size,
+    is_unmoved: @counts_line() and one.line == other.line,
   }
 }

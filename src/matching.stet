@@ -1,6 +1,7 @@
 // Finds the old warnings among the current ones, wherever they have moved.
-import ./clues { Clue, shares, Trace }
-import ./pairing { Pairing }
+import ./clues { Clue, ClueKey, shares, Trace }
+import ./pairing { Pairing, unpaired }
+import ./shelf
 
 // Within a file, a warning may move anywhere. In another file it needs the same code above it or
 // below it, or else fixing one `int i;` would excuse adding another anywhere in the codebase.
@@ -56,52 +57,34 @@ pub fn pair(olds: [Trace], currents: [Trace]) -> Pairing {
   pairing
 }
 
-// Pairs up the leftover warnings that share this clue, in the order of their lists.
+// Pairs up the leftover warnings that share this clue, the closest pairs first.
 fn pair_by(clue: Clue, olds: [Trace], currents: [Trace], edit pairing: Pairing) {
   proved require pairs_only_moves(pairing, olds, currents)
   claim pairs_only_moves(pairing, olds, currents) and pairing.extends(old pairing)
   claim leaves_no_pair(clue, pairing, olds, currents)
 
-  var waiting = Map<Trace, List<Size>>()
-  for old_at in reverse 0..olds.size {
-    invariant is_filed(clue, waiting, olds)
-    invariant every at in old_at..olds.size {
-      if pairing.current_of[at] is none {
-        waiting.get(clue.key(olds[at])) is some(alike) and alike.has(at)
-      }
+  var free = shelf.Shelf([clue], olds, unpaired(pairing.current_of))
+  var unexcused = shelf.Shelf([clue], currents, unpaired(pairing.old_of))
+  for start in 0..currents.size {
+    while pairing.old_of[start] is none {
+      (current_at, old_at) = closest_pair(start, edit free, edit unexcused) else break
+      pairing.link(current_at, old_at)
+      free.remove(old_at)
+      unexcused.remove(current_at)
     }
-
-    if pairing.current_of[old_at] is none {
-      waiting.get_or_insert(clue.key(olds[old_at]), []).push(old_at)
-    }
-  }
-
-  for current_at, current in currents {
-    invariant pairs_only_moves(pairing, olds, currents) and pairing.extends(old pairing)
-    invariant is_filed(clue, waiting, olds)
-    invariant every at in 0..olds.size {
-      if pairing.current_of[at] is none {
-        waiting.get(clue.key(olds[at])) is some(alike) and alike.has(at)
-      }
-    }
-
-    invariant every at in 0..current_at {
-      every old_at in 0..olds.size {
-        if pairing.old_of[at] is none and pairing.current_of[old_at] is none {
-          not shares(clue, olds[old_at], currents[at])
-        }
-      }
-    }
-
-    if pairing.old_of[current_at] is not none { continue }
-    edit alike = waiting.get(clue.key(current)) else continue
-    pairing.link(current_at, alike.pop() else continue)
   }
 }
 
-spec fn is_filed(clue: Clue, by_key: Map<Trace, List<Size>>, olds: [Trace]) -> Bool {
-  every key, alike in by_key {
-    every at in alike { at < olds.size and shares(clue, olds[at], key) }
+// Finds a current and an old warning that are each other's closest, by going from a warning to its
+// closest, and on to that one's. Each step finds a better pair, so it can't go round in a circle.
+// Returns none if there's no old warning for `start`.
+fn closest_pair(start: Size, edit free: shelf.Shelf, edit unexcused: shelf.Shelf) -> (Size, Size)? {
+  var current_at = start
+  loop {
+    old_at = try free.closest_to(unexcused.traces[current_at])
+    rival = unexcused.closest_to(free.traces[old_at]) else panic("one warning led to it")
+    if rival == current_at { return (current_at, old_at) }
+    current_at = rival
   }
 }
 
@@ -197,19 +180,19 @@ fn pass_down(
 const weakest_clues: List<Clue> = [:file_only, :above_only, :below_only]
 
 // Old warnings, each of which can be taken once, by a current one that may have moved from it.
-type Shelf { olds: [Trace], by_key: Map<(Clue, Trace), List<Size>>, taken: Set<Size> }
+type Shelf { olds: [Trace], by_key: Map<ClueKey, List<Size>>, taken: Set<Size> }
 
 fn Shelf.new(olds: [Trace]) -> Shelf { Shelf { olds, by_key: Map(), taken: Set() } }
 
 fn Shelf.add(edit self, old_at: Size) {
   for clue in weakest_clues {
-    @by_key.get_or_insert((clue, clue.key(@olds[old_at])), []).push(old_at)
+    @by_key.get_or_insert(clue.key(@olds[old_at]), []).push(old_at)
   }
 }
 
 fn Shelf.take_for(edit self, current: Trace) -> Size? {
   for clue in weakest_clues {
-    edit alike = @by_key.get((clue, clue.key(current))) else continue
+    edit alike = @by_key.get(clue.key(current)) else continue
     while alike.pop() is some(old_at) {
       if not @taken.has(old_at) {
         @taken.add(old_at)

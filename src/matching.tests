@@ -1,7 +1,7 @@
 import random
 
 fn at(file: Str, line: Int, above: Str, below: Str) -> Trace {
-  Trace { signature: "unused i", file, line, above, below }
+  Trace { signature: "unused i", file, line, above, below, lines_above: [], lines_below: [] }
 }
 
 // The positions of the current warnings that nothing excuses.

@@ -64,6 +64,15 @@ fn further_lines(outward: [Text]) -> List<LineHash> {
   outward[nearest_lines..].map(line => hash_of(line))
 }
 
+// All the lines that count on that side, going outward from the warning.
+pub fn Warning.lines_above(self) -> List<LineHash> {
+  @above.words().map(line => hash_of(line)).reversed() + @further_above
+}
+
+pub fn Warning.lines_below(self) -> List<LineHash> {
+  @below.words().map(line => hash_of(line)) + @further_below
+}
+
 // What the warning says, and about which code, with nothing that depends on where that code is.
 pub fn Warning.signature(self) -> Text { "{without_spaces(@source)}\n{without_places(@message)}" }
 
