@@ -72,3 +72,13 @@ pub fn Clue.agreement(self, one: Trace, other: Trace) -> Agreement {
     is_unmoved: @counts_line() and one.line == other.line,
   }
 }
+
+pub fn strongest_clue(was: Trace, now: Trace) -> Clue? {
+  Clue.all.first_where(clue => clue.key(was) == clue.key(now))
+}
+
+// Ranks a move, by its strongest clue and then by its agreement. The greater is the closer pair.
+pub fn closeness(was: Trace, now: Trace) -> (Int, Agreement) {
+  clue = strongest_clue(was, now) else panic("only moves are ranked")
+  (-Int(clue), clue.agreement(was, now))
+}

@@ -98,6 +98,30 @@ test "a warning with no copy may move even though its further lines differ" {
   })
 }
 
+// It shares only its file with the other routines.
+fn unrelated(name: Str, file: FilePath, line: Size) -> Reported {
+  Reported { ..routine(name, file, line), before: ["void {name}()", "\{"], after: ["{name}();"] }
+}
+
+test "a copy is still the new one when its original is only excused by a trade" {
+  with_accepted([routine("ddot", "blas/dot.c", 4), unrelated("scal", "blas/dot.c", 30)], () => {
+    // What stays in the file is the closest to ddot, but nothing else can have come from scal.
+    stayed = routine("zdot", "blas/dot.c", 4)
+    current = [stayed, routine("cdot", "blas/cdot.c", 4), routine("ddot", "lu/ddot.c", 4)]
+    expect_refused_for(judged("v2", base: "v1", current), "blas/cdot.c", 4)
+  })
+}
+
+test "the copy that is gone is still the fixed one when a trade decides" {
+  siblings = [routine("ddot", "blas/ddot.c", 4), routine("cdot", "lu/cdot.c", 4)]
+  with_accepted(siblings + [routine("zdot", "blas/dot.c", 4)], () => {
+    // zdot is the closest to ddot, but scal can't have come from anything else.
+    current = [routine("ddot", "blas/dot.c", 4), unrelated("scal", "blas/dot.c", 30)]
+    expect judged("v2", base: "v1", current).json_at("charges")
+      == `[{"module":"lu","introduced":0,"fixed":1,"room":1,"fits":true}]`
+  })
+}
+
 // The data folder of a release that kept only two lines on each side, without its padding. It was
 // set up as in `with_accepted`, with ddot at blas/dot.c:4.
 const two_line_store = embed "../test/two_line_store/"

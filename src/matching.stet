@@ -1,7 +1,7 @@
 // Finds the old warnings among the current ones, wherever they have moved.
-import ./clues { Clue, ClueKey, shares, Trace }
-import ./pairing { Pairing, unpaired }
-import ./shelf
+import ./clues { closeness, Clue, shares, strongest_clue, Trace }
+import ./pairing { Pairing }
+import ./shelf { Shelf }
 
 // Within a file, a warning may move anywhere. In another file it needs the same code above it or
 // below it, or else fixing one `int i;` would excuse adding another anywhere in the codebase.
@@ -63,8 +63,8 @@ fn pair_by(clue: Clue, olds: [Trace], currents: [Trace], edit pairing: Pairing) 
   claim pairs_only_moves(pairing, olds, currents) and pairing.extends(old pairing)
   claim leaves_no_pair(clue, pairing, olds, currents)
 
-  var free = shelf.Shelf([clue], olds, unpaired(pairing.current_of))
-  var unexcused = shelf.Shelf([clue], currents, unpaired(pairing.old_of))
+  var free = unpaired(clue, olds, pairing.current_of)
+  var unexcused = unpaired(clue, currents, pairing.old_of)
   for start in 0..currents.size {
     while pairing.old_of[start] is none {
       (current_at, old_at) = closest_pair(start, edit free, edit unexcused) else break
@@ -75,10 +75,21 @@ fn pair_by(clue: Clue, olds: [Trace], currents: [Trace], edit pairing: Pairing) 
   }
 }
 
+fn unpaired(clue: Clue, traces: [Trace], partners: [Size?]) -> Shelf {
+  from traces
+
+  var found = Shelf([clue], traces)
+  for at, partner in partners {
+    if partner is none { found.add(at) }
+  }
+
+  found
+}
+
 // Finds a current and an old warning that are each other's closest, by going from a warning to its
 // closest, and on to that one's. Each step finds a better pair, so it can't go round in a circle.
 // Returns none if there's no old warning for `start`.
-fn closest_pair(start: Size, edit free: shelf.Shelf, edit unexcused: shelf.Shelf) -> (Size, Size)? {
+fn closest_pair(start: Size, edit free: Shelf, edit unexcused: Shelf) -> (Size, Size)? {
   var current_at = start
   loop {
     old_at = try free.closest_to(unexcused.traces[current_at])
@@ -95,17 +106,20 @@ fn untangle(olds: [Trace], currents: [Trace], edit pairing: Pairing) -> Bool {
   proved require pairs_only_moves(pairing, olds, currents)
   claim pairs_only_moves(pairing, olds, currents) and pairing.extends(old pairing)
 
-  var free = Shelf(olds), paired = Shelf(olds), free_signatures = Set<Text>()
-  for old_at, was in olds {
-    if pairing.current_of[old_at] is none {
-      free.add(old_at)
-      free_signatures.add(was.signature)
-    }
+  // A chain goes from an unexcused warning to a free one, and never leaves their signature.
+  tangled = unpaired_signatures(olds, pairing.current_of)
+    .intersection(unpaired_signatures(currents, pairing.old_of))
+
+  var free = Shelf(Clue.all, olds), paired = Shelf(Clue.all, olds)
+  for old_at, was in reverse olds {
+    if not tangled.has(was.signature) { continue }
+    if pairing.current_of[old_at] is none { free.add(old_at) } else { paired.add(old_at) }
   }
 
-  for old_at, was in olds {
-    if pairing.current_of[old_at] is not none and free_signatures.has(was.signature) {
-      paired.add(old_at)
+  var unexcused = Shelf(Clue.all, currents)
+  for current_at, now in currents {
+    if pairing.old_of[current_at] is none and tangled.has(now.signature) {
+      unexcused.add(current_at)
     }
   }
 
@@ -114,11 +128,22 @@ fn untangle(olds: [Trace], currents: [Trace], edit pairing: Pairing) -> Bool {
     if pairing.old_of[current_at] is not none { continue }
     (chain, free_at) =
       find_chain(current_at, currents, edit free, edit paired, pairing) else continue
-    pass_down(chain, free_at, olds, currents, edit pairing)
+    pass_down(chain, free_at, olds, currents, edit unexcused, edit pairing)
     found = true
   }
 
   found
+}
+
+fn unpaired_signatures(traces: [Trace], partners: [Size?]) -> Set<Str> {
+  from traces
+
+  var signatures = Set<Str>()
+  for at, trace in traces {
+    if partners[at] is none { signatures.add(trace.signature) }
+  }
+
+  signatures
 }
 
 // Searches depth first. Each warning in the chain could use the old one that the next one has, and
@@ -132,8 +157,8 @@ fn find_chain(
 ) -> (List<Size>, Size)? {
   var chain: List<Size> = [start]
   while chain.last() is some(last) {
-    if free.take_for(currents[last]) is some(free_at) { return (chain, free_at) }
-    if paired.take_for(currents[last]) is some(old_at) {
+    if free.take_closest(currents[last]) is some(free_at) { return (chain, free_at) }
+    if paired.take_closest(currents[last]) is some(old_at) {
       chain.push(pairing.current_of[old_at] else panic("a trade never frees an old warning"))
     } else {
       _ = chain.pop()
@@ -144,12 +169,14 @@ fn find_chain(
 }
 
 // Gives the chain's last warning a free old one, and each of the others the one that this frees.
-// The search isn't proved, so this checks each trade.
+// If an unexcused warning is closer to the one on offer, it gets that instead, and the rest of the
+// chain isn't needed. The search isn't proved, so this checks each trade.
 fn pass_down(
   chain: [Size],
   free_at: Size,
   olds: [Trace],
   currents: [Trace],
+  edit unexcused: Shelf,
   edit pairing: Pairing,
 ) {
   proved require pairs_only_moves(pairing, olds, currents)
@@ -163,43 +190,19 @@ fn pass_down(
       if pairing.current_of[at] is none { at == offered or (old pairing).current_of[at] is none }
     }
 
-    (was, now) = (olds[offered], currents[current_at])
-    if not weakest_clues.any(clue => clue.key(was) == clue.key(now)) {
-      panic("each trade is a move")
+    was = olds[offered]
+    var taker = current_at
+    if unexcused.closest_to(was) is some(rival)
+        and closeness(was, currents[rival]) > closeness(was, currents[current_at]) {
+      taker = rival
     }
 
-    freed = pairing.old_of[current_at]
-    pairing.link(current_at, offered)
+    if strongest_clue(was, currents[taker]) is none { panic("each trade is a move") }
+    freed = pairing.old_of[taker]
+    pairing.link(taker, offered)
+    unexcused.remove(taker)
     offered = freed else return
   }
 
   panic("a chain starts with a warning that has no old one")
-}
-
-// Every other clue includes one of these.
-const weakest_clues: List<Clue> = [:file_only, :above_only, :below_only]
-
-// Old warnings, each of which can be taken once, by a current one that may have moved from it.
-type Shelf { olds: [Trace], by_key: Map<ClueKey, List<Size>>, taken: Set<Size> }
-
-fn Shelf.new(olds: [Trace]) -> Shelf { Shelf { olds, by_key: Map(), taken: Set() } }
-
-fn Shelf.add(edit self, old_at: Size) {
-  for clue in weakest_clues {
-    @by_key.get_or_insert(clue.key(@olds[old_at]), []).push(old_at)
-  }
-}
-
-fn Shelf.take_for(edit self, current: Trace) -> Size? {
-  for clue in weakest_clues {
-    edit alike = @by_key.get(clue.key(current)) else continue
-    while alike.pop() is some(old_at) {
-      if not @taken.has(old_at) {
-        @taken.add(old_at)
-        return old_at
-      }
-    }
-  }
-
-  none
 }

@@ -32,19 +32,6 @@ pub fn Pairing.link(edit self, current_at: Size, old_at: Size) {
   @current_of[old_at] = current_at
 }
 
-// The positions of the warnings that have no partner, in order.
-pub fn unpaired(partners: [Size?]) -> List<Size> {
-  claim every at in result { at < partners.size and partners[at] is none }
-  claim every at in 0..partners.size { if partners[at] is none { result.has(at) } }
-
-  var found = List<Size>()
-  for at, partner in partners {
-    if partner is none { found.push(at) }
-  }
-
-  found
-}
-
 // Every warning that had a partner in `earlier` still has one.
 pub spec fn Pairing.extends(self, earlier: Pairing) -> Bool {
   @old_of.size == earlier.old_of.size

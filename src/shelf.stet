@@ -9,22 +9,19 @@ pub type Shelf {
   piles: Map<ClueKey, Pile>,
 }
 
-pub fn Shelf.new(take clues: List<Clue>, traces: [Trace], members: [Size]) -> Shelf {
-  from traces
+pub fn Shelf.new(take clues: List<Clue>, traces: [Trace]) -> Shelf {
+  Shelf { clues, traces, is_left: List.filled(traces.size, false), piles: Map() }
+}
 
-  var is_left = List.filled(traces.size, false), piles = Map<ClueKey, Pile>()
-  for at in members {
-    for clue in clues { piles.get_or_insert(clue.key(traces[at]), Pile {}).members.push(at) }
-    is_left[at] = true
-  }
-
-  Shelf { clues, traces, is_left, piles }
+pub fn Shelf.add(edit self, at: Size) {
+  for clue in @clues { @piles.get_or_insert(clue.key(@traces[at]), Pile {}).add(at) }
+  @is_left[at] = true
 }
 
 pub fn Shelf.remove(edit self, at: Size) { @is_left[at] = false }
 
 // Goes by the first of the shelf's clues that any warning shares, then by agreement, and then by
-// the order of its members.
+// which was added first.
 pub fn Shelf.closest_to(edit self, wanted: Trace) -> Size? {
   for clue in @clues {
     edit pile = @piles.get(clue.key(wanted)) else continue
@@ -35,6 +32,12 @@ pub fn Shelf.closest_to(edit self, wanted: Trace) -> Size? {
   none
 }
 
+pub fn Shelf.take_closest(edit self, wanted: Trace) -> Size? {
+  at = try @closest_to(wanted)
+  @remove(at)
+  at
+}
+
 type Search { clue: Clue, wanted: read Trace, traces: [Trace], is_left: [Bool] }
 
 // Warnings that share a clue, and agree with each other for some distance. None is left of the
@@ -42,6 +45,11 @@ type Search { clue: Clue, wanted: read Trace, traces: [Trace], is_left: [Bool] }
 // asks.
 type Pile { members: List<Size> = [], start: Size = 0, splits: List<Split> = [] }
 type Split { step: Step, parts: Map<u64, Pile> }
+
+fn Pile.add(edit self, at: Size) {
+  @members.push(at)
+  @splits.clear()
+}
 
 // A pile of this size is quicker to go through than to split.
 const small_pile = 16
@@ -72,7 +80,7 @@ fn Pile.closest(edit self, search: Search, so_far: Agreement) -> Size? {
 fn split_by(step: Step, so_far: Agreement, members: [Size], traces: [Trace]) -> Split {
   var parts = Map<u64, Pile>()
   for at in members {
-    parts.get_or_insert(step.mark(traces[at], so_far) else continue, Pile {}).members.push(at)
+    parts.get_or_insert(step.mark(traces[at], so_far) else continue, Pile {}).add(at)
   }
 
   Split { step, parts }
