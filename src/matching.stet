@@ -53,7 +53,7 @@ pub fn pair(olds: [Trace], currents: [Trace]) -> Pairing {
     pair_by(clue, olds, currents, edit pairing)
   }
 
-  while untangle(olds, currents, edit pairing) {}
+  untangle(olds, currents, edit pairing)
   pairing
 }
 
@@ -63,24 +63,21 @@ fn pair_by(clue: Clue, olds: [Trace], currents: [Trace], edit pairing: Pairing) 
   claim pairs_only_moves(pairing, olds, currents) and pairing.extends(old pairing)
   claim leaves_no_pair(clue, pairing, olds, currents)
 
-  var free = unpaired(clue, olds, pairing.current_of)
-  var unexcused = unpaired(clue, currents, pairing.old_of)
+  var shelf = Shelf(clue, olds, unpaired(pairing.current_of), currents, unpaired(pairing.old_of))
   for start in 0..currents.size {
     while pairing.old_of[start] is none {
-      (current_at, old_at) = closest_pair(start, edit free, edit unexcused) else break
+      (current_at, old_at) = closest_pair(start, edit shelf, pairing) else break
       pairing.link(current_at, old_at)
-      free.remove(old_at)
-      unexcused.remove(current_at)
     }
   }
 }
 
-fn unpaired(clue: Clue, traces: [Trace], partners: [Size?]) -> Shelf {
-  from traces
+fn unpaired(partners: [Size?]) -> List<Size> { positions(partners, partner => partner is none) }
 
-  var found = Shelf([clue], traces)
-  for at, partner in partners {
-    if partner is none { found.add(at) }
+fn positions<T>(items: [T], is_wanted: fn(T) -> Bool) -> List<Size> {
+  var found = List<Size>()
+  for at, item in items {
+    if is_wanted(item) { found.push(at) }
   }
 
   found
@@ -89,77 +86,84 @@ fn unpaired(clue: Clue, traces: [Trace], partners: [Size?]) -> Shelf {
 // Finds a current and an old warning that are each other's closest, by going from a warning to its
 // closest, and on to that one's. Each step finds a better pair, so it can't go round in a circle.
 // Returns none if there's no old warning for `start`.
-fn closest_pair(start: Size, edit free: Shelf, edit unexcused: Shelf) -> (Size, Size)? {
-  var current_at = start
-  loop {
-    old_at = try free.closest_to(unexcused.traces[current_at])
-    rival = unexcused.closest_to(free.traces[old_at]) else panic("one warning led to it")
-    if rival == current_at { return (current_at, old_at) }
+fn closest_pair(start: Size, edit shelf: Shelf, pairing: Pairing) -> (Size, Size)? {
+  var current_at = start, old_at = try shelf.closest_old(start, pairing.current_of)
+  while shelf.closest_current(old_at, pairing.old_of) is some(rival) and rival != current_at {
     current_at = rival
+    old_at = shelf.closest_old(rival, pairing.current_of) else panic("a free one led to it")
   }
+
+  (current_at, old_at)
 }
 
 // An early choice may have taken the only old warning that another could have come from. This looks
 // for chains of trades that excuse one more warning each, which are a bipartite matching's
-// augmenting paths. It returns false if there are none, and then no pairing excuses more.
-fn untangle(olds: [Trace], currents: [Trace], edit pairing: Pairing) -> Bool {
+// augmenting paths. Once there are none, no pairing excuses more.
+fn untangle(olds: [Trace], currents: [Trace], edit pairing: Pairing) {
   proved require pairs_only_moves(pairing, olds, currents)
   claim pairs_only_moves(pairing, olds, currents) and pairing.extends(old pairing)
 
   // A chain goes from an unexcused warning to a free one, and never leaves their signature.
-  tangled = unpaired_signatures(olds, pairing.current_of)
-    .intersection(unpaired_signatures(currents, pairing.old_of))
+  free = Set.of(unpaired(pairing.current_of).map(at => olds[at].signature[..]))
+  unexcused = Set.of(unpaired(pairing.old_of).map(at => currents[at].signature[..]))
+  tangled = free.intersection(unexcused)
+  if tangled.is_empty() { return }
 
-  var free = Shelf(Clue.all, olds), paired = Shelf(Clue.all, olds)
-  for old_at, was in reverse olds {
-    if not tangled.has(was.signature) { continue }
-    if pairing.current_of[old_at] is none { free.add(old_at) } else { paired.add(old_at) }
-  }
-
-  var unexcused = Shelf(Clue.all, currents)
-  for current_at, now in currents {
-    if pairing.old_of[current_at] is none and tangled.has(now.signature) {
-      unexcused.add(current_at)
+  old_ats = positions(olds, was => tangled.has(was.signature)).reversed()
+  current_ats = positions(currents, now => tangled.has(now.signature))
+  shelves = Clue.all.map(clue => Shelf(clue, olds, old_ats, currents, current_ats))
+  var ends = copy shelves
+  loop {
+    var search = ChainSearch { shelves, reached_by: List.filled(olds.size, none) }, found = false
+    for start in unpaired(pairing.old_of) {
+      if pairing.old_of[start] is not none { continue }
+      (chain, free_at) = search.find_chain(start, edit ends, pairing) else continue
+      pass_down(chain, free_at, olds, currents, edit ends, edit pairing)
+      found = true
     }
-  }
 
-  var found = false
-  for current_at in 0..currents.size {
-    if pairing.old_of[current_at] is not none { continue }
-    (chain, free_at) =
-      find_chain(current_at, currents, edit free, edit paired, pairing) else continue
-    pass_down(chain, free_at, olds, currents, edit unexcused, edit pairing)
-    found = true
+    if not found { return }
   }
-
-  found
 }
 
-fn unpaired_signatures(traces: [Trace], partners: [Size?]) -> Set<Str> {
-  from traces
-
-  var signatures = Set<Str>()
-  for at, trace in traces {
-    if partners[at] is none { signatures.add(trace.signature) }
+// With a shelf for each clue, these go by the strongest clue that any warning shares.
+fn closest_old(edit shelves: [Shelf], current_at: Size, taken_by: [Size?]) -> Size? {
+  for edit shelf in shelves {
+    if shelf.closest_old(current_at, taken_by) is some(old_at) { return old_at }
   }
 
-  signatures
+  none
 }
+
+fn closest_current(edit shelves: [Shelf], old_at: Size, taken_by: [Size?]) -> Size? {
+  for edit shelf in shelves {
+    if shelf.closest_current(old_at, taken_by) is some(current_at) { return current_at }
+  }
+
+  none
+}
+
+// One round of searches, which reaches each old warning at most once.
+type ChainSearch { shelves: List<Shelf>, reached_by: List<Size?> }
 
 // Searches depth first. Each warning in the chain could use the old one that the next one has, and
 // the last could use the free one that is returned with it.
-fn find_chain(
+fn ChainSearch.find_chain(
+  edit self,
   start: Size,
-  currents: [Trace],
-  edit free: Shelf,
-  edit paired: Shelf,
+  edit ends: [Shelf],
   pairing: Pairing,
 ) -> (List<Size>, Size)? {
   var chain: List<Size> = [start]
   while chain.last() is some(last) {
-    if free.take_closest(currents[last]) is some(free_at) { return (chain, free_at) }
-    if paired.take_closest(currents[last]) is some(old_at) {
-      chain.push(pairing.current_of[old_at] else panic("a trade never frees an old warning"))
+    if closest_old(edit ends, last, pairing.current_of) is some(free_at) {
+      @reached_by[free_at] = last
+      return (chain, free_at)
+    }
+
+    if closest_old(edit @shelves, last, @reached_by) is some(old_at) {
+      @reached_by[old_at] = last
+      chain.push(pairing.current_of[old_at] else panic("a free one would have ended the chain"))
     } else {
       _ = chain.pop()
     }
@@ -176,7 +180,7 @@ fn pass_down(
   free_at: Size,
   olds: [Trace],
   currents: [Trace],
-  edit unexcused: Shelf,
+  edit ends: [Shelf],
   edit pairing: Pairing,
 ) {
   proved require pairs_only_moves(pairing, olds, currents)
@@ -192,7 +196,7 @@ fn pass_down(
 
     was = olds[offered]
     var taker = current_at
-    if unexcused.closest_to(was) is some(rival)
+    if closest_current(edit ends, offered, pairing.old_of) is some(rival)
         and closeness(was, currents[rival]) > closeness(was, currents[current_at]) {
       taker = rival
     }
@@ -200,7 +204,6 @@ fn pass_down(
     if strongest_clue(was, currents[taker]) is none { panic("each trade is a move") }
     freed = pairing.old_of[taker]
     pairing.link(taker, offered)
-    unexcused.remove(taker)
     offered = freed else return
   }
 

@@ -56,6 +56,15 @@ test "thousands of alike warnings are untangled at once" {
   expect new_ones(olds, stayed + List.filled(3001, at("c.c", 1, "up", "down"))).size == 1
 }
 
+test "one more copy is found among tens of thousands that differ only in their tenth line" {
+  copies = List.filled_by(30_001, number => Trace {
+    ..at("a.c", 1, "up", "down"),
+    lines_above: List.filled(9, u64(0)) + [u64(number)],
+  })
+
+  expect new_ones(copies[1..].reversed(), copies) == [0]
+}
+
 // A plain model, from the README's words.
 fn is_same_warning(was: Trace, now: Trace) -> Bool {
   if was.signature != now.signature { return false }

@@ -1,64 +1,76 @@
 // Finds the warning that is closest to a given one, without comparing it with all of its copies.
 import ./clues { Agreement, Clue, ClueKey, shares, Trace }
 
-// Some of the warnings in `traces`, by their positions there.
-pub type Shelf {
-  pub readonly clues: List<Clue>,
-  pub readonly traces: [Trace],
-  pub readonly is_left: List<Bool>,
-  piles: Map<ClueKey, Pile>,
-}
+// Old and current warnings, in groups that share a clue.
+pub type Shelf { pub readonly clue: Clue, olds: Side, currents: Side }
 
-pub fn Shelf.new(take clues: List<Clue>, traces: [Trace]) -> Shelf {
-  Shelf { clues, traces, is_left: List.filled(traces.size, false), piles: Map() }
-}
+// A group's number is the position of its pile, on both sides.
+type Side { traces: [Trace], group_of: List<Size?>, piles: List<Pile> }
 
-pub fn Shelf.add(edit self, at: Size) {
-  for clue in @clues { @piles.get_or_insert(clue.key(@traces[at]), Pile {}).add(at) }
-  @is_left[at] = true
-}
+// Shelves the warnings at these positions. Of two that are equally close, the earlier one here
+// wins.
+pub fn Shelf.new(
+  clue: Clue,
+  olds: [Trace],
+  old_ats: [Size],
+  currents: [Trace],
+  current_ats: [Size],
+) -> Shelf {
+  from olds, currents
 
-pub fn Shelf.remove(edit self, at: Size) { @is_left[at] = false }
-
-// Goes by the first of the shelf's clues that any warning shares, then by agreement, and then by
-// which was added first.
-pub fn Shelf.closest_to(edit self, wanted: Trace) -> Size? {
-  for clue in @clues {
-    edit pile = @piles.get(clue.key(wanted)) else continue
-    search = Search { clue, wanted, traces: @traces, is_left: @is_left }
-    if pile.closest(search, Agreement {}) is some(at) { return at }
+  var groups = Map<ClueKey, ()>(), old_side = Side(olds), current_side = Side(currents)
+  for at in old_ats {
+    old_side.add(at, groups.position_or_insert(clue.key(olds[at]), ()))
   }
 
-  none
+  for at in current_ats {
+    if groups.position(clue.key(currents[at])) is some(group) { current_side.add(at, group) }
+  }
+
+  Shelf { clue, olds: old_side, currents: current_side }
 }
 
-pub fn Shelf.take_closest(edit self, wanted: Trace) -> Size? {
-  at = try @closest_to(wanted)
-  @remove(at)
-  at
+// These pass over a warning that `taken_by` has a value for, and may never look at it again.
+pub fn Shelf.closest_old(edit self, current_at: Size, taken_by: [Size?]) -> Size? {
+  group = try @currents.group_of[current_at]
+  @olds.closest(group, @clue, @currents.traces[current_at], taken_by)
 }
 
-type Search { clue: Clue, wanted: read Trace, traces: [Trace], is_left: [Bool] }
+pub fn Shelf.closest_current(edit self, old_at: Size, taken_by: [Size?]) -> Size? {
+  group = try @olds.group_of[old_at]
+  @currents.closest(group, @clue, @olds.traces[old_at], taken_by)
+}
 
-// Warnings that share a clue, and agree with each other for some distance. None is left of the
-// members before `start`. A large pile is split by what comes next, the first time that a search
-// asks.
+fn Side.new(traces: [Trace]) -> Side {
+  Side { traces, group_of: List.filled(traces.size, none), piles: [] }
+}
+
+fn Side.add(edit self, at: Size, group: Size) {
+  @piles.grow_to(group + 1, Pile {})
+  @piles[group].members.push(at)
+  @group_of[at] = group
+}
+
+fn Side.closest(edit self, group: Size, clue: Clue, wanted: Trace, taken_by: [Size?]) -> Size? {
+  edit pile = @piles.get(group) else return none
+  pile.closest(Search { clue, wanted, traces: @traces, taken_by }, Agreement {})
+}
+
+type Search { clue: Clue, wanted: read Trace, traces: [Trace], taken_by: [Size?] }
+
+// Warnings that share a clue, and agree with each other for some distance. The members before
+// `start` are all taken. A large pile is split by what comes next, when a search first needs that.
 type Pile { members: List<Size> = [], start: Size = 0, splits: List<Split> = [] }
 type Split { step: Step, parts: Map<u64, Pile> }
-
-fn Pile.add(edit self, at: Size) {
-  @members.push(at)
-  @splits.clear()
-}
 
 // A pile of this size is quicker to go through than to split.
 const small_pile = 16
 
 // The whole pile agrees with the wanted warning as far as `so_far`.
 fn Pile.closest(edit self, search: Search, so_far: Agreement) -> Size? {
-  while @members.get(@start) is some(at) and not search.is_left[at] { @start += 1 }
+  while @members.get(@start) is some(at) and search.taken_by[at] is not none { @start += 1 }
   if @members.size - @start <= small_pile {
-    left = @members[@start..].filter(at => search.is_left[at])
+    left = @members[@start..].filter(at => search.taken_by[at] is none)
     return left.max_by(at => search.clue.agreement(search.wanted, search.traces[at]))
   }
 
@@ -80,7 +92,7 @@ fn Pile.closest(edit self, search: Search, so_far: Agreement) -> Size? {
 fn split_by(step: Step, so_far: Agreement, members: [Size], traces: [Trace]) -> Split {
   var parts = Map<u64, Pile>()
   for at in members {
-    parts.get_or_insert(step.mark(traces[at], so_far) else continue, Pile {}).add(at)
+    parts.get_or_insert(step.mark(traces[at], so_far) else continue, Pile {}).members.push(at)
   }
 
   Split { step, parts }
