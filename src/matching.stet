@@ -65,14 +65,50 @@ fn pair_by(clue: Clue, olds: [Trace], currents: [Trace], edit pairing: Pairing) 
 
   var shelf = Shelf(clue, olds, unpaired(pairing.current_of), currents, unpaired(pairing.old_of))
   for start in 0..currents.size {
+    invariant pairs_only_moves(pairing, olds, currents) and pairing.extends(old pairing)
+    invariant shelf.is_filed(clue, olds, currents)
+    invariant is_still_to_come(start, shelf, clue, pairing, olds, currents)
+
     while pairing.old_of[start] is none {
+      invariant pairs_only_moves(pairing, olds, currents) and pairing.extends(old pairing)
+      invariant shelf.is_filed(clue, olds, currents)
+      invariant is_still_to_come(start, shelf, clue, pairing, olds, currents)
+
       (current_at, old_at) = closest_pair(start, edit shelf, pairing) else break
       pairing.link(current_at, old_at)
     }
   }
 }
 
-fn unpaired(partners: [Size?]) -> List<Size> { positions(partners, partner => partner is none) }
+// Each pair that could still be made is on the shelf, for a current warning from `start` on.
+spec fn is_still_to_come(
+  start: Int,
+  shelf: Shelf,
+  clue: Clue,
+  pairing: Pairing,
+  olds: [Trace],
+  currents: [Trace],
+) -> Bool {
+  pairing.old_of.size == currents.size
+    and pairing.current_of.size == olds.size
+    and every at in 0..currents.size {
+      every old_at in 0..olds.size {
+        if pairing.old_of[at] is none
+            and pairing.current_of[old_at] is none
+            and shares(clue, olds[old_at], currents[at]) {
+          at >= start and shelf.offers(at, old_at)
+        }
+      }
+    }
+}
+
+fn unpaired(partners: [Size?]) -> List<Size> {
+  claim every at, partner in partners {
+    if partner is none { result.has(at) }
+  }
+
+  positions(partners, partner => partner is none)
+}
 
 fn positions<T>(items: [T], is_wanted: fn(T) -> Bool) -> List<Size> {
   var found = List<Size>()
@@ -87,6 +123,15 @@ fn positions<T>(items: [T], is_wanted: fn(T) -> Bool) -> List<Size> {
 // closest, and on to that one's. Each step finds a better pair, so it can't go round in a circle.
 // Returns none if there's no old warning for `start`.
 fn closest_pair(start: Size, edit shelf: Shelf, pairing: Pairing) -> (Size, Size)? {
+  claim shelf.keeps(old shelf, pairing.current_of)
+  claim if result is some((at, old_at)) {
+    shelf.groups(at, old_at) and (at == start or pairing.old_of.get(at) is some(none))
+  }
+
+  claim every old_at, partner in pairing.current_of {
+    if partner is none and (old shelf).offers(start, old_at) { result is not none }
+  }
+
   var current_at = start, old_at = try shelf.closest_old(start, pairing.current_of)
   while shelf.closest_current(old_at, pairing.old_of) is some(rival) and rival != current_at {
     current_at = rival

@@ -2,10 +2,46 @@
 import ./clues { Agreement, Clue, ClueKey, shares, Trace }
 
 // Old and current warnings, in groups that share a clue.
-pub type Shelf { pub readonly clue: Clue, olds: Side, currents: Side }
+pub type Shelf { clue: Clue, olds: Side, currents: Side }
+
+// The two were put in the same group.
+pub spec fn Shelf.groups(self, current_at: Int, old_at: Int) -> Bool {
+  @currents.group_of.get(current_at) is some(some(group))
+    and @olds.piles.get(group) is some(pile)
+    and any at in pile.members { at == old_at }
+}
+
+pub spec fn Shelf.is_filed(self, clue: Clue, olds: [Trace], currents: [Trace]) -> Bool {
+  every at: Int, old_at: Int {
+    if @groups(at, old_at) {
+      0 <= at < currents.size
+        and 0 <= old_at < olds.size
+        and shares(clue, olds[old_at], currents[at])
+    }
+  }
+}
+
+// A search for this current warning would consider that old one.
+pub spec fn Shelf.offers(self, current_at: Int, old_at: Int) -> Bool {
+  @currents.group_of.get(current_at) is some(some(group)) and @olds.offers(group, old_at)
+}
+
+// The searches since `earlier` have only dropped old warnings that are taken.
+pub spec fn Shelf.keeps(self, earlier: Shelf, taken_by: [Size?]) -> Bool {
+  every at: Int, old_at: Int {
+    @groups(at, old_at) == earlier.groups(at, old_at)
+      and (@offers(at, old_at)
+        or not earlier.offers(at, old_at)
+        or taken_by.get(old_at) is not some(none))
+  }
+}
 
 // A group's number is the position of its pile, on both sides.
 type Side { traces: [Trace], group_of: List<Size?>, piles: List<Pile> }
+
+spec fn Side.offers(self, group: Int, at: Int) -> Bool {
+  @piles.get(group) is some(pile) and pile.offers(at)
+}
 
 // Shelves the warnings at these positions. Of two that are equally close, the earlier one here
 // wins.
@@ -17,13 +53,41 @@ pub fn Shelf.new(
   current_ats: [Size],
 ) -> Shelf {
   from olds, currents
+  claim result.is_filed(clue, olds, currents)
+  claim every at in current_ats {
+    every old_at in old_ats {
+      if at < currents.size and old_at < olds.size and shares(clue, olds[old_at], currents[at]) {
+        result.offers(at, old_at)
+      }
+    }
+  }
 
   var groups = Map<ClueKey, ()>(), old_side = Side(olds), current_side = Side(currents)
-  for at in old_ats {
+  for done, at in old_ats {
+    invariant old_side.piles.size == groups.size
+    invariant every group, pile in old_side.piles {
+      pile.start == 0 and every member in pile.members {
+        member < olds.size and clue.key(olds[member]) == groups.key_at(group)
+      }
+    }
+
+    invariant every old_at in old_ats[..done] {
+      old_at < olds.size
+        and groups.position(clue.key(olds[old_at])) is some(group)
+        and old_side.offers(group, old_at)
+    }
+
     old_side.add(at, groups.position_or_insert(clue.key(olds[at]), ()))
   }
 
-  for at in current_ats {
+  for done, at in current_ats {
+    invariant current_side.group_of.size == currents.size
+    invariant every current_at, group in current_side.group_of {
+      if group is not none or current_ats[..done].has(current_at) {
+        group == groups.position(clue.key(currents[current_at]))
+      }
+    }
+
     if groups.position(clue.key(currents[at])) is some(group) { current_side.add(at, group) }
   }
 
@@ -32,11 +96,20 @@ pub fn Shelf.new(
 
 // These pass over a warning that `taken_by` has a value for, and may never look at it again.
 pub fn Shelf.closest_old(edit self, current_at: Size, taken_by: [Size?]) -> Size? {
+  claim @keeps(old self, taken_by)
+  claim if result is some(old_at) { @groups(current_at, old_at) }
+  claim every old_at, taker in taken_by {
+    if taker is none and (old self).offers(current_at, old_at) { result is not none }
+  }
+
   group = try @currents.group_of[current_at]
   @olds.closest(group, @clue, @currents.traces[current_at], taken_by)
 }
 
 pub fn Shelf.closest_current(edit self, old_at: Size, taken_by: [Size?]) -> Size? {
+  claim identical(@olds, old @olds) and @currents.group_of == old @currents.group_of
+  claim if result is some(current_at) { taken_by.get(current_at) is some(none) }
+
   group = try @olds.group_of[old_at]
   @currents.closest(group, @clue, @olds.traces[old_at], taken_by)
 }
@@ -61,13 +134,31 @@ type Search { clue: Clue, wanted: read Trace, traces: [Trace], taken_by: [Size?]
 // Warnings that share a clue, and agree with each other for some distance. The members before
 // `start` are all taken. A large pile is split by what comes next, when a search first needs that.
 type Pile { members: List<Size> = [], start: Size = 0, splits: List<Split> = [] }
+  claim every split in @splits { split.is_within(@members) }
+
 type Split { step: Step, parts: Map<u64, Pile> }
+
+spec fn Split.is_within(self, members: [Size]) -> Bool {
+  every _, part in @parts {
+    every at in part.members { members.has(at) }
+  }
+}
+
+spec fn Pile.offers(self, at: Int) -> Bool {
+  any i in @start..@members.size { @members[i] == at }
+}
 
 // A pile of this size is quicker to go through than to split.
 const small_pile = 16
 
 // The whole pile agrees with the wanted warning as far as `so_far`.
 fn Pile.closest(edit self, search: Search, so_far: Agreement) -> Size? {
+  claim @members == old @members
+  claim if result is some(at) { @members.has(at) and search.taken_by.get(at) is some(none) }
+  claim every at, taker in search.taken_by {
+    if taker is none and (old self).offers(at) { @offers(at) and result is not none }
+  }
+
   while @members.get(@start) is some(at) and search.taken_by[at] is not none { @start += 1 }
   if @members.size - @start <= small_pile {
     left = @members[@start..].filter(at => search.taken_by[at] is none)
@@ -83,6 +174,8 @@ fn Pile.closest(edit self, search: Search, so_far: Agreement) -> Size? {
     }
 
     edit part = @splits[split_at].parts.get(mark) else continue
+
+    // allow(may-not-terminate): each step uses up one of the wanted warning's lines, or its number.
     if part.closest(search, further) is some(at) { return at }
   }
 
@@ -90,6 +183,8 @@ fn Pile.closest(edit self, search: Search, so_far: Agreement) -> Size? {
 }
 
 fn split_by(step: Step, so_far: Agreement, members: [Size], traces: [Trace]) -> Split {
+  claim result.is_within(members)
+
   var parts = Map<u64, Pile>()
   for at in members {
     parts.get_or_insert(step.mark(traces[at], so_far) else continue, Pile {}).members.push(at)
