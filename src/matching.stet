@@ -66,12 +66,9 @@ fn pair_by(clue: Clue, olds: [Trace], currents: [Trace], edit pairing: Pairing) 
   var shelf = Shelf(clue, olds, unpaired(pairing.current_of), currents, unpaired(pairing.old_of))
   for start in 0..currents.size {
     invariant pairs_only_moves(pairing, olds, currents) and pairing.extends(old pairing)
-    invariant shelf.is_filed(clue, olds, currents)
-    invariant is_still_to_come(start, shelf, clue, pairing, olds, currents)
 
     while pairing.old_of[start] is none {
       invariant pairs_only_moves(pairing, olds, currents) and pairing.extends(old pairing)
-      invariant shelf.is_filed(clue, olds, currents)
       invariant is_still_to_come(start, shelf, clue, pairing, olds, currents)
 
       (current_at, old_at) = closest_pair(start, edit shelf, pairing) else break

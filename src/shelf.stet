@@ -81,7 +81,6 @@ pub fn Shelf.new(
   }
 
   for done, at in current_ats {
-    invariant current_side.group_of.size == currents.size
     invariant every current_at, group in current_side.group_of {
       if group is not none or current_ats[..done].has(current_at) {
         group == groups.position(clue.key(currents[current_at]))
