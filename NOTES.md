@@ -11,6 +11,10 @@
   first charged to, since otherwise a move would have to raise an allowance or be counted as new.
 - **How does a platform that is added later get its old warnings accepted?** Only by a waiver, since
   nothing else may raise an allowance.
+- **How far does the rule for copies go when it competes with excusing more?** The closest pairs are
+  made first, and then traded where that excuses more. No warning is left new or fixed while a worse
+  match has its place. But the rule compares single pairs, so where several sets of trades excuse as
+  many, the one that's made may not be the closest as a whole.
 
 ## Rules that must always hold
 1. A warning that merely moved is never counted as new.
@@ -20,6 +24,8 @@
    expires.
 5. A platform that failed to report never counts as having no warnings.
 6. Contributors see only the warnings that they introduced.
+7. When the further lines tell a moved warning from its copy, the copy is the one shown and charged.
+8. Further lines never change how many warnings a change introduces in all.
 
 ## Other rules that a user would notice
 - A change's fixes don't pay for its new warnings, and a spare place that was used never comes back.
@@ -27,7 +33,10 @@
 - Having no lines on one side counts as having the same lines there, so a builder that sends no
   context lets a warning move to any file.
 - A warning with the same file, line, column, message and source counts once, however often and on
-  however many platforms it's reported. It's fixed when no platform gives it.
+  however many platforms it's reported. It's fixed when no platform gives it. Its surrounding
+  lines are those from the first platform, by name, that gives it.
+- From the most in common to the least, a pair shares: the file and the nearest lines on both sides,
+  the file and those above, the file and those below, both sides, the file, those above, those below.
 - A file belongs to the module that lists it or its nearest folder. Any other file belongs to
   `other`, which has no spare places unless a maintainer gives it some before the adoption.
 - A module that is defined after the adoption starts with no allowance. Changing a module's paths

@@ -59,13 +59,27 @@ if it's the first. It ends as `merged`, `adopted`, `withdrawn` or `stale`. A mer
 open changes stale, so rebuild them on the new base under new ids, as a merge queue does.
 
 A warning is `{file, line, column?, message, source, before?, after?}`. `file` is relative to the
-repository, `source` is the line that it points at, and `before` and `after` are a few lines on each
+repository, `source` is the line that it points at, and `before` and `after` are the lines on each
 side. **It has moved** if an accepted warning has the same message and source, and is either in the
 same file (after `renames`) or has the same two lines of code above it or below it. Spacing in code
 is ignored, and so are the file names and line numbers in a message.
 
-A change's reports may have 200,000 warnings and 32 MiB of text together, and one request 16 MiB.
-Merging that many takes about 3 seconds and 600 MB, and merging 5,000 takes under 0.1 seconds.
+**Among copies,** the service first excuses as many warnings as it can. Which are new and which were
+fixed is then settled by preferring the closer pair of an accepted warning and a current one:
+
+1. The pair with more in common, of the file and the two nearest lines on each side.
+2. If that ties, the pair whose lines above agree furthest, counting outward from the warning until
+   they differ or either runs out. If that ties, the same below. Up to ten lines of code count on
+   each side, and spacing and blank lines are ignored.
+3. If that ties too, line numbers and order decide.
+
+So **a builder should send ten lines of code on each side,** not counting blank ones, or as many as
+the file has. Copies that are alike in all of those lines can still be mixed up. A list that was
+saved with fewer lines gains them at the next merge, from that change's reports.
+
+A change's reports may have 200,000 warnings and 32 MiB of text together, not counting lines beyond
+the two nearest on each side. One request may have 16 MiB in all. Merging that many takes about 3
+seconds and 1 GB, and merging 5,000 takes under 0.1 seconds.
 
 ## What's proved
 
@@ -83,6 +97,7 @@ waiver, and a module's warnings grow only within it. As many warnings are charge
 and a change lands only if every platform built it.
 
 **Only tested:** making messages, paths and context comparable; joining the platforms' lists;
-following renames; that no other pairing excuses more warnings; finding a file's module; who may see
-and do what; and the routes' use of all these, including races, crashes and a failing disk. The
-service has to trust a builder that says `built` to have sent all of its warnings.
+following renames; that no other pairing excuses more warnings, with or without further lines; which
+of several copies is called new or fixed; finding a file's module; who may see and do what; and the
+routes' use of all these, including races, crashes, a failing disk and older data. The service has
+to trust a builder that says `built` to have sent all of its warnings.
