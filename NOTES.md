@@ -33,8 +33,9 @@
 - Having no lines on one side counts as having the same lines there, so a builder that sends no
   context lets a warning move to any file.
 - A warning with the same file, line, column, message and source counts once, however often and on
-  however many platforms it's reported. It's fixed when no platform gives it. Its surrounding
-  lines are those from the first platform, by name, that gives it.
+  however many platforms it's reported. For that, two messages are the same only if they differ in
+  nothing but the folders of the files that they name. It's fixed when no platform gives it. Its
+  surrounding lines are those from the first platform, by name, that gives it.
 - From the most in common to the least, a pair shares: the file and the nearest lines on both sides,
   the file and those above, the file and those below, both sides, the file, those above, those below.
 - A file belongs to the module that lists it or its nearest folder. Any other file belongs to

@@ -1,6 +1,6 @@
 // Joins the platforms' reports on a change into one list of its warnings.
 import ./names { Name }
-import ./warning { Warning }
+import ./warning { Spot, Warning }
 
 // A build that failed may have stopped early, so whatever it saw isn't kept.
 pub type Report = built(List<Warning>) | failed
@@ -31,15 +31,10 @@ pub fn gather(platforms: [Name], reports: Map<Name, Report>) -> Survey? {
   Survey { platforms, sightings }
 }
 
-// A header's warning is repeated for each file that includes it, and on each platform. It's one
-// warning, with one fix.
-data Spot { file: Text, line: Int, column: Int?, signature: Text }
-
 fn add_sightings(edit by_spot: Map<Spot, Sighting>, platform: Name, warnings: [Warning]) {
   for warning in warnings {
-    Warning { file, line, column, .. } = warning
-    spot = Spot { file, line, column, signature: warning.signature() }
-    edit sighting = by_spot.get_or_insert_by(spot, () => Sighting { warning, platforms: [] })
+    edit sighting =
+      by_spot.get_or_insert_by(warning.spot(), () => Sighting { warning, platforms: [] })
     _ = sighting.platforms.push_unique(platform)
   }
 }

@@ -76,6 +76,22 @@ pub fn Warning.lines_below(self) -> List<LineHash> {
 // What the warning says, and about which code, with nothing that depends on where that code is.
 pub fn Warning.signature(self) -> Text { "{without_spaces(@source)}\n{without_places(@message)}" }
 
+// A header's warning is repeated for each file that includes it, and on each platform. Those with
+// the same spot are one warning, with one fix.
+pub data Spot { file: Text, line: Int, column: Int?, code: Text, wording: Text }
+
+// The signature won't do here, since it takes the fields `p.c` and `p.h` for files, and blanks
+// both.
+pub fn Warning.spot(self) -> Spot {
+  Spot {
+    file: @file,
+    line: @line,
+    column: @column,
+    code: without_spaces(@source),
+    wording: without_folders(@message),
+  }
+}
+
 // The further lines aren't kept as text, so the limit on how many warnings there are bounds them.
 pub fn Warning.text_size(self) -> Int {
   @file.size + @message.size + @source.size + @above.size + @below.size
@@ -111,12 +127,10 @@ fn without_spaces(line: Str) -> Text {
 fn without_places(message: Str) -> Text {
   var masked = "", rest = message, expects_number = false
   while not rest.is_empty() {
-    gap = rest.find_in(word_bytes) else rest.size
-    masked.add(rest[..gap])
-    end = rest.skip(gap, word_bytes)
-    word = rest[gap..end]
-    rest = rest[end..]
-    if is_source_file(word) or (word.has('.') and skip_position(rest).size < rest.size) {
+    (gap, word, after) = next_word(rest)
+    masked.add(gap)
+    rest = after
+    if names_file(word, rest) {
       masked.add("<file>")
       rest = skip_position(rest)
     } else {
@@ -127,6 +141,36 @@ fn without_places(message: Str) -> Text {
   }
 
   masked
+}
+
+// Shortens each file in a message to its name, since each build spells the folders its own way.
+fn without_folders(message: Str) -> Text {
+  if not message.has('/') and not message.has('\\') { return message }
+  var shortened = "", rest = message
+  while not rest.is_empty() {
+    (gap, word, after) = next_word(rest)
+    shortened.add(gap)
+    rest = after
+    shortened.add(if names_file(word, rest) { file_name(word) } else { word })
+  }
+
+  shortened
+}
+
+fn file_name(path: Str) -> Str {
+  slash = path.bytes.find_last_where(b => b is '/' | '\\') else return path
+  path[slash + 1..]
+}
+
+// Returns what comes before the first word, that word, and what follows it.
+fn next_word(text: Str) -> (Str, Str, Str) {
+  start = text.find_in(word_bytes) else text.size
+  end = text.skip(start, word_bytes)
+  (text[..start], text[start..end], text[end..])
+}
+
+fn names_file(word: Str, after: Str) -> Bool {
+  is_source_file(word) or (word.has('.') and skip_position(after).size < after.size)
 }
 
 const digits = ascii_set("0123456789")
