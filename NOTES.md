@@ -15,6 +15,9 @@
   made first, and then traded where that excuses more. No warning is left new or fixed while a worse
   match has its place. But the rule compares single pairs, so where several sets of trades excuse as
   many, the one that's made may not be the closest as a whole.
+- **Is `p.c` in a message a file or a field?** Nothing says which, and taking a file for a field
+  would make a renamed file's warning new. So it's taken for a file, and a warning about `p.c` may
+  excuse one about `p.h` on the same line of code. It never excuses both.
 
 ## Rules that must always hold
 1. A warning that merely moved is never counted as new.

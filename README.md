@@ -71,7 +71,7 @@ fixed is then settled by preferring the closer pair of an accepted warning and a
 2. If that ties, the pair whose lines above agree furthest, counting outward from the warning until
    they differ or either runs out. If that ties, the same below. Up to ten lines of code count on
    each side, and spacing and blank lines are ignored.
-3. If that ties too, line numbers and order decide.
+3. If that ties too, line numbers decide, then having the same message, and then order.
 
 So **a builder should send ten lines of code on each side,** not counting blank ones, or as many as
 the file has. Copies that are alike in all of those lines can still be mixed up. A list that was

@@ -2,7 +2,7 @@
 import ./warning { LineHash, Warning }
 
 // `above` and `below` are the nearest lines, which say whether a warning may have moved. The lists
-// have all the lines, going outward, and only choose among moves.
+// have all the lines, going outward. They and the wording only choose among moves.
 pub data Trace {
   signature: Text,
   file: Text,
@@ -11,6 +11,7 @@ pub data Trace {
   below: Text,
   lines_above: List<LineHash>,
   lines_below: List<LineHash>,
+  wording: u64,
 }
 
 pub fn trace_of(warning: Warning) -> Trace {
@@ -22,6 +23,7 @@ pub fn trace_of(warning: Warning) -> Trace {
     below: warning.below,
     lines_above: warning.lines_above(),
     lines_below: warning.lines_below(),
+    wording: warning.wording_hash(),
   }
 }
 
@@ -61,8 +63,14 @@ pub fn Clue.key(self, trace: Trace) -> ClueKey {
 pub fn Clue.counts_line(self) -> Bool { self is :file_and_both }
 
 // What decides between pairs that share a clue: how many lines agree above, then how many below,
-// and then the line number. The greater is the closer pair.
-pub data Agreement { above: Size = 0, below: Size = 0, is_unmoved: Bool = false }
+// then the line number, and then the wording. The greater is the closer pair.
+pub data Agreement {
+  above: Size = 0,
+  below: Size = 0,
+  is_unmoved: Bool = false,
+  is_worded_alike: Bool = false,
+}
+
 pub Agreement is Ordered
 
 pub fn Clue.agreement(self, one: Trace, other: Trace) -> Agreement {
@@ -70,6 +78,7 @@ pub fn Clue.agreement(self, one: Trace, other: Trace) -> Agreement {
     above: one.lines_above.common_prefix(other.lines_above).size,
     below: one.lines_below.common_prefix(other.lines_below).size,
     is_unmoved: @counts_line() and one.line == other.line,
+    is_worded_alike: one.wording == other.wording,
   }
 }
 

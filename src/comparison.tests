@@ -66,7 +66,7 @@ test "a warning on a platform that no longer reports isn't fixed" {
 // that reads the lines as a builder sends them.
 
 // How well two warnings match. The first part that differs decides, and more is better.
-data Rank { by_nearest: Int, above: Int, below: Int, is_unmoved: Bool }
+data Rank { by_nearest: Int, above: Int, below: Int, is_unmoved: Bool, is_worded_alike: Bool }
 Rank is Ordered
 
 // Zero means that it can't be a move.
@@ -93,6 +93,7 @@ fn rank(was: Reported, now: Reported) -> Rank {
     above: min(was.before.common_suffix(now.before).size, 10),
     below: min(was.after.common_prefix(now.after).size, 10),
     is_unmoved: by_nearest == 7 and was.line == now.line,
+    is_worded_alike: was.message == now.message,
   }
 }
 
@@ -147,7 +148,7 @@ fn copies(edit rng: random.Rng, most: Int, files: Int, near_variety: Int) -> Lis
     drawn.push(Reported {
       file: "{rng.below(files)}.c",
       line: rng.below(3),
-      message: "unused j",
+      message: if rng.below(4) == 0 { "unused p.h" } else { "unused p.c" },
       source: "int j;",
       before: copied_lines(edit rng, near_variety).reversed(),
       after: copied_lines(edit rng, near_variety),

@@ -143,3 +143,21 @@ test "a list that was saved without further lines can tell a copy after its next
     },
   )
 }
+
+fn uninitialized(field: Str, line: Size) -> Reported {
+  Reported {
+    ..routine("ddot", "blas/dot.c", line),
+    message: "'{field}' is used uninitialized",
+    source: "use(p);",
+  }
+}
+
+test "of two warnings at one spot whose fields look like files, the added one is new" {
+  (was, added) = each(("p.c", "p.h"), ("p.h", "p.c"))
+  line = each(4, 14)
+  with_accepted([uninitialized(was, 4)], () => {
+    change = judged("v2", base: "v1", [uninitialized("p.c", line), uninitialized("p.h", line)])
+    expect_refused_for(change, "blas/dot.c", line)
+    expect change.text_at("introduced.0.message") == "'{added}' is used uninitialized"
+  })
+}

@@ -1,7 +1,16 @@
 import random
 
 fn at(file: Str, line: Int, above: Str, below: Str) -> Trace {
-  Trace { signature: "unused i", file, line, above, below, lines_above: [], lines_below: [] }
+  Trace {
+    signature: "unused i",
+    file,
+    line,
+    above,
+    below,
+    lines_above: [],
+    lines_below: [],
+    wording: 0,
+  }
 }
 
 // The positions of the current warnings that nothing excuses.

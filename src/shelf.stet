@@ -174,7 +174,7 @@ fn Pile.closest(edit self, search: Search, so_far: Agreement) -> Size? {
 
     edit part = @splits[split_at].parts.get(mark) else continue
 
-    // allow(may-not-terminate): each step uses up one of the wanted warning's lines, or its number.
+    // allow(may-not-terminate): each step uses up one more part of the wanted warning.
     if part.closest(search, further) is some(at) { return at }
   }
 
@@ -193,12 +193,14 @@ fn split_by(step: Step, so_far: Agreement, members: [Size], traces: [Trace]) -> 
 }
 
 // The ways to agree a little further, with the best first.
-type Step = line_above | line_below | line_number
+type Step = line_above | line_below | line_number | wording
 
 // Returns none if the search has gone on to a later step, which it only does once this one fails.
 fn Step.after(self, so_far: Agreement, clue: Clue) -> Agreement? {
-  if so_far.is_unmoved { return none }
+  if so_far.is_worded_alike { return none }
   match self {
+    :wording => Agreement { ..so_far, is_worded_alike: true }
+    _ if so_far.is_unmoved => none
     :line_above if so_far.below == 0 => Agreement { ..so_far, above: so_far.above + 1 }
     :line_below => Agreement { ..so_far, below: so_far.below + 1 }
     :line_number if clue.counts_line() => Agreement { ..so_far, is_unmoved: true }
@@ -212,5 +214,6 @@ fn Step.mark(self, trace: Trace, so_far: Agreement) -> u64? {
     :line_above => trace.lines_above.get(so_far.above)
     :line_below => trace.lines_below.get(so_far.below)
     :line_number => u64(trace.line)
+    :wording => trace.wording
   }
 }

@@ -92,6 +92,9 @@ pub fn Warning.spot(self) -> Spot {
   }
 }
 
+// Tells apart the warnings at one spot that have the same signature.
+pub fn Warning.wording_hash(self) -> u64 { xxh.xxh64(without_folders(@message)) }
+
 // The further lines aren't kept as text, so the limit on how many warnings there are bounds them.
 pub fn Warning.text_size(self) -> Int {
   @file.size + @message.size + @source.size + @above.size + @below.size
