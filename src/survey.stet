@@ -11,17 +11,56 @@ pub data Sighting { warning: Warning, platforms: List<Name> }
 // All of a change's warnings. Only `gather` makes one, so nothing can judge a change by less.
 pub type Survey { pub readonly platforms: List<Name>, pub readonly sightings: List<Sighting> }
 
+// No reported warning is dropped or counted twice, and none is made up.
+pub spec fn Survey.joins(self, reports: Map<Name, Report>) -> Bool {
+  every platform in @platforms {
+    every warning in warnings_in(reports.get(platform)) {
+      any sighting in @sightings { sighting.covers(platform, warning) }
+    }
+  }
+    and every j in 0..@sightings.size {
+      every i in 0..j { @sightings[i].warning.spot() != @sightings[j].warning.spot() }
+    }
+    and every sighting in @sightings { sighting.comes_from(@platforms, reports) }
+}
+
+pub spec fn warnings_in(report: Report?) -> [Warning] {
+  if report is some(:built(warnings)) { warnings } else { [] }
+}
+
+spec fn Sighting.covers(self, platform: Name, warning: Warning) -> Bool {
+  @warning.spot() == warning.spot() and @platforms.has(platform)
+}
+
+spec fn Sighting.comes_from(self, platforms: [Name], reports: Map<Name, Report>) -> Bool {
+  any platform in @platforms { warnings_in(reports.get(platform)).has(@warning) }
+    and every platform in @platforms {
+      platforms.has(platform)
+        and any warning in warnings_in(reports.get(platform)) { @covers(platform, warning) }
+    }
+}
+
 // Returns none unless each of the platforms has reported a finished build.
 pub fn gather(platforms: [Name], reports: Map<Name, Report>) -> Survey? {
   claim (result is not none)
     == (platforms.size > 0
       and every platform in platforms { reports.get(platform) is some(:built(_)) })
 
-  claim if result is some(survey) { survey.platforms == platforms }
+  claim if result is some(survey) { survey.platforms == platforms and survey.joins(reports) }
 
   if platforms.is_empty() { return none }
   var by_spot = Map<Spot, Sighting>()
-  for platform in platforms {
+  for done, platform in platforms {
+    invariant every spot, sighting in by_spot {
+      sighting.warning.spot() == spot and sighting.comes_from(platforms, reports)
+    }
+
+    invariant every earlier in platforms[..done] {
+      every warning in warnings_in(reports.get(earlier)) {
+        by_spot.get(warning.spot()) is some(sighting) and sighting.platforms.has(earlier)
+      }
+    }
+
     :built(warnings) = (try reports.get(platform)) else return none
     add_sightings(edit by_spot, platform, warnings)
   }
@@ -32,9 +71,45 @@ pub fn gather(platforms: [Name], reports: Map<Name, Report>) -> Survey? {
 }
 
 fn add_sightings(edit by_spot: Map<Spot, Sighting>, platform: Name, warnings: [Warning]) {
-  for warning in warnings {
+  claim every spot, sighting in by_spot {
+    sighting.grew_from((old by_spot).get(spot), spot, platform, warnings)
+  }
+
+  claim every spot, _ in old by_spot { by_spot.has(spot) }
+  claim every warning in warnings {
+    by_spot.get(warning.spot()) is some(sighting) and sighting.platforms.has(platform)
+  }
+
+  for done, warning in warnings {
+    invariant every spot, sighting in by_spot {
+      sighting.grew_from((old by_spot).get(spot), spot, platform, warnings)
+    }
+
+    invariant every spot, _ in old by_spot { by_spot.has(spot) }
+    invariant every earlier in warnings[..done] {
+      by_spot.get(earlier.spot()) is some(sighting) and sighting.platforms.has(platform)
+    }
+
     edit sighting =
       by_spot.get_or_insert_by(warning.spot(), () => Sighting { warning, platforms: [] })
     _ = sighting.platforms.push_unique(platform)
+  }
+}
+
+// It's as it was, or else this platform gave a warning at its spot and was added.
+spec fn Sighting.grew_from(
+  self,
+  before: Sighting?,
+  spot: Spot,
+  platform: Name,
+  warnings: [Warning],
+) -> Bool {
+  if before is some(was) {
+    @warning == was.warning
+      and (@platforms == was.platforms
+        or (@platforms == was.platforms + [platform]
+          and any warning in warnings { warning.spot() == spot }))
+  } else {
+    warnings.has(@warning) and @warning.spot() == spot and @platforms == [platform]
   }
 }

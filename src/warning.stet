@@ -83,6 +83,9 @@ pub data Spot { file: Text, line: Int, column: Int?, code: Text, wording: Text }
 // The signature won't do here, since it takes the fields `p.c` and `p.h` for files, and blanks
 // both.
 pub fn Warning.spot(self) -> Spot {
+  claim result.file == @file and result.line == @line and result.column == @column
+  claim if not @message.has('/') and not @message.has('\\') { result.wording == @message }
+
   Spot {
     file: @file,
     line: @line,
