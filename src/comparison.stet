@@ -3,6 +3,7 @@ import ./clues { trace_of }
 import ./matching
 import ./modules { Owners }
 import ./names { Name }
+import ./pairing { Pairing }
 import ./survey { Sighting, Survey }
 import ./warning { Warning }
 
@@ -21,13 +22,66 @@ spec fn is_heard_from(entry: Entry, survey: Survey) -> Bool {
   every platform in entry.platforms { survey.platforms.has(platform) }
 }
 
-// `renames` maps a file's old path to its new one.
+// The README's rule for a move. `renames` maps a file's old path to its new one.
+spec fn may_excuse(was: Warning, renames: Map<Text, Text>, now: Warning) -> Bool {
+  was.signature() == now.signature()
+    and ((renames.get(was.file) else was.file) == now.file
+      or was.above == now.above
+      or was.below == now.below)
+}
+
+// Each current warning is either excused by an accepted one of its own, or else is introduced, and
+// then no accepted one is left that could excuse it. A Pairing can't use a warning twice.
+pub spec fn lists_the_unexcused(
+  introduced: [Entry],
+  pairing: Pairing,
+  accepted: [Entry],
+  renames: Map<Text, Text>,
+  sightings: [Sighting],
+) -> Bool {
+  pairing.old_of.size == sightings.size
+    and pairing.current_of.size == accepted.size
+    and every at, sighting in sightings {
+      if pairing.old_of[at] is some(old_at) {
+        may_excuse(accepted[old_at].warning, renames, sighting.warning)
+      } else {
+        every old_at, was in accepted {
+          pairing.current_of[old_at] is not none
+            or not may_excuse(was.warning, renames, sighting.warning)
+        }
+      }
+    }
+    and introduced.map(entry => entry.sighting()) == unexcused(sightings, pairing.old_of)
+}
+
+spec fn Entry.sighting(self) -> Sighting { Sighting { warning: @warning, platforms: @platforms } }
+
+spec fn unexcused(sightings: [Sighting], old_of: [Size?]) -> [Sighting] {
+  last = sightings.last() else return []
+  earlier = unexcused(sightings[..sightings.size - 1], old_of)
+  if old_of.get(sightings.size - 1) is some(none) { earlier + [last] } else { earlier }
+}
+
 pub fn compare(
   accepted: [Entry],
   renames: Map<Text, Text>,
   survey: Survey,
   owners: Owners,
 ) -> Comparison {
+  claim any pairing: Pairing {
+    lists_the_unexcused(result.introduced, pairing, accepted, renames, survey.sightings)
+  }
+
+  // No current warning is left off the next list.
+  claim every sighting in survey.sightings {
+    any entry in result.kept { entry.warning == sighting.warning }
+      or any entry in result.introduced { entry.warning == sighting.warning }
+  }
+
+  claim every entry in result.introduced {
+    entry.charged_to == owners.module_of(entry.warning.file)
+  }
+
   // No accepted warning is lost or handed to another module.
   claim every name: Name {
     charged(result.kept, name) + charged(result.fixed, name) == charged(accepted, name)
@@ -50,11 +104,27 @@ pub fn compare(
 
   var introduced = List<Entry>()
   for at, sighting in survey.sightings {
+    invariant introduced.map(entry => entry.sighting())
+      == unexcused(survey.sightings[..at], pairing.old_of)
+    invariant every i in 0..at {
+      pairing.old_of[i] is not none
+        or any entry in introduced { entry.warning == survey.sightings[i].warning }
+    }
+
     if pairing.old_of[at] is not none { continue }
     Sighting { warning, platforms } = sighting
     introduced.push(Entry { warning, platforms, charged_to: owners.module_of(warning.file) })
   }
 
+  prove every at, entry in accepted { olds[at].signature == entry.warning.signature() }
+  prove every at, entry in accepted {
+    every i, sighting in survey.sightings {
+      matching.may_have_moved(olds[at], currents[i])
+        == may_excuse(entry.warning, renames, sighting.warning)
+    }
+  }
+
+  prove lists_the_unexcused(introduced, pairing, accepted, renames, survey.sightings)
   Comparison { kept, fixed, introduced }
 }
 
@@ -77,6 +147,14 @@ fn kept_and_fixed(
   claim every entry in result.1 { is_heard_from(entry, survey) }
   claim every entry in result.1 {
     any i in 0..accepted.size { seen_at[i] is none and entry == accepted[i] }
+  }
+
+  claim every partner in seen_at {
+    if partner is some(at) {
+      any entry in result.0 {
+        at < survey.sightings.size and entry.warning == survey.sightings[at].warning
+      }
+    }
   }
 
   var kept = List<Entry>(), fixed = List<Entry>()
