@@ -8,6 +8,7 @@ import ./comparison { Entry }
 import ./modules { Module }
 import ./names { Name }
 import ./survey { Report }
+import ./verdict { Charge }
 
 // The roles that a maintainer can issue a token for. A higher rank may do all that a lower one may.
 pub table Role | rank: Int {
@@ -73,7 +74,7 @@ pub State is saved_state.Stored {
   // No route may even try to break one of these. If one does, it saves nothing.
   fn rules(before: State, after: State, edit tx: Tx) {
     // A new table won't compile until it's listed here.
-    State { tokens: _, platforms: _, modules, changes, reports: _, head, accepted } = after
+    State { tokens: _, platforms: _, modules, changes, reports: _, head, accepted: _ } = after
     is_maintainer = tx.role >= maintainer_rank
 
     // The allowances are set before the first list is adopted, and bind from then on.
@@ -91,17 +92,45 @@ pub State is saved_state.Stored {
       })
 
       tx.guard_rule("warnings are added only within the allowance", within_allowance)
+
+      no_room_from_fixes = modules.all_changes(before.modules, (_, was, now) => {
+        budget_of(now).warnings >= budget_of(was).warnings
+          or budget_of(now).room(tx.now) <= budget_of(was).room(tx.now)
+      })
+
+      tx.guard_rule("a fix never makes room for a new warning", no_room_from_fixes)
     }
 
-    listed = accepted.total_change(before.accepted, entries => entries.size)
-    charged = modules.total_change(before.modules, entry => entry.budget.warnings)
-    tx.guard_rule("as many warnings are charged as are accepted", listed == charged)
+    all_settled = changes.all_changes(before.changes, (_, _, change) => {
+      some(:merged(found)) = change?.stage else return true
+      found.charges.all((name, charge) => {
+        is_settled(
+          budget_of(before.modules.get(name)),
+          budget_of(modules.get(name)),
+          charge,
+          tx.now,
+        )
+      })
+    })
+
+    tx.guard_rule("a merge fits each module's room, and its fixes lower the allowance", all_settled)
+    tx.guard_rule(
+      "each module is charged with its accepted warnings",
+      charges_follow_list(before, after),
+    )
 
     all_built = changes.all_changes(before.changes, (id, _, change) => {
       change?.stage is not some(:adopted | :merged(_)) or before.is_built_everywhere(id)
     })
 
     tx.guard_rule("a change lands only once every platform has built it", all_built)
+
+    none_left_open = changes.all_changes(before.changes, (_, _, change) => {
+      change?.stage is not some(:adopted | :merged(_))
+        or changes.count_by(it => it.stage, "open") == 0
+    })
+
+    tx.guard_rule("a change that lands leaves no other open", none_left_open)
   }
 }
 
@@ -111,11 +140,36 @@ fn budget_of(entry: Module?) -> Budget {
 }
 
 fn rises_only_by_waiver(was: Budget, now: Budget, is_maintainer: Bool, time: Moment) -> Bool {
-  now.limit <= was.limit and (is_maintainer or now.allowance(time) <= was.allowance(time))
+  now.limit <= was.limit and (is_maintainer or now.stays_within(was, time))
+}
+
+// A fix that clears an overdue warning lowers nothing, since that warning's place is already gone.
+fn is_settled(was: Budget, now: Budget, charge: Charge, time: Moment) -> Bool {
+  charge.introduced <= was.room(time)
+    and now.warnings == was.warnings - charge.fixed + charge.introduced
+    and now.allowance(time) == was.allowance(time) - max(charge.fixed - was.overdue(time), 0)
+    and now.stays_within(was, time)
+}
+
+// Each module's count of warnings has moved by as much as its share of the list.
+fn charges_follow_list(before: State, after: State) -> Bool {
+  var uncharged = Map<Name, Int>()
+  _ = after.accepted.all_changes(before.accepted, (_, was, now) => {
+    for entry in was else [] { uncharged.get_or_insert(entry.charged_to, 0) -= 1 }
+    for entry in now else [] { uncharged.get_or_insert(entry.charged_to, 0) += 1 }
+    true
+  })
+
+  _ = after.modules.all_changes(before.modules, (name, was, now) => {
+    uncharged.get_or_insert(name, 0) -= budget_of(now).warnings - budget_of(was).warnings
+    true
+  })
+
+  uncharged.all((_, count) => count == 0)
 }
 
 fn State.is_built_everywhere(self, id: Name) -> Bool {
-  @platforms.all().keys().all(platform => {
+  @platforms.size() > 0 and @platforms.all().keys().all(platform => {
     @reports.read((id, platform), report => report is :built(_)) == true
   })
 }

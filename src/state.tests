@@ -1,65 +1,173 @@
 // These tests break each rule in `State.rules` on purpose. The routes never do, so nothing else
 // would notice if a rule were weakened or removed.
 import ./budget { Waiver }
+import ./verdict { Verdict }
 import ./warning { Warning }
 
-// Starts from an adopted list that is empty, a module with one spare place, and a change that linux
-// has built and mac has failed to.
-fn is_allowed(rank: Int, make_edit: fn(edit State)) -> Bool {
-  var before = State { head: "v1" }
-  before.modules.put("lu", Module { paths: [], budget: Budget { limit: 1 } })
-  before.changes.put("v2", Change { author: "ann", base: "v1", commit: "v2", stage: :open(Map()) })
-  for platform in ["linux", "mac"] { before.platforms.put(platform, Platform {}) }
-  before.reports.put(("v2", "linux"), :built([]))
-  before.reports.put(("v2", "mac"), :failed)
+const builder_rank = Role.builder.rank
 
-  var after = copy before, tx = saved_state.fake_tx("caller", Moment.epoch(), rank)
-  make_edit(edit after)
-  saved_state.run_rules(before, after, edit tx)
-  tx.broken_rule is none
+fn waiver(count: Size, lasting: Duration) -> Waiver {
+  Waiver { id: "w", count, expires: Moment.epoch() + lasting, reason: "", granted_by: "mia" }
 }
 
 fn State.set_budget(edit self, name: Name, budget: Budget) {
   @modules.put(name, Module { paths: [], budget })
 }
 
-fn State.set_warnings(edit self, listed: Size, charged: Size) {
-  warning = Warning {
-    file: "a.c",
-    line: 1,
-    column: none,
-    message: "m",
-    source: "",
-    above: "",
-    below: "",
-  }
-
-  @accepted.put("a.c", List.filled(listed, Entry {
+// Gives the file one warning for each of these modules.
+fn State.set_file(edit self, file: Str, charged_to: [Name]) {
+  warning = Warning { file, line: 1, column: none, message: "m", source: "", above: "", below: "" }
+  @accepted.put(file, charged_to.map(name => Entry {
     warning,
     platforms: ["linux"],
-    charged_to: "lu",
+    charged_to: name,
   }))
-
-  @set_budget("lu", Budget { limit: 1, warnings: charged })
 }
+
+fn State.set_lu(edit self, limit: Size, warnings: Size, waivers: List<Waiver> = []) {
+  @set_file("lu.c", List.filled(warnings, "lu"))
+  @set_budget("lu", Budget { limit, warnings, waivers })
+}
+
+fn State.open(edit self, id: Name) {
+  @changes.put(id, Change { author: "ann", base: "v1", commit: id, stage: :open(Map()) })
+}
+
+fn State.merge_v2(edit self, fixed: Size, introduced: Size) {
+  var charges = Map<Name, Charge>()
+  charges["lu"] = Charge { introduced, fixed, room: 1 }
+  @close_change("v2", :merged(Verdict { charges, introduced: [] }))
+}
+
+// The module lu has two warnings and a spare place, and qr has just a spare place. Both platforms
+// have built the change v2.
+fn adopted() -> State {
+  var state = State { head: "v1" }
+  state.set_lu(limit: 3, warnings: 2)
+  state.set_budget("qr", Budget { limit: 1 })
+  state.open("v2")
+  for platform in ["linux", "mac"] {
+    state.platforms.put(platform, Platform {})
+    state.reports.put(("v2", platform), :built([]))
+  }
+
+  state
+}
+
+fn broken_rule(before: State, rank: Int, make_edit: fn(edit State)) -> Text? {
+  var after = copy before, tx = saved_state.fake_tx("caller", Moment.epoch(), rank)
+  make_edit(edit after)
+  saved_state.run_rules(before, after, edit tx)
+  tx.broken_rule.map(broken => "{broken.text()}")
+}
+
+fn broken_by(rank: Int, make_edit: fn(edit State)) -> Text? {
+  broken_rule(adopted(), rank, make_edit)
+}
+
+const only_by_waiver = "an allowance rises only by a maintainer's waiver"
 
 test "an allowance rises only by a maintainer's waiver" {
-  waiver = Waiver { id: "w", count: 1, expires: Moment.epoch() + 1h, reason: "", granted_by: "mia" }
-  waived = Budget { limit: 1, waivers: [waiver] }
-  expect is_allowed(maintainer_rank, state => state.set_budget("lu", waived))
-  expect not is_allowed(Role.builder.rank, state => state.set_budget("lu", waived))
-  expect not is_allowed(maintainer_rank, state => state.set_budget("lu", Budget { limit: 2 }))
-  expect not is_allowed(maintainer_rank, state => state.set_budget("qr", Budget { limit: 1 }))
-  expect not is_allowed(maintainer_rank, state => { state.head = none })
+  waived = Budget { limit: 1, waivers: [waiver(1, lasting: 1h)] }
+  expect broken_by(maintainer_rank, state => state.set_budget("qr", waived)) is none
+  expect broken_by(builder_rank, state => state.set_budget("qr", waived)) == only_by_waiver
+  name = each("qr", "new")
+  expect broken_by(maintainer_rank, state => state.set_budget(name, Budget { limit: 2 }))
+    == only_by_waiver
 }
 
-test "accepted warnings are charged, and within the allowance" {
-  expect is_allowed(maintainer_rank, state => state.set_warnings(listed: 1, charged: 1))
-  expect not is_allowed(maintainer_rank, state => state.set_warnings(listed: 1, charged: 0))
-  expect not is_allowed(maintainer_rank, state => state.set_warnings(listed: 2, charged: 2))
+test "a builder can't put off a waiver's expiry, or move its places to a later one" {
+  var before = adopted()
+  before.set_lu(3, 2, [waiver(2, lasting: 1h), waiver(2, lasting: 2h)])
+  later: List<Waiver> = each(
+    [waiver(2, lasting: 1h + 1ms), waiver(2, lasting: 2h)],
+    [waiver(1, lasting: 1h), waiver(3, lasting: 2h)],
+    [waiver(1, lasting: 24h * 365_000)],
+  )
+
+  expect broken_rule(before, builder_rank, state => state.set_lu(3, 2, later)) == only_by_waiver
+  expect broken_rule(before, builder_rank, state => state.set_lu(3, 2, [waiver(2, lasting: 2h)]))
+    is none
 }
 
-test "a change lands only once every platform has built it" {
-  expect is_allowed(maintainer_rank, state => state.close_change("v2", :withdrawn))
-  expect not is_allowed(maintainer_rank, state => state.close_change("v2", :adopted))
+test "the accepted list is never started again" {
+  expect broken_by(maintainer_rank, state => { state.head = none })
+    == "the accepted list is never started again"
+}
+
+test "warnings are added only within the allowance" {
+  expect broken_by(maintainer_rank, state => state.set_lu(limit: 3, warnings: 3)) is none
+  expect broken_by(maintainer_rank, state => state.set_lu(limit: 3, warnings: 4))
+    == "warnings are added only within the allowance"
+}
+
+test "each module is charged with its own warnings, even if the total is right" {
+  expect broken_by(builder_rank, state => {
+    state.accepted.remove("lu.c")
+    state.set_file("moved.c", ["lu", "lu"])
+  }) is none
+
+  rule = "each module is charged with its accepted warnings"
+  listed: List<Name> = each(["lu", "qr"], ["lu", "nobody"], ["lu"], ["lu", "lu", "lu"])
+  expect broken_by(maintainer_rank, state => state.set_file("lu.c", listed)) == rule
+  expect broken_by(maintainer_rank, state => state.modules.remove("lu")) == rule
+}
+
+test "a fix never makes room" {
+  expect broken_by(builder_rank, state => state.set_lu(limit: 2, warnings: 1)) is none
+  expect broken_by(maintainer_rank, state => state.set_lu(limit: 3, warnings: 1))
+    == "a fix never makes room for a new warning"
+}
+
+const settles = "a merge fits each module's room, and its fixes lower the allowance"
+
+// Merges v2, and leaves lu with this limit and the number of warnings that the verdict says.
+fn broken_by_merge(
+  fixed: Size,
+  introduced: Size,
+  limit: Size,
+  waivers: List<Waiver> = [],
+) -> Text? {
+  broken_by(maintainer_rank, state => {
+    state.set_lu(limit, 2 - fixed + introduced, waivers)
+    state.merge_v2(fixed, introduced)
+  })
+}
+
+test "a merged fix lowers the allowance, even if the change adds as many as it fixes" {
+  expect broken_by_merge(fixed: 1, introduced: 1, limit: 2) is none
+  expect broken_by_merge(fixed: 1, introduced: 1, limit: each(1, 3)) == settles
+  expect broken_by_merge(fixed: 2, introduced: 2, limit: 1) == settles
+  expect broken_by(maintainer_rank, state => state.merge_v2(fixed: 0, introduced: 1)) == settles
+}
+
+test "not even a maintainer's merge raises an allowance for a later time" {
+  var before = adopted()
+  before.set_lu(3, 2, [waiver(2, lasting: 1h)])
+  expect broken_rule(before, maintainer_rank, state => {
+    state.set_lu(2, 1, [waiver(2, lasting: 2h)])
+    state.merge_v2(fixed: 1, introduced: 0)
+  }) == settles
+}
+
+test "a change lands only once every platform has built it, and there is one" {
+  landed = each(Stage.adopted, Stage.merged(Verdict { charges: Map(), introduced: [] }))
+  var before = adopted()
+  expect broken_rule(before, maintainer_rank, state => state.close_change("v2", landed)) is none
+  match each("failed", "missing", "no platforms") {
+    "failed" => before.reports.put(("v2", "mac"), :failed)
+    "missing" => before.reports.remove(("v2", "mac"))
+    else => before.platforms.clear()
+  }
+
+  expect broken_rule(before, maintainer_rank, state => state.close_change("v2", :withdrawn)) is none
+  expect broken_rule(before, maintainer_rank, state => state.close_change("v2", landed))
+    == "a change lands only once every platform has built it"
+}
+
+test "a change that lands leaves no other open" {
+  var before = adopted()
+  before.open("v3")
+  expect broken_rule(before, builder_rank, state => state.merge_v2(fixed: 0, introduced: 0))
+    == "a change that lands leaves no other open"
 }
