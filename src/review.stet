@@ -1,5 +1,6 @@
 // Judges a stored change, and applies it to the accepted list and the allowances.
 import error
+import ./accepted
 import ./budget { Budget }
 import ./change { Change, Stage }
 import ./comparison { Comparison, Entry }
@@ -33,7 +34,7 @@ pub fn adopt(edit state: State, id: Name) {
     change_budget(edit state, name, budget => budget.inherit(count))
   }
 
-  save_list(edit state, inherited)
+  accepted.save(edit state.accepted, inherited)
   advance(edit state, id, :adopted, change.commit)
 }
 
@@ -56,7 +57,7 @@ pub fn merge(edit state: State, id: Name, commit: Name, now: Moment) {
     change_budget(edit state, name, budget => budget.settle(charge.fixed, charge.introduced, now))
   }
 
-  save_list(edit state, compared.kept + compared.introduced)
+  accepted.save(edit state.accepted, compared.kept + compared.introduced)
   advance(edit state, id, :merged(found), commit)
 }
 
@@ -80,32 +81,18 @@ fn complete_survey(state: State, id: Name) -> Survey {
 }
 
 fn compare(state: State, renames: Map<Text, Text>, found: Survey) -> Comparison {
-  var accepted = List<Entry>()
-  for row in state.accepted.all() { accepted.extend(row.value()) }
-  comparison.compare(accepted, renames, found, Owners(state.modules.all().to_map()))
+  comparison.compare(
+    accepted.load(state.accepted),
+    renames,
+    found,
+    Owners(state.modules.all().to_map()),
+  )
 }
 
 fn change_budget(edit state: State, name: Name, apply: fn(edit Budget)) {
   var entry = state.modules.get(name) else panic("a warning's module is never removed")
   apply(edit entry.budget)
   state.modules.put(name, entry)
-}
-
-// Writes only the files whose warnings have changed.
-fn save_list(edit state: State, take entries: List<Entry>) {
-  entries.sort_by_int(entry => entry.warning.line)
-  var by_file = Map<Text, List<Entry>>()
-  for entry in take entries {
-    by_file.get_or_insert(copy entry.warning.file, []).push(entry)
-  }
-
-  for file in state.accepted.all().keys() {
-    if not by_file.has(file) { state.accepted.remove(file) }
-  }
-
-  for file, in_file in by_file {
-    if state.accepted.get(file) != some(in_file) { state.accepted.put(file, in_file) }
-  }
 }
 
 // The other open changes were built without this one. Judged against the new list, they would be
