@@ -72,6 +72,10 @@ pub fn compare(
     lists_the_unexcused(result.introduced, pairing, accepted, renames, survey.sightings)
   }
 
+  claim every entry in result.introduced {
+    any sighting in survey.sightings { sighting.warning == entry.warning }
+  }
+
   // No current warning is left off the next list.
   claim every sighting in survey.sightings {
     any entry in result.kept { entry.warning == sighting.warning }

@@ -1,17 +1,44 @@
 // Judges a stored change, and applies it to the accepted list and the allowances.
 import error
-import ./accepted
+import ./accepted { listed }
 import ./budget { Budget }
 import ./change { Change, Stage }
-import ./comparison { Comparison, Entry }
+import ./comparison { charged, Comparison, lists_the_unexcused }
 import ./modules { Module, Owners }
 import ./names { Name }
+import ./pairing { Pairing }
 import ./state { State }
 import ./survey { Report, Survey }
 import ./verdict { Verdict }
+import ./warning { Warning }
 
 // Returns none until every platform has built the change.
 pub fn verdict_on(state: State, id: Name, renames: Map<Text, Text>, now: Moment) -> Verdict? {
+  claim (result is not none) == state.has_all_reports(id)
+
+  // It blames the change for just those of its warnings that the stored list doesn't excuse.
+  claim if result is some(found) {
+    survey_of(state, id) is some(survey) and any pairing: Pairing {
+      lists_the_unexcused(
+        found.introduced,
+        pairing,
+        listed(state.accepted),
+        renames,
+        survey.sightings,
+      )
+    }
+  }
+
+  claim if result is some(found) {
+    every entry in found.introduced { state.has_reported(id, entry.warning) }
+  }
+
+  claim if result is some(found) {
+    found.passes() == every name: Name {
+      charged(found.introduced, name) <= (state.modules.row(name)?.budget.room(now) else 0)
+    }
+  }
+
   compared = compare(state, renames, try survey_of(state, id))
   verdict.judge(compared, state.modules.all().to_map(), now)
 }
@@ -70,9 +97,38 @@ pub fn open_change(state: State, id: Name) -> (Change, Map<Text, Text>) {
 }
 
 fn survey_of(state: State, id: Name) -> Survey? {
+  claim (result is not none) == state.has_all_reports(id)
+
+  // Each warning that any listed platform has reported is in it, and no other.
+  claim if result is some(found) {
+    every warning: Warning {
+      if state.has_reported(id, warning) {
+        any sighting in found.sightings { sighting.warning.spot() == warning.spot() }
+      }
+    }
+  }
+
+  claim if result is some(found) {
+    every sighting in found.sightings { state.has_reported(id, sighting.warning) }
+  }
+
+  claim if result is some(found) {
+    every platform in found.platforms { state.reports.row((id, platform)) is some(:built(_)) }
+  }
+
+  platforms = state.platforms.all().keys()
+  survey.gather(platforms, reports_on(state, id, platforms))
+}
+
+fn reports_on(state: State, id: Name, platforms: [Name]) -> Map<Name, Report> {
+  claim every platform in platforms { result.get(platform) == state.reports.row((id, platform)) }
+
   var reports = Map<Name, Report>()
-  for row in state.reports.all().under(id) { reports[row.key().1] = row.value() }
-  survey.gather(state.platforms.all().keys(), reports)
+  for platform in platforms {
+    if state.reports.get((id, platform)) is some(report) { reports[platform] = report }
+  }
+
+  reports
 }
 
 fn complete_survey(state: State, id: Name) -> Survey {

@@ -7,8 +7,9 @@ import ./change { Change, Stage }
 import ./comparison { Entry }
 import ./modules { Module }
 import ./names { Name }
-import ./survey { Report }
+import ./survey { Report, warnings_in }
 import ./verdict { Charge }
+import ./warning { Warning }
 
 // The roles that a maintainer can issue a token for. A higher rank may do all that a lower one may.
 pub table Role | rank: Int {
@@ -57,6 +58,20 @@ pub const database = saved_state.Database<State>.new()
 
 pub fn State.open_changes(self) -> List<Name> {
   @changes.all_with_key(it => it.stage, "open").keys()
+}
+
+// There is a platform, and each has reported a finished build of the change.
+pub spec fn State.has_all_reports(self, id: Name) -> Bool {
+  any platform: Name { @platforms.row(platform) is not none } and every platform: Name {
+    @platforms.row(platform) is none or @reports.row((id, platform)) is some(:built(_))
+  }
+}
+
+// The warnings that a listed platform has reported on the change.
+pub spec fn State.has_reported(self, id: Name, warning: Warning) -> Bool {
+  any platform: Name {
+    @platforms.row(platform) is not none and warnings_in(@reports.row((id, platform))).has(warning)
+  }
 }
 
 pub fn State.close_change(edit self, id: Name, stage: Stage) {

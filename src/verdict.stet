@@ -24,6 +24,10 @@ pub fn judge(compared: Comparison, modules: Map<Name, Module>, now: Moment) -> V
       and (result.charges.get(name)?.fixed else 0) == charged(compared.fixed, name)
   }
 
+  claim every name: Name {
+    modules.has(name) or (not result.charges.has(name) and charged(compared.introduced, name) == 0)
+  }
+
   (introduced, fixed) = (count_by_module(compared.introduced), count_by_module(compared.fixed))
   var charges = Map<Name, Charge>()
   names = (introduced.keys() + fixed.keys()).sorted()
