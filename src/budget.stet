@@ -118,6 +118,7 @@ pub fn Budget.settle(edit self, fixed: Size, added: Size, now: Moment) {
   claim @allowance(now) == (old self).allowance(now) - max(fixed - (old self).overdue(now), 0)
   claim @room(now) == (old self).room(now) - added
   claim @overdue(now) <= (old self).overdue(now)
+  claim @is_settled(old self, fixed, added, now)
   claim @limit <= old @limit
   claim every time: Moment { @allowance(time) <= (old self).allowance(time) }
 
@@ -129,6 +130,17 @@ pub fn Budget.settle(edit self, fixed: Size, added: Size, now: Moment) {
   @waivers = after_paying_back(@waivers, paid_back, now)
   @limit -= fall - paid_back
   @warnings = @warnings - fixed + added
+}
+
+// This is what `was` should be after a merge, which had to fit in its room.
+pub spec fn Budget.is_settled(self, was: Budget, fixed: Int, added: Int, now: Moment) -> Bool {
+  allowed = was.limit + waived(was.waivers, now)
+  overdue = max(was.warnings - allowed, 0)
+  added <= max(allowed - was.warnings, 0)
+    and @warnings == was.warnings - fixed + added
+    and @limit + waived(@waivers, now) == allowed - max(fixed - overdue, 0)
+    and @limit <= was.limit
+    and @never_exceeds(was, now)
 }
 
 fn after_paying_back(waivers: [Waiver], count: Size, now: Moment) -> List<Waiver> {

@@ -1,5 +1,6 @@
 // Judges a stored change, and applies it to the accepted list and the allowances.
 import error
+import server/store
 import ./accepted { listed }
 import ./budget { Budget }
 import ./change { Change, Stage }
@@ -7,9 +8,9 @@ import ./comparison { charged, Comparison, lists_the_unexcused }
 import ./modules { Module, Owners }
 import ./names { Name }
 import ./pairing { Pairing }
-import ./state { State }
+import ./state { budget_of, State }
 import ./survey { Report, Survey }
-import ./verdict { Verdict }
+import ./verdict { Charge, Verdict }
 import ./warning { Warning }
 
 // Returns none until every platform has built the change.
@@ -47,45 +48,118 @@ pub fn is_complete(state: State, id: Name) -> Bool { survey_of(state, id) is not
 
 // Makes the first change's warnings the accepted list.
 pub fn adopt(edit state: State, id: Name) {
+  claim succeeds
+    == ((old state).is_open(id) and old state.head is none and (old state).has_all_reports(id))
+  claim if succeeds {
+    lands(old state, state, id) and state.changes.row(id)?.stage == :adopted
+  }
+
+  // Each module keeps its spare places, on top of the warnings that it inherits.
+  claim if succeeds {
+    every name: Name {
+      state.budget(name).warnings
+          == (old state).budget(name).warnings + charged(listed(state.accepted), name)
+        and state.budget(name).limit
+          == (old state).budget(name).limit + charged(listed(state.accepted), name)
+    }
+  }
+
   (change, _) = open_change(state, id)
   if state.head is not none {
     fail error.conflict("There's already a list.", code: "already_adopted")
   }
 
-  inherited = compare(state, Map(), complete_survey(state, id)).introduced
+  if state.accepted.size() > 0 { panic("nothing is accepted before the adoption") }
+  found = complete_survey(state, id)
+  compared = compare(state, Map(), found)
+  inherited = compared.introduced
+  prove listed(state.accepted).size == 0
+  prove every entry in compared.kept { charged(compared.kept, entry.charged_to) > 0 }
+  prove compared.kept.size == 0
   if not state.modules.has(modules.other) {
     state.modules.insert(modules.other, Module { paths: [], budget: Budget { limit: 0 } })
   }
 
-  for name, count in comparison.count_by_module(inherited) {
-    change_budget(edit state, name, budget => budget.inherit(count))
+  inherit_all(edit state.modules, comparison.count_by_module(inherited))
+  accepted.save(edit state.accepted, inherited)
+  prove every sighting in found.sightings {
+    any entry in listed(state.accepted) { entry.warning == sighting.warning }
   }
 
-  accepted.save(edit state.accepted, inherited)
   advance(edit state, id, :adopted, change.commit)
 }
 
 // Judges the change afresh, since a waiver or a report may have changed since it last passed.
 // `commit` is what the main branch is at afterward.
 pub fn merge(edit state: State, id: Name, commit: Name, now: Moment) {
+  // A change is merged exactly when its verdict is that it passes, and it keeps that verdict.
+  claim succeeds == (passing_verdict(old state, id, now) is not none)
+  claim if succeeds {
+    state.changes.row(id)?.stage is some(:merged(found))
+      and identical(some(found), passing_verdict(old state, id, now))
+      and every name: Name {
+        settles(
+          state.modules.row(name),
+          (old state).modules.row(name),
+          found.charges.get(name),
+          now,
+        )
+      }
+  }
+
+  claim if succeeds { lands(old state, state, id) and state.head == commit }
+  claim if succeeds {
+    every name: Name { state.uncharged(name) == (old state).uncharged(name) }
+  }
+
   (change, renames) = open_change(state, id)
   if change.base is none {
     fail error.conflict("A maintainer has to adopt the first change.", code: "not_adopted")
   }
 
-  compared = compare(state, renames, complete_survey(state, id))
+  reported = complete_survey(state, id)
+  compared = compare(state, renames, reported)
   found = verdict.judge(compared, state.modules.all().to_map(), now)
   if not found.passes() {
     fail error.conflict("A module has no room for the new warnings.", code: "over_allowance")
   }
 
-  for name, charge in found.charges {
-    // allow(slow-guard): it adds up one module's few waivers.
-    change_budget(edit state, name, budget => budget.settle(charge.fixed, charge.introduced, now))
+  settle_all(edit state.modules, found.charges, now)
+  accepted.save(edit state.accepted, compared.kept + compared.introduced)
+  prove every sighting in reported.sightings {
+    any entry in listed(state.accepted) { entry.warning == sighting.warning }
   }
 
-  accepted.save(edit state.accepted, compared.kept + compared.introduced)
   advance(edit state, id, :merged(found), commit)
+}
+
+spec fn passing_verdict(state: State, id: Name, now: Moment) -> Verdict? {
+  change = try state.changes.row(id)
+  :open(renames) = change.stage else return none
+  found = try verdict_on(state, id, renames, now)
+  if change.base is not none and found.passes() { found } else { none }
+}
+
+// Each warning that was reported on the change is now accepted, and any other open change is stale.
+spec fn lands(before: State, after: State, id: Name) -> Bool {
+  after.head is not none
+    and every warning: Warning {
+      if before.has_reported(id, warning) {
+        any entry in listed(after.accepted) { entry.warning.spot() == warning.spot() }
+      }
+    }
+    and makes_others_stale(before, after, id)
+}
+
+spec fn makes_others_stale(before: State, after: State, id: Name) -> Bool {
+  every other: Name {
+    other == id
+      or if before.is_open(other) {
+        after.changes.row(other)?.stage is some(:stale)
+      } else {
+        identical(after.changes.row(other), before.changes.row(other))
+      }
+  }
 }
 
 // Returns the change and its renames, and fails unless it's open.
@@ -145,16 +219,85 @@ fn compare(state: State, renames: Map<Text, Text>, found: Survey) -> Comparison 
   )
 }
 
-fn change_budget(edit state: State, name: Name, apply: fn(edit Budget)) {
-  var entry = state.modules.get(name) else panic("a warning's module is never removed")
+fn inherit_all(edit table: store.Table<Name, Module>, counts: Map<Name, Size>) {
+  claim every name: Name {
+    inherits(table.row(name), (old table).row(name), counts.get(name))
+  }
+
+  for name, count in counts {
+    invariant every each: Name {
+      inherits(
+        table.row(each),
+        (old table).row(each),
+        if _rest.has(each) { none } else { counts.get(each) },
+      )
+    }
+
+    change_budget(edit table, name, budget => budget.inherit(count))
+  }
+}
+
+spec fn inherits(now: Module?, was: Module?, count: Size?) -> Bool {
+  added = count else return now == was
+  budget_of(now).warnings == budget_of(was).warnings + added
+    and budget_of(now).limit == budget_of(was).limit + added
+}
+
+fn settle_all(edit table: store.Table<Name, Module>, charges: Map<Name, Charge>, now: Moment) {
+  claim every name: Name {
+    settles(table.row(name), (old table).row(name), charges.get(name), now)
+  }
+
+  for name, charge in charges {
+    invariant every each: Name {
+      settles(
+        table.row(each),
+        (old table).row(each),
+        if _rest.has(each) { none } else { charges.get(each) },
+        now,
+      )
+    }
+
+    // allow(slow-guard): it adds up one module's few waivers.
+    change_budget(edit table, name, budget => budget.settle(charge.fixed, charge.introduced, now))
+  }
+}
+
+// A module that has no charge is left as it was.
+spec fn settles(now: Module?, was: Module?, charge: Charge?, time: Moment) -> Bool {
+  Charge { fixed, introduced, .. } = charge else return now == was
+  budget_of(now).is_settled(budget_of(was), fixed, introduced, time)
+}
+
+fn change_budget(edit table: store.Table<Name, Module>, name: Name, apply: fn(edit Budget)) {
+  var entry = table.get(name) else panic("a warning's module is never removed")
   apply(edit entry.budget)
-  state.modules.put(name, entry)
+  table.put(name, entry)
 }
 
 // The other open changes were built without this one. Judged against the new list, they would be
 // blamed for the warnings that it fixed, and credited with fixing those that it added.
 fn advance(edit state: State, id: Name, stage: Stage, commit: Name) {
+  proved require stage is not :open(_)
+  claim state.head == commit and identical(state.changes.row(id)?.stage, some(stage))
+  claim makes_others_stale(old state, state, id)
+  claim identical(state.modules, old state.modules)
+    and identical(state.accepted, old state.accepted)
+
   state.close_change(id, stage)
-  for other_id in state.open_changes() { state.close_change(other_id, :stale) }
+  spec closed = state
+  others = state.open_changes()
+  for done, other_id in others {
+    invariant every each: Name {
+      if others[..done].has(each) {
+        state.changes.row(each)?.stage is some(:stale)
+      } else {
+        identical(state.changes.row(each), closed.changes.row(each))
+      }
+    }
+
+    state.close_change(other_id, :stale)
+  }
+
   state.head = commit
 }

@@ -2,9 +2,10 @@
 import error
 import server/saved_state { Tx }
 import server/store
+import ./accepted { listed }
 import ./budget { Budget }
 import ./change { Change, Stage }
-import ./comparison { Entry }
+import ./comparison { charged, Entry }
 import ./modules { Module }
 import ./names { Name }
 import ./survey { Report, warnings_in }
@@ -57,7 +58,18 @@ pub State is store.Tables
 pub const database = saved_state.Database<State>.new()
 
 pub fn State.open_changes(self) -> List<Name> {
+  claim every id: Name { result.has(id) == @is_open(id) }
+
   @changes.all_with_key(it => it.stage, "open").keys()
+}
+
+pub spec fn State.is_open(self, id: Name) -> Bool { @changes.row(id)?.stage is some(:open(_)) }
+
+pub spec fn State.budget(self, name: Name) -> Budget { budget_of(@modules.row(name)) }
+
+// How many more of the accepted warnings are the module's than its budget counts.
+pub spec fn State.uncharged(self, name: Name) -> Int {
+  charged(listed(@accepted), name) - @budget(name).warnings
 }
 
 // There is a platform, and each has reported a finished build of the change.
@@ -150,7 +162,7 @@ pub State is saved_state.Stored {
 }
 
 // A module that doesn't exist has no allowance.
-fn budget_of(entry: Module?) -> Budget {
+pub fn budget_of(entry: Module?) -> Budget {
   if entry is some(known) { known.budget } else { Budget { limit: 0 } }
 }
 
