@@ -62,6 +62,15 @@ spec fn unexcused(sightings: [Sighting], old_of: [Size?]) -> [Sighting] {
   if old_of.get(sightings.size - 1) is some(none) { earlier + [last] } else { earlier }
 }
 
+// How many of the module's accepted warnings excuse nothing, though each platform that gave them
+// has built the change.
+pub spec fn fixes_in(name: Name, accepted: [Entry], current_of: [Size?], survey: Survey) -> Int {
+  last = accepted.last() else return 0
+  is_gone = current_of.get(accepted.size - 1) is some(none) and is_heard_from(last, survey)
+  fixes_in(name, accepted[..accepted.size - 1], current_of, survey)
+    + Int(is_gone and last.charged_to == name)
+}
+
 pub fn compare(
   accepted: [Entry],
   renames: Map<Text, Text>,
@@ -70,6 +79,9 @@ pub fn compare(
 ) -> Comparison {
   claim any pairing: Pairing {
     lists_the_unexcused(result.introduced, pairing, accepted, renames, survey.sightings)
+      and every name: Name {
+        charged(result.fixed, name) == fixes_in(name, accepted, pairing.current_of, survey)
+      }
   }
 
   claim every entry in result.introduced {
@@ -128,6 +140,13 @@ pub fn compare(
     }
   }
 
+  prove every name: Name {
+    every count in 0..=accepted.size {
+      fixes_in(name, renamed[..count], pairing.current_of, survey)
+        == fixes_in(name, accepted[..count], pairing.current_of, survey)
+    }
+  }
+
   prove lists_the_unexcused(introduced, pairing, accepted, renames, survey.sightings)
   Comparison { kept, fixed, introduced }
 }
@@ -148,6 +167,10 @@ fn kept_and_fixed(
     charged(result.0, name) + charged(result.1, name) == charged(accepted, name)
   }
 
+  claim every name: Name {
+    charged(result.1, name) == fixes_in(name, accepted, seen_at, survey)
+  }
+
   claim every entry in result.1 { is_heard_from(entry, survey) }
   claim every entry in result.1 {
     any i in 0..accepted.size { seen_at[i] is none and entry == accepted[i] }
@@ -165,6 +188,10 @@ fn kept_and_fixed(
   for at, entry in accepted {
     invariant every name: Name {
       charged(kept, name) + charged(fixed, name) == charged(accepted[..at], name)
+    }
+
+    invariant every name: Name {
+      charged(fixed, name) == fixes_in(name, accepted[..at], seen_at, survey)
     }
 
     // A retired platform no longer reports, which doesn't show that its warnings are gone.

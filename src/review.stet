@@ -4,7 +4,7 @@ import server/store
 import ./accepted { listed }
 import ./budget { Budget }
 import ./change { Change, Stage }
-import ./comparison { charged, Comparison, lists_the_unexcused }
+import ./comparison { charged, Comparison, fixes_in, lists_the_unexcused }
 import ./modules { Module, Owners }
 import ./names { Name }
 import ./pairing { Pairing }
@@ -17,7 +17,8 @@ import ./warning { Warning }
 pub fn verdict_on(state: State, id: Name, renames: Map<Text, Text>, now: Moment) -> Verdict? {
   claim (result is not none) == state.has_all_reports(id)
 
-  // It blames the change for just those of its warnings that the stored list doesn't excuse.
+  // It blames the change for just those of its warnings that the stored list doesn't excuse, and
+  // credits it with just those that are gone.
   claim if result is some(found) {
     survey_of(state, id) is some(survey) and any pairing: Pairing {
       lists_the_unexcused(
@@ -27,6 +28,11 @@ pub fn verdict_on(state: State, id: Name, renames: Map<Text, Text>, now: Moment)
         renames,
         survey.sightings,
       )
+        and every name: Name {
+          (found.charges.get(name)?.introduced else 0) == charged(found.introduced, name)
+            and (found.charges.get(name)?.fixed else 0)
+              == fixes_in(name, listed(state.accepted), pairing.current_of, survey)
+        }
     }
   }
 
@@ -187,7 +193,9 @@ fn survey_of(state: State, id: Name) -> Survey? {
   }
 
   claim if result is some(found) {
-    every platform in found.platforms { state.reports.row((id, platform)) is some(:built(_)) }
+    every platform: Name {
+      found.platforms.has(platform) == (state.platforms.row(platform) is not none)
+    }
   }
 
   platforms = state.platforms.all().keys()
