@@ -1,8 +1,10 @@
 // Who is calling, and what they may do.
 import codec
+import error
 import server/auth
 import server/config
 import server/http
+import server/saved_state { Tx }
 import server/verbs
 import ./change { Change }
 import ./names { Name }
@@ -22,6 +24,11 @@ pub fn sign_in(maintainers: config.Tokens, request: http.SignInRequest) -> auth.
       database.state().tokens.find(it => it.hash, codec.hex(hash)) else return :unknown
     :found(caller_id(token.role, name), token.role.rank)
   })
+}
+
+// The route has tested this already, but the proof of the saved rules only knows the change's role.
+pub fn permit_waiver(tx: Tx) {
+  if tx.role < maintainer_rank { fail error.forbidden() }
 }
 
 // Build machines and maintainers see every change, and a contributor sees only their own.

@@ -104,6 +104,7 @@ data NewWaiver is Json { count: WaivedPlaces, expires: Moment, reason: Reason }
 
 fn grant_waiver(caller: Maintainer, request: Request, name: Name, new: NewWaiver) -> Response {
   database.write(request, caller, (state, tx) => {
+    access.permit_waiver(tx)
     var entry = error.found(state.modules.get(name))
     NewWaiver { count, expires, reason } = new
     waiver = Waiver { id: tx.new_id(), count, expires, reason, granted_by: tx.user_id }

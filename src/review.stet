@@ -179,7 +179,7 @@ pub fn open_change(state: State, id: Name) -> (Change, Map<Text, Text>) {
 fn survey_of(state: State, id: Name) -> Survey? {
   claim (result is not none) == state.has_all_reports(id)
 
-  // Each warning that any listed platform has reported is in it, and no other.
+  // Each warning that any listed platform has reported is in it once, and no other.
   claim if result is some(found) {
     every warning: Warning {
       if state.has_reported(id, warning) {
@@ -189,7 +189,8 @@ fn survey_of(state: State, id: Name) -> Survey? {
   }
 
   claim if result is some(found) {
-    every sighting in found.sightings { state.has_reported(id, sighting.warning) }
+    found.has_no_repeats()
+      and every sighting in found.sightings { state.has_reported(id, sighting.warning) }
   }
 
   claim if result is some(found) {

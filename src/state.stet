@@ -59,6 +59,7 @@ pub const database = saved_state.Database<State>.new()
 
 pub fn State.open_changes(self) -> List<Name> {
   claim every id: Name { result.has(id) == @is_open(id) }
+  claim result.is_empty() or @is_open(result[0])
 
   @changes.all_with_key(it => it.stage, "open").keys()
 }
@@ -98,7 +99,7 @@ pub State is saved_state.Stored {
     if @tokens.find(it => it.hash, hash) is none { fail error.new(401, code: "token_revoked") }
   }
 
-  // No route may even try to break one of these. If one does, it saves nothing.
+  // These are proved for every route, and checked again on every change.
   fn rules(before: State, after: State, edit tx: Tx) {
     // A new table won't compile until it's listed here.
     State { tokens: _, platforms: _, modules, changes, reports: _, head, accepted: _ } = after
@@ -106,60 +107,72 @@ pub State is saved_state.Stored {
 
     // The allowances are set before the first list is adopted, and bind from then on.
     if before.head is not none {
-      tx.guard_rule("the accepted list is never started again", head is not none)
+      kept_head = tx.keeps_rule("the accepted list is never started again", head is not none)
+      proved require kept_head
 
       only_by_waiver = modules.all_changes(before.modules, (_, was, now) => {
         rises_only_by_waiver(budget_of(was), budget_of(now), is_maintainer, tx.now)
       })
 
-      tx.guard_rule("an allowance rises only by a maintainer's waiver", only_by_waiver)
+      kept_only_by_waiver =
+        tx.keeps_rule("an allowance rises only by a maintainer's waiver", only_by_waiver)
+      proved require kept_only_by_waiver
 
       within_allowance = modules.all_changes(before.modules, (_, was, now) => {
         budget_of(now).warnings <= max(budget_of(was).warnings, budget_of(now).allowance(tx.now))
       })
 
-      tx.guard_rule("warnings are added only within the allowance", within_allowance)
+      kept_within_allowance =
+        tx.keeps_rule("warnings are added only within the allowance", within_allowance)
+      proved require kept_within_allowance
 
       no_room_from_fixes = modules.all_changes(before.modules, (_, was, now) => {
         budget_of(now).warnings >= budget_of(was).warnings
           or budget_of(now).room(tx.now) <= budget_of(was).room(tx.now)
       })
 
-      tx.guard_rule("a fix never makes room for a new warning", no_room_from_fixes)
+      kept_no_room = tx.keeps_rule("a fix never makes room for a new warning", no_room_from_fixes)
+      proved require kept_no_room
     }
 
     all_settled = changes.all_changes(before.changes, (_, _, change) => {
       some(:merged(found)) = change?.stage else return true
       found.charges.all((name, charge) => {
-        is_settled(
-          budget_of(before.modules.get(name)),
-          budget_of(modules.get(name)),
-          charge,
-          tx.now,
-        )
+        (was, now) = (budget_of(before.modules.get(name)), budget_of(modules.get(name)))
+        is_settled(was, now, charge, tx.now)
       })
     })
 
-    tx.guard_rule("a merge fits each module's room, and its fixes lower the allowance", all_settled)
-    tx.guard_rule(
-      "each module is charged with its accepted warnings",
-      charges_follow_list(before, after),
+    kept_settled = tx.keeps_rule(
+      "a merge fits each module's room, and its fixes lower the allowance",
+      all_settled,
     )
+    proved require kept_settled
+
+    // The prover can't follow this check's running totals, so it's given the rule in other words.
+    all_charged = charges_follow_list(before, after)
+    tx.guard_rule("each module is charged with its accepted warnings", all_charged)
+    proved require tx.skips_proof
+      or every name: Name { after.uncharged(name) == before.uncharged(name) }
 
     all_built = changes.all_changes(before.changes, (id, _, change) => {
-      change?.stage is not some(:adopted | :merged(_)) or before.is_built_everywhere(id)
+      not has_landed(change) or before.is_built_everywhere(id)
     })
 
-    tx.guard_rule("a change lands only once every platform has built it", all_built)
+    kept_all_built =
+      tx.keeps_rule("a change lands only once every platform has built it", all_built)
+    proved require kept_all_built
 
     none_left_open = changes.all_changes(before.changes, (_, _, change) => {
-      change?.stage is not some(:adopted | :merged(_))
-        or changes.count_by(it => it.stage, "open") == 0
+      not has_landed(change) or after.open_changes().is_empty()
     })
 
-    tx.guard_rule("a change that lands leaves no other open", none_left_open)
+    kept_none_open = tx.keeps_rule("a change that lands leaves no other open", none_left_open)
+    proved require kept_none_open
   }
 }
+
+fn has_landed(change: Change?) -> Bool { change?.stage is some(:adopted | :merged(_)) }
 
 // A module that doesn't exist has no allowance.
 pub fn budget_of(entry: Module?) -> Budget {

@@ -18,10 +18,14 @@ pub spec fn Survey.joins(self, reports: Map<Name, Report>) -> Bool {
       any sighting in @sightings { sighting.covers(platform, warning) }
     }
   }
-    and every j in 0..@sightings.size {
-      every i in 0..j { @sightings[i].warning.spot() != @sightings[j].warning.spot() }
-    }
+    and @has_no_repeats()
     and every sighting in @sightings { sighting.comes_from(@platforms, reports) }
+}
+
+pub spec fn Survey.has_no_repeats(self) -> Bool {
+  every j in 0..@sightings.size {
+    every i in 0..j { @sightings[i].warning.spot() != @sightings[j].warning.spot() }
+  }
 }
 
 pub spec fn warnings_in(report: Report?) -> [Warning] {
