@@ -7,3 +7,6 @@ limits src/main.stet
   // `including` lets an operator link a subfolder to another disk, which they name in MORE_DATA.
   may edit ($DATA or data) including $MORE_DATA
   nobody may use saved_state.Tx.skip_proof
+  // Every other route needs a builder or a maintainer.
+  only src/contributor_routes may use http.SignedIn.admit
+  nobody may use http.Anyone.admit, http.IfSignedIn.admit, http.Visitor.admit, http.MaybeStaff.admit

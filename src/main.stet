@@ -9,8 +9,10 @@ import server/http
 import server/saved_state
 import ./access
 import ./change_routes
+import ./contributor_routes
 import ./module_routes
 import ./platform_routes
+import ./privacy
 import ./review_routes
 import ./state { database, maintainer_rank }
 import ./token_routes
@@ -25,6 +27,7 @@ fn add_routes(edit router: http.Router<Text>) {
   module_routes.add_routes(edit router)
   change_routes.add_routes(edit router)
   review_routes.add_routes(edit router)
+  contributor_routes.add_routes(edit router)
   router.health("/healthz", () => true)
 }
 

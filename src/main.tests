@@ -2,11 +2,13 @@
 import tasks
 import server/access_test { Customer }
 import server/request_search
-import server/scenarios { TestClient, anonymous, kill, start, wait }
+import server/scenarios { Reply, TestClient, anonymous, kill, start, wait }
+import server/two_worlds
 import ./scenes {
   merge, old_warnings, propose, set_up_and_adopt, grant_waiver, issue_token, maintainer,
   open_change, report, set_up, standing, unused,
 }
+import ./warning { Reported }
 
 with scenarios
 
@@ -154,6 +156,44 @@ test "a contributor sees only the warnings that they introduced" {
     expect bo.get("/changes/v2").status() == 404
     expect ann.get("/warnings").status() == 403
   })
+}
+
+test "a contributor can't tell that someone else has a change" {
+  two_worlds.run(with_server, worlds => {
+    ci = set_up_and_adopt()
+    (ann, bo) = (issue_token("ann", "contributor"), issue_token("bo", "contributor"))
+    _ = open_change(ci, "own", base: "v1", author: "bo")
+    for platform in ["linux", "mac"] { _ = report(ci, "own", platform, old_warnings()) }
+    _ = worlds.secretly(owner: ann, outsiders: [bo, anonymous()], () => {
+      propose(ci, "v2", base: "v1", [unused("n", "blas/axpy.c", 3)])
+      ann.get("/changes/v2")
+    })
+
+    expect merge(bo, "v2").status() == 403 and merge(anonymous(), "v2").status() == 401
+    worlds.also_get(["/changes/v2", "/changes/own"])
+  })
+}
+
+test "a contributor can't tell what the accepted warnings say, even one that they fixed" {
+  two_worlds.run(with_server, worlds => {
+    (ci, ann) = (set_up(), issue_token("ann", "contributor"))
+    _ = worlds.secretly_either(
+      owner: ci,
+      outsiders: [ann],
+      () => adopt_with(ci, unused("x", "blas/x.c", 1)),
+      () => adopt_with(ci, unused("y", "blas/y.c", 2)),
+    )
+
+    propose(ci, "v2", base: "v1", old_warnings() + [unused("n", "blas/axpy.c", 3)])
+    expect ann.get("/changes/v2").int_at("charges.0.fixed") == 1
+    expect merge(ann, "v2").status() == 403
+    worlds.also_get(["/changes/v1", "/changes/v2", "/warnings"])
+  })
+}
+
+fn adopt_with(ci: TestClient, extra: Reported) -> Reply {
+  propose(ci, "v1", base: none, old_warnings() + [extra])
+  maintainer().post("/changes/v1/adopt", "")
 }
 
 test "a change is refused if any module lacks room, whatever else it fixes" {

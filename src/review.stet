@@ -200,18 +200,26 @@ fn survey_of(state: State, id: Name) -> Survey? {
   }
 
   platforms = state.platforms.all().keys()
-  survey.gather(platforms, reports_on(state, id, platforms))
+  reports = platforms.map(platform => state.reports.get((id, platform)))
+  survey.gather(platforms, by_platform(platforms, reports))
 }
 
-fn reports_on(state: State, id: Name, platforms: [Name]) -> Map<Name, Report> {
-  claim every platform in platforms { result.get(platform) == state.reports.row((id, platform)) }
-
-  var reports = Map<Name, Report>()
-  for platform in platforms {
-    if state.reports.get((id, platform)) is some(report) { reports[platform] = report }
+fn by_platform(platforms: [Name], take reports: List<Report?>) -> Map<Name, Report> {
+  require reports.size == platforms.size
+  claim every name: Name {
+    if result.get(name) is some(report) {
+      any at, platform in platforms { platform == name and (old reports)[at] == report }
+    }
   }
 
-  reports
+  claim every at, platform in platforms { (old reports)[at] is none or result.has(platform) }
+
+  var found = Map<Name, Report>()
+  for at, report in take reports {
+    if take report is some(sent) { found[platforms[at]] = sent }
+  }
+
+  found
 }
 
 fn complete_survey(state: State, id: Name) -> Survey {

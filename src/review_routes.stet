@@ -1,21 +1,19 @@
-// The routes that show verdicts and the accepted list, and that change that list.
-import error
+// The routes that show the accepted list, and that change it.
 import json { Json }
-import server/http { Request, Response, SignedIn }
+import server/http { Request, Response }
 import server/verbs { Verbs }
 import ./access { Builder, Maintainer }
 import ./names { Name }
 import ./review
 import ./state { database }
-import ./views { change_view, ChangeView, warning_view, WarningView }
+import ./views { warning_view, WarningView }
 
 // These go through all of the codebase's warnings.
-const whole_list = http.Options { cpu: 20s, memory: 2 << 30 }
+pub const whole_list = http.Options { cpu: 20s, memory: 2 << 30 }
 
 pub fn add_routes(edit router: http.Router<Text>) {
   router.with(whole_list, group => {
     group.read("GET /warnings", list_accepted)
-    group.read("GET /changes/:id", show)
     group.write("POST /changes/:id/adopt", adopt)
     group.write("POST /changes/:id/merge", merge)
   })
@@ -39,16 +37,6 @@ fn list_accepted(_: Builder, request: Request, wanted: Wanted) -> AcceptedPage {
       warnings: page.items.flat_map(views => views),
       next: page.next,
     }
-  })
-}
-
-// Someone else's change gets 404, as if it didn't exist.
-fn show(caller: SignedIn<Text>, request: Request, id: Name) -> ChangeView {
-  now = Clock.now()
-  database.read(request, state => {
-    change = error.found(state.changes.get(id))
-    if not access.may_see(caller.id, caller.role, change) { fail error.not_found() }
-    change_view(state, id, change, now)
   })
 }
 

@@ -1,5 +1,7 @@
 // What callers are shown of changes and warnings.
+import error
 import json { Json }
+import ./access
 import ./change { Change }
 import ./comparison { Entry }
 import ./names { Name }
@@ -52,15 +54,48 @@ pub data ChangeView is Json {
   introduced: List<WarningView>? = none,
 }
 
-pub fn change_view(state: State, id: Name, change: Change, now: Moment) -> ChangeView {
+// Someone else's change gets 404, as if it didn't exist.
+pub fn change_for(state: State, caller: Str, rank: Int, id: Name, now: Moment) -> ChangeView {
+  claim succeeds
+    == (state.changes.row(id) is some(change)
+      and (rank >= 1 or caller == "contributor:{change.author}"))
+
+  // It shows the warnings that the change introduced, and no others.
+  claim if succeeds {
+    if shown_verdict(state, id, now) is some(found) {
+      result.introduced == found.introduced.map(entry => warning_view(entry))
+    } else {
+      result.introduced is none and result.charges is none
+    }
+  }
+
+  claim if succeeds {
+    (result.status is :passed)
+      == (state.is_open(id) and shown_verdict(state, id, now) is some(found) and found.passes())
+  }
+
+  change = state.changes.get(id) else fail error.not_found()
+  if not access.may_see(caller, rank, change) { fail error.not_found() }
+  change_view(state, id, change, now)
+}
+
+spec fn shown_verdict(state: State, id: Name, now: Moment) -> Verdict? {
+  change = try state.changes.row(id)
+  match change.stage {
+    :open(renames) if change.base is not none => review.verdict_on(state, id, renames, now)
+    :merged(found) => found
+    else => none
+  }
+}
+
+fn change_view(state: State, id: Name, change: Change, now: Moment) -> ChangeView {
   Change { author, base, commit, stage } = change
   var view = ChangeView { id, author, base, commit, status: :waiting }
   match stage {
     :open(renames) => {
-      view.platforms = Map.of(state.platforms.all().keys(), platform => {
-        (platform, progress_of(state, id, platform))
-      })
-
+      platforms = state.platforms.all().keys()
+      view.platforms =
+        Map.of_pairs(platforms.map(platform => (platform, progress_of(state, id, platform))))
       if base is none {
         if review.is_complete(state, id) { view.status = :ready }
       } else if review.verdict_on(state, id, renames, now) is some(found) {
