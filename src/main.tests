@@ -365,6 +365,20 @@ fn status_of(client: TestClient, route: Str) -> Int {
   client.call(method, path else panic("a route has a path"), "").status()
 }
 
+fn customer(contributor: TestClient, ci: TestClient) -> Customer {
+  Customer {
+    people: [contributor],
+    staff: [maintainer(), ci],
+    staff_only: [
+      "/tokens/*",
+      "/platforms/*",
+      "/modules/*",
+      "/warnings",
+      "PUT POST DELETE /changes/*",
+    ],
+  }
+}
+
 // Takes one contributor through a waiver, a merge and a change that is still open. The head keeps
 // its name, since looking it up would show one set-up another's warnings, as staff may see them.
 fn set_up_contributor(name: Str) -> Customer {
@@ -381,17 +395,7 @@ fn set_up_contributor(name: Str) -> Customer {
     expect contributor.get("/changes/{id}").status() == 200
   }
 
-  Customer {
-    people: [contributor],
-    staff: [maintainer(), ci],
-    staff_only: [
-      "/tokens/*",
-      "/platforms/*",
-      "/modules/*",
-      "/warnings",
-      "PUT POST DELETE /changes/*",
-    ],
-  }
+  customer(contributor, ci)
 }
 
 fn with_adopted_list(scene: fn()) {
@@ -401,12 +405,51 @@ fn with_adopted_list(scene: fn()) {
   })
 }
 
+// Stops short of the adoption, so that spare places can still be set, and two changes are ready.
+fn set_up_before_adoption(name: Str) -> Customer {
+  (contributor, ci) = (issue_token(name, "contributor"), issue_token("ci-{name}", "builder"))
+  expect maintainer().put("/platforms/linux", "").status() == 200
+  expect maintainer().put("/modules/blas", `{"paths":["blas"],"spare":1}`).status() == 200
+  _ = grant_waiver("blas", 2, lasting: 24h)
+  for id in ["{name}-first", "{name}-rival"] {
+    renames = `"renames":[{"from":"blas/old.c","to":"blas/dot.c"}]`
+    _ = ci.put("/changes/{id}", "\{\"author\":\"{name}\",\"commit\":\"{id}\",{renames}}")
+    _ = report(ci, id, "linux", old_warnings())
+    expect contributor.get("/changes/{id}").text_at("status") == "ready"
+  }
+
+  customer(contributor, ci)
+}
+
+// This one can't get `spare` to work, since it starts after the adoption. The next one does.
 test "each route keeps contributors apart" {
   set_time_limit(5m)
   access_test.run(with_adopted_list, set_up_contributor)
 }
 
-// This sends thousands of generated requests, and fails if one breaks a rule, panics or gets a 500.
+// Both customers share a server, so neither set-up may adopt its list.
+test "each route keeps contributors apart before the adoption" {
+  set_time_limit(5m)
+  access_test.run(with_server, set_up_before_adoption, [
+    :untested("POST /changes/:id/adopt"),
+    :untested("POST /changes/:id/merge"),
+  ])
+}
+
+// These send thousands of generated requests, and fail if one breaks a rule, panics or gets a 500.
+// A route in `except` is still tried, but it's the other search that gets it to save.
 test "no sequence of requests breaks a rule" (seed: request_search.Seed) {
-  request_search.run(with_adopted_list, seed, set_up_contributor)
+  request_search.run(with_adopted_list, seed, set_up_contributor, except: [
+    "POST /changes/:id/adopt",
+  ])
+}
+
+test "no sequence of requests breaks a rule around the adoption" (seed: request_search.Seed) {
+  request_search.run(
+    with_server,
+    seed,
+    set_up_before_adoption,
+    except: ["POST /changes/:id/merge"],
+    requests: 200,
+  )
 }
