@@ -1,0 +1,226 @@
+// Takes the real server through drawn histories, from before the adoption on, and compares it with
+// a plain model of NOTES.md after each step. The model calls none of the server's code.
+import random
+import server/scenarios { TestClient, kill, start, wait }
+import ./main
+import ./scenes { grant_waiver, maintainer, merge, open_change, report, standing, unused }
+
+with scenarios
+
+const module_names: List<Text> = ["blas", "lu"]
+const platform_names: List<Text> = ["linux", "mac"]
+
+// Each drawn warning is about a variable of its own, which says what it is wherever it moves.
+// `folder` is where a change has it, or for an accepted one, the module that it's charged to.
+data Flaw { variable: Int, folder: Text, platforms: List<Text> }
+
+data Loan { count: Int, last_day: Int }
+
+// A module's allowance. Its waivers are in the order of their expiry.
+data Account { lasting: Int = 0, loans: List<Loan> = [] }
+
+fn Account.allowance(self, today: Int) -> Int {
+  @lasting + @loans.sum(loan => if today <= loan.last_day { loan.count } else { 0 })
+}
+
+// One fix, in a module that has this many warnings before it.
+fn Account.fix(edit self, warnings: Int, today: Int) {
+  if warnings > @allowance(today) { return }
+  if warnings > @lasting {
+    at = @loans.find_where(loan => today <= loan.last_day and loan.count > 0)
+      else panic("it's waived")
+    @loans[at].count -= 1
+  } else {
+    @lasting -= 1
+  }
+}
+
+data Proposal { id: Text, flaws: List<Flaw>, built_on: List<Text> }
+
+data Model {
+  today: Int = 0,
+  head: Text? = none,
+  platforms: List<Text> = ["linux", "mac"],
+  accounts: Map<Text, Account> = Map.of(module_names, name => (name, Account {})),
+  accepted: List<Flaw> = [],
+  open: List<Proposal> = [],
+}
+
+fn count_in(flaws: [Flaw], name: Str) -> Int { flaws.count(flaw => flaw.folder == name) }
+
+fn Model.standing(self, name: Str) -> (Int, Int, Int, Int) {
+  (warnings, allowance) = (count_in(@accepted, name), @accounts[name].allowance(@today))
+  (warnings, allowance, max(allowance - warnings, 0), max(warnings - allowance, 0))
+}
+
+// The listed platforms that give this variable's warning in the change.
+fn Model.givers(self, proposal: Proposal, variable: Int) -> List<Text> {
+  flaw = proposal.flaws.first_where(each => each.variable == variable) else return []
+  flaw.platforms.filter(platform => @platforms.has(platform))
+}
+
+fn Model.introduced(self, proposal: Proposal) -> List<Flaw> {
+  proposal.flaws
+    .map(flaw => Flaw { ..flaw, platforms: @givers(proposal, flaw.variable) })
+    .filter(flaw => flaw.platforms.size > 0 and @accepted.all(was => was.variable != flaw.variable))
+}
+
+fn Model.status(self, proposal: Proposal) -> Text {
+  if @platforms.is_empty() or @platforms.any(platform => not proposal.built_on.has(platform)) {
+    return "waiting"
+  }
+
+  if @head is none { return "ready" }
+  fits = module_names.all(name => count_in(@introduced(proposal), name) <= @standing(name).2)
+  if fits { "passed" } else { "refused" }
+}
+
+fn Model.land(edit self, proposal: Proposal) {
+  introduced = @introduced(proposal)
+  for at in reverse 0..@accepted.size {
+    was = @accepted[at]
+    platforms =
+      @givers(proposal, was.variable) + was.platforms.filter(each => not @platforms.has(each))
+    @accepted[at].platforms = platforms
+    if @accepted[at].platforms.is_empty() {
+      @accounts[was.folder].fix(count_in(@accepted, was.folder), @today)
+      _ = @accepted.remove(at)
+    }
+  }
+
+  if @head is none {
+    for flaw in introduced { @accounts[flaw.folder].lasting += 1 }
+  }
+
+  @accepted.extend(introduced)
+  @head = proposal.id
+  @open = []
+}
+
+fn pick(edit rng: random.Rng, names: [Text]) -> Text { names[rng.below(names.size)] }
+
+// Most accepted warnings stay, in any folder and on any platforms, and a few others are added.
+fn draw_flaws(edit rng: random.Rng, model: Model) -> List<Flaw> {
+  var flaws = List<Flaw>()
+  for variable in 0..8 {
+    is_likely = model.head is none or model.accepted.any(was => was.variable == variable)
+    if (rng.below(5) > 0) != is_likely { continue }
+    platforms = if rng.below(2) == 0 { platform_names } else { [pick(edit rng, platform_names)] }
+    flaws.push(Flaw { variable, folder: pick(edit rng, module_names), platforms })
+  }
+
+  flaws
+}
+
+fn propose(edit rng: random.Rng, edit model: Model, ci: TestClient, id: Text) {
+  var proposal = Proposal { id, flaws: draw_flaws(edit rng, model), built_on: [] }
+  expect open_change(ci, id, model.head).status() == 201
+  line = rng.below(100)
+  for platform in model.platforms {
+    match rng.below(12) {
+      0 => {}
+      1 => expect ci.put("/changes/{id}/reports/{platform}", `{"status":"failed"}`).status() == 204
+      else => {
+        given = proposal.flaws.filter(flaw => flaw.platforms.has(platform))
+        warnings = given.map(flaw => unused("v{flaw.variable}", "{flaw.folder}/{id}.c", line))
+        expect report(ci, id, platform, warnings).status() == 204
+        proposal.built_on.push(platform)
+      }
+    }
+  }
+
+  model.open.push(proposal)
+}
+
+fn try_to_land(edit rng: random.Rng, edit model: Model, ci: TestClient) {
+  if model.open.is_empty() { return }
+  proposal = model.open[model.open.size - 1 - rng.below(min(model.open.size, 2))]
+  id = proposal.id
+  reply = if model.head is none {
+    maintainer().post("/changes/{id}/adopt", "")
+  } else {
+    merge(ci, id)
+  }
+
+  may_land = model.status(proposal) is "ready" | "passed"
+  expect reply.status() == if may_land { 204 } else { 409 }
+  if not may_land { return }
+  for other in model.open {
+    expect (ci.get("/changes/{other.id}").text_at("status") == "stale") == (other.id != id)
+  }
+
+  model.land(proposal)
+}
+
+fn set_spare(edit rng: random.Rng, edit model: Model) {
+  (name, spare) = (pick(edit rng, module_names), rng.below(3))
+  reply = maintainer().put("/modules/{name}", "\{\"paths\":[\"{name}\"],\"spare\":{spare}}")
+  expect reply.status() == if model.head is none { 200 } else { 409 }
+  if model.head is none { model.accounts[name].lasting = spare }
+}
+
+// Each waiver ends in the middle of a night, so that the seconds a step takes make no difference.
+fn waive(edit rng: random.Rng, edit model: Model) {
+  (name, count, days) = (pick(edit rng, module_names), 1 + rng.below(2), rng.below(3))
+  expect grant_waiver(name, count, lasting: 24h * days + 12h).status() == 201
+  model.accounts[name].loans.push(Loan { count, last_day: model.today + days })
+  model.accounts[name].loans.sort_by(loan => loan.last_day)
+}
+
+fn retire_or_restore(edit model: Model, platform: Text) {
+  if model.platforms.has(platform) {
+    expect maintainer().delete("/platforms/{platform}").status() == 204
+    model.platforms.retain(each => each != platform)
+    for edit proposal in model.open { proposal.built_on.retain(each => each != platform) }
+  } else {
+    expect maintainer().put("/platforms/{platform}", "").status() == 200
+    model.platforms.push(platform)
+  }
+}
+
+fn expect_agreement(model: Model, author: TestClient) {
+  for name in module_names { expect standing(name) == model.standing(name) }
+  for proposal in model.open.last_items(2) {
+    shown = author.get("/changes/{proposal.id}")
+    expect shown.text_at("status") == model.status(proposal)
+    introduced = if model.status(proposal) is "passed" | "refused" {
+      model.introduced(proposal)
+    } else {
+      []
+    }
+
+    for variable in 0..8 {
+      expect shown.contains("'v{variable}'") == introduced.any(flaw => flaw.variable == variable)
+    }
+  }
+}
+
+test "the server agrees with a plain model of its allowances and verdicts" (seed: u64) {
+  scenarios.run(main.main, settings: scenes.settings, () => {
+    (ci, ann) = (scenes.set_up(), scenes.issue_token("ann", "contributor"))
+    var rng = random.new(seed), model = Model {}
+    model.accounts["blas"].lasting = 1
+    for step in 0..50 {
+      match rng.below(20) {
+        0..=5 => propose(edit rng, edit model, ci, "c{step}")
+        6..=11 => try_to_land(edit rng, edit model, ci)
+        12..=14 => waive(edit rng, edit model)
+        15 | 16 => {
+          wait(24h)
+          model.today += 1
+        }
+        17 => set_spare(edit rng, edit model)
+        18 => retire_or_restore(
+          edit model,
+          if model.platforms.is_empty() { "linux" } else { pick(edit rng, platform_names) },
+        )
+        else => {
+          kill()
+          start([])
+        }
+      }
+
+      expect_agreement(model, ann)
+    }
+  })
+}
