@@ -67,6 +67,15 @@ type BuildStatus = built | failed
 data Build is Json { status: BuildStatus, warnings: List<Reported>? }
 
 fn Build.to_report(self) -> Report {
+  // Only a finished build with a list counts as built, and it keeps each of its warnings.
+  claim succeeds == (@status is :failed or @warnings is not none)
+  claim if succeeds {
+    match result {
+      :failed => @status is :failed
+      :built(kept) => @status is :built and @warnings?.size == kept.size
+    }
+  }
+
   if @status is :failed { return :failed }
 
   // A script that lost its list mustn't pass for a clean build.

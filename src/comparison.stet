@@ -17,6 +17,10 @@ pub spec fn charged(entries: [Entry], name: Name) -> Int {
   entries.count(entry => entry.charged_to == name)
 }
 
+pub spec fn given_by(entries: [Entry], platform: Name) -> Int {
+  entries.count(entry => entry.platforms.has(platform))
+}
+
 // Each platform that gave the warning has built the change.
 spec fn is_heard_from(entry: Entry, survey: Survey) -> Bool {
   every platform in entry.platforms { survey.platforms.has(platform) }
@@ -105,6 +109,12 @@ pub fn compare(
 
   claim every entry in result.fixed { is_heard_from(entry, survey) }
 
+  // A platform that hasn't reported loses none of its warnings.
+  claim every platform: Name {
+    survey.platforms.has(platform)
+      or given_by(result.kept, platform) >= given_by(accepted, platform)
+  }
+
   // A warning that moved is never shown as one fixed and one introduced.
   claim every was in result.fixed {
     every now in result.introduced {
@@ -184,6 +194,10 @@ fn kept_and_fixed(
     }
   }
 
+  claim every platform: Name {
+    survey.platforms.has(platform) or given_by(result.0, platform) >= given_by(accepted, platform)
+  }
+
   var kept = List<Entry>(), fixed = List<Entry>()
   for at, entry in accepted {
     invariant every name: Name {
@@ -192,6 +206,11 @@ fn kept_and_fixed(
 
     invariant every name: Name {
       charged(fixed, name) == fixes_in(name, accepted[..at], seen_at, survey)
+    }
+
+    invariant every platform: Name {
+      survey.platforms.has(platform)
+        or given_by(kept, platform) >= given_by(accepted[..at], platform)
     }
 
     // A retired platform no longer reports, which doesn't show that its warnings are gone.

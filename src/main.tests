@@ -325,6 +325,17 @@ test "a retired platform's warnings aren't counted as fixed, and aren't new when
   })
 }
 
+test "a platform that returns has to report again on the changes that are open" {
+  with_server(() => {
+    ci = set_up_and_adopt()
+    propose(ci, "v2", base: "v1", [])
+    _ = maintainer().delete("/platforms/mac")
+    _ = maintainer().put("/platforms/mac", "")
+    expect ci.get("/changes/v2").text_at("platforms.mac") == "missing"
+    expect merge(ci, "v2").text_at("error") == "incomplete"
+  })
+}
+
 test "each route refuses the roles that may not use it" {
   with_server(() => {
     ci = set_up_and_adopt()

@@ -4,7 +4,7 @@ import server/store
 import ./accepted { listed }
 import ./budget { Budget }
 import ./change { Change, Stage }
-import ./comparison { charged, Comparison, fixes_in, lists_the_unexcused }
+import ./comparison { charged, Comparison, fixes_in, given_by, lists_the_unexcused }
 import ./modules { Module, Owners }
 import ./names { Name }
 import ./pairing { Pairing }
@@ -116,6 +116,15 @@ pub fn merge(edit state: State, id: Name, commit: Name, now: Moment) {
   claim if succeeds { lands(old state, state, id) and state.head == commit }
   claim if succeeds {
     every name: Name { state.uncharged(name) == (old state).uncharged(name) }
+  }
+
+  // A platform that hasn't built the change loses none of its accepted warnings.
+  claim if succeeds {
+    every platform: Name {
+      (old state).reports.row((id, platform)) is some(:built(_))
+        or given_by(listed(state.accepted), platform)
+          >= given_by(listed((old state).accepted), platform)
+    }
   }
 
   (change, renames) = open_change(state, id)
