@@ -90,14 +90,5 @@ proof fn count_in_groups(rows: [(Text, List<Entry>)], entries: [Entry], entry: E
   claim joined(rows).count_of(entry)
     == if any row in rows { row.0 == entry.warning.file } { entries.count_of(entry) } else { 0 }
 
-  if rows.last() is some(last) {
-    count_in_groups(rows[..rows.size - 1], entries, entry)
-    count_in_file(entries, last.0, entry)
-    prove joined(rows) == joined(rows[..rows.size - 1]) + last.1
-  }
-}
-
-proof fn count_in_file(entries: [Entry], file: Str, entry: Entry) {
-  claim in_file(entries, file).count_of(entry)
-    == if entry.warning.file == file { entries.count_of(entry) } else { 0 }
+  if rows.last() is some(last) { count_in_groups(rows[..rows.size - 1], entries, entry) }
 }

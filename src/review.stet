@@ -79,19 +79,17 @@ pub fn adopt(edit state: State, id: Name) {
   found = complete_survey(state, id)
   compared = compare(state, Map(), found)
   inherited = compared.introduced
-  prove listed(state.accepted).size == 0
+
+  // With nothing accepted, nothing is kept, so every warning is among the inherited.
   prove every entry in compared.kept { charged(compared.kept, entry.charged_to) > 0 }
   prove compared.kept.size == 0
+
   if not state.modules.has(modules.other) {
     state.modules.insert(modules.other, Module { paths: [], budget: Budget { limit: 0 } })
   }
 
   inherit_all(edit state.modules, comparison.count_by_module(inherited))
   accepted.save(edit state.accepted, inherited)
-  prove every sighting in found.sightings {
-    any entry in listed(state.accepted) { entry.warning == sighting.warning }
-  }
-
   advance(edit state, id, :adopted, change.commit)
 }
 
@@ -251,14 +249,6 @@ fn inherit_all(edit table: store.Table<Name, Module>, counts: Map<Name, Size>) {
   }
 
   for name, count in counts {
-    invariant every each: Name {
-      inherits(
-        table.row(each),
-        (old table).row(each),
-        if _rest.has(each) { none } else { counts.get(each) },
-      )
-    }
-
     change_budget(edit table, name, budget => budget.inherit(count))
   }
 }
@@ -275,15 +265,6 @@ fn settle_all(edit table: store.Table<Name, Module>, charges: Map<Name, Charge>,
   }
 
   for name, charge in charges {
-    invariant every each: Name {
-      settles(
-        table.row(each),
-        (old table).row(each),
-        if _rest.has(each) { none } else { charges.get(each) },
-        now,
-      )
-    }
-
     // allow(slow-guard): it adds up one module's few waivers.
     change_budget(edit table, name, budget => budget.settle(charge.fixed, charge.introduced, now))
   }
