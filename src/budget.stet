@@ -60,38 +60,6 @@ pub spec fn Budget.never_exceeds(self, was: Budget, now: Moment) -> Bool {
   }
 }
 
-proof fn gap_is_widest_at_an_expiry(budget: Budget, was: Budget, now: Moment) {
-  spec holds_at_expiries = every waiver in was.waivers {
-    waiver.expires <= now
-      or budget.limit + waived(budget.waivers, waiver.expires)
-        <= was.limit + waived(was.waivers, waiver.expires)
-  }
-
-  claim if holds_at_expiries
-      and budget.limit + waived(budget.waivers, now) <= was.limit + waived(was.waivers, now) {
-    budget.never_exceeds(was, now)
-  }
-
-  prove every time: Moment {
-    if time >= now {
-      waived(was.waivers, last_expiry(was.waivers, now, time)) == waived(was.waivers, time)
-        and waived(budget.waivers, last_expiry(was.waivers, now, time))
-          >= waived(budget.waivers, time)
-    }
-  }
-}
-
-// The last time from `start` to `end` at which a waiver expires, or else `start`.
-spec fn last_expiry(waivers: [Waiver], start: Moment, end: Moment) -> Moment {
-  claim result == start
-    or (start < result <= end and any waiver in waivers { waiver.expires == result })
-  claim every waiver in waivers { waiver.expires <= result or waiver.expires > end }
-
-  last = waivers.last() else return start
-  earlier = last_expiry(waivers[..waivers.size - 1], start, end)
-  if earlier < last.expires <= end { last.expires } else { earlier }
-}
-
 // Takes on the warnings that the codebase had at the start.
 pub fn Budget.inherit(edit self, count: Size) {
   claim @warnings == old @warnings + count and @limit == old @limit + count
@@ -159,4 +127,36 @@ fn after_paying_back(waivers: [Waiver], count: Size, now: Moment) -> List<Waiver
   }
 
   lowered
+}
+
+proof fn gap_is_widest_at_an_expiry(budget: Budget, was: Budget, now: Moment) {
+  spec holds_at_expiries = every waiver in was.waivers {
+    waiver.expires <= now
+      or budget.limit + waived(budget.waivers, waiver.expires)
+        <= was.limit + waived(was.waivers, waiver.expires)
+  }
+
+  claim if holds_at_expiries
+      and budget.limit + waived(budget.waivers, now) <= was.limit + waived(was.waivers, now) {
+    budget.never_exceeds(was, now)
+  }
+
+  prove every time: Moment {
+    if time >= now {
+      waived(was.waivers, last_expiry(was.waivers, now, time)) == waived(was.waivers, time)
+        and waived(budget.waivers, last_expiry(was.waivers, now, time))
+          >= waived(budget.waivers, time)
+    }
+  }
+}
+
+// The last time from `start` to `end` at which a waiver expires, or else `start`.
+spec fn last_expiry(waivers: [Waiver], start: Moment, end: Moment) -> Moment {
+  claim result == start
+    or (start < result <= end and any waiver in waivers { waiver.expires == result })
+  claim every waiver in waivers { waiver.expires <= result or waiver.expires > end }
+
+  last = waivers.last() else return start
+  earlier = last_expiry(waivers[..waivers.size - 1], start, end)
+  if earlier < last.expires <= end { last.expires } else { earlier }
 }
