@@ -10,3 +10,4 @@ limits src/main.stet
   // Every other route needs a builder or a maintainer.
   only src/contributor_routes may use http.SignedIn.admit
   nobody may use http.Anyone.admit, http.IfSignedIn.admit, http.Visitor.admit, http.MaybeStaff.admit
+  nobody may use http.LoggingIn.admit
