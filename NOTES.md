@@ -18,6 +18,10 @@
 - **Is `p.c` in a message a file or a field?** Nothing says which, and taking a file for a field
   would make a renamed file's warning new. So it's taken for a file, and a warning about `p.c` may
   excuse one about `p.h` on the same line of code. It never excuses both.
+- **What about a warning that an earlier release dropped?** Until January 2027, two messages at one
+  spot counted once if they differed only in what looked like files or line numbers. A list from
+  then has just one of them, so the other is shown as new, and has to be fixed or merged within the
+  room or under a waiver. Accepting it for free would raise an allowance without a waiver.
 
 ## Rules that must always hold
 1. A warning that merely moved is never counted as new.
@@ -29,6 +33,8 @@
 6. Contributors see only the warnings that they introduced.
 7. When the further lines tell a moved warning from its copy, the copy is the one shown and charged.
 8. Further lines never change how many warnings a change introduces in all.
+9. No reported warning is left out of a verdict, and each accepted one is charged to one module.
+10. When a change lands, every other open change becomes stale.
 
 ## Other rules that a user would notice
 - A change's fixes don't pay for its new warnings, and a spare place that was used never comes back.

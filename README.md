@@ -83,21 +83,55 @@ seconds and 1 GB, and merging 5,000 takes under 0.1 seconds.
 
 ## What's proved
 
-- Each old warning is paired with at most one current warning, and only with one that it may have
-  moved to. Where pairs are traded to excuse more, that last rule is checked on every trade.
-- A warning is never called new while one that it may have moved from is called fixed.
-- Warnings are compared only once every listed platform has reported a finished build, and a warning
-  is fixed only if every platform that gave it is among those.
-- A change passes exactly when each module has room for the warnings that were found to be new.
-- Settling a merge lowers a module's allowance by its fixes, apart from those that clear overdue
-  warnings, and never raises it for any time. A waiver counts for nothing once it has expired.
+The proofs are about calls that return, and they take the store's word for how its tables work.
 
-**Checked on every saved change:** after the adoption, an allowance rises only by a maintainer's
-waiver, and a module's warnings grow only within it. As many warnings are charged as are accepted,
-and a change lands only if every platform built it.
+**A verdict,** from the stored reports and the stored list:
+- There is one exactly when every listed platform has reported a finished build. A build that failed
+  or sent no list is never taken for a finished one.
+- Joining the reports drops no warning, counts none twice and makes none up. Two are taken for one
+  only at the same file, line and column, and with the same message, unless one message has a slash
+  or a backslash. Ignoring just the folders in those is only tested.
+- Each current warning is either excused by an accepted warning of its own, which it may have moved
+  from after the renames, or else is introduced. None is introduced while one that could excuse it
+  is left over. Where pairs are traded to excuse more, each trade is checked at run time.
+- An accepted warning is fixed exactly when it excuses nothing and each platform that gave it has
+  built the change.
+- A change passes exactly when each module has room for the warnings that it introduces. A waiver
+  counts for nothing once it has expired.
 
-**Only tested:** making messages, paths and context comparable; joining the platforms' lists;
-following renames; that no other pairing excuses more warnings, with or without further lines; which
-of several copies is called new or fixed; finding a file's module; who may see and do what; and the
-routes' use of all these, including races, crashes, a failing disk and older data. The service has
-to trust a builder that says `built` to have sent all of its warnings.
+**A merge** is refused exactly when the change isn't open with a base and a passing verdict. It
+lowers each allowance by the module's fixes, apart from those that clear overdue warnings. After a
+merge or the adoption, every reported warning is on the list and the other open changes are stale.
+A platform that didn't build a merged change has at least as many accepted warnings as before.
+
+**For every route,** including any that's added later, and also checked on every saved change:
+- After the adoption, the list is never started again, and an allowance rises only by a waiver and
+  only for a maintainer. That covers every later time, so nobody else can put off an expiry.
+- After the adoption, a module's warnings grow only within its allowance, and a fix never makes room.
+- A merge fits the room of each module that it charges, lowers its allowance as above, and doesn't
+  raise it for any later time.
+- Each module's count of warnings changes by as much as its share of the accepted list.
+- A change lands only if every platform has built it, and it leaves no other open.
+
+**A contributor** is shown a change exactly when they're its author, and then just the warnings that
+its verdict calls introduced, which all come from its own reports. Someone else's change and its
+reports make no difference to that reply or refusal. They do learn their charges' counts and room,
+and what others have merged decides their verdict. The proof says nothing of timing, and trusts
+the handler to pass the real caller. `package.stet` keeps other routes from taking a caller who is
+merely signed in, or isn't.
+
+## What's only tested
+
+- Making messages, source lines, paths and context comparable. The proofs use the same functions for
+  that as the code does, so they wouldn't notice a mistake in one.
+- That no other pairing excuses more warnings, with or without further lines, and which of several
+  copies is called new or fixed.
+- Finding a file's module, which waiver a fix pays back, and which listed platforms an accepted
+  warning is said to come from.
+- Signing in, which routes need a maintainer, and reading requests and writing replies, including
+  the charges that are shown.
+- That the routes accept what they should without a panic, including races, crashes, a failing disk
+  and older data. Drawn histories are compared with a plain model, and generated requests are sent
+  both before and after the adoption.
+
+The service has to trust a builder that says `built` to have sent all of its warnings.
