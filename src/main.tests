@@ -281,6 +281,24 @@ test "an expired waiver lets nothing in, and its warnings aren't blamed on later
   })
 }
 
+test "a fix still lowers the allowance after a waiver that nobody used has expired" {
+  with_server(() => {
+    ci = set_up_and_adopt()
+    waived = old_warnings() + [unused("n", "lu/solve.c", 1)]
+    _ = grant_waiver("lu", 1, lasting: 72h)
+    propose(ci, "v2", base: "v1", waived)
+    expect merge(ci, "v2").status() == 204
+
+    _ = grant_waiver("lu", 1, lasting: 1h)
+    propose(ci, "v3", base: "v2", old_warnings())
+    expect merge(ci, "v3").status() == 204
+    wait(1h)
+    expect standing("lu") == (1, 1, 0, 0)
+    propose(ci, "v4", base: "v3", waived)
+    expect merge(ci, "v4").text_at("error") == "over_allowance"
+  })
+}
+
 test "when two changes race for the last place, one is merged and the other is stale" {
   with_server(() => {
     ci = set_up_and_adopt()
