@@ -60,6 +60,30 @@ pub spec fn Budget.never_exceeds(self, was: Budget, now: Moment) -> Bool {
   }
 }
 
+// Whether this has no more room than `was` has, now and at every later time.
+pub fn Budget.gains_no_room(self, was: Budget, now: Moment) -> Bool {
+  claim result == @never_has_more_room(was, now)
+
+  prove every time: Moment {
+    if time >= now {
+      was.room_at(last_expiry(was.waivers, now, time)) == was.room_at(time)
+        and @room_at(last_expiry(was.waivers, now, time)) >= @room_at(time)
+    }
+  }
+
+  @room(now) <= was.room(now) and was.waivers.all(waiver => {
+    waiver.has_expired(now) or @room(waiver.expires) <= was.room(waiver.expires)
+  })
+}
+
+pub spec fn Budget.never_has_more_room(self, was: Budget, now: Moment) -> Bool {
+  every time: Moment { time < now or @room_at(time) <= was.room_at(time) }
+}
+
+spec fn Budget.room_at(self, time: Moment) -> Int {
+  max(@limit + waived(@waivers, time) - @warnings, 0)
+}
+
 // Takes on the warnings that the codebase had at the start.
 pub fn Budget.inherit(edit self, count: Size) {
   claim @warnings == old @warnings + count and @limit == old @limit + count
@@ -84,6 +108,7 @@ pub fn Budget.settle(edit self, fixed: Size, added: Size, now: Moment) {
   require fixed <= @warnings, added <= @room(now)
   claim @warnings == old @warnings - fixed + added
   claim @allowance(now) == (old self).allowance(now) - max(fixed - (old self).overdue(now), 0)
+  claim @never_has_more_room(old self, now)
   claim @room(now) == (old self).room(now) - added
   claim @overdue(now) <= (old self).overdue(now)
   claim @is_settled(old self, fixed, added, now)
@@ -100,15 +125,22 @@ pub fn Budget.settle(edit self, fixed: Size, added: Size, now: Moment) {
   @warnings = @warnings - fixed + added
 }
 
-// This is what `was` should be after a merge, which had to fit in its room.
+// This is what `was` should be after a merge, which had to fit in its room. The fixes still count
+// after any waiver has expired.
 pub spec fn Budget.is_settled(self, was: Budget, fixed: Int, added: Int, now: Moment) -> Bool {
-  allowed = was.limit + waived(was.waivers, now)
-  overdue = max(was.warnings - allowed, 0)
-  added <= max(allowed - was.warnings, 0)
+  added <= was.room_at(now)
     and @warnings == was.warnings - fixed + added
-    and @limit + waived(@waivers, now) == allowed - max(fixed - overdue, 0)
+    and every time: Moment {
+      time < now or @limit + waived(@waivers, time) == was.allowance_after(fixed, time)
+    }
     and @limit <= was.limit
     and @never_exceeds(was, now)
+}
+
+spec fn Budget.allowance_after(self, fixed: Int, time: Moment) -> Int {
+  allowed = @limit + waived(@waivers, time)
+  overdue = max(@warnings - allowed, 0)
+  allowed - max(fixed - overdue, 0)
 }
 
 fn after_paying_back(waivers: [Waiver], count: Size, now: Moment) -> List<Waiver> {

@@ -128,7 +128,7 @@ pub State is saved_state.Stored {
 
       no_room_from_fixes = modules.all_changes(before.modules, (_, was, now) => {
         budget_of(now).warnings >= budget_of(was).warnings
-          or budget_of(now).room(tx.now) <= budget_of(was).room(tx.now)
+          or budget_of(now).gains_no_room(budget_of(was), tx.now)
       })
 
       kept_no_room = tx.keeps_rule("a fix never makes room for a new warning", no_room_from_fixes)

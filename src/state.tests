@@ -119,6 +119,15 @@ test "a fix never makes room" {
     == "a fix never makes room for a new warning"
 }
 
+test "nor does a fix make room for a later time" {
+  var before = adopted()
+  before.set_lu(3, 4, [waiver(1, lasting: 1h), waiver(1, lasting: 2h)])
+  expect broken_rule(before, builder_rank, state => state.set_lu(3, 3, [waiver(1, lasting: 1h)]))
+    is none
+  expect broken_rule(before, builder_rank, state => state.set_lu(3, 3, [waiver(1, lasting: 2h)]))
+    == "a fix never makes room for a new warning"
+}
+
 const settles = "a merge fits each module's room, and its fixes lower the allowance"
 
 // Merges v2, and leaves lu with this limit and the number of warnings that the verdict says.
