@@ -53,6 +53,7 @@
   only affects new warnings, and modules can't be removed.
 - Fixes first clear a module's overdue warnings, then pay back the waivers in use, starting with the
   one that expires first, and then lower its lasting allowance. Paying back lowers a waiver's `count`.
+  The places in use are those that last longest.
 - Waivers add up, and any change may use one. An expired one is listed until it's removed.
 - A verdict is worked out afresh each time, so a change that passed can be refused when it's merged.
 - A platform's latest report on a change replaces its earlier one, even if it says `failed`.

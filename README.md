@@ -100,16 +100,18 @@ The proofs are about calls that return, and they take the store's word for how i
   counts for nothing once it has expired.
 
 **A merge** is refused exactly when the change isn't open with a base and a passing verdict. It
-lowers each allowance by the module's fixes, apart from those that clear overdue warnings. After a
-merge or the adoption, every reported warning is on the list and the other open changes are stale.
+lowers each allowance by the module's fixes, now and at every later time, apart from those that clear
+warnings that would be overdue by then. After a merge or the adoption, every reported warning is on
+the list and the other open changes are stale.
 A platform that didn't build a merged change has at least as many accepted warnings as before.
 
 **For every route,** including any that's added later, and also checked on every saved change:
 - After the adoption, the list is never started again, and an allowance rises only by a waiver and
   only for a maintainer. That covers every later time, so nobody else can put off an expiry.
-- After the adoption, a module's warnings grow only within its allowance, and a fix never makes room.
-- A merge fits the room of each module that it charges, lowers its allowance as above, and doesn't
-  raise it for any later time.
+- After the adoption, a module's warnings grow only within its allowance, and a fix never makes room,
+  now or at any later time.
+- A merge fits the room of each module that it charges, lowers its present allowance as above, and
+  doesn't raise it for any later time.
 - Each module's count of warnings changes by as much as its share of the accepted list.
 - A change lands only if every platform has built it, and it leaves no other open.
 
@@ -126,8 +128,7 @@ merely signed in, or isn't.
   that as the code does, so they wouldn't notice a mistake in one.
 - That no other pairing excuses more warnings, with or without further lines, and which of several
   copies is called new or fixed.
-- Finding a file's module, which waiver a fix pays back, and which listed platforms an accepted
-  warning is said to come from.
+- Finding a file's module, and which listed platforms an accepted warning is said to come from.
 - Signing in, which routes need a maintainer, and reading requests and writing replies, including
   the charges that are shown.
 - That the routes accept what they should without a panic, including races, crashes, a failing disk

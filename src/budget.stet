@@ -106,6 +106,7 @@ pub fn Budget.grant(edit self, take waiver: Waiver) {
 // place is already gone. So a fix never makes room for a new warning.
 pub fn Budget.settle(edit self, fixed: Size, added: Size, now: Moment) {
   require fixed <= @warnings, added <= @room(now)
+  require @waivers.is_sorted_by(waiver => waiver.expires)
   claim @warnings == old @warnings - fixed + added
   claim @allowance(now) == (old self).allowance(now) - max(fixed - (old self).overdue(now), 0)
   claim @never_has_more_room(old self, now)
@@ -120,7 +121,8 @@ pub fn Budget.settle(edit self, fixed: Size, added: Size, now: Moment) {
   // Waived places go first, or the module would still be overdue when the waiver expires.
   waived_in_use = max(min(@warnings, @allowance(now)) - @limit, 0)
   paid_back = min(fall, waived_in_use)
-  @waivers = after_paying_back(@waivers, paid_back, now)
+  unused = @allowance(now) - @limit - waived_in_use
+  @waivers = after_paying_back(@waivers, unused, paid_back, now)
   @limit -= fall - paid_back
   @warnings = @warnings - fixed + added
 }
@@ -143,22 +145,52 @@ spec fn Budget.allowance_after(self, fixed: Int, time: Moment) -> Int {
   allowed - max(fixed - overdue, 0)
 }
 
-fn after_paying_back(waivers: [Waiver], count: Size, now: Moment) -> List<Waiver> {
-  claim waived(result, now) == max(waived(waivers, now) - count, 0)
+// Warnings take the places that last longest, so the `unused` ones are the first to expire. Paying
+// one of those back would only lower the allowance until then.
+fn after_paying_back(waivers: [Waiver], unused: Size, count: Size, now: Moment) -> List<Waiver> {
+  proved require waivers.is_sorted_by(waiver => waiver.expires)
+  claim is_paid_back(result, waivers, unused, count, now)
   claim every time: Moment { waived(result, time) <= waived(waivers, time) }
 
-  var lowered = List<Waiver>(), left = count
+  var lowered = List<Waiver>(), to_skip = unused, to_pay = count
   for at, waiver in waivers {
-    invariant left == max(count - waived(waivers[..at], now), 0)
-    invariant waived(lowered, now) == waived(waivers[..at], now) - (count - left)
+    invariant to_skip == max(unused - waived(waivers[..at], now), 0)
+    invariant to_pay == count - paid_among(waived(waivers[..at], now), unused, count)
+    invariant is_paid_back(lowered, waivers[..at], unused, count, now)
     invariant every time: Moment { waived(lowered, time) <= waived(waivers[..at], time) }
+    invariant every time: Moment {
+      at == 0 or time < waivers[at - 1].expires or waived(waivers[..at], time) == 0
+    }
 
-    paid = min(left, waiver.count_at(now))
+    skipped = min(to_skip, waiver.count_at(now))
+    paid = min(to_pay, waiver.count_at(now) - skipped)
     lowered.push(Waiver { ..waiver, count: waiver.count - paid })
-    left -= paid
+    to_skip -= skipped
+    to_pay -= paid
   }
 
   lowered
+}
+
+// At each later time, the waivers are lower by the places paid back that would have been left.
+spec fn is_paid_back(
+  lowered: [Waiver],
+  was: [Waiver],
+  unused: Int,
+  count: Int,
+  now: Moment,
+) -> Bool {
+  every time: Moment {
+    time < now
+      or waived(was, time) - waived(lowered, time)
+        == paid_among(waived(was, now), unused, count)
+          - paid_among(waived(was, now) - waived(was, time), unused, count)
+  }
+}
+
+// How many of the first `places` to expire are paid back.
+spec fn paid_among(places: Int, unused: Int, count: Int) -> Int {
+  min(max(places - unused, 0), count)
 }
 
 proof fn gap_is_widest_at_an_expiry(budget: Budget, was: Budget, now: Moment) {

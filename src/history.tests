@@ -27,8 +27,13 @@ fn Account.allowance(self, today: Int) -> Int {
 fn Account.fix(edit self, warnings: Int, today: Int) {
   if warnings > @allowance(today) { return }
   if warnings > @lasting {
-    at = @loans.find_where(loan => today <= loan.last_day and loan.count > 0)
-      else panic("it's waived")
+    // The warnings fill the places that last longest, and the fix takes away the last one filled.
+    var at = @loans.size, filled = @lasting
+    while filled < warnings {
+      at -= 1
+      filled += @loans[at].count
+    }
+
     @loans[at].count -= 1
   } else {
     @lasting -= 1

@@ -156,6 +156,11 @@ test "not even a maintainer's merge raises an allowance for a later time" {
   expect broken_rule(before, maintainer_rank, state => {
     state.set_lu(2, 1, [waiver(2, lasting: 2h)])
     state.merge_v2(fixed: 1, introduced: 0)
+  }) == "a fix never makes room for a new warning"
+
+  expect broken_rule(before, maintainer_rank, state => {
+    state.set_lu(2, 2, [waiver(2, lasting: 2h)])
+    state.merge_v2(fixed: 1, introduced: 1)
   }) == settles
 }
 
