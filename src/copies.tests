@@ -122,6 +122,50 @@ test "the copy that is gone is still the fixed one when a trade decides" {
   })
 }
 
+// Each platform builds its own copy of ddot. Then vax is retired.
+fn with_retired_copy(scene: fn()) {
+  scenarios.run(main.main, settings: scenes.settings, () => {
+    _ = open_change(maintainer(), "v1", base: none)
+    for (platform, file) in [("linux", "x86/dot.c"), ("vax", "vax/dot.c")] {
+      _ = maintainer().put("/platforms/{platform}", "")
+      _ = report(maintainer(), "v1", platform, [routine("ddot", file, 4)])
+    }
+
+    expect maintainer().post("/changes/v1/adopt", "").status() == 204
+    expect maintainer().delete("/platforms/vax").status() == 204
+    scene()
+  })
+}
+
+test "a retired platform's warning doesn't excuse a new copy" {
+  with_retired_copy(() => {
+    current = [routine("ddot", "x86/dot.c", 4), routine("sdot", "x86/sdot.c", 4)]
+    expect_refused_for(judged("v2", base: "v1", current), "x86/sdot.c", 4)
+  })
+}
+
+test "a retired platform's warning isn't lost when its copy moves" {
+  with_retired_copy(() => {
+    moved: List<Reported> = [routine("ddot", "x86/ddot.c", 4)]
+    expect_only_moves(judged("v2", base: "v1", moved))
+    expect merge(maintainer(), "v2").status() == 204
+
+    _ = maintainer().put("/platforms/vax", "")
+    _ = judged("v3", base: "v2", moved)
+    _ = report(maintainer(), "v3", "vax", [routine("ddot", "vax/dot.c", 4)])
+    expect_only_moves(maintainer().get("/changes/v3"))
+  })
+}
+
+test "a platform that replaces a retired one may give its warnings, even where they moved" {
+  with_retired_copy(() => {
+    _ = maintainer().put("/platforms/alpha", "")
+    _ = judged("v2", base: "v1", [routine("ddot", "x86/dot.c", 4)])
+    _ = report(maintainer(), "v2", "alpha", [routine("ddot", "alpha/dot.c", 9)])
+    expect_only_moves(maintainer().get("/changes/v2"))
+  })
+}
+
 // The data folder of a release that kept only two lines on each side, without its padding. It was
 // set up as in `with_accepted`, with ddot at blas/dot.c:4.
 const two_line_store = embed "../test/two_line_store/"
