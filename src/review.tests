@@ -79,6 +79,7 @@ fn total_allowance(state: State) -> Int {
   state.modules.all().values().sum(entry => entry.budget.allowance(Moment.epoch()))
 }
 
+// A platform may also have had copies of those warnings, in any files, and then been retired.
 test "only an added warning is new, and only a deleted one lowers the allowance" (
   steps: List<Edit>,
 ) {
@@ -89,8 +90,16 @@ test "only an added warning is new, and only a deleted one lowers the allowance"
     state.modules.put(name, Module { paths: [name], budget: Budget { limit: steps.size } })
   }
 
+  retired = each(List<Text>(), ["blas/vax.c", "lu/first.c"]).flat_map(path => {
+    compile([File { path, lines: List<Text>.filled(4, "f(0);") + files[0].lines }])
+  })
+
+  state.platforms.put("vax", Platform {})
   submit(edit state, "first", files, Map())
+  state.reports.put(("first", "vax"), :built(retired))
   adopt(edit state, "first")
+  state.platforms.remove("vax")
+
   for number, step in steps {
     (count_before, allowance_before) = (compile(files).size, total_allowance(state))
     renames = apply(edit files, step, number)
@@ -102,7 +111,8 @@ test "only an added warning is new, and only a deleted one lowers the allowance"
     merge(edit state, id, id, Moment.epoch())
     expect total_allowance(state) == allowance_before + min(growth, 0)
     listed = state.accepted.all().values().flat_map(entries => entries)
-    expect listed.size == compile(files).size
+    expect listed.size == compile(files).size + retired.size
+    expect listed.count(entry => entry.platforms == ["vax"]) == retired.size
     for (name, entry) in state.modules.all().to_list() {
       expect entry.budget.warnings == listed.count(each => each.charged_to == name)
     }
