@@ -57,7 +57,11 @@
 - Waivers add up, and any change may use one. An expired one is listed until it's removed.
 - A verdict is worked out afresh each time, so a change that passed can be refused when it's merged.
 - A platform's latest report on a change replaces its earlier one, even if it says `failed`.
-- A retired platform's warnings stay accepted, and can't be fixed until it reports again.
+- A retired platform's warnings stay accepted, and can't be fixed until it reports again. One that
+  only retired platforms gave follows declared renames, and excuses nothing, so the same warning on
+  a listed platform is new. The exception is a change with a platform that didn't build its base,
+  since that may be a successor. Every accepted warning may then have moved, as it may until the
+  first merge on data from a release that didn't record those platforms.
 - A change's id is never reused. Opening an open change again with the same details is harmless.
 - Merging a change twice gets 409, unless both requests have the same `idempotency-key`.
 - A stale or withdrawn change's reports are dropped, so it shows no warnings. A merged one keeps its

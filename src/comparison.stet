@@ -122,7 +122,7 @@ pub fn compare(
     }
   }
 
-  renamed = accepted.map(entry => entry.after_renames(renames))
+  renamed = follow_renames(accepted, renames)
   olds = renamed.map(entry => trace_of(entry.warning))
   currents = survey.sightings.map(sighting => trace_of(sighting.warning))
   pairing = matching.pair(olds, currents)
@@ -161,9 +161,18 @@ pub fn compare(
   Comparison { kept, fixed, introduced }
 }
 
-fn Entry.after_renames(self, renames: Map<Text, Text>) -> Entry {
+pub fn Entry.after_renames(self, renames: Map<Text, Text>) -> Entry {
   file = renames.get(@warning.file) else return self
   Entry { ..self, warning: Warning { ..@warning, file } }
+}
+
+pub fn follow_renames(entries: [Entry], renames: Map<Text, Text>) -> List<Entry> {
+  claim every name: Name {
+    charged(result, name) == charged(entries, name)
+      and given_by(result, name) == given_by(entries, name)
+  }
+
+  entries.map(entry => entry.after_renames(renames))
 }
 
 // `seen_at` says where in the survey each accepted warning was found.

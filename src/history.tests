@@ -12,7 +12,7 @@ const platform_names: List<Text> = ["linux", "mac"]
 
 // Each drawn warning is about a variable of its own, which says what it is wherever it moves.
 // `folder` is where a change has it, or for an accepted one, the module that it's charged to.
-data Flaw { variable: Int, folder: Text, platforms: List<Text> }
+data Flaw { variable: Int, folder: Text, file: Text, platforms: List<Text> }
 
 data Loan { count: Int, last_day: Int }
 
@@ -46,6 +46,7 @@ data Model {
   today: Int = 0,
   head: Text? = none,
   platforms: List<Text> = ["linux", "mac"],
+  built_head: List<Text> = [],
   accounts: Map<Text, Account> = Map.of(module_names, name => (name, Account {})),
   accepted: List<Flaw> = [],
   open: List<Proposal> = [],
@@ -64,10 +65,20 @@ fn Model.givers(self, proposal: Proposal, variable: Int) -> List<Text> {
   flaw.platforms.filter(platform => @platforms.has(platform))
 }
 
+// The accepted warning that this variable's may have moved from. There can be two, if one came back
+// while the other was only a retired platform's, and then order decides.
+fn Model.original(self, variable: Int) -> Flaw? {
+  has_newcomer = @platforms.any(platform => not @built_head.has(platform))
+  @accepted
+    .filter(was => was.variable == variable)
+    .filter(was => has_newcomer or was.platforms.any(platform => @platforms.has(platform)))
+    .min_by(was => was.file)
+}
+
 fn Model.introduced(self, proposal: Proposal) -> List<Flaw> {
   proposal.flaws
     .map(flaw => Flaw { ..flaw, platforms: @givers(proposal, flaw.variable) })
-    .filter(flaw => flaw.platforms.size > 0 and @accepted.all(was => was.variable != flaw.variable))
+    .filter(flaw => flaw.platforms.size > 0 and @original(flaw.variable) is none)
 }
 
 fn Model.status(self, proposal: Proposal) -> Text {
@@ -82,10 +93,15 @@ fn Model.status(self, proposal: Proposal) -> Text {
 
 fn Model.land(edit self, proposal: Proposal) {
   introduced = @introduced(proposal)
+  originals = proposal.flaws.filter_map(flaw => @original(flaw.variable))
   for at in reverse 0..@accepted.size {
     was = @accepted[at]
-    platforms =
-      @givers(proposal, was.variable) + was.platforms.filter(each => not @platforms.has(each))
+    givers: List<Text> = if originals.has(was) { @givers(proposal, was.variable) } else { [] }
+    for flaw in proposal.flaws {
+      if flaw.variable == was.variable and givers.size > 0 { @accepted[at].file = flaw.file }
+    }
+
+    platforms = givers + was.platforms.filter(each => not @platforms.has(each))
     @accepted[at].platforms = platforms
     if @accepted[at].platforms.is_empty() {
       @accounts[was.folder].fix(count_in(@accepted, was.folder), @today)
@@ -99,26 +115,28 @@ fn Model.land(edit self, proposal: Proposal) {
 
   @accepted.extend(introduced)
   @head = proposal.id
+  @built_head = @platforms
   @open = []
 }
 
 fn pick(edit rng: random.Rng, names: [Text]) -> Text { names[rng.below(names.size)] }
 
 // Most accepted warnings stay, in any folder and on any platforms, and a few others are added.
-fn draw_flaws(edit rng: random.Rng, model: Model) -> List<Flaw> {
+fn draw_flaws(edit rng: random.Rng, model: Model, id: Str) -> List<Flaw> {
   var flaws = List<Flaw>()
   for variable in 0..8 {
     is_likely = model.head is none or model.accepted.any(was => was.variable == variable)
     if (rng.below(5) > 0) != is_likely { continue }
     platforms = if rng.below(2) == 0 { platform_names } else { [pick(edit rng, platform_names)] }
-    flaws.push(Flaw { variable, folder: pick(edit rng, module_names), platforms })
+    folder = pick(edit rng, module_names)
+    flaws.push(Flaw { variable, folder, file: "{folder}/{id}.c", platforms })
   }
 
   flaws
 }
 
 fn propose(edit rng: random.Rng, edit model: Model, ci: TestClient, id: Text) {
-  var proposal = Proposal { id, flaws: draw_flaws(edit rng, model), built_on: [] }
+  var proposal = Proposal { id, flaws: draw_flaws(edit rng, model, id), built_on: [] }
   expect open_change(ci, id, model.head).status() == 201
   line = rng.below(100)
   for platform in model.platforms {
@@ -127,7 +145,7 @@ fn propose(edit rng: random.Rng, edit model: Model, ci: TestClient, id: Text) {
       1 => expect ci.put("/changes/{id}/reports/{platform}", `{"status":"failed"}`).status() == 204
       else => {
         given = proposal.flaws.filter(flaw => flaw.platforms.has(platform))
-        warnings = given.map(flaw => unused("v{flaw.variable}", "{flaw.folder}/{id}.c", line))
+        warnings = given.map(flaw => unused("v{flaw.variable}", flaw.file, line))
         expect report(ci, id, platform, warnings).status() == 204
         proposal.built_on.push(platform)
       }

@@ -4,10 +4,11 @@ import server/store
 import ./accepted { listed }
 import ./budget { Budget }
 import ./change { Change, Stage }
-import ./comparison { charged, Comparison, fixes_in, given_by, lists_the_unexcused }
+import ./comparison { charged, Comparison, Entry, fixes_in, given_by, lists_the_unexcused }
 import ./modules { Module, Owners }
 import ./names { Name }
 import ./pairing { Pairing }
+import ./sight { Sight }
 import ./state { budget_of, State }
 import ./survey { Report, Survey }
 import ./verdict { Charge, Verdict }
@@ -24,14 +25,14 @@ pub fn verdict_on(state: State, id: Name, renames: Map<Text, Text>, now: Moment)
       lists_the_unexcused(
         found.introduced,
         pairing,
-        listed(state.accepted),
+        in_sight(state, survey),
         renames,
         survey.sightings,
       )
         and every name: Name {
           (found.charges.get(name)?.introduced else 0) == charged(found.introduced, name)
             and (found.charges.get(name)?.fixed else 0)
-              == fixes_in(name, listed(state.accepted), pairing.current_of, survey)
+              == fixes_in(name, in_sight(state, survey), pairing.current_of, survey)
         }
     }
   }
@@ -125,6 +126,16 @@ pub fn merge(edit state: State, id: Name, commit: Name, now: Moment) {
     }
   }
 
+  // Unless a platform was just added, what only retired ones gave changes by nothing but a rename.
+  claim if succeeds and (old state).changes.row(id)?.stage is some(:open(declared)) {
+    every was in listed((old state).accepted) {
+      listed(state.accepted).has(was.after_renames(declared)) or any platform: Name {
+        (old state).platforms.row(platform) is not none
+          and (was.platforms.has(platform) or not (old state).built_head.has(platform))
+      }
+    }
+  }
+
   (change, renames) = open_change(state, id)
   if change.base is none {
     fail error.conflict("A maintainer has to adopt the first change.", code: "not_adopted")
@@ -162,6 +173,13 @@ spec fn lands(before: State, after: State, id: Name) -> Bool {
       }
     }
     and makes_others_stale(before, after, id)
+    and records_platforms(before, after)
+}
+
+spec fn records_platforms(before: State, after: State) -> Bool {
+  every platform: Name {
+    after.built_head.has(platform) == (before.platforms.row(platform) is not none)
+  }
 }
 
 spec fn makes_others_stale(before: State, after: State, id: Name) -> Bool {
@@ -235,12 +253,32 @@ fn complete_survey(state: State, id: Name) -> Survey {
 }
 
 fn compare(state: State, renames: Map<Text, Text>, found: Survey) -> Comparison {
-  comparison.compare(
-    accepted.load(state.accepted),
-    renames,
-    found,
-    Owners(state.modules.all().to_map()),
-  )
+  claim every name: Name {
+    charged(result.kept, name) + charged(result.fixed, name)
+      == charged(listed(state.accepted), name)
+  }
+
+  claim every platform: Name {
+    found.platforms.has(platform)
+      or given_by(result.kept, platform) >= given_by(listed(state.accepted), platform)
+  }
+
+  claim every was in listed(state.accepted) {
+    sight_of(state, found).reaches(was) or result.kept.has(was.after_renames(renames))
+  }
+
+  (seen, unseen) = sight_of(state, found).split(accepted.load(state.accepted))
+  var compared = comparison.compare(seen, renames, found, Owners(state.modules.all().to_map()))
+  compared.kept.append(comparison.follow_renames(unseen, renames))
+  compared
+}
+
+fn sight_of(state: State, found: Survey) -> Sight {
+  Sight { built_change: found.platforms, built_base: state.built_head }
+}
+
+spec fn in_sight(state: State, found: Survey) -> [Entry] {
+  sight_of(state, found).among(listed(state.accepted))
 }
 
 fn inherit_all(edit table: store.Table<Name, Module>, counts: Map<Name, Size>) {
@@ -287,7 +325,7 @@ fn change_budget(edit table: store.Table<Name, Module>, name: Name, apply: fn(ed
 fn advance(edit state: State, id: Name, stage: Stage, commit: Name) {
   proved require stage is not :open(_)
   claim state.head == commit and identical(state.changes.row(id)?.stage, some(stage))
-  claim makes_others_stale(old state, state, id)
+  claim makes_others_stale(old state, state, id) and records_platforms(old state, state)
   claim identical(state.modules, old state.modules)
     and identical(state.accepted, old state.accepted)
 
@@ -307,4 +345,5 @@ fn advance(edit state: State, id: Name, stage: Stage, commit: Name) {
   }
 
   state.head = commit
+  state.built_head = state.platforms.all().keys()
 }

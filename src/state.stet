@@ -51,6 +51,9 @@ pub type State {
   // The last merged commit, and its warnings by file.
   pub head: Name? = none,
   pub accepted: store.Table<Text, List<Entry>> = store.Table(),
+
+  // The platforms that built that commit. Older data has none until its next merge.
+  pub built_head: List<Name> = [],
 }
 
 pub State is store.Tables
@@ -102,7 +105,17 @@ pub State is saved_state.Stored {
   // These are proved for every route, and checked again on every change.
   fn rules(before: State, after: State, edit tx: Tx) {
     // A new table won't compile until it's listed here.
-    State { tokens: _, platforms: _, modules, changes, reports: _, head, accepted: _ } = after
+    State {
+      tokens: _,
+      platforms: _,
+      modules,
+      changes,
+      reports: _,
+      head,
+      accepted: _,
+      built_head: _,
+    } = after
+
     is_maintainer = tx.role >= maintainer_rank
 
     // The allowances are set before the first list is adopted, and bind from then on.
