@@ -49,6 +49,21 @@ test "a message's files and line numbers aren't part of the signature" {
   expect signature_of(was, "x") == signature_of(now, "x")
 }
 
+test "nor is any part of an unusual path or position" {
+  (was, now) = each(
+    // This is how rustc names a closure.
+    ("returns `&\{closure@a.rs:1:20: 1:22}`", "returns `&\{closure@a.rs:2:20: 2:22}`"),
+    ("shadows 'n' at /work/job@2/lu.c:3", "shadows 'n' at /work/job/lu.c:3"),
+    (`see declaration at C:\build\lu.h(3)`, `see declaration at D:\build\lu.h(3)`),
+    ("shadows ‘n’ at lösen.c:3", "shadows ‘n’ at solve.c:3"),
+    ("included from 'lu.tpp'", "included from 'qr.tpp'"),
+    ("repeats lu.c:3-5", "repeats lu.c:4-6"),
+    ("set on lines 3 and 5", "set on lines 4 and 6"),
+  )
+
+  expect signature_of(was, "x") == signature_of(now, "x")
+}
+
 test "the rest of a message is part of the signature" {
   (one, other) = each(
     ("unused variable 'x1'", "unused variable 'x2'"),
