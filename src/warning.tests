@@ -1,3 +1,5 @@
+import random
+
 fn signature_of(message: Filled, source: Str) -> Text {
   Reported { file: "a.c", line: 1, message, source }.to_warning().signature()
 }
@@ -62,6 +64,75 @@ test "nor is any part of an unusual path or position" {
   )
 
   expect signature_of(was, "x") == signature_of(now, "x")
+}
+
+fn pick(edit rng: random.Rng, choices: [Str]) -> Text { choices[rng.below(choices.size)] }
+
+// Each # stands for a number.
+fn with_numbers(edit rng: random.Rng, pattern: Str) -> Text {
+  var text: Text = pattern
+  while text.has('#') { text = text.replace_first("#", "{rng.below(200)}") }
+  text
+}
+
+fn drawn_folders(edit rng: random.Rng) -> Text {
+  var path = pick(edit rng, ["", "./", "../", "/", "~/", "C:/", "d:/"])
+  if path.is_empty() { return pick(edit rng, ["", "src/", "größe/"]) }
+  for _ in 0..rng.below(3) {
+    path += pick(edit rng, ["src/", "job@2/", "RUNNER~1/", "a%2Fb/", "os=mac/", "v1.2/", "線形/"])
+  }
+
+  if rng.below(2) == 0 { path } else { path.replace("/", "\\") }
+}
+
+fn drawn_file(edit rng: random.Rng) -> Text {
+  pick(edit rng, ["lu", "qr-2", "lösen", "lo\u{308}sen", "行列"])
+    + pick(edit rng, [".c", ".hpp", ".tpp", ".c++", ".F90", ".fpp", ".rs"])
+}
+
+fn drawn_position(edit rng: random.Rng) -> Text {
+  pattern = pick(edit rng, [":#", ":#:#", ":#-#", ":#:#-#", ":#.#-#.#", ":#:#: #:#"])
+  with_numbers(edit rng, pattern)
+}
+
+// The count and the name stand on each side of the place, and aren't part of it.
+fn saying(name: Str, place: Str, count: Int) -> Warning {
+  message: Filled = "‘{name}’ at {place}, {count} bytes"
+  Reported { file: "a.c", line: 1, message, source: "x" }.to_warning()
+}
+
+fn expect_only_place_is_ignored(was: Str, now: Str) {
+  expect saying("ö", was, 4).signature() == saying("ö", now, 4).signature()
+  expect saying("ö", was, 4).signature() != saying("ü", now, 4).signature()
+  expect saying("ö", was, 4).signature() != saying("ö", now, 8).signature()
+}
+
+test "a signature ignores any file and position, and nothing beside them" (seed: u64) {
+  var rng = random.new(seed)
+  places = List.filled_by(2, _ => {
+    drawn_folders(edit rng) + drawn_file(edit rng) + pick(edit rng, ["", drawn_position(edit rng)])
+  })
+
+  expect_only_place_is_ignored(places[0], places[1])
+}
+
+test "a signature ignores any line numbers, and nothing beside them" (seed: u64) {
+  var rng = random.new(seed)
+  pattern = pick(edit rng, [
+    "line #", "line #:#", "line #, col #", "lines #-#", "lines # to #", "lines #, # and #",
+  ])
+  expect_only_place_is_ignored(with_numbers(edit rng, pattern), with_numbers(edit rng, pattern))
+}
+
+test "a spot ignores a file's folders, and nothing beside them" (seed: u64) {
+  var rng = random.new(seed)
+  place = drawn_file(edit rng) + drawn_position(edit rng)
+  (here, there) = (drawn_folders(edit rng), drawn_folders(edit rng))
+  spot = saying("ö", here + place, 4).spot()
+  expect spot == saying("ö", there + place, 4).spot()
+  expect spot != saying("ü", there + place, 4).spot()
+  expect spot != saying("ö", "{there}x{place}", 4).spot()
+  expect spot != saying("ö", "{there}{place}0", 4).spot()
 }
 
 test "the rest of a message is part of the signature" {
