@@ -45,6 +45,9 @@
   however many platforms it's reported. For that, two messages are the same only if they differ in
   nothing but the folders of the files that they name. It's fixed when no platform gives it. Its
   surrounding lines are those from the first platform, by name, that gives it.
+- In a message, a file is a word that has a source file's ending (src/places.stet lists them), or has
+  a dot and is followed by a position, such as `:12:5`, `(12,5)` or a range. A line number is such a
+  position, or follows `line`, `lines`, `col`, `column` or `columns`.
 - From the most in common to the least, a pair shares: the file and the nearest lines on both sides,
   the file and those above, the file and those below, both sides, the file, those above, those below.
 - A file belongs to the module that lists it or its nearest folder. Any other file belongs to

@@ -1,6 +1,7 @@
 // A compiler's warning, and the parts of it that stay the same when its code moves.
 import json { Json }
 import xxh
+import ./places { without_folders, without_places }
 
 pub type Filled = Text where not it.is_empty(), "can't be empty"
 pub type FilePath = Text where it.size <= 4096 and not plain_path(it).is_empty(), "must be a path"
@@ -127,84 +128,4 @@ fn without_spaces(line: Str) -> Text {
   var code = ""
   for word in line.words() { code.add(word) }
   code
-}
-
-// Blanks out the files and line numbers in a message such as "shadows 'n' at lu.c:12:5".
-fn without_places(message: Str) -> Text {
-  var masked = "", rest = message, expects_number = false
-  while not rest.is_empty() {
-    (gap, word, after) = next_word(rest)
-    masked.add(gap)
-    rest = after
-    if names_file(word, rest) {
-      masked.add("<file>")
-      rest = skip_position(rest)
-    } else {
-      masked.add(if expects_number and starts_with_digit(word) { "<number>" } else { word })
-    }
-
-    expects_number = position_words.any(known => word.equals_no_case_ascii(known))
-  }
-
-  masked
-}
-
-// Shortens each file in a message to its name, since each build spells the folders its own way.
-fn without_folders(message: Str) -> Text {
-  if not message.has('/') and not message.has('\\') { return message }
-  var shortened = "", rest = message
-  while not rest.is_empty() {
-    (gap, word, after) = next_word(rest)
-    shortened.add(gap)
-    rest = after
-    shortened.add(if names_file(word, rest) { file_name(word) } else { word })
-  }
-
-  shortened
-}
-
-fn file_name(path: Str) -> Str {
-  slash = path.bytes.find_last_where(b => b is '/' | '\\') else return path
-  path[slash + 1..]
-}
-
-// Returns what comes before the first word, that word, and what follows it.
-fn next_word(text: Str) -> (Str, Str, Str) {
-  start = text.find_in(word_bytes) else text.size
-  end = text.skip(start, word_bytes)
-  (text[..start], text[start..end], text[end..])
-}
-
-fn names_file(word: Str, after: Str) -> Bool {
-  is_source_file(word) or (word.has('.') and skip_position(after).size < after.size)
-}
-
-const digits = ascii_set("0123456789")
-
-const word_bytes = ascii_set_where(b => {
-  b.is_letter() or b.is_digit() or b is '_' | '.' | '/' | '\\' | '-' | '+'
-})
-
-const position_words: List<Text> = ["line", "lines", "column"]
-
-const source_endings: List<Text> = [
-  "c", "h", "cc", "hh", "cpp", "hpp", "cxx", "hxx", "inc", "inl", "ipp", "tcc", "cu", "cuh",
-  "f", "for", "f77", "f90", "f95", "f03", "f08", "py", "pyx", "rs",
-]
-
-fn is_source_file(word: Str) -> Bool {
-  ending = word.trim_suffix(".").cut_last('.').1 else return false
-  source_endings.any(known => ending.equals_no_case_ascii(known))
-}
-
-fn starts_with_digit(text: Str) -> Bool { text.skip(0, digits) > 0 }
-
-// Returns what follows a leading `:12:5` or `(12,5`.
-fn skip_position(text: Str) -> Str {
-  var rest = text
-  while rest.get(0) is some(':' | '(' | ',') and starts_with_digit(rest[1..]) {
-    rest = rest[rest.skip(1, digits)..]
-  }
-
-  rest
 }

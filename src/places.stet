@@ -1,0 +1,125 @@
+// Finds the files and positions that a compiler's message names.
+import unicode
+
+// Blanks out the files and line numbers in a message such as "shadows 'n' at lu.c:12:5".
+pub fn without_places(message: Str) -> Text {
+  var masked = "", rest = message, expected = Numbers.no_more
+  while not rest.is_empty() {
+    (gap, word, after) = next_word(rest)
+    masked.add(gap)
+    rest = after
+    if names_file(word, rest) {
+      masked.add("<file>")
+      rest = skip_position(rest)
+    } else if expected is not :no_more and starts_with_digit(word) {
+      masked.add("<number>")
+      rest = skip_position(rest)
+    } else {
+      masked.add(word)
+    }
+
+    expected = expected.after(word)
+  }
+
+  masked
+}
+
+// Shortens each file in a message to its name, since each build spells the folders its own way.
+pub fn without_folders(message: Str) -> Text {
+  if not has_slash(message) { return message }
+  var shortened = "", rest = message
+  while not rest.is_empty() {
+    (gap, word, after) = next_word(rest)
+    shortened.add(gap)
+    rest = after
+    shortened.add(if names_file(word, rest) { file_name(word) } else { word })
+  }
+
+  shortened
+}
+
+// How many line or column numbers may come next, as in "line 3" or "lines 3, 5 and 9".
+type Numbers = no_more | one | several
+
+fn Numbers.after(self, word: Str) -> Numbers {
+  if is_one_of(word, ["line", "column", "col"]) { return :one }
+  if is_one_of(word, ["lines", "columns"]) { return :several }
+  if self is not :several { return :no_more }
+  if is_one_of(word, ["and", "to"]) { return :one }
+  if word.to_u64() is none { :no_more } else { :several }
+}
+
+fn is_one_of(word: Str, choices: [Str]) -> Bool {
+  choices.any(choice => word.equals_no_case_ascii(choice))
+}
+
+fn has_slash(text: Str) -> Bool { text.has('/') or text.has('\\') }
+
+fn file_name(path: Str) -> Str {
+  slash = path.bytes.find_last_where(b => b is '/' | '\\') else return path
+  path[slash + 1..]
+}
+
+// Returns what comes before the first word, that word, and what follows it. A path is one word.
+fn next_word(text: Str) -> (Str, Str, Str) {
+  (gap, start) = unicode.split_prefix_where(text, c => not is_in_word(c))
+  (plain, rest) = unicode.split_prefix_where(skip_drive(start), is_in_word)
+  after = if has_slash(plain) { unicode.split_prefix_where(rest, is_in_path).1 } else { rest }
+  (gap, start[..start.size - after.size], after)
+}
+
+fn is_in_word(c: Char) -> Bool {
+  if c.utf8_size() > 1 {
+    return unicode.is_letter(c) or unicode.category(c) is :nonspacing_mark | :spacing_mark
+  }
+
+  c is 'a'..='z' | 'A'..='Z' | '0'..='9' | '_' | '.' | '/' | '\\' | '-' | '+' | '~'
+}
+
+fn is_in_path(c: Char) -> Bool { is_in_word(c) or c is '@' | '%' | '=' | '#' | '$' }
+
+fn skip_drive(text: Str) -> Str {
+  if text.bytes is [letter, ':', '/' | '\\', ..] and letter.is_letter() { text[2..] } else { text }
+}
+
+fn names_file(word: Str, after: Str) -> Bool {
+  is_source_file(word) or (word.has('.') and skip_position(after).size < after.size)
+}
+
+fn is_source_file(word: Str) -> Bool {
+  ending = word.trim_suffix(".").cut_last('.').1 else return false
+  is_one_of(ending, [
+    "c", "h", "cc", "hh", "cpp", "hpp", "cxx", "hxx", "c++", "h++", "inc", "inl", "ipp", "tcc",
+    "tpp", "txx", "cu", "cuh", "hip", "f", "for", "ftn", "fpp", "fypp", "f77", "f90", "f95", "f03",
+    "f08", "f18", "py", "pyx", "pxd", "pxi", "rs",
+  ])
+}
+
+const digits = ascii_set("0123456789")
+
+fn starts_with_digit(text: Str) -> Bool { text.skip(0, digits) > 0 }
+
+// Returns what follows a leading `:12:5` or `(12,5`, or a range such as `:12.5-9` or `:12:5: 12:9`.
+fn skip_position(text: Str) -> Str {
+  rest = skip_numbers(text)
+  if rest.size == text.size or not rest.starts_with(": ") or not starts_with_digit(rest[2..]) {
+    return rest
+  }
+
+  // A range ends with a line and a column, and a number by itself starts a sentence.
+  column = rest[rest.skip(2, digits)..]
+  if column.starts_with(":") and starts_with_digit(column[1..]) {
+    skip_numbers(column)
+  } else {
+    rest
+  }
+}
+
+fn skip_numbers(text: Str) -> Str {
+  var rest = text
+  while rest.get(0) is some(':' | '(' | ',' | '.' | '-') and starts_with_digit(rest[1..]) {
+    rest = rest[rest.skip(1, digits)..]
+  }
+
+  rest
+}
