@@ -205,3 +205,12 @@ test "of two warnings at one spot whose fields look like files, the added one is
     expect change.text_at("introduced.0.message") == "'{added}' is used uninitialized"
   })
 }
+
+// This is what gcc says of the line.
+test "a warning about one field of a line doesn't excuse a warning about another" {
+  was = Reported { ..uninitialized("p.c", 4), source: "return p.c + p.h;" }
+  with_accepted([was], () => {
+    now = Reported { ..uninitialized("p.h", 4), source: was.source }
+    expect_refused_for(judged("v2", base: "v1", [now]), "blas/dot.c", 4)
+  })
+}
