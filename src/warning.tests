@@ -150,3 +150,24 @@ test "a line's code is part of the signature, and its spacing isn't" (message: F
   expect signature_of(message, "a=b+c;") == signature_of(message, "\ta = b + c;\r")
   expect signature_of(message, "a=b+c;") != signature_of(message, "a=b-c;")
 }
+
+test "a name that the line uses as code is no file, but one that it only mentions may be" {
+  name = each("p", "grid.step", "q->p", "a[i]") + each(".c", ".h", ".F", ".inc")
+  (message, other): (Filled, Filled) = ("‘{name}’ is unset", "‘{name.cut_last('.').0}.cc’ is unset")
+  for code in ["return {name};", "x=-{name}/2+y; // why", "if (!{name}) f(\"a\");"] {
+    expect signature_of(message, code) != signature_of(other, code)
+    expect signature_of(message, code) == signature_of(message, code.replace(".", " . "))
+    expect signature_of("see {name}:12", code) == signature_of("see {name}:40", code)
+  }
+
+  for mention in [
+    "#include <{name}>",
+    "f(\"{name}\");",
+    "x; // {name}",
+    "/* {name} */",
+    "x ! {name}",
+    "x = {name}_size;",
+  ] {
+    expect signature_of(message, mention) == signature_of(other, mention)
+  }
+}
