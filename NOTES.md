@@ -15,9 +15,10 @@
   made first, and then traded where that excuses more. No warning is left new or fixed while a worse
   match has its place. But the rule compares single pairs, so where several sets of trades excuse as
   many, the one that's made may not be the closest as a whole.
-- **Is `p.c` in a message a file or a field?** Nothing says which, and taking a file for a field
-  would make a renamed file's warning new. So it's taken for a file, and a warning about `p.c` may
-  excuse one about `p.h` on the same line of code. It never excuses both.
+- **Is `p.c` in a message a file or a field?** It's a field if the warning's own line uses it, in
+  its first 500 bytes of code and before any string or comment. Otherwise nothing says which, and
+  taking a file for a field would make a renamed file's warning new. So on a line such as `use(p);`
+  a warning about `p.c` may excuse one about `p.h`. It never excuses both.
 - **What about a warning that an earlier release dropped?** Until January 2027, two messages at one
   spot counted once if they differed only in what looked like files or line numbers. A list from
   then has just one of them, so the other is shown as new, and has to be fixed or merged within the

@@ -2,13 +2,14 @@
 import unicode
 
 // Blanks out the files and line numbers in a message such as "shadows 'n' at lu.c:12:5".
-pub fn without_places(message: Str) -> Text {
+// `code` is the line that it's about, without its spacing.
+pub fn without_places(message: Str, code: Str) -> Text {
   var masked = "", rest = message, expected = Numbers.no_more
   while not rest.is_empty() {
     (gap, word, after) = next_word(rest)
     masked.add(gap)
     rest = after
-    if names_file(word, rest) {
+    if names_file(word, rest) and not names_field(word, rest, code) {
       masked.add("<file>")
       rest = skip_position(rest)
     } else if expected is not :no_more and starts_with_digit(word) {
@@ -83,7 +84,27 @@ fn skip_drive(text: Str) -> Str {
 }
 
 fn names_file(word: Str, after: Str) -> Bool {
-  is_source_file(word) or (word.has('.') and skip_position(after).size < after.size)
+  is_source_file(word) or (word.has('.') and starts_with_position(after))
+}
+
+// A generated line can be megabytes long, and this is asked of each file in its message.
+const searched_bytes = 500
+
+// `p.c` looks like a file, but it's a field if the warning's own line uses it.
+fn names_field(word: Str, after: Str, code: Str) -> Bool {
+  searched = code.first_bytes(searched_bytes)
+  if has_slash(word) or starts_with_position(after) or not searched.contains(word) { return false }
+  before_any_prose(searched).split_text(word)[1..].any(next => next.skip(0, name_bytes) == 0)
+}
+
+const name_bytes = ascii_set_where(b => b.is_letter() or b.is_digit() or b == '_')
+
+// A string, a comment or an #include may well name a file. Fortran's comments start with a `!`.
+fn before_any_prose(code: Str) -> Text {
+  var kept: Text = code
+  for operator in ["(!", "&!", "|!", "!="] { kept = kept.replace(operator, " ") }
+  for opener in ["\"", "'", "#", "//", "/*", "!"] { kept.truncate(kept.cut_text(opener).0.size) }
+  kept
 }
 
 fn is_source_file(word: Str) -> Bool {
@@ -99,10 +120,14 @@ const digits = ascii_set("0123456789")
 
 fn starts_with_digit(text: Str) -> Bool { text.skip(0, digits) > 0 }
 
+fn starts_with_position(text: Str) -> Bool { skip_numbers(text).size < text.size }
+
 // Returns what follows a leading `:12:5` or `(12,5`, or a range such as `:12.5-9` or `:12:5: 12:9`.
 fn skip_position(text: Str) -> Str {
   rest = skip_numbers(text)
-  if rest.size == text.size or not rest.starts_with(": ") or not starts_with_digit(rest[2..]) {
+  if not starts_with_position(text)
+      or not rest.starts_with(": ")
+      or not starts_with_digit(rest[2..]) {
     return rest
   }
 

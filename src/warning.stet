@@ -75,7 +75,10 @@ pub fn Warning.lines_below(self) -> List<LineHash> {
 }
 
 // What the warning says, and about which code, with nothing that depends on where that code is.
-pub fn Warning.signature(self) -> Text { "{without_spaces(@source)}\n{without_places(@message)}" }
+pub fn Warning.signature(self) -> Text {
+  code = without_spaces(@source)
+  "{code}\n{without_places(@message, code)}"
+}
 
 // A header's warning is repeated for each file that includes it, and on each platform. Those with
 // the same spot are one warning, with one fix.
