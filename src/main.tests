@@ -47,6 +47,18 @@ test "there are at most 16 platforms" {
   })
 }
 
+test "a module can still be edited when there are as many as there may be" {
+  with_server(() => {
+    ci = set_up()
+    for i in 2..1000 {
+      expect maintainer().put("/modules/m{i}", `{"paths":[]}`).status() == 200
+    }
+
+    expect adopt_with(ci, unused("m", "main.c", 1)).status() == 204
+    expect maintainer().put("/modules/lu", `{"paths":["lu","qr"]}`).status() == 200
+  })
+}
+
 test "a path belongs to one module, however it's spelled" {
   with_server(() => {
     expect maintainer().put("/modules/blas", `{"paths":["./src/blas/"],"spare":2}`).status() == 200
