@@ -47,17 +47,24 @@ test "there are at most 16 platforms" {
   })
 }
 
-test "a module can still be edited when there are as many as there may be" {
+test "there may be 1,000 modules besides `other`, and any can be edited at that limit" {
   with_server(() => {
     ci = set_up()
-    for i in 2..1000 {
-      expect maintainer().put("/modules/m{i}", `{"paths":[]}`).status() == 200
+    if each(true, false) { expect define_module("other") == 200 }
+    for i in 2..1000 { expect define_module("m{i}") == 200 }
+    for is_adopted in [false, true] {
+      if is_adopted {
+        expect adopt_with(ci, unused("m", "main.c", 1)).status() == 204
+      }
+
+      expect define_module("extra") == 409 and define_module("m2") == 200
     }
 
-    expect adopt_with(ci, unused("m", "main.c", 1)).status() == 204
-    expect maintainer().put("/modules/lu", `{"paths":["lu","qr"]}`).status() == 200
+    expect define_module("other") == 200
   })
 }
+
+fn define_module(name: Str) -> Int { maintainer().put("/modules/{name}", `{"paths":[]}`).status() }
 
 test "a path belongs to one module, however it's spelled" {
   with_server(() => {
