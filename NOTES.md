@@ -73,5 +73,5 @@
 - A contributor's token shows the changes whose `author` is its name. It doesn't show the accepted
   list, and someone else's change gets 404.
 - Names and ids are 1 to 100 letters, digits or any of `. _ - + @`.
-- There may be 16 platforms, 1,000 modules, 200 waivers in a module, 1,000 open changes and 10,000
-  tokens.
+- There may be 16 platforms, 1,000 modules besides `other`, 200 waivers in a module, 1,000 open
+  changes and 10,000 tokens.

@@ -10,7 +10,7 @@ import ./names { Name }
 import ./state { database }
 import ./warning { FilePath, Filled, plain_path }
 
-const max_modules = 1000
+const max_modules = 1000  // Besides `other`, which the adoption adds.
 const max_waivers_in_module = 200
 
 pub fn add_routes(edit router: http.Router<Text>) {
@@ -93,7 +93,8 @@ fn define(caller: Maintainer, request: Request, name: Name, definition: Definiti
 
     entry = Module { paths, budget }
     state.modules.put(name, entry)
-    if state.modules.size() > max_modules { fail error.conflict(code: "too_many_modules") }
+    count = state.modules.size() - Int(state.modules.has(modules.other))
+    if count > max_modules { fail error.conflict(code: "too_many_modules") }
     http.json_of(200, module_view(name, entry, tx.now))
   })
 }
