@@ -74,6 +74,21 @@ test "one more copy is found among tens of thousands that differ only in their t
   expect new_ones(copies[1..].reversed(), copies) == [0]
 }
 
+// Each has one of `variety` files, and of as many contexts on each side.
+fn scattered(edit rng: random.Rng, count: Size, variety: Int) -> List<Trace> {
+  List.filled_by(count, _ => {
+    at("{rng.below(variety)}.c", 1, "{rng.below(variety)}", "{rng.below(variety)}")
+  })
+}
+
+// The count comes from a plain depth-first search, which takes far longer.
+test "120,000 alike warnings with a few rivals each are untangled in time" {
+  set_time_limit(60s)
+  var rng = random.new(1)
+  olds = scattered(edit rng, 120_000, variety: 96_000)
+  expect new_ones(olds, scattered(edit rng, 120_000, variety: 96_000)).size == 4644
+}
+
 // A plain model, from the README's words.
 fn is_same_warning(was: Trace, now: Trace) -> Bool {
   if was.signature != now.signature { return false }
