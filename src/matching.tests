@@ -89,6 +89,21 @@ test "120,000 alike warnings with a few rivals each are untangled in time" {
   expect new_ones(olds, scattered(edit rng, 120_000, variety: 96_000)).size == 4644
 }
 
+test "chains of trades are found in time, however many and however long they are" {
+  set_time_limit(60s)
+  lengths: List<Int> = each([40_000], List.filled(20_000, 2), List.filled_by(280, i => i))
+  var olds = List<Trace>(), currents = List<Trace>()
+  for chain, length in lengths {
+    // Each keeps the lines above it, and moves to the next one's file, which is the stronger clue.
+    for i in 0..length {
+      olds.push(at("{chain}/{i}.c", 1, "{chain} {i}", "was"))
+      currents.push(at("{chain}/{i + 1}.c", 1, "{chain} {i}", "now"))
+    }
+  }
+
+  expect new_ones(olds, currents) == []
+}
+
 // A plain model, from the README's words.
 fn is_same_warning(was: Trace, now: Trace) -> Bool {
   if was.signature != now.signature { return false }
@@ -131,5 +146,22 @@ test "no other pairing excuses more warnings, and each pair is a move" (seed: u6
     }
 
     expect used.size == most_excused(olds, currents)
+  }
+}
+
+// A pairing excuses as many as any other exactly when it has no such chain.
+test "no chain of trades is left, however many rivals each warning has" (seed: u64) {
+  var rng = random.new(seed)
+  variety = 1 + rng.below(150)
+  (olds, currents) = (scattered(edit rng, 100, variety), scattered(edit rng, 100, variety))
+  pairing = pair(olds, currents)
+  var waiting = new_ones(olds, currents), reached = Set<Int>()
+  while waiting.pop() is some(current_at) {
+    for old_at, was in olds {
+      if reached.has(old_at) or not is_same_warning(was, currents[current_at]) { continue }
+      reached.add(old_at)
+      expect pairing.current_of[old_at] is not none
+      if pairing.current_of[old_at] is some(holder) { waiting.push(holder) }
+    }
   }
 }
