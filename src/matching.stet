@@ -156,10 +156,8 @@ fn untangle(olds: [Trace], currents: [Trace], edit pairing: Pairing) {
   shelves = Clue.all.map(clue => Shelf(clue, olds, old_ats, currents, current_ats))
   var ends = copy shelves
   loop {
-    var search = ChainSearch { shelves, reached_by: List.filled(olds.size, none) }, found = false
-    for start in unpaired(pairing.old_of) {
-      if pairing.old_of[start] is not none { continue }
-      (chain, free_at) = search.find_chain(start, edit ends, pairing) else continue
+    var search = ChainSearch(shelves, pairing), found = false
+    while search.next_chain(edit ends, pairing) is some((chain, free_at)) {
       pass_down(chain, free_at, olds, currents, edit ends, edit pairing)
       found = true
     }
@@ -185,33 +183,61 @@ fn closest_current(edit shelves: [Shelf], old_at: Size, taken_by: [Size?]) -> Si
   none
 }
 
-// One round of searches, which reaches each old warning at most once.
-type ChainSearch { shelves: List<Shelf>, reached_by: List<Size?> }
+// One round of searches, which reaches each old warning at most once. There's a search from each
+// unexcused warning, and they take turns. If one ran to its end it could use up the warnings that
+// the others need, and there would be a round for nearly every chain.
+type ChainSearch {
+  shelves: List<Shelf>,
+  reached_by: List<Size?>,
+  turns: Deque<Turn>,
+  finished: Set<Size>,  // The starts of the searches that have found a chain.
+}
 
-// Searches depth first. Each warning in the chain could use the old one that the next one has, and
-// the last could use the free one that is returned with it.
-fn ChainSearch.find_chain(
-  edit self,
-  start: Size,
-  edit ends: [Shelf],
-  pairing: Pairing,
-) -> (List<Size>, Size)? {
-  var chain: List<Size> = [start]
-  while chain.last() is some(last) {
+// The search from the current warning `start` goes on from `last`.
+type Turn { start: Size, last: Size }
+
+fn ChainSearch.new(take shelves: List<Shelf>, pairing: Pairing) -> ChainSearch {
+  from shelves
+
+  var turns = Deque<Turn>()
+  for start in unpaired(pairing.old_of) { turns.push_back(Turn { start, last: start }) }
+  ChainSearch {
+    shelves,
+    reached_by: List.filled(pairing.current_of.size, none),
+    turns,
+    finished: Set(),
+  }
+}
+
+// Each warning in the chain could use the old one that the next one has, and the last could use the
+// free one that is returned with it.
+fn ChainSearch.next_chain(edit self, edit ends: [Shelf], pairing: Pairing) -> (List<Size>, Size)? {
+  while @turns.pop_front() is some(Turn { start, last }) {
+    if @finished.has(start) or pairing.old_of[start] is not none { continue }
     if closest_old(edit ends, last, pairing.current_of) is some(free_at) {
       @reached_by[free_at] = last
-      return (chain, free_at)
+      @finished.add(start)
+      return (@chain_to(last, pairing), free_at)
     }
 
-    if closest_old(edit @shelves, last, @reached_by) is some(old_at) {
-      @reached_by[old_at] = last
-      chain.push(pairing.current_of[old_at] else panic("a free one would have ended the chain"))
-    } else {
-      _ = chain.pop()
-    }
+    old_at = closest_old(edit @shelves, last, @reached_by) else continue
+    @reached_by[old_at] = last
+    holder = pairing.current_of[old_at] else panic("a free one would have ended the chain")
+    @turns.push_back(Turn { start, last: holder })
+    @turns.push_back(Turn { start, last })
   }
 
   none
+}
+
+fn ChainSearch.chain_to(self, last: Size, pairing: Pairing) -> List<Size> {
+  var chain: List<Size> = [last], current_at = last
+  while pairing.old_of[current_at] is some(old_at) {
+    current_at = @reached_by[old_at] else panic("the search came this way")
+    chain.push(current_at)
+  }
+
+  chain.reversed()
 }
 
 // Gives the chain's last warning a free old one, and each of the others the one that this frees.
