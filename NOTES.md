@@ -10,7 +10,19 @@
 - **Which module pays for a warning that moves to another module's folder?** The one that it was
   first charged to, since otherwise a move would have to raise an allowance or be counted as new.
 - **How does a platform that is added later get its old warnings accepted?** Only by a waiver, since
-  nothing else may raise an allowance.
+  nothing else may raise an allowance. They're shown as introduced by each change until one is merged,
+  and are overdue once the waiver expires. The alternative is an adoption for each new platform.
+- **Should a platform that's retired for good still hold back fixes?** It does, since silence never
+  counts as no warnings. So after a compiler is replaced under a new name, fixing a warning that the
+  old one gave lowers nothing. A maintainer can list it again and merge a change with an empty report
+  from it. The alternative is a route that forgets a platform.
+- **Should missing lines count as the same lines?** They do, so fixing a warning on one file's first
+  line excuses a like one on another's. And if the first platform by name sends fewer lines than the
+  list has, an undeclared rename makes a warning new, though another platform sent them all. The
+  alternatives are to need a real line in common, and to keep each platform's lines.
+- **Should more of a message be ignored?** A name that's made from a line number, such as `guard_12`,
+  and the part of a path before a space both count, so a move that changes one makes the warning new.
+  Ignoring them would also take `x1` for `x2`. A builder can blank them before it reports.
 - **How far does the rule for copies go when it competes with excusing more?** The closest pairs are
   made first, and then traded where that excuses more. No warning is left new or fixed while a worse
   match has its place. But the rule compares single pairs, so where several sets of trades excuse as

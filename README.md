@@ -62,7 +62,7 @@ A warning is `{file, line, column?, message, source, before?, after?}`. `file` i
 repository, `source` is the line that it points at, and `before` and `after` are the lines on each
 side. **It has moved** if an accepted warning has the same message and source, and is either in the
 same file (after `renames`) or has the same two lines of code above it or below it. Spacing in code
-is ignored, and so are the file names and line numbers in a message.
+is ignored, and so are the file names and line numbers in a message, as NOTES.md defines them.
 
 **Among copies,** the service first excuses as many warnings as it can. Which are new and which were
 fixed is then settled by preferring the closer pair of an accepted warning and a current one:
