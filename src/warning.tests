@@ -171,3 +171,9 @@ test "a name that the line uses as code is no file, but one that it only mention
     expect signature_of(message, mention) == signature_of(other, mention)
   }
 }
+
+test "a message with a long list of decimals is read in time" {
+  message: Filled = "a/b is one of " + "1.1,".repeat(200_000)
+  expect Reported { file: "a.c", line: 1, message, source: "x" }.to_warning().spot().wording
+    == message
+}
