@@ -172,8 +172,9 @@ test "a name that the line uses as code is no file, but one that it only mention
   }
 }
 
-test "a message with a long list of decimals is read in time" {
-  message: Filled = "a/b is one of " + "1.1,".repeat(200_000)
-  expect Reported { file: "a.c", line: 1, message, source: "x" }.to_warning().spot().wording
-    == message
+test "a long message is read in time, whatever it repeats" {
+  part = each("1", "1.1", "p.c", "a/", "lines") + each(",", ":", ": ", "(", "@", "-")
+  message: Filled = "a/b is one of " + part.repeat(200_000)
+  warning = Reported { file: "a.c", line: 1, message, source: "p.c" }.to_warning()
+  expect warning.spot().wording == message and warning.signature().starts_with("p.c\na/b is one of")
 }
