@@ -120,7 +120,9 @@ const digits = ascii_set("0123456789")
 
 fn starts_with_digit(text: Str) -> Bool { text.skip(0, digits) > 0 }
 
-fn starts_with_position(text: Str) -> Bool { skip_numbers(text).size < text.size }
+fn starts_with_position(text: Str) -> Bool {
+  text.get(0) is some(':' | '(' | ',' | '.' | '-') and starts_with_digit(text[1..])
+}
 
 // Returns what follows a leading `:12:5` or `(12,5`, or a range such as `:12.5-9` or `:12:5: 12:9`.
 fn skip_position(text: Str) -> Str {
@@ -142,9 +144,7 @@ fn skip_position(text: Str) -> Str {
 
 fn skip_numbers(text: Str) -> Str {
   var rest = text
-  while rest.get(0) is some(':' | '(' | ',' | '.' | '-') and starts_with_digit(rest[1..]) {
-    rest = rest[rest.skip(1, digits)..]
-  }
+  while starts_with_position(rest) { rest = rest[rest.skip(1, digits)..] }
 
   rest
 }
