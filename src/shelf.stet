@@ -81,6 +81,7 @@ pub fn Shelf.new(
   }
 
   for done, at in current_ats {
+    // Each current warning so far is in the group that has its key, if there is one.
     invariant every current_at, group in current_side.group_of {
       if group is not none or current_ats[..done].has(current_at) {
         group == groups.position(clue.key(currents[current_at]))
