@@ -1,40 +1,7 @@
 # Notes
 
 ## Open questions about the spec
-- **What does an allowance count?** The spec calls it small, and also says that it falls with each
-  fix among thousands. Here it is the most warnings that a module may have: those it inherited, plus
-  a few spare places. New warnings are charged against that small spare part, called the room.
-- **What happens to a warning that was merged under a waiver, once the waiver expires?** It can't be
-  blamed on later contributors, so their changes still pass. The module is shown as overdue, and has
-  no room until as many warnings are fixed or another waiver covers them.
-- **Which module pays for a warning that moves to another module's folder?** The one that it was
-  first charged to, since otherwise a move would have to raise an allowance or be counted as new.
-- **How does a platform that is added later get its old warnings accepted?** Only by a waiver, since
-  nothing else may raise an allowance. They're shown as introduced by each change until one is merged,
-  and are overdue once the waiver expires. The alternative is an adoption for each new platform.
-- **Should a platform that's retired for good still hold back fixes?** It does, since silence never
-  counts as no warnings. So after a compiler is replaced under a new name, fixing a warning that the
-  old one gave lowers nothing. A maintainer can list it again and merge a change with an empty report
-  from it. The alternative is a route that forgets a platform.
-- **Should missing lines count as the same lines?** They do, so fixing a warning on one file's first
-  line excuses a like one on another's. And if the first platform by name sends fewer lines than the
-  list has, an undeclared rename makes a warning new, though another platform sent them all. The
-  alternatives are to need a real line in common, and to keep each platform's lines.
-- **Should more of a message be ignored?** A name that's made from a line number, such as `guard_12`,
-  and the part of a path before a space both count, so a move that changes one makes the warning new.
-  Ignoring them would also take `x1` for `x2`. A builder can blank them before it reports.
-- **How far does the rule for copies go when it competes with excusing more?** The closest pairs are
-  made first, and then traded where that excuses more. No warning is left new or fixed while a worse
-  match has its place. But the rule compares single pairs, so where several sets of trades excuse as
-  many, the one that's made may not be the closest as a whole.
-- **Is `p.c` in a message a file or a field?** It's a field if the warning's own line uses it, in
-  its first 500 bytes of code and before any string or comment. Otherwise nothing says which, and
-  taking a file for a field would make a renamed file's warning new. So on a line such as `use(p);`
-  a warning about `p.c` may excuse one about `p.h`. It never excuses both.
-- **What about a warning that an earlier release dropped?** Until January 2027, two messages at one
-  spot counted once if they differed only in what looked like files or line numbers. A list from
-  then has just one of them, so the other is shown as new, and has to be fixed or merged within the
-  room or under a waiver. Accepting it for free would raise an allowance without a waiver.
+None.
 
 ## Rules that must always hold
 1. A warning that merely moved is never counted as new.
@@ -50,10 +17,17 @@
 10. When a change lands, every other open change becomes stale.
 
 ## Other rules that a user would notice
+- An allowance is the most warnings that a module may have: those it inherited, plus a few spare
+  places. New warnings are charged against that spare part, called the room.
+- When a waiver expires, what was merged under it isn't blamed on later changes. The module is shown
+  as overdue, and has no room until as many warnings are fixed or another waiver covers them.
+- A warning that moves to another module's folder stays charged to its first module.
+- A platform that's added later has no adoption. Its old warnings are charged to each change until
+  one is merged.
 - A change's fixes don't pay for its new warnings, and a spare place that was used never comes back.
 - Editing a warning's own line, beyond its spacing, fixes the old warning and introduces a new one.
 - Having no lines on one side counts as having the same lines there, so a builder that sends no
-  context lets a warning move to any file.
+  context lets a warning move to any file, and one on a file's first line may move to another's.
 - A warning with the same file, line, column, message and source counts once, however often and on
   however many platforms it's reported. For that, two messages are the same only if they differ in
   nothing but the folders of the files that they name. It's fixed when no platform gives it. Its
@@ -61,8 +35,18 @@
 - In a message, a file is a word that has a source file's ending (src/places.stet lists them), or has
   a dot and is followed by a position, such as `:12:5`, `(12,5)` or a range. A line number is such a
   position, or follows `line`, `lines`, `col`, `column` or `columns`.
+- A name that's made from a line number, such as `guard_12`, and the part of a path before a space
+  both count in a message, so a move that changes one makes the warning new. A builder can blank them.
+- `p.c` in a message is a field if the warning's own line uses it, in its first 500 bytes of code and
+  before any string or comment, and otherwise a file. So on a line such as `use(p);` a warning about
+  `p.c` may excuse one about `p.h`. It never excuses both.
+- A release from before January 2027 kept just one of two messages at a spot, if they differed only in
+  what looked like files or line numbers. Against its list, the other is new.
 - From the most in common to the least, a pair shares: the file and the nearest lines on both sides,
   the file and those above, the file and those below, both sides, the file, those above, those below.
+- The closest pairs are made first, and then traded where that excuses more. No warning is left new
+  or fixed while a worse match has its place. Where several sets of trades excuse as many, the one
+  that's made may not be the closest as a whole.
 - A file belongs to the module that lists it or its nearest folder. Any other file belongs to
   `other`, which has no spare places unless a maintainer gives it some before the adoption.
 - A module that is defined after the adoption starts with no allowance. Changing a module's paths
