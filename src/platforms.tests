@@ -1,0 +1,153 @@
+// Runs the server while platforms differ, arrive and leave.
+import tasks
+import server/scenarios { Reply, kill, start }
+import ./main
+import ./scenes { grant_waiver, issue_token, maintainer, merge, open_change, report, standing }
+import ./warning { Reported }
+
+with scenarios
+
+// The module m has the folder src, and no spare places.
+fn with_platforms(platforms: [Str], scene: fn()) {
+  scenarios.run(main.main, settings: scenes.settings, () => {
+    _ = maintainer().put("/modules/m", `{"paths":["src"]}`)
+    for platform in platforms { add(platform) }
+    scene()
+  })
+}
+
+fn add(platform: Str) {
+  expect maintainer().put("/platforms/{platform}", "").status() == 200
+}
+
+fn retire(platform: Str) {
+  expect maintainer().delete("/platforms/{platform}").status() == 204
+}
+
+fn forget(platform: Str) -> Reply { maintainer().post("/platforms/{platform}/forget", "") }
+
+// Each letter stands for a warning with its own message, source and lines.
+fn warnings(letters: Str) -> List<Reported> {
+  letters.char_list().map(letter => Reported {
+    file: "src/a.c",
+    line: 10 * Int(letter),
+    message: "{letter}",
+    source: "int {letter};",
+    before: ["first({letter});", "second({letter});"],
+    after: ["third({letter});", "fourth({letter});"],
+  })
+}
+
+// Opens a change of ann's, in which each platform gives its letters' warnings.
+fn build(id: Str, base: Text?, given: [(Str, Str)]) {
+  expect open_change(maintainer(), id, base).status() == 201
+  for (platform, letters) in given {
+    expect report(maintainer(), id, platform, warnings(letters)).status() == 204
+  }
+}
+
+fn adopt(given: [(Str, Str)]) {
+  build("v1", base: none, given)
+  expect maintainer().post("/changes/v1/adopt", "").status() == 204
+}
+
+fn land(id: Str, base: Text, given: [(Str, Str)]) {
+  build(id, base, given)
+  expect merge(maintainer(), id).status() == 204
+}
+
+// gcc14 has inherited A, B and C from gcc12, and then A and B were fixed in v3.
+fn with_replaced_compiler(scene: fn()) {
+  with_platforms(["gcc12"], () => {
+    adopt([("gcc12", "ABC")])
+    add("gcc14")
+    retire("gcc12")
+    land("v2", base: "v1", [("gcc14", "ABC")])
+    land("v3", base: "v2", [("gcc14", "C")])
+    expect standing("m") == (3, 3, 0, 0)
+    scene()
+  })
+}
+
+test "allowances fall again once a replaced compiler is forgotten" {
+  with_replaced_compiler(() => {
+    expect forget("gcc14").status() == 409
+    expect issue_token("ci", "builder").post("/platforms/gcc12/forget", "").status() == 403
+    expect forget("gcc12").body == `{"removed":2}`
+    expect standing("m") == (1, 1, 0, 0)
+    left = maintainer().get("/warnings")
+    expect left.int_at("warnings.size") == 1 and left.text_at("warnings.0.message") == "C"
+    expect left.json_at("warnings.0.platforms") == `["gcc14"]`
+    for name in ["gcc12", "unknown"] { expect forget(name).int_at("removed") == 0 }
+
+    kill()
+    start([])
+    land("v4", base: "v3", [("gcc14", "")])
+    expect standing("m") == (0, 0, 0, 0)
+  })
+}
+
+fn expect_not_forgotten(platform: Str, reason: Str) {
+  before = (maintainer().get("/warnings").body, standing("m"))
+  reply = forget(platform)
+  expect reply.status() == 409 and reply.text_at("error") == reason
+  expect (maintainer().get("/warnings").body, standing("m")) == before
+}
+
+test "a platform isn't forgotten until it's retired and its successor has inherited" {
+  with_platforms(["gcc12"], () => {
+    adopt([("gcc12", "ABC")])
+    expect_not_forgotten("gcc12", "still_listed")
+    retire("gcc12")
+    expect_not_forgotten("gcc12", "no_platforms")
+    add("gcc14")
+    expect_not_forgotten(each("gcc12", "unknown"), "newly_added")
+    land("v2", base: "v1", [("gcc14", "ABC")])
+    expect forget("gcc12").int_at("removed") == 0
+    expect standing("m") == (3, 3, 0, 0)
+  })
+}
+
+test "a forgotten warning clears an overdue one before it lowers the allowance" {
+  with_platforms(["linux", "vax"], () => {
+    adopt([("linux", "A"), ("vax", "A")])
+    waiver = grant_waiver("m", 1, lasting: 1h).text_at("id")
+    land("v2", base: "v1", [("linux", "A"), ("vax", "AB")])
+    _ = maintainer().delete("/modules/m/waivers/{waiver}")
+    expect standing("m") == (2, 1, 0, 1)
+    retire("vax")
+    expect forget("vax").int_at("removed") == 1
+    expect standing("m") == (1, 1, 0, 0)
+  })
+}
+
+test "a forgotten platform that's listed again is newly added, though it built the head" {
+  with_platforms(["linux", "vax"], () => {
+    adopt([("linux", "A"), ("vax", each("", "AB"))])
+    retire("vax")
+    expect forget("vax").status() == 200
+    add("vax")
+    expect_not_forgotten("unknown", "newly_added")
+  })
+}
+
+test "a change stays open, and each warning is settled once, when forgetting races a merge" {
+  with_replaced_compiler(() => {
+    build("v4", base: "v3", [("gcc14", "")])
+    statuses = simulate(only: [], () => tasks.map_index(3, i => {
+      if i == 0 { merge(maintainer(), "v4").status() } else { forget("gcc12").status() }
+    }))
+
+    expect statuses == [204, 200, 200]
+    expect standing("m") == (0, 0, 0, 0)
+  })
+}
+
+test "whatever fails, forgetting is kept once it's acknowledged, and never counts twice" {
+  with_replaced_compiler(() => {
+    first = simulate(() => forget("gcc12"))
+    if first.end is :status(200) { expect standing("m") == (1, 1, 0, 0) }
+    expect forget("gcc12").status() == 200
+    expect standing("m") == (1, 1, 0, 0)
+  })
+}
