@@ -1,5 +1,6 @@
 // Takes the real server through drawn histories, from before the adoption on, and compares it with
 // a plain model of NOTES.md after each step. The model calls none of the server's code.
+import json
 import random
 import server/scenarios { TestClient, kill, start, wait }
 import ./main
@@ -8,7 +9,7 @@ import ./scenes { grant_waiver, maintainer, merge, open_change, report, standing
 with scenarios
 
 const module_names: List<Text> = ["blas", "lu"]
-const platform_names: List<Text> = ["linux", "mac"]
+const platform_names: List<Text> = ["aix", "linux", "mac"]
 
 // Each drawn warning is about a variable of its own, which says what it is wherever it moves.
 // `folder` is where a change has it, or for an accepted one, the module that it's charged to.
@@ -59,6 +60,10 @@ fn Model.standing(self, name: Str) -> (Int, Int, Int, Int) {
   (warnings, allowance, max(allowance - warnings, 0), max(warnings - allowance, 0))
 }
 
+fn Model.is_newly_added(self, platform: Text) -> Bool {
+  @platforms.has(platform) and not @built_head.has(platform)
+}
+
 // The listed platforms that give this variable's warning in the change.
 fn Model.givers(self, proposal: Proposal, variable: Int) -> List<Text> {
   flaw = proposal.flaws.first_where(each => each.variable == variable) else return []
@@ -68,7 +73,7 @@ fn Model.givers(self, proposal: Proposal, variable: Int) -> List<Text> {
 // The accepted warning that this variable's may have moved from. There can be two, if one came back
 // while the other was only a retired platform's, and then order decides.
 fn Model.original(self, variable: Int) -> Flaw? {
-  has_newcomer = @platforms.any(platform => not @built_head.has(platform))
+  has_newcomer = @platforms.any(platform => @is_newly_added(platform))
   @accepted
     .filter(was => was.variable == variable)
     .filter(was => has_newcomer or was.platforms.any(platform => @platforms.has(platform)))
@@ -103,12 +108,9 @@ fn Model.land(edit self, proposal: Proposal) {
 
     platforms = givers + was.platforms.filter(each => not @platforms.has(each))
     @accepted[at].platforms = platforms
-    if @accepted[at].platforms.is_empty() {
-      @accounts[was.folder].fix(count_in(@accepted, was.folder), @today)
-      _ = @accepted.remove(at)
-    }
   }
 
+  @fix_those_without_platforms()
   if @head is none {
     for flaw in introduced { @accounts[flaw.folder].lasting += 1 }
   }
@@ -117,6 +119,14 @@ fn Model.land(edit self, proposal: Proposal) {
   @head = proposal.id
   @built_head = @platforms
   @open = []
+}
+
+fn Model.fix_those_without_platforms(edit self) {
+  while @accepted.find_where(was => was.platforms.is_empty()) is some(at) {
+    folder = @accepted[at].folder
+    @accounts[folder].fix(count_in(@accepted, folder), @today)
+    _ = @accepted.remove(at)
+  }
 }
 
 fn pick(edit rng: random.Rng, names: [Text]) -> Text { names[rng.below(names.size)] }
@@ -201,8 +211,37 @@ fn retire_or_restore(edit model: Model, platform: Text) {
   }
 }
 
+fn try_to_forget(edit model: Model, platform: Text) {
+  reply = maintainer().post("/platforms/{platform}/forget", "")
+  if model.platforms.is_empty()
+      or model.platforms.any(listed => listed == platform or model.is_newly_added(listed)) {
+    expect reply.status() == 409
+    return
+  }
+
+  expect reply.int_at("removed") == model.accepted.count(was => was.platforms == [platform])
+  for edit was in model.accepted { was.platforms.retain(each => each != platform) }
+  model.fix_those_without_platforms()
+  model.built_head.retain(each => each != platform)
+}
+
+fn expect_same_list(model: Model) {
+  shown = maintainer().get("/warnings")
+  listed = List.filled_by(
+    shown.int_at("warnings.size"),
+    at => (
+      shown.text_at("warnings.{at}.source"),
+      json.decode<List<Text>>(shown.json_at("warnings.{at}.platforms")).sorted(),
+    ),
+  )
+
+  expect listed.sorted()
+    == model.accepted.map(was => ("int v{was.variable};", was.platforms.sorted())).sorted()
+}
+
 fn expect_agreement(model: Model, author: TestClient) {
   for name in module_names { expect standing(name) == model.standing(name) }
+  expect_same_list(model)
   for proposal in model.open.last_items(2) {
     shown = author.get("/changes/{proposal.id}")
     expect shown.text_at("status") == model.status(proposal)
@@ -218,26 +257,40 @@ fn expect_agreement(model: Model, author: TestClient) {
   }
 }
 
-test "the server agrees with a plain model of its allowances and verdicts" (seed: u64) {
+// How often each step is drawn, in each kind of history.
+table Step        | usual: Size | unsettled: Size {
+  propose         | 6           | 6
+  land            | 6           | 6
+  waive           | 3           | 2
+  wait            | 2           | 1
+  set_spare       | 1           | 0
+  switch_platform | 1           | 4
+  forget          | 0           | 3
+  restart         | 1           | 1
+}
+
+fn run_history(seed: u64, weight: fn(Step) -> Size) {
+  steps = Step.all.flat_map(step => List.filled(weight(step), step))
   scenarios.run(main.main, settings: scenes.settings, () => {
     (ci, ann) = (scenes.set_up(), scenes.issue_token("ann", "contributor"))
     var rng = random.new(seed), model = Model {}
     model.accounts["blas"].lasting = 1
-    for step in 0..50 {
-      match rng.below(20) {
-        0..=5 => propose(edit rng, edit model, ci, "c{step}")
-        6..=11 => try_to_land(edit rng, edit model, ci)
-        12..=14 => waive(edit rng, edit model)
-        15 | 16 => {
+    for number in 0..50 {
+      match steps[rng.below(steps.size)] {
+        :propose => propose(edit rng, edit model, ci, "c{number}")
+        :land => try_to_land(edit rng, edit model, ci)
+        :waive => waive(edit rng, edit model)
+        :wait => {
           wait(24h)
           model.today += 1
         }
-        17 => set_spare(edit rng, edit model)
-        18 => retire_or_restore(
+        :set_spare => set_spare(edit rng, edit model)
+        :switch_platform => retire_or_restore(
           edit model,
           if model.platforms.is_empty() { "linux" } else { pick(edit rng, platform_names) },
         )
-        else => {
+        :forget => try_to_forget(edit model, pick(edit rng, platform_names))
+        :restart => {
           kill()
           start([])
         }
@@ -246,4 +299,12 @@ test "the server agrees with a plain model of its allowances and verdicts" (seed
       expect_agreement(model, ann)
     }
   })
+}
+
+test "the server agrees with a plain model of its allowances and verdicts" (seed: u64) {
+  run_history(seed, step => step.usual)
+}
+
+test "it also agrees while platforms keep arriving, leaving and being forgotten" (seed: u64) {
+  run_history(seed, step => step.unsettled)
 }
