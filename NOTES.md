@@ -15,6 +15,8 @@ None.
 8. Further lines never change how many warnings a change introduces in all.
 9. No reported warning is left out of a verdict, and each accepted one is charged to one module.
 10. When a change lands, every other open change becomes stale.
+11. Forgetting a platform never raises an allowance or makes room, now or later, and never removes a
+    warning that another platform gave.
 
 ## Other rules that a user would notice
 - An allowance is the most warnings that a module may have: those it inherited, plus a few spare
@@ -57,11 +59,13 @@ None.
 - Waivers add up, and any change may use one. An expired one is listed until it's removed.
 - A verdict is worked out afresh each time, so a change that passed can be refused when it's merged.
 - A platform's latest report on a change replaces its earlier one, even if it says `failed`.
-- A retired platform's warnings stay accepted, and can't be fixed until it reports again. One that
+- A retired platform's warnings stay accepted, and can't be fixed until it reports again or is forgotten. One that
   only retired platforms gave follows declared renames, and excuses nothing, so the same warning on
   a listed platform is new. The exception is a change with a platform that didn't build its base,
   since that may be a successor. Every accepted warning may then have moved, as it may until the
   first merge on data from a release that didn't record those platforms.
+- Forgetting a platform again, or an unknown one, removes 0, unless it gets 409 as any other would.
+  A merged change's verdict still names a forgotten platform. If that's listed again, it's newly added.
 - A change's id is never reused. Opening an open change again with the same details is harmless.
 - Merging a change twice gets 409, unless both requests have the same `idempotency-key`.
 - A stale or withdrawn change's reports are dropped, so it shows no warnings. A merged one keeps its

@@ -42,6 +42,7 @@ Callers send a bearer token. A maintainer may do all that a builder may.
 | `POST /tokens` `{name, role}` | maintainer | Issues a token for a `builder` or a `contributor`, and shows it once |
 | `GET /tokens`, `DELETE /tokens/:name` | maintainer | Lists the holders, or revokes one's token |
 | `PUT` or `DELETE /platforms/:name` | maintainer | Adds or retires a platform that has to build every change |
+| `POST /platforms/:name/forget` | maintainer | Takes a retired platform off the accepted list, and says how many warnings that `removed` |
 | `PUT /modules/:name` `{paths, spare?}` | maintainer | Sets a module's folders and files, and before the adoption its spare places |
 | `POST /modules/:name/waivers` `{count, expires, reason}` | maintainer | Raises an allowance until an RFC 3339 time |
 | `DELETE /modules/:name/waivers/:id` | maintainer | Removes a waiver |
@@ -81,6 +82,25 @@ A change's reports may have 200,000 warnings and 32 MiB of text together, not co
 the two nearest on each side. One request may have 16 MiB in all. Merging that many takes about 3
 seconds and 1 GB, and merging 5,000 takes under 0.1 seconds.
 
+## Adding and replacing platforms
+
+A platform is *newly added* while it's listed but didn't build the head, which is the last merged
+commit. It has no adoption of its own, so its old warnings are charged to every change until one is
+merged. **To add one,** a maintainer merges a change of their own under a waiver:
+
+1. `PUT /platforms/mac`. Open changes now wait for it too.
+2. Open a change that edits nothing, and have every platform report on it.
+3. Read its `charges`, and grant each module that doesn't fit a waiver for `introduced` less `room`,
+   plus any `overdue` in `GET /modules`.
+4. Merge it. Warnings that are still over the allowance when the waiver expires are overdue.
+
+**To replace one,** let its successor inherit its warnings before you forget it:
+
+1. `PUT /platforms/gcc14`, and `DELETE /platforms/gcc12`.
+2. Merge a change of your own, as above. Only the warnings that match no accepted one are charged.
+3. `POST /platforms/gcc12/forget`. Until then, fixing a warning that gcc12 gave lowers nothing. It
+   gets 409 while gcc12 is listed, no platform is, or any is newly added. It can't be undone.
+
 ## What's proved
 
 The proofs are about calls that return, and they take the store's word for how its tables work.
@@ -107,6 +127,12 @@ warnings that would be overdue by then. After a merge or the adoption, every rep
 the list and the other open changes are stale.
 A platform that didn't build a merged change has at least as many accepted warnings as before, and
 those that took no part in the verdict change by nothing but a declared rename.
+
+**Forgetting** is refused, and changes nothing, exactly when the platform is listed, none is, or any
+is newly added. Otherwise it takes the platform off each accepted warning, and removes and counts just
+those that no other platform gave. They settle their modules as merged fixes do, so it never raises
+an allowance or makes room, now or later. Changes and their reports stay as they are, and the platform
+no longer counts as having built the head.
 
 **For every route,** including any that's added later, and also checked on every saved change:
 - After the adoption, the list is never started again, and an allowance rises only by a waiver and

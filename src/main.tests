@@ -189,6 +189,8 @@ test "a contributor can't tell that someone else has a change" {
     })
 
     expect merge(bo, "v2").status() == 403 and merge(anonymous(), "v2").status() == 401
+    expect status_of(bo, "POST /platforms/vax/forget") == 403
+    expect status_of(anonymous(), "POST /platforms/vax/forget") == 401
     worlds.also_get(["/changes/v2", "/changes/own"])
   })
 }
@@ -205,7 +207,7 @@ test "a contributor can't tell what the accepted warnings say, even one that the
 
     propose(ci, "v2", base: "v1", old_warnings() + [unused("n", "blas/axpy.c", 3)])
     expect ann.get("/changes/v2").int_at("charges.0.fixed") == 1
-    expect merge(ann, "v2").status() == 403
+    expect merge(ann, "v2").status() == 403 and status_of(ann, "POST /platforms/vax/forget") == 403
     worlds.also_get(["/changes/v1", "/changes/v2", "/warnings"])
   })
 }
@@ -383,6 +385,7 @@ test "each route refuses the roles that may not use it" {
       "DELETE /tokens/ci",
       "PUT /platforms/vax",
       "DELETE /platforms/mac",
+      "POST /platforms/vax/forget",
       "PUT /modules/lu",
       "POST /modules/lu/waivers",
       "DELETE /modules/lu/waivers/1",
@@ -481,6 +484,7 @@ test "each route keeps contributors apart before the adoption" {
   access_test.run(with_server, set_up_before_adoption, [
     :untested("POST /changes/:id/adopt"),
     :untested("POST /changes/:id/merge"),
+    :untested("POST /platforms/:name/forget"),
   ])
 }
 
@@ -497,7 +501,7 @@ test "no sequence of requests breaks a rule around the adoption" (seed: request_
     with_server,
     seed,
     set_up_before_adoption,
-    except: ["POST /changes/:id/merge"],
+    except: ["POST /changes/:id/merge", "POST /platforms/:name/forget"],
     requests: 200,
   )
 }

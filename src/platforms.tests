@@ -99,9 +99,9 @@ test "a platform isn't forgotten until it's retired and its successor has inheri
     adopt([("gcc12", "ABC")])
     expect_not_forgotten("gcc12", "still_listed")
     retire("gcc12")
-    expect_not_forgotten("gcc12", "no_platforms")
+    expect_not_forgotten("gcc12", "not_inherited")
     add("gcc14")
-    expect_not_forgotten(each("gcc12", "unknown"), "newly_added")
+    expect_not_forgotten(each("gcc12", "unknown"), "not_inherited")
     land("v2", base: "v1", [("gcc14", "ABC")])
     expect forget("gcc12").int_at("removed") == 0
     expect standing("m") == (3, 3, 0, 0)
@@ -127,7 +127,7 @@ test "a forgotten platform that's listed again is newly added, though it built t
     retire("vax")
     expect forget("vax").status() == 200
     add("vax")
-    expect_not_forgotten("unknown", "newly_added")
+    expect_not_forgotten("unknown", "not_inherited")
   })
 }
 

@@ -1,10 +1,11 @@
-// Judges a stored change, and applies it to the accepted list and the allowances.
+// Judges a stored change, and makes each edit of the accepted list, along with the allowances.
 import error
 import server/store
 import ./accepted { listed }
 import ./budget { Budget }
 import ./change { Change, Stage }
 import ./comparison { charged, Comparison, Entry, fixes_in, given_by, lists_the_unexcused }
+import ./forgetting { spares_others, survivors }
 import ./modules { Module, Owners }
 import ./names { Name }
 import ./pairing { Pairing }
@@ -193,6 +194,59 @@ spec fn makes_others_stale(before: State, after: State, id: Name) -> Bool {
   }
 }
 
+// Takes a platform that's gone for good off the list. Returns how many warnings only it gave.
+pub fn forget(edit state: State, platform: Name, now: Moment) -> Size {
+  claim succeeds == (old state).may_forget(platform)
+  claim if fails { identical(state, old state) }
+  claim if succeeds {
+    is_permutation(listed(state.accepted), survivors(listed((old state).accepted), platform))
+      and result == listed((old state).accepted).size - listed(state.accepted).size
+  }
+
+  claim spares_others(listed((old state).accepted), listed(state.accepted), platform)
+
+  // Each warning that leaves the list counts as a merged fix.
+  claim if succeeds {
+    every name: Name {
+      state.budget(name).is_settled(
+        (old state).budget(name),
+        charged(listed((old state).accepted), name) - charged(listed(state.accepted), name),
+        0,
+        now,
+      )
+    }
+  }
+
+  // Nobody gains by it, now or later.
+  claim every name: Name {
+    state.budget(name).never_exceeds((old state).budget(name), now)
+      and state.budget(name).never_has_more_room((old state).budget(name), now)
+  }
+
+  claim identical(state.changes, old state.changes) and identical(state.reports, old state.reports)
+  claim if succeeds {
+    every name: Name {
+      state.built_head.has(name) == (name != platform and (old state).built_head.has(name))
+    }
+  }
+
+  if not state.may_forget(platform) {
+    if state.platforms.has(platform) {
+      fail error.conflict("Retire the platform first.", code: "still_listed")
+    }
+
+    fail error.conflict("List its successor, and merge a change first.", code: "not_inherited")
+  }
+
+  (kept, removed) = forgetting.take_off(accepted.load(state.accepted), platform)
+  settle_fixes(edit state.modules, comparison.count_by_module(removed), now)
+  accepted.save(edit state.accepted, kept)
+
+  // If it's listed again, the list no longer has its warnings, so it has to count as newly added.
+  state.built_head.retain(each => each != platform)
+  removed.size
+}
+
 // Returns the change and its renames, and fails unless it's open.
 pub fn open_change(state: State, id: Name) -> (Change, Map<Text, Text>) {
   change = error.found(state.changes.get(id))
@@ -312,6 +366,17 @@ fn settle_all(edit table: store.Table<Name, Module>, charges: Map<Name, Charge>,
 spec fn settles(now: Module?, was: Module?, charge: Charge?, time: Moment) -> Bool {
   Charge { fixed, introduced, .. } = charge else return now == was
   budget_of(now).is_settled(budget_of(was), fixed, introduced, time)
+}
+
+fn settle_fixes(edit table: store.Table<Name, Module>, counts: Map<Name, Size>, now: Moment) {
+  claim every name: Name {
+    budget_of(table.row(name))
+      .is_settled(budget_of((old table).row(name)), counts.get(name) else 0, 0, now)
+  }
+
+  for name, fixed in counts {
+    change_budget(edit table, name, budget => budget.settle(fixed, 0, now))
+  }
 }
 
 fn change_budget(edit table: store.Table<Name, Module>, name: Name, apply: fn(edit Budget)) {

@@ -16,6 +16,7 @@ pub fn add_routes(edit router: http.Router<Text>) {
     group.read("GET /warnings", list_accepted)
     group.write("POST /changes/:id/adopt", adopt)
     group.write("POST /changes/:id/merge", merge)
+    group.write("POST /platforms/:name/forget", forget)
   })
 }
 
@@ -53,5 +54,13 @@ fn merge(builder: Builder, request: Request, id: Name, landing: Landing) -> Resp
   database.write(request, builder.caller, (state, tx) => {
     review.merge(edit state, id, landing.commit, tx.now)
     http.empty(204)
+  })
+}
+
+data Forgotten is Json { removed: Int }
+
+fn forget(caller: Maintainer, request: Request, name: Name) -> Response {
+  database.write(request, caller, (state, tx) => {
+    http.json_of(200, Forgotten { removed: review.forget(edit state, name, tx.now) })
   })
 }

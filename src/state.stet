@@ -52,7 +52,8 @@ pub type State {
   pub head: Name? = none,
   pub accepted: store.Table<Text, List<Entry>> = store.Table(),
 
-  // The platforms that built that commit. Older data has none until its next merge.
+  // The platforms that built that commit, unless forgotten. Older data has none until its next
+  // merge.
   pub built_head: List<Name> = [],
 }
 
@@ -88,6 +89,17 @@ pub spec fn State.has_reported(self, id: Name, warning: Warning) -> Bool {
   any platform: Name {
     @platforms.row(platform) is not none and warnings_in(@reports.row((id, platform))).has(warning)
   }
+}
+
+// A successor has to inherit the platform's warnings first, by building a change that's merged.
+pub fn State.may_forget(self, platform: Name) -> Bool {
+  claim result
+    == (@platforms.row(platform) is none
+      and any other: Name { @platforms.row(other) is not none }
+      and every other: Name { @platforms.row(other) is none or @built_head.has(other) })
+
+  names = @platforms.all().keys()
+  not names.is_empty() and names.all(name => name != platform and @built_head.has(name))
 }
 
 pub fn State.close_change(edit self, id: Name, stage: Stage) {
