@@ -1,6 +1,6 @@
 // Runs the server while platforms differ, arrive and leave.
 import tasks
-import server/scenarios { Reply, kill, start }
+import server/scenarios { Reply, TestClient, kill, start }
 import ./main
 import ./scenes { grant_waiver, issue_token, maintainer, merge, open_change, report, standing }
 import ./warning { Reported }
@@ -149,5 +149,25 @@ test "whatever fails, forgetting is kept once it's acknowledged, and never count
     if first.end is :status(200) { expect standing("m") == (1, 1, 0, 0) }
     expect forget("gcc12").status() == 200
     expect standing("m") == (1, 1, 0, 0)
+  })
+}
+
+// The change's status, and the letters of the warnings that this caller is shown.
+fn shown_to(caller: TestClient, id: Str) -> (Text, Text) {
+  reply = caller.get("/changes/{id}")
+  letters =
+    List.filled_by(reply.int_at("introduced.size"), at => reply.text_at("introduced.{at}.message"))
+  (reply.text_at("status"), letters.join(""))
+}
+
+test "a fixed warning doesn't come back free while a platform is newly added" {
+  with_replaced_compiler(() => {
+    add("mac")
+    build("v4", base: "v3", [("gcc14", "AC"), ("mac", "")])
+    expect shown_to(maintainer(), "v4") == ("refused", "A")
+    expect merge(maintainer(), "v4").text_at("error") == "over_allowance"
+
+    build("v5", base: "v3", [("gcc14", "AC"), ("mac", "A")])
+    expect shown_to(maintainer(), "v5") == ("passed", "")
   })
 }
