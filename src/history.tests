@@ -72,8 +72,8 @@ fn Model.givers(self, proposal: Proposal, variable: Int) -> List<Text> {
 
 // The accepted warning that this variable's may have moved from. There can be two, if one came back
 // while the other was only a retired platform's, and then order decides.
-fn Model.original(self, variable: Int) -> Flaw? {
-  has_newcomer = @platforms.any(platform => @is_newly_added(platform))
+fn Model.original(self, proposal: Proposal, variable: Int) -> Flaw? {
+  has_newcomer = @givers(proposal, variable).any(platform => @is_newly_added(platform))
   @accepted
     .filter(was => was.variable == variable)
     .filter(was => has_newcomer or was.platforms.any(platform => @platforms.has(platform)))
@@ -83,7 +83,7 @@ fn Model.original(self, variable: Int) -> Flaw? {
 fn Model.introduced(self, proposal: Proposal) -> List<Flaw> {
   proposal.flaws
     .map(flaw => Flaw { ..flaw, platforms: @givers(proposal, flaw.variable) })
-    .filter(flaw => flaw.platforms.size > 0 and @original(flaw.variable) is none)
+    .filter(flaw => flaw.platforms.size > 0 and @original(proposal, flaw.variable) is none)
 }
 
 fn Model.status(self, proposal: Proposal) -> Text {
@@ -98,7 +98,7 @@ fn Model.status(self, proposal: Proposal) -> Text {
 
 fn Model.land(edit self, proposal: Proposal) {
   introduced = @introduced(proposal)
-  originals = proposal.flaws.filter_map(flaw => @original(flaw.variable))
+  originals = proposal.flaws.filter_map(flaw => @original(proposal, flaw.variable))
   for at in reverse 0..@accepted.size {
     was = @accepted[at]
     givers: List<Text> = if originals.has(was) { @givers(proposal, was.variable) } else { [] }

@@ -1,4 +1,5 @@
 // Edits a small codebase at random, builds it with a toy compiler, and merges each edit.
+import random
 import ./budget { Waiver }
 import ./state { Platform }
 import ./warning { Reported, Warning }
@@ -116,5 +117,65 @@ test "only an added warning is new, and only a deleted one lowers the allowance"
     for (name, entry) in state.modules.all().to_list() {
       expect entry.budget.warnings == listed.count(each => each.charged_to == name)
     }
+  }
+}
+
+// The rest of this file draws alike warnings on three platforms. linux built the head, vax is
+// retired, and aix is newly added.
+
+// Each has a column of its own, so that no two are at one spot.
+fn drawn_entries(edit rng: random.Rng, most: Int, one: Name, other: Name) -> List<Entry> {
+  choices: List<List<Name>> = [[one], [other], [one, other]]
+  List.filled_by(rng.below(most), column => Entry {
+    warning: Warning {
+      file: "{rng.below(4)}.c",
+      line: rng.below(2),
+      column,
+      message: "unused 'i'",
+      source: careless,
+      above: "{rng.below(4)}",
+      below: "{rng.below(4)}",
+    },
+    platforms: choices[rng.below(3)],
+    charged_to: "other",
+  })
+}
+
+fn verdict_with_aix(olds: [Entry], currents: [Entry]) -> Verdict {
+  var state = State { head: "v1", built_head: ["linux"] }
+  state.modules.put("other", Module { paths: [], budget: Budget { limit: 0 } })
+  accepted.save(edit state.accepted, copy olds)
+  for platform in [Name("aix"), Name("linux")] {
+    state.platforms.put(platform, Platform {})
+    given = currents.filter(now => now.platforms.has(platform))
+    state.reports.put(("v2", platform), :built(given.map(now => now.warning)))
+  }
+
+  verdict_on(state, "v2", Map(), Moment.epoch()) else panic("both have reported")
+}
+
+// Tries every way to hand out the accepted warnings that the README allows.
+fn most_excused(olds: [Entry], currents: [Entry]) -> Int {
+  now = currents.first() else return 0
+  var best = most_excused(olds, currents[1..])
+  for at, was in olds {
+    if was.platforms == ["vax"] and not now.platforms.has("aix") { continue }
+    (from, to) = (was.warning, now.warning)
+    if from.file != to.file and from.above != to.above and from.below != to.below { continue }
+    best = max(best, 1 + most_excused(olds[..at] + olds[at + 1..], currents[1..]))
+  }
+
+  best
+}
+
+test "a retired platform's warnings excuse as many of a newly added one's as they can, and no others" (
+  seed: u64,
+) {
+  var rng = random.new(seed)
+  for _ in 0..10 {
+    olds = drawn_entries(edit rng, 7, "linux", "vax")
+    currents = drawn_entries(edit rng, 7, "aix", "linux")
+    expect verdict_with_aix(olds, currents).introduced.size
+      == currents.size - most_excused(olds, currents)
   }
 }
