@@ -1,7 +1,9 @@
 # Notes
 
 ## Open questions about the spec
-None.
+- **Which platforms are newly added, on older data that can't say who built the head?** For matching
+  and forgetting, all of them until the first merge, since any may be a successor that has yet to
+  inherit. So until then a retired platform's warning may excuse anyone's, and forgetting gets 409.
 
 ## Rules that must always hold
 1. A warning that merely moved is never counted as new.
@@ -17,6 +19,7 @@ None.
 10. When a change lands, every other open change becomes stale.
 11. Forgetting a platform never raises an allowance or makes room, now or later, and never removes a
     warning that another platform gave.
+12. A warning that only retired platforms gave never excuses one that no newly added platform gives.
 
 ## Other rules that a user would notice
 - An allowance is the most warnings that a module may have: those it inherited, plus a few spare
@@ -59,11 +62,8 @@ None.
 - Waivers add up, and any change may use one. An expired one is listed until it's removed.
 - A verdict is worked out afresh each time, so a change that passed can be refused when it's merged.
 - A platform's latest report on a change replaces its earlier one, even if it says `failed`.
-- A retired platform's warnings stay accepted, and can't be fixed until it reports again or is forgotten. One that
-  only retired platforms gave follows declared renames, and excuses nothing, so the same warning on
-  a listed platform is new. The exception is a change with a platform that didn't build its base,
-  since that may be a successor. Every accepted warning may then have moved, as it may until the
-  first merge on data from a release that didn't record those platforms.
+- A retired platform's warnings stay accepted and follow declared renames. They can't be fixed until
+  it reports again or is forgotten.
 - Forgetting a platform again, or an unknown one, removes 0, unless it gets 409 as any other would.
   A merged change's verdict still names a forgotten platform. If that's listed again, it's newly added.
 - A change's id is never reused. Opening an open change again with the same details is harmless.

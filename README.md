@@ -111,8 +111,8 @@ The proofs are about calls that return, and they take the store's word for how i
 - Joining the reports drops no warning, counts none twice and makes none up. Two are taken for one
   only at the same file, line and column, and with the same message, unless one message has a slash
   or a backslash. Ignoring just the folders in those is only tested.
-- An accepted warning that only retired platforms gave takes no part, unless a platform has been
-  added since the base was merged.
+- An accepted warning that only retired platforms gave can excuse only one that a newly added
+  platform gives. On older data that can't say who built the head, every platform counts as that.
 - Each current warning is either excused by an accepted warning of its own, which it may have moved
   from after the renames, or else is introduced. None is introduced while one that could excuse it
   is left over. Where pairs are traded to excuse more, each trade is checked at run time.
@@ -125,8 +125,8 @@ The proofs are about calls that return, and they take the store's word for how i
 lowers each allowance by the module's fixes, now and at every later time, apart from those that clear
 warnings that would be overdue by then. After a merge or the adoption, every reported warning is on
 the list and the other open changes are stale.
-A platform that didn't build a merged change has at least as many accepted warnings as before, and
-those that took no part in the verdict change by nothing but a declared rename.
+A platform that didn't build a merged change has at least as many accepted warnings as before. Unless
+a platform is newly added, those that only retired ones gave change by nothing but a declared rename.
 
 **Forgetting** is refused, and changes nothing, exactly when the platform is listed, none is, or any
 is newly added. Otherwise it takes the platform off each accepted warning, and removes and counts just

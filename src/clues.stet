@@ -12,9 +12,10 @@ pub data Trace {
   lines_above: List<LineHash>,
   lines_below: List<LineHash>,
   wording: u64,
+  is_restricted: Bool = false,  // It can only be paired with a warning that isn't.
 }
 
-pub fn trace_of(warning: Warning) -> Trace {
+pub fn trace_of(warning: Warning, is_restricted: Bool) -> Trace {
   Trace {
     signature: warning.signature(),
     file: warning.file,
@@ -24,6 +25,7 @@ pub fn trace_of(warning: Warning) -> Trace {
     lines_above: warning.lines_above(),
     lines_below: warning.lines_below(),
     wording: warning.wording_hash(),
+    is_restricted,
   }
 }
 
@@ -41,12 +43,13 @@ pub table Clue   | file: Bool | above: Bool | below: Bool {
 
 pub spec fn shares(clue: Clue, was: Trace, now: Trace) -> Bool {
   was.signature == now.signature
+    and not (was.is_restricted and now.is_restricted)
     and (not clue.file or was.file == now.file)
     and (not clue.above or was.above == now.above)
     and (not clue.below or was.below == now.below)
 }
 
-// Two warnings share a clue if they have the same key for it.
+// Two warnings share a clue if they have the same key for it, unless both are restricted.
 pub data ClueKey { clue: Clue, signature: Str, file: Str, above: Str, below: Str }
 
 pub fn Clue.key(self, trace: Trace) -> ClueKey {
@@ -83,6 +86,7 @@ pub fn Clue.agreement(self, one: Trace, other: Trace) -> Agreement {
 }
 
 pub fn strongest_clue(was: Trace, now: Trace) -> Clue? {
+  if was.is_restricted and now.is_restricted { return none }
   Clue.all.first_where(clue => clue.key(was) == clue.key(now))
 }
 

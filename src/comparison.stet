@@ -1,5 +1,5 @@
 // Compares a change's warnings with the accepted list.
-import ./clues { trace_of }
+import ./clues { Trace, trace_of }
 import ./matching
 import ./modules { Owners }
 import ./names { Name }
@@ -26,12 +26,34 @@ spec fn is_heard_from(entry: Entry, survey: Survey) -> Bool {
   every platform in entry.platforms { survey.platforms.has(platform) }
 }
 
+spec fn is_only_retired(entry: Entry, survey: Survey) -> Bool {
+  entry.platforms.size > 0
+    and every platform in entry.platforms { not survey.platforms.has(platform) }
+}
+
 // The README's rule for a move. `renames` maps a file's old path to its new one.
-spec fn may_excuse(was: Warning, renames: Map<Text, Text>, now: Warning) -> Bool {
+spec fn is_move(was: Warning, renames: Map<Text, Text>, now: Warning) -> Bool {
   was.signature() == now.signature()
     and ((renames.get(was.file) else was.file) == now.file
       or was.above == now.above
       or was.below == now.below)
+}
+
+// A warning that only retired platforms gave may excuse only one that a newly added platform gives.
+spec fn platforms_allow(was: Entry, now: Sighting, survey: Survey, built_base: [Name]) -> Bool {
+  not is_only_retired(was, survey) or any platform in now.platforms { not built_base.has(platform) }
+}
+
+// Nobody reports a warning that only retired platforms gave, so its absence is no sign that it
+// moved.
+fn old_trace(entry: Entry, survey: Survey) -> Trace {
+  is_listed = entry.platforms.any(each => survey.platforms.has(each))
+  trace_of(entry.warning, is_restricted: entry.platforms.size > 0 and not is_listed)
+}
+
+// But a platform that didn't build the base may be their successor, and give any warning.
+fn current_trace(sighting: Sighting, built_base: [Name]) -> Trace {
+  trace_of(sighting.warning, is_restricted: sighting.platforms.all(each => built_base.has(each)))
 }
 
 // Each current warning is either excused by an accepted one of its own, or else is introduced, and
@@ -41,21 +63,24 @@ pub spec fn lists_the_unexcused(
   pairing: Pairing,
   accepted: [Entry],
   renames: Map<Text, Text>,
-  sightings: [Sighting],
+  survey: Survey,
+  built_base: [Name],
 ) -> Bool {
-  pairing.old_of.size == sightings.size
+  pairing.old_of.size == survey.sightings.size
     and pairing.current_of.size == accepted.size
-    and every at, sighting in sightings {
+    and every at, sighting in survey.sightings {
       if pairing.old_of[at] is some(old_at) {
-        may_excuse(accepted[old_at].warning, renames, sighting.warning)
+        is_move(accepted[old_at].warning, renames, sighting.warning)
+          and platforms_allow(accepted[old_at], sighting, survey, built_base)
       } else {
         every old_at, was in accepted {
           pairing.current_of[old_at] is not none
-            or not may_excuse(was.warning, renames, sighting.warning)
+            or not is_move(was.warning, renames, sighting.warning)
+            or not platforms_allow(was, sighting, survey, built_base)
         }
       }
     }
-    and introduced.map(entry => entry.sighting()) == unexcused(sightings, pairing.old_of)
+    and introduced.map(entry => entry.sighting()) == unexcused(survey.sightings, pairing.old_of)
 }
 
 spec fn Entry.sighting(self) -> Sighting { Sighting { warning: @warning, platforms: @platforms } }
@@ -75,14 +100,16 @@ pub spec fn fixes_in(name: Name, accepted: [Entry], current_of: [Size?], survey:
     + Int(is_gone and last.charged_to == name)
 }
 
+// `built_base` has the platforms that built the change's base.
 pub fn compare(
   accepted: [Entry],
   renames: Map<Text, Text>,
   survey: Survey,
+  built_base: [Name],
   owners: Owners,
 ) -> Comparison {
   claim any pairing: Pairing {
-    lists_the_unexcused(result.introduced, pairing, accepted, renames, survey.sightings)
+    lists_the_unexcused(result.introduced, pairing, accepted, renames, survey, built_base)
       and every name: Name {
         charged(result.fixed, name) == fixes_in(name, accepted, pairing.current_of, survey)
       }
@@ -115,16 +142,23 @@ pub fn compare(
       or given_by(result.kept, platform) >= given_by(accepted, platform)
   }
 
+  // Unless a platform is newly added, what only retired ones gave changes by nothing but a rename.
+  claim every was in accepted {
+    was.platforms.is_empty()
+      or result.kept.has(was.after_renames(renames))
+      or any platform in survey.platforms {
+        was.platforms.has(platform) or not built_base.has(platform)
+      }
+  }
+
   // A warning that moved is never shown as one fixed and one introduced.
   claim every was in result.fixed {
-    every now in result.introduced {
-      not matching.may_have_moved(trace_of(was.warning), trace_of(now.warning))
-    }
+    every now in result.introduced { not is_move(was.warning, Map(), now.warning) }
   }
 
   renamed = follow_renames(accepted, renames)
-  olds = renamed.map(entry => trace_of(entry.warning))
-  currents = survey.sightings.map(sighting => trace_of(sighting.warning))
+  olds = renamed.map(entry => old_trace(entry, survey))
+  currents = survey.sightings.map(sighting => current_trace(sighting, built_base))
   pairing = matching.pair(olds, currents)
   (kept, fixed) = kept_and_fixed(renamed, pairing.current_of, survey)
 
@@ -146,7 +180,8 @@ pub fn compare(
   prove every at, entry in accepted {
     every i, sighting in survey.sightings {
       matching.may_have_moved(olds[at], currents[i])
-        == may_excuse(entry.warning, renames, sighting.warning)
+        == (is_move(entry.warning, renames, sighting.warning)
+          and platforms_allow(entry, sighting, survey, built_base))
     }
   }
 
@@ -157,7 +192,27 @@ pub fn compare(
     }
   }
 
-  prove lists_the_unexcused(introduced, pairing, accepted, renames, survey.sightings)
+  prove every was in fixed {
+    any at in 0..accepted.size {
+      pairing.current_of[at] is none and was == renamed[at] and not olds[at].is_restricted
+    }
+  }
+
+  prove every now in introduced {
+    any at, sighting in survey.sightings {
+      pairing.old_of[at] is none and now.warning == sighting.warning
+    }
+  }
+
+  prove every at, was in renamed {
+    every i, sighting in survey.sightings {
+      if not olds[at].is_restricted and is_move(was.warning, Map(), sighting.warning) {
+        matching.may_have_moved(olds[at], currents[i])
+      }
+    }
+  }
+
+  prove lists_the_unexcused(introduced, pairing, accepted, renames, survey, built_base)
   Comparison { kept, fixed, introduced }
 }
 
@@ -166,7 +221,7 @@ pub fn Entry.after_renames(self, renames: Map<Text, Text>) -> Entry {
   Entry { ..self, warning: Warning { ..@warning, file } }
 }
 
-pub fn follow_renames(entries: [Entry], renames: Map<Text, Text>) -> List<Entry> {
+fn follow_renames(entries: [Entry], renames: Map<Text, Text>) -> List<Entry> {
   claim every name: Name {
     charged(result, name) == charged(entries, name)
       and given_by(result, name) == given_by(entries, name)
@@ -207,8 +262,16 @@ fn kept_and_fixed(
     survey.platforms.has(platform) or given_by(result.0, platform) >= given_by(accepted, platform)
   }
 
+  claim every at, entry in accepted {
+    if seen_at[at] is none and is_only_retired(entry, survey) { result.0.has(entry) }
+  }
+
   var kept = List<Entry>(), fixed = List<Entry>()
   for at, entry in accepted {
+    invariant every i in 0..at {
+      if seen_at[i] is none and is_only_retired(accepted[i], survey) { kept.has(accepted[i]) }
+    }
+
     invariant every name: Name {
       charged(kept, name) + charged(fixed, name) == charged(accepted[..at], name)
     }

@@ -7,6 +7,7 @@ import ./shelf { Shelf }
 // below it, or else fixing one `int i;` would excuse adding another anywhere in the codebase.
 pub spec fn may_have_moved(was: Trace, now: Trace) -> Bool {
   was.signature == now.signature
+    and not (was.is_restricted and now.is_restricted)
     and (was.file == now.file or was.above == now.above or was.below == now.below)
 }
 

@@ -165,3 +165,15 @@ test "no chain of trades is left, however many rivals each warning has" (seed: u
     }
   }
 }
+
+test "a retired platform's warnings are handed to a newcomer's in time, though all are alike" {
+  set_time_limit(60s)
+  var rng = random.new(1), olds = scattered(edit rng, 40_000, variety: 3)
+  var currents = scattered(edit rng, 40_000, variety: 3)
+  for at in 0..20_000 {
+    olds[at].is_restricted = true
+    currents[2 * at].is_restricted = true
+  }
+
+  expect new_ones(olds.reversed(), currents) == []
+}

@@ -9,7 +9,6 @@ import ./forgetting { spares_others, survivors }
 import ./modules { Module, Owners }
 import ./names { Name }
 import ./pairing { Pairing }
-import ./sight { Sight }
 import ./state { budget_of, State }
 import ./survey { Report, Survey }
 import ./verdict { Charge, Verdict }
@@ -26,14 +25,15 @@ pub fn verdict_on(state: State, id: Name, renames: Map<Text, Text>, now: Moment)
       lists_the_unexcused(
         found.introduced,
         pairing,
-        in_sight(state, survey),
+        listed(state.accepted),
         renames,
-        survey.sightings,
+        survey,
+        state.built_head,
       )
         and every name: Name {
           (found.charges.get(name)?.introduced else 0) == charged(found.introduced, name)
             and (found.charges.get(name)?.fixed else 0)
-              == fixes_in(name, in_sight(state, survey), pairing.current_of, survey)
+              == fixes_in(name, listed(state.accepted), pairing.current_of, survey)
         }
     }
   }
@@ -130,10 +130,12 @@ pub fn merge(edit state: State, id: Name, commit: Name, now: Moment) {
   // Unless a platform was just added, what only retired ones gave changes by nothing but a rename.
   claim if succeeds and (old state).changes.row(id)?.stage is some(:open(declared)) {
     every was in listed((old state).accepted) {
-      listed(state.accepted).has(was.after_renames(declared)) or any platform: Name {
-        (old state).platforms.row(platform) is not none
-          and (was.platforms.has(platform) or not (old state).built_head.has(platform))
-      }
+      was.platforms.is_empty()
+        or listed(state.accepted).has(was.after_renames(declared))
+        or any platform: Name {
+          (old state).platforms.row(platform) is not none
+            and (was.platforms.has(platform) or not (old state).built_head.has(platform))
+        }
     }
   }
 
@@ -307,32 +309,8 @@ fn complete_survey(state: State, id: Name) -> Survey {
 }
 
 fn compare(state: State, renames: Map<Text, Text>, found: Survey) -> Comparison {
-  claim every name: Name {
-    charged(result.kept, name) + charged(result.fixed, name)
-      == charged(listed(state.accepted), name)
-  }
-
-  claim every platform: Name {
-    found.platforms.has(platform)
-      or given_by(result.kept, platform) >= given_by(listed(state.accepted), platform)
-  }
-
-  claim every was in listed(state.accepted) {
-    sight_of(state, found).reaches(was) or result.kept.has(was.after_renames(renames))
-  }
-
-  (seen, unseen) = sight_of(state, found).split(accepted.load(state.accepted))
-  var compared = comparison.compare(seen, renames, found, Owners(state.modules.all().to_map()))
-  compared.kept.append(comparison.follow_renames(unseen, renames))
-  compared
-}
-
-fn sight_of(state: State, found: Survey) -> Sight {
-  Sight { built_change: found.platforms, built_base: state.built_head }
-}
-
-spec fn in_sight(state: State, found: Survey) -> [Entry] {
-  sight_of(state, found).among(listed(state.accepted))
+  owners = Owners(state.modules.all().to_map())
+  comparison.compare(accepted.load(state.accepted), renames, found, state.built_head, owners)
 }
 
 fn inherit_all(edit table: store.Table<Name, Module>, counts: Map<Name, Size>) {
@@ -375,6 +353,7 @@ fn settle_fixes(edit table: store.Table<Name, Module>, counts: Map<Name, Size>, 
   }
 
   for name, fixed in counts {
+    // allow(slow-guard): it adds up one module's few waivers.
     change_budget(edit table, name, budget => budget.settle(fixed, 0, now))
   }
 }

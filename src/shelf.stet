@@ -6,8 +6,8 @@ pub type Shelf { clue: Clue, olds: Side, currents: Side }
 
 // The two were put in the same group.
 pub spec fn Shelf.groups(self, current_at: Int, old_at: Int) -> Bool {
-  @currents.group_of.get(current_at) is some(some(group))
-    and @olds.piles.get(group) is some(pile)
+  @currents.pile_for.get(current_at) is some(some(pile_at))
+    and @olds.piles.get(pile_at) is some(pile)
     and any at in pile.members { at == old_at }
 }
 
@@ -23,7 +23,7 @@ pub spec fn Shelf.is_filed(self, clue: Clue, olds: [Trace], currents: [Trace]) -
 
 // A search for this current warning would consider that old one.
 pub spec fn Shelf.offers(self, current_at: Int, old_at: Int) -> Bool {
-  @currents.group_of.get(current_at) is some(some(group)) and @olds.offers(group, old_at)
+  @currents.pile_for.get(current_at) is some(some(pile_at)) and @olds.offers(pile_at, old_at)
 }
 
 // The searches since `earlier` have only dropped old warnings that are taken.
@@ -36,11 +36,19 @@ pub spec fn Shelf.keeps(self, earlier: Shelf, taken_by: [Size?]) -> Bool {
   }
 }
 
-// A group's number is the position of its pile, on both sides.
-type Side { traces: [Trace], group_of: List<Size?>, piles: List<Pile> }
+// `pile_for` says which of the other side's piles has a warning's possible partners.
+type Side { traces: [Trace], pile_for: List<Size?>, piles: List<Pile> }
 
-spec fn Side.offers(self, group: Int, at: Int) -> Bool {
-  @piles.get(group) is some(pile) and pile.offers(at)
+// Each group has a pile of all its warnings. If restrictions matter, the next pile has just its
+// unrestricted ones. That takes twice the memory, and most changes don't need it.
+type Layout = single | double
+
+fn Layout.pile_of(self, group: Size, only_unrestricted: Bool) -> Int {
+  if self is :double { 2 * group + Int(only_unrestricted) } else { group }
+}
+
+spec fn Side.offers(self, pile_at: Int, at: Int) -> Bool {
+  @piles.get(pile_at) is some(pile) and pile.offers(at)
 }
 
 // Shelves the warnings at these positions. Of two that are equally close, the earlier one here
@@ -62,33 +70,44 @@ pub fn Shelf.new(
     }
   }
 
+  layout = if olds.any(was => was.is_restricted) { Layout.double } else { Layout.single }
   var groups = Map<ClueKey, ()>(), old_side = Side(olds), current_side = Side(currents)
   for done, at in old_ats {
-    invariant old_side.piles.size == groups.size
-    invariant every group, pile in old_side.piles {
+    invariant old_side.piles.size == layout.pile_of(groups.size, false)
+    invariant every pile_at, pile in old_side.piles {
       pile.start == 0 and every member in pile.members {
-        member < olds.size and clue.key(olds[member]) == groups.key_at(group)
+        member < olds.size
+          and groups.position(clue.key(olds[member])) is some(group)
+          and (pile_at == layout.pile_of(group, false)
+            or pile_at == layout.pile_of(group, not olds[member].is_restricted))
       }
     }
 
     invariant every old_at in old_ats[..done] {
       old_at < olds.size
         and groups.position(clue.key(olds[old_at])) is some(group)
-        and old_side.offers(group, old_at)
+        and old_side.offers(layout.pile_of(group, false), old_at)
+        and old_side.offers(layout.pile_of(group, not olds[old_at].is_restricted), old_at)
     }
 
-    old_side.add(at, groups.position_or_insert(clue.key(olds[at]), ()))
+    old_side.add(at, groups.position_or_insert(clue.key(olds[at]), ()), layout)
   }
 
   for done, at in current_ats {
     // Each current warning so far is in the group that has its key, if there is one.
-    invariant every current_at, group in current_side.group_of {
-      if group is not none or current_ats[..done].has(current_at) {
-        group == groups.position(clue.key(currents[current_at]))
+    invariant every current_at, pile_at in current_side.pile_for {
+      if pile_at is not none or current_ats[..done].has(current_at) {
+        match groups.position(clue.key(currents[current_at])) {
+          none => pile_at is none
+          some(group) => pile_at is some(found)
+            and found == layout.pile_of(group, currents[current_at].is_restricted)
+        }
       }
     }
 
-    if groups.position(clue.key(currents[at])) is some(group) { current_side.add(at, group) }
+    if groups.position(clue.key(currents[at])) is some(group) {
+      current_side.add(at, group, layout)
+    }
   }
 
   Shelf { clue, olds: old_side, currents: current_side }
@@ -102,30 +121,33 @@ pub fn Shelf.closest_old(edit self, current_at: Size, taken_by: [Size?]) -> Size
     if taker is none and (old self).offers(current_at, old_at) { result is not none }
   }
 
-  group = try @currents.group_of[current_at]
-  @olds.closest(group, @clue, @currents.traces[current_at], taken_by)
+  pile_at = try @currents.pile_for[current_at]
+  @olds.closest(pile_at, @clue, @currents.traces[current_at], taken_by)
 }
 
 pub fn Shelf.closest_current(edit self, old_at: Size, taken_by: [Size?]) -> Size? {
-  claim identical(@olds, old @olds) and @currents.group_of == old @currents.group_of
+  claim identical(@olds, old @olds) and @currents.pile_for == old @currents.pile_for
   claim if result is some(current_at) { taken_by.get(current_at) is some(none) }
 
-  group = try @olds.group_of[old_at]
-  @currents.closest(group, @clue, @olds.traces[old_at], taken_by)
+  pile_at = try @olds.pile_for[old_at]
+  @currents.closest(pile_at, @clue, @olds.traces[old_at], taken_by)
 }
 
 fn Side.new(traces: [Trace]) -> Side {
-  Side { traces, group_of: List.filled(traces.size, none), piles: [] }
+  Side { traces, pile_for: List.filled(traces.size, none), piles: [] }
 }
 
-fn Side.add(edit self, at: Size, group: Size) {
-  @piles.grow_to(group + 1, Pile {})
-  @piles[group].members.push(at)
-  @group_of[at] = group
+fn Side.add(edit self, at: Size, group: Size, layout: Layout) {
+  is_restricted = @traces[at].is_restricted
+  (all, unrestricted) = (layout.pile_of(group, false), layout.pile_of(group, true))
+  @piles.grow_to(unrestricted + 1, Pile {})
+  @piles[all].members.push(at)
+  if layout is :double and not is_restricted { @piles[unrestricted].members.push(at) }
+  @pile_for[at] = if is_restricted { unrestricted } else { all }
 }
 
-fn Side.closest(edit self, group: Size, clue: Clue, wanted: Trace, taken_by: [Size?]) -> Size? {
-  edit pile = @piles.get(group) else return none
+fn Side.closest(edit self, pile_at: Size, clue: Clue, wanted: Trace, taken_by: [Size?]) -> Size? {
+  edit pile = @piles.get(pile_at) else return none
   pile.closest(Search { clue, wanted, traces: @traces, taken_by }, Agreement {})
 }
 

@@ -10,6 +10,9 @@ pub data Sighting { warning: Warning, platforms: List<Name> }
 
 // All of a change's warnings. Only `gather` makes one, so nothing can judge a change by less.
 pub type Survey { pub readonly platforms: List<Name>, pub readonly sightings: List<Sighting> }
+  claim every sighting in @sightings {
+    every platform in sighting.platforms { @platforms.has(platform) }
+  }
 
 // No reported warning is dropped or counted twice, and none is made up.
 pub spec fn Survey.joins(self, reports: Map<Name, Report>) -> Bool {
