@@ -2,7 +2,7 @@
 // in the two nearest lines on each side.
 import server/scenarios { Reply, kill, start }
 import ./main
-import ./scenes { maintainer, merge, open_change, report, standing }
+import ./scenes { issue_token, maintainer, merge, open_change, report, standing }
 import ./warning { FilePath, Reported }
 
 with scenarios
@@ -170,22 +170,38 @@ test "a platform that replaces a retired one may give its warnings, even where t
 // set up as in `with_accepted`, with ddot at blas/dot.c:4.
 const two_line_store = embed "../test/two_line_store/"
 
-test "a list that was saved without further lines can tell a copy after its next merge" {
+fn with_older_data(scene: fn()) {
   files = two_line_store.map(((name, bytes)) => ("data/{name}", bytes))
   scenarios.run(
     main.main,
     settings: scenes.settings,
     files: files.map(file => (file.0[..], file.1)),
-    () => {
-      expect standing("blas") == (1, 1, 0, 0)
-      expect_only_moves(judged("v2", base: "v1", [routine("ddot", "blas/dot.c", 4)]))
-      expect merge(maintainer(), "v2").status() == 204
-      kill()
-      start([])
-      current = [routine("sdot", "blas/dot.c", 4), routine("ddot", "blas/dot.c", 14)]
-      expect_refused_for(judged("v3", base: "v2", current), "blas/dot.c", 4)
-    },
+    scene,
   )
+}
+
+test "a list that was saved without further lines can tell a copy after its next merge" {
+  with_older_data(() => {
+    expect standing("blas") == (1, 1, 0, 0)
+    expect_only_moves(judged("v2", base: "v1", [routine("ddot", "blas/dot.c", 4)]))
+    expect merge(maintainer(), "v2").status() == 204
+    kill()
+    start([])
+    current = [routine("sdot", "blas/dot.c", 4), routine("ddot", "blas/dot.c", 14)]
+    expect_refused_for(judged("v3", base: "v2", current), "blas/dot.c", 4)
+  })
+}
+
+test "data that can't say who built a change's base withholds nothing, even after the merge" {
+  with_older_data(() => {
+    ann = issue_token("ann", "contributor")
+    _ = judged("v2", base: "v1", [routine("ddot", "blas/dot.c", 4), unrelated("scal", "lu/a.c", 4)])
+    for is_merged in [false, true] {
+      if is_merged { expect merge(maintainer(), "v2").status() == 204 }
+      shown = ann.get("/changes/v2")
+      expect shown.int_at("introduced.size") == 1 and shown.int_at("withheld") == 0
+    }
+  })
 }
 
 fn uninitialized(field: Str, line: Size) -> Reported {

@@ -171,3 +171,48 @@ test "a fixed warning doesn't come back free while a platform is newly added" {
     expect shown_to(maintainer(), "v5") == ("passed", "")
   })
 }
+
+fn withheld_from(caller: TestClient, id: Str) -> Int {
+  caller.get("/changes/{id}").int_at("withheld")
+}
+
+test "what only a newly added platform gives is charged, but never shown to the contributor" {
+  with_platforms(["linux"], () => {
+    (ann, ci) = (issue_token("ann", "contributor"), issue_token("ci", "builder"))
+    adopt([("linux", "A")])
+    add("mac")
+    build("v2", base: "v1", [("linux", "AB"), ("mac", "ABC")])
+    expect ann.get("/changes/v2").json_at("charges")
+      == `[{"module":"m","introduced":2,"fixed":0,"room":0,"fits":false}]`
+    expect_c_withheld(ann, ci, "refused")
+
+    _ = grant_waiver("m", 2, lasting: 1h)
+    expect merge(ci, "v2").status() == 204
+    expect_c_withheld(ann, ci, "merged")
+
+    build("v3", base: "v2", [("linux", "AB"), ("mac", "ABCD")])
+    expect shown_to(ann, "v3") == ("refused", "D") and withheld_from(ann, "v3") == 0
+
+    gone = each("linux", "mac")
+    retire(gone)
+    expect forget(gone).status() == 200
+    kill()
+    start([])
+    expect_c_withheld(ann, ci, "merged")
+  })
+}
+
+fn expect_c_withheld(author: TestClient, builder: TestClient, status: Text) {
+  expect shown_to(author, "v2") == (status, "B") and withheld_from(author, "v2") == 1
+  for staff in [builder, maintainer()] {
+    expect shown_to(staff, "v2") == (status, "BC") and withheld_from(staff, "v2") == 0
+  }
+}
+
+test "a reply has `withheld` only where it has `introduced`" {
+  with_platforms(["linux"], () => {
+    adopt([("linux", "A")])
+    build("v2", base: "v1", [])
+    expect not maintainer().get("/changes/{each("v1", "v2")}").contains("withheld")
+  })
+}
