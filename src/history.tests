@@ -251,8 +251,13 @@ fn expect_agreement(model: Model, author: TestClient) {
       []
     }
 
+    theirs = introduced.filter(flaw => not flaw.platforms.all(each => model.is_newly_added(each)))
     for variable in 0..8 {
-      expect shown.contains("'v{variable}'") == introduced.any(flaw => flaw.variable == variable)
+      expect shown.contains("'v{variable}'") == theirs.any(flaw => flaw.variable == variable)
+    }
+
+    if shown.contains("introduced") {
+      expect shown.int_at("withheld") == introduced.size - theirs.size
     }
   }
 }

@@ -1,7 +1,8 @@
 // Edits a small codebase at random, builds it with a toy compiler, and merges each edit.
 import random
 import ./budget { Waiver }
-import ./state { Platform }
+import ./state { Platform, Role }
+import ./views { ChangeView }
 import ./warning { Reported, Warning }
 
 type Pick = Int where 0 <= it < 12
@@ -141,7 +142,7 @@ fn drawn_entries(edit rng: random.Rng, most: Int, one: Name, other: Name) -> Lis
   })
 }
 
-fn verdict_with_aix(olds: [Entry], currents: [Entry]) -> Verdict {
+fn shown_with_aix(role: Role, olds: [Entry], currents: [Entry]) -> ChangeView {
   var state = State { head: "v1", built_head: ["linux"] }
   state.modules.put("other", Module { paths: [], budget: Budget { limit: 0 } })
   accepted.save(edit state.accepted, copy olds)
@@ -151,7 +152,14 @@ fn verdict_with_aix(olds: [Entry], currents: [Entry]) -> Verdict {
     state.reports.put(("v2", platform), :built(given.map(now => now.warning)))
   }
 
-  verdict_on(state, "v2", Map(), Moment.epoch()) else panic("both have reported")
+  state.changes.insert("v2", Change {
+    author: "ann",
+    base: "v1",
+    commit: "v2",
+    stage: :open(Map()),
+  })
+
+  views.change_for(state, "{role.name}:ann", role.rank, "v2", Moment.epoch())
 }
 
 // Tries every way to hand out the accepted warnings that the README allows.
@@ -175,7 +183,26 @@ test "a retired platform's warnings excuse as many of a newly added one's as the
   for _ in 0..10 {
     olds = drawn_entries(edit rng, 7, "linux", "vax")
     currents = drawn_entries(edit rng, 7, "aix", "linux")
-    expect verdict_with_aix(olds, currents).introduced.size
+    expect shown_with_aix(:builder, olds, currents).introduced?.size
       == currents.size - most_excused(olds, currents)
+  }
+}
+
+test "a change that edits nothing shows its author nothing, whatever a new platform gives" (
+  seed: u64,
+) {
+  var rng = random.new(seed)
+  for _ in 0..10 {
+    olds = drawn_entries(edit rng, 12, "linux", "linux")
+    var currents = olds + drawn_entries(edit rng, 12, "aix", "aix")
+
+    // Both platforms build the same code, so they have the same lines around one spot.
+    for edit now in currents {
+      if olds.first_where(was => was.warning.spot() == now.warning.spot()) is some(same) {
+        now.warning = same.warning
+      }
+    }
+
+    expect shown_with_aix(:contributor, olds, currents).introduced?.size == 0
   }
 }
