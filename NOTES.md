@@ -20,6 +20,7 @@
 11. Forgetting a platform never raises an allowance or makes room, now or later, and never removes a
     warning that another platform gave.
 12. A warning that only retired platforms gave never excuses one that no newly added platform gives.
+13. A warning that's withheld from a contributor is still charged.
 
 ## Other rules that a user would notice
 - An allowance is the most warnings that a module may have: those it inherited, plus a few spare
@@ -70,6 +71,8 @@
 - Merging a change twice gets 409, unless both requests have the same `idempotency-key`.
 - A stale or withdrawn change's reports are dropped, so it shows no warnings. A merged one keeps its
   verdict.
+- `withheld` stands beside a change's list of `introduced` warnings. The counts in its `charges` are
+  the same for every caller, and include the withheld ones.
 - A contributor's token shows the changes whose `author` is its name. It doesn't show the accepted
   list, and someone else's change gets 404.
 - Names and ids are 1 to 100 letters, digits or any of `. _ - + @`.

@@ -53,7 +53,7 @@ Callers send a bearer token. A maintainer may do all that a builder may.
 | `DELETE /changes/:id` | builder | Withdraws a change |
 | `GET /platforms`, `GET /modules` | builder | Lists them, with each module's `warnings`, `allowance`, `room` and `overdue` |
 | `GET /warnings?from=&limit=` | builder | Shows the `head` commit and the accepted list, `limit` files at a time |
-| `GET /changes/:id` | builder, or its author | Shows its `status`, its `charges` and the warnings that it `introduced` |
+| `GET /changes/:id` | builder, or its author | Shows its `status`, its `charges`, the warnings that it `introduced`, and how many of those are `withheld` from this caller |
 
 A change is `waiting` until every platform has built it, and then `passed` or `refused`, or `ready`
 if it's the first. It ends as `merged`, `adopted`, `withdrawn` or `stale`. A merge makes all other
@@ -72,7 +72,8 @@ fixed is then settled by preferring the closer pair of an accepted warning and a
 2. If that ties, the pair whose lines above agree furthest, counting outward from the warning until
    they differ or either runs out. If that ties, the same below. Up to ten lines of code count on
    each side, and spacing and blank lines are ignored.
-3. If that ties too, line numbers decide, then having the same message, and then order.
+3. If that ties too, line numbers decide, then having the same message, then being given by a
+   platform that built the base, and then order.
 
 So **a builder should send ten lines of code on each side,** not counting blank ones, or as many as
 the file has. Copies that are alike in all of those lines can still be mixed up. A list that was
@@ -86,7 +87,10 @@ seconds and 1 GB, and merging 5,000 takes under 0.1 seconds.
 
 A platform is *newly added* while it's listed but didn't build the head, which is the last merged
 commit. It has no adoption of its own, so its old warnings are charged to every change until one is
-merged. **To add one,** a maintainer merges a change of their own under a waiver:
+merged. Nobody can tell whose they are, so an introduced warning that only newly added platforms give
+is withheld from the contributor, even after the merge. Builders and maintainers see it.
+
+**To add one,** a maintainer merges a change of their own under a waiver:
 
 1. `PUT /platforms/mac`. Open changes now wait for it too.
 2. Open a change that edits nothing, and have every platform report on it.
@@ -145,11 +149,13 @@ no longer counts as having built the head.
 - A change lands only if every platform has built it, and it leaves no other open.
 
 **A contributor** is shown a change exactly when they're its author, and then just the warnings that
-its verdict calls introduced, which all come from its own reports. Someone else's change and its
-reports make no difference to that reply or refusal. They do learn their charges' counts and room,
-and what others have merged decides their verdict. The proof says nothing of timing, and trusts
-the handler to pass the real caller. `package.stet` keeps other routes from taking a caller who is
-merely signed in, or isn't.
+its verdict calls introduced, which all come from its own reports. Of those, just the ones that only
+newly added platforms gave are withheld and counted, before and after the merge, and they're charged
+like any other. Nothing is withheld from a builder or a maintainer, or where older data can't say who
+built the base. Someone else's change and its reports make no difference to a contributor's reply or
+refusal. They do learn their charges' counts and room, and what others have merged decides their
+verdict. The proof says nothing of timing, and trusts the handler to pass the real caller.
+`package.stet` keeps other routes from taking a caller who is merely signed in, or isn't.
 
 ## What's only tested
 

@@ -7,8 +7,10 @@ import server/http
 import server/saved_state { Tx }
 import server/verbs
 import ./change { Change }
+import ./comparison { Entry }
 import ./names { Name }
 import ./state { database, maintainer_rank, Role }
+import ./verdict { Verdict }
 
 pub type Maintainer = http.Staff<Text>
 pub type Builder = verbs.HasRole<Text, 1>  // A build machine or a maintainer.
@@ -34,6 +36,11 @@ pub fn permit_waiver(tx: Tx) {
 // Build machines and maintainers see every change, and a contributor sees only their own.
 pub fn may_see(id: Str, rank: Int, change: Change) -> Bool {
   rank >= Role.builder.rank or id == caller_id(:contributor, change.author)
+}
+
+// A contributor isn't shown an introduced warning that may not be theirs.
+pub fn may_see_warning(rank: Int, found: Verdict, entry: Entry) -> Bool {
+  rank >= Role.builder.rank or not found.may_be_old(entry)
 }
 
 // The prefix keeps the holder of an issued token apart from a maintainer of the same name.

@@ -13,6 +13,7 @@ pub data Trace {
   lines_below: List<LineHash>,
   wording: u64,
   is_restricted: Bool = false,  // It can only be paired with a warning that isn't.
+  loses_ties: Bool = false,     // A current warning that's just as close is excused first.
 }
 
 pub fn trace_of(warning: Warning, is_restricted: Bool) -> Trace {

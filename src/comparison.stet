@@ -51,9 +51,14 @@ fn old_trace(entry: Entry, survey: Survey) -> Trace {
   trace_of(entry.warning, is_restricted: entry.platforms.size > 0 and not is_listed)
 }
 
-// But a platform that didn't build the base may be their successor, and give any warning.
+// But a platform that didn't build the base may be their successor, and give any warning. If only
+// such platforms give a copy, it mustn't win a tie, or the contributor would be shown its original.
 fn current_trace(sighting: Sighting, built_base: [Name]) -> Trace {
-  trace_of(sighting.warning, is_restricted: sighting.platforms.all(each => built_base.has(each)))
+  Sighting { warning, platforms } = sighting
+  Trace {
+    ..trace_of(warning, is_restricted: platforms.all(each => built_base.has(each))),
+    loses_ties: platforms.all(each => not built_base.has(each)),
+  }
 }
 
 // Each current warning is either excused by an accepted one of its own, or else is introduced, and

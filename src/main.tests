@@ -212,6 +212,26 @@ test "a contributor can't tell what the accepted warnings say, even one that the
   })
 }
 
+test "a contributor can't tell what a withheld warning says, even after the merge" {
+  two_worlds.run(with_server, worlds => {
+    (ci, ann) = (set_up_and_adopt(), issue_token("ann", "contributor"))
+    _ = maintainer().put("/platforms/aix", "")
+    propose(ci, "v2", base: "v1", old_warnings())
+    _ = worlds.secretly_either(
+      owner: ci,
+      outsiders: [ann],
+      () => report(ci, "v2", "aix", [unused("x", "blas/x.c", 1)]),
+      () => report(ci, "v2", "aix", [unused("y", "blas/y.c", 2)]),
+    )
+
+    expect ann.get("/changes/v2").int_at("withheld") == 1
+    expect merge(ann, "v2").status() == 403 and status_of(ann, "POST /platforms/vax/forget") == 403
+    expect status_of(ann, "DELETE /changes/v2") == 403
+    expect merge(ci, "v2").status() == 204
+    worlds.also_get(["/changes/v2"])
+  })
+}
+
 fn adopt_with(ci: TestClient, extra: Reported) -> Reply {
   propose(ci, "v1", base: none, old_warnings() + [extra])
   maintainer().post("/changes/v1/adopt", "")

@@ -64,7 +64,8 @@ fn pair_by(clue: Clue, olds: [Trace], currents: [Trace], edit pairing: Pairing) 
   claim pairs_only_moves(pairing, olds, currents) and pairing.extends(old pairing)
   claim leaves_no_pair(clue, pairing, olds, currents)
 
-  var shelf = Shelf(clue, olds, unpaired(pairing.current_of), currents, unpaired(pairing.old_of))
+  waiting = unpaired(pairing.old_of).sorted_by(at => currents[at].loses_ties)
+  var shelf = Shelf(clue, olds, unpaired(pairing.current_of), currents, waiting)
   for start in 0..currents.size {
     invariant pairs_only_moves(pairing, olds, currents) and pairing.extends(old pairing)
 

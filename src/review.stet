@@ -18,6 +18,8 @@ import ./warning { Warning }
 pub fn verdict_on(state: State, id: Name, renames: Map<Text, Text>, now: Moment) -> Verdict? {
   claim (result is not none) == state.has_all_reports(id)
 
+  claim if result is some(found) { found.built_base == state.built_head }
+
   // It blames the change for just those of its warnings that the stored list doesn't excuse, and
   // credits it with just those that are gone.
   claim if result is some(found) {
@@ -49,7 +51,7 @@ pub fn verdict_on(state: State, id: Name, renames: Map<Text, Text>, now: Moment)
   }
 
   compared = compare(state, renames, try survey_of(state, id))
-  verdict.judge(compared, state.modules.all().to_map(), now)
+  verdict.judge(compared, state.built_head, state.modules.all().to_map(), now)
 }
 
 pub fn is_complete(state: State, id: Name) -> Bool { survey_of(state, id) is not none }
@@ -146,7 +148,7 @@ pub fn merge(edit state: State, id: Name, commit: Name, now: Moment) {
 
   reported = complete_survey(state, id)
   compared = compare(state, renames, reported)
-  found = verdict.judge(compared, state.modules.all().to_map(), now)
+  found = verdict.judge(compared, state.built_head, state.modules.all().to_map(), now)
   if not found.passes() {
     fail error.conflict("A module has no room for the new warnings.", code: "over_allowance")
   }

@@ -7,15 +7,29 @@ import ./names { Name }
 pub data Charge { introduced: Size, fixed: Size, room: Int }
 
 // There's a charge for each module in which the change adds or fixes something.
-pub data Verdict { charges: Map<Name, Charge>, introduced: List<Entry> }
+pub data Verdict {
+  charges: Map<Name, Charge>,
+  introduced: List<Entry>,
+  built_base: List<Name> = [],  // The platforms that built the change's base. Older data has none.
+}
+
+// If only newly added platforms give a warning, it may have been there before the change.
+pub fn Verdict.may_be_old(self, entry: Entry) -> Bool {
+  not @built_base.is_empty() and entry.platforms.all(platform => not @built_base.has(platform))
+}
 
 // A change's fixes don't pay for its new warnings, or the total would never shrink.
 pub fn Charge.fits(self) -> Bool { @introduced <= @room }
 
 pub fn Verdict.passes(self) -> Bool { @charges.all((_, charge) => charge.fits()) }
 
-pub fn judge(compared: Comparison, modules: Map<Name, Module>, now: Moment) -> Verdict {
-  claim result.introduced == compared.introduced
+pub fn judge(
+  compared: Comparison,
+  built_base: [Name],
+  modules: Map<Name, Module>,
+  now: Moment,
+) -> Verdict {
+  claim result.introduced == compared.introduced and result.built_base == built_base
   claim result.passes()
     == every name, entry in modules { charged(compared.introduced, name) <= entry.budget.room(now) }
 
@@ -56,5 +70,5 @@ pub fn judge(compared: Comparison, modules: Map<Name, Module>, now: Moment) -> V
     if not charges.has(name) { charged(compared.introduced, name) == 0 }
   }
 
-  Verdict { charges, introduced: compared.introduced }
+  Verdict { charges, introduced: compared.introduced, built_base }
 }

@@ -41,8 +41,8 @@ pub type Progress = missing | failed | built
 pub data ChargeView { name: Name, introduced: Int, fixed: Int, room: Int, fits: Bool }
 ChargeView is Json { name as "module" }
 
-// With no verdict, `charges` and `introduced` are left out, since empty lists would look like a
-// clean build.
+// With no verdict, the last three fields are left out, since empty ones would look like a clean
+// build.
 pub data ChangeView is Json {
   id: Name,
   author: Name,
@@ -52,6 +52,7 @@ pub data ChangeView is Json {
   platforms: Map<Text, Progress>? = none,
   charges: List<ChargeView>? = none,
   introduced: List<WarningView>? = none,
+  withheld: Int? = none,  // How many introduced warnings this caller isn't shown.
 }
 
 // Someone else's change gets 404, as if it didn't exist.
@@ -60,12 +61,14 @@ pub fn change_for(state: State, caller: Str, rank: Int, id: Name, now: Moment) -
     == (state.changes.row(id) is some(change)
       and (rank >= 1 or caller == "contributor:{change.author}"))
 
-  // It shows the warnings that the change introduced, and no others.
+  // It shows the introduced warnings that are for this caller and no others, and counts the rest.
   claim if succeeds {
     if shown_verdict(state, id, now) is some(found) {
-      result.introduced == found.introduced.map(entry => warning_view(entry))
+      result.introduced == shown_to(rank, found).map(entry => warning_view(entry))
+        and result.withheld is some(count)
+        and count == found.introduced.size - shown_to(rank, found).size
     } else {
-      result.introduced is none and result.charges is none
+      result.introduced is none and result.charges is none and result.withheld is none
     }
   }
 
@@ -76,7 +79,16 @@ pub fn change_for(state: State, caller: Str, rank: Int, id: Name, now: Moment) -
 
   change = state.changes.get(id) else fail error.not_found()
   if not access.may_see(caller, rank, change) { fail error.not_found() }
-  change_view(state, id, change, now)
+  change_view(state, rank, id, change, now)
+}
+
+// A contributor gets those that a platform which built the base gives, if it's known which did.
+spec fn shown_to(rank: Int, found: Verdict) -> [Entry] {
+  found.introduced.filter(entry => {
+    rank >= 1
+      or found.built_base.is_empty()
+      or entry.platforms.any(platform => found.built_base.has(platform))
+  })
 }
 
 spec fn shown_verdict(state: State, id: Name, now: Moment) -> Verdict? {
@@ -88,7 +100,7 @@ spec fn shown_verdict(state: State, id: Name, now: Moment) -> Verdict? {
   }
 }
 
-fn change_view(state: State, id: Name, change: Change, now: Moment) -> ChangeView {
+fn change_view(state: State, rank: Int, id: Name, change: Change, now: Moment) -> ChangeView {
   Change { author, base, commit, stage } = change
   var view = ChangeView { id, author, base, commit, status: :waiting }
   match stage {
@@ -99,13 +111,13 @@ fn change_view(state: State, id: Name, change: Change, now: Moment) -> ChangeVie
       if base is none {
         if review.is_complete(state, id) { view.status = :ready }
       } else if review.verdict_on(state, id, renames, now) is some(found) {
-        view.show(if found.passes() { :passed } else { :refused }, found)
+        view.show(if found.passes() { :passed } else { :refused }, found, rank)
       }
     }
     :withdrawn => view.status = :withdrawn
     :stale => view.status = :stale
     :adopted => view.status = :adopted
-    :merged(found) => view.show(:merged, found)
+    :merged(found) => view.show(:merged, found, rank)
   }
 
   view
@@ -119,9 +131,11 @@ fn progress_of(state: State, id: Name, platform: Name) -> Progress {
   }
 }
 
-fn ChangeView.show(edit self, status: Status, found: Verdict) {
+fn ChangeView.show(edit self, status: Status, found: Verdict, rank: Int) {
+  shown = found.introduced.filter(entry => access.may_see_warning(rank, found, entry))
   @status = status
-  @introduced = found.introduced.map(entry => warning_view(entry))
+  @introduced = shown.map(entry => warning_view(entry))
+  @withheld = found.introduced.size - shown.size
   @charges = found.charges.map((name, charge) => ChargeView {
     name,
     introduced: charge.introduced,
