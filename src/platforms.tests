@@ -216,3 +216,17 @@ test "a reply has `withheld` only where it has `introduced`" {
     expect not maintainer().get("/changes/{each("v1", "v2")}").contains("withheld")
   })
 }
+
+test "an undeclared rename is followed if either platform sends the lines, whatever its name" {
+  other = each("aix", "win")
+  with_platforms([other, "linux"], () => {
+    adopt([(other, "A"), ("linux", "A")])
+    build("v2", base: "v1", [])
+    (with_lines, without) = each(("linux", other), (other, "linux"))
+    moved = Reported { ..warnings("A")[0], file: "src/b.c" }
+    _ = report(maintainer(), "v2", with_lines, [moved])
+    _ = report(maintainer(), "v2", without, [Reported { ..moved, before: [], after: [] }])
+    expect shown_to(maintainer(), "v2") == ("passed", "")
+    expect maintainer().get("/changes/v2").json_at("charges") == "[]"
+  })
+}
