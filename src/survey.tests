@@ -1,3 +1,6 @@
+import random
+import ./warning { Reported }
+
 fn unused(file: Str, line: Size, column: Size) -> Warning {
   Warning { file, line, column, message: "unused", source: "int i;", above: "", below: "" }
 }
@@ -54,4 +57,52 @@ test "a warning counts once wherever each platform keeps the file that its messa
   first = "shadows 'n' at src/lu.c:12"
   folder = each("", "../src/", "/build/mac/src/", `.\src\`)
   expect messages_found([saying(first)], [saying("shadows 'n' at {folder}lu.c:12")]) == [first]
+}
+
+// The lines that a platform sends on each side of a warning, both going outward.
+data Sides { above: List<Text>, below: List<Text> }
+
+fn Sides.warning(self) -> Warning {
+  sent = Reported { file: "a.c", line: 20, message: "unused", source: "int i;" }
+  Reported { ..sent, before: @above.reversed(), after: @below }.to_warning()
+}
+
+// Joins one report from each platform, in the order of their names.
+fn joined(sent: [Sides]) -> List<Warning> {
+  var all = Map<Name, Report>()
+  for at, sides in sent { all["p{at}"] = :built([sides.warning()]) }
+  survey = gather(all.keys(), all) else panic("all have reported")
+  survey.sightings.map(sighting => sighting.warning)
+}
+
+// Each line has this many versions, and platforms often stop within the nearest two.
+fn drawn_lines(edit rng: random.Rng, versions: Int) -> List<Text> {
+  count = rng.below(if rng.below(2) == 0 { 4 } else { 13 })
+  List.filled_by(count, at => "x{at}" + "0".repeat(rng.below(versions)))
+}
+
+fn drawn_sides(seed: u64, versions: Int) -> List<Sides> {
+  var rng = random.new(seed)
+  List.filled_by(2 + rng.below(4), _ => Sides {
+    above: drawn_lines(edit rng, versions),
+    below: drawn_lines(edit rng, versions),
+  })
+}
+
+test "a warning has all the lines that platforms agree on, whichever sent them" (seed: u64) {
+  sent = drawn_sides(seed, versions: 1)
+  above = sent.map(sides => sides.above).max_by(lines => lines.size) else panic("there are some")
+  below = sent.map(sides => sides.below).max_by(lines => lines.size) else panic("there are some")
+  expect joined(sent) == [Sides { above, below }.warning()]
+}
+
+test "a later platform's lines replace only those that they agree with" (seed: u64) {
+  sent = drawn_sides(seed, versions: 2)
+  var expected = Sides { above: [], below: [] }
+  for sides in sent {
+    if sides.above.starts_with(expected.above) { expected.above = sides.above }
+    if sides.below.starts_with(expected.below) { expected.below = sides.below }
+  }
+
+  expect joined(sent) == [expected.warning()]
 }
