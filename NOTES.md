@@ -36,8 +36,8 @@
   context lets a warning move to any file, and one on a file's first line may move to another's.
 - A warning with the same file, line, column, message and source counts once, however often and on
   however many platforms it's reported. For that, two messages are the same only if they differ in
-  nothing but the folders of the files that they name. It's fixed when no platform gives it. Its
-  surrounding lines are those from the first platform, by name, that gives it.
+  nothing but the folders of the files that they name. It's fixed when no platform gives it. A repeat
+  within one report may add to its surrounding lines, as a later platform's report may.
 - In a message, a file is a word that has a source file's ending (src/places.stet lists them), or has
   a dot and is followed by a position, such as `:12:5`, `(12,5)` or a range. A line number is such a
   position, or follows `line`, `lines`, `col`, `column` or `columns`.

@@ -65,6 +65,11 @@ side. **It has moved** if an accepted warning has the same message and source, a
 same file (after `renames`) or has the same two lines of code above it or below it. Spacing in code
 is ignored, and so are the file names and line numbers in a message, as NOTES.md defines them.
 
+Where several platforms give a warning, they're taken by name. On each side, a later platform's lines
+replace those so far if they agree with them, counting outward, and go further. So one platform's
+lines are enough. But **a rename has to be declared if the list has lines that no platform now sends,
+or the reverse.** Only the nearest two lines matter for that, and one side that matches will do.
+
 **Among copies,** the service first excuses as many warnings as it can. Which are new and which were
 fixed is then settled by preferring the closer pair of an accepted warning and a current one:
 
@@ -114,7 +119,8 @@ The proofs are about calls that return, and they take the store's word for how i
   or sent no list is never taken for a finished one.
 - Joining the reports drops no warning, counts none twice and makes none up. Two are taken for one
   only at the same file, line and column, and with the same message, unless one message has a slash
-  or a backslash. Ignoring just the folders in those is only tested.
+  or a backslash. Ignoring just the folders in those is only tested. The lines on each side of a
+  warning are from one of its reports, but which report's is only tested.
 - An accepted warning that only retired platforms gave can excuse only one that a newly added
   platform gives. On older data that can't say who built the head, every platform counts as that.
 - Each current warning is either excused by an accepted warning of its own, which it may have moved

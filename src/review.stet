@@ -41,7 +41,7 @@ pub fn verdict_on(state: State, id: Name, renames: Map<Text, Text>, now: Moment)
   }
 
   claim if result is some(found) {
-    every entry in found.introduced { state.has_reported(id, entry.warning) }
+    every entry in found.introduced { state.has_reported_parts(id, entry.warning) }
   }
 
   claim if result is some(found) {
@@ -273,7 +273,7 @@ fn survey_of(state: State, id: Name) -> Survey? {
 
   claim if result is some(found) {
     found.has_no_repeats()
-      and every sighting in found.sightings { state.has_reported(id, sighting.warning) }
+      and every sighting in found.sightings { state.has_reported_parts(id, sighting.warning) }
   }
 
   claim if result is some(found) {

@@ -10,7 +10,7 @@ import ./modules { Module }
 import ./names { Name }
 import ./survey { Report, warnings_in }
 import ./verdict { Charge }
-import ./warning { Warning }
+import ./warning { Part, Warning }
 
 // The roles that a maintainer can issue a token for. A higher rank may do all that a lower one may.
 pub table Role | rank: Int {
@@ -88,6 +88,16 @@ pub spec fn State.has_all_reports(self, id: Name) -> Bool {
 pub spec fn State.has_reported(self, id: Name, warning: Warning) -> Bool {
   any platform: Name {
     @platforms.row(platform) is not none and warnings_in(@reports.row((id, platform))).has(warning)
+  }
+}
+
+// Each part of the warning was reported at its spot, though perhaps by different platforms.
+pub spec fn State.has_reported_parts(self, id: Name, warning: Warning) -> Bool {
+  every part: Part {
+    any platform: Name {
+      @platforms.row(platform) is not none
+        and warning.has_part_from(part, warnings_in(@reports.row((id, platform))))
+    }
   }
 }
 

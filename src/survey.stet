@@ -1,6 +1,6 @@
 // Joins the platforms' reports on a change into one list of its warnings.
 import ./names { Name }
-import ./warning { Spot, Warning }
+import ./warning { Part, Spot, Warning }
 
 // A build that failed may have stopped early, so whatever it saw isn't kept.
 pub type Report = built(List<Warning>) | failed
@@ -40,7 +40,11 @@ spec fn Sighting.covers(self, platform: Name, warning: Warning) -> Bool {
 }
 
 spec fn Sighting.comes_from(self, platforms: [Name], reports: Map<Name, Report>) -> Bool {
-  any platform in @platforms { warnings_in(reports.get(platform)).has(@warning) }
+  every part: Part {
+    any platform in @platforms {
+      @warning.has_part_from(part, warnings_in(reports.get(platform)))
+    }
+  }
     and every platform in @platforms {
       platforms.has(platform)
         and any warning in warnings_in(reports.get(platform)) { @covers(platform, warning) }
@@ -78,6 +82,7 @@ pub fn gather(platforms: [Name], reports: Map<Name, Report>) -> Survey? {
 }
 
 fn add_sightings(edit by_spot: Map<Spot, Sighting>, platform: Name, warnings: [Warning]) {
+  proved require every spot, sighting in by_spot { sighting.warning.spot() == spot }
   claim every spot, sighting in by_spot {
     sighting.grew_from((old by_spot).get(spot), spot, platform, warnings)
   }
@@ -99,11 +104,13 @@ fn add_sightings(edit by_spot: Map<Spot, Sighting>, platform: Name, warnings: [W
 
     edit sighting =
       by_spot.get_or_insert_by(warning.spot(), () => Sighting { warning, platforms: [] })
+    if sighting.platforms.size > 0 { sighting.warning.widen(warning) }
     _ = sighting.platforms.push_unique(platform)
   }
 }
 
-// It's as it was, or else this platform gave a warning at its spot and was added.
+// It's as it was, or else this platform gave a warning at its spot and was added, perhaps with its
+// lines.
 spec fn Sighting.grew_from(
   self,
   before: Sighting?,
@@ -112,11 +119,17 @@ spec fn Sighting.grew_from(
   warnings: [Warning],
 ) -> Bool {
   if before is some(was) {
-    @warning == was.warning
-      and (@platforms == was.platforms
-        or (@platforms == was.platforms + [platform]
-          and any warning in warnings { warning.spot() == spot }))
+    self == was
+      or (@warning.spot() == was.warning.spot()
+        and @platforms.has(platform)
+        and (@platforms == was.platforms or @platforms == was.platforms + [platform])
+        and any warning in warnings { warning.spot() == spot }
+        and every part: Part {
+          @warning.shares(part, was.warning) or @warning.has_part_from(part, warnings)
+        })
   } else {
-    warnings.has(@warning) and @warning.spot() == spot and @platforms == [platform]
+    @warning.spot() == spot
+      and @platforms == [platform]
+      and every part: Part { @warning.has_part_from(part, warnings) }
   }
 }

@@ -74,6 +74,45 @@ pub fn Warning.lines_below(self) -> List<LineHash> {
   @below.words().map(line => hash_of(line)) + @further_below
 }
 
+// On each side, takes the other's lines if they agree with these, counting outward, and go further.
+pub fn Warning.widen(edit self, other: Warning) {
+  claim @shares(:core, old self) and @spot() == (old self).spot()
+  claim every part: Part { @shares(part, old self) or @shares(part, other) }
+
+  if goes_further(other.lines_above(), @lines_above()) {
+    @above = other.above
+    @further_above = other.further_above
+  }
+
+  if goes_further(other.lines_below(), @lines_below()) {
+    @below = other.below
+    @further_below = other.further_below
+  }
+}
+
+fn goes_further(lines: [LineHash], so_far: [LineHash]) -> Bool {
+  lines.size > so_far.size and lines.starts_with(so_far)
+}
+
+// Each of these may come from a different report. The core is all but the surrounding lines.
+pub type Part = core | lines_above | lines_below
+
+pub spec fn Warning.shares(self, part: Part, other: Warning) -> Bool {
+  match part {
+    :core => @file == other.file
+      and @line == other.line
+      and @column == other.column
+      and @message == other.message
+      and @source == other.source
+    :lines_above => @above == other.above and @further_above == other.further_above
+    :lines_below => @below == other.below and @further_below == other.further_below
+  }
+}
+
+pub spec fn Warning.has_part_from(self, part: Part, reported: [Warning]) -> Bool {
+  any sent in reported { sent.spot() == @spot() and @shares(part, sent) }
+}
+
 // What the warning says, and about which code, with nothing that depends on where that code is.
 pub fn Warning.signature(self) -> Text {
   code = without_spaces(@source)
