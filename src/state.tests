@@ -42,7 +42,7 @@ fn State.merge_v2(edit self, fixed: Size, introduced: Size) {
 // The module lu has two warnings and a spare place, and qr has just a spare place. Both platforms
 // have built the change v2.
 fn adopted() -> State {
-  var state = State { head: "v1" }
+  var state = State { head: "v1", built_head: ["linux", "mac"] }
   state.set_lu(limit: 3, warnings: 2)
   state.set_budget("qr", Budget { limit: 1 })
   state.open("v2")
@@ -184,4 +184,51 @@ test "a change that lands leaves no other open" {
   before.open("v3")
   expect broken_rule(before, builder_rank, state => state.merge_v2(fixed: 0, introduced: 0))
     == "a change that lands leaves no other open"
+}
+
+const only_by_landing = "the accepted list changes only when a change lands, or by forgetting"
+
+// vax and vms are retired. Each of lu's warnings has a message of its own.
+fn with_retired_platforms() -> State {
+  var state = adopted()
+  givers: List<List<Name>> = [["linux"], ["linux", "vax"], ["vax"], ["vms"]]
+  state.set_lu(limit: givers.size, warnings: givers.size)
+  state.edit_lu(entries => {
+    for at, platforms in givers {
+      entries[at].platforms = platforms
+      entries[at].warning.message = "m{at}"
+    }
+  })
+
+  state
+}
+
+// The allowance follows the list, so that no other rule is broken.
+fn State.edit_lu(edit self, make_edit: fn(edit List<Entry>)) {
+  var entries = accepted.load(@accepted)
+  make_edit(edit entries)
+  @set_budget("lu", Budget { limit: entries.size, warnings: entries.size })
+  accepted.save(edit @accepted, entries)
+}
+
+type Tampering = copy_warning | reword | move | edit_lines | add_platform | drop_platform | drop
+
+fn Tampering.apply(self, edit entries: List<Entry>) {
+  last = entries.size - 1
+  match self {
+    :copy_warning => entries[last].warning = entries[0].warning
+    :reword => entries[last].warning.message = "other"
+    :move => entries[last].warning.file = "moved.c"
+    :edit_lines => entries[last].warning.further_above = [1]
+    :add_platform => entries[last].platforms.push("mac")
+    :drop_platform => _ = entries[1].platforms.pop()
+    :drop => _ = entries.remove(0)
+  }
+}
+
+test "the accepted list can't be edited, even if each module's count is right" {
+  tampering = each(Tampering.all)
+  expect broken_rule(with_retired_platforms(), maintainer_rank, state => {
+    state.edit_lu(entries => tampering.apply(edit entries))
+  }) == only_by_landing
 }
