@@ -21,6 +21,8 @@
     warning that another platform gave.
 12. A warning that only retired platforms gave never excuses one that no newly added platform gives.
 13. A warning that's withheld from a contributor is still charged.
+14. The accepted list changes only when a change lands, or by forgetting, which adds and rewrites no
+    warning.
 
 ## Other rules that a user would notice
 - An allowance is the most warnings that a module may have: those it inherited, plus a few spare

@@ -153,6 +153,9 @@ no longer counts as having built the head.
   doesn't raise it for any later time.
 - Each module's count of warnings changes by as much as its share of the accepted list.
 - A change lands only if every platform has built it, and it leaves no other open.
+- The accepted list changes only when an open change lands, or by forgetting one platform as above,
+  which adds and rewrites no warning. Which warnings a landing puts on the list is proved of the merge
+  and the adoption, and not of another route that lands a change.
 
 **A contributor** is shown a change exactly when they're its author, and then just the warnings that
 its verdict calls introduced, which all come from its own reports. Of those, just the ones that only

@@ -6,6 +6,7 @@ import ./accepted { listed }
 import ./budget { Budget }
 import ./change { Change, Stage }
 import ./comparison { charged, Entry }
+import ./forgetting { survivors }
 import ./modules { Module }
 import ./names { Name }
 import ./survey { Report, warnings_in }
@@ -204,6 +205,20 @@ pub State is saved_state.Stored {
 
     kept_none_open = tx.keeps_rule("a change that lands leaves no other open", none_left_open)
     proved require kept_none_open
+
+    // This check works out which change or platform it was, so again the prover has other words.
+    tx.guard_rule(
+      "the accepted list changes only when a change lands, or by forgetting",
+      explains_list(before, after),
+    )
+
+    proved require tx.skips_proof
+      or identical(after.accepted, before.accepted)
+      or any id: Name { before.is_open(id) and has_landed(changes.row(id)) }
+      or any platform: Name {
+        before.may_forget(platform)
+          and is_permutation(listed(after.accepted), survivors(listed(before.accepted), platform))
+      }
   }
 }
 
@@ -241,6 +256,28 @@ fn charges_follow_list(before: State, after: State) -> Bool {
   })
 
   uncharged.all((_, count) => count == 0)
+}
+
+fn explains_list(before: State, after: State) -> Bool {
+  is_unchanged = after.accepted.all_changes(before.accepted, (_, was, now) => was == now)
+  none_landed = after.changes.all_changes(before.changes, (_, was, now) => {
+    was?.stage is not some(:open(_)) or not has_landed(now)
+  })
+
+  is_unchanged or not none_landed or is_forgetting(before, after)
+}
+
+// One platform is gone from the list, it could be forgotten, and nothing else has changed there.
+fn is_forgetting(before: State, after: State) -> Bool {
+  (was, now) = (accepted.load(before.accepted), accepted.load(after.accepted))
+  [gone] = platforms_of(was).difference(platforms_of(now)).keys() else return false
+  before.may_forget(gone) and now == forgetting.take_off(was, gone).0
+}
+
+fn platforms_of(entries: [Entry]) -> Set<Name> {
+  var platforms = Set<Name>()
+  for entry in entries { platforms.extend(entry.platforms) }
+  platforms
 }
 
 fn State.is_built_everywhere(self, id: Name) -> Bool {

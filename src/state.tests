@@ -1,6 +1,7 @@
 // These tests break each rule in `State.rules` on purpose. The routes never do, so nothing else
 // would notice if a rule were weakened or removed.
 import ./budget { Waiver }
+import ./review
 import ./verdict { Verdict }
 import ./warning { Warning }
 
@@ -96,7 +97,11 @@ test "the accepted list is never started again" {
 }
 
 test "warnings are added only within the allowance" {
-  expect broken_by(maintainer_rank, state => state.set_lu(limit: 3, warnings: 3)) is none
+  expect broken_by(maintainer_rank, state => {
+    state.set_lu(limit: 3, warnings: 3)
+    state.merge_v2(fixed: 0, introduced: 1)
+  }) is none
+
   expect broken_by(maintainer_rank, state => state.set_lu(limit: 3, warnings: 4))
     == "warnings are added only within the allowance"
 }
@@ -105,6 +110,7 @@ test "each module is charged with its own warnings, even if the total is right" 
   expect broken_by(builder_rank, state => {
     state.accepted.remove("lu.c")
     state.set_file("moved.c", ["lu", "lu"])
+    state.merge_v2(fixed: 0, introduced: 0)
   }) is none
 
   rule = "each module is charged with its accepted warnings"
@@ -114,7 +120,11 @@ test "each module is charged with its own warnings, even if the total is right" 
 }
 
 test "a fix never makes room" {
-  expect broken_by(builder_rank, state => state.set_lu(limit: 2, warnings: 1)) is none
+  expect broken_by(builder_rank, state => {
+    state.set_lu(limit: 2, warnings: 1)
+    state.merge_v2(fixed: 1, introduced: 0)
+  }) is none
+
   expect broken_by(maintainer_rank, state => state.set_lu(limit: 3, warnings: 1))
     == "a fix never makes room for a new warning"
 }
@@ -122,8 +132,11 @@ test "a fix never makes room" {
 test "nor does a fix make room for a later time" {
   var before = adopted()
   before.set_lu(3, 4, [waiver(1, lasting: 1h), waiver(1, lasting: 2h)])
-  expect broken_rule(before, builder_rank, state => state.set_lu(3, 3, [waiver(1, lasting: 1h)]))
-    is none
+  expect broken_rule(before, builder_rank, state => {
+    state.set_lu(3, 3, [waiver(1, lasting: 1h)])
+    state.merge_v2(fixed: 1, introduced: 0)
+  }) is none
+
   expect broken_rule(before, builder_rank, state => state.set_lu(3, 3, [waiver(1, lasting: 2h)]))
     == "a fix never makes room for a new warning"
 }
@@ -230,5 +243,32 @@ test "the accepted list can't be edited, even if each module's count is right" {
   tampering = each(Tampering.all)
   expect broken_rule(with_retired_platforms(), maintainer_rank, state => {
     state.edit_lu(entries => tampering.apply(edit entries))
+  }) == only_by_landing
+}
+
+test "forgetting may change the list, but nothing else may come with it" {
+  before = with_retired_platforms()
+  expect broken_rule(before, maintainer_rank, state => {
+    _ = review.forget(edit state, "vax", Moment.epoch())
+  }) is none
+
+  tampering = each(Tampering.all)
+  expect broken_rule(before, maintainer_rank, state => {
+    _ = review.forget(edit state, "vax", Moment.epoch())
+    state.edit_lu(entries => tampering.apply(edit entries))
+  }) == only_by_landing
+}
+
+test "no route may forget a platform while it's listed, none is, or any is newly added" {
+  var before = with_retired_platforms()
+  before.built_head.push("vax")
+  match each("listed", "none", "newly added") {
+    "listed" => before.platforms.put("vax", Platform {})
+    "none" => before.platforms.clear()
+    else => before.platforms.put("aix", Platform {})
+  }
+
+  expect broken_rule(before, maintainer_rank, state => {
+    state.edit_lu(entries => { entries = forgetting.take_off(entries, "vax").0 })
   }) == only_by_landing
 }
