@@ -1,6 +1,7 @@
 // Runs the largest change that the limits allow through the built server: 16 platforms with 12,500
 // warnings each, no two of them alike, with nearly 32 MiB of text and ten lines on each side. Then
-// it renames every file, fixes one warning, and checks that the merge outlasts a kill.
+// it renames every file, fixes one warning, checks that the merge outlasts a kill, and forgets a
+// platform.
 import exec
 import json { Json }
 import settings
@@ -103,6 +104,13 @@ fn main() {
   left = platform_count * warnings_each - 1
   if api.get_json<Modules>("/modules").modules != [Standing { warnings: left, allowance: left }] {
     panic("the merge is lost")
+  }
+
+  send(api, "DELETE", "/platforms/p1", "", 204)
+  send(api, "POST", "/platforms/p1/forget", "", 200)
+  rest = left - warnings_each
+  if api.get_json<Modules>("/modules").modules != [Standing { warnings: rest, allowance: rest }] {
+    panic("the platform's warnings weren't settled")
   }
 
   if exec.stop(server, :term, 10s) is not :exited(0) { panic("the server didn't stop cleanly") }
