@@ -4,6 +4,9 @@
 - **Which platforms are newly added, on older data that can't say who built the head?** For matching
   and forgetting, all of them until the first merge, since any may be a successor that has yet to
   inherit. So until then a retired platform's warning may excuse anyone's, and forgetting gets 409.
+- **Should a retired platform's warnings excuse anyone's once it's listed again?** They do, since it's
+  no longer retired. So a warning that was fixed while it was away can come back free, in the first
+  change that's merged after its return. Forgetting it before it's listed again prevents that.
 
 ## Rules that must always hold
 1. A warning that merely moved is never counted as new.
@@ -68,7 +71,8 @@
 - A retired platform's warnings stay accepted and follow declared renames. They can't be fixed until
   it reports again or is forgotten.
 - Forgetting a platform again, or an unknown one, removes 0, unless it gets 409 as any other would.
-  A merged change's verdict still names a forgotten platform. If that's listed again, it's newly added.
+  A merged change's verdict still names a forgotten platform. If that's listed again, it's newly
+  added. One that was only retired isn't, unless a change was merged without it.
 - A change's id is never reused. Opening an open change again with the same details is harmless.
 - Merging a change twice gets 409, unless both requests have the same `idempotency-key`.
 - A stale or withdrawn change's reports are dropped, so it shows no warnings. A merged one keeps its

@@ -86,7 +86,8 @@ saved with fewer lines gains them at the next merge, from that change's reports.
 
 A change's reports may have 200,000 warnings and 32 MiB of text together, not counting lines beyond
 the two nearest on each side. One request may have 16 MiB in all. Merging that many takes about 3
-seconds and 1 GB, and merging 5,000 takes under 0.1 seconds.
+seconds and 1 GB, and merging 5,000 takes under 0.1 seconds. If all 200,000 are alike and some are a
+retired platform's, a verdict has been measured at up to 10 seconds, or 2.2 GB.
 
 ## Adding and replacing platforms
 
@@ -173,6 +174,8 @@ verdict. The proof says nothing of timing, and trusts the handler to pass the re
 - That no other pairing excuses more warnings, with or without further lines, and which of several
   copies is called new or fixed.
 - Finding a file's module, and which listed platforms an accepted warning is said to come from.
+- That a change which edits nothing shows its author none of a new platform's copies or their
+  originals, where the platforms send the same lines.
 - Signing in, which routes need a maintainer, and reading requests and writing replies, including
   the charges that are shown.
 - That the routes accept what they should without a panic, including races, crashes, a failing disk

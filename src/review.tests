@@ -176,9 +176,7 @@ fn most_excused(olds: [Entry], currents: [Entry]) -> Int {
   best
 }
 
-test "a retired platform's warnings excuse as many of a newly added one's as they can, and no others" (
-  seed: u64,
-) {
+test "retired platforms' warnings excuse all they can of a new one's, and no others" (seed: u64) {
   var rng = random.new(seed)
   for _ in 0..10 {
     olds = drawn_entries(edit rng, 7, "linux", "vax")
