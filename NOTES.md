@@ -1,12 +1,7 @@
 # Notes
 
 ## Open questions about the spec
-- **Which platforms are newly added, on older data that can't say who built the head?** For matching
-  and forgetting, all of them until the first merge, since any may be a successor that has yet to
-  inherit. So until then a retired platform's warning may excuse anyone's, and forgetting gets 409.
-- **Should a retired platform's warnings excuse anyone's once it's listed again?** They do, since it's
-  no longer retired. So a warning that was fixed while it was away can come back free, in the first
-  change that's merged after its return. Forgetting it before it's listed again prevents that.
+None.
 
 ## Rules that must always hold
 1. A warning that merely moved is never counted as new.
@@ -19,13 +14,16 @@
 7. When the further lines tell a moved warning from its copy, the copy is the one shown and charged.
 8. Further lines never change how many warnings a change introduces in all.
 9. No reported warning is left out of a verdict, and each accepted one is charged to one module.
-10. When a change lands, every other open change becomes stale.
+10. Only a change on the head is ever merged, so no fix lowers an allowance twice.
 11. Forgetting a platform never raises an allowance or makes room, now or later, and never removes a
     warning that another platform gave.
 12. A warning that only retired platforms gave never excuses one that no newly added platform gives.
 13. A warning that's withheld from a contributor is still charged.
 14. The accepted list changes only when a change lands, or by forgetting, which adds and rewrites no
     warning.
+15. While a change stays open, merging another never alters which warnings it introduces or fixes, or
+    which are withheld.
+16. An earlier base keeps the list and the platforms that it last had as the head.
 
 ## Other rules that a user would notice
 - An allowance is the most warnings that a module may have: those it inherited, plus a few spare
@@ -73,7 +71,20 @@
 - Forgetting a platform again, or an unknown one, removes 0, unless it gets 409 as any other would.
   A merged change's verdict still names a forgotten platform. If that's listed again, it's newly
   added. One that was only retired isn't, unless a change was merged without it.
-- A change's id is never reused. Opening an open change again with the same details is harmless.
+- A retired platform that's listed again is no longer retired, so its warnings may excuse anyone's. One
+  that was fixed while it was away can come back free, in the first change that's merged after its
+  return. Forgetting it before it's listed again prevents that.
+- On a base from older data that can't say who built it, every platform counts as newly added for
+  matching, so a retired platform's warning may excuse anyone's. Forgetting gets 409 while that base
+  is the head, and `GET /bases` shows no `platforms` for it.
+- The adoption and each merge make a base, and the latest 20 are kept. A change may be opened on any
+  of them, and takes the latest that has its `base` as a name. It's judged against that base's list
+  and platforms, with the present listed platforms, module paths, waivers and room.
+- The adoption makes the other first changes stale. A merge makes a change stale if its base is no
+  longer kept, or to leave at most 100 open on earlier bases, taking the oldest base first and then
+  ids in byte order.
+- A change's id is never reused. Opening an open change again with the same details is harmless, even
+  at a limit on open changes, and leaves it on its own base.
 - Merging a change twice gets 409, unless both requests have the same `idempotency-key`.
 - A stale or withdrawn change's reports are dropped, so it shows no warnings. A merged one keeps its
   verdict.
