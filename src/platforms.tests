@@ -1,60 +1,13 @@
 // Runs the server while platforms differ, arrive and leave.
 import tasks
-import server/scenarios { Reply, TestClient, kill, start }
-import ./main
+import server/scenarios { TestClient, kill, start }
+import ./letters {
+  add, adopt, build, forget, land, retire, shown_to, warnings, with_platforms, withheld_from,
+}
 import ./scenes { grant_waiver, issue_token, maintainer, merge, open_change, report, standing }
 import ./warning { Reported }
 
 with scenarios
-
-// The module m has the folder src, and no spare places.
-fn with_platforms(platforms: [Str], scene: fn()) {
-  scenarios.run(main.main, settings: scenes.settings, () => {
-    _ = maintainer().put("/modules/m", `{"paths":["src"]}`)
-    for platform in platforms { add(platform) }
-    scene()
-  })
-}
-
-fn add(platform: Str) {
-  expect maintainer().put("/platforms/{platform}", "").status() == 200
-}
-
-fn retire(platform: Str) {
-  expect maintainer().delete("/platforms/{platform}").status() == 204
-}
-
-fn forget(platform: Str) -> Reply { maintainer().post("/platforms/{platform}/forget", "") }
-
-// Each letter stands for a warning with its own message, source and lines.
-fn warnings(letters: Str) -> List<Reported> {
-  letters.char_list().map(letter => Reported {
-    file: "src/a.c",
-    line: 10 * Int(letter),
-    message: "{letter}",
-    source: "int {letter};",
-    before: ["first({letter});", "second({letter});"],
-    after: ["third({letter});", "fourth({letter});"],
-  })
-}
-
-// Opens a change of ann's, in which each platform gives its letters' warnings.
-fn build(id: Str, base: Text?, given: [(Str, Str)]) {
-  expect open_change(maintainer(), id, base).status() == 201
-  for (platform, letters) in given {
-    expect report(maintainer(), id, platform, warnings(letters)).status() == 204
-  }
-}
-
-fn adopt(given: [(Str, Str)]) {
-  build("v1", base: none, given)
-  expect maintainer().post("/changes/v1/adopt", "").status() == 204
-}
-
-fn land(id: Str, base: Text, given: [(Str, Str)]) {
-  build(id, base, given)
-  expect merge(maintainer(), id).status() == 204
-}
 
 // gcc14 has inherited A, B and C from gcc12, and then A and B were fixed in v3.
 fn with_replaced_compiler(scene: fn()) {
@@ -152,14 +105,6 @@ test "whatever fails, forgetting is kept once it's acknowledged, and never count
   })
 }
 
-// The change's status, and the letters of the warnings that this caller is shown.
-fn shown_to(caller: TestClient, id: Str) -> (Text, Text) {
-  reply = caller.get("/changes/{id}")
-  letters =
-    List.filled_by(reply.int_at("introduced.size"), at => reply.text_at("introduced.{at}.message"))
-  (reply.text_at("status"), letters.join(""))
-}
-
 test "a fixed warning doesn't come back free while a platform is newly added" {
   with_replaced_compiler(() => {
     add("mac")
@@ -170,10 +115,6 @@ test "a fixed warning doesn't come back free while a platform is newly added" {
     build("v5", base: "v3", [("gcc14", "AC"), ("mac", "A")])
     expect shown_to(maintainer(), "v5") == ("passed", "")
   })
-}
-
-fn withheld_from(caller: TestClient, id: Str) -> Int {
-  caller.get("/changes/{id}").int_at("withheld")
 }
 
 test "what only a newly added platform gives is charged, but never shown to the contributor" {
