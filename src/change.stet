@@ -4,7 +4,13 @@ import ./verdict { Verdict }
 
 // One commit, built on one base. A new push or a rebuild on another base is a new change, so a late
 // report can never be taken for a report on other code. The first change has no base.
-pub data Change { author: Name, base: Name?, commit: Name, stage: Stage }
+pub data Change {
+  author: Name,
+  base: Name?,
+  base_number: Size = 0,  // On older data, the head and each open change have the number 0.
+  commit: Name,
+  stage: Stage,
+}
 
 pub type Stage =
   | open(Map<Text, Text>)  // It has the new path of each file that it renames.

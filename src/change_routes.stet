@@ -46,7 +46,7 @@ fn open(builder: Builder, request: Request, id: Name, proposal: Proposal) -> Res
   proposed = proposal.to_change()
   database.write(request, builder.caller, (state, _) => {
     if state.changes.get(id) is some(known) {
-      if known == proposed { return http.empty(204) }
+      if known == (Change { ..proposed, base_number: known.base_number }) { return http.empty(204) }
       fail error.conflict("That id belongs to another change, or a closed one.", code: "id_taken")
     }
 
@@ -58,7 +58,7 @@ fn open(builder: Builder, request: Request, id: Name, proposal: Proposal) -> Res
       fail error.conflict("Withdraw some changes first.", code: "too_many_changes")
     }
 
-    state.changes.insert(id, proposed)
+    state.changes.insert(id, Change { ..proposed, base_number: state.bases.head_number })
     http.empty(201)
   })
 }

@@ -8,6 +8,7 @@ import server/config
 import server/http
 import server/saved_state
 import ./access
+import ./base_routes
 import ./change_routes
 import ./contributor_routes
 import ./module_routes
@@ -25,6 +26,7 @@ fn add_routes(edit router: http.Router<Text>) {
   token_routes.add_routes(edit router)
   platform_routes.add_routes(edit router)
   module_routes.add_routes(edit router)
+  base_routes.add_routes(edit router)
   change_routes.add_routes(edit router)
   review_routes.add_routes(edit router)
   contributor_routes.add_routes(edit router)

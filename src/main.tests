@@ -416,6 +416,7 @@ test "each route refuses the roles that may not use it" {
       "GET /platforms",
       "GET /modules",
       "GET /warnings",
+      "GET /bases",
       "PUT /changes/v2",
       "DELETE /changes/v1",
       "PUT /changes/v1/reports/mac",
@@ -445,6 +446,7 @@ fn customer(contributor: TestClient, ci: TestClient) -> Customer {
       "/platforms/*",
       "/modules/*",
       "/warnings",
+      "/bases",
       "PUT POST DELETE /changes/*",
     ],
   }

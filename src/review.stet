@@ -154,6 +154,7 @@ pub fn merge(edit state: State, id: Name, commit: Name, now: Moment) {
   }
 
   settle_all(edit state.modules, found.charges, now)
+  state.bases.push(state.head_base() else panic("a change has a base only after the adoption"))
   accepted.save(edit state.accepted, compared.kept + compared.introduced)
   prove every sighting in reported.sightings {
     any entry in listed(state.accepted) { entry.warning == sighting.warning }

@@ -3,6 +3,7 @@ import error
 import server/saved_state { Tx }
 import server/store
 import ./accepted { listed }
+import ./bases { Base, Bases }
 import ./budget { Budget }
 import ./change { Change, Stage }
 import ./comparison { charged, Entry }
@@ -30,11 +31,14 @@ TokenIndexes is store.Indexes<Name, Token> {
 
 pub data Platform {}
 
-pub data ChangeIndexes { stage: store.Index<Text> }
+pub data ChangeIndexes { stage: store.Index<Text>, open_on: store.Index<Int> }
 
 ChangeIndexes is store.Indexes<Name, Change> {
   fn add_keys(edit self, _id: Name, change: Change) {
-    if change.stage is :open(_) { @stage.add("open") }
+    if change.stage is :open(_) {
+      @stage.add("open")
+      @open_on.add(change.base_number)
+    }
   }
 }
 
@@ -56,6 +60,7 @@ pub type State {
   // The platforms that built that commit, unless forgotten. Older data has none until its next
   // merge.
   pub built_head: List<Name> = [],
+  pub bases: Bases = Bases(),
 }
 
 pub State is store.Tables
@@ -68,6 +73,19 @@ pub fn State.open_changes(self) -> List<Name> {
 
   @changes.all_with_key(it => it.stage, "open").keys()
 }
+
+pub fn State.open_changes_on(self, base_number: Int) -> List<Name> {
+  @changes.all_with_key(it => it.open_on, base_number).keys()
+}
+
+// Each has its number, and the newest comes first.
+pub fn State.kept_bases(self) -> List<(Int, Base)> {
+  var kept = @bases.earlier.all().to_list()
+  if @head_base() is some(head) { kept.push((@bases.head_number, head)) }
+  kept.reversed()
+}
+
+pub fn State.head_base(self) -> Base? { Base { commit: try @head, platforms: @built_head } }
 
 pub spec fn State.is_open(self, id: Name) -> Bool { @changes.row(id)?.stage is some(:open(_)) }
 
@@ -137,6 +155,7 @@ pub State is saved_state.Stored {
       head,
       accepted: _,
       built_head: _,
+      bases: _,
     } = after
 
     is_maintainer = tx.role >= maintainer_rank

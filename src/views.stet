@@ -101,7 +101,7 @@ spec fn shown_verdict(state: State, id: Name, now: Moment) -> Verdict? {
 }
 
 fn change_view(state: State, rank: Int, id: Name, change: Change, now: Moment) -> ChangeView {
-  Change { author, base, commit, stage } = change
+  Change { author, base, commit, stage, .. } = change
   var view = ChangeView { id, author, base, commit, status: :waiting }
   match stage {
     :open(renames) => {
