@@ -21,24 +21,26 @@ pub fn load(by_file: ByFile) -> List<Entry> {
   entries
 }
 
-// Writes only the files whose warnings have changed.
-pub fn save(edit by_file: ByFile, take entries: List<Entry>) {
+// Writes only the files whose warnings have changed, and returns their paths.
+pub fn save(edit by_file: ByFile, take entries: List<Entry>) -> List<Text> {
   claim is_permutation(listed(by_file), old entries)
 
   entries.sort_by_int(entry => entry.warning.line)
   spec sorted = entries
   groups = group_by_file(entries)
-  for file in by_file.all().keys() {
-    if not groups.has(file) { by_file.remove(file) }
-  }
+  var changed = by_file.all().keys().filter(file => not groups.has(file))
+  for file in changed { by_file.remove(file) }
 
   prove every file: Text { by_file.row(file) is none or groups.has(file) }
   for file, group in groups {
-    if by_file.get(file) != some(group) { by_file.put(file, group) }
+    if by_file.get(file) == some(group) { continue }
+    by_file.put(file, group)
+    changed.push(file)
   }
 
   prove every file: Text { by_file.row(file) == groups.get(file) }
   proof groups_make_the_whole(by_file.entries(), sorted)
+  changed
 }
 
 // Unlike `group_by`, this moves the entries.

@@ -1,5 +1,7 @@
 // The commits that were the head before this one, on which changes may still be built.
 import server/store
+import ./accepted { ByFile }
+import ./comparison { Entry }
 import ./names { Name }
 
 pub const max_bases = 20  // Including the head.
@@ -7,10 +9,17 @@ pub const max_bases = 20  // Including the head.
 // `platforms` are those that built it.
 pub data Base { commit: Name, platforms: List<Name> }
 
+// `entries` is none if the file wasn't on the list.
+data OldFile { entries: List<Entry>? }
+
 // Bases may share a commit's name, so they're known by number. Each merge makes the next one.
 pub type Bases {
   pub readonly head_number: Size = 0,
   pub readonly earlier: store.Table<Int, Base> = store.Table(),
+
+  // By base and file. A file that has no row is as it was on the next base, so a base only takes
+  // room for the files that changed after it.
+  old_files: store.Table<(Int, Text), OldFile> = store.Table(),
 }
 
 pub Bases is store.Tables { may edit }
@@ -22,4 +31,33 @@ pub fn Bases.push(edit self, head: Base) {
   @earlier.insert(@head_number, head)
   @head_number += 1
   @earlier.remove(@head_number - max_bases)
+  for key in @old_files.keys_in(:under(@head_number - max_bases)) { @old_files.remove(key) }
+}
+
+// Replaces the head's list, and leaves each earlier base's as it was.
+pub fn Bases.save_head(edit self, edit head: ByFile, take entries: List<Entry>) {
+  was = copy head
+  changed = accepted.save(edit head, entries)
+  if @head_number == 0 { return }
+  for file in changed {
+    key = (@head_number - 1, file)
+    if not @old_files.has(key) { @old_files.insert(key, OldFile { entries: was.get(file) }) }
+  }
+}
+
+// Works out a kept base's list from the head's.
+pub fn Bases.list_on(self, number: Int, head: ByFile) -> ByFile {
+  var by_file = copy head, restored = Set<Text>()
+  for later in number..@head_number {
+    for row in @old_files.all().under(later) {
+      (_, file) = row.key()
+      if not restored.add(file) { continue }
+      match row.value().entries {
+        some(entries) => by_file.put(file, entries)
+        none => by_file.remove(file)
+      }
+    }
+  }
+
+  by_file
 }

@@ -18,9 +18,10 @@ import ./review_routes
 import ./state { database, maintainer_rank }
 import ./token_routes
 
-// A merge may rewrite the whole accepted list, and save each new warning again in its verdict. With
-// their further lines, the largest lists take more than the store's usual 64 MiB.
-const store_options = saved_state.Options { max_change_bytes: 256 << 20 }
+// A merge may rewrite the whole accepted list, keep all of the old one for the last base, and save
+// each new warning again in its verdict. Retired platforms can make the old list any size, so only
+// the limits on a request bound what it writes.
+const store_options = saved_state.Options { max_change_bytes: system.no_limit }
 
 fn add_routes(edit router: http.Router<Text>) {
   token_routes.add_routes(edit router)

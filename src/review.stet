@@ -93,7 +93,7 @@ pub fn adopt(edit state: State, id: Name) {
   }
 
   inherit_all(edit state.modules, comparison.count_by_module(inherited))
-  accepted.save(edit state.accepted, inherited)
+  state.bases.save_head(edit state.accepted, inherited)
   advance(edit state, id, :adopted, change.commit)
 }
 
@@ -155,7 +155,7 @@ pub fn merge(edit state: State, id: Name, commit: Name, now: Moment) {
 
   settle_all(edit state.modules, found.charges, now)
   state.bases.push(state.head_base() else panic("a change has a base only after the adoption"))
-  accepted.save(edit state.accepted, compared.kept + compared.introduced)
+  state.bases.save_head(edit state.accepted, compared.kept + compared.introduced)
   prove every sighting in reported.sightings {
     any entry in listed(state.accepted) { entry.warning == sighting.warning }
   }
@@ -245,7 +245,7 @@ pub fn forget(edit state: State, platform: Name, now: Moment) -> Size {
 
   (kept, removed) = forgetting.take_off(accepted.load(state.accepted), platform)
   settle_fixes(edit state.modules, comparison.count_by_module(removed), now)
-  accepted.save(edit state.accepted, kept)
+  state.bases.save_head(edit state.accepted, kept)
 
   // If it's listed again, the list no longer has its warnings, so it has to count as newly added.
   state.built_head.retain(each => each != platform)

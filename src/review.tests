@@ -145,7 +145,7 @@ fn drawn_entries(edit rng: random.Rng, most: Int, one: Name, other: Name) -> Lis
 fn shown_with_aix(role: Role, olds: [Entry], currents: [Entry]) -> ChangeView {
   var state = State { head: "v1", built_head: ["linux"] }
   state.modules.put("other", Module { paths: [], budget: Budget { limit: 0 } })
-  accepted.save(edit state.accepted, copy olds)
+  state.bases.save_head(edit state.accepted, copy olds)
   for platform in [Name("aix"), Name("linux")] {
     state.platforms.put(platform, Platform {})
     given = currents.filter(now => now.platforms.has(platform))

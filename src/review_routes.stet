@@ -11,10 +11,16 @@ import ./views { warning_view, WarningView }
 // These go through all of the codebase's warnings.
 pub const whole_list = http.Options { cpu: 20s, memory: 2 << 30 }
 
+// These also keep the warnings that they replace, for the earlier bases.
+const two_lists = http.Options { cpu: 30s, memory: 3 << 30 }
+
 pub fn add_routes(edit router: http.Router<Text>) {
   router.with(whole_list, group => {
     group.read("GET /warnings", list_accepted)
     group.write("POST /changes/:id/adopt", adopt)
+  })
+
+  router.with(two_lists, group => {
     group.write("POST /changes/:id/merge", merge)
     group.write("POST /platforms/:name/forget", forget)
   })

@@ -221,7 +221,7 @@ fn State.edit_lu(edit self, make_edit: fn(edit List<Entry>)) {
   var entries = accepted.load(@accepted)
   make_edit(edit entries)
   @set_budget("lu", Budget { limit: entries.size, warnings: entries.size })
-  accepted.save(edit @accepted, entries)
+  @bases.save_head(edit @accepted, entries)
 }
 
 type Tampering = copy_warning | reword | move | edit_lines | add_platform | drop_platform | drop
