@@ -4,7 +4,8 @@ import ./accepted { ByFile }
 import ./comparison { Entry }
 import ./names { Name }
 
-pub const max_bases = 20  // Including the head.
+pub const max_bases = 20    // Including the head.
+pub const max_behind = 100  // How many changes may be open on earlier bases.
 
 // `platforms` are those that built it.
 pub data Base { commit: Name, platforms: List<Name> }

@@ -4,6 +4,7 @@ import json { Json }
 import server/http { Request, Response }
 import server/verbs { Verbs }
 import ./access { Builder }
+import ./bases { max_behind }
 import ./change { Change }
 import ./names { Name }
 import ./review
@@ -41,7 +42,7 @@ fn Proposal.to_change(self) -> Change {
   Change { author: @author, base: @base, commit: @commit, stage: :open(renames) }
 }
 
-// Each build machine may send this, so a repeat is harmless.
+// Each build machine may send this, so a repeat is harmless, even if a later base has that name.
 fn open(builder: Builder, request: Request, id: Name, proposal: Proposal) -> Response {
   proposed = proposal.to_change()
   database.write(request, builder.caller, (state, _) => {
@@ -50,17 +51,23 @@ fn open(builder: Builder, request: Request, id: Name, proposal: Proposal) -> Res
       fail error.conflict("That id belongs to another change, or a closed one.", code: "id_taken")
     }
 
-    if proposed.base != state.head {
-      fail error.conflict("The base isn't the last merged commit.", code: "wrong_base")
-    }
+    base_number = number_of(state, proposed.base)
+      else fail error.conflict("The base isn't one of those that are kept.", code: "wrong_base")
 
-    if state.open_changes().size >= max_open_changes {
+    if state.open_changes().size >= max_open_changes
+        or (base_number != state.bases.head_number and state.changes_behind().size >= max_behind) {
       fail error.conflict("Withdraw some changes first.", code: "too_many_changes")
     }
 
-    state.changes.insert(id, Change { ..proposed, base_number: state.bases.head_number })
+    state.changes.insert(id, Change { ..proposed, base_number })
     http.empty(201)
   })
+}
+
+// Finds the latest kept base that has this name. Only a change before the adoption may name none.
+fn number_of(state: State, commit: Name?) -> Int? {
+  if commit == state.head { return state.bases.head_number }
+  state.kept_bases().first_where(((_, base)) => base.commit == commit).map(((number, _)) => number)
 }
 
 type BuildStatus = built | failed

@@ -14,28 +14,34 @@ import ./survey { Report, Survey }
 import ./verdict { Charge, Verdict }
 import ./warning { Warning }
 
-// Returns none until every platform has built the change.
-pub fn verdict_on(state: State, id: Name, renames: Map<Text, Text>, now: Moment) -> Verdict? {
+// Judges a change against its own base. Returns none until every platform has built it.
+pub fn verdict_on(
+  state: State,
+  id: Name,
+  base_number: Int,
+  renames: Map<Text, Text>,
+  now: Moment,
+) -> Verdict? {
   claim (result is not none) == state.has_all_reports(id)
 
-  claim if result is some(found) { found.built_base == state.built_head }
+  claim if result is some(found) { found.built_base == state.built(base_number) }
 
-  // It blames the change for just those of its warnings that the stored list doesn't excuse, and
+  // It blames the change for just those of its warnings that its base's list doesn't excuse, and
   // credits it with just those that are gone.
   claim if result is some(found) {
     survey_of(state, id) is some(survey) and any pairing: Pairing {
       lists_the_unexcused(
         found.introduced,
         pairing,
-        listed(state.accepted),
+        listed(state.list_on(base_number)),
         renames,
         survey,
-        state.built_head,
+        state.built(base_number),
       )
         and every name: Name {
           (found.charges.get(name)?.introduced else 0) == charged(found.introduced, name)
             and (found.charges.get(name)?.fixed else 0)
-              == fixes_in(name, listed(state.accepted), pairing.current_of, survey)
+              == fixes_in(name, listed(state.list_on(base_number)), pairing.current_of, survey)
         }
     }
   }
@@ -50,8 +56,8 @@ pub fn verdict_on(state: State, id: Name, renames: Map<Text, Text>, now: Moment)
     }
   }
 
-  compared = compare(state, renames, try survey_of(state, id))
-  verdict.judge(compared, state.built_head, state.modules.all().to_map(), now)
+  compared = compare(state, base_number, renames, try survey_of(state, id))
+  verdict.judge(compared, state.built(base_number), state.modules.all().to_map(), now)
 }
 
 pub fn is_complete(state: State, id: Name) -> Bool { survey_of(state, id) is not none }
@@ -81,7 +87,7 @@ pub fn adopt(edit state: State, id: Name) {
 
   if state.accepted.size() > 0 { panic("nothing is accepted before the adoption") }
   found = complete_survey(state, id)
-  compared = compare(state, Map(), found)
+  compared = compare(state, state.bases.head_number, Map(), found)
   inherited = compared.introduced
 
   // With nothing accepted, nothing is kept, so every warning is among the inherited.
@@ -100,7 +106,7 @@ pub fn adopt(edit state: State, id: Name) {
 // Judges the change afresh, since a waiver or a report may have changed since it last passed.
 // `commit` is what the main branch is at afterward.
 pub fn merge(edit state: State, id: Name, commit: Name, now: Moment) {
-  // A change is merged exactly when its verdict is that it passes, and it keeps that verdict.
+  // A change is merged exactly when it's on the head and passes, and it keeps that verdict.
   claim succeeds == (passing_verdict(old state, id, now) is not none)
   claim if succeeds {
     state.changes.row(id)?.stage is some(:merged(found))
@@ -146,8 +152,13 @@ pub fn merge(edit state: State, id: Name, commit: Name, now: Moment) {
     fail error.conflict("A maintainer has to adopt the first change.", code: "not_adopted")
   }
 
+  // Nobody has built its code together with what was merged since.
+  if change.base_number != state.bases.head_number {
+    fail error.conflict("Rebuild the change on the head, under a new id.", code: "behind")
+  }
+
   reported = complete_survey(state, id)
-  compared = compare(state, renames, reported)
+  compared = compare(state, change.base_number, renames, reported)
   found = verdict.judge(compared, state.built_head, state.modules.all().to_map(), now)
   if not found.passes() {
     fail error.conflict("A module has no room for the new warnings.", code: "over_allowance")
@@ -166,7 +177,8 @@ pub fn merge(edit state: State, id: Name, commit: Name, now: Moment) {
 spec fn passing_verdict(state: State, id: Name, now: Moment) -> Verdict? {
   change = try state.changes.row(id)
   :open(renames) = change.stage else return none
-  found = try verdict_on(state, id, renames, now)
+  if change.base_number != state.bases.head_number { return none }
+  found = try verdict_on(state, id, change.base_number, renames, now)
   if change.base is not none and found.passes() { found } else { none }
 }
 
@@ -311,9 +323,10 @@ fn complete_survey(state: State, id: Name) -> Survey {
     else fail error.conflict("Not every platform has built the change.", code: "incomplete")
 }
 
-fn compare(state: State, renames: Map<Text, Text>, found: Survey) -> Comparison {
+fn compare(state: State, base_number: Int, renames: Map<Text, Text>, found: Survey) -> Comparison {
   owners = Owners(state.modules.all().to_map())
-  comparison.compare(accepted.load(state.accepted), renames, found, state.built_head, owners)
+  list = accepted.load(state.list_on(base_number))
+  comparison.compare(list, renames, found, state.built(base_number), owners)
 }
 
 fn inherit_all(edit table: store.Table<Name, Module>, counts: Map<Name, Size>) {

@@ -70,6 +70,7 @@ fn submit(edit state: State, id: Name, files: [File], renames: Map<Text, Text>) 
   state.changes.insert(id, Change {
     author: "ann",
     base: state.head,
+    base_number: state.bases.head_number,
     commit: id,
     stage: :open(renames),
   })
@@ -108,7 +109,7 @@ test "only an added warning is new, and only a deleted one lowers the allowance"
     growth = compile(files).size - count_before
     id: Name = "c{number}"
     submit(edit state, id, files, renames)
-    expect verdict_on(state, id, renames, Moment.epoch())?.introduced.size == max(growth, 0)
+    expect verdict_on(state, id, number, renames, Moment.epoch())?.introduced.size == max(growth, 0)
 
     merge(edit state, id, id, Moment.epoch())
     expect total_allowance(state) == allowance_before + min(growth, 0)

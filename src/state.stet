@@ -2,7 +2,7 @@
 import error
 import server/saved_state { Tx }
 import server/store
-import ./accepted { listed }
+import ./accepted { ByFile, listed }
 import ./bases { Base, Bases }
 import ./budget { Budget }
 import ./change { Change, Stage }
@@ -78,6 +78,11 @@ pub fn State.open_changes_on(self, base_number: Int) -> List<Name> {
   @changes.all_with_key(it => it.open_on, base_number).keys()
 }
 
+// The open changes that aren't on the head, by base with the oldest first, and then by id.
+pub fn State.changes_behind(self) -> List<Name> {
+  @changes.all_by(it => it.open_on).before(@bases.head_number).keys()
+}
+
 // Each has its number, and the newest comes first.
 pub fn State.kept_bases(self) -> List<(Int, Base)> {
   var kept = @bases.earlier.all().to_list()
@@ -86,6 +91,14 @@ pub fn State.kept_bases(self) -> List<(Int, Base)> {
 }
 
 pub fn State.head_base(self) -> Base? { Base { commit: try @head, platforms: @built_head } }
+
+pub fn State.list_on(self, base_number: Int) -> ByFile { @bases.list_on(base_number, @accepted) }
+
+// The platforms that built a kept base.
+pub fn State.built(self, base_number: Int) -> List<Name> {
+  if base_number == @bases.head_number { return @built_head }
+  @bases.earlier.get(base_number)?.platforms else panic("an open change's base is kept")
+}
 
 pub spec fn State.is_open(self, id: Name) -> Bool { @changes.row(id)?.stage is some(:open(_)) }
 

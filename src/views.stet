@@ -34,8 +34,9 @@ pub fn warning_view(entry: Entry) -> WarningView {
   }
 }
 
-// A first change is `ready` once it can be adopted.
-pub type Status = waiting | ready | passed | refused | withdrawn | stale | adopted | merged
+// A first change is `ready` once it can be adopted. One is `behind` if it would pass, but isn't on
+// the head.
+pub type Status = waiting | ready | passed | behind | refused | withdrawn | stale | adopted | merged
 pub type Progress = missing | failed | built
 
 pub data ChargeView { name: Name, introduced: Int, fixed: Int, room: Int, fits: Bool }
@@ -49,6 +50,7 @@ pub data ChangeView is Json {
   base: Name?,
   commit: Name,
   status: Status,
+  behind_by: Int? = none,  // The merges since an open change's base.
   platforms: Map<Text, Progress>? = none,
   charges: List<ChargeView>? = none,
   introduced: List<WarningView>? = none,
@@ -73,8 +75,12 @@ pub fn change_for(state: State, caller: Str, rank: Int, id: Name, now: Moment) -
   }
 
   claim if succeeds {
-    (result.status is :passed)
+    (result.status is :passed | :behind)
       == (state.is_open(id) and shown_verdict(state, id, now) is some(found) and found.passes())
+  }
+
+  claim if succeeds and result.status is :passed | :behind {
+    (result.status is :passed) == (state.changes.row(id)?.base_number == state.bases.head_number)
   }
 
   change = state.changes.get(id) else fail error.not_found()
@@ -94,14 +100,15 @@ spec fn shown_to(rank: Int, found: Verdict) -> [Entry] {
 spec fn shown_verdict(state: State, id: Name, now: Moment) -> Verdict? {
   change = try state.changes.row(id)
   match change.stage {
-    :open(renames) if change.base is not none => review.verdict_on(state, id, renames, now)
+    :open(renames) if change.base is not none =>
+      review.verdict_on(state, id, change.base_number, renames, now)
     :merged(found) => found
     else => none
   }
 }
 
 fn change_view(state: State, rank: Int, id: Name, change: Change, now: Moment) -> ChangeView {
-  Change { author, base, commit, stage, .. } = change
+  Change { author, base, base_number, commit, stage } = change
   var view = ChangeView { id, author, base, commit, status: :waiting }
   match stage {
     :open(renames) => {
@@ -110,8 +117,12 @@ fn change_view(state: State, rank: Int, id: Name, change: Change, now: Moment) -
         Map.of_pairs(platforms.map(platform => (platform, progress_of(state, id, platform))))
       if base is none {
         if review.is_complete(state, id) { view.status = :ready }
-      } else if review.verdict_on(state, id, renames, now) is some(found) {
-        view.show(if found.passes() { :passed } else { :refused }, found, rank)
+      } else {
+        behind_by = state.bases.head_number - base_number
+        view.behind_by = behind_by
+        if review.verdict_on(state, id, base_number, renames, now) is some(found) {
+          view.show(status_of(found, behind_by), found, rank)
+        }
       }
     }
     :withdrawn => view.status = :withdrawn
@@ -121,6 +132,10 @@ fn change_view(state: State, rank: Int, id: Name, change: Change, now: Moment) -
   }
 
   view
+}
+
+fn status_of(found: Verdict, behind_by: Int) -> Status {
+  if not found.passes() { :refused } else if behind_by == 0 { :passed } else { :behind }
 }
 
 fn progress_of(state: State, id: Name, platform: Name) -> Progress {
