@@ -1,7 +1,10 @@
 // Runs the server while merges make new bases, and other changes fall behind.
+import tasks
 import server/scenarios { Reply, TestClient, kill, start }
-import ./letters { add, adopt, build, forget, land, retire, shown_to, with_platforms }
-import ./scenes { issue_token, maintainer, merge, open_change, standing }
+import ./letters {
+  add, adopt, build, forget, land, retire, shown_to, warnings, with_platforms, withheld_from,
+}
+import ./scenes { grant_waiver, issue_token, maintainer, merge, open_change, report, standing }
 
 with scenarios
 
@@ -119,5 +122,152 @@ test "changes on earlier bases count toward the 1,000" {
     for base in ["v1", "v2"] {
       expect_conflict(open_change(maintainer(), "x", base), "too_many_changes")
     }
+  })
+}
+
+// m has one spare place, and each platform gives these letters on v1. The scene is given ann.
+fn with_adopted(platforms: [Str], letters: Str, scene: fn(TestClient)) {
+  with_platforms(platforms, () => {
+    _ = maintainer().put("/modules/m", `{"paths":["src"],"spare":1}`)
+    adopt(platforms.map(platform => (platform, letters)))
+    scene(issue_token("ann", "contributor"))
+  })
+}
+
+fn status(id: Str) -> Text { maintainer().get("/changes/{id}").text_at("status") }
+
+test "a change isn't blamed for what others have since fixed, or credited for what they added" {
+  with_adopted(["linux"], "ABC", ann => {
+    build("x", base: "v1", [("linux", "ABCD")])
+    expect verdict_for(ann, "x") == ("passed", "D", 0, 0)
+    land("v2", base: "v1", [("linux", "BC")])
+    expect verdict_for(ann, "x") == ("behind", "D", 0, 1)
+    expect_conflict(merge(maintainer(), "x"), "behind")
+    expect standing("m") == (2, 3, 1, 0)
+    kill()
+    start([])
+    expect verdict_for(ann, "x") == ("behind", "D", 0, 1)
+
+    land("v3", base: "v2", [("linux", "BCE")])
+    expect verdict_for(ann, "x") == ("refused", "D", 0, 2)
+    expect ann.get("/changes/x").int_at("charges.0.room") == 0
+    expect_conflict(merge(maintainer(), "x"), "behind")
+    _ = grant_waiver("m", 1, lasting: 1h)
+    expect verdict_for(ann, "x") == ("behind", "D", 0, 2)
+
+    build("y", base: "v1", [("linux", "AB")])
+    build("z", base: "v2", [("linux", "ABC")])
+    expect verdict_for(ann, "y") == ("behind", "", 1, 2)
+    expect verdict_for(ann, "z") == ("behind", "A", 0, 1)
+    expect standing("m").0 == 3
+  })
+}
+
+test "a change that's behind keeps its reports, and takes a slow platform's" {
+  with_adopted(["linux", "mac"], "A", ann => {
+    build("x", base: "v1", [("linux", "AB")])
+    _ = maintainer().put("/changes/x/reports/mac", `{"status":"failed"}`)
+    land("v2", base: "v1", [("linux", ""), ("mac", "")])
+    shown = ann.get("/changes/x")
+    expect shown.text_at("status") == "waiting" and shown.int_at("behind_by") == 1
+    expect not shown.contains("introduced")
+    expect report(maintainer(), "x", "mac", warnings("A")).status() == 204
+    expect verdict_for(ann, "x") == ("behind", "B", 0, 1)
+  })
+}
+
+test "a platform is newly added for a change if it didn't build that change's base" {
+  with_adopted(["linux"], "A", ann => {
+    build("x", base: "v1", [("linux", "AB")])
+    add("mac")
+    _ = grant_waiver("m", 2, lasting: 1h)
+    land("v2", base: "v1", [("linux", "A"), ("mac", "AC")])
+    expect status("x") == "waiting"
+    _ = report(maintainer(), "x", "mac", warnings("ABC"))
+    expect verdict_for(ann, "x") == ("behind", "B", 0, 1) and withheld_from(ann, "x") == 1
+    expect ann.get("/changes/x").int_at("charges.0.introduced") == 2
+  })
+}
+
+test "a change goes stale when its base is no longer kept" {
+  with_adopted(["linux"], "A", ann => {
+    build("x", base: "v1", [("linux", "AB")])
+    for number in 2..=20 { land("v{number}", base: "v{number - 1}", [("linux", "A")]) }
+    expect verdict_for(ann, "x") == ("behind", "B", 0, 19)
+    build("y", base: "v2", [("linux", "AB")])
+
+    land("v21", base: "v20", [("linux", "A")])
+    shown = ann.get("/changes/x")
+    expect shown.text_at("status") == "stale"
+    expect not shown.contains("behind_by") and not shown.contains("introduced")
+    expect_conflict(open_change(maintainer(), "z", base: "v1"), "wrong_base")
+    expect verdict_for(ann, "y") == ("behind", "B", 0, 19)
+  })
+}
+
+test "of bases with one name, a new change takes the latest, and an open one keeps its own" {
+  with_adopted(["linux"], "AB", ann => {
+    build("x", base: "v1", [("linux", "AB")])
+    build("fix", base: "v1", [("linux", "B")])
+    expect maintainer().post("/changes/fix/merge", `{"commit":"v1"}`).status() == 204
+    expect verdict_for(ann, "x") == ("behind", "", 0, 1)
+    expect open_change(maintainer(), "x", base: "v1").status() == 204
+    expect verdict_for(ann, "x") == ("behind", "", 0, 1)
+    expect_conflict(merge(maintainer(), "x"), "behind")
+    build("y", base: "v1", [("linux", "AB")])
+    expect verdict_for(ann, "y") == ("passed", "A", 0, 0)
+
+    land("v3", base: "v1", [("linux", "")])
+    build("z", base: "v1", [("linux", "AB")])
+    expect verdict_for(ann, "z") == ("behind", "A", 0, 1)
+  })
+}
+
+test "at most 100 changes may be open on earlier bases" {
+  with_adopted(["linux"], "A", _ => {
+    for i in reverse 0..101 { build("p{i.zero_pad(3)}", base: "v1", []) }
+    land("v2", base: "v1", [("linux", "A")])
+    for i in 0..101 {
+      expect status("p{i.zero_pad(3)}") == if i == 0 { "stale" } else { "waiting" }
+    }
+
+    expect_conflict(open_change(maintainer(), "x", base: "v1"), "too_many_changes")
+    expect open_change(maintainer(), "p001", base: "v1").status() == 204
+    build("a", base: "v2", [])
+    expect maintainer().delete("/changes/p001").status() == 204
+    build("X", base: "v1", [])
+
+    // The oldest base goes first, and in byte order a capital comes before any small letter.
+    build("A", base: "v2", [])
+    land("v3", base: "v2", [("linux", "A")])
+    expect ["A", "X", "a", "p002", "p003"].filter(id => status(id) == "stale") == ["X", "p002"]
+    expect maintainer().get("/bases").int_at("bases.2.open.size") == 98
+  })
+}
+
+test "when two changes race to merge one fix, it lowers the allowance once" {
+  with_adopted(["linux"], "AB", ann => {
+    for id in ["c0", "c1"] { build(id, base: "v1", [("linux", "B")]) }
+    statuses = simulate(only: [], () => tasks.map_index(3, i => {
+      if i < 2 { return merge(maintainer(), "c{i}").status() }
+      _ = open_change(maintainer(), "x", base: "v1")
+      report(maintainer(), "x", "linux", warnings("ABC")).status()
+    }))
+
+    expect statuses[..2].sorted() == [204, 409] and statuses[2] == 204
+    expect verdict_for(ann, if statuses[0] == 409 { "c0" } else { "c1" }) == ("behind", "", 1, 1)
+    expect verdict_for(ann, "x") == ("behind", "C", 0, 1)
+    expect standing("m") == (1, 2, 1, 0)
+  })
+}
+
+test "whatever fails during a merge, another change introduces the same warnings" {
+  with_adopted(["linux"], "AB", ann => {
+    build("x", base: "v1", [("linux", "ABC")])
+    build("v2", base: "v1", [("linux", "B")])
+    _ = simulate(() => merge(maintainer(), "v2"))
+    expect shown_to(ann, "x").1 == "C"
+    _ = merge(maintainer(), "v2")
+    expect verdict_for(ann, "x") == ("behind", "C", 0, 1)
   })
 }

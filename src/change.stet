@@ -15,6 +15,6 @@ pub data Change {
 pub type Stage =
   | open(Map<Text, Text>)  // It has the new path of each file that it renames.
   | withdrawn
-  | stale    // Another change was merged first.
+  | stale    // Another was adopted, its base was dropped, or too many fell behind.
   | adopted  // Its warnings became the first accepted list.
   | merged(Verdict)

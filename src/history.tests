@@ -41,7 +41,10 @@ fn Account.fix(edit self, warnings: Int, today: Int) {
   }
 }
 
-data Proposal { id: Text, flaws: List<Flaw>, built_on: List<Text> }
+data Base { commit: Text, platforms: List<Text>, accepted: List<Flaw> }
+
+// `base` counts the merges before the change's base.
+data Proposal { id: Text, base: Size, flaws: List<Flaw>, built_on: List<Text> }
 
 data Model {
   today: Int = 0,
@@ -50,8 +53,16 @@ data Model {
   built_head: List<Text> = [],
   accounts: Map<Text, Account> = Map.of(module_names, name => (name, Account {})),
   accepted: List<Flaw> = [],
+  earlier: List<Base> = [],
   open: List<Proposal> = [],
 }
+
+fn Model.base(self, number: Size) -> Base {
+  @earlier.get(number)
+    else Base { commit: @head else "", platforms: @built_head, accepted: @accepted }
+}
+
+fn Model.oldest_kept(self) -> Size { max(@earlier.size - 19, 0) }
 
 fn count_in(flaws: [Flaw], name: Str) -> Int { flaws.count(flaw => flaw.folder == name) }
 
@@ -73,8 +84,9 @@ fn Model.givers(self, proposal: Proposal, variable: Int) -> List<Text> {
 // The accepted warning that this variable's may have moved from. There can be two, if one came back
 // while the other was only a retired platform's, and then order decides.
 fn Model.original(self, proposal: Proposal, variable: Int) -> Flaw? {
-  has_newcomer = @givers(proposal, variable).any(platform => @is_newly_added(platform))
-  @accepted
+  base = @base(proposal.base)
+  has_newcomer = @givers(proposal, variable).any(platform => not base.platforms.has(platform))
+  base.accepted
     .filter(was => was.variable == variable)
     .filter(was => has_newcomer or was.platforms.any(platform => @platforms.has(platform)))
     .min_by(was => was.file)
@@ -86,6 +98,13 @@ fn Model.introduced(self, proposal: Proposal) -> List<Flaw> {
     .filter(flaw => flaw.platforms.size > 0 and @original(proposal, flaw.variable) is none)
 }
 
+fn Model.fixed(self, proposal: Proposal) -> Int {
+  @base(proposal.base).accepted.count(was => {
+    was.platforms.all(platform => @platforms.has(platform))
+      and (@givers(proposal, was.variable).is_empty() or @original(proposal, was.variable) != was)
+  })
+}
+
 fn Model.status(self, proposal: Proposal) -> Text {
   if @platforms.is_empty() or @platforms.any(platform => not proposal.built_on.has(platform)) {
     return "waiting"
@@ -93,10 +112,14 @@ fn Model.status(self, proposal: Proposal) -> Text {
 
   if @head is none { return "ready" }
   fits = module_names.all(name => count_in(@introduced(proposal), name) <= @standing(name).2)
-  if fits { "passed" } else { "refused" }
+  if not fits { "refused" } else if proposal.base < @earlier.size { "behind" } else { "passed" }
 }
 
 fn Model.land(edit self, proposal: Proposal) {
+  if @head is not none { @earlier.push(@base(proposal.base)) }
+  @open = @open.filter(
+    other => @head is not none and other.id != proposal.id and other.base >= @oldest_kept()
+  )
   introduced = @introduced(proposal)
   originals = proposal.flaws.filter_map(flaw => @original(proposal, flaw.variable))
   for at in reverse 0..@accepted.size {
@@ -118,7 +141,6 @@ fn Model.land(edit self, proposal: Proposal) {
   @accepted.extend(introduced)
   @head = proposal.id
   @built_head = @platforms
-  @open = []
 }
 
 fn Model.fix_those_without_platforms(edit self) {
@@ -132,10 +154,10 @@ fn Model.fix_those_without_platforms(edit self) {
 fn pick(edit rng: random.Rng, names: [Text]) -> Text { names[rng.below(names.size)] }
 
 // Most accepted warnings stay, in any folder and on any platforms, and a few others are added.
-fn draw_flaws(edit rng: random.Rng, model: Model, id: Str) -> List<Flaw> {
+fn draw_flaws(edit rng: random.Rng, model: Model, base: Size, id: Str) -> List<Flaw> {
   var flaws = List<Flaw>()
   for variable in 0..8 {
-    is_likely = model.head is none or model.accepted.any(was => was.variable == variable)
+    is_likely = model.head is none or model.base(base).accepted.any(was => was.variable == variable)
     if (rng.below(5) > 0) != is_likely { continue }
     platforms = if rng.below(2) == 0 { platform_names } else { [pick(edit rng, platform_names)] }
     folder = pick(edit rng, module_names)
@@ -146,8 +168,10 @@ fn draw_flaws(edit rng: random.Rng, model: Model, id: Str) -> List<Flaw> {
 }
 
 fn propose(edit rng: random.Rng, edit model: Model, ci: TestClient, id: Text) {
-  var proposal = Proposal { id, flaws: draw_flaws(edit rng, model, id), built_on: [] }
-  expect open_change(ci, id, model.head).status() == 201
+  behind_by = if rng.below(6) > 0 { 0 } else { rng.below(min(model.earlier.size + 1, 20)) }
+  base = model.earlier.size - behind_by
+  var proposal = Proposal { id, base, flaws: draw_flaws(edit rng, model, base, id), built_on: [] }
+  expect open_change(ci, id, model.earlier.get(base)?.commit else model.head).status() == 201
   line = rng.below(100)
   for platform in model.platforms {
     match rng.below(12) {
@@ -167,7 +191,9 @@ fn propose(edit rng: random.Rng, edit model: Model, ci: TestClient, id: Text) {
 
 fn try_to_land(edit rng: random.Rng, edit model: Model, ci: TestClient) {
   if model.open.is_empty() { return }
-  proposal = model.open[model.open.size - 1 - rng.below(min(model.open.size, 2))]
+  on_head = model.open.filter(each => each.base == model.earlier.size)
+  choices = if on_head.is_empty() { model.open[..] } else { on_head.last_items(2) }
+  proposal = choices[rng.below(choices.size)]
   id = proposal.id
   reply = if model.head is none {
     maintainer().post("/changes/{id}/adopt", "")
@@ -178,11 +204,12 @@ fn try_to_land(edit rng: random.Rng, edit model: Model, ci: TestClient) {
   may_land = model.status(proposal) is "ready" | "passed"
   expect reply.status() == if may_land { 204 } else { 409 }
   if not may_land { return }
-  for other in model.open {
-    expect (ci.get("/changes/{other.id}").text_at("status") == "stale") == (other.id != id)
-  }
-
+  were_open = model.open
   model.land(proposal)
+  for other in were_open {
+    is_stale = other.id != id and not model.open.has(other)
+    expect (ci.get("/changes/{other.id}").text_at("status") == "stale") == is_stale
+  }
 }
 
 fn set_spare(edit rng: random.Rng, edit model: Model) {
@@ -239,25 +266,48 @@ fn expect_same_list(model: Model) {
     == model.accepted.map(was => ("int v{was.variable};", was.platforms.sorted())).sorted()
 }
 
+fn expect_same_bases(model: Model) {
+  shown = maintainer().get("/bases")
+  count = if model.head is none { 0 } else { min(model.earlier.size + 1, 20) }
+  expect shown.int_at("bases.size") == count
+  for at in 0..count {
+    number = model.earlier.size - at
+    expected = json.object()
+      .put("commit", model.base(number).commit)
+      .put("platforms", model.base(number).platforms.sorted())
+      .put("open", model.open.filter(each => each.base == number).map(each => each.id).sorted())
+    expect shown.json_at("bases.{at}") == expected.finish()
+  }
+}
+
 fn expect_agreement(model: Model, author: TestClient) {
   for name in module_names { expect standing(name) == model.standing(name) }
   expect_same_list(model)
-  for proposal in model.open.last_items(2) {
+  expect_same_bases(model)
+  for proposal in model.open.first_items(1) + model.open.last_items(2) {
     shown = author.get("/changes/{proposal.id}")
     expect shown.text_at("status") == model.status(proposal)
-    introduced = if model.status(proposal) is "passed" | "refused" {
+    if model.head is not none {
+      expect shown.int_at("behind_by") == model.earlier.size - proposal.base
+    }
+
+    introduced = if model.status(proposal) is "passed" | "behind" | "refused" {
       model.introduced(proposal)
     } else {
       []
     }
 
-    theirs = introduced.filter(flaw => not flaw.platforms.all(each => model.is_newly_added(each)))
+    theirs = introduced.filter(
+      flaw => flaw.platforms.any(each => model.base(proposal.base).platforms.has(each))
+    )
     for variable in 0..8 {
       expect shown.contains("'v{variable}'") == theirs.any(flaw => flaw.variable == variable)
     }
 
     if shown.contains("introduced") {
       expect shown.int_at("withheld") == introduced.size - theirs.size
+      fixed = List.filled_by(shown.int_at("charges.size"), at => shown.int_at("charges.{at}.fixed"))
+      expect fixed.sum() == model.fixed(proposal)
     }
   }
 }

@@ -340,7 +340,7 @@ test "a fix still lowers the allowance after a waiver that nobody used has expir
   })
 }
 
-test "when two changes race for the last place, one is merged and the other is stale" {
+test "when two changes race for the last place, one is merged and the other has no room" {
   with_server(() => {
     ci = set_up_and_adopt()
     for i in 0..2 {
@@ -350,7 +350,7 @@ test "when two changes race for the last place, one is merged and the other is s
     statuses = simulate(only: [], () => tasks.map_index(2, i => merge(ci, "c{i}").status()))
     expect statuses.has(204) and statuses.has(409)
     ends = [ci.get("/changes/c0").text_at("status"), ci.get("/changes/c1").text_at("status")]
-    expect ends.has("merged") and ends.has("stale")
+    expect ends.has("merged") and ends.has("refused")
     expect standing("blas") == (3, 3, 0, 0)
   })
 }

@@ -2,6 +2,7 @@
 import error
 import server/store
 import ./accepted { listed }
+import ./bases { max_bases, max_behind }
 import ./budget { Budget }
 import ./change { Change, Stage }
 import ./comparison { charged, Comparison, Entry, fixes_in, given_by, lists_the_unexcused }
@@ -67,7 +68,9 @@ pub fn adopt(edit state: State, id: Name) {
   claim succeeds
     == ((old state).is_open(id) and old state.head is none and (old state).has_all_reports(id))
   claim if succeeds {
-    lands(old state, state, id) and state.changes.row(id)?.stage == :adopted
+    lands(old state, state, id)
+      and makes_others_stale(old state, state, id)
+      and state.changes.row(id)?.stage == :adopted
   }
 
   // Each module keeps its spare places, on top of the warnings that it inherits.
@@ -101,6 +104,7 @@ pub fn adopt(edit state: State, id: Name) {
   inherit_all(edit state.modules, comparison.count_by_module(inherited))
   state.bases.save_head(edit state.accepted, inherited)
   advance(edit state, id, :adopted, change.commit)
+  make_stale(edit state, state.open_changes())
 }
 
 // Judges the change afresh, since a waiver or a report may have changed since it last passed.
@@ -172,6 +176,7 @@ pub fn merge(edit state: State, id: Name, commit: Name, now: Moment) {
   }
 
   advance(edit state, id, :merged(found), commit)
+  trim_changes_behind(edit state)
 }
 
 spec fn passing_verdict(state: State, id: Name, now: Moment) -> Verdict? {
@@ -182,7 +187,7 @@ spec fn passing_verdict(state: State, id: Name, now: Moment) -> Verdict? {
   if change.base is not none and found.passes() { found } else { none }
 }
 
-// Each warning that was reported on the change is now accepted, and any other open change is stale.
+// Each warning that was reported on the change is now accepted.
 spec fn lands(before: State, after: State, id: Name) -> Bool {
   after.head is not none
     and every warning: Warning {
@@ -190,7 +195,6 @@ spec fn lands(before: State, after: State, id: Name) -> Bool {
         any entry in listed(after.accepted) { entry.warning.spot() == warning.spot() }
       }
     }
-    and makes_others_stale(before, after, id)
     and records_platforms(before, after)
 }
 
@@ -380,30 +384,19 @@ fn change_budget(edit table: store.Table<Name, Module>, name: Name, apply: fn(ed
   table.put(name, entry)
 }
 
-// The other open changes were built without this one. Judged against the new list, they would be
-// blamed for the warnings that it fixed, and credited with fixing those that it added.
 fn advance(edit state: State, id: Name, stage: Stage, commit: Name) {
-  proved require stage is not :open(_)
-  claim state.head == commit and identical(state.changes.row(id)?.stage, some(stage))
-  claim makes_others_stale(old state, state, id) and records_platforms(old state, state)
-  claim identical(state.modules, old state.modules)
-    and identical(state.accepted, old state.accepted)
-
   state.close_change(id, stage)
-  spec closed = state
-  others = state.open_changes()
-  for done, other_id in others {
-    invariant every each: Name {
-      if others[..done].has(each) {
-        state.changes.row(each)?.stage is some(:stale)
-      } else {
-        identical(state.changes.row(each), closed.changes.row(each))
-      }
-    }
-
-    state.close_change(other_id, :stale)
-  }
-
   state.head = commit
   state.built_head = state.platforms.all().keys()
+}
+
+// Ends the changes whose base was just dropped, and then any that are over the limit.
+fn trim_changes_behind(edit state: State) {
+  make_stale(edit state, state.open_changes_on(state.bases.head_number - max_bases))
+  behind = state.changes_behind()
+  make_stale(edit state, behind.first_items(max(behind.size - max_behind, 0)))
+}
+
+fn make_stale(edit state: State, ids: [Name]) {
+  for id in ids { state.close_change(id, :stale) }
 }

@@ -168,7 +168,7 @@ pub State is saved_state.Stored {
       head,
       accepted: _,
       built_head: _,
-      bases: _,
+      bases,
     } = after
 
     is_maintainer = tx.role >= maintainer_rank
@@ -231,11 +231,28 @@ pub State is saved_state.Stored {
       tx.keeps_rule("a change lands only once every platform has built it", all_built)
     proved require kept_all_built
 
-    none_left_open = changes.all_changes(before.changes, (_, _, change) => {
-      not has_landed(change) or after.open_changes().is_empty()
+    only_on_head = changes.all_changes(before.changes, (_, was, now) => {
+      now?.stage is not some(:merged(_))
+        or (was?.base_number == before.bases.head_number
+          and bases.head_number == before.bases.head_number + 1)
     })
 
-    kept_none_open = tx.keeps_rule("a change that lands leaves no other open", none_left_open)
+    kept_only_on_head =
+      tx.keeps_rule("only a change on the head is merged, and that makes a new base", only_on_head)
+    proved require kept_only_on_head
+
+    same_bases = changes.all_changes(before.changes, (_, was, now) => {
+      was is none or now is none or was?.base_number == now?.base_number
+    })
+
+    kept_same_bases = tx.keeps_rule("a change keeps its base", same_bases)
+    proved require kept_same_bases
+
+    none_left_open = changes.all_changes(before.changes, (_, _, change) => {
+      change?.stage is not some(:adopted) or after.open_changes().is_empty()
+    })
+
+    kept_none_open = tx.keeps_rule("the adoption leaves no other change open", none_left_open)
     proved require kept_none_open
 
     // This check works out which change or platform it was, so again the prover has other words.

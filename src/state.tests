@@ -37,8 +37,15 @@ fn State.open(edit self, id: Name) {
 fn State.merge_v2(edit self, fixed: Size, introduced: Size) {
   var charges = Map<Name, Charge>()
   charges["lu"] = Charge { introduced, fixed, room: 1 }
-  @close_change("v2", :merged(Verdict { charges, introduced: [] }))
+  @land_v2(:merged(Verdict { charges, introduced: [] }))
 }
+
+fn State.land_v2(edit self, stage: Stage) {
+  if stage is :merged(_) { @push_base() }
+  @close_change("v2", stage)
+}
+
+fn State.push_base(edit self) { @bases.push(Base { commit: "v1", platforms: @built_head }) }
 
 // The module lu has two warnings and a spare place, and qr has just a spare place. Both platforms
 // have built the change v2.
@@ -180,7 +187,7 @@ test "not even a maintainer's merge raises an allowance for a later time" {
 test "a change lands only once every platform has built it, and there is one" {
   landed = each(Stage.adopted, Stage.merged(Verdict { charges: Map(), introduced: [] }))
   var before = adopted()
-  expect broken_rule(before, maintainer_rank, state => state.close_change("v2", landed)) is none
+  expect broken_rule(before, maintainer_rank, state => state.land_v2(landed)) is none
   match each("failed", "missing", "no platforms") {
     "failed" => before.reports.put(("v2", "mac"), :failed)
     "missing" => before.reports.remove(("v2", "mac"))
@@ -188,15 +195,33 @@ test "a change lands only once every platform has built it, and there is one" {
   }
 
   expect broken_rule(before, maintainer_rank, state => state.close_change("v2", :withdrawn)) is none
-  expect broken_rule(before, maintainer_rank, state => state.close_change("v2", landed))
+  expect broken_rule(before, maintainer_rank, state => state.land_v2(landed))
     == "a change lands only once every platform has built it"
 }
 
-test "a change that lands leaves no other open" {
+test "the adoption leaves no other change open, but a merge may" {
   var before = adopted()
   before.open("v3")
-  expect broken_rule(before, builder_rank, state => state.merge_v2(fixed: 0, introduced: 0))
-    == "a change that lands leaves no other open"
+  expect broken_rule(before, builder_rank, state => state.merge_v2(fixed: 0, introduced: 0)) is none
+  expect broken_rule(before, maintainer_rank, state => state.land_v2(:adopted))
+    == "the adoption leaves no other change open"
+}
+
+const only_on_head = "only a change on the head is merged, and that makes a new base"
+
+test "a change that's behind can't be merged, or moved to the head" {
+  var before = adopted()
+  before.push_base()
+  expect broken_rule(before, maintainer_rank, state => state.merge_v2(fixed: 0, introduced: 0))
+    == only_on_head
+  expect broken_rule(before, maintainer_rank, state => {
+    _ = state.changes.update("v2", change => { change.base_number = 1 })
+  }) == "a change keeps its base"
+}
+
+test "a merge can't leave the other changes on the head" {
+  merged = Stage.merged(Verdict { charges: Map(), introduced: [] })
+  expect broken_by(maintainer_rank, state => state.close_change("v2", merged)) == only_on_head
 }
 
 const only_by_landing = "the accepted list changes only when a change lands, or by forgetting"
