@@ -3,15 +3,13 @@ import server/store
 import ./accepted { ByFile }
 import ./comparison { Entry }
 import ./names { Name }
+import ./old_file { OldFile, row_of, Version, version_of }
 
 pub const max_bases = 20    // Including the head.
 pub const max_behind = 100  // How many changes may be open on earlier bases.
 
 // `platforms` are those that built it.
 pub data Base { commit: Name, platforms: List<Name> }
-
-// `entries` is none if the file wasn't on the list.
-data OldFile { entries: List<Entry>? }
 
 // Bases may share a commit's name, so they're known by number. Each merge makes the next one.
 pub type Bases {
@@ -42,22 +40,25 @@ pub fn Bases.save_head(edit self, edit head: ByFile, take entries: List<Entry>) 
   if @head_number == 0 { return }
   for file in changed {
     key = (@head_number - 1, file)
-    if not @old_files.has(key) { @old_files.insert(key, OldFile { entries: was.get(file) }) }
+    var earlier = version_of(was.get(file))
+    if @old_files.get(key) is some(stored) { earlier = stored.restore(earlier) }
+    @old_files.put(key, OldFile(earlier, version_of(head.get(file))))
   }
 }
 
 // Works out a kept base's list from the head's.
 pub fn Bases.list_on(self, number: Int, head: ByFile) -> ByFile {
-  var by_file = copy head, restored = Set<Text>()
-  for later in number..@head_number {
-    for row in @old_files.all().under(later) {
-      (_, file) = row.key()
-      if not restored.add(file) { continue }
-      match row.value().entries {
-        some(entries) => by_file.put(file, entries)
-        none => by_file.remove(file)
-      }
+  var versions = Map<Text, Version>()
+  for later in reverse number..@head_number {
+    for ((_, file), stored) in @old_files.all().under(later).to_list() {
+      edit version = versions.get_or_insert_by(file, () => version_of(head.get(file)))
+      version = stored.restore(version)
     }
+  }
+
+  var by_file = copy head
+  for file, version in versions {
+    if row_of(version) is some(entries) { by_file.put(file, entries) } else { by_file.remove(file) }
   }
 
   by_file

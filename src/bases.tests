@@ -7,8 +7,8 @@ fn edited(edit rng: random.Rng, take entries: List<Entry>) -> List<Entry> {
   for _ in 0..rng.below(3) {
     file = "{rng.below(6)}.c"
     entries.retain(entry => entry.warning.file != file)
-    for column in 0..rng.below(3) {
-      line = rng.below(2)
+    for _ in 0..rng.below(4) {
+      (line, column) = (rng.below(3), rng.below(3))
       warning = Warning { file, line, column, message: "m", source: "", above: "", below: "" }
       entries.push(Entry { warning, platforms: ["linux"], charged_to: "other" })
     }
