@@ -4,6 +4,7 @@ import ./accepted { ByFile }
 import ./comparison { Entry }
 import ./names { Name }
 import ./old_file { OldFile, row_of, Version, version_of }
+import ./old_files { OldFiles }
 
 pub const max_bases = 20    // Including the head.
 pub const max_behind = 100  // How many changes may be open on earlier bases.
@@ -16,9 +17,8 @@ pub type Bases {
   pub readonly head_number: Size = 0,
   pub readonly earlier: store.Table<Int, Base> = store.Table(),
 
-  // By base and file. A file that has no row is as it was on the next base, so a base only takes
-  // room for the files that changed after it.
-  old_files: store.Table<(Int, Text), OldFile> = store.Table(),
+  // A base has only the files that changed after it. Any other is as it is on the next base.
+  old_files: OldFiles = OldFiles(),
 }
 
 pub Bases is store.Tables { may edit }
@@ -30,7 +30,7 @@ pub fn Bases.push(edit self, head: Base) {
   @earlier.insert(@head_number, head)
   @head_number += 1
   @earlier.remove(@head_number - max_bases)
-  for key in @old_files.keys_in(:under(@head_number - max_bases)) { @old_files.remove(key) }
+  @old_files.remove_base(@head_number - max_bases)
 }
 
 // Replaces the head's list, and leaves each earlier base's as it was.
@@ -38,11 +38,11 @@ pub fn Bases.save_head(edit self, edit head: ByFile, take entries: List<Entry>) 
   was = copy head
   changed = accepted.save(edit head, entries)
   if @head_number == 0 { return }
+  last = @head_number - 1
   for file in changed {
-    key = (@head_number - 1, file)
     var earlier = version_of(was.get(file))
-    if @old_files.get(key) is some(stored) { earlier = stored.restore(earlier) }
-    @old_files.put(key, OldFile(earlier, version_of(head.get(file))))
+    if @old_files.get(last, file) is some(stored) { earlier = stored.restore(earlier) }
+    @old_files.put(last, file, OldFile(earlier, version_of(head.get(file))))
   }
 }
 
@@ -50,7 +50,8 @@ pub fn Bases.save_head(edit self, edit head: ByFile, take entries: List<Entry>) 
 pub fn Bases.list_on(self, number: Int, head: ByFile) -> ByFile {
   var versions = Map<Text, Version>()
   for later in reverse number..@head_number {
-    for ((_, file), stored) in @old_files.all().under(later).to_list() {
+    for file in @old_files.paths(later) {
+      stored = @old_files.get(later, file) else panic("it was just listed")
       edit version = versions.get_or_insert_by(file, () => version_of(head.get(file)))
       version = stored.restore(version)
     }

@@ -35,6 +35,6 @@ test "each kept base has the list that it last had as the head, and no other tak
       expect accepted.load(bases.list_on(number, head)) == copies[number]
     }
 
-    expect bases.old_files.all().keys().all(((number, _)) => oldest <= number < copies.size)
+    for number in -1..oldest { expect bases.old_files.paths(number).is_empty() }
   }
 }

@@ -7,7 +7,7 @@ import ./verdict { Verdict }
 pub data Change {
   author: Name,
   base: Name?,
-  base_number: Size = 0,  // On older data, the head and each open change have the number 0.
+  base_number: Size = 0,  // While it's open. On older data it's 0, and so is the head's.
   commit: Name,
   stage: Stage,
 }

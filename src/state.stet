@@ -145,7 +145,12 @@ pub fn State.may_forget(self, platform: Name) -> Bool {
 }
 
 pub fn State.close_change(edit self, id: Name, stage: Stage) {
-  if not @changes.update(id, change => { change.stage = stage }) { panic("the change exists") }
+  is_known = @changes.update(id, change => {
+    change.stage = stage
+    change.base_number = 0  // A default isn't saved, which leaves the row's space to a verdict.
+  })
+
+  if not is_known { panic("the change exists") }
   _ = @reports.remove_range(:under(id))
 }
 
@@ -233,7 +238,8 @@ pub State is saved_state.Stored {
 
     only_on_head = changes.all_changes(before.changes, (_, was, now) => {
       now?.stage is not some(:merged(_))
-        or (was?.base_number == before.bases.head_number
+        or (was?.stage is some(:open(_))
+          and was?.base_number == before.bases.head_number
           and bases.head_number == before.bases.head_number + 1)
     })
 
@@ -242,10 +248,10 @@ pub State is saved_state.Stored {
     proved require kept_only_on_head
 
     same_bases = changes.all_changes(before.changes, (_, was, now) => {
-      was is none or now is none or was?.base_number == now?.base_number
+      was is none or now?.stage is not some(:open(_)) or was?.base_number == now?.base_number
     })
 
-    kept_same_bases = tx.keeps_rule("a change keeps its base", same_bases)
+    kept_same_bases = tx.keeps_rule("an open change keeps its base", same_bases)
     proved require kept_same_bases
 
     none_left_open = changes.all_changes(before.changes, (_, _, change) => {

@@ -216,7 +216,7 @@ test "a change that's behind can't be merged, or moved to the head" {
     == only_on_head
   expect broken_rule(before, maintainer_rank, state => {
     _ = state.changes.update("v2", change => { change.base_number = 1 })
-  }) == "a change keeps its base"
+  }) == "an open change keeps its base"
 }
 
 test "a merge can't leave the other changes on the head" {

@@ -1,7 +1,8 @@
 // Runs the largest change that the limits allow through the built server: 16 platforms with 12,500
 // warnings each, no two of them alike, with nearly 32 MiB of text and ten lines on each side. Then
 // it renames every file, fixes one warning, checks that the merge outlasts a kill, and forgets a
-// platform.
+// platform, while a change stays open on the first base. Last, it moves every warning into one file
+// and out again, which nearly fills one of the store's rows.
 import exec
 import json { Json }
 import settings
@@ -9,6 +10,7 @@ import web
 
 const platform_count = 16
 const warnings_each = 12_500
+const one_file = "solvers.c"
 const token: Literal = "a-long-token-for-the-script"
 
 data Warning is Json {
@@ -49,8 +51,8 @@ fn send(api: web.Client, method: Literal, path: Url, body: Str, expected_status:
 fn build(platform: Int, folder: Str, count: Size) -> Text {
   further = List.filled_by(8, at => "  work[{at}] = scale * matrix[rows * {at} + column];")
   warnings = List.filled_by(count, i => Warning {
-    file: "{folder}/solver{i / 20}.c",
-    line: i % 20 * 9 + folder.size,
+    file: if folder == one_file { one_file } else { "{folder}/solver{i / 20}.c" },
+    line: if folder == one_file { i } else { i % 20 * 9 + folder.size },
     message: "conversion may change the value of 'n{i % 50}' [-Wcheck{platform}]",
     source: "  int n{i % 50} = count(matrix, rows);",
     before: further + ["  double sum{i} = 0.0;", "  check(matrix);"],
@@ -98,6 +100,8 @@ fn main() {
     panic("a moved warning was counted as new")
   }
 
+  send(api, "PUT", "/changes/x", `{"author":"ann","base":"v1","commit":"x"}`, 201)
+  report_everywhere(api, "x", "src")
   send(api, "POST", "/changes/v2/merge", `{"commit":"v2"}`, 204)
   _ = exec.stop(server, :kill, 0s)
   server = start()
@@ -111,6 +115,20 @@ fn main() {
   rest = left - warnings_each
   if api.get_json<Modules>("/modules").modules != [Standing { warnings: rest, allowance: rest }] {
     panic("the platform's warnings weren't settled")
+  }
+
+  send(api, "PUT", "/platforms/p1", "", 200)
+  send(api, "PUT", "/changes/x/reports/p1", build(1, "src", warnings_each), 204)
+  if api.get_json<Change>("/changes/x") != (Change { status: "behind", introduced: [] }) {
+    panic("the first base has lost a warning")
+  }
+
+  waiver = json.object().put("count", 20_000).put("expires", Clock.now() + 1h).put("reason", "p1")
+  send(api, "POST", "/modules/other/waivers", waiver.finish(), 201)
+  for (id, place) in [("v3", one_file), ("v4", "src")] {
+    send(api, "PUT", "/changes/{id}", `{"author":"ann","base":"v2","commit":"v2"}`, 201)
+    report_everywhere(api, id, place)
+    send(api, "POST", "/changes/{id}/merge", `{"commit":"v2"}`, 204)
   }
 
   if exec.stop(server, :term, 10s) is not :exited(0) { panic("the server didn't stop cleanly") }
