@@ -4,7 +4,9 @@ import server/scenarios { Reply, TestClient, kill, start }
 import ./letters {
   add, adopt, build, forget, land, retire, shown_to, warnings, with_platforms, withheld_from,
 }
+import ./main
 import ./scenes { grant_waiver, issue_token, maintainer, merge, open_change, report, standing }
+import ./warning { Reported }
 
 with scenarios
 
@@ -270,4 +272,49 @@ test "whatever fails during a merge, another change introduces the same warnings
     _ = merge(maintainer(), "v2")
     expect verdict_for(ann, "x") == ("behind", "C", 0, 1)
   })
+}
+
+test "a change that's behind follows its own renames, and is charged by the present paths" {
+  with_adopted(["linux"], "A", ann => {
+    for (id, file) in [("x", "src/x.c"), ("v2", "src/v2.c")] {
+      renames = "[\{\"from\":\"src/a.c\",\"to\":\"{file}\"}]"
+      _ = maintainer()
+        .put("/changes/{id}", `{"author":"ann","base":"v1","commit":"c","renames":` + renames + "}")
+      sent = warnings(if id == "x" { "AB" } else { "A" })
+      _ = report(maintainer(), id, "linux", sent.map(one => Reported {
+        ..one,
+        file,
+        before: [id],
+        after: [id],
+      }))
+    }
+
+    expect merge(maintainer(), "v2").status() == 204
+    expect verdict_for(ann, "x") == ("behind", "B", 0, 1)
+    _ = maintainer().put("/modules/n", `{"paths":["src/x.c"]}`)
+    expect verdict_for(ann, "x") == ("refused", "B", 0, 1)
+  })
+}
+
+// The data folder of a release that kept only the head, without its padding. It adopted A and B as
+// v1, and merged v2, which gives B and made the change `lost` stale. Then x gave B and C on v2.
+const one_base_store = embed "../test/one_base_store/"
+
+test "older data opens with its head as the only base, and its open changes on that" {
+  files = one_base_store.map(((name, bytes)) => ("data/{name}", bytes))
+  scenarios.run(
+    main.main,
+    settings: scenes.settings,
+    files: files.map(file => (file.0[..], file.1)),
+    () => {
+      ann = issue_token("ann", "contributor")
+      expect bases() == `[{"commit":"v2","platforms":["linux"],"open":["x"]}]`
+      expect verdict_for(ann, "x") == ("passed", "C", 0, 0)
+      expect_conflict(open_change(maintainer(), "y", base: "v1"), "wrong_base")
+      land("v3", base: "v2", [("linux", "")])
+      kill()
+      start([])
+      expect verdict_for(ann, "x") == ("behind", "C", 0, 1) and status("lost") == "stale"
+    },
+  )
 }

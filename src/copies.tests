@@ -195,11 +195,16 @@ test "a list that was saved without further lines can tell a copy after its next
 test "data that can't say who built a change's base withholds nothing, even after the merge" {
   with_older_data(() => {
     ann = issue_token("ann", "contributor")
-    _ = judged("v2", base: "v1", [routine("ddot", "blas/dot.c", 4), unrelated("scal", "lu/a.c", 4)])
+    for id in ["v2", "x"] {
+      _ = judged(id, base: "v1", [routine("ddot", "blas/dot.c", 4), unrelated("scal", "lu/a.c", 4)])
+    }
+
     for is_merged in [false, true] {
       if is_merged { expect merge(maintainer(), "v2").status() == 204 }
-      shown = ann.get("/changes/v2")
-      expect shown.int_at("introduced.size") == 1 and shown.int_at("withheld") == 0
+      for id in ["v2", "x"] {
+        shown = ann.get("/changes/{id}")
+        expect shown.int_at("introduced.size") == 1 and shown.int_at("withheld") == 0
+      }
     }
   })
 }
