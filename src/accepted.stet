@@ -22,20 +22,23 @@ pub fn load(by_file: ByFile) -> List<Entry> {
 }
 
 // Writes only the files whose warnings have changed, and returns their paths.
-pub fn save(edit by_file: ByFile, take entries: List<Entry>) -> List<Text> {
+pub fn save(edit by_file: ByFile, take entries: List<Entry>) -> Set<Text> {
   claim is_permutation(listed(by_file), old entries)
+  claim every file: Text {
+    result.has(file) or by_file.row(file) == (old by_file).row(file)
+  }
 
   entries.sort_by_int(entry => entry.warning.line)
   spec sorted = entries
   groups = group_by_file(entries)
-  var changed = by_file.all().keys().filter(file => not groups.has(file))
+  var changed = Set.of(by_file.all().keys().filter(file => not groups.has(file)))
   for file in changed { by_file.remove(file) }
 
   prove every file: Text { by_file.row(file) is none or groups.has(file) }
   for file, group in groups {
     if by_file.get(file) == some(group) { continue }
     by_file.put(file, group)
-    changed.push(file)
+    changed.add(file)
   }
 
   prove every file: Text { by_file.row(file) == groups.get(file) }
@@ -60,6 +63,13 @@ fn group_by_file(take entries: List<Entry>) -> Map<Text, List<Entry>> {
   }
 
   groups
+}
+
+pub proof fn same_rows_make_one_list(one: ByFile, other: ByFile) {
+  require every file: Text { one.row(file) == other.row(file) }
+  claim listed(one) == listed(other)
+
+  same_members_sorted(one.entries(), other.entries(), (a, b) => a.0 < b.0)
 }
 
 spec fn in_file(entries: [Entry], file: Str) -> [Entry] {

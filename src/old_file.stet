@@ -10,10 +10,24 @@ pub data Placed { line: Position, rest: Frozen<Entry> }
 pub type Version = List<Placed>?
 
 pub fn version_of(row: List<Entry>?) -> Version {
+  claim result == taken_apart(row)
+
   (try row).map(entry => Placed { line: entry.warning.line, rest: Frozen.of(at_line(entry, 0)) })
 }
 
 pub fn row_of(version: Version) -> List<Entry>? {
+  claim result == put_together(version)
+
+  (try version).map(placed => at_line(placed.rest, placed.line))
+}
+
+pub spec fn taken_apart(row: [Entry]?) -> [Placed]? {
+  claim put_together(result) == row
+
+  (try row).map(entry => Placed { line: entry.warning.line, rest: Frozen.of(at_line(entry, 0)) })
+}
+
+pub spec fn put_together(version: [Placed]?) -> [Entry]? {
   (try version).map(placed => at_line(placed.rest, placed.line))
 }
 
@@ -27,22 +41,51 @@ pub data OldFile { entries: List<OldEntry>? }
 pub type OldEntry = shared(line: Position, next_at: Size) | own(Placed)
 
 pub fn OldFile.new(was: Version, next: Version) -> OldFile {
+  claim restored(result.entries, next) == was
+
   entries = was else return OldFile { entries: none }
   var positions = Map<Frozen<Entry>, Size>()
-  for at, placed in next else [] { positions[placed.rest] = at }
-  OldFile {
-    entries: entries.map(placed => match positions.get(placed.rest) {
-      some(next_at) => OldEntry.shared(line: placed.line, next_at: next_at)
-      none => OldEntry.own(placed)
-    }),
+  later = next else []
+  for at, placed in later {
+    invariant every rest, next_at in positions {
+      next_at < later.size and later[next_at].rest == rest
+    }
+
+    positions[placed.rest] = at
   }
+
+  var stored = List<OldEntry>()
+  stored.reserve(entries.size)
+  for done, placed in entries {
+    invariant restored(stored, next) == entries[..done]
+
+    stored.push(match positions.get(placed.rest) {
+      some(next_at) => :shared(line: placed.line, next_at: next_at)
+      none => :own(placed)
+    })
+  }
+
+  OldFile { entries: stored }
 }
 
 pub fn OldFile.restore(self, next: Version) -> Version {
+  claim result == restored(@entries, next)
+
   (try @entries).map(entry => match entry {
     :shared(line, next_at) => Placed { line, rest: (next else [])[next_at].rest }
     :own(placed) => placed
   })
+}
+
+pub spec fn restored(entries: [OldEntry]?, next: [Placed]?) -> [Placed]? {
+  (try entries).filter_map(entry => entry.restored(next else []))
+}
+
+spec fn OldEntry.restored(self, next: [Placed]) -> Placed? {
+  match self {
+    :shared(line, next_at) => Placed { line, rest: (try next.get(next_at)).rest }
+    :own(placed) => placed
+  }
 }
 
 test "only the warnings that have changed by more than their line are stored again" {

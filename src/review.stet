@@ -19,7 +19,7 @@ import ./warning { Warning }
 pub fn verdict_on(
   state: State,
   id: Name,
-  base_number: Int,
+  base_number: Size,
   renames: Map<Text, Text>,
   now: Moment,
 ) -> Verdict? {
@@ -125,7 +125,19 @@ pub fn merge(edit state: State, id: Name, commit: Name, now: Moment) {
       }
   }
 
+  claim if fails { identical(state, old state) }
   claim if succeeds { lands(old state, state, id) and state.head == commit }
+
+  // It makes a new base. Any other change is left as it was, with its reports, unless it goes
+  // stale.
+  claim if succeeds {
+    state.bases.head_number == (old state).bases.head_number + 1 and state.keeps_bases_of(old state)
+  }
+
+  claim every other: Name {
+    other == id or is_untouched(old state, state, other) or goes_stale(old state, state, other)
+  }
+
   claim if succeeds {
     every name: Name { state.uncharged(name) == (old state).uncharged(name) }
   }
@@ -202,6 +214,16 @@ spec fn records_platforms(before: State, after: State) -> Bool {
   every platform: Name {
     after.built_head.has(platform) == (before.platforms.row(platform) is not none)
   }
+}
+
+spec fn is_untouched(before: State, after: State, id: Name) -> Bool {
+  identical(after.changes.row(id), before.changes.row(id)) and every platform: Name {
+    identical(after.reports.row((id, platform)), before.reports.row((id, platform)))
+  }
+}
+
+spec fn goes_stale(before: State, after: State, id: Name) -> Bool {
+  before.is_open(id) and after.changes.row(id)?.stage is some(:stale)
 }
 
 spec fn makes_others_stale(before: State, after: State, id: Name) -> Bool {
@@ -327,7 +349,7 @@ fn complete_survey(state: State, id: Name) -> Survey {
     else fail error.conflict("Not every platform has built the change.", code: "incomplete")
 }
 
-fn compare(state: State, base_number: Int, renames: Map<Text, Text>, found: Survey) -> Comparison {
+fn compare(state: State, base_number: Size, renames: Map<Text, Text>, found: Survey) -> Comparison {
   owners = Owners(state.modules.all().to_map())
   list = accepted.load(state.list_on(base_number))
   comparison.compare(list, renames, found, state.built(base_number), owners)
@@ -385,6 +407,13 @@ fn change_budget(edit table: store.Table<Name, Module>, name: Name, apply: fn(ed
 }
 
 fn advance(edit state: State, id: Name, stage: Stage, commit: Name) {
+  proved require stage is not :open(_)
+  claim state.head == commit and identical(state.changes.row(id)?.stage, some(stage))
+  claim records_platforms(old state, state)
+  claim every other: Name { other == id or is_untouched(old state, state, other) }
+  claim identical(state.modules, old state.modules)
+    and identical(state.accepted, old state.accepted)
+
   state.close_change(id, stage)
   state.head = commit
   state.built_head = state.platforms.all().keys()
@@ -392,11 +421,31 @@ fn advance(edit state: State, id: Name, stage: Stage, commit: Name) {
 
 // Ends the changes whose base was just dropped, and then any that are over the limit.
 fn trim_changes_behind(edit state: State) {
+  claim every id: Name {
+    is_untouched(old state, state, id) or goes_stale(old state, state, id)
+  }
+
   make_stale(edit state, state.open_changes_on(state.bases.head_number - max_bases))
   behind = state.changes_behind()
   make_stale(edit state, behind.first_items(max(behind.size - max_behind, 0)))
 }
 
 fn make_stale(edit state: State, ids: [Name]) {
-  for id in ids { state.close_change(id, :stale) }
+  claim ends_only(old state, state, ids)
+
+  for done, id in ids {
+    invariant ends_only(old state, state, ids[..done])
+
+    state.close_change(id, :stale)
+  }
+}
+
+spec fn ends_only(before: State, after: State, ids: [Name]) -> Bool {
+  every id: Name {
+    if ids.has(id) {
+      after.changes.row(id)?.stage is some(:stale)
+    } else {
+      is_untouched(before, after, id)
+    }
+  }
 }

@@ -75,11 +75,23 @@ pub fn State.open_changes(self) -> List<Name> {
 }
 
 pub fn State.open_changes_on(self, base_number: Int) -> List<Name> {
+  claim every id: Name {
+    result.has(id)
+      == (@is_open(id) and @changes.row(id) is some(change) and change.base_number == base_number)
+  }
+
   @changes.all_with_key(it => it.open_on, base_number).keys()
 }
 
 // The open changes that aren't on the head, by base with the oldest first, and then by id.
 pub fn State.changes_behind(self) -> List<Name> {
+  claim every id: Name {
+    result.has(id)
+      == (@is_open(id)
+        and @changes.row(id) is some(change)
+        and change.base_number < @bases.head_number)
+  }
+
   @changes.all_by(it => it.open_on).before(@bases.head_number).keys()
 }
 
@@ -92,12 +104,28 @@ pub fn State.kept_bases(self) -> List<(Int, Base)> {
 
 pub fn State.head_base(self) -> Base? { Base { commit: try @head, platforms: @built_head } }
 
-pub fn State.list_on(self, base_number: Int) -> ByFile { @bases.list_on(base_number, @accepted) }
+pub fn State.list_on(self, base_number: Size) -> ByFile { @bases.list_on(base_number, @accepted) }
 
 // The platforms that built a kept base.
-pub fn State.built(self, base_number: Int) -> List<Name> {
+pub fn State.built(self, base_number: Size) -> List<Name> {
   if base_number == @bases.head_number { return @built_head }
   @bases.earlier.get(base_number)?.platforms else panic("an open change's base is kept")
+}
+
+// Each earlier base has the name, the platforms and the warnings that it had before.
+pub spec fn State.keeps_bases_of(self, before: State) -> Bool {
+  every number: Size {
+    if @bases.is_earlier(number) {
+      @base(number) == before.base(number) and every file: Text {
+        @bases.file_on(number, file, @accepted.row(file))
+          == before.bases.file_on(number, file, before.accepted.row(file))
+      }
+    }
+  }
+}
+
+spec fn State.base(self, number: Size) -> Base? {
+  if number == @bases.head_number { @head_base() } else { @bases.earlier.row(number) }
 }
 
 pub spec fn State.is_open(self, id: Name) -> Bool { @changes.row(id)?.stage is some(:open(_)) }
@@ -260,6 +288,9 @@ pub State is saved_state.Stored {
 
     kept_none_open = tx.keeps_rule("the adoption leaves no other change open", none_left_open)
     proved require kept_none_open
+
+    // This one is only proved, since a check would have to work out every base's list.
+    proved require tx.skips_proof or after.keeps_bases_of(before)
 
     // This check works out which change or platform it was, so again the prover has other words.
     tx.guard_rule(
