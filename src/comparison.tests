@@ -27,7 +27,13 @@ fn compare_with(accepted: [Entry], current: [Warning], renames: [(Text, Text)] =
   all["blas"] = Module { paths: ["blas"], budget: Budget { limit: 0 } }
   all["lu"] = Module { paths: ["lu"], budget: Budget { limit: 0 } }
   gathered = survey.gather(["linux"], reports) else panic("linux has reported")
-  compare(accepted, Map.of_pairs(renames), gathered, built_base: ["linux"], Owners(all))
+  compare(
+    accepted,
+    Map.of_pairs(renames),
+    gathered,
+    built_base: ["linux"],
+    Owners(all.map((name, entry) => (name, entry))),
+  )
 }
 
 test "warnings are sorted into kept, fixed and introduced" {

@@ -72,7 +72,7 @@ data Definition is Json { paths: List<FilePath>, spare: Places? = none }
 fn define(caller: Maintainer, request: Request, name: Name, definition: Definition) -> Response {
   paths = definition.paths.map(path => plain_path(path))
   database.write(request, caller, (state, tx) => {
-    owners = Owners(state.modules.all().to_map())
+    owners = Owners(state.modules.all().to_list())
     if paths.any(path => owners.who_lists(path) is some(owner) and owner != name) {
       fail error.conflict("Another module lists one of these paths.", code: "path_taken")
     }

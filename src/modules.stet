@@ -11,10 +11,15 @@ pub const other: Name = "other"
 // Which module lists each path.
 pub type Owners { by_path: Map<Text, Name> }
 
-pub fn Owners.new(modules: Map<Name, Module>) -> Owners {
+pub fn Owners.new(modules: [(Name, Module)]) -> Owners {
+  owners_of(modules.map(((name, entry)) => (name, entry.paths)))
+}
+
+// This isn't given the budgets, so a proof knows that a merge makes no difference to it.
+fn owners_of(listed: [(Name, List<Text>)]) -> Owners {
   var by_path = Map<Text, Name>()
-  for name, entry in modules {
-    for path in entry.paths { by_path[path] = name }
+  for (name, paths) in listed {
+    for path in paths { by_path[path] = name }
   }
 
   Owners { by_path }
@@ -33,9 +38,9 @@ pub fn Owners.module_of(self, file: Str) -> Name {
 
 test "a file belongs to the module with its nearest folder" {
   budget = Budget { limit: 0 }
-  var modules = Map<Name, Module>()
-  modules["blas"] = Module { paths: ["src/blas", "include/blas.h"], budget }
-  modules["core"] = Module { paths: ["src"], budget }
+  var modules = List<(Name, Module)>()
+  modules.push(("blas", Module { paths: ["src/blas", "include/blas.h"], budget }))
+  modules.push(("core", Module { paths: ["src"], budget }))
   owners = Owners(modules)
   expect owners.module_of(each("src/blas/level1/dot.c", "include/blas.h")) == "blas"
   expect owners.module_of("src/blast/a.c") == "core"

@@ -1,4 +1,6 @@
 // Judges a stored change, and makes each edit of the accepted list, along with the allowances.
+part steadiness
+
 import error
 import server/store
 import ./accepted { listed }
@@ -131,7 +133,10 @@ pub fn merge(edit state: State, id: Name, commit: Name, now: Moment) {
   // It makes a new base. Any other change is left as it was, with its reports, unless it goes
   // stale.
   claim if succeeds {
-    state.bases.head_number == (old state).bases.head_number + 1 and state.keeps_bases_of(old state)
+    state.bases.head_number == (old state).bases.head_number + 1
+      and state.keeps_bases_of(old state)
+      and none_on_dropped_base(state)
+      and paths_in(state.modules) == paths_in((old state).modules)
   }
 
   claim every other: Name {
@@ -220,6 +225,18 @@ spec fn is_untouched(before: State, after: State, id: Name) -> Bool {
   identical(after.changes.row(id), before.changes.row(id)) and every platform: Name {
     identical(after.reports.row((id, platform)), before.reports.row((id, platform)))
   }
+}
+
+spec fn none_on_dropped_base(state: State) -> Bool {
+  every id: Name {
+    if state.is_open(id) and state.changes.row(id) is some(change) {
+      change.base_number != state.bases.head_number - max_bases
+    }
+  }
+}
+
+spec fn paths_in(table: store.Table<Name, Module>) -> [(Name, List<Text>)] {
+  table.entries().map(((name, entry)) => (name, entry.paths))
 }
 
 spec fn goes_stale(before: State, after: State, id: Name) -> Bool {
@@ -350,7 +367,7 @@ fn complete_survey(state: State, id: Name) -> Survey {
 }
 
 fn compare(state: State, base_number: Size, renames: Map<Text, Text>, found: Survey) -> Comparison {
-  owners = Owners(state.modules.all().to_map())
+  owners = Owners(state.modules.all().to_list())
   list = accepted.load(state.list_on(base_number))
   comparison.compare(list, renames, found, state.built(base_number), owners)
 }
@@ -376,7 +393,11 @@ fn settle_all(edit table: store.Table<Name, Module>, charges: Map<Name, Charge>,
     settles(table.row(name), (old table).row(name), charges.get(name), now)
   }
 
+  claim paths_in(table) == paths_in(old table)
+
   for name, charge in charges {
+    invariant paths_in(table) == paths_in(old table)
+
     // allow(slow-guard): it adds up one module's few waivers.
     change_budget(edit table, name, budget => budget.settle(charge.fixed, charge.introduced, now))
   }
@@ -424,6 +445,8 @@ fn trim_changes_behind(edit state: State) {
   claim every id: Name {
     is_untouched(old state, state, id) or goes_stale(old state, state, id)
   }
+
+  claim none_on_dropped_base(state)
 
   make_stale(edit state, state.open_changes_on(state.bases.head_number - max_bases))
   behind = state.changes_behind()
