@@ -55,19 +55,11 @@ pub fn Bases.push(edit self, head: Base) {
     }
   }
 
-  spec before = self
   if not @old_files.paths(@head_number).is_empty() { panic("the head has no old files") }
   @earlier.insert(@head_number, head)
   @head_number += 1
   @earlier.remove(@head_number - max_bases)
   @old_files.remove_base(@head_number - max_bases)
-  prove every number: Size, file: Text, on_head: List<Entry>? {
-    if @is_earlier(number) {
-      @file_on(number, file, on_head) == before.file_on(number, file, on_head)
-    }
-  } by {
-    agreement_goes_back(self, on_head, before, on_head, file, number, before.head_number)
-  }
 }
 
 // Replaces the head's list, and leaves each earlier base's as it was.

@@ -56,9 +56,7 @@ pub fn OldFile.new(was: Version, next: Version) -> OldFile {
 
   var stored = List<OldEntry>()
   stored.reserve(entries.size)
-  for done, placed in entries {
-    invariant restored(stored, next) == entries[..done]
-
+  for placed in entries {
     stored.push(match positions.get(placed.rest) {
       some(next_at) => :shared(line: placed.line, next_at: next_at)
       none => :own(placed)

@@ -65,13 +65,13 @@ fn judge_both(
     (list_before, list_after) = (before.list_on(number), after.list_on(number))
     proof accepted.same_rows_make_one_list(list_before, list_after)
     (built_before, built_after) = (before.built(number), after.built(number))
-    prove built_before == built_after
+    prove built_before == built_after  // So the same platforms are newly added.
     (owners_before, owners_after) =
       (Owners(before.modules.all().to_list()), Owners(after.modules.all().to_list()))
     prove identical(owners_before, owners_after)
     (compared_before, compared_after) =
       (compare(before, number, renames, found), compare(after, number, renames, found))
-    prove compared_before == compared_after
+    prove compared_before == compared_after  // Even the fixed warnings are the same ones.
     prove one is some(was) and is_judged_from(was, compared_before, built_before)
     prove other is some(later) and is_judged_from(later, compared_after, built_after)
   }
