@@ -31,8 +31,8 @@ None.
 - When a waiver expires, what was merged under it isn't blamed on later changes. The module is shown
   as overdue, and has no room until as many warnings are fixed or another waiver covers them.
 - A warning that moves to another module's folder stays charged to its first module.
-- A platform that's added later has no adoption. Its old warnings are charged to each change until
-  one is merged.
+- A platform that's added later has no adoption. Its old warnings are charged to each change on a
+  base that it didn't build.
 - A change's fixes don't pay for its new warnings, and a spare place that was used never comes back.
 - Editing a warning's own line, beyond its spacing, fixes the old warning and introduces a new one.
 - Having no lines on one side counts as having the same lines there, so a builder that sends no
@@ -85,6 +85,7 @@ None.
   ids in byte order.
 - A change's id is never reused. Opening an open change again with the same details is harmless, even
   at a limit on open changes, and leaves it on its own base.
+- A first change has no base and is never behind, so merging it gets `not_adopted`.
 - Merging a change twice gets 409, unless both requests have the same `idempotency-key`.
 - A stale or withdrawn change's reports are dropped, so it shows no warnings. A merged one keeps its
   verdict.

@@ -33,6 +33,24 @@ it lowers the allowance from 3 to 2:
     api POST /changes/pr7-b2/merge '{"commit": "b2"}'
     api GET /modules ''
 
+A change that's built on `a1` is now one merge behind, whether it was opened before that merge or
+after. This one still has the warning about `j`, but is only charged with `k`. Its status is `behind`,
+so merging it gets 409 until it's rebuilt on `b2` under a new id:
+
+    api PUT /changes/pr8-c3 '{"author": "bo", "base": "a1", "commit": "c3"}'
+    api PUT /changes/pr8-c3/reports/linux '{"status": "built", "warnings": [
+      {"file": "src/blas/dot.c", "line": 12, "message": "unused i", "source": "int i;"},
+      {"file": "src/blas/dot.c", "line": 30, "message": "unused j", "source": "int j;"},
+      {"file": "src/blas/axpy.c", "line": 5, "message": "unused k", "source": "int k;"}]}'
+    api GET /changes/pr8-c3 ''
+    api GET /bases ''
+    api DELETE /changes/pr8-c3 ''
+    api PUT /changes/pr8-d4 '{"author": "bo", "base": "b2", "commit": "d4"}'
+    api PUT /changes/pr8-d4/reports/linux '{"status": "built", "warnings": [
+      {"file": "src/blas/ddot.c", "line": 40, "message": "unused i", "source": "int i;"},
+      {"file": "src/blas/axpy.c", "line": 5, "message": "unused k", "source": "int k;"}]}'
+    api POST /changes/pr8-d4/merge '{"commit": "d4"}'
+
 ## Routes
 
 Callers send a bearer token. A maintainer may do all that a builder may.
@@ -47,17 +65,23 @@ Callers send a bearer token. A maintainer may do all that a builder may.
 | `POST /modules/:name/waivers` `{count, expires, reason}` | maintainer | Raises an allowance until an RFC 3339 time |
 | `DELETE /modules/:name/waivers/:id` | maintainer | Removes a waiver |
 | `POST /changes/:id/adopt` | maintainer | Accepts the first change's warnings, once |
-| `PUT /changes/:id` `{author, base?, commit, renames?}` | builder | Opens a change on the last merged commit. A rename is `{from, to}` |
+| `PUT /changes/:id` `{author, base?, commit, renames?}` | builder | Opens a change on any kept base. A rename is `{from, to}` |
 | `PUT /changes/:id/reports/:platform` `{status, warnings}` | builder | Reports `built`, with all of a full build's warnings, or `failed` |
-| `POST /changes/:id/merge` `{commit}` | builder | Merges a change that passes. `commit` is the next change's base |
+| `POST /changes/:id/merge` `{commit}` | builder | Merges a change that passes on the head. `commit` names the new head |
 | `DELETE /changes/:id` | builder | Withdraws a change |
 | `GET /platforms`, `GET /modules` | builder | Lists them, with each module's `warnings`, `allowance`, `room` and `overdue` |
+| `GET /bases` | builder | Lists the kept bases, newest first, each with its `commit`, the `platforms` that built it and its `open` changes |
 | `GET /warnings?from=&limit=` | builder | Shows the `head` commit and the accepted list, `limit` files at a time |
 | `GET /changes/:id` | builder, or its author | Shows its `status`, its `charges`, the warnings that it `introduced`, and how many of those are `withheld` from this caller |
 
 A change is `waiting` until every platform has built it, and then `passed` or `refused`, or `ready`
-if it's the first. It ends as `merged`, `adopted`, `withdrawn` or `stale`. A merge makes all other
-open changes stale, so rebuild them on the new base under new ids, as a merge queue does.
+if it's the first. It ends as `merged`, `adopted`, `withdrawn` or `stale`.
+
+The adoption and each merge make a *base*. The latest is the *head*, and the latest 20 are kept. A
+change is compared with its own base, and while it's open, `behind_by` counts the merges since. One
+that would pass is `behind` if it isn't on the head, and **only a change on the head can be merged.**
+A change goes stale when its base is no longer kept. At most 100 may be open on earlier bases, and a
+merge makes any excess stale, taking the oldest base first and then ids in byte order.
 
 A warning is `{file, line, column?, message, source, before?, after?}`. `file` is relative to the
 repository, `source` is the line that it points at, and `before` and `after` are the lines on each
@@ -85,15 +109,29 @@ the file has. Copies that are alike in all of those lines can still be mixed up.
 saved with fewer lines gains them at the next merge, from that change's reports.
 
 A change's reports may have 200,000 warnings and 32 MiB of text together, not counting lines beyond
-the two nearest on each side. One request may have 16 MiB in all. Merging that many takes about 3
-seconds and 1 GB, and merging 5,000 takes under 0.1 seconds. If all 200,000 are alike and some are a
-retired platform's, a verdict has been measured at up to 10 seconds, or 2.2 GB.
+the two nearest on each side. One request may have 16 MiB in all. Merging that many takes 5 to 10
+seconds and 1.5 GB, and merging 5,000 takes under 0.1 seconds. If all 200,000 are alike and some are
+a retired platform's, a verdict has been measured at up to 10 seconds, or 2.2 GB.
+
+An earlier base keeps only the files that changed after it, and shares any warning that changed by
+nothing but its line. These were measured with 50,000 warnings in 5,000 files, and 19 merges that
+each shift the lines of 100 files. A verdict on the head took 0.2 to 0.5 seconds.
+
+| Bases | Memory at rest | At its peak | A verdict on the oldest, against one on the head |
+|-|-|-|-|
+| 1 | 66 MB | 250 MB | |
+| 20 | 84 MB | 320 MB | 1.1 to 1.4 times as long |
+| 20, where those 100 files have half of the warnings | 103 MB | 345 MB | 1.1 to 1.3 times as long |
+
+A warning whose file, message, platforms or surrounding lines change is kept whole. After 19 merges
+that each renamed all of 200,000 files, the service took 4.5 GB, a verdict on the oldest base took 9
+seconds, and a restart took 30.
 
 ## Adding and replacing platforms
 
-A platform is *newly added* while it's listed but didn't build the head, which is the last merged
-commit. It has no adoption of its own, so its old warnings are charged to every change until one is
-merged. Nobody can tell whose they are, so an introduced warning that only newly added platforms give
+A platform is *newly added* while it's listed but didn't build the head, or for a change, that
+change's base. It has no adoption of its own, so its old warnings are charged to every change on such
+a base. Nobody can tell whose they are, so an introduced warning that only newly added platforms give
 is withheld from the contributor, even after the merge. Builders and maintainers see it.
 
 **To add one,** a maintainer merges a change of their own under a waiver:
@@ -115,7 +153,7 @@ is withheld from the contributor, even after the merge. Builders and maintainers
 
 The proofs are about calls that return, and they take the store's word for how its tables work.
 
-**A verdict,** from the stored reports and the stored list:
+**A verdict,** from the stored reports and the list of the change's own base:
 - There is one exactly when every listed platform has reported a finished build. A build that failed
   or sent no list is never taken for a finished one.
 - Joining the reports drops no warning, counts none twice and makes none up. Two are taken for one
@@ -132,12 +170,16 @@ The proofs are about calls that return, and they take the store's word for how i
 - A change passes exactly when each module has room for the warnings that it introduces. A waiver
   counts for nothing once it has expired.
 
-**A merge** is refused exactly when the change isn't open with a base and a passing verdict. It
-lowers each allowance by the module's fixes, now and at every later time, apart from those that clear
-warnings that would be overdue by then. After a merge or the adoption, every reported warning is on
-the list and the other open changes are stale.
-A platform that didn't build a merged change has at least as many accepted warnings as before. Unless
-a platform is newly added, those that only retired ones gave change by nothing but a declared rename.
+**A merge** is refused exactly when the change isn't open on the head with a passing verdict, and
+then changes nothing. Otherwise it makes a new base, and lowers each allowance by the module's
+fixes, now and at every later time, apart from those that clear warnings that would be overdue by
+then. After a merge or the adoption, every reported warning is on the list. A platform that didn't
+build a merged change has at least as many accepted warnings as before. Unless a platform is newly
+added, those that only retired ones gave change by nothing but a declared rename.
+
+**Other open changes** are all made stale by the adoption. A merge leaves each as it was, with its
+reports, or else makes it stale, and leaves none open on the base that it drops. One that stays open
+introduces the same warnings, has the same ones withheld, and has as many fixes in each module.
 
 **Forgetting** is refused, and changes nothing, exactly when the platform is listed, none is, or any
 is newly added. Otherwise it takes the platform off each accepted warning, and removes and counts just
@@ -153,7 +195,10 @@ no longer counts as having built the head.
 - A merge fits the room of each module that it charges, lowers its present allowance as above, and
   doesn't raise it for any later time.
 - Each module's count of warnings changes by as much as its share of the accepted list.
-- A change lands only if every platform has built it, and it leaves no other open.
+- A change lands only if every platform has built it. The adoption leaves no other open.
+- Only an open change on the head is merged, and that makes a new base. An open change keeps its base.
+- Each earlier base that's kept has the commit, platforms and warnings that it last had as the head.
+  This one is proved, but isn't checked as the service runs.
 - The accepted list changes only when an open change lands, or by forgetting one platform as above,
   which adds and rewrites no warning. Which warnings a landing puts on the list is proved of the merge
   and the adoption, and not of another route that lands a change.
@@ -161,11 +206,12 @@ no longer counts as having built the head.
 **A contributor** is shown a change exactly when they're its author, and then just the warnings that
 its verdict calls introduced, which all come from its own reports. Of those, just the ones that only
 newly added platforms gave are withheld and counted, before and after the merge, and they're charged
-like any other. Nothing is withheld from a builder or a maintainer, or where older data can't say who
-built the base. Someone else's change and its reports make no difference to a contributor's reply or
-refusal. They do learn their charges' counts and room, and what others have merged decides their
-verdict. The proof says nothing of timing, and trusts the handler to pass the real caller.
-`package.stet` keeps other routes from taking a caller who is merely signed in, or isn't.
+like any other. Nothing is withheld from a builder or a maintainer, or where older data can't say
+who built the base. Someone else's change and its reports make no difference to a contributor's
+reply or refusal. They do learn their charges' counts and room, and what others have merged decides
+their verdict. Others' open changes also count toward the 100, so they may decide whether a merge
+makes theirs stale. The proof says nothing of timing, and trusts the handler to pass the real
+caller. `package.stet` keeps other routes from taking a caller who is merely signed in, or isn't.
 
 ## What's only tested
 
@@ -176,6 +222,8 @@ verdict. The proof says nothing of timing, and trusts the handler to pass the re
 - Finding a file's module, and which listed platforms an accepted warning is said to come from.
 - That a change which edits nothing shows its author none of a new platform's copies or their
   originals, where the platforms send the same lines.
+- Which base a new change takes, the limits on open changes, that a merge makes no more changes stale
+  than it has to and which it picks, `behind_by` and `GET /bases`.
 - Signing in, which routes need a maintainer, and reading requests and writing replies, including
   the charges that are shown.
 - That the routes accept what they should without a panic, including races, crashes, a failing disk
