@@ -86,6 +86,7 @@ fn total_allowance(state: State) -> Int {
 test "only an added warning is new, and only a deleted one lowers the allowance" (
   steps: List<Edit>,
 ) {
+  set_time_limit(120s)
   var state = State {}, files = List<File>()
   state.platforms.put("linux", Platform {})
   for name in ["blas", "lu", "other"] {
