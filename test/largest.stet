@@ -1,8 +1,8 @@
 // Runs the largest change that the limits allow through the built server: 16 platforms with 12,500
 // warnings each, no two of them alike, with nearly 32 MiB of text and ten lines on each side. Then
 // it renames every file, fixes one warning, checks that the merge outlasts a kill, and forgets a
-// platform, while a change stays open on the first base. Last, it moves every warning into one file
-// and out again, which nearly fills one of the store's rows.
+// platform, while a change stays open on the first base. Last, it moves every warning into one
+// file, which nearly fills one of the store's rows, and then fixes them all.
 import exec
 import json { Json }
 import settings
@@ -69,15 +69,9 @@ fn build_of_short_lines() -> Text {
   json.encode(Build { status: "built", warnings: List.filled(112_000, warning) })
 }
 
-fn report_everywhere(api: web.Client, id: Str, folder: Str) {
+fn report_everywhere(api: web.Client, id: Str, folder: Str, count: Size = warnings_each) {
   for platform in 0..platform_count {
-    send(
-      api,
-      "PUT",
-      "/changes/{id}/reports/p{platform}",
-      build(platform, folder, warnings_each),
-      204,
-    )
+    send(api, "PUT", "/changes/{id}/reports/p{platform}", build(platform, folder, count), 204)
   }
 }
 
@@ -125,9 +119,9 @@ fn main() {
 
   waiver = json.object().put("count", 20_000).put("expires", Clock.now() + 1h).put("reason", "p1")
   send(api, "POST", "/modules/other/waivers", waiver.finish(), 201)
-  for (id, place) in [("v3", one_file), ("v4", "src")] {
+  for (id, count) in [("v3", warnings_each), ("v4", 0)] {
     send(api, "PUT", "/changes/{id}", `{"author":"ann","base":"v2","commit":"v2"}`, 201)
-    report_everywhere(api, id, place)
+    report_everywhere(api, id, one_file, count)
     send(api, "POST", "/changes/{id}/merge", `{"commit":"v2"}`, 204)
   }
 
