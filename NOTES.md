@@ -1,7 +1,11 @@
 # Notes
 
 ## Open questions about the spec
-None.
+- If mac says `unchanged`, and linux reports a warning that both gave on another line, has it moved, or
+  is linux's a copy? The reports can't tell. It's taken as moved (rule 1), since editing linux's code
+  shifts the lines below. If it was a copy, the next change that both build is charged with it.
+- If only mac gave that warning, linux's is taken as a copy and charged (rule 2), though it may be the
+  same one on a shifted line. A real build on mac settles it.
 
 ## Rules that must always hold
 1. A warning that merely moved is never counted as new.
@@ -24,6 +28,10 @@ None.
 15. While a change stays open, merging another never alters which warnings it introduces or fixes, or
     which are withheld.
 16. An earlier base keeps the list and the platforms that it last had as the head.
+17. A change never fixes a warning that a platform gave on its base, while that platform's report says
+    `unchanged`.
+18. A change on which every platform's report says `unchanged` introduces nothing, and merging it
+    alters no allowance.
 
 ## Other rules that a user would notice
 - An allowance is the most warnings that a module may have: those it inherited, plus a few spare
@@ -66,6 +74,15 @@ None.
 - Waivers add up, and any change may use one. An expired one is listed until it's removed.
 - A verdict is worked out afresh each time, so a change that passed can be refused when it's merged.
 - A platform's latest report on a change replaces its earlier one, even if it says `failed`.
+- Only a platform that built a change's base may say `unchanged`, since the list doesn't say what any
+  other gave there (rule 5). On a base from older data that can't say who built it, none may.
+- A warning that an `unchanged` platform gave may move only if another platform that gave it reports
+  one with its message and source. It's then matched like any other, and moves for all its platforms.
+  Otherwise it's pinned: it follows declared renames, and excuses only a warning at its own spot.
+- A warning at a pinned one's spot is that same warning, unless a closer match is left over. Then the
+  closer one has moved there, and the list keeps both.
+- When a warning that an `unchanged` platform gave is also reported, its accepted surrounding lines
+  may add to the reported ones, as a later platform's may.
 - A retired platform's warnings stay accepted and follow declared renames. They can't be fixed until
   it reports again or is forgotten.
 - Forgetting a platform again, or an unknown one, removes 0, unless it gets 409 as any other would.
