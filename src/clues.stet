@@ -14,7 +14,12 @@ pub data Trace {
   wording: u64,
   is_restricted: Bool = false,  // It can only be paired with a warning that isn't.
   loses_ties: Bool = false,     // A current warning that's just as close is excused first.
+  pin: Pin = :loose,
 }
+
+// An old warning that's known not to have moved is pinned. It's either alone at its spot, or has
+// met the current warning at this position, which is the only one that it can excuse.
+pub type Pin = loose | alone | met(Size)
 
 pub fn trace_of(warning: Warning, is_restricted: Bool) -> Trace {
   Trace {
@@ -44,6 +49,7 @@ pub table Clue   | file: Bool | above: Bool | below: Bool {
 
 pub spec fn shares(clue: Clue, was: Trace, now: Trace) -> Bool {
   was.signature == now.signature
+    and was.pin is :loose
     and not (was.is_restricted and now.is_restricted)
     and (not clue.file or was.file == now.file)
     and (not clue.above or was.above == now.above)

@@ -7,6 +7,7 @@ import ./shelf { Shelf }
 // below it, or else fixing one `int i;` would excuse adding another anywhere in the codebase.
 pub spec fn may_have_moved(was: Trace, now: Trace) -> Bool {
   was.signature == now.signature
+    and was.pin is :loose
     and not (was.is_restricted and now.is_restricted)
     and (was.file == now.file or was.above == now.above or was.below == now.below)
 }
@@ -16,7 +17,8 @@ spec fn pairs_only_moves(pairing: Pairing, olds: [Trace], currents: [Trace]) -> 
     and pairing.current_of.size == olds.size
     and every at in 0..currents.size {
       if pairing.old_of[at] is some(old_at) {
-        old_at < olds.size and may_have_moved(olds[old_at], currents[at])
+        old_at < olds.size
+          and (may_have_moved(olds[old_at], currents[at]) or olds[old_at].pin == :met(at))
       }
     }
 }
@@ -45,7 +47,16 @@ pub fn pair(olds: [Trace], currents: [Trace]) -> Pairing {
     }
   }
 
+  // Nor is one that's at a pinned warning's spot.
+  claim every was in olds {
+    if was.pin is :met(at) { result.old_of.get(at) is some(some(_)) }
+  }
+
   var pairing = Pairing(olds.size, currents.size)
+  for old_at, was in olds {
+    if was.pin is :met(at) and pairing.old_of[at] is none { pairing.link(at, old_at) }
+  }
+
   for done, clue in Clue.all {
     invariant every tried: Clue {
       if Int(tried) < done { leaves_no_pair(tried, pairing, olds, currents) }
@@ -55,7 +66,52 @@ pub fn pair(olds: [Trace], currents: [Trace]) -> Pairing {
   }
 
   untangle(olds, currents, edit pairing)
+  prefer_closer_to_pinned(olds, currents, edit pairing)
   pairing
+}
+
+// A warning may have moved onto the spot of a pinned copy, whose line is out of date. It mustn't be
+// called fixed for that.
+fn prefer_closer_to_pinned(olds: [Trace], currents: [Trace], edit pairing: Pairing) {
+  proved require pairs_only_moves(pairing, olds, currents)
+  claim pairs_only_moves(pairing, olds, currents)
+  claim frees_only_pinned(pairing, old pairing, olds)
+
+  met = positions(pairing.old_of, partner => partner is some(at) and olds[at].pin is not :loose)
+  if met.is_empty() { return }
+
+  free = unpaired(pairing.current_of)
+  var shelves = Clue.all.map(clue => Shelf(clue, olds, free, currents, met))
+  for at in met {
+    rival = closest_old(edit shelves, at, pairing.current_of) else continue
+    (pinned, now) = (olds[pairing.old_of[at] else panic("it met a pinned one")], currents[at])
+
+    // Two messages at one spot may differ in their folders, and so in their signatures.
+    if strongest_clue(pinned, now) is none or closeness(olds[rival], now) > closeness(pinned, now) {
+      trade(at, rival, olds, currents, edit pairing)
+    }
+  }
+}
+
+spec fn frees_only_pinned(pairing: Pairing, earlier: Pairing, olds: [Trace]) -> Bool {
+  every at, partner in pairing.old_of {
+    if partner is none { earlier.old_of.get(at) is some(none) }
+  }
+    and every at, was in olds {
+      if was.pin is :loose and pairing.current_of.get(at) is some(none) {
+        earlier.current_of.get(at) is some(none)
+      }
+    }
+}
+
+// The searches that lead to a trade aren't proved, so this checks each one.
+fn trade(at: Size, old_at: Size, olds: [Trace], currents: [Trace], edit pairing: Pairing) {
+  was = olds[old_at]
+  if was.pin is not :loose or strongest_clue(was, currents[at]) is none {
+    panic("each trade is a move")
+  }
+
+  pairing.link(at, old_at)
 }
 
 // Pairs up the leftover warnings that share this clue, the closest pairs first.
@@ -244,7 +300,7 @@ fn ChainSearch.chain_to(self, last: Size, pairing: Pairing) -> List<Size> {
 
 // Gives the chain's last warning a free old one, and each of the others the one that this frees.
 // If an unexcused warning is closer to the one on offer, it gets that instead, and the rest of the
-// chain isn't needed. The search isn't proved, so this checks each trade.
+// chain isn't needed.
 fn pass_down(
   chain: [Size],
   free_at: Size,
@@ -271,9 +327,8 @@ fn pass_down(
       taker = rival
     }
 
-    if strongest_clue(was, currents[taker]) is none { panic("each trade is a move") }
     freed = pairing.old_of[taker]
-    pairing.link(taker, offered)
+    trade(taker, offered, olds, currents, edit pairing)
     offered = freed else return
   }
 

@@ -51,8 +51,8 @@ spec fn Side.offers(self, pile_at: Int, at: Int) -> Bool {
   @piles.get(pile_at) is some(pile) and pile.offers(at)
 }
 
-// Shelves the warnings at these positions. Of two that are equally close, the earlier one here
-// wins.
+// Shelves the warnings at these positions, unless they're pinned. Of two that are equally close,
+// the earlier one here wins.
 pub fn Shelf.new(
   clue: Clue,
   olds: [Trace],
@@ -77,6 +77,7 @@ pub fn Shelf.new(
     invariant every pile_at, pile in old_side.piles {
       pile.start == 0 and every member in pile.members {
         member < olds.size
+          and olds[member].pin is :loose
           and groups.position(clue.key(olds[member])) is some(group)
           and (pile_at == layout.pile_of(group, false)
             or pile_at == layout.pile_of(group, not olds[member].is_restricted))
@@ -85,11 +86,14 @@ pub fn Shelf.new(
 
     invariant every old_at in old_ats[..done] {
       old_at < olds.size
-        and groups.position(clue.key(olds[old_at])) is some(group)
-        and old_side.offers(layout.pile_of(group, false), old_at)
-        and old_side.offers(layout.pile_of(group, not olds[old_at].is_restricted), old_at)
+        and if olds[old_at].pin is :loose {
+          groups.position(clue.key(olds[old_at])) is some(group)
+            and old_side.offers(layout.pile_of(group, false), old_at)
+            and old_side.offers(layout.pile_of(group, not olds[old_at].is_restricted), old_at)
+        }
     }
 
+    if olds[at].pin is not :loose { continue }
     old_side.add(at, groups.position_or_insert(clue.key(olds[at]), ()), layout)
   }
 
