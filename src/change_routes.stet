@@ -79,6 +79,7 @@ fn Build.to_report(self) -> Report {
   claim if succeeds {
     match result {
       :failed => @status is :failed
+      :unchanged => false
       :built(kept) => @status is :built and @warnings?.size == kept.size
     }
   }

@@ -1,9 +1,10 @@
 // Compares a change's warnings with the accepted list.
-import ./clues { Trace, trace_of }
+import ./clues { Pin, Trace, trace_of }
 import ./matching
 import ./modules { Owners }
 import ./names { Name }
 import ./pairing { Pairing }
+import ./pins { is_pinned, pins_of }
 import ./survey { Sighting, Survey }
 import ./warning { Warning }
 
@@ -23,12 +24,11 @@ pub spec fn given_by(entries: [Entry], platform: Name) -> Int {
 
 // Each platform that gave the warning has built the change.
 spec fn is_heard_from(entry: Entry, survey: Survey) -> Bool {
-  every platform in entry.platforms { survey.platforms.has(platform) }
+  every platform in entry.platforms { survey.built.has(platform) }
 }
 
 spec fn is_only_retired(entry: Entry, survey: Survey) -> Bool {
-  entry.platforms.size > 0
-    and every platform in entry.platforms { not survey.platforms.has(platform) }
+  entry.platforms.size > 0 and every platform in entry.platforms { not survey.lists(platform) }
 }
 
 // The README's rule for a move. `renames` maps a file's old path to its new one.
@@ -44,11 +44,28 @@ spec fn platforms_allow(was: Entry, now: Sighting, survey: Survey, built_base: [
   not is_only_retired(was, survey) or any platform in now.platforms { not built_base.has(platform) }
 }
 
+spec fn may_excuse(
+  was: Entry,
+  renames: Map<Text, Text>,
+  now: Sighting,
+  survey: Survey,
+  built_base: [Name],
+) -> Bool {
+  if is_pinned(was, survey) {
+    return was.after_renames(renames).warning.spot() == now.warning.spot()
+  }
+
+  is_move(was.warning, renames, now.warning) and platforms_allow(was, now, survey, built_base)
+}
+
 // Nobody reports a warning that only retired platforms gave, so its absence is no sign that it
 // moved.
-fn old_trace(entry: Entry, survey: Survey) -> Trace {
-  is_listed = entry.platforms.any(each => survey.platforms.has(each))
-  trace_of(entry.warning, is_restricted: entry.platforms.size > 0 and not is_listed)
+fn old_trace(entry: Entry, pin: Pin, survey: Survey) -> Trace {
+  is_listed = entry.platforms.any(each => survey.lists(each))
+  Trace {
+    ..trace_of(entry.warning, is_restricted: entry.platforms.size > 0 and not is_listed),
+    pin,
+  }
 }
 
 // But a platform that didn't build the base may be their successor, and give any warning. If only
@@ -75,13 +92,11 @@ pub spec fn lists_the_unexcused(
     and pairing.current_of.size == accepted.size
     and every at, sighting in survey.sightings {
       if pairing.old_of[at] is some(old_at) {
-        is_move(accepted[old_at].warning, renames, sighting.warning)
-          and platforms_allow(accepted[old_at], sighting, survey, built_base)
+        may_excuse(accepted[old_at], renames, sighting, survey, built_base)
       } else {
         every old_at, was in accepted {
           pairing.current_of[old_at] is not none
-            or not is_move(was.warning, renames, sighting.warning)
-            or not platforms_allow(was, sighting, survey, built_base)
+            or not may_excuse(was, renames, sighting, survey, built_base)
         }
       }
     }
@@ -141,19 +156,17 @@ pub fn compare(
 
   claim every entry in result.fixed { is_heard_from(entry, survey) }
 
-  // A platform that hasn't reported loses none of its warnings.
+  // A platform that hasn't built the change loses none of its warnings.
   claim every platform: Name {
-    survey.platforms.has(platform)
-      or given_by(result.kept, platform) >= given_by(accepted, platform)
+    survey.built.has(platform) or given_by(result.kept, platform) >= given_by(accepted, platform)
   }
 
   // Unless a platform is newly added, what only retired ones gave changes by nothing but a rename.
   claim every was in accepted {
     was.platforms.is_empty()
       or result.kept.has(was.after_renames(renames))
-      or any platform in survey.platforms {
-        was.platforms.has(platform) or not built_base.has(platform)
-      }
+      or any platform in was.platforms { survey.lists(platform) }
+      or any platform in survey.built { not built_base.has(platform) }
   }
 
   // A warning that moved is never shown as one fixed and one introduced.
@@ -162,7 +175,8 @@ pub fn compare(
   }
 
   renamed = follow_renames(accepted, renames)
-  olds = renamed.map(entry => old_trace(entry, survey))
+  pins = pins_of(renamed, survey)
+  olds = List.filled_by(renamed.size, at => old_trace(renamed[at], pins[at], survey))
   currents = survey.sightings.map(sighting => current_trace(sighting, built_base))
   pairing = matching.pair(olds, currents)
   (kept, fixed) = kept_and_fixed(renamed, pairing.current_of, survey)
@@ -184,9 +198,8 @@ pub fn compare(
   prove every at, entry in accepted { olds[at].signature == entry.warning.signature() }
   prove every at, entry in accepted {
     every i, sighting in survey.sightings {
-      matching.may_have_moved(olds[at], currents[i])
-        == (is_move(entry.warning, renames, sighting.warning)
-          and platforms_allow(entry, sighting, survey, built_base))
+      (matching.may_have_moved(olds[at], currents[i]) or olds[at].pin == :met(i))
+        == may_excuse(entry, renames, sighting, survey, built_base)
     }
   }
 
@@ -264,7 +277,7 @@ fn kept_and_fixed(
   }
 
   claim every platform: Name {
-    survey.platforms.has(platform) or given_by(result.0, platform) >= given_by(accepted, platform)
+    survey.built.has(platform) or given_by(result.0, platform) >= given_by(accepted, platform)
   }
 
   claim every at, entry in accepted {
@@ -286,15 +299,14 @@ fn kept_and_fixed(
     }
 
     invariant every platform: Name {
-      survey.platforms.has(platform)
-        or given_by(kept, platform) >= given_by(accepted[..at], platform)
+      survey.built.has(platform) or given_by(kept, platform) >= given_by(accepted[..at], platform)
     }
 
-    // A retired platform no longer reports, which doesn't show that its warnings are gone.
-    silent = entry.platforms.filter(platform => not survey.platforms.has(platform))
+    // An unchanged platform still gives the warning. A retired one no longer reports, which doesn't
+    // show that it's gone.
+    silent = entry.platforms.filter(platform => not survey.built.has(platform))
     if seen_at[at] is some(sighting_at) {
-      Sighting { warning, platforms } = survey.sightings[sighting_at]
-      kept.push(Entry { ..entry, warning, platforms: platforms + silent })
+      kept.push(entry.seen_as(survey.sightings[sighting_at], survey))
     } else if silent.is_empty() {
       fixed.push(entry)
     } else {
@@ -303,6 +315,17 @@ fn kept_and_fixed(
   }
 
   (kept, fixed)
+}
+
+// It's now where it was seen, for all of its platforms. The listed ones come first, by name.
+fn Entry.seen_as(self, sighting: Sighting, survey: Survey) -> Entry {
+  unchanged = @platforms.filter(platform => survey.unchanged.has(platform))
+  retired = @platforms.filter(platform => not survey.lists(platform))
+  Entry {
+    ..self,
+    warning: sighting.warning,
+    platforms: (sighting.platforms + unchanged).sorted() + retired,
+  }
 }
 
 pub fn count_by_module(entries: [Entry]) -> Map<Name, Size> {

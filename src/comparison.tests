@@ -20,13 +20,19 @@ fn in_blas(warning: Warning, platforms: [Name] = ["linux"]) -> Entry {
   Entry { warning, platforms, charged_to: "blas" }
 }
 
-// Only linux reports.
-fn compare_with(accepted: [Entry], current: [Warning], renames: [(Text, Text)] = []) -> Comparison {
+// Only linux builds.
+fn compare_with(
+  accepted: [Entry],
+  current: [Warning],
+  renames: [(Text, Text)] = [],
+  unchanged: [Name] = [],
+) -> Comparison {
   var reports = Map<Name, Report>(), all = Map<Name, Module>()
   reports["linux"] = :built(current)
+  for platform in unchanged { reports[platform] = :unchanged }
   all["blas"] = Module { paths: ["blas"], budget: Budget { limit: 0 } }
   all["lu"] = Module { paths: ["lu"], budget: Budget { limit: 0 } }
-  gathered = survey.gather(["linux"], reports) else panic("linux has reported")
+  gathered = survey.gather(reports.keys(), reports) else panic("linux has reported")
   compare(
     accepted,
     Map.of_pairs(renames),
@@ -66,6 +72,41 @@ test "a warning on a platform that no longer reports isn't fixed" {
   expect compare_with(accepted, [was]).kept == accepted
   expect compare_with(accepted, [])
     == Comparison { kept: [in_blas(was, ["vax"])], fixed: [], introduced: [] }
+}
+
+test "a warning that an unchanged platform shares isn't new when it moves, or fixed when it goes" {
+  (was, shifted) = (unused("i", "blas/dot.c", 5), unused("i", "blas/dot.c", 9))
+  accepted = [in_blas(was, ["aix", "linux", "hpux"])]
+  expect compare_with(accepted, [shifted], unchanged: ["aix"])
+    == Comparison { kept: [in_blas(shifted, ["aix", "linux", "hpux"])], fixed: [], introduced: [] }
+  expect compare_with(accepted, [], unchanged: ["aix"])
+    == Comparison { kept: [in_blas(was, ["aix", "hpux"])], fixed: [], introduced: [] }
+  expect compare_with(accepted, [was, shifted], unchanged: ["aix"])
+    == Comparison { kept: accepted, fixed: [], introduced: [in_blas(shifted)] }
+}
+
+test "a warning that only an unchanged platform gave excuses the same one, but not a copy" {
+  accepted = [in_blas(unused("i", "blas/a.c", 5), ["mac"])]
+  renames: List<(Text, Text)> = [("blas/a.c", "blas/b.c")]
+  (same, copied) = (unused("i", "blas/b.c", 5), unused("i", "blas/b.c", 9))
+  expect compare_with(accepted, [same], renames, unchanged: ["mac"])
+    == Comparison { kept: [in_blas(same, ["linux", "mac"])], fixed: [], introduced: [] }
+  expect compare_with(accepted, [copied], renames, unchanged: ["mac"])
+    == Comparison { kept: [in_blas(same, ["mac"])], fixed: [], introduced: [in_blas(copied)] }
+}
+
+test "a warning isn't fixed by shifting onto the line of an unchanged platform's copy" {
+  on_mac = in_blas(unused("i", "blas/a.c", 9, "#else"), ["mac"])
+  shifted = unused("i", "blas/a.c", 9, "#if")
+  accepted = [in_blas(unused("i", "blas/a.c", each(5, 9), "#if")), on_mac]
+  expect compare_with(accepted, [shifted], unchanged: ["mac"])
+    == Comparison { kept: [in_blas(shifted), on_mac], fixed: [], introduced: [] }
+}
+
+test "an unchanged platform keeps both of two warnings that a rename puts at one spot" {
+  accepted = ["blas/a.c", "blas/b.c"].map(file => in_blas(unused("i", file, 5), ["mac"]))
+  expect compare_with(accepted, [], [("blas/a.c", "blas/b.c")], unchanged: ["mac"])
+    == Comparison { kept: [accepted[1], accepted[1]], fixed: [], introduced: [] }
 }
 
 // The rest of this file checks which warning is blamed, against a plain model of the README's rule

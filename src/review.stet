@@ -334,7 +334,7 @@ fn survey_of(state: State, id: Name) -> Survey? {
 
   claim if result is some(found) {
     every platform: Name {
-      found.platforms.has(platform) == (state.platforms.row(platform) is not none)
+      found.lists(platform) == (state.platforms.row(platform) is not none)
     }
   }
 

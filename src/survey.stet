@@ -2,27 +2,40 @@
 import ./names { Name }
 import ./warning { Part, Spot, Warning }
 
-// A build that failed may have stopped early, so whatever it saw isn't kept.
-pub type Report = built(List<Warning>) | failed
+// A build that failed may have stopped early, so whatever it saw isn't kept. A platform that's
+// `unchanged` still gives the warnings that it gave on the change's base, and no others.
+pub type Report = built(List<Warning>) | failed | unchanged
 
 // A warning, and the platforms that give it.
 pub data Sighting { warning: Warning, platforms: List<Name> }
 
-// All of a change's warnings. Only `gather` makes one, so nothing can judge a change by less.
-pub type Survey { pub readonly platforms: List<Name>, pub readonly sightings: List<Sighting> }
+// All of a change's reports. Only `gather` makes one, so nothing can judge a change by less.
+pub type Survey {
+  pub readonly built: List<Name>,
+  pub readonly unchanged: List<Name>,
+  pub readonly sightings: List<Sighting>,
+}
   claim every sighting in @sightings {
-    every platform in sighting.platforms { @platforms.has(platform) }
+    every platform in sighting.platforms { @built.has(platform) }
   }
+
+  claim every platform in @unchanged { not @built.has(platform) }
+  claim @has_no_repeats()
+
+// Any other platform is retired.
+pub fn Survey.lists(self, platform: Name) -> Bool {
+  @built.has(platform) or @unchanged.has(platform)
+}
 
 // No reported warning is dropped or counted twice, and none is made up.
 pub spec fn Survey.joins(self, reports: Map<Name, Report>) -> Bool {
-  every platform in @platforms {
+  every platform in @built {
     every warning in warnings_in(reports.get(platform)) {
       any sighting in @sightings { sighting.covers(platform, warning) }
     }
   }
     and @has_no_repeats()
-    and every sighting in @sightings { sighting.comes_from(@platforms, reports) }
+    and every sighting in @sightings { sighting.comes_from(@built, reports) }
 }
 
 pub spec fn Survey.has_no_repeats(self) -> Bool {
@@ -51,34 +64,42 @@ spec fn Sighting.comes_from(self, platforms: [Name], reports: Map<Name, Report>)
     }
 }
 
-// Returns none unless each of the platforms has reported a finished build.
+// Returns none unless each of the platforms has reported a finished build, or is unchanged.
 pub fn gather(platforms: [Name], reports: Map<Name, Report>) -> Survey? {
   claim (result is not none)
     == (platforms.size > 0
-      and every platform in platforms { reports.get(platform) is some(:built(_)) })
+      and every platform in platforms { reports.get(platform) is some(:built(_) | :unchanged) })
 
-  claim if result is some(survey) { survey.platforms == platforms and survey.joins(reports) }
+  claim if result is some(survey) {
+    survey.built == platforms.filter(platform => reports.get(platform) is some(:built(_)))
+      and survey.unchanged
+        == platforms.filter(platform => reports.get(platform) is some(:unchanged))
+      and survey.joins(reports)
+  }
 
   if platforms.is_empty() { return none }
+  if platforms.any(platform => reports.get(platform) is none | some(:failed)) { return none }
+  built = platforms.filter(platform => reports.get(platform) is some(:built(_)))
+  unchanged = platforms.filter(platform => reports.get(platform) is some(:unchanged))
   var by_spot = Map<Spot, Sighting>()
-  for done, platform in platforms {
+  for done, platform in built {
     invariant every spot, sighting in by_spot {
-      sighting.warning.spot() == spot and sighting.comes_from(platforms, reports)
+      sighting.warning.spot() == spot and sighting.comes_from(built, reports)
     }
 
-    invariant every earlier in platforms[..done] {
+    invariant every earlier in built[..done] {
       every warning in warnings_in(reports.get(earlier)) {
         by_spot.get(warning.spot()) is some(sighting) and sighting.platforms.has(earlier)
       }
     }
 
-    :built(warnings) = (try reports.get(platform)) else return none
+    some(:built(warnings)) = reports.get(platform) else panic("it's one of those that built")
     add_sightings(edit by_spot, platform, warnings)
   }
 
   var sightings = by_spot.values()
   sightings.sort_by(each => (each.warning.file[..], each.warning.line))
-  Survey { platforms, sightings }
+  Survey { built, unchanged, sightings }
 }
 
 fn add_sightings(edit by_spot: Map<Spot, Sighting>, platform: Name, warnings: [Warning]) {

@@ -15,6 +15,7 @@ fn reports(linux: Report, mac: Report?) -> Map<Name, Report> {
 test "there's no survey while a platform is missing or has failed" {
   expect gather(["linux", "mac"], reports(:built([]), none)) is none
   expect gather(["linux", "mac"], reports(:built([]), Report.failed)) is none
+  expect gather(["linux", "mac"], reports(:unchanged, Report.failed)) is none
   expect gather([], reports(:built([]), none)) is none
   expect gather(["linux", "mac"], reports(:built([]), Report.built([]))) is not none
 }
