@@ -315,6 +315,8 @@ test "older data opens with its head as the only base, and its open changes on t
       kill()
       start([])
       expect verdict_for(ann, "x") == ("behind", "C", 0, 1) and status("lost") == "stale"
+      expect scenes.skip(maintainer(), "x", "linux").status() == 204
+      expect verdict_for(ann, "x") == ("behind", "", 0, 1)
     },
   )
 }

@@ -70,21 +70,25 @@ fn number_of(state: State, commit: Name?) -> Int? {
   state.kept_bases().first_where(((_, base)) => base.commit == commit).map(((number, _)) => number)
 }
 
-type BuildStatus = built | failed
+type BuildStatus = built | failed | unchanged
 data Build is Json { status: BuildStatus, warnings: List<Reported>? }
 
 fn Build.to_report(self) -> Report {
   // Only a finished build with a list counts as built, and it keeps each of its warnings.
-  claim succeeds == (@status is :failed or @warnings is not none)
+  claim succeeds == (@status is :failed or (@warnings is not none) == (@status is :built))
   claim if succeeds {
     match result {
       :failed => @status is :failed
-      :unchanged => false
+      :unchanged => @status is :unchanged
       :built(kept) => @status is :built and @warnings?.size == kept.size
     }
   }
 
   if @status is :failed { return :failed }
+  if @status is :unchanged {
+    if @warnings is none { return :unchanged }
+    fail error.with_field(error.bad_request("can't be sent with `unchanged`"), "warnings")
+  }
 
   // A script that lost its list mustn't pass for a clean build.
   warnings = error.check_field("warnings", @warnings, "is needed, even if it's empty")
@@ -97,6 +101,10 @@ fn report(builder: Builder, request: Request, id: Name, platform: Name, build: B
   database.write(request, builder.caller, (state, _) => {
     _ = review.open_change(state, id)
     if not state.platforms.has(platform) { fail error.not_found("There's no such platform.") }
+    if sent is :unchanged and not state.may_skip(id, platform) {
+      fail error.conflict("The platform didn't build this change's base.", code: "needs_build")
+    }
+
     state.reports.put((id, platform), sent)
     check_size(state, id)
     http.empty(204)

@@ -192,6 +192,16 @@ test "a list that was saved without further lines can tell a copy after its next
   })
 }
 
+test "data that can't say who built a change's base needs a build, until its next merge" {
+  with_older_data(() => {
+    _ = judged("v2", base: "v1", [routine("ddot", "blas/dot.c", 4)])
+    expect scenes.skip(maintainer(), "v2", "linux").text_at("error") == "needs_build"
+    expect merge(maintainer(), "v2").status() == 204
+    _ = judged("v3", base: "v2", [])
+    expect scenes.skip(maintainer(), "v3", "linux").status() == 204
+  })
+}
+
 test "data that can't say who built a change's base withholds nothing, even after the merge" {
   with_older_data(() => {
     ann = issue_token("ann", "contributor")

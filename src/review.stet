@@ -17,7 +17,8 @@ import ./survey { Report, Survey }
 import ./verdict { Charge, Verdict }
 import ./warning { Warning }
 
-// Judges a change against its own base. Returns none until every platform has built it.
+// Judges a change against its own base. Returns none until every platform has built it or is
+// unchanged.
 pub fn verdict_on(
   state: State,
   id: Name,
@@ -340,7 +341,8 @@ fn survey_of(state: State, id: Name) -> Survey? {
 
   platforms = state.platforms.all().keys()
   reports = platforms.map(platform => state.reports.get((id, platform)))
-  survey.gather(platforms, by_platform(platforms, reports))
+  gathered = try survey.gather(platforms, by_platform(platforms, reports))
+  if gathered.unchanged.all(platform => state.may_skip(id, platform)) { gathered } else { none }
 }
 
 fn by_platform(platforms: [Name], take reports: List<Report?>) -> Map<Name, Report> {

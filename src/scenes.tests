@@ -67,6 +67,10 @@ pub fn report(builder: TestClient, id: Str, platform: Str, warnings: List<Report
   builder.put("/changes/{id}/reports/{platform}", body.finish())
 }
 
+pub fn skip(builder: TestClient, id: Str, platform: Str) -> Reply {
+  builder.put("/changes/{id}/reports/{platform}", `{"status":"unchanged"}`)
+}
+
 // Opens a change, which both platforms build with these warnings.
 pub fn propose(builder: TestClient, id: Str, base: Text?, warnings: List<Reported>) {
   expect open_change(builder, id, base).status() == 201

@@ -137,11 +137,32 @@ pub spec fn State.uncharged(self, name: Name) -> Int {
   charged(listed(@accepted), name) - @budget(name).warnings
 }
 
-// There is a platform, and each has reported a finished build of the change.
+// There is a platform, and each has built the change, or built its base and is unchanged.
 pub spec fn State.has_all_reports(self, id: Name) -> Bool {
   any platform: Name { @platforms.row(platform) is not none } and every platform: Name {
-    @platforms.row(platform) is none or @reports.row((id, platform)) is some(:built(_))
+    @platforms.row(platform) is none
+      or @reports.row((id, platform)) is some(:built(_))
+      or (@says_unchanged(id, platform) and @has_built_base(id, platform))
   }
+}
+
+pub spec fn State.says_unchanged(self, id: Name, platform: Name) -> Bool {
+  @reports.row((id, platform)) is some(:unchanged)
+}
+
+pub spec fn State.has_built_base(self, id: Name, platform: Name) -> Bool {
+  change = @changes.row(id) else return false
+  change.base is not none
+    and @base(change.base_number) is some(base)
+    and base.platforms.has(platform)
+}
+
+// Unless a platform built the change's base, the list doesn't say which warnings it gave there.
+pub fn State.may_skip(self, id: Name, platform: Name) -> Bool {
+  claim result == @has_built_base(id, platform)
+
+  change = @changes.get(id) else return false
+  change.base is not none and @built(change.base_number).has(platform)
 }
 
 // The warnings that a listed platform has reported on the change.
@@ -257,11 +278,13 @@ pub State is saved_state.Stored {
       or every name: Name { after.uncharged(name) == before.uncharged(name) }
 
     all_built = changes.all_changes(before.changes, (id, _, change) => {
-      not has_landed(change) or before.is_built_everywhere(id)
+      not has_landed(change) or before.is_reported_everywhere(id)
     })
 
-    kept_all_built =
-      tx.keeps_rule("a change lands only once every platform has built it", all_built)
+    kept_all_built = tx.keeps_rule(
+      "a change lands only once every platform has built it, or built its base and is unchanged",
+      all_built,
+    )
     proved require kept_all_built
 
     only_on_head = changes.all_changes(before.changes, (_, was, now) => {
@@ -366,8 +389,9 @@ fn platforms_of(entries: [Entry]) -> Set<Name> {
   platforms
 }
 
-fn State.is_built_everywhere(self, id: Name) -> Bool {
+fn State.is_reported_everywhere(self, id: Name) -> Bool {
   @platforms.size() > 0 and @platforms.all().keys().all(platform => {
     @reports.read((id, platform), report => report is :built(_)) == true
+      or (@reports.get((id, platform)) is some(:unchanged) and @may_skip(id, platform))
   })
 }

@@ -184,6 +184,9 @@ test "not even a maintainer's merge raises an allowance for a later time" {
   }) == settles
 }
 
+const all_reported =
+  "a change lands only once every platform has built it, or built its base and is unchanged"
+
 test "a change lands only once every platform has built it, and there is one" {
   landed = each(Stage.adopted, Stage.merged(Verdict { charges: Map(), introduced: [] }))
   var before = adopted()
@@ -195,8 +198,23 @@ test "a change lands only once every platform has built it, and there is one" {
   }
 
   expect broken_rule(before, maintainer_rank, state => state.close_change("v2", :withdrawn)) is none
-  expect broken_rule(before, maintainer_rank, state => state.land_v2(landed))
-    == "a change lands only once every platform has built it"
+  expect broken_rule(before, maintainer_rank, state => state.land_v2(landed)) == all_reported
+}
+
+test "an unchanged platform counts only if it built the change's base" {
+  var before = adopted()
+  before.reports.put(("v2", "mac"), :unchanged)
+  expect review.is_complete(before, "v2")
+  expect broken_rule(before, builder_rank, state => state.merge_v2(fixed: 0, introduced: 0)) is none
+
+  match each("newly added", "first change") {
+    "newly added" => before.built_head = ["linux"]
+    else => _ = before.changes.update("v2", change => { change.base = none })
+  }
+
+  expect not review.is_complete(before, "v2")
+  expect broken_rule(before, builder_rank, state => state.merge_v2(fixed: 0, introduced: 0))
+    == all_reported
 }
 
 test "the adoption leaves no other change open, but a merge may" {

@@ -37,7 +37,7 @@ pub fn warning_view(entry: Entry) -> WarningView {
 // A first change is `ready` once it can be adopted. One is `behind` if it would pass, but isn't on
 // the head.
 pub type Status = waiting | ready | passed | behind | refused | withdrawn | stale | adopted | merged
-pub type Progress = missing | failed | built
+pub type Progress = missing | failed | built | unchanged
 
 pub data ChargeView { name: Name, introduced: Int, fixed: Int, room: Int, fits: Bool }
 ChargeView is Json { name as "module" }
@@ -139,11 +139,13 @@ fn status_of(found: Verdict, behind_by: Int) -> Status {
 }
 
 fn progress_of(state: State, id: Name, platform: Name) -> Progress {
-  match state.reports.read((id, platform), report => report is :built(_)) {
-    none => :missing
-    some(false) => :failed
-    some(true) => :built
-  }
+  progress = state.reports.read((id, platform), report => match report {
+    :failed => Progress.failed
+    :built(_) => Progress.built
+    :unchanged => Progress.unchanged
+  })
+
+  progress else :missing
 }
 
 fn ChangeView.show(edit self, status: Status, found: Verdict, rank: Int) {
