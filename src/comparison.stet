@@ -105,6 +105,14 @@ pub spec fn lists_the_unexcused(
 
 spec fn Entry.sighting(self) -> Sighting { Sighting { warning: @warning, platforms: @platforms } }
 
+// It's that very warning, except that an unchanged platform may have added to its lines.
+spec fn Entry.records(self, sighting: Sighting, survey: Survey) -> Bool {
+  @warning == sighting.warning
+    or (@warning.spot() == sighting.warning.spot()
+      and @warning.shares(:core, sighting.warning)
+      and any platform in @platforms { survey.unchanged.has(platform) })
+}
+
 spec fn unexcused(sightings: [Sighting], old_of: [Size?]) -> [Sighting] {
   last = sightings.last() else return []
   earlier = unexcused(sightings[..sightings.size - 1], old_of)
@@ -141,7 +149,7 @@ pub fn compare(
 
   // No current warning is left off the next list.
   claim every sighting in survey.sightings {
-    any entry in result.kept { entry.warning == sighting.warning }
+    any entry in result.kept { entry.records(sighting, survey) }
       or any entry in result.introduced { entry.warning == sighting.warning }
   }
 
@@ -271,7 +279,7 @@ fn kept_and_fixed(
   claim every partner in seen_at {
     if partner is some(at) {
       any entry in result.0 {
-        at < survey.sightings.size and entry.warning == survey.sightings[at].warning
+        at < survey.sightings.size and entry.records(survey.sightings[at], survey)
       }
     }
   }
@@ -321,11 +329,11 @@ fn kept_and_fixed(
 fn Entry.seen_as(self, sighting: Sighting, survey: Survey) -> Entry {
   unchanged = @platforms.filter(platform => survey.unchanged.has(platform))
   retired = @platforms.filter(platform => not survey.lists(platform))
-  Entry {
-    ..self,
-    warning: sighting.warning,
-    platforms: (sighting.platforms + unchanged).sorted() + retired,
-  }
+
+  // An unchanged platform may be the only one that sends the surrounding lines.
+  var warning = copy sighting.warning
+  if not unchanged.is_empty() { warning.widen(@warning) }
+  Entry { ..self, warning, platforms: (sighting.platforms + unchanged).sorted() + retired }
 }
 
 pub fn count_by_module(entries: [Entry]) -> Map<Name, Size> {

@@ -190,7 +190,7 @@ pub fn merge(edit state: State, id: Name, commit: Name, now: Moment) {
   state.bases.push(state.head_base() else panic("a change has a base only after the adoption"))
   state.bases.save_head(edit state.accepted, compared.kept + compared.introduced)
   prove every sighting in reported.sightings {
-    any entry in listed(state.accepted) { entry.warning == sighting.warning }
+    any entry in listed(state.accepted) { entry.warning.spot() == sighting.warning.spot() }
   }
 
   advance(edit state, id, :merged(found), commit)

@@ -3,6 +3,7 @@ import json
 import server/scenarios { Reply, kill, start }
 import ./letters { adopt, build, land, shown_to, warnings, with_platforms, withheld_from }
 import ./scenes { issue_token, maintainer, merge, report, skip, standing }
+import ./warning { Reported }
 
 with scenarios
 
@@ -168,5 +169,29 @@ test "it's refused as any report is, for its caller, its change or its platform"
     expect skip(ann, "x", "mac").status() == 403 and skip(ci, "x", "mac").status() == 204
     expect skip(ci, "x", "vax").status() == 404 and skip(ci, "y", "mac").status() == 404
     expect skip(ci, "v1", "mac").text_at("error") == "closed"
+  })
+}
+
+test "a shifted warning keeps the lines that only an unchanged platform sends" {
+  with_adopted_list(() => {
+    bare =
+      warnings("AB").map(each => Reported { ..each, line: each.line + 3, before: [], after: [] })
+    build("x", base: "v1", [])
+    _ = report(maintainer(), "x", "linux", bare)
+    skip_on("x", ["mac"])
+    expect verdict("x") == ("passed", "", 0)
+    expect merge(maintainer(), "x").status() == 204
+
+    // It takes those lines to follow a rename that isn't declared.
+    build("y", base: "x", [])
+    for (platform, given) in [("linux", bare), ("mac", warnings("BC"))] {
+      _ = report(maintainer(), "y", platform, given.map(each => Reported {
+        ..each,
+        file: "src/b.c",
+        line: 1,
+      }))
+    }
+
+    expect verdict("y") == ("passed", "", 0)
   })
 }
