@@ -4,7 +4,7 @@ import ./matching
 import ./modules { Owners }
 import ./names { Name }
 import ./pairing { Pairing }
-import ./pins { is_pinned, pins_of }
+import ./pins { is_pinned, lend_lines, pins_of }
 import ./survey { Sighting, Survey }
 import ./warning { Warning }
 
@@ -185,7 +185,8 @@ pub fn compare(
   renamed = follow_renames(accepted, renames)
   pins = pins_of(renamed, survey)
   olds = List.filled_by(renamed.size, at => old_trace(renamed[at], pins[at], survey))
-  currents = survey.sightings.map(sighting => current_trace(sighting, built_base))
+  var currents = survey.sightings.map(sighting => current_trace(sighting, built_base))
+  lend_lines(edit currents, renamed, survey)
   pairing = matching.pair(olds, currents)
   (kept, fixed) = kept_and_fixed(renamed, pairing.current_of, survey)
 

@@ -109,6 +109,13 @@ test "an unchanged platform keeps both of two warnings that a rename puts at one
     == Comparison { kept: [accepted[1], accepted[1]], fixed: [], introduced: [] }
 }
 
+test "an unchanged platform's lines tell a warning from its copy, if no other sends any" {
+  accepted = [in_blas(unused("i", "blas/a.c", 5), ["linux", "mac"])]
+  (same, copied) = (unused("i", "blas/a.c", 5, ""), unused("i", "blas/a.c", each(1, 9), ""))
+  expect compare_with(accepted, [same, copied], unchanged: ["mac"])
+    == Comparison { kept: accepted, fixed: [], introduced: [in_blas(copied)] }
+}
+
 // The rest of this file checks which warning is blamed, against a plain model of the README's rule
 // that reads the lines as a builder sends them.
 

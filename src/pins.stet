@@ -1,5 +1,5 @@
-// Finds the accepted warnings that an unchanged platform still gives where they were.
-import ./clues { Pin }
+// Tells the matching about the accepted warnings that an unchanged platform still gives.
+import ./clues { Pin, Trace }
 import ./comparison { Entry }
 import ./names { Name }
 import ./survey { Sighting, Survey }
@@ -40,7 +40,7 @@ pub fn pins_of(accepted: [Entry], survey: Survey) -> List<Pin> {
   (givers, positions) = (givers_by_signature(survey.sightings), positions_by_spot(survey.sightings))
   var pins = List<Pin>()
   for was in accepted {
-    if not was.platforms.any(platform => survey.unchanged.has(platform))
+    if not is_still_given(was, survey)
         or (givers.get(was.warning.signature()) is some(alike)
           and was.platforms.any(platform => alike.has(platform))) {
       pins.push(:loose)
@@ -52,6 +52,33 @@ pub fn pins_of(accepted: [Entry], survey: Survey) -> List<Pin> {
   }
 
   pins
+}
+
+// Only an unchanged platform may have sent the lines that tell a warning from its copy. These are
+// lent to the current warning at the same spot, just to choose among moves.
+pub fn lend_lines(edit currents: [Trace], accepted: [Entry], survey: Survey) {
+  claim every at, now in currents {
+    now == (Trace {
+      ..(old currents)[at],
+      lines_above: now.lines_above,
+      lines_below: now.lines_below,
+    })
+  }
+
+  if survey.unchanged.is_empty() { return }
+  positions = positions_by_spot(survey.sightings)
+  for was in accepted {
+    if not is_still_given(was, survey) { continue }
+    at = positions.get(was.warning.spot()) else continue
+    var joined = copy survey.sightings[at].warning
+    joined.widen(was.warning)
+    currents[at].lines_above = joined.lines_above()
+    currents[at].lines_below = joined.lines_below()
+  }
+}
+
+fn is_still_given(was: Entry, survey: Survey) -> Bool {
+  was.platforms.any(platform => survey.unchanged.has(platform))
 }
 
 fn givers_by_signature(sightings: [Sighting]) -> Map<Text, List<Name>> {
