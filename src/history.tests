@@ -4,7 +4,7 @@ import json
 import random
 import server/scenarios { TestClient, kill, start, wait }
 import ./main
-import ./scenes { grant_waiver, maintainer, merge, open_change, report, standing, unused }
+import ./scenes { grant_waiver, maintainer, merge, open_change, report, skip, standing, unused }
 
 with scenarios
 
@@ -44,7 +44,13 @@ fn Account.fix(edit self, warnings: Int, today: Int) {
 data Base { commit: Text, platforms: List<Text>, accepted: List<Flaw> }
 
 // `base` counts the merges before the change's base.
-data Proposal { id: Text, base: Size, flaws: List<Flaw>, built_on: List<Text> }
+data Proposal {
+  id: Text,
+  base: Size,
+  flaws: List<Flaw>,
+  built_on: List<Text>,
+  unchanged: List<Text> = [],
+}
 
 data Model {
   today: Int = 0,
@@ -75,20 +81,28 @@ fn Model.is_newly_added(self, platform: Text) -> Bool {
   @platforms.has(platform) and not @built_head.has(platform)
 }
 
-// The listed platforms that give this variable's warning in the change.
+// The platforms that have reported this variable's warning in the change.
 fn Model.givers(self, proposal: Proposal, variable: Int) -> List<Text> {
   flaw = proposal.flaws.first_where(each => each.variable == variable) else return []
-  flaw.platforms.filter(platform => @platforms.has(platform))
+  flaw.platforms.filter(
+    platform => @platforms.has(platform) and not proposal.unchanged.has(platform)
+  )
 }
 
 // The accepted warning that this variable's may have moved from. There can be two, if one came back
-// while the other was only a retired platform's, and then order decides.
+// while the other was only a retired platform's, and then order decides. Every drawn warning has a
+// new file, so one that an unchanged platform gave counts only if a platform that shared it moved
+// it.
 fn Model.original(self, proposal: Proposal, variable: Int) -> Flaw? {
   base = @base(proposal.base)
   has_newcomer = @givers(proposal, variable).any(platform => not base.platforms.has(platform))
   base.accepted
     .filter(was => was.variable == variable)
     .filter(was => has_newcomer or was.platforms.any(platform => @platforms.has(platform)))
+    .filter(was => {
+      was.platforms.all(platform => not proposal.unchanged.has(platform))
+        or was.platforms.any(platform => @givers(proposal, variable).has(platform))
+    })
     .min_by(was => was.file)
 }
 
@@ -100,13 +114,14 @@ fn Model.introduced(self, proposal: Proposal) -> List<Flaw> {
 
 fn Model.fixed(self, proposal: Proposal) -> Int {
   @base(proposal.base).accepted.count(was => {
-    was.platforms.all(platform => @platforms.has(platform))
+    was.platforms.all(platform => proposal.built_on.has(platform))
       and (@givers(proposal, was.variable).is_empty() or @original(proposal, was.variable) != was)
   })
 }
 
 fn Model.status(self, proposal: Proposal) -> Text {
-  if @platforms.is_empty() or @platforms.any(platform => not proposal.built_on.has(platform)) {
+  reported = proposal.built_on + proposal.unchanged
+  if @platforms.is_empty() or @platforms.any(platform => not reported.has(platform)) {
     return "waiting"
   }
 
@@ -129,7 +144,7 @@ fn Model.land(edit self, proposal: Proposal) {
       if flaw.variable == was.variable and givers.size > 0 { @accepted[at].file = flaw.file }
     }
 
-    platforms = givers + was.platforms.filter(each => not @platforms.has(each))
+    platforms = givers + was.platforms.filter(each => not proposal.built_on.has(each))
     @accepted[at].platforms = platforms
   }
 
@@ -167,13 +182,22 @@ fn draw_flaws(edit rng: random.Rng, model: Model, base: Size, id: Str) -> List<F
   flaws
 }
 
-fn propose(edit rng: random.Rng, edit model: Model, ci: TestClient, id: Text) {
+fn propose(edit rng: random.Rng, edit model: Model, ci: TestClient, id: Text, may_skip: Bool) {
   behind_by = if rng.below(6) > 0 { 0 } else { rng.below(min(model.earlier.size + 1, 20)) }
   base = model.earlier.size - behind_by
   var proposal = Proposal { id, base, flaws: draw_flaws(edit rng, model, base, id), built_on: [] }
   expect open_change(ci, id, model.earlier.get(base)?.commit else model.head).status() == 201
   line = rng.below(100)
   for platform in model.platforms {
+    if may_skip and rng.below(2) == 0 {
+      has_built_base = model.base(base).platforms.has(platform)
+      expect skip(ci, id, platform).status() == if has_built_base { 204 } else { 409 }
+      if has_built_base {
+        proposal.unchanged.push(platform)
+        continue
+      }
+    }
+
     match rng.below(12) {
       0 => {}
       1 => expect ci.put("/changes/{id}/reports/{platform}", `{"status":"failed"}`).status() == 204
@@ -231,7 +255,10 @@ fn retire_or_restore(edit model: Model, platform: Text) {
   if model.platforms.has(platform) {
     expect maintainer().delete("/platforms/{platform}").status() == 204
     model.platforms.retain(each => each != platform)
-    for edit proposal in model.open { proposal.built_on.retain(each => each != platform) }
+    for edit proposal in model.open {
+      proposal.built_on.retain(each => each != platform)
+      proposal.unchanged.retain(each => each != platform)
+    }
   } else {
     expect maintainer().put("/platforms/{platform}", "").status() == 200
     model.platforms.push(platform)
@@ -324,7 +351,7 @@ table Step        | usual: Size | unsettled: Size {
   restart         | 1           | 1
 }
 
-fn run_history(seed: u64, weight: fn(Step) -> Size) {
+fn run_history(seed: u64, weight: fn(Step) -> Size, may_skip: Bool = false) {
   steps = Step.all.flat_map(step => List.filled(weight(step), step))
   scenarios.run(main.main, settings: scenes.settings, () => {
     (ci, ann) = (scenes.set_up(), scenes.issue_token("ann", "contributor"))
@@ -332,7 +359,7 @@ fn run_history(seed: u64, weight: fn(Step) -> Size) {
     model.accounts["blas"].lasting = 1
     for number in 0..50 {
       match steps[rng.below(steps.size)] {
-        :propose => propose(edit rng, edit model, ci, "c{number}")
+        :propose => propose(edit rng, edit model, ci, "c{number}", may_skip)
         :land => try_to_land(edit rng, edit model, ci)
         :waive => waive(edit rng, edit model)
         :wait => {
@@ -362,4 +389,8 @@ test "the server agrees with a plain model of its allowances and verdicts" (seed
 
 test "it also agrees while platforms keep arriving, leaving and being forgotten" (seed: u64) {
   run_history(seed, step => step.unsettled)
+}
+
+test "it also agrees while platforms skip builds" (seed: u64, is_unsettled: Bool) {
+  run_history(seed, step => if is_unsettled { step.unsettled } else { step.usual }, may_skip: true)
 }

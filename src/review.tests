@@ -123,6 +123,53 @@ test "only an added warning is new, and only a deleted one lowers the allowance"
   }
 }
 
+// A line of code, and the platforms that compile it.
+data Line { source: Text, platforms: List<Name> }
+
+fn compile_on(platform: Name, lines: [Line]) -> List<Warning> {
+  compile([File { path: "a.c", lines: lines.map(line => line.source) }])
+    .filter(warning => lines[warning.line - 1].platforms.has(platform))
+    .map(warning => Warning { ..warning, message: "unused 'i'" })
+}
+
+// All routines are as long, so a shifted warning often lands on another's old line.
+fn routine(number: Int, has_warning: Bool, platforms: List<Name>) -> List<Line> {
+  List.filled_by(5, at => {
+    Line { source: if at == 2 and has_warning { careless } else { "f{number}({at});" }, platforms }
+  })
+}
+
+test "while mac skips edits of linux's code, nothing that shifts is new or fixed" (seed: u64) {
+  var rng = random.new(seed), state = State {}
+  choices: List<List<Name>> = [["linux"], ["mac"], ["linux", "mac"]]
+  var routines = List.filled_by(8, number => routine(number, true, choices[rng.below(3)]))
+  for platform in choices[2] { state.platforms.put(platform, Platform {}) }
+  for number in 0..8 {
+    at = rng.below(routines.size)
+    if routines[at][0].platforms == ["linux"] {
+      _ = routines.remove(at)
+    } else {
+      routines.insert(at, routine(8 + number, false, ["linux"]))
+    }
+
+    id: Name = "c{number}"
+    lines = routines.flat_map(each => each)
+    submit(edit state, id, [], Map())
+    for platform in choices[2] {
+      state.reports.put((id, platform), :built(compile_on(platform, lines)))
+    }
+
+    if number == 0 {
+      adopt(edit state, id)
+    } else {
+      if rng.below(4) > 0 { state.reports.put((id, "mac"), :unchanged) }
+      merge(edit state, id, id, Moment.epoch())  // There's no room, so a new warning would fail.
+    }
+
+    expect total_allowance(state) == lines.count(line => line.source == careless)
+  }
+}
+
 // The rest of this file draws alike warnings on three platforms. linux built the head, vax is
 // retired, and aix is newly added.
 

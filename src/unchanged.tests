@@ -1,5 +1,6 @@
 // Runs the server while platforms skip the builds that a change doesn't affect.
 import json
+import tasks
 import server/scenarios { Reply, kill, start }
 import ./letters { adopt, build, land, shown_to, warnings, with_platforms, withheld_from }
 import ./scenes { issue_token, maintainer, merge, report, skip, standing }
@@ -193,5 +194,33 @@ test "a shifted warning keeps the lines that only an unchanged platform sends" {
     }
 
     expect verdict("y") == ("passed", "", 0)
+  })
+}
+
+test "a platform can be added while the others skip their builds" {
+  with_adopted_list(() => {
+    ann = issue_token("ann", "contributor")
+    letters.add("win")
+    build("x", base: "v1", [("win", "BCD")])
+    skip_on("x", ["linux", "mac"])
+    expect verdict("x") == ("passed", "D", 0) and withheld_from(ann, "x") == 1
+    expect merge(maintainer(), "x").status() == 204
+    expect accepted() == ["A linux", "B linux mac win", "C mac win", "D win"]
+  })
+}
+
+test "when it races a merge, it counts exactly if it's acknowledged" {
+  with_adopted_list(() => {
+    build("x", base: "v1", [("linux", "AB"), ("mac", "B")])
+    statuses = simulate(only: [], () => tasks.map_index(2, i => {
+      if i == 0 {
+        merge(maintainer(), "x").status()
+      } else {
+        skip(maintainer(), "x", "mac").status()
+      }
+    }))
+
+    expect statuses is [204, 204 | 409]
+    expect standing("m") == if statuses[1] == 204 { (3, 4, 1, 0) } else { (2, 3, 1, 0) }
   })
 }
