@@ -75,6 +75,10 @@ fn report_everywhere(api: web.Client, id: Str, folder: Str, count: Size = warnin
   }
 }
 
+fn skip(api: web.Client, id: Str, platform: Int) {
+  send(api, "PUT", "/changes/{id}/reports/p{platform}", `{"status":"unchanged"}`, 204)
+}
+
 fn main() {
   url = settings.url("URL") else panic("URL isn't set")
   api = web.Client { site: web.site(url), auth: web.bearer_from_secret(token, url), timeout: 60s }
@@ -116,6 +120,16 @@ fn main() {
   if api.get_json<Change>("/changes/x") != (Change { status: "behind", introduced: [] }) {
     panic("the first base has lost a warning")
   }
+
+  // One platform shifts its lines, and the others skip their builds.
+  for platform in 1..platform_count { skip(api, "x", platform) }
+  send(api, "PUT", "/changes/x/reports/p0", build(0, "./src", warnings_each), 204)
+  if api.get_json<Change>("/changes/x") != (Change { status: "behind", introduced: [] }) {
+    panic("a skipped build made a warning new")
+  }
+
+  // They add nothing toward the limit, which refused this report on v1.
+  send(api, "PUT", "/changes/x/reports/p0", build(0, "src", warnings_each + 1), 204)
 
   waiver = json.object().put("count", 20_000).put("expires", Clock.now() + 1h).put("reason", "p1")
   send(api, "POST", "/modules/other/waivers", waiver.finish(), 201)
