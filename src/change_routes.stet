@@ -101,7 +101,7 @@ fn report(builder: Builder, request: Request, id: Name, platform: Name, build: B
   database.write(request, builder.caller, (state, _) => {
     _ = review.open_change(state, id)
     if not state.platforms.has(platform) { fail error.not_found("There's no such platform.") }
-    if sent is :unchanged and not state.may_skip(id, platform) {
+    if sent is :unchanged and not state.who_may_skip(id).has(platform) {
       fail error.conflict("The platform didn't build this change's base.", code: "needs_build")
     }
 

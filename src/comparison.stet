@@ -24,7 +24,7 @@ pub spec fn given_by(entries: [Entry], platform: Name) -> Int {
 
 // Each platform that gave the warning has built the change.
 spec fn is_heard_from(entry: Entry, survey: Survey) -> Bool {
-  every platform in entry.platforms { survey.built.has(platform) }
+  survey.built.size > 0 and every platform in entry.platforms { survey.built.has(platform) }
 }
 
 spec fn is_only_retired(entry: Entry, survey: Survey) -> Bool {
@@ -88,6 +88,21 @@ pub spec fn lists_the_unexcused(
   survey: Survey,
   built_base: [Name],
 ) -> Bool {
+  opaque
+
+  excuses_fairly(pairing, accepted, renames, survey, built_base)
+    and introduced.map(entry => entry.sighting()) == unexcused(survey.sightings, pairing.old_of)
+}
+
+spec fn excuses_fairly(
+  pairing: Pairing,
+  accepted: [Entry],
+  renames: Map<Text, Text>,
+  survey: Survey,
+  built_base: [Name],
+) -> Bool {
+  opaque
+
   pairing.old_of.size == survey.sightings.size
     and pairing.current_of.size == accepted.size
     and every at, sighting in survey.sightings {
@@ -100,7 +115,6 @@ pub spec fn lists_the_unexcused(
         }
       }
     }
-    and introduced.map(entry => entry.sighting()) == unexcused(survey.sightings, pairing.old_of)
 }
 
 spec fn Entry.sighting(self) -> Sighting { Sighting { warning: @warning, platforms: @platforms } }
@@ -111,6 +125,19 @@ spec fn Entry.records(self, sighting: Sighting, survey: Survey) -> Bool {
     or (@warning.spot() == sighting.warning.spot()
       and @warning.shares(:core, sighting.warning)
       and any platform in @platforms { survey.unchanged.has(platform) })
+}
+
+// It's the same warning, wherever it now is, and still has that platform.
+pub spec fn Entry.continues(self, was: Entry, platform: Name) -> Bool {
+  @charged_to == was.charged_to
+    and @platforms.has(platform)
+    and (@warning.signature() == was.warning.signature() or @warning.spot() == was.warning.spot())
+}
+
+spec fn is_kept_for_silent(kept: [Entry], was: Entry, survey: Survey) -> Bool {
+  every platform in was.platforms {
+    survey.built.has(platform) or any entry in kept { entry.continues(was, platform) }
+  }
 }
 
 spec fn unexcused(sightings: [Sighting], old_of: [Size?]) -> [Sighting] {
@@ -163,10 +190,15 @@ pub fn compare(
   }
 
   claim every entry in result.fixed { is_heard_from(entry, survey) }
+  claim if survey.built.is_empty() { result.introduced.is_empty() and result.fixed.is_empty() }
 
   // A platform that hasn't built the change loses none of its warnings.
   claim every platform: Name {
     survey.built.has(platform) or given_by(result.kept, platform) >= given_by(accepted, platform)
+  }
+
+  claim every was in accepted {
+    is_kept_for_silent(result.kept, was.after_renames(renames), survey)
   }
 
   // Unless a platform is newly added, what only retired ones gave changes by nothing but a rename.
@@ -183,11 +215,7 @@ pub fn compare(
   }
 
   renamed = follow_renames(accepted, renames)
-  pins = pins_of(renamed, survey)
-  olds = List.filled_by(renamed.size, at => old_trace(renamed[at], pins[at], survey))
-  var currents = survey.sightings.map(sighting => current_trace(sighting, built_base))
-  lend_lines(edit currents, renamed, survey)
-  pairing = matching.pair(olds, currents)
+  pairing = pair_up(renamed, survey, built_base)
   (kept, fixed) = kept_and_fixed(renamed, pairing.current_of, survey)
 
   var introduced = List<Entry>()
@@ -204,14 +232,7 @@ pub fn compare(
     introduced.push(Entry { warning, platforms, charged_to: owners.module_of(warning.file) })
   }
 
-  prove every at, entry in accepted { olds[at].signature == entry.warning.signature() }
-  prove every at, entry in accepted {
-    every i, sighting in survey.sightings {
-      (matching.may_have_moved(olds[at], currents[i]) or olds[at].pin == :met(i))
-        == may_excuse(entry, renames, sighting, survey, built_base)
-    }
-  }
-
+  proof renaming_first_is_the_same(pairing, accepted, renamed, renames, survey, built_base)
   prove every name: Name {
     every count in 0..=accepted.size {
       fixes_in(name, renamed[..count], pairing.current_of, survey)
@@ -220,9 +241,13 @@ pub fn compare(
   }
 
   prove every was in fixed {
-    any at in 0..accepted.size {
-      pairing.current_of[at] is none and was == renamed[at] and not olds[at].is_restricted
-    }
+    any at in 0..accepted.size { pairing.current_of[at] is none and was == renamed[at] }
+  }
+
+  prove every was in fixed {
+    not is_pinned(was, survey) and not is_only_retired(was, survey)
+  } by {
+    prove was.platforms.is_empty() or survey.built.has(was.platforms[0])
   }
 
   prove every now in introduced {
@@ -231,16 +256,78 @@ pub fn compare(
     }
   }
 
-  prove every at, was in renamed {
-    every i, sighting in survey.sightings {
-      if not olds[at].is_restricted and is_move(was.warning, Map(), sighting.warning) {
-        matching.may_have_moved(olds[at], currents[i])
+  prove excuses_fairly(pairing, accepted, renames, survey, built_base)
+  prove lists_the_unexcused(introduced, pairing, accepted, renames, survey, built_base)
+  prove every at, was in accepted {
+    if pairing.current_of[at] is some(seen) {
+      may_excuse(was, renames, survey.sightings[seen], survey, built_base)
+    }
+  }
+
+  prove every at, was in accepted {
+    is_kept_for_silent(kept, was.after_renames(renames), survey)
+  } by {
+    staying_continues(kept, was, renames, pairing.current_of[at], survey, built_base)
+  }
+
+  Comparison { kept, fixed, introduced }
+}
+
+fn pair_up(renamed: [Entry], survey: Survey, built_base: [Name]) -> Pairing {
+  claim excuses_fairly(result, renamed, Map(), survey, built_base)
+  claim result.old_of.size == survey.sightings.size and result.current_of.size == renamed.size
+  claim every old_at, was in renamed {
+    every at, now in survey.sightings {
+      if result.current_of.get(old_at) is some(none)
+          and result.old_of.get(at) is some(none)
+          and is_heard_from(was, survey) {
+        not is_move(was.warning, Map(), now.warning)
       }
     }
   }
 
-  prove lists_the_unexcused(introduced, pairing, accepted, renames, survey, built_base)
-  Comparison { kept, fixed, introduced }
+  pins = pins_of(renamed, survey)
+  olds = List.filled_by(renamed.size, at => old_trace(renamed[at], pins[at], survey))
+  var currents = survey.sightings.map(sighting => current_trace(sighting, built_base))
+  lend_lines(edit currents, renamed, survey)
+  prove every at, entry in renamed {
+    every i, sighting in survey.sightings {
+      (matching.may_have_moved(olds[at], currents[i]) or olds[at].pin == :met(i))
+        == may_excuse(entry, Map(), sighting, survey, built_base)
+    }
+  }
+
+  prove every at, was in renamed {
+    if is_heard_from(was, survey) { olds[at].pin is :loose and not olds[at].is_restricted }
+  } by {
+    prove if is_heard_from(was, survey) {
+      was.platforms.is_empty() or survey.lists(was.platforms[0])
+    }
+  }
+
+  matching.pair(olds, currents)
+}
+
+proof fn renaming_first_is_the_same(
+  pairing: Pairing,
+  accepted: [Entry],
+  renamed: [Entry],
+  renames: Map<Text, Text>,
+  survey: Survey,
+  built_base: [Name],
+) {
+  require renamed == accepted.map(entry => entry.after_renames(renames))
+  claim if excuses_fairly(pairing, renamed, Map(), survey, built_base) {
+    excuses_fairly(pairing, accepted, renames, survey, built_base)
+  }
+
+  prove every at, was in accepted { renamed[at].warning.signature() == was.warning.signature() }
+  prove every at, was in accepted {
+    every now in survey.sightings {
+      may_excuse(renamed[at], Map(), now, survey, built_base)
+        == may_excuse(was, renames, now, survey, built_base)
+    }
+  }
 }
 
 pub fn Entry.after_renames(self, renames: Map<Text, Text>) -> Entry {
@@ -293,8 +380,19 @@ fn kept_and_fixed(
     if seen_at[at] is none and is_only_retired(entry, survey) { result.0.has(entry) }
   }
 
+  claim every at, was in accepted { stays(result.0, was, seen_at[at], survey) }
+
   var kept = List<Entry>(), fixed = List<Entry>()
   for at, entry in accepted {
+    invariant every i in 0..at { stays(kept, accepted[i], seen_at[i], survey) }
+    invariant every i in 0..at {
+      if seen_at[i] is some(seen) {
+        any each in kept {
+          seen < survey.sightings.size and each.records(survey.sightings[seen], survey)
+        }
+      }
+    }
+
     invariant every i in 0..at {
       if seen_at[i] is none and is_only_retired(accepted[i], survey) { kept.has(accepted[i]) }
     }
@@ -316,7 +414,7 @@ fn kept_and_fixed(
     silent = entry.platforms.filter(platform => not survey.built.has(platform))
     if seen_at[at] is some(sighting_at) {
       kept.push(entry.seen_as(survey.sightings[sighting_at], survey))
-    } else if silent.is_empty() {
+    } else if silent.is_empty() and not survey.built.is_empty() {
       fixed.push(entry)
     } else {
       kept.push(Entry { ..entry, platforms: silent })
@@ -326,8 +424,44 @@ fn kept_and_fixed(
   (kept, fixed)
 }
 
+// The warning is kept for each platform that hasn't built the change, either as it was or as seen.
+spec fn stays(kept: [Entry], was: Entry, seen_at: Size?, survey: Survey) -> Bool {
+  every platform in was.platforms {
+    survey.built.has(platform) or any entry in kept {
+      entry.charged_to == was.charged_to and entry.platforms.has(platform) and match seen_at {
+        none => entry.warning == was.warning
+        some(at) => at < survey.sightings.size and entry.records(survey.sightings[at], survey)
+      }
+    }
+  }
+}
+
+proof fn staying_continues(
+  kept: [Entry],
+  was: Entry,
+  renames: Map<Text, Text>,
+  seen_at: Size?,
+  survey: Survey,
+  built_base: [Name],
+) {
+  claim if stays(kept, was.after_renames(renames), seen_at, survey)
+      and (if seen_at is some(at) {
+        at < survey.sightings.size
+          and may_excuse(was, renames, survey.sightings[at], survey, built_base)
+      }) {
+    is_kept_for_silent(kept, was.after_renames(renames), survey)
+  }
+}
+
 // It's now where it was seen, for all of its platforms. The listed ones come first, by name.
 fn Entry.seen_as(self, sighting: Sighting, survey: Survey) -> Entry {
+  claim result.records(sighting, survey) and result.charged_to == @charged_to
+  claim every platform: Name {
+    result.platforms.has(platform)
+      == (sighting.platforms.has(platform)
+        or (@platforms.has(platform) and not survey.built.has(platform)))
+  }
+
   unchanged = @platforms.filter(platform => survey.unchanged.has(platform))
   retired = @platforms.filter(platform => not survey.lists(platform))
 

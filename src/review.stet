@@ -60,8 +60,58 @@ pub fn verdict_on(
     }
   }
 
-  compared = compare(state, base_number, renames, try survey_of(state, id))
+  claim if result is some(found) and survey_of(state, id) is some(survey) {
+    is_judged_from(found, compare(state, base_number, renames, survey), state.built(base_number))
+  }
+
+  // Only a warning that no unchanged platform gave can be among the fixed.
+  claim if result is some(found) {
+    every name: Name {
+      (found.charges.get(name)?.fixed else 0)
+        <= fixable(state, id, listed(state.list_on(base_number)), name)
+    }
+  }
+
+  claim if result is some(found) and state.is_unchanged_everywhere(id) {
+    found.introduced.is_empty() and found.charges.is_empty() and found.passes()
+  }
+
+  reported = try survey_of(state, id)
+  compared = compare(state, base_number, renames, reported)
+  prove if state.is_unchanged_everywhere(id) { reported.built.is_empty() } by {
+    prove reported.built.is_empty() or reported.built.has(reported.built[0])
+  }
+
+  spec list = listed(state.list_on(base_number))
+  prove every name: Name, pairing: Pairing {
+    fixes_in(name, list, pairing.current_of, reported) <= fixable(state, id, list, name)
+  } by {
+    fixes_are_fixable(state, id, name, list, pairing.current_of, reported)
+  }
+
   verdict.judge(compared, state.built(base_number), state.modules.all().to_map(), now)
+}
+
+spec fn fixable(state: State, id: Name, entries: [Entry], name: Name) -> Int {
+  entries.count(was => {
+    was.charged_to == name and was.platforms.all(platform => not state.says_unchanged(id, platform))
+  })
+}
+
+proof fn fixes_are_fixable(
+  state: State,
+  id: Name,
+  name: Name,
+  entries: [Entry],
+  current_of: [Size?],
+  reported: Survey,
+) {
+  require every platform in reported.built { not state.says_unchanged(id, platform) }
+  claim fixes_in(name, entries, current_of, reported) <= fixable(state, id, entries, name)
+
+  if entries.size > 0 {
+    fixes_are_fixable(state, id, name, entries[..entries.size - 1], current_of, reported)
+  }
 }
 
 pub fn is_complete(state: State, id: Name) -> Bool { survey_of(state, id) is not none }
@@ -155,6 +205,23 @@ pub fn merge(edit state: State, id: Name, commit: Name, now: Moment) {
         or given_by(listed(state.accepted), platform)
           >= given_by(listed((old state).accepted), platform)
     }
+  }
+
+  // A warning that an unchanged platform gave stays on the list under its name.
+  claim if succeeds and (old state).changes.row(id)?.stage is some(:open(declared)) {
+    every was in listed((old state).accepted) {
+      every platform in was.platforms {
+        if (old state).says_unchanged(id, platform) {
+          any entry in listed(state.accepted) {
+            entry.continues(was.after_renames(declared), platform)
+          }
+        }
+      }
+    }
+  }
+
+  claim if (old state).is_unchanged_everywhere(id) {
+    every name: Name { state.modules.row(name) == (old state).modules.row(name) }
   }
 
   // Unless a platform was just added, what only retired ones gave changes by nothing but a rename.
@@ -336,13 +403,16 @@ fn survey_of(state: State, id: Name) -> Survey? {
   claim if result is some(found) {
     every platform: Name {
       found.lists(platform) == (state.platforms.row(platform) is not none)
+        and found.built.has(platform)
+          == (found.lists(platform) and state.reports.row((id, platform)) is some(:built(_)))
     }
   }
 
   platforms = state.platforms.all().keys()
   reports = platforms.map(platform => state.reports.get((id, platform)))
   gathered = try survey.gather(platforms, by_platform(platforms, reports))
-  if gathered.unchanged.all(platform => state.may_skip(id, platform)) { gathered } else { none }
+  may_skip = state.who_may_skip(id)
+  if gathered.unchanged.all(platform => may_skip.has(platform)) { gathered } else { none }
 }
 
 fn by_platform(platforms: [Name], take reports: List<Report?>) -> Map<Name, Report> {

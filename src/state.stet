@@ -150,19 +150,25 @@ pub spec fn State.says_unchanged(self, id: Name, platform: Name) -> Bool {
   @reports.row((id, platform)) is some(:unchanged)
 }
 
+pub spec fn State.is_unchanged_everywhere(self, id: Name) -> Bool {
+  every platform: Name {
+    @platforms.row(platform) is none or @says_unchanged(id, platform)
+  }
+}
+
 pub spec fn State.has_built_base(self, id: Name, platform: Name) -> Bool {
   change = @changes.row(id) else return false
-  change.base is not none
-    and @base(change.base_number) is some(base)
-    and base.platforms.has(platform)
+  if change.base is none { return false }
+  if change.base_number == @bases.head_number { return @built_head.has(platform) }
+  @bases.earlier.row(change.base_number) is some(base) and base.platforms.has(platform)
 }
 
 // Unless a platform built the change's base, the list doesn't say which warnings it gave there.
-pub fn State.may_skip(self, id: Name, platform: Name) -> Bool {
-  claim result == @has_built_base(id, platform)
+pub fn State.who_may_skip(self, id: Name) -> List<Name> {
+  claim every platform: Name { result.has(platform) == @has_built_base(id, platform) }
 
-  change = @changes.get(id) else return false
-  change.base is not none and @built(change.base_number).has(platform)
+  change = @changes.get(id) else return []
+  if change.base is none { [] } else { @built(change.base_number) }
 }
 
 // The warnings that a listed platform has reported on the change.
@@ -392,6 +398,6 @@ fn platforms_of(entries: [Entry]) -> Set<Name> {
 fn State.is_reported_everywhere(self, id: Name) -> Bool {
   @platforms.size() > 0 and @platforms.all().keys().all(platform => {
     @reports.read((id, platform), report => report is :built(_)) == true
-      or (@reports.get((id, platform)) is some(:unchanged) and @may_skip(id, platform))
+      or (@reports.get((id, platform)) is some(:unchanged) and @who_may_skip(id).has(platform))
   })
 }

@@ -53,6 +53,7 @@ fn judge_both(
   proved require after.keeps_bases_of(before), after.bases.is_earlier(number)
   proved require is_untouched(before, after, id), identical(after.platforms, before.platforms)
   proved require paths_in(after.modules) == paths_in(before.modules)
+  proved require before.changes.row(id)?.base_number == number
   claim result
 
   (one, other) =
@@ -60,6 +61,8 @@ fn judge_both(
 
   // These calls repeat a verdict's steps, so that the proof can compare them one at a time.
   (survey_before, survey_after) = (survey_of(before, id), survey_of(after, id))
+  (skippers_before, skippers_after) = (before.who_may_skip(id), after.who_may_skip(id))
+  prove skippers_before == skippers_after
   prove identical(survey_before, survey_after)
   if survey_before is some(found) {
     (list_before, list_after) = (before.list_on(number), after.list_on(number))

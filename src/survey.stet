@@ -21,6 +21,7 @@ pub type Survey {
 
   claim every platform in @unchanged { not @built.has(platform) }
   claim @has_no_repeats()
+  claim if @built.is_empty() { @sightings.is_empty() }
 
 // Any other platform is retired.
 pub fn Survey.lists(self, platform: Name) -> Bool {
@@ -81,6 +82,21 @@ pub fn gather(platforms: [Name], reports: Map<Name, Report>) -> Survey? {
   if platforms.any(platform => reports.get(platform) is none | some(:failed)) { return none }
   built = platforms.filter(platform => reports.get(platform) is some(:built(_)))
   unchanged = platforms.filter(platform => reports.get(platform) is some(:unchanged))
+  Survey { built, unchanged, sightings: sightings_of(built, reports) }
+}
+
+fn sightings_of(built: [Name], reports: Map<Name, Report>) -> List<Sighting> {
+  claim every platform in built {
+    every warning in warnings_in(reports.get(platform)) {
+      any sighting in result { sighting.covers(platform, warning) }
+    }
+  }
+
+  claim every sighting in result { sighting.comes_from(built, reports) }
+  claim every j in 0..result.size {
+    every i in 0..j { result[i].warning.spot() != result[j].warning.spot() }
+  }
+
   var by_spot = Map<Spot, Sighting>()
   for done, platform in built {
     invariant every spot, sighting in by_spot {
@@ -99,7 +115,7 @@ pub fn gather(platforms: [Name], reports: Map<Name, Report>) -> Survey? {
 
   var sightings = by_spot.values()
   sightings.sort_by(each => (each.warning.file[..], each.warning.line))
-  Survey { built, unchanged, sightings }
+  sightings
 }
 
 fn add_sightings(edit by_spot: Map<Spot, Sighting>, platform: Name, warnings: [Warning]) {

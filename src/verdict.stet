@@ -42,6 +42,10 @@ pub fn judge(
     modules.has(name) or (not result.charges.has(name) and charged(compared.introduced, name) == 0)
   }
 
+  claim if compared.introduced.is_empty() and compared.fixed.is_empty() {
+    result.charges.is_empty()
+  }
+
   (introduced, fixed) = (count_by_module(compared.introduced), count_by_module(compared.fixed))
   var charges = Map<Name, Charge>()
   names = (introduced.keys() + fixed.keys()).sorted()
