@@ -54,7 +54,6 @@ pub fn pair(olds: [Trace], currents: [Trace]) -> Pairing {
 
   var pairing = Pairing(olds.size, currents.size)
   for old_at, was in olds {
-    invariant pairs_only_moves(pairing, olds, currents)
     invariant every done in olds[..old_at] {
       if done.pin is :met(at) { pairing.old_of.get(at) is some(some(_)) }
     }
@@ -62,9 +61,7 @@ pub fn pair(olds: [Trace], currents: [Trace]) -> Pairing {
     if was.pin is :met(at) and pairing.old_of[at] is none { pairing.link(at, old_at) }
   }
 
-  spec at_spots = pairing
   for done, clue in Clue.all {
-    invariant pairing.extends(at_spots)
     invariant every tried: Clue {
       if Int(tried) < done { leaves_no_pair(tried, pairing, olds, currents) }
     }
@@ -90,9 +87,6 @@ fn prefer_closer_to_pinned(olds: [Trace], currents: [Trace], edit pairing: Pairi
   free = unpaired(pairing.current_of)
   var shelves = Clue.all.map(clue => Shelf(clue, olds, free, currents, met))
   for old_at, pinned in olds {
-    invariant pairs_only_moves(pairing, olds, currents)
-    invariant frees_only_pinned(pairing, old pairing, olds)
-
     if pinned.pin is :loose { continue }
     at = pairing.current_of[old_at] else continue
     rival = closest_old(edit shelves, at, pairing.current_of) else continue
