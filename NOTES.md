@@ -6,6 +6,8 @@
   shifts the lines below. If it was a copy, the next change that both build is charged with it.
 - If only mac gave that warning, linux's is taken as a copy and charged (rule 2), though it may be the
   same one on a shifted line. A real build on mac settles it.
+- If linux's own copy shifts onto the very line of mac's, while linux adds another, the first is taken
+  for mac's, since that excuses the most. The next change that mac builds is then charged with one.
 
 ## Rules that must always hold
 1. A warning that merely moved is never counted as new.

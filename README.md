@@ -66,7 +66,7 @@ Callers send a bearer token. A maintainer may do all that a builder may.
 | `DELETE /modules/:name/waivers/:id` | maintainer | Removes a waiver |
 | `POST /changes/:id/adopt` | maintainer | Accepts the first change's warnings, once |
 | `PUT /changes/:id` `{author, base?, commit, renames?}` | builder | Opens a change on any kept base. A rename is `{from, to}` |
-| `PUT /changes/:id/reports/:platform` `{status, warnings}` | builder | Reports `built`, with all of a full build's warnings, or `failed` |
+| `PUT /changes/:id/reports/:platform` `{status, warnings?}` | builder | Reports `built`, with all of a full build's warnings, or `failed` or `unchanged` |
 | `POST /changes/:id/merge` `{commit}` | builder | Merges a change that passes on the head. `commit` names the new head |
 | `DELETE /changes/:id` | builder | Withdraws a change |
 | `GET /platforms`, `GET /modules` | builder | Lists them, with each module's `warnings`, `allowance`, `room` and `overdue` |
@@ -74,8 +74,8 @@ Callers send a bearer token. A maintainer may do all that a builder may.
 | `GET /warnings?from=&limit=` | builder | Shows the `head` commit and the accepted list, `limit` files at a time |
 | `GET /changes/:id` | builder, or its author | Shows its `status`, its `charges`, the warnings that it `introduced`, and how many of those are `withheld` from this caller |
 
-A change is `waiting` until every platform has built it, and then `passed` or `refused`, or `ready`
-if it's the first. It ends as `merged`, `adopted`, `withdrawn` or `stale`.
+A change is `waiting` until every platform has built it or said `unchanged`, and then `passed` or
+`refused`, or `ready` if it's the first. It ends as `merged`, `adopted`, `withdrawn` or `stale`.
 
 The adoption and each merge make a *base*. The latest is the *head*, and the latest 20 are kept. A
 change is compared with its own base, and while it's open, `behind_by` counts the merges since. One
@@ -127,6 +127,30 @@ A warning whose file, message, platforms or surrounding lines change is kept who
 that each renamed all of 200,000 files, the service took 4.5 GB, a verdict on the oldest base took 9
 seconds, and a restart took 30.
 
+## Skipping a build
+
+If a change doesn't affect a platform, its builder can say so in place of building:
+
+    api PUT /changes/pr9-e5 '{"author": "ann", "base": "d4", "commit": "e5"}'
+    api PUT /changes/pr9-e5/reports/linux '{"status": "unchanged"}'
+
+That means the platform still gives the warnings that it gave on the change's own base, after the
+declared renames, and no others. So the change fixes none of them. After its merge they stay on the
+list under the platform's name, and the platform counts as having built the new base. Any number of
+platforms may say it. Like any report it replaces the earlier one, and shows under `platforms`.
+
+**The service has to trust a builder that sends it.** If the builder is wrong, the difference is
+charged or credited to the next change that the platform builds.
+
+It gets 400 if it comes with `warnings`, even an empty list. Unless the platform built the change's
+base, it gets 409 `needs_build`, and any earlier report stays. So a first change and a newly added
+platform both need a real build. It adds nothing toward the limits on a change's reports, so those
+don't bound the accepted list. With 200,000 warnings, a merge takes about as long as with full builds.
+
+A warning that it shares with a platform that builds may move as usual. One that only unchanged
+platforms gave keeps its line, and another platform's copy of it on any other line is new. NOTES.md
+has the exact rule.
+
 ## Adding and replacing platforms
 
 A platform is *newly added* while it's listed but didn't build the head, or for a change, that
@@ -154,8 +178,8 @@ is withheld from the contributor, even after the merge. Builders and maintainers
 The proofs are about calls that return, and they take the store's word for how its tables work.
 
 **A verdict,** from the stored reports and the list of the change's own base:
-- There is one exactly when every listed platform has reported a finished build. A build that failed
-  or sent no list is never taken for a finished one.
+- There is one exactly when every listed platform has reported a finished build, or built the base and
+  says `unchanged`. A build that failed or sent no list is never taken for either.
 - Joining the reports drops no warning, counts none twice and makes none up. Two are taken for one
   only at the same file, line and column, and with the same message, unless one message has a slash
   or a backslash. Ignoring just the folders in those is only tested. The lines on each side of a
@@ -164,9 +188,12 @@ The proofs are about calls that return, and they take the store's word for how i
   platform gives. On older data that can't say who built the head, every platform counts as that.
 - Each current warning is either excused by an accepted warning of its own, which it may have moved
   from after the renames, or else is introduced. None is introduced while one that could excuse it
-  is left over. Where pairs are traded to excuse more, each trade is checked at run time.
+  is left over. Where pairs are traded, each trade is checked at run time.
+- An unchanged platform's warning excuses only one at its own spot, unless another platform that gave
+  it reports one with its message and source.
 - An accepted warning is fixed exactly when it excuses nothing and each platform that gave it has
-  built the change.
+  built the change. So none that an unchanged platform gave is fixed.
+- If every platform says `unchanged`, the change introduces nothing, has no charges and passes.
 - A change passes exactly when each module has room for the warnings that it introduces. A waiver
   counts for nothing once it has expired.
 
@@ -175,7 +202,9 @@ then changes nothing. Otherwise it makes a new base, and lowers each allowance b
 fixes, now and at every later time, apart from those that clear warnings that would be overdue by
 then. After a merge or the adoption, every reported warning is on the list. A platform that didn't
 build a merged change has at least as many accepted warnings as before. Unless a platform is newly
-added, those that only retired ones gave change by nothing but a declared rename.
+added, those that only retired ones gave change by nothing but a declared rename. Each warning that an
+unchanged platform gave is still listed under its name, in the same module, though perhaps moved. If
+every platform says `unchanged`, no allowance or waiver changes.
 
 **Other open changes** are all made stale by the adoption. A merge leaves each as it was, with its
 reports, or else makes it stale, and leaves none open on the base that it drops. One that stays open
@@ -195,7 +224,8 @@ no longer counts as having built the head.
 - A merge fits the room of each module that it charges, lowers its present allowance as above, and
   doesn't raise it for any later time.
 - Each module's count of warnings changes by as much as its share of the accepted list.
-- A change lands only if every platform has built it. The adoption leaves no other open.
+- A change lands only if every platform has built it, or built its base and says `unchanged`. The
+  adoption leaves no other open.
 - Only an open change on the head is merged, and that makes a new base. An open change keeps its base.
 - Each earlier base that's kept has the commit, platforms and warnings that it last had as the head.
   This one is proved, but isn't checked as the service runs.
@@ -220,6 +250,8 @@ caller. `package.stet` keeps other routes from taking a caller who is merely sig
 - That no other pairing excuses more warnings, with or without further lines, and which of several
   copies is called new or fixed.
 - Finding a file's module, and which listed platforms an accepted warning is said to come from.
+- Where an unchanged platform's warnings are after a merge and which lines they keep, that it gains no
+  others, and when its report gets `needs_build`.
 - That a change which edits nothing shows its author none of a new platform's copies or their
   originals, where the platforms send the same lines.
 - Which base a new change takes, the limits on open changes, that a merge makes no more changes stale
@@ -230,4 +262,5 @@ caller. `package.stet` keeps other routes from taking a caller who is merely sig
   and older data. Drawn histories are compared with a plain model, and generated requests are sent
   both before and after the adoption.
 
-The service has to trust a builder that says `built` to have sent all of its warnings.
+The service has to trust a builder that says `built` to have sent all of its warnings, and one that
+says `unchanged` to be unaffected.
