@@ -177,34 +177,46 @@ is withheld from the contributor, even after the merge. Builders and maintainers
 
 The proofs are about calls that return, and they take the store's word for how its tables work.
 
+An accepted warning *excuses* a reported one when the service takes them for the same warning. A
+module's *room* is the unused part of its allowance, and any warnings over its allowance are *overdue*.
+A change *lands* when it's merged or adopted.
+
 **A verdict,** from the stored reports and the list of the change's own base:
 - There is one exactly when every listed platform has reported a finished build, or built the base and
   says `unchanged`. A build that failed or sent no list is never taken for either.
-- Joining the reports drops no warning, counts none twice and makes none up. Two are taken for one
-  only at the same file, line and column, and with the same message, unless one message has a slash
-  or a backslash. Ignoring just the folders in those is only tested. The lines on each side of a
-  warning are from one of its reports, but which report's is only tested.
+- Joining the builds' reports drops no warning, counts none twice and makes none up. Two are taken for
+  one only at the same file, line and column. Their messages must be the same too, unless one has a
+  slash or a backslash. That just the folders may then differ is only tested.
+- Each reported warning is either introduced, or excused by an accepted one that it may have moved
+  from. No accepted warning excuses two reported ones, and none is left unused while one that it could
+  excuse is introduced. When the service swaps pairs to excuse more, it checks at run time that each
+  new pair is a move.
 - An accepted warning that only retired platforms gave can excuse only one that a newly added
-  platform gives. On older data that can't say who built the head, every platform counts as that.
-- Each current warning is either excused by an accepted warning of its own, which it may have moved
-  from after the renames, or else is introduced. None is introduced while one that could excuse it
-  is left over. Where pairs are traded, each trade is checked at run time.
-- An unchanged platform's warning excuses only one at its own spot, unless another platform that gave
-  it reports one with its message and source.
-- An accepted warning is fixed exactly when it excuses nothing and each platform that gave it has
-  built the change. So none that an unchanged platform gave is fixed.
+  platform gives. On older data that can't say who built the base, every platform counts as that.
+- An unchanged platform's warning excuses only one at its own file, line and column, unless another
+  platform that gave it reports one with its message and source, in any file.
+- An accepted warning counts as fixed exactly when it excuses nothing and each platform that gave it
+  has built the change. So none that an unchanged platform gave is fixed.
 - If every platform says `unchanged`, the change introduces nothing, has no charges and passes.
 - A change passes exactly when each module has room for the warnings that it introduces. A waiver
   counts for nothing once it has expired.
 
-**A merge** is refused exactly when the change isn't open on the head with a passing verdict, and
-then changes nothing. Otherwise it makes a new base, and lowers each allowance by the module's
-fixes, now and at every later time, apart from those that clear warnings that would be overdue by
-then. After a merge or the adoption, every reported warning is on the list. A platform that didn't
-build a merged change has at least as many accepted warnings as before. Unless a platform is newly
-added, those that only retired ones gave change by nothing but a declared rename. Each warning that an
-unchanged platform gave is still listed under its name, in the same module, though perhaps moved. If
-every platform says `unchanged`, no allowance or waiver changes.
+**When only some platforms say `unchanged`, the verdict may differ from that of a full build.** An
+unchanged platform's warnings don't count as reported above, so one may stay on the list and also
+excuse another platform's warning with the same message and source. A new warning can then pass, a fix
+can be missed or made up, and the list can hold one warning twice. REVIEWS.md has examples.
+
+**A merge:**
+- It's refused exactly when the change isn't open on the head with a passing verdict, and then changes
+  nothing. Otherwise it makes a new base.
+- Each fix in its verdict lowers the module's allowance by one, now and at every later time, unless it
+  clears a warning that would be overdue by then.
+- Every reported warning is on the list afterward, as it is after the adoption.
+- A platform that didn't build the change has at least as many accepted warnings as before. Each that
+  an unchanged platform gave is still listed under its name, in the same module, though perhaps moved.
+- Unless a platform is newly added, a warning that only retired ones gave changes by nothing but a
+  declared rename.
+- If every platform says `unchanged`, no allowance or waiver changes.
 
 **Other open changes** are all made stale by the adoption. A merge leaves each as it was, with its
 reports, or else makes it stale, and leaves none open on the base that it drops. One that stays open
@@ -230,18 +242,21 @@ no longer counts as having built the head.
 - Each earlier base that's kept has the commit, platforms and warnings that it last had as the head.
   This one is proved, but isn't checked as the service runs.
 - The accepted list changes only when an open change lands, or by forgetting one platform as above,
-  which adds and rewrites no warning. Which warnings a landing puts on the list is proved of the merge
-  and the adoption, and not of another route that lands a change.
+  which adds and rewrites no warning. This doesn't say which warnings a landing puts on the list. What
+  is said of that above is proved only of today's merge and adoption.
 
-**A contributor** is shown a change exactly when they're its author, and then just the warnings that
-its verdict calls introduced, which all come from its own reports. Of those, just the ones that only
-newly added platforms gave are withheld and counted, before and after the merge, and they're charged
-like any other. Nothing is withheld from a builder or a maintainer, or where older data can't say
-who built the base. Someone else's change and its reports make no difference to a contributor's
-reply or refusal. They do learn their charges' counts and room, and what others have merged decides
-their verdict. Others' open changes also count toward the 100, so they may decide whether a merge
-makes theirs stale. The proof says nothing of timing, and trusts the handler to pass the real
-caller. `package.stet` keeps other routes from taking a caller who is merely signed in, or isn't.
+**A contributor:**
+- They're shown a change exactly when they're its author.
+- They see just the warnings that its verdict calls introduced, which all come from its own reports.
+- Those that only newly added platforms gave are withheld, before and after the merge, but are still
+  counted and charged. Nothing else is withheld, and nothing at all from a builder or a maintainer, or
+  where older data can't say who built the base.
+- Someone else's change and its reports make no difference to their reply or refusal. But what others
+  have merged decides their verdict and room. Others' open changes also count toward the limit of 100
+  on earlier bases, so they may decide whether a merge makes a contributor's change stale.
+
+That proof says nothing of timing, and trusts the handler to pass the real caller. `package.stet` keeps
+the other routes from admitting a contributor or a stranger.
 
 ## What's only tested
 
@@ -250,6 +265,8 @@ caller. `package.stet` keeps other routes from taking a caller who is merely sig
 - That no other pairing excuses more warnings, with or without further lines, and which of several
   copies is called new or fixed.
 - Finding a file's module, and which listed platforms an accepted warning is said to come from.
+- Whose surrounding lines a warning keeps when several builds report it. It's proved that each side's
+  lines are from one of them.
 - Where an unchanged platform's warnings are after a merge and which lines they keep, that it gains no
   others, and when its report gets `needs_build`.
 - That a change which edits nothing shows its author none of a new platform's copies or their
