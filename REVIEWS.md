@@ -74,3 +74,73 @@ module with no room then needs a waiver or a fix before it can merge any change 
    module excuses a new warning in another. A warning that was fixed while a platform was retired
    comes back free when that's listed again. `p.c` excuses `p.h` on `use(p);`. A move that changes
    `guard_12`, or a path before its space, is charged.
+
+## 2027-01-08, second review, at 72d7469
+
+Two more bugs, both with full builds. The code hasn't changed since the review above, so its two stand.
+
+**Tried,** through the built server:
+- Real warnings from gcc 12: about 900 in a copy of libstdc++'s headers, which were then shifted,
+  re-indented, and moved to another folder with no declared rename. Only re-indenting went wrong.
+- 300 drawn histories of 90 steps against a toy compiler, with no alike warnings. They added, retired,
+  relisted and forgot platforms, and opened changes on earlier bases. Each began on bfebc83's build and
+  was upgraded partway. 100 had skipped builds, though not beside a newly added platform, which runs
+  into gap 5 above. Every verdict, withheld warning and list was right.
+- Ties among copies, 22 ways to name a place in a message, and the extremes of lines and paths.
+- Idempotency keys across callers, routes, a restart and a revoked token. Overdue warnings across a
+  restart. A merge racing a failed report, a withdrawal and a new platform.
+- 1,000 open changes of 15,000 warnings each (8 GB), where retiring a platform took 2 s. Up to 160,000
+  alike warnings, tangled so as to need many trades, where a verdict took at most 6 s and a merge 12 s.
+
+The module and the notation are as in the review above, and every platform builds.
+
+### Bug 3. Changing a line's indentation makes its warning new, or counts as a fix
+
+Compilers count a tab's columns differently. For `<tab>int i;`, gcc 12 says column 13, and one that
+counts bytes says 6. Here mac is `gcc -fdiagnostics-column-unit=byte`, and linux is plain gcc.
+
+1. Adopt a list where both give a.c:3, column 9, with `int i;` indented by four spaces. m has 1 warning.
+2. Replace the spaces by a tab. linux gives column 13, and mac gives column 6. The line, the message
+   and the surrounding lines are as before.
+
+**Right:** it passes with no charges. Each platform had one warning, and has the same one. SPEC.md says
+that a warning that merely moved is never new, and README.md that spacing in code is ignored.
+
+**Seen:** it's refused, with mac's old warning as `introduced` (rules 1 and 6). In the other direction,
+from the tab to spaces, the change has 1 fixed, and its merge lowers the allowance from 2 to 1.
+
+On the libstdc++ headers, expanding the tabs was credited with 211 fixes, and took the allowance from
+1,113 to 902. Indenting with tabs again was then refused for 254 warnings. Each platform reported
+1,083 warnings every time. NOTES.md's rule that the column is part of a warning's spot allows two
+entries for one warning, but nothing says that an edit of spacing alone may be charged or credited.
+
+### Bug 4. Among copies, the one that kept its line can be shown as new, and the new one hidden
+
+1. Adopt a.c:50 (A).
+2. Edit the lines on both sides of it, and replace line 20 by a copy, so that nothing shifts. linux
+   gives a.c:20 (N) and a.c:50 (X).
+
+**Right:** a.c:20 is introduced. Both pairs share just the file, and no lines agree, so by README.md's
+third rule for copies, "line numbers decide".
+
+**Seen:** the contributor is shown a.c:50, which is the old one, and not a.c:20 (rule 6). The count is
+right. It's the same with no edit beside the warning, if the list has no surrounding lines and the
+report has them, or the reverse. If neither has any, a.c:20 is shown.
+
+### More gaps for the owner to decide
+
+9. Twin files, as in single and double precision, let an untouched warning pay for a new one. Adopt
+   s.c:10 (A) in m, and d.c:10 (A) in another module. A change fixes the first, and adds d.c:90 (N).
+   It passes with no charges, though neither module has room. Afterward d.c:10, which never moved, is
+   charged to m. This follows from excusing as many as possible.
+10. While a platform is newly added, a contributor can be shown an old warning. Adopt a.c:50 (A), and
+    add win, which has always had a copy at a.c:90 with A's lines above it. A change that only edits
+    the lines above a.c:50 shows its author a.c:50 as introduced, with `withheld` 0.
+11. One platform can report only about 16,000 real warnings with the ten lines on each side that
+    README.md asks for. They took 1,000 bytes each, so 20,000 got 413, far short of the 200,000 that a
+    change may have. A report can't be sent in parts.
+12. A position in a file with no ending, such as a C++ header named `Core`, counts in a message, as
+    NOTES.md implies. So shifting `(lambda at src/Core:10:5)` to line 12 is refused. So is a shift in
+    `a.c (10)`, or in `lines 10-10, 10`.
+13. A `failed` report gets 400 if it has a malformed warning, such as one with column -1, though its
+    warnings aren't kept. The platform's earlier `built` then stands, and the change can be merged.
