@@ -1,0 +1,65 @@
+// Runs the server on warnings that all have the same message and source.
+import json
+import server/scenarios
+import ./letters { with_platforms }
+import ./scenes { maintainer, merge, open_change, report, skip, standing }
+import ./warning { Reported }
+
+with scenarios
+
+// "a.c:10:9(L)" is at line 10 and column 9 of src/a.c, with L's ten lines on each side. The column
+// and the letter may be left out, and different letters share no lines.
+fn unused(place: Str) -> Reported {
+  (position, letter) = place.trim_suffix(")").cut('(')
+  parts = position.split(':').list()
+  numbers = parts[1..].map(part => part.to_int() else panic("it's a line or a column"))
+  var lines = List<Text>()
+  if letter is some(name) { lines = List.filled_by(20, at => "{name}({at});") }
+  Reported {
+    file: "src/{parts[0]}",
+    line: numbers[0],
+    column: numbers.get(1),
+    message: "unused i",
+    source: "int i;",
+    before: lines.first_items(10),
+    after: lines.last_items(10),
+  }
+}
+
+// Opens a change on the head. Each platform gives the warnings at its places, or is "unchanged".
+fn propose(id: Str, given: [(Str, Str)]) {
+  head = json.decode<Text?>(maintainer().get("/warnings").json_at("head"))
+  expect open_change(maintainer(), id, head).status() == 201
+  for (platform, places) in given {
+    reply = if places == "unchanged" {
+      skip(maintainer(), id, platform)
+    } else {
+      report(maintainer(), id, platform, places.words().map(place => unused(place)))
+    }
+
+    expect reply.status() == 204
+  }
+}
+
+fn with_adopted(given: [(Str, Str)], scene: fn()) {
+  with_platforms(given.map(each => each.0), () => {
+    propose("v1", given)
+    expect maintainer().post("/changes/v1/adopt", "").status() == 204
+    scene()
+  })
+}
+
+fn send(status: Str, warnings: Str) -> Int {
+  body = "\{\"warnings\":{warnings},\"status\":\"{status}\"}"
+  maintainer().put("/changes/x/reports/linux", body).status()
+}
+
+test "a failed report with a malformed warning replaces a finished build" {
+  with_adopted([("linux", "a.c:10(A)")], () => {
+    propose("x", [("linux", "")])
+    malformed = `[{"file":"src/a.c","line":10,"column":-1,"message":"unused i","source":"int i;"}]`
+    expect send("failed", malformed) == 204 and send("built", malformed) == 400
+    expect maintainer().get("/changes/x").text_at("status") == "waiting"
+    expect merge(maintainer(), "x").status() == 409 and standing("m") == (1, 1, 0, 0)
+  })
+}
