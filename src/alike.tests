@@ -63,3 +63,27 @@ test "a failed report with a malformed warning replaces a finished build" {
     expect merge(maintainer(), "x").status() == 409 and standing("m") == (1, 1, 0, 0)
   })
 }
+
+fn expect_failure_is_taken(warnings: Str) {
+  with_platforms(["linux"], () => {
+    propose("x", [("linux", "")])
+    expect send("failed", warnings) == 204
+    expect maintainer().get("/changes/x").text_at("platforms.linux") == "failed"
+  })
+}
+
+test "a failed report is taken whatever its warnings are" (warnings: json.Tree) {
+  expect_failure_is_taken(json.encode_deep(warnings))
+}
+
+test "a failed report may even hold JSON that a strict reader refuses" {
+  nested = "[".repeat(20_000) + "]".repeat(20_000)
+  expect_failure_is_taken(each(`[{"line":1,"line":2}]`, `{"\ud800":"\u0000"}`, "1e999", nested[..]))
+}
+
+test "the rest of a failed report is still checked" {
+  with_platforms(["linux"], () => {
+    propose("x", [])
+    expect send("failed", each("[1,]", `[],"log":1`, `[],"status":"built"`)) == 400
+  })
+}
