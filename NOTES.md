@@ -75,7 +75,8 @@
   The places in use are those that last longest.
 - Waivers add up, and any change may use one. An expired one is listed until it's removed.
 - A verdict is worked out afresh each time, so a change that passed can be refused when it's merged.
-- A platform's latest report on a change replaces its earlier one, even if it says `failed`.
+- A platform's latest report on a change replaces its earlier one, even if it says `failed`. A
+  `failed` report's `warnings` may hold any JSON, but an unknown field beside them still gets 400.
 - Only a platform that built a change's base may say `unchanged`, since the list doesn't say what any
   other gave there (rule 5). On a base from older data that can't say who built it, none may.
 - A warning that an `unchanged` platform gave may move only if another platform that gave it reports

@@ -72,8 +72,12 @@ fn expect_failure_is_taken(warnings: Str) {
   })
 }
 
-test "a failed report is taken whatever its warnings are" (warnings: json.Tree) {
-  expect_failure_is_taken(json.encode_deep(warnings))
+// A generated tree has no objects or numbers.
+test "a failed report is taken whatever its warnings are" (
+  tree: json.Tree,
+  objects: List<Map<Text, Int>>,
+) {
+  expect_failure_is_taken(each(json.encode_deep(tree), json.encode(objects)))
 }
 
 test "a failed report may even hold JSON that a strict reader refuses" {

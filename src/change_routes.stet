@@ -95,9 +95,30 @@ fn Build.to_report(self) -> Report {
   :built(warnings.map(each => each.to_warning()))
 }
 
+data Outline is Json { status: BuildStatus, warnings: json.RawJson?, rest: json.Unknown }
+
+// A crashed compiler may leave anything in `warnings`. If its report were refused for that, an
+// earlier build would stand.
+fn read_build(body: http.Body, checked: http.Later<Build>) -> Build {
+  if body.bytes.utf8() is some(text)
+      and json.try_decode<Outline>(text) is some(Outline { status: :failed, rest, .. })
+      and rest == json.Unknown.empty() {
+    return Build { status: :failed, warnings: none }
+  }
+
+  checked.read()
+}
+
 // A platform's latest report replaces its earlier one.
-fn report(builder: Builder, request: Request, id: Name, platform: Name, build: Build) -> Response {
-  sent = build.to_report()
+fn report(
+  builder: Builder,
+  request: Request,
+  id: Name,
+  platform: Name,
+  body: http.Body,
+  checked: http.Later<Build>,
+) -> Response {
+  sent = read_build(body, checked).to_report()
   database.write(request, builder.caller, (state, _) => {
     _ = review.open_change(state, id)
     if not state.platforms.has(platform) { fail error.not_found("There's no such platform.") }
