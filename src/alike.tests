@@ -49,6 +49,19 @@ fn with_adopted(given: [(Str, Str)], scene: fn()) {
   })
 }
 
+// The change's status, the files and lines of what it introduces, and how many warnings it fixes.
+fn judged(id: Str, given: [(Str, Str)]) -> (Text, Text, Int) {
+  propose(id, given)
+  reply = maintainer().get("/changes/{id}")
+  introduced = List.filled_by(reply.int_at("introduced.size"), at => {
+    file = reply.text_at("introduced.{at}.file")
+    "{file.trim_prefix("src/")}:{reply.int_at("introduced.{at}.line")}"
+  })
+
+  fixed = if reply.int_at("charges.size") == 0 { 0 } else { reply.int_at("charges.0.fixed") }
+  (reply.text_at("status"), introduced.join(" "), fixed)
+}
+
 fn send(status: Str, warnings: Str) -> Int {
   body = "\{\"warnings\":{warnings},\"status\":\"{status}\"}"
   maintainer().put("/changes/x/reports/linux", body).status()
@@ -89,5 +102,17 @@ test "the rest of a failed report is still checked" {
   with_platforms(["linux"], () => {
     propose("x", [])
     expect send("failed", each("[1,]", `[],"log":1`, `[],"status":"built"`)) == 400
+  })
+}
+
+test "a copy is the new one if no lines tell it from the warning that kept its line" {
+  (accepted, current) = each(
+    ("a.c:50(A)", "a.c:20(N) a.c:50(X)"),
+    ("a.c:50(A)", "a.c:20 a.c:50"),
+    ("a.c:50", "a.c:20(N) a.c:50(X)"),
+  )
+
+  with_adopted([("linux", accepted)], () => {
+    expect judged("x", [("linux", current)]) == ("refused", "a.c:20", 0)
   })
 }
