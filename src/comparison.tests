@@ -146,7 +146,7 @@ fn rank(was: Reported, now: Reported) -> Rank {
     by_nearest,
     above: min(was.before.common_suffix(now.before).size, 10),
     below: min(was.after.common_prefix(now.after).size, 10),
-    is_unmoved: by_nearest == 7 and was.line == now.line,
+    is_unmoved: was.line == now.line,
     is_worded_alike: was.message == now.message,
   }
 }
