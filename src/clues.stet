@@ -69,9 +69,6 @@ pub fn Clue.key(self, trace: Trace) -> ClueKey {
   }
 }
 
-// A line number is only evidence if the file and the nearest lines are the same too.
-pub fn Clue.counts_line(self) -> Bool { self is :file_and_both }
-
 // What decides between pairs that share a clue: how many lines agree above, then how many below,
 // then the line number, and then the wording. The greater is the closer pair.
 pub data Agreement {
@@ -83,11 +80,11 @@ pub data Agreement {
 
 pub Agreement is Ordered
 
-pub fn Clue.agreement(self, one: Trace, other: Trace) -> Agreement {
+pub fn agreement(one: Trace, other: Trace) -> Agreement {
   Agreement {
     above: one.lines_above.common_prefix(other.lines_above).size,
     below: one.lines_below.common_prefix(other.lines_below).size,
-    is_unmoved: @counts_line() and one.line == other.line,
+    is_unmoved: one.line == other.line,
     is_worded_alike: one.wording == other.wording,
   }
 }
@@ -100,5 +97,5 @@ pub fn strongest_clue(was: Trace, now: Trace) -> Clue? {
 // Ranks a move, by its strongest clue and then by its agreement. The greater is the closer pair.
 pub fn closeness(was: Trace, now: Trace) -> (Int, Agreement) {
   clue = strongest_clue(was, now) else panic("only moves are ranked")
-  (-Int(clue), clue.agreement(was, now))
+  (-Int(clue), agreement(was, now))
 }

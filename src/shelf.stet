@@ -1,5 +1,5 @@
 // Finds the warning that is closest to a given one, without comparing it with all of its copies.
-import ./clues { Agreement, Clue, ClueKey, shares, Trace }
+import ./clues { Agreement, agreement, Clue, ClueKey, shares, Trace }
 
 // Old and current warnings, in groups that share a clue.
 pub type Shelf { clue: Clue, olds: Side, currents: Side }
@@ -126,7 +126,7 @@ pub fn Shelf.closest_old(edit self, current_at: Size, taken_by: [Size?]) -> Size
   }
 
   pile_at = try @currents.pile_for[current_at]
-  @olds.closest(pile_at, @clue, @currents.traces[current_at], taken_by)
+  @olds.closest(pile_at, @currents.traces[current_at], taken_by)
 }
 
 pub fn Shelf.closest_current(edit self, old_at: Size, taken_by: [Size?]) -> Size? {
@@ -134,7 +134,7 @@ pub fn Shelf.closest_current(edit self, old_at: Size, taken_by: [Size?]) -> Size
   claim if result is some(current_at) { taken_by.get(current_at) is some(none) }
 
   pile_at = try @olds.pile_for[old_at]
-  @currents.closest(pile_at, @clue, @olds.traces[old_at], taken_by)
+  @currents.closest(pile_at, @olds.traces[old_at], taken_by)
 }
 
 fn Side.new(traces: [Trace]) -> Side {
@@ -150,12 +150,12 @@ fn Side.add(edit self, at: Size, group: Size, layout: Layout) {
   @pile_for[at] = if is_restricted { unrestricted } else { all }
 }
 
-fn Side.closest(edit self, pile_at: Size, clue: Clue, wanted: Trace, taken_by: [Size?]) -> Size? {
+fn Side.closest(edit self, pile_at: Size, wanted: Trace, taken_by: [Size?]) -> Size? {
   edit pile = @piles.get(pile_at) else return none
-  pile.closest(Search { clue, wanted, traces: @traces, taken_by }, Agreement {})
+  pile.closest(Search { wanted, traces: @traces, taken_by }, Agreement {})
 }
 
-type Search { clue: Clue, wanted: read Trace, traces: [Trace], taken_by: [Size?] }
+type Search { wanted: read Trace, traces: [Trace], taken_by: [Size?] }
 
 // Warnings that share a clue, and agree with each other for some distance. The members before
 // `start` are all taken. A large pile is split by what comes next, when a search first needs that.
@@ -188,11 +188,11 @@ fn Pile.closest(edit self, search: Search, so_far: Agreement) -> Size? {
   while @members.get(@start) is some(at) and search.taken_by[at] is not none { @start += 1 }
   if @members.size - @start <= small_pile {
     left = @members[@start..].filter(at => search.taken_by[at] is none)
-    return left.max_by(at => search.clue.agreement(search.wanted, search.traces[at]))
+    return left.max_by(at => agreement(search.wanted, search.traces[at]))
   }
 
   for step in Step.all {
-    further = step.after(so_far, search.clue) else continue
+    further = step.after(so_far) else continue
     mark = step.mark(search.wanted, so_far) else continue
     split_at = @splits.find_where(split => split.step == step) else {
       @splits.push(split_by(step, so_far, @members[@start..], search.traces))
@@ -223,14 +223,14 @@ fn split_by(step: Step, so_far: Agreement, members: [Size], traces: [Trace]) -> 
 type Step = line_above | line_below | line_number | wording
 
 // Returns none if the search has gone on to a later step, which it only does once this one fails.
-fn Step.after(self, so_far: Agreement, clue: Clue) -> Agreement? {
+fn Step.after(self, so_far: Agreement) -> Agreement? {
   if so_far.is_worded_alike { return none }
   match self {
     :wording => Agreement { ..so_far, is_worded_alike: true }
     _ if so_far.is_unmoved => none
     :line_above if so_far.below == 0 => Agreement { ..so_far, above: so_far.above + 1 }
     :line_below => Agreement { ..so_far, below: so_far.below + 1 }
-    :line_number if clue.counts_line() => Agreement { ..so_far, is_unmoved: true }
+    :line_number => Agreement { ..so_far, is_unmoved: true }
     else => none
   }
 }
