@@ -3,6 +3,7 @@ import json
 import server/scenarios
 import ./letters { with_platforms }
 import ./scenes { maintainer, merge, open_change, report, skip, standing }
+import ./views { WarningView }
 import ./warning { Reported }
 
 with scenarios
@@ -106,13 +107,49 @@ test "the rest of a failed report is still checked" {
 }
 
 test "a copy is the new one if no lines tell it from the warning that kept its line" {
-  (accepted, current) = each(
+  (was, current) = each(
     ("a.c:50(A)", "a.c:20(N) a.c:50(X)"),
     ("a.c:50(A)", "a.c:20 a.c:50"),
     ("a.c:50", "a.c:20(N) a.c:50(X)"),
   )
 
-  with_adopted([("linux", accepted)], () => {
+  with_adopted([("linux", was)], () => {
     expect judged("x", [("linux", current)]) == ("refused", "a.c:20", 0)
+  })
+}
+
+const no_charges: (Text, Text, Int) = ("passed", "", 0)
+
+// Each accepted warning's place and platforms.
+fn accepted() -> List<Text> {
+  listed = json.decode<List<WarningView>>(maintainer().get("/warnings").json_at("warnings"))
+  listed.map(each => {
+    column = if each.column is some(number) { ":{number}" } else { "" }
+    "{each.file.trim_prefix("src/")}:{each.line}{column} {each.platforms.join(" ")}"
+  })
+}
+
+test "indenting with a tab has no charges, however the platforms count its columns" {
+  spaces: List<(Str, Str)> = [("linux", "a.c:3:9(A)"), ("mac", "a.c:3:9(A)")]
+  with_adopted(spaces, () => {
+    on_mac = each("a.c:3:6(A)", "a.c:3(A)")
+    expect judged("tab", [("linux", "a.c:3:13(A)"), ("mac", on_mac)]) == no_charges
+    expect merge(maintainer(), "tab").status() == 204 and accepted() == ["a.c:3:13 linux mac"]
+    expect judged("spaces", spaces) == no_charges
+    expect judged("two", [("linux", "a.c:3:13(A) a.c:3:24(A)"), ("mac", "a.c:3:6(A) a.c:3:17(A)")])
+      == ("refused", "a.c:3", 0)
+  })
+}
+
+// The data folder of a release that compared columns across platforms, without its padding. It
+// adopted a.c:3:13(A) from linux, and a.c:3:6(A) from mac.
+const two_column_store = embed "../test/two_column_store/"
+
+test "a warning that older data has twice is fixed once, when both of its platforms build" {
+  scenes.run_on(two_column_store, () => {
+    expect standing("m") == (2, 2, 0, 0)
+    expect judged("x", [("linux", "a.c:3:13(A)"), ("mac", "unchanged")]) == no_charges
+    expect judged("y", [("linux", "a.c:3:13(A)"), ("mac", "a.c:3:6(A)")]) == ("passed", "", 1)
+    expect merge(maintainer(), "y").status() == 204 and standing("m") == (1, 1, 0, 0)
   })
 }

@@ -170,15 +170,7 @@ test "a platform that replaces a retired one may give its warnings, even where t
 // set up as in `with_accepted`, with ddot at blas/dot.c:4.
 const two_line_store = embed "../test/two_line_store/"
 
-fn with_older_data(scene: fn()) {
-  files = two_line_store.map(((name, bytes)) => ("data/{name}", bytes))
-  scenarios.run(
-    main.main,
-    settings: scenes.settings,
-    files: files.map(file => (file.0[..], file.1)),
-    scene,
-  )
-}
+fn with_older_data(scene: fn()) { scenes.run_on(two_line_store, scene) }
 
 test "a list that was saved without further lines can tell a copy after its next merge" {
   with_older_data(() => {

@@ -1,11 +1,18 @@
 // Helpers for the tests that run the real server on a simulated network, disk and clock.
 import json
 import server/scenarios { Reply, TestClient, as_user }
+import ./main
 import ./warning { FilePath, Reported }
 
 const maintainer_token = "a-long-token-for-the-tests"
 
 pub const settings: List<Text> = ["MAINTAINER_TOKENS=mia:{maintainer_token}"]
+
+// Starts the server on a data folder that an older release wrote.
+pub fn run_on(folder: [(Str, [u8])], scene: fn()) {
+  files = folder.map(((name, bytes)) => ("data/{name}", bytes))
+  scenarios.run(main.main, settings: settings, files: files.map(file => (file.0[..], file.1)), scene)
+}
 
 pub fn maintainer() -> TestClient {
   as_user("mia").with_header("authorization", "Bearer {maintainer_token}")
