@@ -11,7 +11,12 @@ pub const settings: List<Text> = ["MAINTAINER_TOKENS=mia:{maintainer_token}"]
 // Starts the server on a data folder that an older release wrote.
 pub fn run_on(folder: [(Str, [u8])], scene: fn()) {
   files = folder.map(((name, bytes)) => ("data/{name}", bytes))
-  scenarios.run(main.main, settings: settings, files: files.map(file => (file.0[..], file.1)), scene)
+  scenarios.run(
+    main.main,
+    settings: settings,
+    files: files.map(file => (file.0[..], file.1)),
+    scene,
+  )
 }
 
 pub fn maintainer() -> TestClient {

@@ -107,3 +107,25 @@ test "a later platform's lines replace only those that they agree with" (seed: u
 
   expect joined(sent) == [expected.warning()]
 }
+
+test "a line has as many alike warnings as any one platform gives, joined in order" (seed: u64) {
+  var rng = random.new(seed), all = Map<Name, Report>(), expected = List<(Int?, List<Name>)>()
+  in_order: List<Size?> = [none, 0, 6, 13]
+  for at in 0..3 {
+    platform: Name = "p{at}"
+    sent = List.filled_by(rng.below(5), _ => in_order[rng.below(4)])
+    all[platform] = :built(sent.map(column => Warning { ..unused("a.c", 3, 0), column }))
+    for rank, column in in_order.filter(each => sent.has(each)) {
+      if rank == expected.size { expected.push((column, [])) }
+      expected[rank].1.push(platform)
+    }
+  }
+
+  survey = gather(all.keys(), all) else panic("all have reported")
+  expect survey.sightings.size == expected.size
+  for (column, platforms) in expected {
+    expect survey.sightings.any(
+      each => each.warning.column == column and each.platforms == platforms
+    )
+  }
+}
