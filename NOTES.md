@@ -34,6 +34,7 @@
     `unchanged`.
 18. A change on which every platform's report says `unchanged` introduces nothing, and merging it
     alters no allowance.
+19. Changing a line's indentation never alters what a change is charged or credited.
 
 ## Other rules that a user would notice
 - An allowance is the most warnings that a module may have: those it inherited, plus a few spare
@@ -47,8 +48,9 @@
 - Editing a warning's own line, beyond its spacing, fixes the old warning and introduces a new one.
 - Having no lines on one side counts as having the same lines there, so a builder that sends no
   context lets a warning move to any file, and one on a file's first line may move to another's.
-- A warning with the same file, line, column, message and source counts once, however often and on
-  however many platforms it's reported. For that, two messages are the same only if they differ in
+- A warning with the same file, line, message and source is at the same spot, and counts once, however
+  often and on however many platforms it's reported, unless one report gives it at several columns.
+  For that, two messages are the same only if they differ in
   nothing but the folders of the files that they name. It's fixed when no platform gives it. A repeat
   within one report may add to its surrounding lines, as a later platform's report may.
 - In a message, a file is a word that has a source file's ending (src/places.stet lists them), or has

@@ -148,8 +148,16 @@ const two_column_store = embed "../test/two_column_store/"
 test "a warning that older data has twice is fixed once, when both of its platforms build" {
   scenes.run_on(two_column_store, () => {
     expect standing("m") == (2, 2, 0, 0)
-    expect judged("x", [("linux", "a.c:3:13(A)"), ("mac", "unchanged")]) == no_charges
     expect judged("y", [("linux", "a.c:3:13(A)"), ("mac", "a.c:3:6(A)")]) == ("passed", "", 1)
     expect merge(maintainer(), "y").status() == 204 and standing("m") == (1, 1, 0, 0)
+  })
+}
+
+test "an unchanged platform's warnings excuse as many at their spot, at any columns" {
+  with_adopted([("linux", ""), ("mac", "a.c:3:6(A) a.c:3:17(A)")], () => {
+    two = "a.c:3:13(A) a.c:3:24(A)"
+    expect judged("x", [("linux", two), ("mac", "unchanged")]) == no_charges
+    expect judged("y", [("linux", "{two} a.c:3:35(A)"), ("mac", "unchanged")])
+      == ("refused", "a.c:3", 0)
   })
 }

@@ -4,7 +4,7 @@ import ./matching
 import ./modules { Owners }
 import ./names { Name }
 import ./pairing { Pairing }
-import ./pins { is_pinned, lend_lines, pins_of }
+import ./pins { homes_of, is_pinned, lend_lines, pins_of }
 import ./survey { Sighting, Survey }
 import ./warning { Warning }
 
@@ -71,7 +71,7 @@ fn old_trace(entry: Entry, pin: Pin, survey: Survey) -> Trace {
 // But a platform that didn't build the base may be their successor, and give any warning. If only
 // such platforms give a copy, it mustn't win a tie, or the contributor would be shown its original.
 fn current_trace(sighting: Sighting, built_base: [Name]) -> Trace {
-  Sighting { warning, platforms } = sighting
+  Sighting { warning, platforms, rank: _ } = sighting
   Trace {
     ..trace_of(warning, is_restricted: platforms.all(each => built_base.has(each))),
     loses_ties: platforms.all(each => not built_base.has(each)),
@@ -91,7 +91,8 @@ pub spec fn lists_the_unexcused(
   opaque
 
   excuses_fairly(pairing, accepted, renames, survey, built_base)
-    and introduced.map(entry => entry.sighting()) == unexcused(survey.sightings, pairing.old_of)
+    and introduced.map(entry => (entry.warning, entry.platforms))
+      == unexcused(survey.sightings, pairing.old_of)
 }
 
 spec fn excuses_fairly(
@@ -117,8 +118,6 @@ spec fn excuses_fairly(
     }
 }
 
-spec fn Entry.sighting(self) -> Sighting { Sighting { warning: @warning, platforms: @platforms } }
-
 // It's that very warning, except that an unchanged platform may have added to its lines.
 spec fn Entry.records(self, sighting: Sighting, survey: Survey) -> Bool {
   @warning == sighting.warning
@@ -140,10 +139,14 @@ spec fn is_kept_for_silent(kept: [Entry], was: Entry, survey: Survey) -> Bool {
   }
 }
 
-spec fn unexcused(sightings: [Sighting], old_of: [Size?]) -> [Sighting] {
+spec fn unexcused(sightings: [Sighting], old_of: [Size?]) -> [(Warning, List<Name>)] {
   last = sightings.last() else return []
   earlier = unexcused(sightings[..sightings.size - 1], old_of)
-  if old_of.get(sightings.size - 1) is some(none) { earlier + [last] } else { earlier }
+  if old_of.get(sightings.size - 1) is some(none) {
+    earlier + [(last.warning, last.platforms)]
+  } else {
+    earlier
+  }
 }
 
 // How many of the module's accepted warnings excuse nothing, though each platform that gave them
@@ -220,7 +223,7 @@ pub fn compare(
 
   var introduced = List<Entry>()
   for at, sighting in survey.sightings {
-    invariant introduced.map(entry => entry.sighting())
+    invariant introduced.map(entry => (entry.warning, entry.platforms))
       == unexcused(survey.sightings[..at], pairing.old_of)
     invariant every i in 0..at {
       pairing.old_of[i] is not none
@@ -228,7 +231,7 @@ pub fn compare(
     }
 
     if pairing.old_of[at] is not none { continue }
-    Sighting { warning, platforms } = sighting
+    Sighting { warning, platforms, rank: _ } = sighting
     introduced.push(Entry { warning, platforms, charged_to: owners.module_of(warning.file) })
   }
 
@@ -286,10 +289,11 @@ fn pair_up(renamed: [Entry], survey: Survey, built_base: [Name]) -> Pairing {
     }
   }
 
-  pins = pins_of(renamed, survey)
+  homes = homes_of(renamed, survey)
+  pins = pins_of(renamed, homes, survey)
   olds = List.filled_by(renamed.size, at => old_trace(renamed[at], pins[at], survey))
   var currents = survey.sightings.map(sighting => current_trace(sighting, built_base))
-  lend_lines(edit currents, renamed, survey)
+  lend_lines(edit currents, renamed, homes, survey)
   prove every at, entry in renamed {
     every i, sighting in survey.sightings {
       (matching.may_have_moved(olds[at], currents[i]) or olds[at].pin == :met(i))

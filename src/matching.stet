@@ -171,7 +171,7 @@ fn unpaired(partners: [Size?]) -> List<Size> {
   positions(partners, partner => partner is none)
 }
 
-fn positions<T>(items: [T], is_wanted: fn(T) -> Bool) -> List<Size> {
+pub fn positions<T>(items: [T], is_wanted: fn(T) -> Bool) -> List<Size> {
   var found = List<Size>()
   for at, item in items {
     if is_wanted(item) { found.push(at) }

@@ -1,9 +1,11 @@
 // Tells the matching about the accepted warnings that an unchanged platform still gives.
 import ./clues { Pin, Trace }
 import ./comparison { Entry }
+import ./matching { positions }
 import ./names { Name }
+import ./pairing { Pairing }
+import ./spots { pair_at_spots }
 import ./survey { Sighting, Survey }
-import ./warning { Spot }
 
 // Such a warning can't also excuse a copy somewhere else. But other platforms' code may have
 // shifted its line, so it may move if one of those gave it too, and still gives one like it.
@@ -24,27 +26,40 @@ spec fn is_pin_of(pin: Pin, was: Entry, survey: Survey) -> Bool {
   match pin {
     :loose => not is_pinned(was, survey)
     :alone => is_pinned(was, survey)
-      and every now in survey.sightings { now.warning.spot() != was.warning.spot() }
     :met(at) => is_pinned(was, survey)
       and at < survey.sightings.size
       and survey.sightings[at].warning.spot() == was.warning.spot()
   }
 }
 
-// The accepted warnings have already followed the change's renames.
-pub fn pins_of(accepted: [Entry], survey: Survey) -> List<Pin> {
+// A warning's home is the position of a current one at its own spot, and no two share a home. The
+// accepted warnings have already followed the change's renames.
+pub fn homes_of(accepted: [Entry], survey: Survey) -> List<Size?> {
+  var homes = Pairing(accepted.size, survey.sightings.size)
+  old_ats = positions(accepted, was => is_still_given(was, survey))
+  pair_at_spots(
+    edit homes,
+    accepted,
+    old_ats,
+    survey.sightings,
+    positions(survey.sightings, _ => true),
+  )
+  homes.current_of
+}
+
+pub fn pins_of(accepted: [Entry], homes: [Size?], survey: Survey) -> List<Pin> {
   claim result.size == accepted.size
   claim every at, was in accepted { is_pin_of(result[at], was, survey) }
 
   if survey.unchanged.is_empty() { return List.filled(accepted.size, :loose) }
-  (givers, positions) = (givers_by_signature(survey.sightings), positions_by_spot(survey.sightings))
+  givers = givers_by_signature(survey.sightings)
   var pins = List<Pin>()
-  for was in accepted {
+  for old_at, was in accepted {
     if not is_still_given(was, survey)
         or (givers.get(was.warning.signature()) is some(alike)
           and was.platforms.any(platform => alike.has(platform))) {
       pins.push(:loose)
-    } else if positions.get(was.warning.spot()) is some(at) {
+    } else if homes[old_at] is some(at) {
       pins.push(:met(at))
     } else {
       pins.push(:alone)
@@ -56,7 +71,7 @@ pub fn pins_of(accepted: [Entry], survey: Survey) -> List<Pin> {
 
 // Only an unchanged platform may have sent the lines that tell a warning from its copy. These are
 // lent to the current warning at the same spot, just to choose among moves.
-pub fn lend_lines(edit currents: [Trace], accepted: [Entry], survey: Survey) {
+pub fn lend_lines(edit currents: [Trace], accepted: [Entry], homes: [Size?], survey: Survey) {
   claim every at, now in currents {
     now == (Trace {
       ..(old currents)[at],
@@ -65,11 +80,8 @@ pub fn lend_lines(edit currents: [Trace], accepted: [Entry], survey: Survey) {
     })
   }
 
-  if survey.unchanged.is_empty() { return }
-  positions = positions_by_spot(survey.sightings)
-  for was in accepted {
-    if not is_still_given(was, survey) { continue }
-    at = positions.get(was.warning.spot()) else continue
+  for old_at, was in accepted {
+    at = homes[old_at] else continue
     var joined = copy survey.sightings[at].warning
     joined.widen(was.warning)
     currents[at].lines_above = joined.lines_above()
@@ -93,13 +105,4 @@ fn givers_by_signature(sightings: [Sighting]) -> Map<Text, List<Name>> {
   }
 
   givers
-}
-
-fn positions_by_spot(sightings: [Sighting]) -> Map<Spot, Size> {
-  claim every spot, at in result { at < sightings.size and sightings[at].warning.spot() == spot }
-  claim every now in sightings { result.has(now.warning.spot()) }
-
-  var positions = Map<Spot, Size>()
-  for at, now in sightings { positions[now.warning.spot()] = at }
-  positions
 }

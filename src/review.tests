@@ -173,15 +173,15 @@ test "while mac skips edits of linux's code, nothing that shifts is new or fixed
 // The rest of this file draws alike warnings on three platforms. linux built the head, vax is
 // retired, and aix is newly added.
 
-// Each has a column of its own, so that no two are at one spot.
+// Each message names a line of its own, so that no two are at one spot.
 fn drawn_entries(edit rng: random.Rng, most: Int, one: Name, other: Name) -> List<Entry> {
   choices: List<List<Name>> = [[one], [other], [one, other]]
-  List.filled_by(rng.below(most), column => Entry {
+  List.filled_by(rng.below(most), number => Entry {
     warning: Warning {
       file: "{rng.below(4)}.c",
       line: rng.below(2),
-      column,
-      message: "unused 'i'",
+      column: none,
+      message: "unused 'i' at lu.h:{number}",
       source: careless,
       above: "{rng.below(4)}",
       below: "{rng.below(4)}",
@@ -247,6 +247,17 @@ test "a change that edits nothing shows its author nothing, whatever a new platf
     for edit now in currents {
       if olds.first_where(was => was.warning.spot() == now.warning.spot()) is some(same) {
         now.warning = same.warning
+      }
+    }
+
+    // A copy on its original's own line ties with it in everything else.
+    for was in olds.filter(_ => rng.below(2) == 0) {
+      for column in [9, 1] {
+        currents.push(Entry {
+          ..was,
+          warning: Warning { ..was.warning, column },
+          platforms: ["aix"],
+        })
       }
     }
 

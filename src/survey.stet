@@ -1,4 +1,5 @@
 // Joins the platforms' reports on a change into one list of its warnings.
+import ./columns { has_rank, ranks_in }
 import ./names { Name }
 import ./warning { Part, Spot, Warning }
 
@@ -6,8 +7,14 @@ import ./warning { Part, Spot, Warning }
 // `unchanged` still gives the warnings that it gave on the change's base, and no others.
 pub type Report = built(List<Warning>) | failed | unchanged
 
-// A warning, and the platforms that give it.
-pub data Sighting { warning: Warning, platforms: List<Name> }
+// A warning, and the platforms that give it. Each of them gives `rank` others at its spot that have
+// earlier columns.
+pub data Sighting { warning: Warning, platforms: List<Name>, rank: Size = 0 }
+
+// Reported warnings with the same slot count once.
+type Slot = (Spot, Size)
+
+spec fn Sighting.slot(self) -> Slot { (@warning.spot(), @rank) }
 
 // All of a change's reports. Only `gather` makes one, so nothing can judge a change by less.
 pub type Survey {
@@ -32,7 +39,7 @@ pub fn Survey.lists(self, platform: Name) -> Bool {
 pub spec fn Survey.joins(self, reports: Map<Name, Report>) -> Bool {
   every platform in @built {
     every warning in warnings_in(reports.get(platform)) {
-      any sighting in @sightings { sighting.covers(platform, warning) }
+      any sighting in @sightings { sighting.covers(platform, warning, reports) }
     }
   }
     and @has_no_repeats()
@@ -41,7 +48,7 @@ pub spec fn Survey.joins(self, reports: Map<Name, Report>) -> Bool {
 
 pub spec fn Survey.has_no_repeats(self) -> Bool {
   every j in 0..@sightings.size {
-    every i in 0..j { @sightings[i].warning.spot() != @sightings[j].warning.spot() }
+    every i in 0..j { @sightings[i].slot() != @sightings[j].slot() }
   }
 }
 
@@ -49,8 +56,17 @@ pub spec fn warnings_in(report: Report?) -> [Warning] {
   if report is some(:built(warnings)) { warnings } else { [] }
 }
 
-spec fn Sighting.covers(self, platform: Name, warning: Warning) -> Bool {
-  @warning.spot() == warning.spot() and @platforms.has(platform)
+spec fn Sighting.covers(
+  self,
+  platform: Name,
+  warning: Warning,
+  reports: Map<Name, Report>,
+) -> Bool {
+  has_slot(warning, @slot(), warnings_in(reports.get(platform))) and @platforms.has(platform)
+}
+
+spec fn has_slot(warning: Warning, slot: Slot, report: [Warning]) -> Bool {
+  warning.spot() == slot.0 and has_rank(warning, slot.1, report)
 }
 
 spec fn Sighting.comes_from(self, platforms: [Name], reports: Map<Name, Report>) -> Bool {
@@ -60,8 +76,9 @@ spec fn Sighting.comes_from(self, platforms: [Name], reports: Map<Name, Report>)
     }
   }
     and every platform in @platforms {
-      platforms.has(platform)
-        and any warning in warnings_in(reports.get(platform)) { @covers(platform, warning) }
+      platforms.has(platform) and any warning in warnings_in(reports.get(platform)) {
+        @covers(platform, warning, reports)
+      }
     }
 }
 
@@ -88,85 +105,101 @@ pub fn gather(platforms: [Name], reports: Map<Name, Report>) -> Survey? {
 fn sightings_of(built: [Name], reports: Map<Name, Report>) -> List<Sighting> {
   claim every platform in built {
     every warning in warnings_in(reports.get(platform)) {
-      any sighting in result { sighting.covers(platform, warning) }
+      any sighting in result { sighting.covers(platform, warning, reports) }
     }
   }
 
   claim every sighting in result { sighting.comes_from(built, reports) }
   claim every j in 0..result.size {
-    every i in 0..j { result[i].warning.spot() != result[j].warning.spot() }
+    every i in 0..j { result[i].slot() != result[j].slot() }
   }
 
-  var by_spot = Map<Spot, Sighting>()
+  var by_slot = Map<Slot, Sighting>()
   for done, platform in built {
-    invariant every spot, sighting in by_spot {
-      sighting.warning.spot() == spot and sighting.comes_from(built, reports)
+    invariant every slot, sighting in by_slot {
+      sighting.slot() == slot and sighting.comes_from(built, reports)
     }
 
     invariant every earlier in built[..done] {
       every warning in warnings_in(reports.get(earlier)) {
-        by_spot.get(warning.spot()) is some(sighting) and sighting.platforms.has(earlier)
+        is_joined(by_slot, earlier, warning, warnings_in(reports.get(earlier)))
       }
     }
 
     some(:built(warnings)) = reports.get(platform) else panic("it's one of those that built")
-    add_sightings(edit by_spot, platform, warnings)
+    add_sightings(edit by_slot, platform, warnings)
   }
 
-  var sightings = by_spot.values()
+  var sightings = by_slot.values()
   sightings.sort_by(each => (each.warning.file[..], each.warning.line))
   sightings
 }
 
-fn add_sightings(edit by_spot: Map<Spot, Sighting>, platform: Name, warnings: [Warning]) {
-  proved require every spot, sighting in by_spot { sighting.warning.spot() == spot }
-  claim every spot, sighting in by_spot {
-    sighting.grew_from((old by_spot).get(spot), spot, platform, warnings)
+fn add_sightings(edit by_slot: Map<Slot, Sighting>, platform: Name, warnings: [Warning]) {
+  proved require every slot, sighting in by_slot { sighting.slot() == slot }
+  claim every slot, sighting in by_slot {
+    sighting.grew_from((old by_slot).get(slot), slot, platform, warnings)
   }
 
-  claim every spot, _ in old by_spot { by_spot.has(spot) }
-  claim every warning in warnings {
-    by_spot.get(warning.spot()) is some(sighting) and sighting.platforms.has(platform)
-  }
+  claim every slot, _ in old by_slot { by_slot.has(slot) }
+  claim every warning in warnings { is_joined(by_slot, platform, warning, warnings) }
 
+  ranks = ranks_in(warnings)
   for done, warning in warnings {
-    invariant every spot, sighting in by_spot {
-      sighting.grew_from((old by_spot).get(spot), spot, platform, warnings)
+    invariant every slot, sighting in by_slot {
+      sighting.grew_from((old by_slot).get(slot), slot, platform, warnings)
     }
 
-    invariant every spot, _ in old by_spot { by_spot.has(spot) }
-    invariant every earlier in warnings[..done] {
-      by_spot.get(earlier.spot()) is some(sighting) and sighting.platforms.has(platform)
-    }
+    invariant every slot, _ in old by_slot { by_slot.has(slot) }
+    invariant every earlier in warnings[..done] { is_joined(by_slot, platform, earlier, warnings) }
 
-    edit sighting =
-      by_spot.get_or_insert_by(warning.spot(), () => Sighting { warning, platforms: [] })
+    rank = ranks[done]
+    edit sighting = by_slot.get_or_insert_by((warning.spot(), rank), () => Sighting {
+      warning,
+      platforms: [],
+      rank,
+    })
+
     if sighting.platforms.size > 0 { sighting.warning.widen(warning) }
     _ = sighting.platforms.push_unique(platform)
   }
 }
 
-// It's as it was, or else this platform gave a warning at its spot and was added, perhaps with its
+spec fn is_joined(
+  by_slot: Map<Slot, Sighting>,
+  platform: Name,
+  warning: Warning,
+  report: [Warning],
+) -> Bool {
+  any slot: Slot {
+    has_slot(warning, slot, report)
+      and by_slot.get(slot) is some(sighting)
+      and sighting.platforms.has(platform)
+  }
+}
+
+// It's as it was, or else this platform gave a warning in its slot and was added, perhaps with its
 // lines.
 spec fn Sighting.grew_from(
   self,
   before: Sighting?,
-  spot: Spot,
+  slot: Slot,
   platform: Name,
   warnings: [Warning],
 ) -> Bool {
   if before is some(was) {
     self == was
-      or (@warning.spot() == was.warning.spot()
+      or (@slot() == was.slot()
         and @platforms.has(platform)
         and (@platforms == was.platforms or @platforms == was.platforms + [platform])
-        and any warning in warnings { warning.spot() == spot }
+        and any warning in warnings { has_slot(warning, slot, warnings) }
         and every part: Part {
           @warning.shares(part, was.warning) or @warning.has_part_from(part, warnings)
         })
   } else {
-    @warning.spot() == spot
+    @slot() == slot
       and @platforms == [platform]
+      and any warning in warnings { has_slot(warning, slot, warnings) }
       and every part: Part { @warning.has_part_from(part, warnings) }
   }
 }

@@ -28,7 +28,7 @@ test "a repeated warning counts once, and one in another spot counts again" {
   expect survey.sightings == [
     Sighting { warning: unused("a.c", 3, 1), platforms: ["linux"] },
     Sighting { warning: everywhere, platforms: ["linux", "mac"] },
-    Sighting { warning: unused("lu.h", 3, 9), platforms: ["linux"] },
+    Sighting { warning: unused("lu.h", 3, 9), platforms: ["linux"], rank: 1 },
     Sighting { warning: unused("lu.h", 4, 1), platforms: ["mac"] },
   ]
 }

@@ -120,19 +120,18 @@ pub fn Warning.signature(self) -> Text {
 }
 
 // A header's warning is repeated for each file that includes it, and on each platform. Those with
-// the same spot are one warning, with one fix.
-pub data Spot { file: Text, line: Int, column: Int?, code: Text, wording: Text }
+// the same spot are one warning, with one fix, unless a report's columns tell them apart.
+pub data Spot { file: Text, line: Int, code: Text, wording: Text }
 
 // The signature won't do here, since it takes the fields `p.c` and `p.h` for files, and blanks
 // both.
 pub fn Warning.spot(self) -> Spot {
-  claim result.file == @file and result.line == @line and result.column == @column
+  claim result.file == @file and result.line == @line
   claim if not @message.has('/') and not @message.has('\\') { result.wording == @message }
 
   Spot {
     file: @file,
     line: @line,
-    column: @column,
     code: without_spaces(@source),
     wording: without_folders(@message),
   }

@@ -1,0 +1,41 @@
+// Compilers count a tab's columns differently, so only the order of a report's columns matters.
+import ./warning { Spot, Warning }
+
+// A missing column comes first.
+fn column_of(warning: Warning) -> Int { warning.column else -1 }
+
+// The report gives just this many different columns at the warning's spot before the warning's own.
+pub spec fn has_rank(warning: Warning, rank: Int, report: [Warning]) -> Bool {
+  opaque
+
+  any columns: List<Int> {
+    are_columns_at(columns, warning.spot(), report)
+      and every j in 0..columns.size {
+        every i in 0..j { columns[i] < columns[j] }
+      }
+      and columns.get(rank) == column_of(warning)
+  }
+}
+
+spec fn are_columns_at(columns: [Int], spot: Spot, report: [Warning]) -> Bool {
+  every column in columns {
+    any each in report { each.spot() == spot and column_of(each) == column }
+  } and every each in report { each.spot() != spot or columns.has(column_of(each)) }
+}
+
+pub fn ranks_in(report: [Warning]) -> List<Size> {
+  claim result.size == report.size
+  claim every at, warning in report { has_rank(warning, result[at], report) }
+
+  var by_spot = Map<Spot, List<Int>>()
+  for warning in report {
+    by_spot.get_or_insert(warning.spot(), []).push(column_of(warning))
+  }
+
+  for _, edit columns in by_spot {
+    columns.sort()
+    columns.dedup()
+  }
+
+  report.map(warning => by_spot[warning.spot()].partition_point(each => each < column_of(warning)))
+}
