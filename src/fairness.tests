@@ -53,11 +53,12 @@ type Indentation = spaces | tab
 fn Compiler.report(self, flaws: [Flaw], indentation: Indentation) -> Report {
   :built(flaws.filter(flaw => flaw.platforms.has(@platform)).map(flaw => {
     column = @tab_width.map(width => flaw.offset + if indentation is :tab { width } else { 4 })
+    place = if column is some(number) { "lu.h:9:{number}" } else { "lu.h:9" }
     Reported {
       file: "{flaw.file}",
       line: flaw.line,
       column,
-      message: "unused i",
+      message: "shadows i at {place}",
       source: "int i;",
       before: List.filled_by(@line_count, at => "f{flaw.above}({at});").reversed(),
       after: List.filled_by(@line_count, at => "g{flaw.below}({at});"),
