@@ -50,9 +50,9 @@
   context lets a warning move to any file, and one on a file's first line may move to another's.
 - A warning with the same file, line, message and source is at the same spot, and counts once, however
   often and on however many platforms it's reported, unless one report gives it at several columns.
-  For that, two messages are the same only if they differ in
-  nothing but the folders of the files that they name. It's fixed when no platform gives it. A repeat
-  within one report may add to its surrounding lines, as a later platform's report may.
+  For that, two messages are the same only if they differ in nothing but the folders of the files
+  that they name, and in columns. It's fixed when no platform gives it. A repeat within one report
+  may add to its surrounding lines, as a later platform's report may.
 - In a message, a file is a word that has a source file's ending (src/places.stet lists them), or has
   a dot and is followed by a position, such as `:12:5`, `(12,5)` or a range. A line number is such a
   position, or follows `line`, `lines`, `col`, `column` or `columns`.

@@ -1,35 +1,32 @@
 // Compilers count a tab's columns differently, so only the order of a report's columns matters.
-import ./warning { Spot, Warning }
-
-// A missing column comes first.
-fn column_of(warning: Warning) -> Int { warning.column else -1 }
+import ./warning { Columns, Spot, Warning }
 
 // The report gives just this many different columns at the warning's spot before the warning's own.
 pub spec fn has_rank(warning: Warning, rank: Int, report: [Warning]) -> Bool {
   opaque
 
-  any columns: List<Int> {
+  any columns: List<Columns> {
     are_columns_at(columns, warning.spot(), report)
       and every j in 0..columns.size {
         every i in 0..j { columns[i] < columns[j] }
       }
-      and columns.get(rank) == column_of(warning)
+      and columns.get(rank) == warning.columns()
   }
 }
 
-spec fn are_columns_at(columns: [Int], spot: Spot, report: [Warning]) -> Bool {
+spec fn are_columns_at(columns: [Columns], spot: Spot, report: [Warning]) -> Bool {
   every column in columns {
-    any each in report { each.spot() == spot and column_of(each) == column }
-  } and every each in report { each.spot() != spot or columns.has(column_of(each)) }
+    any each in report { each.spot() == spot and each.columns() == column }
+  } and every each in report { each.spot() != spot or columns.has(each.columns()) }
 }
 
 pub fn ranks_in(report: [Warning]) -> List<Size> {
   claim result.size == report.size
   claim every at, warning in report { has_rank(warning, result[at], report) }
 
-  var by_spot = Map<Spot, List<Int>>()
+  var by_spot = Map<Spot, List<Columns>>()
   for warning in report {
-    by_spot.get_or_insert(warning.spot(), []).push(column_of(warning))
+    by_spot.get_or_insert(warning.spot(), []).push(warning.columns())
   }
 
   for _, edit columns in by_spot {
@@ -37,5 +34,5 @@ pub fn ranks_in(report: [Warning]) -> List<Size> {
     columns.dedup()
   }
 
-  report.map(warning => by_spot[warning.spot()].partition_point(each => each < column_of(warning)))
+  report.map(warning => by_spot[warning.spot()].partition_point(each => each < warning.columns()))
 }

@@ -39,6 +39,52 @@ pub fn without_folders(message: Str) -> Text {
   shortened
 }
 
+// Leaves the columns out of a message's positions, and keeps the line that each starts on.
+pub fn without_columns(message: Str) -> Text {
+  if not has_number(message) { return message }
+  var kept = "", rest = message, columns = Numbers.no_more
+  while not rest.is_empty() {
+    (gap, word, after) = next_word(rest)
+    kept.add(gap)
+    rest = after
+    if columns is not :no_more and starts_with_digit(word) {
+      rest = skip_position(rest)
+    } else {
+      kept.add(word)
+      if line_with_column(word, rest) is some(line) {
+        kept.add(line)
+        rest = skip_position(rest[line.size..])
+      }
+    }
+
+    columns = if is_one_of(word, ["line", "lines"]) { :no_more } else { columns.after(word) }
+  }
+
+  kept
+}
+
+// Returns the `:12` of `lu.c:12:5`, or the ` 12` of `line 12:5`. It takes a source file's ending,
+// since `1.5,2,3` could pass for a file and a position.
+fn line_with_column(word: Str, after: Str) -> Str? {
+  from after
+
+  names_line =
+    is_one_of(word, ["line"]) and after.starts_with(" ") and starts_with_digit(after[1..])
+  if not names_line and not (starts_with_position(after) and is_source_file(word)) { return none }
+
+  end = after.skip(1, digits)
+  if starts_with_position(after[end..]) and after[end] != '-' { after[..end] } else { none }
+}
+
+// Digits in a name don't count.
+fn has_number(text: Str) -> Bool {
+  for at in 1..text.size {
+    if text[at].is_digit() and not name_bytes.has(text[at - 1]) { return true }
+  }
+
+  false
+}
+
 // How many line or column numbers may come next, as in "line 3" or "lines 3, 5 and 9".
 type Numbers = no_more | one | several
 

@@ -54,6 +54,12 @@ test "different messages at one spot are different warnings, even if they look l
   expect messages_found([saying(one)], [saying(other)]) == [one, other]
 }
 
+test "a column in a message tells warnings apart only within one report" {
+  (one, other) = ("shadows 'n' at lu.c:12:5", "shadows 'n' at lu.c:12:9")
+  expect messages_found([saying(one), saying(other)], []) == [one, other]
+  expect messages_found([saying(one)], [saying(other)]) == [one]
+}
+
 test "a warning counts once wherever each platform keeps the file that its message names" {
   first = "shadows 'n' at src/lu.c:12"
   folder = each("", "../src/", "/build/mac/src/", `.\src\`)

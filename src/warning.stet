@@ -1,7 +1,7 @@
 // A compiler's warning, and the parts of it that stay the same when its code moves.
 import json { Json }
 import xxh
-import ./places { without_folders, without_places }
+import ./places { without_columns, without_folders, without_places }
 
 pub type Filled = Text where not it.is_empty(), "can't be empty"
 pub type FilePath = Text where it.size <= 4096 and not plain_path(it).is_empty(), "must be a path"
@@ -127,18 +127,29 @@ pub data Spot { file: Text, line: Int, code: Text, wording: Text }
 // both.
 pub fn Warning.spot(self) -> Spot {
   claim result.file == @file and result.line == @line
-  claim if not @message.has('/') and not @message.has('\\') { result.wording == @message }
-
-  Spot {
-    file: @file,
-    line: @line,
-    code: without_spaces(@source),
-    wording: without_folders(@message),
+  claim if not @message.has('/')
+      and not @message.has('\\')
+      and not @message.bytes.any(b => b.is_digit()) {
+    result.wording == @message
   }
+
+  Spot { file: @file, line: @line, code: without_spaces(@source), wording: @wording() }
 }
 
-// Tells apart the warnings at one spot that have the same signature.
-pub fn Warning.wording_hash(self) -> u64 { xxh.xxh64(without_folders(@message)) }
+fn Warning.wording(self) -> Text { without_columns(without_folders(@message)) }
+
+// What tells apart one report's warnings at a spot. A missing column comes first.
+pub data Columns { own: Int, in_message: Text }
+pub Columns is Ordered
+
+pub fn Warning.columns(self) -> Columns {
+  claim if not @message.has('/') and not @message.has('\\') { result.in_message == @message }
+
+  Columns { own: @column else -1, in_message: without_folders(@message) }
+}
+
+// Tells apart the warnings on one line that have the same signature.
+pub fn Warning.wording_hash(self) -> u64 { xxh.xxh64(@wording()) }
 
 // The further lines aren't kept as text, so the limit on how many warnings there are bounds them.
 pub fn Warning.text_size(self) -> Int {

@@ -132,7 +132,29 @@ test "a spot ignores a file's folders, and nothing beside them" (seed: u64) {
   expect spot == saying("ö", there + place, 4).spot()
   expect spot != saying("ü", there + place, 4).spot()
   expect spot != saying("ö", "{there}x{place}", 4).spot()
-  expect spot != saying("ö", "{there}{place}0", 4).spot()
+
+  // The last number may be a line or a column.
+  other = saying("ö", "{there}{place}0", 4)
+  expect (spot, saying("ö", here + place, 4).columns()) != (other.spot(), other.columns())
+}
+
+test "a spot ignores the columns in a message, but not the line" (seed: u64) {
+  var rng = random.new(seed)
+  pattern = pick(edit rng, [
+    "lu.c:3:#",
+    "lu.c:3:#-#",
+    "lu.c:3.#-3.#",
+    "lu.rs:3:#: 3:#",
+    "lu.h(3,#)",
+    "line 3:#",
+    "line 3, col #",
+    "line 3, columns # to #",
+  ])
+
+  spot = saying("ö", with_numbers(edit rng, pattern), 4).spot()
+  expect spot == saying("ö", with_numbers(edit rng, pattern), 4).spot()
+  expect spot != saying("ö", with_numbers(edit rng, pattern), 8).spot()
+  expect spot != saying("ö", with_numbers(edit rng, pattern.replace("3", "4")), 4).spot()
 }
 
 test "the rest of a message is part of the signature" {
