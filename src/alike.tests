@@ -148,6 +148,7 @@ const two_column_store = embed "../test/two_column_store/"
 test "a warning that older data has twice is fixed once, when both of its platforms build" {
   scenes.run_on(two_column_store, () => {
     expect standing("m") == (2, 2, 0, 0)
+    expect without_mac("x", "a.c:3:13(A)") == no_charges
     expect judged("y", [("linux", "a.c:3:13(A)"), ("mac", "a.c:3:6(A)")]) == ("passed", "", 1)
     expect merge(maintainer(), "y").status() == 204 and standing("m") == (1, 1, 0, 0)
   })
@@ -159,5 +160,32 @@ test "an unchanged platform's warnings excuse as many at their spot, at any colu
     expect judged("x", [("linux", two), ("mac", "unchanged")]) == no_charges
     expect judged("y", [("linux", "{two} a.c:3:35(A)"), ("mac", "unchanged")])
       == ("refused", "a.c:3", 0)
+  })
+}
+
+fn without_mac(id: Str, linux: Str) -> (Text, Text, Int) {
+  judged(id, [("linux", linux), ("mac", "unchanged")])
+}
+
+test "an unchanged platform's warning doesn't excuse one on its line among other code" {
+  with_adopted([("linux", ""), ("mac", "a.c:10(M)")], () => {
+    expect without_mac("x", "a.c:10(N)") == ("refused", "a.c:10", 0)
+    expect without_mac("y", "a.c:10(M)") == no_charges and without_mac("z", "a.c:10") == no_charges
+  })
+}
+
+test "a warning that shifts onto an unchanged platform's line doesn't also excuse a new one" {
+  with_adopted([("linux", "a.c:10(L)"), ("mac", "a.c:40(M)")], () => {
+    expect without_mac("x", "a.c:40(L) a.c:200(N)") == ("refused", "a.c:200", 0)
+    expect without_mac("y", "a.c:40(L)") == no_charges and merge(maintainer(), "y").status() == 204
+    expect without_mac("z", "a.c:40(L) a.c:200(N)") == ("refused", "a.c:200", 0)
+  })
+}
+
+test "a warning that shifts onto an unchanged platform's line isn't fixed, even with no lines" {
+  with_adopted([("linux", "a.c:10"), ("mac", "a.c:40")], () => {
+    expect without_mac("x", "a.c:40") == no_charges
+    expect merge(maintainer(), "x").status() == 204 and standing("m") == (2, 2, 0, 0)
+    expect judged("y", [("linux", "a.c:40"), ("mac", "a.c:70")]) == no_charges
   })
 }
