@@ -5,7 +5,7 @@ import ./comparison { compare, Comparison, count_by_module, Entry }
 import ./modules { Module, Owners }
 import ./names { Name }
 import ./survey { gather, Report }
-import ./warning { Reported }
+import ./warning { Reported, Warning }
 
 const platform_names: List<Name> = ["linux", "mac", "win"]
 const files: List<Name> = ["a.c", "b.c"]  // Each is a module.
@@ -108,6 +108,36 @@ test "indentation never alters what a change is charged or credited" (seed: u64)
     for current in [flaws, drawn_flaws(edit rng)] {
       expect charges(compared(accepted, compilers, current, unchanged, :spaces))
         == charges(compared(accepted, compilers, current, unchanged, :tab))
+    }
+  })
+}
+
+fn may_be_same(was: Warning, now: Warning) -> Bool {
+  has_no_lines = [was, now].any(each => each.above == "" and each.below == "")
+  (was.file, was.line) == (now.file, now.line)
+    and (has_no_lines or was.above == now.above or was.below == now.below)
+}
+
+test "what only skipping platforms gave does nothing but excuse new warnings at its spot" (
+  seed: u64,
+) {
+  for_drawn_projects(seed, (rng, project) => {
+    Project { compilers, flaws: _, accepted, unchanged } = project
+    others = accepted.filter(was => was.platforms.any(each => not unchanged.has(each)))
+    theirs = accepted.filter(was => not others.has(was))
+    current = drawn_flaws(edit rng)
+    found = compared(accepted, compilers, current, unchanged)
+    without = compared(others, compilers, current, unchanged)
+    expect found.fixed == without.fixed and without.kept.all(entry => found.kept.has(entry))
+    for now in without.introduced {
+      expect found.introduced.has(now) or theirs.any(was => may_be_same(was.warning, now.warning))
+    }
+
+    // One that has excused a warning is kept with that one's platforms too.
+    unused = theirs.filter(was => found.kept.has(was) and not without.kept.has(was))
+    for now in found.introduced {
+      expect without.introduced.has(now)
+      expect not unused.any(was => may_be_same(was.warning, now.warning))
     }
   })
 }
