@@ -1,13 +1,7 @@
 # Notes
 
 ## Open questions about the spec
-- If mac says `unchanged`, and linux reports a warning that both gave on another line, has it moved, or
-  is linux's a copy? The reports can't tell. It's taken as moved (rule 1), since editing linux's code
-  shifts the lines below. If it was a copy, the next change that both build is charged with it.
-- If only mac gave that warning, linux's is taken as a copy and charged (rule 2), though it may be the
-  same one on a shifted line. A real build on mac settles it.
-- If linux's own copy shifts onto the very line of mac's, while linux adds another, the first is taken
-  for mac's, since that excuses the most. The next change that mac builds is then charged with one.
+None.
 
 ## Rules that must always hold
 1. A warning that merely moved is never counted as new.
@@ -35,6 +29,8 @@
 18. A change on which every platform's report says `unchanged` introduces nothing, and merging it
     alters no allowance.
 19. Changing a line's indentation never alters what a change is charged or credited.
+20. A warning that only skipping platforms gave never frees another accepted warning to excuse a new
+    one, or to count as fixed.
 
 ## Other rules that a user would notice
 - An allowance is the most warnings that a module may have: those it inherited, plus a few spare
@@ -84,8 +80,12 @@
 - A warning that an `unchanged` platform gave may move only if another platform that gave it reports
   one with its message and source. It's then matched like any other, and moves for all its platforms.
   Otherwise it's pinned: it follows declared renames, and excuses only a warning at its own spot.
-- A warning at a pinned one's spot is that same warning, unless a closer match is left over. Then the
-  closer one has moved there, and the list keeps both.
+- So if mac says `unchanged`, and linux reports a warning that both gave on another line, it has
+  moved. If only mac gave it, linux's is a copy, and is charged.
+- If a platform that built the change gave a pinned warning too, a warning at its spot is that same
+  one, unless a closer match is left over. Then the closer one has moved there, and the list keeps
+  both. Any other pinned warning comes last, as README.md says. There, one line on a side differs
+  from two, and from none.
 - When a warning that an `unchanged` platform gave is also reported, its accepted surrounding lines
   may add to the reported ones, as a later platform's may.
 - A retired platform's warnings stay accepted and follow declared renames. They can't be fixed until

@@ -17,8 +17,8 @@ pub data Trace {
   pin: Pin = :loose,
 }
 
-// An old warning that's known not to have moved is pinned. It's either alone at its spot, or has
-// met the current warning at this position, which is the only one that it can excuse.
+// An old warning that's known not to have moved is pinned. The matching either leaves it alone, or
+// has it meet the current warning at this position, which is the only one that it can excuse.
 pub type Pin = loose | alone | met(Size)
 
 pub fn trace_of(warning: Warning, is_restricted: Bool) -> Trace {

@@ -4,7 +4,7 @@ import ./matching
 import ./modules { Owners }
 import ./names { Name }
 import ./pairing { Pairing }
-import ./pins { homes_of, is_pinned, lend_lines, pins_of }
+import ./pins { comes_last, excuse_at_pins, homes_of, is_pinned, lend_lines, may_meet, pins_of }
 import ./survey { Sighting, Survey }
 import ./warning { Warning }
 
@@ -52,7 +52,7 @@ spec fn may_excuse(
   built_base: [Name],
 ) -> Bool {
   if is_pinned(was, survey) {
-    return was.after_renames(renames).warning.spot() == now.warning.spot()
+    return may_meet(was.after_renames(renames), now.warning, survey)
   }
 
   is_move(was.warning, renames, now.warning) and platforms_allow(was, now, survey, built_base)
@@ -79,7 +79,8 @@ fn current_trace(sighting: Sighting, built_base: [Name]) -> Trace {
 }
 
 // Each current warning is either excused by an accepted one of its own, or else is introduced, and
-// then no accepted one is left that could excuse it. A Pairing can't use a warning twice.
+// then no accepted one is left that could excuse it. One that comes last is used only if no other
+// is left that could be. A Pairing can't use a warning twice.
 pub spec fn lists_the_unexcused(
   introduced: [Entry],
   pairing: Pairing,
@@ -107,14 +108,17 @@ spec fn excuses_fairly(
   pairing.old_of.size == survey.sightings.size
     and pairing.current_of.size == accepted.size
     and every at, sighting in survey.sightings {
-      if pairing.old_of[at] is some(old_at) {
+      partner = pairing.old_of[at]
+      (if partner is some(old_at) {
         may_excuse(accepted[old_at], renames, sighting, survey, built_base)
-      } else {
-        every old_at, was in accepted {
-          pairing.current_of[old_at] is not none
-            or not may_excuse(was, renames, sighting, survey, built_base)
+      })
+        and every old_at, was in accepted {
+          if pairing.current_of[old_at] is none
+              and may_excuse(was, renames, sighting, survey, built_base) {
+            partner is some(used)
+              and (comes_last(was, survey) or not comes_last(accepted[used], survey))
+          }
         }
-      }
     }
 }
 
@@ -309,7 +313,9 @@ fn pair_up(renamed: [Entry], survey: Survey, built_base: [Name]) -> Pairing {
     }
   }
 
-  matching.pair(olds, currents)
+  var pairing = matching.pair(olds, currents)
+  excuse_at_pins(edit pairing, renamed, pins, survey)
+  pairing
 }
 
 proof fn renaming_first_is_the_same(

@@ -163,7 +163,7 @@ spec fn is_still_to_come(
     }
 }
 
-fn unpaired(partners: [Size?]) -> List<Size> {
+pub fn unpaired(partners: [Size?]) -> List<Size> {
   claim every at, partner in partners {
     if partner is none { result.has(at) }
   }

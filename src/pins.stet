@@ -1,11 +1,12 @@
 // Tells the matching about the accepted warnings that an unchanged platform still gives.
 import ./clues { Pin, Trace }
 import ./comparison { Entry }
-import ./matching { positions }
+import ./matching { positions, unpaired }
 import ./names { Name }
 import ./pairing { Pairing }
 import ./spots { pair_at_spots }
 import ./survey { Sighting, Survey }
+import ./warning { Warning }
 
 // Such a warning can't also excuse a copy somewhere else. But other platforms' code may have
 // shifted its line, so it may move if one of those gave it too, and still gives one like it.
@@ -14,6 +15,21 @@ pub spec fn is_pinned(was: Entry, survey: Survey) -> Bool {
     and every platform in was.platforms {
       not gives(survey.sightings, platform, was.warning.signature())
     }
+}
+
+// No build says where such a warning now is, so all the others are matched without it.
+pub spec fn comes_last(was: Entry, survey: Survey) -> Bool {
+  any platform in was.platforms { survey.unchanged.has(platform) }
+    and every platform in was.platforms { not survey.built.has(platform) }
+}
+
+// The README's rule for what a pinned warning may excuse.
+pub spec fn may_meet(was: Entry, now: Warning, survey: Survey) -> Bool {
+  lines_differ = was.warning.has_lines()
+    and now.has_lines()
+    and was.warning.above != now.above
+    and was.warning.below != now.below
+  was.warning.spot() == now.spot() and not (comes_last(was, survey) and lines_differ)
 }
 
 spec fn gives(sightings: [Sighting], platform: Name, signature: Str) -> Bool {
@@ -27,6 +43,7 @@ spec fn is_pin_of(pin: Pin, was: Entry, survey: Survey) -> Bool {
     :loose => not is_pinned(was, survey)
     :alone => is_pinned(was, survey)
     :met(at) => is_pinned(was, survey)
+      and not comes_last(was, survey)
       and at < survey.sightings.size
       and survey.sightings[at].warning.spot() == was.warning.spot()
   }
@@ -36,14 +53,9 @@ spec fn is_pin_of(pin: Pin, was: Entry, survey: Survey) -> Bool {
 // accepted warnings have already followed the change's renames.
 pub fn homes_of(accepted: [Entry], survey: Survey) -> List<Size?> {
   var homes = Pairing(accepted.size, survey.sightings.size)
-  old_ats = positions(accepted, was => is_still_given(was, survey))
-  pair_at_spots(
-    edit homes,
-    accepted,
-    old_ats,
-    survey.sightings,
-    positions(survey.sightings, _ => true),
-  )
+  old_ats = positions(accepted, was => is_still_given(was, survey) and has_builder(was, survey))
+  current_ats = positions(survey.sightings, _ => true)
+  pair_at_spots(edit homes, :spot_only, accepted, old_ats, survey.sightings, current_ats)
   homes.current_of
 }
 
@@ -87,6 +99,26 @@ pub fn lend_lines(edit currents: [Trace], accepted: [Entry], homes: [Size?], sur
     currents[at].lines_above = joined.lines_above()
     currents[at].lines_below = joined.lines_below()
   }
+}
+
+// Once all else is matched, the pinned warnings that are left excuse any new ones at their spots.
+pub fn excuse_at_pins(edit pairing: Pairing, accepted: [Entry], pins: [Pin], survey: Survey) {
+  sightings = survey.sightings
+  pinned = unpaired(pairing.current_of).filter(at => pins[at] is not :loose)
+  new = unpaired(pairing.old_of)
+  pair_at_spots(edit pairing, :spot_and_above, accepted, pinned, sightings, new)
+  pair_at_spots(edit pairing, :spot_and_below, accepted, pinned, sightings, new)
+
+  bare = new.filter(at => not sightings[at].warning.has_lines())
+  pair_at_spots(edit pairing, :spot_only, accepted, pinned, sightings, bare)
+
+  lenient =
+    pinned.filter(at => not accepted[at].warning.has_lines() or has_builder(accepted[at], survey))
+  pair_at_spots(edit pairing, :spot_only, accepted, lenient, sightings, new)
+}
+
+fn has_builder(was: Entry, survey: Survey) -> Bool {
+  was.platforms.any(platform => survey.built.has(platform))
 }
 
 fn is_still_given(was: Entry, survey: Survey) -> Bool {

@@ -74,6 +74,8 @@ pub fn Warning.lines_below(self) -> List<LineHash> {
   @below.words().map(line => hash_of(line)) + @further_below
 }
 
+pub fn Warning.has_lines(self) -> Bool { not @above.is_empty() or not @below.is_empty() }
+
 // On each side, takes the other's lines if they agree with these, counting outward, and go further.
 pub fn Warning.widen(edit self, other: Warning) {
   claim @shares(:core, old self) and @spot() == (old self).spot()
