@@ -189,3 +189,13 @@ test "a warning that shifts onto an unchanged platform's line isn't fixed, even 
     expect judged("y", [("linux", "a.c:40"), ("mac", "a.c:70")]) == no_charges
   })
 }
+
+test "a fix counts although the platform that sends the lines skips its build" {
+  with_adopted([("linux", "a.c:10 b.c:50"), ("mac", "a.c:10(A)")], () => {
+    expect without_mac("x", "a.c:10 a.c:90(N)") == ("refused", "a.c:90", 1)
+    expect without_mac("y", "a.c:10") == ("passed", "", 1)
+    expect merge(maintainer(), "y").status() == 204
+    expect accepted() == ["a.c:10 linux mac"] and standing("m") == (1, 1, 0, 0)
+    expect without_mac("z", "a.c:10 c.c:7") == ("refused", "c.c:7", 0)
+  })
+}
