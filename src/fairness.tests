@@ -141,3 +141,16 @@ test "what only skipping platforms gave does nothing but excuse new warnings at 
     }
   })
 }
+
+test "a change that only takes warnings away has the same charges whoever skips it" (seed: u64) {
+  for_drawn_projects(seed, (rng, project) => {
+    Project { compilers, flaws, accepted, unchanged } = project
+    left = flaws.map(flaw => Flaw {
+      ..flaw,
+      platforms: flaw.platforms.filter(each => unchanged.has(each) or rng.below(3) > 0),
+    })
+
+    expect charges(compared(accepted, compilers, left, unchanged))
+      == charges(compared(accepted, compilers, left))
+  })
+}
