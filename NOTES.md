@@ -31,6 +31,8 @@ None.
 19. Changing a line's indentation never alters what a change is charged or credited.
 20. A warning that only skipping platforms gave never frees another accepted warning to excuse a new
     one, or to count as fixed.
+21. If a change only takes warnings away, and moves none, an honest `unchanged` gets the same charges
+    as building it, on a list that holds each warning once and on its true line.
 
 ## Other rules that a user would notice
 - An allowance is the most warnings that a module may have: those it inherited, plus a few spare
@@ -62,8 +64,8 @@ None.
 - From the most in common to the least, a pair shares: the file and the nearest lines on both sides,
   the file and those above, the file and those below, both sides, the file, those above, those below.
 - The closest pairs are made first, and then traded where that excuses more. No warning is left new
-  or fixed while a worse match has its place. Where several sets of trades excuse as many, the one
-  that's made may not be the closest as a whole.
+  or fixed while a worse match has its place, unless that one is at its own spot, as below. Where
+  several sets of trades excuse as many, the one that's made may not be the closest as a whole.
 - A file belongs to the module that lists it or its nearest folder. Any other file belongs to
   `other`, which has no spare places unless a maintainer gives it some before the adoption.
 - A module that is defined after the adoption starts with no allowance. Changing a module's paths
@@ -86,6 +88,12 @@ None.
   one, unless a closer match is left over. Then the closer one has moved there, and the list keeps
   both. Any other pinned warning comes last, as README.md says. There, one line on a side differs
   from two, and from none.
+- A warning that an `unchanged` platform gave hasn't moved if its other platforms all report it at its
+  own spot, with nothing different but that some of its nearest lines are missing.
+- Before any trades, an accepted warning that's left over takes the one at its own spot from a closer
+  match, if some but not all of its platforms report that one, with no lines that the list lacks. That
+  holds for full builds too (rule 21). If an `unchanged` platform gave it, the lines may differ, unless
+  both have some and the nearest two differ on each side.
 - When a warning that an `unchanged` platform gave is also reported, its accepted surrounding lines
   may add to the reported ones, as a later platform's may.
 - A retired platform's warnings stay accepted and follow declared renames. They can't be fixed until

@@ -199,3 +199,19 @@ test "a fix counts although the platform that sends the lines skips its build" {
     expect without_mac("z", "a.c:10 c.c:7") == ("refused", "c.c:7", 0)
   })
 }
+
+test "a fix counts although it leaves a shared warning looking more like the fixed one" {
+  with_adopted([("linux", "a.c:9(Z) a.c:10(A)"), ("mac", "a.c:10(A)")], () => {
+    propose("x", [("mac", "unchanged")])
+    left = Reported { ..unused("a.c:10(A)"), before: unused("a.c:9(Z)").before }
+    expect report(maintainer(), "x", "linux", [left]).status() == 204
+    expect merge(maintainer(), "x").status() == 204
+    expect accepted() == ["a.c:10 linux mac"] and standing("m") == (1, 1, 0, 0)
+  })
+}
+
+test "a warning with its own lines isn't fixed by shifting onto a shared one's line" {
+  with_adopted([("linux", "a.c:10(L) a.c:40(M)"), ("mac", "a.c:40(M)")], () => {
+    expect without_mac("x", "a.c:40(L)") == no_charges
+  })
+}

@@ -15,11 +15,13 @@ pub data Trace {
   is_restricted: Bool = false,  // It can only be paired with a warning that isn't.
   loses_ties: Bool = false,     // A current warning that's just as close is excused first.
   pin: Pin = :loose,
+  home: Size? = none,  // An old warning that's left over takes the current one at this position.
 }
 
 // An old warning that's known not to have moved is pinned. The matching either leaves it alone, or
-// has it meet the current warning at this position, which is the only one that it can excuse.
-pub type Pin = loose | alone | met(Size)
+// has it meet the current warning at this position, which is the only one that it can excuse. A
+// closer match may take its place there, unless it's held.
+pub type Pin = loose | alone | met(Size) | held(Size)
 
 pub fn trace_of(warning: Warning, is_restricted: Bool) -> Trace {
   Trace {

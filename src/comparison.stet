@@ -1,15 +1,24 @@
 // Compares a change's warnings with the accepted list.
 import ./clues { Pin, Trace, trace_of }
+import ./homes { homes_of, may_return }
 import ./matching
 import ./modules { Owners }
 import ./names { Name }
 import ./pairing { Pairing }
-import ./pins { comes_last, excuse_at_pins, homes_of, is_pinned, lend_lines, may_meet, pins_of }
+import ./pins { comes_last, excuse_at_pins, is_pinned, lend_lines, may_meet, pins_of }
 import ./survey { Sighting, Survey }
 import ./warning { Warning }
 
 // A warning on the list. It stays charged to the same module wherever it moves.
 pub data Entry { warning: Warning, platforms: List<Name>, charged_to: Name }
+
+pub fn Entry.has_builder(self, survey: Survey) -> Bool {
+  @platforms.any(platform => survey.built.has(platform))
+}
+
+pub fn Entry.is_still_given(self, survey: Survey) -> Bool {
+  @platforms.any(platform => survey.unchanged.has(platform))
+}
 
 // Each accepted warning is kept or fixed. After a merge, the list is `kept` and `introduced`.
 pub data Comparison { kept: List<Entry>, fixed: List<Entry>, introduced: List<Entry> }
@@ -60,11 +69,16 @@ spec fn may_excuse(
 
 // Nobody reports a warning that only retired platforms gave, so its absence is no sign that it
 // moved.
-fn old_trace(entry: Entry, pin: Pin, survey: Survey) -> Trace {
+fn old_trace(entry: Entry, pin: Pin, home: Size?, survey: Survey) -> Trace {
   is_listed = entry.platforms.any(each => survey.lists(each))
   Trace {
     ..trace_of(entry.warning, is_restricted: entry.platforms.size > 0 and not is_listed),
     pin,
+    home: if home is some(at) and may_return(entry, survey.sightings[at], survey) {
+      home
+    } else {
+      none
+    },
   }
 }
 
@@ -295,7 +309,7 @@ fn pair_up(renamed: [Entry], survey: Survey, built_base: [Name]) -> Pairing {
 
   homes = homes_of(renamed, survey)
   pins = pins_of(renamed, homes, survey)
-  olds = List.filled_by(renamed.size, at => old_trace(renamed[at], pins[at], survey))
+  olds = List.filled_by(renamed.size, at => old_trace(renamed[at], pins[at], homes[at], survey))
   var currents = survey.sightings.map(sighting => current_trace(sighting, built_base))
   lend_lines(edit currents, renamed, homes, survey)
   prove every at, entry in renamed {

@@ -58,9 +58,20 @@ pub fn pair(olds: [Trace], currents: [Trace]) -> Pairing {
       if done.pin is :met(at) { pairing.old_of.get(at) is some(some(_)) }
     }
 
-    if was.pin is :met(at) and pairing.old_of[at] is none { pairing.link(at, old_at) }
+    if was.pin is :met(at) | :held(at) {
+      if pairing.old_of[at] is not none { panic("no two warnings have the same home") }
+      pairing.link(at, old_at)
+    }
   }
 
+  pair_leftovers(olds, currents, edit pairing)
+  if send_home(olds, currents, edit pairing) { pair_leftovers(olds, currents, edit pairing) }
+  untangle(olds, currents, edit pairing)
+  prefer_closer_to_pinned(olds, currents, edit pairing)
+  pairing
+}
+
+fn pair_leftovers(olds: [Trace], currents: [Trace], edit pairing: Pairing) {
   for done, clue in Clue.all {
     invariant every tried: Clue {
       if Int(tried) < done { leaves_no_pair(tried, pairing, olds, currents) }
@@ -68,10 +79,21 @@ pub fn pair(olds: [Trace], currents: [Trace]) -> Pairing {
 
     pair_by(clue, olds, currents, edit pairing)
   }
+}
 
-  untangle(olds, currents, edit pairing)
-  prefer_closer_to_pinned(olds, currents, edit pairing)
-  pairing
+// Gives each leftover old warning its home, and then does the same for the one that this frees.
+// Returns whether it changed anything.
+fn send_home(olds: [Trace], currents: [Trace], edit pairing: Pairing) -> Bool {
+  var leftovers = unpaired(pairing.current_of), has_changed = false
+  while leftovers.pop() is some(old_at) {
+    at = olds[old_at].home else continue
+    if olds[old_at].signature != currents[at].signature { continue }
+    if pairing.old_of[at] is some(freed) { leftovers.push(freed) }
+    trade(at, old_at, olds, currents, edit pairing)
+    has_changed = true
+  }
+
+  has_changed
 }
 
 // A warning may have moved onto the spot of a pinned copy, whose line is out of date. It mustn't be
@@ -81,13 +103,13 @@ fn prefer_closer_to_pinned(olds: [Trace], currents: [Trace], edit pairing: Pairi
   claim pairs_only_moves(pairing, olds, currents)
   claim frees_only_pinned(pairing, old pairing, olds)
 
-  met = positions(pairing.old_of, partner => partner is some(at) and olds[at].pin is not :loose)
+  met = positions(pairing.old_of, partner => partner is some(at) and olds[at].pin is :met(_))
   if met.is_empty() { return }
 
   free = unpaired(pairing.current_of)
   var shelves = Clue.all.map(clue => Shelf(clue, olds, free, currents, met))
   for old_at, pinned in olds {
-    if pinned.pin is :loose { continue }
+    if pinned.pin is not :met(_) { continue }
     at = pairing.current_of[old_at] else continue
     rival = closest_old(edit shelves, at, pairing.current_of) else continue
     now = currents[at]

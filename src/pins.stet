@@ -1,6 +1,7 @@
 // Tells the matching about the accepted warnings that an unchanged platform still gives.
 import ./clues { Pin, Trace }
 import ./comparison { Entry }
+import ./homes { lacks_skipped_lines }
 import ./matching { positions, unpaired }
 import ./names { Name }
 import ./pairing { Pairing }
@@ -25,11 +26,8 @@ pub spec fn comes_last(was: Entry, survey: Survey) -> Bool {
 
 // The README's rule for what a pinned warning may excuse.
 pub spec fn may_meet(was: Entry, now: Warning, survey: Survey) -> Bool {
-  lines_differ = was.warning.has_lines()
-    and now.has_lines()
-    and was.warning.above != now.above
-    and was.warning.below != now.below
-  was.warning.spot() == now.spot() and not (comes_last(was, survey) and lines_differ)
+  was.warning.spot() == now.spot()
+    and not (comes_last(was, survey) and was.warning.is_among_other_code(now))
 }
 
 spec fn gives(sightings: [Sighting], platform: Name, signature: Str) -> Bool {
@@ -46,19 +44,14 @@ spec fn is_pin_of(pin: Pin, was: Entry, survey: Survey) -> Bool {
       and not comes_last(was, survey)
       and at < survey.sightings.size
       and survey.sightings[at].warning.spot() == was.warning.spot()
+    :held(at) => not comes_last(was, survey)
+      and at < survey.sightings.size
+      and survey.sightings[at].warning.spot() == was.warning.spot()
+      and survey.sightings[at].warning.signature() == was.warning.signature()
   }
 }
 
-// A warning's home is the position of a current one at its own spot, and no two share a home. The
-// accepted warnings have already followed the change's renames.
-pub fn homes_of(accepted: [Entry], survey: Survey) -> List<Size?> {
-  var homes = Pairing(accepted.size, survey.sightings.size)
-  old_ats = positions(accepted, was => is_still_given(was, survey) and has_builder(was, survey))
-  current_ats = positions(survey.sightings, _ => true)
-  pair_at_spots(edit homes, :spot_only, accepted, old_ats, survey.sightings, current_ats)
-  homes.current_of
-}
-
+// The accepted warnings have already followed the change's renames.
 pub fn pins_of(accepted: [Entry], homes: [Size?], survey: Survey) -> List<Pin> {
   claim result.size == accepted.size
   claim every at, was in accepted { is_pin_of(result[at], was, survey) }
@@ -67,7 +60,9 @@ pub fn pins_of(accepted: [Entry], homes: [Size?], survey: Survey) -> List<Pin> {
   givers = givers_by_signature(survey.sightings)
   var pins = List<Pin>()
   for old_at, was in accepted {
-    if not is_still_given(was, survey)
+    if homes[old_at] is some(at) and lacks_skipped_lines(was, survey.sightings[at], survey) {
+      pins.push(:held(at))
+    } else if not was.is_still_given(survey)
         or (givers.get(was.warning.signature()) is some(alike)
           and was.platforms.any(platform => alike.has(platform))) {
       pins.push(:loose)
@@ -93,6 +88,7 @@ pub fn lend_lines(edit currents: [Trace], accepted: [Entry], homes: [Size?], sur
   }
 
   for old_at, was in accepted {
+    if not was.is_still_given(survey) { continue }
     at = homes[old_at] else continue
     var joined = copy survey.sightings[at].warning
     joined.widen(was.warning)
@@ -113,16 +109,8 @@ pub fn excuse_at_pins(edit pairing: Pairing, accepted: [Entry], pins: [Pin], sur
   pair_at_spots(edit pairing, :spot_only, accepted, pinned, sightings, bare)
 
   lenient =
-    pinned.filter(at => not accepted[at].warning.has_lines() or has_builder(accepted[at], survey))
+    pinned.filter(at => not accepted[at].warning.has_lines() or accepted[at].has_builder(survey))
   pair_at_spots(edit pairing, :spot_only, accepted, lenient, sightings, new)
-}
-
-fn has_builder(was: Entry, survey: Survey) -> Bool {
-  was.platforms.any(platform => survey.built.has(platform))
-}
-
-fn is_still_given(was: Entry, survey: Survey) -> Bool {
-  was.platforms.any(platform => survey.unchanged.has(platform))
 }
 
 fn givers_by_signature(sightings: [Sighting]) -> Map<Text, List<Name>> {

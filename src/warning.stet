@@ -76,6 +76,18 @@ pub fn Warning.lines_below(self) -> List<LineHash> {
 
 pub fn Warning.has_lines(self) -> Bool { not @above.is_empty() or not @below.is_empty() }
 
+pub fn Warning.has_lines_of(self, other: Warning) -> Bool {
+  @above == other.above
+    and @further_above == other.further_above
+    and @below == other.below
+    and @further_below == other.further_below
+}
+
+// Both have surrounding lines, and the nearest ones differ on each side.
+pub fn Warning.is_among_other_code(self, other: Warning) -> Bool {
+  @has_lines() and other.has_lines() and @above != other.above and @below != other.below
+}
+
 // On each side, takes the other's lines if they agree with these, counting outward, and go further.
 pub fn Warning.widen(edit self, other: Warning) {
   claim @shares(:core, old self) and @spot() == (old self).spot()

@@ -1,0 +1,44 @@
+// Recognizes an accepted warning that's still at its spot, although some of its platforms don't
+// report it. They may be the ones that sent its surrounding lines, and without those it can look
+// more like another warning than like itself.
+import ./comparison { Entry }
+import ./matching { positions }
+import ./pairing { Pairing }
+import ./spots { pair_at_spots }
+import ./survey { Sighting, Survey }
+
+// An accepted warning's home is the position of a current one at its own spot. No two have the same
+// home, and at each spot those with the most platforms go together.
+pub fn homes_of(accepted: [Entry], survey: Survey) -> List<Size?> {
+  sightings = survey.sightings
+  old_ats = positions(accepted, was => was.has_builder(survey))
+    .sorted_by(at => (not accepted[at].is_still_given(survey), -accepted[at].platforms.size))
+  current_ats = positions(sightings, _ => true).sorted_by(at => -sightings[at].platforms.size)
+  var homes = Pairing(accepted.size, sightings.size)
+  pair_at_spots(edit homes, :spot_only, accepted, old_ats, sightings, current_ats)
+  homes.current_of
+}
+
+// Each of the warning's platforms is unchanged or gives it at its home, where all that's different
+// is that some of the nearest lines are missing.
+pub fn lacks_skipped_lines(was: Entry, home: Sighting, survey: Survey) -> Bool {
+  (full, short) = (was.warning, home.warning)
+  was.is_still_given(survey)
+    and was.platforms.all(each => home.platforms.has(each) or not survey.built.has(each))
+    and (full.above != short.above or full.below != short.below)
+    and full.above.ends_with(short.above)
+    and full.below.starts_with(short.below)
+    and full.signature() == short.signature()
+}
+
+// Whether a warning that's left over may take its home back from a closer match. An unchanged
+// platform still gives it there, so for that, the lines on one side may even have been edited.
+pub fn may_return(was: Entry, home: Sighting, survey: Survey) -> Bool {
+  reporting = was.platforms.count(each => home.platforms.has(each))
+  if reporting == 0 { return false }
+  (full, short) = (was.warning, home.warning)
+  if reporting == was.platforms.size { return full.has_lines_of(short) }
+  if was.is_still_given(survey) and not full.is_among_other_code(short) { return true }
+  full.lines_above().starts_with(short.lines_above())
+    and full.lines_below().starts_with(short.lines_below())
+}
