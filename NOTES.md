@@ -91,7 +91,7 @@ None.
 - A warning that an `unchanged` platform gave hasn't moved if its other platforms all report it at its
   own spot, with nothing different but that some of its nearest lines are missing.
 - Before any trades, an accepted warning that's left over takes the one at its own spot from a closer
-  match, if some but not all of its platforms report that one, with no lines that the list lacks. That
+  match, if only some of its own platforms report that one, with no lines that the list lacks. That
   holds for full builds too (rule 21). If an `unchanged` platform gave it, the lines may differ, unless
   both have some and the nearest two differ on each side.
 - When a warning that an `unchanged` platform gave is also reported, its accepted surrounding lines

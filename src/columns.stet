@@ -24,9 +24,13 @@ pub fn ranks_in(report: [Warning]) -> List<Size> {
   claim result.size == report.size
   claim every at, warning in report { has_rank(warning, result[at], report) }
 
+  // Spots are slow to work out, and most warnings have their line to themselves.
+  is_crowded = share_lines(report)
   var by_spot = Map<Spot, List<Columns>>()
-  for warning in report {
-    by_spot.get_or_insert(warning.spot(), []).push(warning.columns())
+  for at, warning in report {
+    if is_crowded[at] {
+      by_spot.get_or_insert(warning.spot(), []).push(warning.columns())
+    }
   }
 
   for _, edit columns in by_spot {
@@ -34,5 +38,29 @@ pub fn ranks_in(report: [Warning]) -> List<Size> {
     columns.dedup()
   }
 
-  report.map(warning => by_spot[warning.spot()].partition_point(each => each < warning.columns()))
+  var ranks = List<Size>()
+  for at, warning in report {
+    if is_crowded[at] {
+      own = warning.columns()
+      ranks.push(by_spot[warning.spot()].partition_point(each => each < own))
+    } else {
+      ranks.push(0)
+    }
+  }
+
+  ranks
+}
+
+// Says of each warning whether another is on its line.
+fn share_lines(report: [Warning]) -> List<Bool> {
+  var first_on = Map<(Str, Int), Size>(), found = List.filled(report.size, false)
+  for at, warning in report {
+    first = first_on.get_or_insert((warning.file[..], warning.line), at)
+    if first != at {
+      found[first] = true
+      found[at] = true
+    }
+  }
+
+  found
 }

@@ -11,12 +11,29 @@ import ./survey { Sighting, Survey }
 // home, and at each spot those with the most platforms go together.
 pub fn homes_of(accepted: [Entry], survey: Survey) -> List<Size?> {
   sightings = survey.sightings
+  if survey.unchanged.is_empty() and not has_line_with_fewer_platforms(accepted, sightings) {
+    return List.filled(accepted.size, none)
+  }
+
   old_ats = positions(accepted, was => was.has_builder(survey))
     .sorted_by(at => (not accepted[at].is_still_given(survey), -accepted[at].platforms.size))
   current_ats = positions(sightings, _ => true).sorted_by(at => -sightings[at].platforms.size)
   var homes = Pairing(accepted.size, sightings.size)
   pair_at_spots(edit homes, :spot_only, accepted, old_ats, sightings, current_ats)
   homes.current_of
+}
+
+// A full build needs no homes otherwise, and this is much quicker than finding them.
+fn has_line_with_fewer_platforms(accepted: [Entry], sightings: [Sighting]) -> Bool {
+  var most = Map<(Str, Int), Size>()
+  for was in accepted {
+    edit count = most.get_or_insert((was.warning.file[..], was.warning.line), 0)
+    count = max(count, was.platforms.size)
+  }
+
+  sightings.any(now => {
+    most.get((now.warning.file[..], now.warning.line)) is some(count) and now.platforms.size < count
+  })
 }
 
 // Each of the warning's platforms is unchanged or gives it at its home, where all that's different
@@ -39,6 +56,7 @@ pub fn may_return(was: Entry, home: Sighting, survey: Survey) -> Bool {
   (full, short) = (was.warning, home.warning)
   if reporting == was.platforms.size { return full.has_lines_of(short) }
   if was.is_still_given(survey) and not full.is_among_other_code(short) { return true }
-  full.lines_above().starts_with(short.lines_above())
+  reporting == home.platforms.size
+    and full.lines_above().starts_with(short.lines_above())
     and full.lines_below().starts_with(short.lines_below())
 }
