@@ -23,6 +23,8 @@ pub data Trace {
 // closer match may take its place there, unless it's held.
 pub type Pin = loose | alone | met(Size) | held(Size)
 
+pub spec fn Pin.is_at(self, at: Int) -> Bool { self is :met(own) | :held(own) and own == at }
+
 pub fn trace_of(warning: Warning, is_restricted: Bool) -> Trace {
   Trace {
     signature: warning.signature(),

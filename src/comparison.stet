@@ -5,7 +5,9 @@ import ./matching
 import ./modules { Owners }
 import ./names { Name }
 import ./pairing { Pairing }
-import ./pins { comes_last, excuse_at_pins, is_pinned, lend_lines, may_meet, pins_of }
+import ./pins {
+  adds_meetings, are_pins, comes_last, excuse_at_pins, is_pinned, lend_lines, may_meet, pins_of,
+}
 import ./survey { Sighting, Survey }
 import ./warning { Warning }
 
@@ -93,8 +95,8 @@ fn current_trace(sighting: Sighting, built_base: [Name]) -> Trace {
 }
 
 // Each current warning is either excused by an accepted one of its own, or else is introduced, and
-// then no accepted one is left that could excuse it. One that comes last is used only if no other
-// is left that could be. A Pairing can't use a warning twice.
+// then no accepted one is left that could excuse it. One that comes last is used only if none
+// that may move is left that could be. A Pairing can't use a warning twice.
 pub spec fn lists_the_unexcused(
   introduced: [Entry],
   pairing: Pairing,
@@ -130,7 +132,7 @@ spec fn excuses_fairly(
           if pairing.current_of[old_at] is none
               and may_excuse(was, renames, sighting, survey, built_base) {
             partner is some(used)
-              and (comes_last(was, survey) or not comes_last(accepted[used], survey))
+              and (is_pinned(was, survey) or not comes_last(accepted[used], survey))
           }
         }
     }
@@ -309,27 +311,90 @@ fn pair_up(renamed: [Entry], survey: Survey, built_base: [Name]) -> Pairing {
 
   homes = homes_of(renamed, survey)
   pins = pins_of(renamed, homes, survey)
-  olds = List.filled_by(renamed.size, at => old_trace(renamed[at], pins[at], homes[at], survey))
-  var currents = survey.sightings.map(sighting => current_trace(sighting, built_base))
-  lend_lines(edit currents, renamed, homes, survey)
-  prove every at, entry in renamed {
-    every i, sighting in survey.sightings {
-      (matching.may_have_moved(olds[at], currents[i]) or olds[at].pin == :met(i))
-        == may_excuse(entry, Map(), sighting, survey, built_base)
+  var pairing = pair_all_but_last(renamed, homes, pins, survey, built_base)
+  spec earlier = pairing
+  excuse_at_pins(edit pairing, renamed, pins, survey)
+  proof meeting_last_is_fair(pairing, earlier, renamed, survey, built_base)
+  prove every was in renamed {
+    if is_heard_from(was, survey) {
+      not is_pinned(was, survey) and not is_only_retired(was, survey)
     }
-  }
-
-  prove every at, was in renamed {
-    if is_heard_from(was, survey) { olds[at].pin is :loose and not olds[at].is_restricted }
   } by {
     prove if is_heard_from(was, survey) {
       was.platforms.is_empty() or survey.lists(was.platforms[0])
     }
   }
 
-  var pairing = matching.pair(olds, currents)
-  excuse_at_pins(edit pairing, renamed, pins, survey)
   pairing
+}
+
+spec fn matches_all_but_last(
+  pairing: Pairing,
+  renamed: [Entry],
+  survey: Survey,
+  built_base: [Name],
+) -> Bool {
+  pairing.old_of.size == survey.sightings.size
+    and pairing.current_of.size == renamed.size
+    and every at, now in survey.sightings {
+      if pairing.old_of[at] is some(old_at) {
+        may_excuse(renamed[old_at], Map(), now, survey, built_base)
+          and not comes_last(renamed[old_at], survey)
+      } else {
+        every old_at, was in renamed {
+          pairing.current_of[old_at] is not none
+            or is_pinned(was, survey)
+            or not may_excuse(was, Map(), now, survey, built_base)
+        }
+      }
+    }
+}
+
+fn pair_all_but_last(
+  renamed: [Entry],
+  homes: [Size?],
+  pins: [Pin],
+  survey: Survey,
+  built_base: [Name],
+) -> Pairing {
+  proved require are_pins(pins, renamed, survey)
+  claim matches_all_but_last(result, renamed, survey, built_base)
+
+  olds = List.filled_by(renamed.size, at => old_trace(renamed[at], pins[at], homes[at], survey))
+  var currents = survey.sightings.map(sighting => current_trace(sighting, built_base))
+  lend_lines(edit currents, renamed, homes, survey)
+  prove every at, entry in renamed {
+    every i, sighting in survey.sightings {
+      matching.may_have_moved(olds[at], currents[i])
+        == (pins[at] is :loose and may_excuse(entry, Map(), sighting, survey, built_base))
+    }
+  }
+
+  prove every at, entry in renamed {
+    every i, sighting in survey.sightings {
+      if pins[at].is_at(i) { may_excuse(entry, Map(), sighting, survey, built_base) }
+    }
+  }
+
+  prove every at, was in renamed {
+    if comes_last(was, survey) { pins[at] is :alone }
+  }
+
+  matching.pair(olds, currents)
+}
+
+proof fn meeting_last_is_fair(
+  pairing: Pairing,
+  earlier: Pairing,
+  renamed: [Entry],
+  survey: Survey,
+  built_base: [Name],
+) {
+  require matches_all_but_last(earlier, renamed, survey, built_base)
+  require adds_meetings(pairing, earlier, renamed, survey)
+  claim excuses_fairly(pairing, renamed, Map(), survey, built_base)
+
+  prove every was in renamed { was.after_renames(Map()) == was }
 }
 
 proof fn renaming_first_is_the_same(

@@ -7,9 +7,21 @@ import ./pairing { Pairing }
 import ./spots { pair_at_spots }
 import ./survey { Sighting, Survey }
 
+pub spec fn are_homes(homes: [Size?], accepted: [Entry], survey: Survey) -> Bool {
+  homes.size == accepted.size and every old_at, was in accepted {
+    if homes[old_at] is some(at) {
+      at < survey.sightings.size
+        and survey.sightings[at].warning.spot() == was.warning.spot()
+        and any platform in was.platforms { survey.built.has(platform) }
+    }
+  }
+}
+
 // An accepted warning's home is the position of a current one at its own spot. No two have the same
 // home, and at each spot those with the most platforms go together.
 pub fn homes_of(accepted: [Entry], survey: Survey) -> List<Size?> {
+  claim are_homes(result, accepted, survey)
+
   sightings = survey.sightings
   if survey.unchanged.is_empty() and not has_line_with_fewer_platforms(accepted, sightings) {
     return List.filled(accepted.size, none)
@@ -17,6 +29,7 @@ pub fn homes_of(accepted: [Entry], survey: Survey) -> List<Size?> {
 
   old_ats = positions(accepted, was => was.has_builder(survey))
     .sorted_by(at => (not accepted[at].is_still_given(survey), -accepted[at].platforms.size))
+  prove every at in old_ats { at < accepted.size and accepted[at].has_builder(survey) }
   current_ats = positions(sightings, _ => true).sorted_by(at => -sightings[at].platforms.size)
   var homes = Pairing(accepted.size, sightings.size)
   pair_at_spots(edit homes, :spot_only, accepted, old_ats, sightings, current_ats)

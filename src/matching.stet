@@ -18,7 +18,7 @@ spec fn pairs_only_moves(pairing: Pairing, olds: [Trace], currents: [Trace]) -> 
     and every at in 0..currents.size {
       if pairing.old_of[at] is some(old_at) {
         old_at < olds.size
-          and (may_have_moved(olds[old_at], currents[at]) or olds[old_at].pin == :met(at))
+          and (may_have_moved(olds[old_at], currents[at]) or olds[old_at].pin.is_at(at))
       }
     }
 }
@@ -52,8 +52,11 @@ pub fn pair(olds: [Trace], currents: [Trace]) -> Pairing {
     if was.pin is :met(at) { result.old_of.get(at) is some(some(_)) }
   }
 
+  claim uses_held(result, olds)
+
   var pairing = Pairing(olds.size, currents.size)
   for old_at, was in olds {
+    invariant pairs_only_moves(pairing, olds, currents) and uses_held(pairing, olds[..old_at])
     invariant every done in olds[..old_at] {
       if done.pin is :met(at) { pairing.old_of.get(at) is some(some(_)) }
     }
@@ -71,7 +74,17 @@ pub fn pair(olds: [Trace], currents: [Trace]) -> Pairing {
   pairing
 }
 
+spec fn uses_held(pairing: Pairing, olds: [Trace]) -> Bool {
+  every old_at, was in olds {
+    if was.pin is :held(_) { pairing.current_of.get(old_at) is some(some(_)) }
+  }
+}
+
 fn pair_leftovers(olds: [Trace], currents: [Trace], edit pairing: Pairing) {
+  proved require pairs_only_moves(pairing, olds, currents)
+  claim pairs_only_moves(pairing, olds, currents) and pairing.extends(old pairing)
+  claim every clue: Clue { leaves_no_pair(clue, pairing, olds, currents) }
+
   for done, clue in Clue.all {
     invariant every tried: Clue {
       if Int(tried) < done { leaves_no_pair(tried, pairing, olds, currents) }
@@ -84,11 +97,22 @@ fn pair_leftovers(olds: [Trace], currents: [Trace], edit pairing: Pairing) {
 // Gives each leftover old warning its home, and then does the same for the one that this frees.
 // Returns whether it changed anything.
 fn send_home(olds: [Trace], currents: [Trace], edit pairing: Pairing) -> Bool {
+  proved require pairs_only_moves(pairing, olds, currents), uses_held(pairing, olds)
+  claim pairs_only_moves(pairing, olds, currents) and uses_held(pairing, olds)
+  claim still_excuses(pairing, old pairing) and (result or pairing == old pairing)
+
   var leftovers = unpaired(pairing.current_of), has_changed = false
   while leftovers.pop() is some(old_at) {
+    invariant pairs_only_moves(pairing, olds, currents) and uses_held(pairing, olds)
+    invariant still_excuses(pairing, old pairing) and (has_changed or pairing == old pairing)
+
     at = olds[old_at].home else continue
     if olds[old_at].signature != currents[at].signature { continue }
-    if pairing.old_of[at] is some(freed) { leftovers.push(freed) }
+    if pairing.old_of[at] is some(freed) {
+      if olds[freed].pin is not :loose { panic("no two warnings have the same home") }
+      leftovers.push(freed)
+    }
+
     trade(at, old_at, olds, currents, edit pairing)
     has_changed = true
   }
@@ -121,15 +145,18 @@ fn prefer_closer_to_pinned(olds: [Trace], currents: [Trace], edit pairing: Pairi
   }
 }
 
-spec fn frees_only_pinned(pairing: Pairing, earlier: Pairing, olds: [Trace]) -> Bool {
+spec fn still_excuses(pairing: Pairing, earlier: Pairing) -> Bool {
   every at, partner in pairing.old_of {
     if partner is none { earlier.old_of.get(at) is some(none) }
   }
-    and every at, was in olds {
-      if was.pin is :loose and pairing.current_of.get(at) is some(none) {
-        earlier.current_of.get(at) is some(none)
-      }
+}
+
+spec fn frees_only_pinned(pairing: Pairing, earlier: Pairing, olds: [Trace]) -> Bool {
+  still_excuses(pairing, earlier) and every at, was in olds {
+    if was.pin is :loose | :held(_) and pairing.current_of.get(at) is some(none) {
+      earlier.current_of.get(at) is some(none)
     }
+  }
 }
 
 // The searches that lead to a trade aren't proved, so this checks each one.
@@ -196,6 +223,11 @@ pub fn unpaired(partners: [Size?]) -> List<Size> {
 pub fn positions<T>(items: [T], is_wanted: fn(T) -> Bool) -> List<Size> {
   var found = List<Size>()
   for at, item in items {
+    invariant every each in found { each < at and is_wanted(items[each]) }
+    invariant every each in 0..at {
+      if is_wanted(items[each]) { found.has(each) }
+    }
+
     if is_wanted(item) { found.push(at) }
   }
 

@@ -1,7 +1,7 @@
 // Tells the matching about the accepted warnings that an unchanged platform still gives.
 import ./clues { Pin, Trace }
 import ./comparison { Entry }
-import ./homes { lacks_skipped_lines }
+import ./homes { are_homes, lacks_skipped_lines }
 import ./matching { positions, unpaired }
 import ./names { Name }
 import ./pairing { Pairing }
@@ -36,6 +36,10 @@ spec fn gives(sightings: [Sighting], platform: Name, signature: Str) -> Bool {
   }
 }
 
+pub spec fn are_pins(pins: [Pin], accepted: [Entry], survey: Survey) -> Bool {
+  pins.size == accepted.size and every at, was in accepted { is_pin_of(pins[at], was, survey) }
+}
+
 spec fn is_pin_of(pin: Pin, was: Entry, survey: Survey) -> Bool {
   match pin {
     :loose => not is_pinned(was, survey)
@@ -44,7 +48,9 @@ spec fn is_pin_of(pin: Pin, was: Entry, survey: Survey) -> Bool {
       and not comes_last(was, survey)
       and at < survey.sightings.size
       and survey.sightings[at].warning.spot() == was.warning.spot()
-    :held(at) => not comes_last(was, survey)
+    :held(at) => not is_pinned(was, survey)
+      and not comes_last(was, survey)
+      and any platform in was.platforms { survey.unchanged.has(platform) }
       and at < survey.sightings.size
       and survey.sightings[at].warning.spot() == was.warning.spot()
       and survey.sightings[at].warning.signature() == was.warning.signature()
@@ -53,13 +59,15 @@ spec fn is_pin_of(pin: Pin, was: Entry, survey: Survey) -> Bool {
 
 // The accepted warnings have already followed the change's renames.
 pub fn pins_of(accepted: [Entry], homes: [Size?], survey: Survey) -> List<Pin> {
-  claim result.size == accepted.size
-  claim every at, was in accepted { is_pin_of(result[at], was, survey) }
+  proved require are_homes(homes, accepted, survey)
+  claim are_pins(result, accepted, survey)
 
   if survey.unchanged.is_empty() { return List.filled(accepted.size, :loose) }
   givers = givers_by_signature(survey.sightings)
   var pins = List<Pin>()
   for old_at, was in accepted {
+    invariant are_pins(pins, accepted[..old_at], survey)
+
     if homes[old_at] is some(at) and lacks_skipped_lines(was, survey.sightings[at], survey) {
       pins.push(:held(at))
     } else if not was.is_still_given(survey)
@@ -97,11 +105,45 @@ pub fn lend_lines(edit currents: [Trace], accepted: [Entry], homes: [Size?], sur
   }
 }
 
+// Each added pair is of a pinned warning and one that it may meet, and no such pair is left to add.
+pub spec fn adds_meetings(
+  pairing: Pairing,
+  earlier: Pairing,
+  accepted: [Entry],
+  survey: Survey,
+) -> Bool {
+  pairing.extends(earlier)
+    and pairing.current_of.size == accepted.size
+    and pairing.old_of.size == survey.sightings.size
+    and every at, now in survey.sightings {
+      if pairing.old_of[at] is some(old_at) {
+        earlier.old_of[at] == old_at
+          or (earlier.old_of[at] is none
+            and is_pinned(accepted[old_at], survey)
+            and may_meet(accepted[old_at], now.warning, survey))
+      } else {
+        every old_at, was in accepted {
+          if pairing.current_of[old_at] is none and is_pinned(was, survey) {
+            not may_meet(was, now.warning, survey)
+          }
+        }
+      }
+    }
+}
+
 // Once all else is matched, the pinned warnings that are left excuse any new ones at their spots.
 pub fn excuse_at_pins(edit pairing: Pairing, accepted: [Entry], pins: [Pin], survey: Survey) {
+  proved require are_pins(pins, accepted, survey)
+  claim adds_meetings(pairing, old pairing, accepted, survey)
+
   sightings = survey.sightings
-  pinned = unpaired(pairing.current_of).filter(at => pins[at] is not :loose)
+  pinned = unpaired(pairing.current_of).filter(at => pins[at] is :alone | :met(_))
   new = unpaired(pairing.old_of)
+  prove every at, was in accepted {
+    if is_pinned(was, survey) and pairing.current_of.get(at) is some(none) { pinned.has(at) }
+  }
+
+  prove every at in pinned { at < accepted.size and is_pinned(accepted[at], survey) }
   pair_at_spots(edit pairing, :spot_and_above, accepted, pinned, sightings, new)
   pair_at_spots(edit pairing, :spot_and_below, accepted, pinned, sightings, new)
 

@@ -110,6 +110,7 @@ fn sightings_of(built: [Name], reports: Map<Name, Report>) -> List<Sighting> {
   }
 
   claim every sighting in result { sighting.comes_from(built, reports) }
+  claim if built.is_empty() { result.is_empty() }
   claim every j in 0..result.size {
     every i in 0..j { result[i].slot() != result[j].slot() }
   }
