@@ -4,7 +4,6 @@ import server/scenarios { Reply, TestClient, kill, start }
 import ./letters {
   add, adopt, build, forget, land, retire, shown_to, warnings, with_platforms, withheld_from,
 }
-import ./main
 import ./scenes { grant_waiver, issue_token, maintainer, merge, open_change, report, standing }
 import ./warning { Reported }
 
@@ -301,22 +300,16 @@ test "a change that's behind follows its own renames, and is charged by the pres
 const one_base_store = embed "../test/one_base_store/"
 
 test "older data opens with its head as the only base, and its open changes on that" {
-  files = one_base_store.map(((name, bytes)) => ("data/{name}", bytes))
-  scenarios.run(
-    main.main,
-    settings: scenes.settings,
-    files: files.map(file => (file.0[..], file.1)),
-    () => {
-      ann = issue_token("ann", "contributor")
-      expect bases() == `[{"commit":"v2","platforms":["linux"],"open":["x"]}]`
-      expect verdict_for(ann, "x") == ("passed", "C", 0, 0)
-      expect_conflict(open_change(maintainer(), "y", base: "v1"), "wrong_base")
-      land("v3", base: "v2", [("linux", "")])
-      kill()
-      start([])
-      expect verdict_for(ann, "x") == ("behind", "C", 0, 1) and status("lost") == "stale"
-      expect scenes.skip(maintainer(), "x", "linux").status() == 204
-      expect verdict_for(ann, "x") == ("behind", "", 0, 1)
-    },
-  )
+  scenes.run_on(one_base_store, () => {
+    ann = issue_token("ann", "contributor")
+    expect bases() == `[{"commit":"v2","platforms":["linux"],"open":["x"]}]`
+    expect verdict_for(ann, "x") == ("passed", "C", 0, 0)
+    expect_conflict(open_change(maintainer(), "y", base: "v1"), "wrong_base")
+    land("v3", base: "v2", [("linux", "")])
+    kill()
+    start([])
+    expect verdict_for(ann, "x") == ("behind", "C", 0, 1) and status("lost") == "stale"
+    expect scenes.skip(maintainer(), "x", "linux").status() == 204
+    expect verdict_for(ann, "x") == ("behind", "", 0, 1)
+  })
 }
