@@ -116,6 +116,19 @@ test "an unchanged platform's lines tell a warning from its copy, if no other se
     == Comparison { kept: accepted, fixed: [], introduced: [in_blas(copied)] }
 }
 
+test "tens of thousands of warnings at an unchanged platform's spot are compared in time" {
+  set_time_limit(60s)
+  accepted = List.filled_by(30_000, column => {
+    in_blas(Warning { ..unused("i", "blas/a.c", 5, "{column}"), column }, ["mac"])
+  })
+
+  current = List.filled_by(30_000, column => {
+    Warning { ..unused("i", "blas/a.c", 5, "{50_000 - column}"), column }
+  })
+
+  expect compare_with(accepted, current, unchanged: ["mac"]).introduced.size == 20_001
+}
+
 // The rest of this file checks which warning is blamed, against a plain model of the README's rule
 // that reads the lines as a builder sends them.
 
