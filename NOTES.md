@@ -1,7 +1,12 @@
 # Notes
 
 ## Open questions about the spec
-None.
+- Rule 21 can clash with rules 7 and 17. If the lines around a warning aren't those on the list, as
+  when a fix edits them, it can look more like a copy that's gone than like itself. The reports are
+  then the same as if that copy had moved there. Where the rules below let the lines decide, a skipped
+  build may be credited differently from a real one.
+- Should a pinned warning also come last if a platform that built the change gave it, but now gives
+  none like it? It doesn't, so it can still free another accepted warning to excuse a new one.
 
 ## Rules that must always hold
 1. A warning that merely moved is never counted as new.
@@ -51,9 +56,12 @@ None.
   For that, two messages are the same only if they differ in nothing but the folders of the files
   that they name, and in columns. It's fixed when no platform gives it. A repeat within one report
   may add to its surrounding lines, as a later platform's report may.
+- If older data has one warning twice, at two platforms' columns, the extra one may excuse an alike
+  new warning in place of counting as fixed, as any fixed warning may.
 - In a message, a file is a word that has a source file's ending (src/places.stet lists them), or has
   a dot and is followed by a position, such as `:12:5`, `(12,5)` or a range. A line number is such a
-  position, or follows `line`, `lines`, `col`, `column` or `columns`.
+  position, or follows `line`, `lines`, `col`, `column` or `columns`. A column follows one of the
+  last three, or is the rest of a position after its line, in a source file or after `line`.
 - A name that's made from a line number, such as `guard_12`, and the part of a path before a space
   both count in a message, so a move that changes one makes the warning new. A builder can blank them.
 - `p.c` in a message is a field if the warning's own line uses it, in its first 500 bytes of code and

@@ -75,7 +75,9 @@ Callers send a bearer token. A maintainer may do all that a builder may.
 | `GET /changes/:id` | builder, or its author | Shows its `status`, its `charges`, the warnings that it `introduced`, and how many of those are `withheld` from this caller |
 
 A change is `waiting` until every platform has built it or said `unchanged`, and then `passed` or
-`refused`, or `ready` if it's the first. It ends as `merged`, `adopted`, `withdrawn` or `stale`.
+`refused`, or `ready` if it's the first. It ends as `merged`, `adopted`, `withdrawn` or `stale`. A
+`failed` report is taken whatever its `warnings` holds, if the request is valid JSON within the size
+limit.
 
 The adoption and each merge make a *base*. The latest is the *head*, and the latest 20 are kept. A
 change is compared with its own base, and while it's open, `behind_by` counts the merges since. One
@@ -88,6 +90,13 @@ repository, `source` is the line that it points at, and `before` and `after` are
 side. **It has moved** if an accepted warning has the same message and source, and is either in the
 same file (after `renames`) or has the same two lines of code above it or below it. Spacing in code
 is ignored, and so are the file names and line numbers in a message, as NOTES.md defines them.
+
+Compilers count a tab's columns differently, so **columns tell warnings apart only within one
+platform's report.** That includes a column that a message names. Where warnings differ in nothing
+else, there are as many as the most that any one platform gives. They're joined in column order, with
+a missing column first, and each shows the column from its first platform by name. So **alike warnings
+that two platforms give in different places on one line count once.** If older data has such a warning
+twice, the extra one counts as fixed in a change that both platforms build.
 
 Where several platforms give a warning, they're taken by name. On each side, a later platform's lines
 replace those so far if they agree with them, counting outward, and go further. So one platform's
@@ -147,9 +156,19 @@ base, it gets 409 `needs_build`, and any earlier report stays. So a first change
 platform both need a real build. It adds nothing toward the limits on a change's reports, so those
 don't bound the accepted list. With 200,000 warnings, a merge takes about as long as with full builds.
 
-A warning that it shares with a platform that builds may move as usual. One that only unchanged
-platforms gave keeps its line, and another platform's copy of it on any other line is new. NOTES.md
-has the exact rule.
+An accepted warning that an unchanged platform gave, and no platform that built the change gave, *comes
+last.* All the others are matched without it. It may then excuse only a warning at its own *spot* (its
+file, line, message and source) that would otherwise be new, and not if both have surrounding lines
+whose nearest two differ above and also differ below. Otherwise it stays on the list separately, even
+if another warning shares its line. This outranks excusing as many as possible.
+
+Skipping has two limits, since the reports can't tell a shifted warning from a copy. Say that mac is
+unchanged, and linux reports one of mac's warnings on another line:
+
+- If both gave it, it's taken to have moved. If it was a copy, the next change that both build is
+  charged with it.
+- If only mac gave it, linux's is charged as a copy, though it may be the same one on a shifted line.
+  A real build on mac settles that.
 
 ## Adding and replacing platforms
 
@@ -185,16 +204,19 @@ A change *lands* when it's merged or adopted.
 - There is one exactly when every listed platform has reported a finished build, or built the base and
   says `unchanged`. A build that failed or sent no list is never taken for either.
 - Joining the builds' reports drops no warning, counts none twice and makes none up. Two are taken for
-  one only at the same file, line and column. Their messages must be the same too, unless one has a
-  slash or a backslash. That just the folders may then differ is only tested.
+  one exactly when they're at the same spot, and have the same position there in their own reports'
+  column order. The same spot has the same file and line, and the same message unless that has a
+  slash, a backslash or a digit. That just folders and columns may then differ is only tested.
 - Each reported warning is either introduced, or excused by an accepted one that it may have moved
   from. No accepted warning excuses two reported ones, and none is left unused while one that it could
   excuse is introduced. When the service swaps pairs to excuse more, it checks at run time that each
   new pair is a move.
 - An accepted warning that only retired platforms gave can excuse only one that a newly added
   platform gives. On older data that can't say who built the base, every platform counts as that.
-- An unchanged platform's warning excuses only one at its own file, line and column, unless another
-  platform that gave it reports one with its message and source, in any file.
+- An unchanged platform's warning excuses only one at its own spot, unless another platform that gave
+  it reports one with its message and source, in any file.
+- One that comes last excuses none whose lines differ as above, and none that a leftover accepted
+  warning may have moved to. That the others are matched just as they'd be without it is only tested.
 - An accepted warning counts as fixed exactly when it excuses nothing and each platform that gave it
   has built the change. So none that an unchanged platform gave is fixed.
 - If every platform says `unchanged`, the change introduces nothing, has no charges and passes.
@@ -203,8 +225,8 @@ A change *lands* when it's merged or adopted.
 
 **When only some platforms say `unchanged`, the verdict may differ from that of a full build.** An
 unchanged platform's warnings don't count as reported above, so one may stay on the list and also
-excuse another platform's warning with the same message and source. A new warning can then pass, a fix
-can be missed or made up, and the list can hold one warning twice. REVIEWS.md has examples.
+excuse another platform's warning with the same message and source. Where lines have shifted, a new
+warning can then pass, a fix can be missed or made up, and the list can hold one warning twice.
 
 **A merge:**
 - It's refused exactly when the change isn't open on the head with a passing verdict, and then changes
@@ -262,8 +284,11 @@ the other routes from admitting a contributor or a stranger.
 
 - Making messages, source lines, paths and context comparable. The proofs use the same functions for
   that as the code does, so they wouldn't notice a mistake in one.
-- That no other pairing excuses more warnings, with or without further lines, and which of several
-  copies is called new or fixed.
+- That no other pairing excuses more warnings in a full build, with or without further lines, and
+  which of several copies is called new or fixed.
+- That indentation never alters a change's charges, and which platform's column is shown.
+- That a change which only takes warnings away has the same charges whether or not an unaffected
+  platform builds it. NOTES.md says where that stops.
 - Finding a file's module, and which listed platforms an accepted warning is said to come from.
 - Whose surrounding lines a warning keeps when several builds report it. It's proved that each side's
   lines are from one of them.

@@ -1,5 +1,7 @@
 # Reviews
 
+Bugs 1 to 4 and gaps 1, 3, 4 and 13 have since been fixed, and src/alike.tests has their cases.
+
 ## 2027-01-08, at 898e894
 
 Two bugs, both where a platform says `unchanged`. None was found where every platform builds.
