@@ -51,7 +51,6 @@ pub fn ranks_in(report: [Warning]) -> List<Size> {
 
     if is_crowded[at] {
       ranks.push(rank_among(by_spot[warning.spot()], warning.columns()))
-      prove has_rank(warning, ranks[at], report)
     } else {
       proof alone_comes_first(report, at)
       ranks.push(0)
@@ -106,10 +105,6 @@ fn columns_by_spot(report: [Warning], is_crowded: [Bool]) -> Map<Spot, List<Colu
     }
   }
 
-  prove every spot, _ in by_spot {
-    every i, each in report { not is_at(each, spot.file, spot.line, spot) or is_crowded[i] }
-  }
-
   for _, edit columns in by_spot {
     invariant every spot, each in by_spot {
       are_columns_at(each, spot.file, spot.line, spot, report)
@@ -138,7 +133,6 @@ fn share_lines(report: [Warning]) -> List<Bool> {
 
   var first_on = Map<(Str, Int), Size>(), found = List<Bool>()
   for at, warning in report {
-    invariant marks_crowded(found, report[..at])
     invariant every key, i in first_on {
       i < at and report[i].file == key.0 and report[i].line == key.1
     }

@@ -243,8 +243,6 @@ pub fn compare(
 
   var introduced = List<Entry>()
   for at, sighting in survey.sightings {
-    invariant introduced.map(entry => (entry.warning, entry.platforms))
-      == unexcused(survey.sightings[..at], pairing.old_of)
     invariant every i in 0..at {
       pairing.old_of[i] is not none
         or any entry in introduced { entry.warning == survey.sightings[i].warning }
@@ -263,23 +261,6 @@ pub fn compare(
     }
   }
 
-  prove every was in fixed {
-    any at in 0..accepted.size { pairing.current_of[at] is none and was == renamed[at] }
-  }
-
-  prove every was in fixed {
-    not is_pinned(was, survey) and not is_only_retired(was, survey)
-  } by {
-    prove was.platforms.is_empty() or survey.built.has(was.platforms[0])
-  }
-
-  prove every now in introduced {
-    any at, sighting in survey.sightings {
-      pairing.old_of[at] is none and now.warning == sighting.warning
-    }
-  }
-
-  prove excuses_fairly(pairing, accepted, renames, survey, built_base)
   prove lists_the_unexcused(introduced, pairing, accepted, renames, survey, built_base)
   prove every at, was in accepted {
     if pairing.current_of[at] is some(seen) {

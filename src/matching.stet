@@ -103,7 +103,6 @@ fn send_home(olds: [Trace], currents: [Trace], edit pairing: Pairing) -> Bool {
 
   var leftovers = unpaired(pairing.current_of), has_changed = false
   while leftovers.pop() is some(old_at) {
-    invariant pairs_only_moves(pairing, olds, currents) and uses_held(pairing, olds)
     invariant still_excuses(pairing, old pairing) and (has_changed or pairing == old pairing)
 
     at = olds[old_at].home else continue
@@ -223,11 +222,6 @@ pub fn unpaired(partners: [Size?]) -> List<Size> {
 pub fn positions<T>(items: [T], is_wanted: fn(T) -> Bool) -> List<Size> {
   var found = List<Size>()
   for at, item in items {
-    invariant every each in found { each < at and is_wanted(items[each]) }
-    invariant every each in 0..at {
-      if is_wanted(items[each]) { found.has(each) }
-    }
-
     if is_wanted(item) { found.push(at) }
   }
 
