@@ -100,8 +100,8 @@
   own spot, with nothing different but that some of its nearest lines are missing.
 - Before any trades, an accepted warning that's left over takes the one at its own spot from a closer
   match, if only some of its own platforms report that one, with no lines that the list lacks. That
-  holds for full builds too (rule 21). If an `unchanged` platform gave it, the lines may differ, unless
-  both have some and the nearest two differ on each side.
+  holds for full builds too (rule 21). If an `unchanged` platform gave it, the lines may differ. But
+  if both have some, and the nearest two differ on each side, a match that shares both sides keeps it.
 - When a warning that an `unchanged` platform gave is also reported, its accepted surrounding lines
   may add to the reported ones, as a later platform's may.
 - A retired platform's warnings stay accepted and follow declared renames. They can't be fixed until

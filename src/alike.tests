@@ -203,7 +203,7 @@ test "a fix counts although the platform that sends the lines skips its build" {
 test "a fix counts although it leaves a shared warning looking more like the fixed one" {
   with_adopted([("linux", "a.c:9(Z) a.c:10(A)"), ("mac", "a.c:10(A)")], () => {
     propose("x", [("mac", "unchanged")])
-    left = Reported { ..unused("a.c:10(A)"), before: unused("a.c:9(Z)").before }
+    left = Reported { ..unused(each("a.c:10(A)", "a.c:10(X)")), before: unused("a.c:9(Z)").before }
     expect report(maintainer(), "x", "linux", [left]).status() == 204
     expect merge(maintainer(), "x").status() == 204
     expect accepted() == ["a.c:10 linux mac"] and standing("m") == (1, 1, 0, 0)

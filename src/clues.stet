@@ -15,7 +15,7 @@ pub data Trace {
   is_restricted: Bool = false,  // It can only be paired with a warning that isn't.
   loses_ties: Bool = false,     // A current warning that's just as close is excused first.
   pin: Pin = :loose,
-  home: Size? = none,  // An old warning that's left over takes the current one at this position.
+  home: Home = :away,
 }
 
 // An old warning that's known not to have moved is pinned. The matching either leaves it alone, or
@@ -24,6 +24,10 @@ pub data Trace {
 pub type Pin = loose | alone | met(Size) | held(Size)
 
 pub spec fn Pin.is_at(self, at: Int) -> Bool { self is :met(own) | :held(own) and own == at }
+
+// An old warning that's left over takes the current one at this position from a closer match. If
+// it's doubtful, a match that has the same nearest lines on both sides keeps it.
+pub type Home = away | sure(Size) | doubtful(Size)
 
 pub fn trace_of(warning: Warning, is_restricted: Bool) -> Trace {
   Trace {

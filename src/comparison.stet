@@ -1,6 +1,6 @@
 // Compares a change's warnings with the accepted list.
 import ./clues { Pin, Trace, trace_of }
-import ./homes { homes_of, may_return }
+import ./homes { homes_of, right_to_home }
 import ./matching
 import ./modules { Owners }
 import ./names { Name }
@@ -76,11 +76,7 @@ fn old_trace(entry: Entry, pin: Pin, home: Size?, survey: Survey) -> Trace {
   Trace {
     ..trace_of(entry.warning, is_restricted: entry.platforms.size > 0 and not is_listed),
     pin,
-    home: if home is some(at) and may_return(entry, survey.sightings[at], survey) {
-      home
-    } else {
-      none
-    },
+    home: right_to_home(entry, home, survey),
   }
 }
 

@@ -1,6 +1,7 @@
 // Recognizes an accepted warning that's still at its spot, although some of its platforms don't
 // report it. They may be the ones that sent its surrounding lines, and without those it can look
 // more like another warning than like itself.
+import ./clues { Home }
 import ./comparison { Entry }
 import ./matching { positions }
 import ./pairing { Pairing }
@@ -61,15 +62,24 @@ pub fn lacks_skipped_lines(was: Entry, home: Sighting, survey: Survey) -> Bool {
     and full.signature() == short.signature()
 }
 
-// Whether a warning that's left over may take its home back from a closer match. An unchanged
-// platform still gives it there, so for that, the lines on one side may even have been edited.
-pub fn may_return(was: Entry, home: Sighting, survey: Survey) -> Bool {
-  reporting = was.platforms.count(each => home.platforms.has(each))
-  if reporting == 0 { return false }
-  (full, short) = (was.warning, home.warning)
-  if reporting == was.platforms.size { return full.has_lines_of(short) }
-  if was.is_still_given(survey) and not full.is_among_other_code(short) { return true }
-  reporting == home.platforms.size
-    and full.lines_above().starts_with(short.lines_above())
-    and full.lines_below().starts_with(short.lines_below())
+// Says whether the warning may take its home back from a closer match. An unchanged platform still
+// gives it there, so for that, its surrounding lines may even have been edited.
+pub fn right_to_home(was: Entry, home: Size?, survey: Survey) -> Home {
+  at = home else return :away
+  now = survey.sightings[at]
+  (full, short) = (was.warning, now.warning)
+  reporting = was.platforms.count(each => now.platforms.has(each))
+  if reporting == 0 { return :away }
+  if reporting == was.platforms.size {
+    return if full.has_lines_of(short) { :sure(at) } else { :away }
+  }
+
+  if reporting == now.platforms.size
+      and full.lines_above().starts_with(short.lines_above())
+      and full.lines_below().starts_with(short.lines_below()) {
+    return :sure(at)
+  }
+
+  if not was.is_still_given(survey) { return :away }
+  if full.is_among_other_code(short) { :doubtful(at) } else { :sure(at) }
 }

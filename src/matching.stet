@@ -105,10 +105,20 @@ fn send_home(olds: [Trace], currents: [Trace], edit pairing: Pairing) -> Bool {
   while leftovers.pop() is some(old_at) {
     invariant still_excuses(pairing, old pairing) and (has_changed or pairing == old pairing)
 
-    at = olds[old_at].home else continue
+    home = olds[old_at].home
+    at = match home {
+      :away => continue
+      :sure(own) | :doubtful(own) => own
+    }
+
     if olds[old_at].signature != currents[at].signature { continue }
     if pairing.old_of[at] is some(freed) {
       if olds[freed].pin is not :loose { panic("no two warnings have the same home") }
+      if home is :doubtful(_)
+          and strongest_clue(olds[freed], currents[at]) is some(:file_and_both | :both_sides) {
+        continue
+      }
+
       leftovers.push(freed)
     }
 
