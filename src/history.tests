@@ -13,7 +13,7 @@ const platform_names: List<Text> = ["aix", "linux", "mac"]
 
 // Each drawn warning is about a variable of its own, which says what it is wherever it moves.
 // `folder` is where a change has it, or for an accepted one, the module that it's charged to.
-data Flaw { variable: Int, folder: Text, file: Text, platforms: List<Text> }
+data Flaw { variable: Int, folder: Text, file: Text, line: Size = 0, platforms: List<Text> }
 
 data Loan { count: Int, last_day: Int }
 
@@ -90,9 +90,9 @@ fn Model.givers(self, proposal: Proposal, variable: Int) -> List<Text> {
 }
 
 // The accepted warning that this variable's may have moved from. There can be two, if one came back
-// while the other was only a retired platform's, and then order decides. Every drawn warning has a
-// new file, so one that an unchanged platform gave counts only if a platform that shared it moved
-// it.
+// while the other was only a retired platform's, and then line numbers decide, and then order.
+// Every drawn warning has a new file, so one that an unchanged platform gave counts only if a
+// platform that shared it moved it.
 fn Model.original(self, proposal: Proposal, variable: Int) -> Flaw? {
   base = @base(proposal.base)
   has_newcomer = @givers(proposal, variable).any(platform => not base.platforms.has(platform))
@@ -103,7 +103,7 @@ fn Model.original(self, proposal: Proposal, variable: Int) -> Flaw? {
       was.platforms.all(platform => not proposal.unchanged.has(platform))
         or was.platforms.any(platform => @givers(proposal, variable).has(platform))
     })
-    .min_by(was => was.file)
+    .min_by(was => (proposal.flaws.all(now => now.line != was.line), was.file[..]))
 }
 
 fn Model.introduced(self, proposal: Proposal) -> List<Flaw> {
@@ -141,7 +141,10 @@ fn Model.land(edit self, proposal: Proposal) {
     was = @accepted[at]
     givers: List<Text> = if originals.has(was) { @givers(proposal, was.variable) } else { [] }
     for flaw in proposal.flaws {
-      if flaw.variable == was.variable and givers.size > 0 { @accepted[at].file = flaw.file }
+      if flaw.variable == was.variable and givers.size > 0 {
+        @accepted[at].file = flaw.file
+        @accepted[at].line = flaw.line
+      }
     }
 
     platforms = givers + was.platforms.filter(each => not proposal.built_on.has(each))
@@ -188,6 +191,7 @@ fn propose(edit rng: random.Rng, edit model: Model, ci: TestClient, id: Text, ma
   var proposal = Proposal { id, base, flaws: draw_flaws(edit rng, model, base, id), built_on: [] }
   expect open_change(ci, id, model.earlier.get(base)?.commit else model.head).status() == 201
   line = rng.below(100)
+  for edit flaw in proposal.flaws { flaw.line = line }
   for platform in model.platforms {
     if may_skip and rng.below(2) == 0 {
       has_built_base = model.base(base).platforms.has(platform)
@@ -385,6 +389,10 @@ fn run_history(seed: u64, weight: fn(Step) -> Size, may_skip: Bool = false) {
 
 test "the server agrees with a plain model of its allowances and verdicts" (seed: u64) {
   run_history(seed, step => step.usual)
+}
+
+test "it agrees on a history where a line number decides which of two warnings is fixed" {
+  run_history(281474976710657, step => step.usual)
 }
 
 test "it also agrees while platforms keep arriving, leaving and being forgotten" (seed: u64) {
