@@ -1,13 +1,5 @@
 # Notes
 
-## Open questions about the spec
-- Rule 21 can clash with rules 7 and 17. If the lines around a warning aren't those on the list, as
-  when a fix edits them, it can look more like a copy that's gone than like itself. The reports are
-  then the same as if that copy had moved there. Where the rules below let the lines decide, a skipped
-  build may be credited differently from a real one.
-- Should a pinned warning also come last if a platform that built the change gave it, but now gives
-  none like it? It doesn't, so it can still free another accepted warning to excuse a new one.
-
 ## Rules that must always hold
 1. A warning that merely moved is never counted as new.
 2. Each old warning excuses at most one current warning.
@@ -37,7 +29,9 @@
 20. A warning that only skipping platforms gave never frees another accepted warning to excuse a new
     one, or to count as fixed.
 21. If a change only takes warnings away, and moves none, an honest `unchanged` gets the same charges
-    as building it, on a list that holds each warning once and on its true line.
+    as building it, on a list that holds each warning once and on its true line. The exception is a
+    warning whose surrounding lines aren't those on the list, as when a fix edits them, so that it
+    looks more like a copy that's gone than like itself. Rules 7 and 17 then come first.
 
 ## Other rules that a user would notice
 - An allowance is the most warnings that a module may have: those it inherited, plus a few spare

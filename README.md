@@ -162,13 +162,21 @@ file, line, message and source) that would otherwise be new, and not if both hav
 whose nearest two differ above and also differ below. Otherwise it stays on the list separately, even
 if another warning shares its line. This outranks excusing as many as possible.
 
-Skipping has two limits, since the reports can't tell a shifted warning from a copy. Say that mac is
+Skipping has limits, since the reports can't tell a shifted warning from a copy. Say that mac is
 unchanged, and linux reports one of mac's warnings on another line:
 
 - If both gave it, it's taken to have moved. If it was a copy, the next change that both build is
   charged with it.
 - If only mac gave it, linux's is charged as a copy, though it may be the same one on a shifted line.
   A real build on mac settles that.
+
+There are two more:
+
+- If a fix edits the lines around a warning, so that it looks more like a copy that's gone than like
+  itself, the reports are those of a real move. A skipped build may then be credited differently from
+  a real one.
+- A warning doesn't come last if a platform that built the change gave it too, even if that platform
+  now gives none like it. So it can still free another accepted warning to excuse a new one.
 
 ## Adding and replacing platforms
 
