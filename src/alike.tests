@@ -2,8 +2,10 @@
 import json
 import server/scenarios
 import ./letters { with_platforms }
-import ./scenes { maintainer, merge, open_change, report, skip, standing }
-import ./views { WarningView }
+import ./scenes {
+  accepted_list, field_of, maintainer, merge, no_charges, open_change, Outcome, outcome_of, report,
+  skip, standing,
+}
 import ./warning { Reported }
 
 with scenarios
@@ -50,17 +52,9 @@ fn with_adopted(given: [(Str, Str)], scene: fn()) {
   })
 }
 
-// The change's status, the files and lines of what it introduces, and how many warnings it fixes.
-fn judged(id: Str, given: [(Str, Str)]) -> (Text, Text, Int) {
+fn judged(id: Str, given: [(Str, Str)]) -> Outcome {
   propose(id, given)
-  reply = maintainer().get("/changes/{id}")
-  introduced = List.filled_by(reply.int_at("introduced.size"), at => {
-    file = reply.text_at("introduced.{at}.file")
-    "{file.trim_prefix("src/")}:{reply.int_at("introduced.{at}.line")}"
-  })
-
-  fixed = if reply.int_at("charges.size") == 0 { 0 } else { reply.int_at("charges.0.fixed") }
-  (reply.text_at("status"), introduced.join(" "), fixed)
+  outcome_of(id)
 }
 
 fn send(status: Str, warnings: Str) -> Int {
@@ -73,7 +67,7 @@ test "a failed report with a malformed warning replaces a finished build" {
     propose("x", [("linux", "")])
     malformed = `[{"file":"src/a.c","line":10,"column":-1,"message":"unused i","source":"int i;"}]`
     expect send("failed", malformed) == 204 and send("built", malformed) == 400
-    expect maintainer().get("/changes/x").text_at("status") == "waiting"
+    expect field_of("x", "status") == "waiting"
     expect merge(maintainer(), "x").status() == 409 and standing("m") == (1, 1, 0, 0)
   })
 }
@@ -82,7 +76,7 @@ fn expect_failure_is_taken(warnings: Str) {
   with_platforms(["linux"], () => {
     propose("x", [("linux", "")])
     expect send("failed", warnings) == 204
-    expect maintainer().get("/changes/x").text_at("platforms.linux") == "failed"
+    expect field_of("x", "platforms.linux") == "failed"
   })
 }
 
@@ -114,18 +108,7 @@ test "a copy is the new one if no lines tell it from the warning that kept its l
   )
 
   with_adopted([("linux", was)], () => {
-    expect judged("x", [("linux", current)]) == ("refused", "a.c:20", 0)
-  })
-}
-
-const no_charges: (Text, Text, Int) = ("passed", "", 0)
-
-// Each accepted warning's place and platforms.
-fn accepted() -> List<Text> {
-  listed = json.decode<List<WarningView>>(maintainer().get("/warnings").json_at("warnings"))
-  listed.map(each => {
-    column = if each.column is some(number) { ":{number}" } else { "" }
-    "{each.file.trim_prefix("src/")}:{each.line}{column} {each.platforms.join(" ")}"
+    expect judged("x", [("linux", current)]) == Outcome { status: "refused", introduced: "a.c:20" }
   })
 }
 
@@ -134,10 +117,10 @@ test "indenting with a tab has no charges, however the platforms count its colum
   with_adopted(spaces, () => {
     on_mac = each("a.c:3:6(A)", "a.c:3(A)")
     expect judged("tab", [("linux", "a.c:3:13(A)"), ("mac", on_mac)]) == no_charges
-    expect merge(maintainer(), "tab").status() == 204 and accepted() == ["a.c:3:13 linux mac"]
+    expect merge(maintainer(), "tab").status() == 204 and accepted_list() == ["a.c:3:13 linux mac"]
     expect judged("spaces", spaces) == no_charges
     expect judged("two", [("linux", "a.c:3:13(A) a.c:3:24(A)"), ("mac", "a.c:3:6(A) a.c:3:17(A)")])
-      == ("refused", "a.c:3", 0)
+      == Outcome { status: "refused", introduced: "a.c:3:24" }
   })
 }
 
@@ -149,7 +132,8 @@ test "a warning that older data has twice is fixed once, when both of its platfo
   scenes.run_on(two_column_store, () => {
     expect standing("m") == (2, 2, 0, 0)
     expect without_mac("x", "a.c:3:13(A)") == no_charges
-    expect judged("y", [("linux", "a.c:3:13(A)"), ("mac", "a.c:3:6(A)")]) == ("passed", "", 1)
+    expect judged("y", [("linux", "a.c:3:13(A)"), ("mac", "a.c:3:6(A)")])
+      == Outcome { status: "passed", fixed: 1 }
     expect merge(maintainer(), "y").status() == 204 and standing("m") == (1, 1, 0, 0)
   })
 }
@@ -159,26 +143,28 @@ test "an unchanged platform's warnings excuse as many at their spot, at any colu
     two = "a.c:3:13(A) a.c:3:24(A)"
     expect judged("x", [("linux", two), ("mac", "unchanged")]) == no_charges
     expect judged("y", [("linux", "{two} a.c:3:35(A)"), ("mac", "unchanged")])
-      == ("refused", "a.c:3", 0)
+      == Outcome { status: "refused", introduced: "a.c:3:35" }
   })
 }
 
-fn without_mac(id: Str, linux: Str) -> (Text, Text, Int) {
+fn without_mac(id: Str, linux: Str) -> Outcome {
   judged(id, [("linux", linux), ("mac", "unchanged")])
 }
 
 test "an unchanged platform's warning doesn't excuse one on its line among other code" {
   with_adopted([("linux", ""), ("mac", "a.c:10(M)")], () => {
-    expect without_mac("x", "a.c:10(N)") == ("refused", "a.c:10", 0)
+    expect without_mac("x", "a.c:10(N)") == Outcome { status: "refused", introduced: "a.c:10" }
     expect without_mac("y", "a.c:10(M)") == no_charges and without_mac("z", "a.c:10") == no_charges
   })
 }
 
 test "a warning that shifts onto an unchanged platform's line doesn't also excuse a new one" {
   with_adopted([("linux", "a.c:10(L)"), ("mac", "a.c:40(M)")], () => {
-    expect without_mac("x", "a.c:40(L) a.c:200(N)") == ("refused", "a.c:200", 0)
+    expect without_mac("x", "a.c:40(L) a.c:200(N)")
+      == Outcome { status: "refused", introduced: "a.c:200" }
     expect without_mac("y", "a.c:40(L)") == no_charges and merge(maintainer(), "y").status() == 204
-    expect without_mac("z", "a.c:40(L) a.c:200(N)") == ("refused", "a.c:200", 0)
+    expect without_mac("z", "a.c:40(L) a.c:200(N)")
+      == Outcome { status: "refused", introduced: "a.c:200" }
   })
 }
 
@@ -192,11 +178,12 @@ test "a warning that shifts onto an unchanged platform's line isn't fixed, even 
 
 test "a fix counts although the platform that sends the lines skips its build" {
   with_adopted([("linux", "a.c:10 b.c:50"), ("mac", "a.c:10(A)")], () => {
-    expect without_mac("x", "a.c:10 a.c:90(N)") == ("refused", "a.c:90", 1)
-    expect without_mac("y", "a.c:10") == ("passed", "", 1)
+    expect without_mac("x", "a.c:10 a.c:90(N)")
+      == Outcome { status: "refused", introduced: "a.c:90", fixed: 1 }
+    expect without_mac("y", "a.c:10") == Outcome { status: "passed", fixed: 1 }
     expect merge(maintainer(), "y").status() == 204
-    expect accepted() == ["a.c:10 linux mac"] and standing("m") == (1, 1, 0, 0)
-    expect without_mac("z", "a.c:10 c.c:7") == ("refused", "c.c:7", 0)
+    expect accepted_list() == ["a.c:10 linux mac"] and standing("m") == (1, 1, 0, 0)
+    expect without_mac("z", "a.c:10 c.c:7") == Outcome { status: "refused", introduced: "c.c:7" }
   })
 }
 
@@ -206,7 +193,7 @@ test "a fix counts although it leaves a shared warning looking more like the fix
     left = Reported { ..unused(each("a.c:10(A)", "a.c:10(X)")), before: unused("a.c:9(Z)").before }
     expect report(maintainer(), "x", "linux", [left]).status() == 204
     expect merge(maintainer(), "x").status() == 204
-    expect accepted() == ["a.c:10 linux mac"] and standing("m") == (1, 1, 0, 0)
+    expect accepted_list() == ["a.c:10 linux mac"] and standing("m") == (1, 1, 0, 0)
   })
 }
 

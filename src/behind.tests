@@ -1,10 +1,11 @@
 // Runs the server while merges make new bases, and other changes fall behind.
 import tasks
-import server/scenarios { Reply, TestClient, kill, start }
-import ./letters {
-  add, adopt, build, forget, land, retire, shown_to, warnings, with_platforms, withheld_from,
+import server/scenarios { TestClient, kill, start }
+import ./letters { add, adopt, build, forget, land, retire, warnings, with_platforms }
+import ./scenes {
+  expect_conflict, field_of, grant_waiver, issue_token, maintainer, merge, no_charges, open_change,
+  Outcome, outcome_of, report, standing,
 }
-import ./scenes { grant_waiver, issue_token, maintainer, merge, open_change, report, standing }
 import ./warning { Reported }
 
 with scenarios
@@ -18,7 +19,7 @@ test "the adoption makes the first base, which lists its platforms and changes i
     adopt([("linux", "A"), ("Mac", "A")])
     for id in ["p9", "p10", "Z", "p"] { build(id, base: "v1", []) }
     expect bases() == `[{"commit":"v1","platforms":["Mac","linux"],"open":["Z","p","p10","p9"]}]`
-    expect maintainer().get("/changes/rival").text_at("status") == "stale"
+    expect field_of("rival", "status") == "stale"
   })
 }
 
@@ -53,19 +54,6 @@ test "the latest 20 bases are kept, newest first, and survive a crash" {
   })
 }
 
-// A change's status, the letters that it introduces, how many warnings it fixes, and its
-// `behind_by`.
-fn verdict_for(caller: TestClient, id: Str) -> (Text, Text, Int, Int) {
-  (status, introduced) = shown_to(caller, id)
-  reply = caller.get("/changes/{id}")
-  fixed = if reply.int_at("charges.size") == 0 { 0 } else { reply.int_at("charges.0.fixed") }
-  (status, introduced, fixed, reply.int_at("behind_by"))
-}
-
-fn expect_conflict(reply: Reply, code: Str) {
-  expect reply.status() == 409 and reply.text_at("error") == code
-}
-
 test "a change on an earlier base still inherits from a platform that the head has forgotten" {
   with_platforms(["gcc12"], () => {
     ann = issue_token("ann", "contributor")
@@ -75,7 +63,7 @@ test "a change on an earlier base still inherits from a platform that the head h
     land("v2", base: "v1", [("gcc14", each("A", ""))])
     expect forget("gcc12").status() == 200
     build("x", base: "v1", [("gcc14", "A")])
-    expect verdict_for(ann, "x") == ("behind", "", 0, 1)
+    expect outcome_of("x", ann) == Outcome { status: "behind", behind_by: 1 }
     expect bases()
       == `[{"commit":"v2","platforms":["gcc14"],"open":[]},`
         + `{"commit":"v1","platforms":["gcc12"],"open":["x"]}]`
@@ -135,31 +123,29 @@ fn with_adopted(platforms: [Str], letters: Str, scene: fn(TestClient)) {
   })
 }
 
-fn status(id: Str) -> Text { maintainer().get("/changes/{id}").text_at("status") }
-
 test "a change isn't blamed for what others have since fixed, or credited for what they added" {
   with_adopted(["linux"], "ABC", ann => {
     build("x", base: "v1", [("linux", "ABCD")])
-    expect verdict_for(ann, "x") == ("passed", "D", 0, 0)
+    expect outcome_of("x", ann) == Outcome { status: "passed", introduced: "D" }
     land("v2", base: "v1", [("linux", "BC")])
-    expect verdict_for(ann, "x") == ("behind", "D", 0, 1)
+    expect outcome_of("x", ann) == Outcome { status: "behind", introduced: "D", behind_by: 1 }
     expect_conflict(merge(maintainer(), "x"), "behind")
     expect standing("m") == (2, 3, 1, 0)
     kill()
     start([])
-    expect verdict_for(ann, "x") == ("behind", "D", 0, 1)
+    expect outcome_of("x", ann) == Outcome { status: "behind", introduced: "D", behind_by: 1 }
 
     land("v3", base: "v2", [("linux", "BCE")])
-    expect verdict_for(ann, "x") == ("refused", "D", 0, 2)
+    expect outcome_of("x", ann) == Outcome { status: "refused", introduced: "D", behind_by: 2 }
     expect ann.get("/changes/x").int_at("charges.0.room") == 0
     expect_conflict(merge(maintainer(), "x"), "behind")
     _ = grant_waiver("m", 1, lasting: 1h)
-    expect verdict_for(ann, "x") == ("behind", "D", 0, 2)
+    expect outcome_of("x", ann) == Outcome { status: "behind", introduced: "D", behind_by: 2 }
 
     build("y", base: "v1", [("linux", "AB")])
     build("z", base: "v2", [("linux", "ABC")])
-    expect verdict_for(ann, "y") == ("behind", "", 1, 2)
-    expect verdict_for(ann, "z") == ("behind", "A", 0, 1)
+    expect outcome_of("y", ann) == Outcome { status: "behind", fixed: 1, behind_by: 2 }
+    expect outcome_of("z", ann) == Outcome { status: "behind", introduced: "A", behind_by: 1 }
     expect standing("m").0 == 3
   })
 }
@@ -173,7 +159,7 @@ test "a change that's behind keeps its reports, and takes a slow platform's" {
     expect shown.text_at("status") == "waiting" and shown.int_at("behind_by") == 1
     expect not shown.contains("introduced")
     expect report(maintainer(), "x", "mac", warnings("A")).status() == 204
-    expect verdict_for(ann, "x") == ("behind", "B", 0, 1)
+    expect outcome_of("x", ann) == Outcome { status: "behind", introduced: "B", behind_by: 1 }
   })
 }
 
@@ -183,9 +169,10 @@ test "a platform is newly added for a change if it didn't build that change's ba
     add("mac")
     _ = grant_waiver("m", 2, lasting: 1h)
     land("v2", base: "v1", [("linux", "A"), ("mac", "AC")])
-    expect status("x") == "waiting"
+    expect field_of("x", "status") == "waiting"
     _ = report(maintainer(), "x", "mac", warnings("ABC"))
-    expect verdict_for(ann, "x") == ("behind", "B", 0, 1) and withheld_from(ann, "x") == 1
+    expect outcome_of("x", ann)
+      == Outcome { status: "behind", introduced: "B", withheld: 1, behind_by: 1 }
     expect ann.get("/changes/x").int_at("charges.0.introduced") == 2
   })
 }
@@ -194,7 +181,7 @@ test "a change goes stale when its base is no longer kept" {
   with_adopted(["linux"], "A", ann => {
     build("x", base: "v1", [("linux", "AB")])
     for number in 2..=20 { land("v{number}", base: "v{number - 1}", [("linux", "A")]) }
-    expect verdict_for(ann, "x") == ("behind", "B", 0, 19)
+    expect outcome_of("x", ann) == Outcome { status: "behind", introduced: "B", behind_by: 19 }
     build("y", base: "v2", [("linux", "AB")])
 
     land("v21", base: "v20", [("linux", "A")])
@@ -202,7 +189,7 @@ test "a change goes stale when its base is no longer kept" {
     expect shown.text_at("status") == "stale"
     expect not shown.contains("behind_by") and not shown.contains("introduced")
     expect_conflict(open_change(maintainer(), "z", base: "v1"), "wrong_base")
-    expect verdict_for(ann, "y") == ("behind", "B", 0, 19)
+    expect outcome_of("y", ann) == Outcome { status: "behind", introduced: "B", behind_by: 19 }
   })
 }
 
@@ -211,16 +198,16 @@ test "of bases with one name, a new change takes the latest, and an open one kee
     build("x", base: "v1", [("linux", "AB")])
     build("fix", base: "v1", [("linux", "B")])
     expect maintainer().post("/changes/fix/merge", `{"commit":"v1"}`).status() == 204
-    expect verdict_for(ann, "x") == ("behind", "", 0, 1)
+    expect outcome_of("x", ann) == Outcome { status: "behind", behind_by: 1 }
     expect open_change(maintainer(), "x", base: "v1").status() == 204
-    expect verdict_for(ann, "x") == ("behind", "", 0, 1)
+    expect outcome_of("x", ann) == Outcome { status: "behind", behind_by: 1 }
     expect_conflict(merge(maintainer(), "x"), "behind")
     build("y", base: "v1", [("linux", "AB")])
-    expect verdict_for(ann, "y") == ("passed", "A", 0, 0)
+    expect outcome_of("y", ann) == Outcome { status: "passed", introduced: "A" }
 
     land("v3", base: "v1", [("linux", "")])
     build("z", base: "v1", [("linux", "AB")])
-    expect verdict_for(ann, "z") == ("behind", "A", 0, 1)
+    expect outcome_of("z", ann) == Outcome { status: "behind", introduced: "A", behind_by: 1 }
   })
 }
 
@@ -229,7 +216,7 @@ test "at most 100 changes may be open on earlier bases" {
     for i in reverse 0..101 { build("p{i.zero_pad(3)}", base: "v1", []) }
     land("v2", base: "v1", [("linux", "A")])
     for i in 0..101 {
-      expect status("p{i.zero_pad(3)}") == if i == 0 { "stale" } else { "waiting" }
+      expect field_of("p{i.zero_pad(3)}", "status") == if i == 0 { "stale" } else { "waiting" }
     }
 
     expect_conflict(open_change(maintainer(), "x", base: "v1"), "too_many_changes")
@@ -241,7 +228,8 @@ test "at most 100 changes may be open on earlier bases" {
     // The oldest base goes first, and in byte order a capital comes before any small letter.
     build("A", base: "v2", [])
     land("v3", base: "v2", [("linux", "A")])
-    expect ["A", "X", "a", "p002", "p003"].filter(id => status(id) == "stale") == ["X", "p002"]
+    expect ["A", "X", "a", "p002", "p003"].filter(id => field_of(id, "status") == "stale")
+      == ["X", "p002"]
     expect maintainer().get("/bases").int_at("bases.2.open.size") == 98
   })
 }
@@ -256,8 +244,9 @@ test "when two changes race to merge one fix, it lowers the allowance once" {
     }))
 
     expect statuses[..2].sorted() == [204, 409] and statuses[2] == 204
-    expect verdict_for(ann, if statuses[0] == 409 { "c0" } else { "c1" }) == ("behind", "", 1, 1)
-    expect verdict_for(ann, "x") == ("behind", "C", 0, 1)
+    expect outcome_of(if statuses[0] == 409 { "c0" } else { "c1" }, ann)
+      == Outcome { status: "behind", fixed: 1, behind_by: 1 }
+    expect outcome_of("x", ann) == Outcome { status: "behind", introduced: "C", behind_by: 1 }
     expect standing("m") == (1, 2, 1, 0)
   })
 }
@@ -267,9 +256,9 @@ test "whatever fails during a merge, another change introduces the same warnings
     build("x", base: "v1", [("linux", "ABC")])
     build("v2", base: "v1", [("linux", "B")])
     _ = simulate(() => merge(maintainer(), "v2"))
-    expect shown_to(ann, "x").1 == "C"
+    expect outcome_of("x", ann).introduced == "C"
     _ = merge(maintainer(), "v2")
-    expect verdict_for(ann, "x") == ("behind", "C", 0, 1)
+    expect outcome_of("x", ann) == Outcome { status: "behind", introduced: "C", behind_by: 1 }
   })
 }
 
@@ -289,9 +278,9 @@ test "a change that's behind follows its own renames, and is charged by the pres
     }
 
     expect merge(maintainer(), "v2").status() == 204
-    expect verdict_for(ann, "x") == ("behind", "B", 0, 1)
+    expect outcome_of("x", ann) == Outcome { status: "behind", introduced: "B", behind_by: 1 }
     _ = maintainer().put("/modules/n", `{"paths":["src/x.c"]}`)
-    expect verdict_for(ann, "x") == ("refused", "B", 0, 1)
+    expect outcome_of("x", ann) == Outcome { status: "refused", introduced: "B", behind_by: 1 }
   })
 }
 
@@ -303,13 +292,14 @@ test "older data opens with its head as the only base, and its open changes on t
   scenes.run_on(one_base_store, () => {
     ann = issue_token("ann", "contributor")
     expect bases() == `[{"commit":"v2","platforms":["linux"],"open":["x"]}]`
-    expect verdict_for(ann, "x") == ("passed", "C", 0, 0)
+    expect outcome_of("x", ann) == Outcome { status: "passed", introduced: "C" }
     expect_conflict(open_change(maintainer(), "y", base: "v1"), "wrong_base")
     land("v3", base: "v2", [("linux", "")])
     kill()
     start([])
-    expect verdict_for(ann, "x") == ("behind", "C", 0, 1) and status("lost") == "stale"
+    expect outcome_of("x", ann) == Outcome { status: "behind", introduced: "C", behind_by: 1 }
+      and field_of("lost", "status") == "stale"
     expect scenes.skip(maintainer(), "x", "linux").status() == 204
-    expect verdict_for(ann, "x") == ("behind", "", 0, 1)
+    expect outcome_of("x", ann) == Outcome { status: "behind", behind_by: 1 }
   })
 }

@@ -52,15 +52,3 @@ pub fn land(id: Str, base: Text, given: [(Str, Str)]) {
   build(id, base, given)
   expect merge(maintainer(), id).status() == 204
 }
-
-// The change's status, and the letters of the warnings that this caller is shown.
-pub fn shown_to(caller: TestClient, id: Str) -> (Text, Text) {
-  reply = caller.get("/changes/{id}")
-  letters =
-    List.filled_by(reply.int_at("introduced.size"), at => reply.text_at("introduced.{at}.message"))
-  (reply.text_at("status"), letters.join(""))
-}
-
-pub fn withheld_from(caller: TestClient, id: Str) -> Int {
-  caller.get("/changes/{id}").int_at("withheld")
-}

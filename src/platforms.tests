@@ -1,10 +1,11 @@
 // Runs the server while platforms differ, arrive and leave.
 import tasks
 import server/scenarios { TestClient, kill, start }
-import ./letters {
-  add, adopt, build, forget, land, retire, shown_to, warnings, with_platforms, withheld_from,
+import ./letters { add, adopt, build, forget, land, retire, warnings, with_platforms }
+import ./scenes {
+  expect_conflict, grant_waiver, issue_token, maintainer, merge, no_charges, Outcome, outcome_of,
+  report, standing,
 }
-import ./scenes { grant_waiver, issue_token, maintainer, merge, open_change, report, standing }
 import ./warning { Reported }
 
 with scenarios
@@ -42,8 +43,7 @@ test "allowances fall again once a replaced compiler is forgotten" {
 
 fn expect_not_forgotten(platform: Str, reason: Str) {
   before = (maintainer().get("/warnings").body, standing("m"))
-  reply = forget(platform)
-  expect reply.status() == 409 and reply.text_at("error") == reason
+  expect_conflict(forget(platform), reason)
   expect (maintainer().get("/warnings").body, standing("m")) == before
 }
 
@@ -109,11 +109,11 @@ test "a fixed warning doesn't come back free while a platform is newly added" {
   with_replaced_compiler(() => {
     add("mac")
     build("v4", base: "v3", [("gcc14", "AC"), ("mac", "")])
-    expect shown_to(maintainer(), "v4") == ("refused", "A")
+    expect outcome_of("v4") == Outcome { status: "refused", introduced: "A" }
     expect merge(maintainer(), "v4").text_at("error") == "over_allowance"
 
     build("v5", base: "v3", [("gcc14", "AC"), ("mac", "A")])
-    expect shown_to(maintainer(), "v5") == ("passed", "")
+    expect outcome_of("v5") == no_charges
   })
 }
 
@@ -132,7 +132,7 @@ test "what only a newly added platform gives is charged, but never shown to the 
     expect_c_withheld(ann, ci, "merged")
 
     build("v3", base: "v2", [("linux", "AB"), ("mac", "ABCD")])
-    expect shown_to(ann, "v3") == ("refused", "D") and withheld_from(ann, "v3") == 0
+    expect outcome_of("v3", ann) == Outcome { status: "refused", introduced: "D" }
 
     gone = each("linux", "mac")
     retire(gone)
@@ -144,9 +144,9 @@ test "what only a newly added platform gives is charged, but never shown to the 
 }
 
 fn expect_c_withheld(author: TestClient, builder: TestClient, status: Text) {
-  expect shown_to(author, "v2") == (status, "B") and withheld_from(author, "v2") == 1
+  expect outcome_of("v2", author) == Outcome { status, introduced: "B", withheld: 1 }
   for staff in [builder, maintainer()] {
-    expect shown_to(staff, "v2") == (status, "BC") and withheld_from(staff, "v2") == 0
+    expect outcome_of("v2", staff) == Outcome { status, introduced: "B C" }
   }
 }
 
@@ -167,7 +167,7 @@ test "an undeclared rename is followed if either platform sends the lines, whate
     moved = Reported { ..warnings("A")[0], file: "src/b.c" }
     _ = report(maintainer(), "v2", with_lines, [moved])
     _ = report(maintainer(), "v2", without, [Reported { ..moved, before: [], after: [] }])
-    expect shown_to(maintainer(), "v2") == ("passed", "")
+    expect outcome_of("v2") == no_charges
     expect maintainer().get("/changes/v2").json_at("charges") == "[]"
   })
 }

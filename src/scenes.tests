@@ -2,6 +2,7 @@
 import json
 import server/scenarios { Reply, TestClient, as_user }
 import ./main
+import ./views { WarningView }
 import ./warning { FilePath, Reported }
 
 const maintainer_token = "a-long-token-for-the-tests"
@@ -105,4 +106,48 @@ pub fn set_up_and_adopt() -> TestClient {
 
 pub fn merge(builder: TestClient, id: Str) -> Reply {
   builder.post("/changes/{id}/merge", json.object().put("commit", id).finish())
+}
+
+pub fn expect_conflict(reply: Reply, code: Str) {
+  expect reply.status() == 409 and reply.text_at("error") == code
+}
+
+pub fn field_of(id: Str, field: Str) -> Text { maintainer().get("/changes/{id}").text_at(field) }
+
+// What a caller is shown of a change that has a verdict. `fixed` is for all modules together.
+pub data Outcome {
+  status: Text,
+  introduced: Text = "",  // The warnings' labels, with spaces between them.
+  fixed: Int = 0,
+  withheld: Int = 0,
+  behind_by: Int = 0,
+}
+
+pub const no_charges = Outcome { status: "passed" }
+
+pub fn outcome_of(id: Str, caller: TestClient = maintainer()) -> Outcome {
+  reply = caller.get("/changes/{id}")
+  status = reply.text_at("status")
+  introduced = json.decode<List<WarningView>>(reply.json_at("introduced"))
+  fixes = List.filled_by(reply.int_at("charges.size"), at => reply.int_at("charges.{at}.fixed"))
+  Outcome {
+    status,
+    introduced: introduced.map(warning => label_of(warning)).join(" "),
+    fixed: fixes.sum(),
+    withheld: reply.int_at("withheld"),
+    behind_by: if status == "merged" { 0 } else { reply.int_at("behind_by") },
+  }
+}
+
+// Each accepted warning's label and platforms.
+pub fn accepted_list() -> List<Text> {
+  listed = json.decode<List<WarningView>>(maintainer().get("/warnings").json_at("warnings"))
+  listed.map(warning => "{label_of(warning)} {warning.platforms.join(" ")}")
+}
+
+// A warning whose message is one letter goes by that, and any other by its place.
+fn label_of(warning: WarningView) -> Text {
+  if warning.message.size == 1 { return warning.message }
+  column = if warning.column is some(number) { ":{number}" } else { "" }
+  "{warning.file.trim_prefix("src/")}:{warning.line}{column}"
 }

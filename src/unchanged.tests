@@ -1,9 +1,12 @@
 // Runs the server while platforms skip the builds that a change doesn't affect.
 import json
 import tasks
-import server/scenarios { Reply, kill, start }
-import ./letters { adopt, build, land, shown_to, warnings, with_platforms, withheld_from }
-import ./scenes { issue_token, maintainer, merge, report, skip, standing }
+import server/scenarios { kill, start }
+import ./letters { adopt, build, land, warnings, with_platforms }
+import ./scenes {
+  accepted_list, expect_conflict, field_of, issue_token, maintainer, merge, no_charges, Outcome,
+  outcome_of, report, skip, standing,
+}
 import ./warning { Reported }
 
 with scenarios
@@ -19,29 +22,6 @@ fn with_adopted_list(scene: fn()) {
 
 fn skip_on(id: Str, platforms: [Str]) {
   for platform in platforms { expect skip(maintainer(), id, platform).status() == 204 }
-}
-
-fn shown(id: Str, field: Str) -> Text { maintainer().get("/changes/{id}").text_at(field) }
-
-// A change's status, the letters that it introduces, and how many warnings it fixes.
-fn verdict(id: Str) -> (Text, Text, Int) {
-  (status, introduced) = shown_to(maintainer(), id)
-  reply = maintainer().get("/changes/{id}")
-  fixed = if reply.int_at("charges.size") == 0 { 0 } else { reply.int_at("charges.0.fixed") }
-  (status, introduced, fixed)
-}
-
-// Each accepted warning's letter and platforms.
-fn accepted() -> List<Text> {
-  reply = maintainer().get("/warnings")
-  List.filled_by(reply.int_at("warnings.size"), at => {
-    platforms = json.decode<List<Text>>(reply.json_at("warnings.{at}.platforms"))
-    "{reply.text_at("warnings.{at}.message")} {platforms.join(" ")}"
-  })
-}
-
-fn expect_needs_build(reply: Reply) {
-  expect reply.status() == 409 and reply.text_at("error") == "needs_build"
 }
 
 test "a change that affects no platform passes, and they all count as having built the new base" {
@@ -61,7 +41,7 @@ test "a change that affects no platform passes, and they all count as having bui
     expect standing("m") == (3, 4, 1, 0)
     build("y", base: "x", [])
     skip_on("y", ["linux", "mac"])
-    expect verdict("y") == ("passed", "", 0)
+    expect outcome_of("y") == no_charges
   })
 }
 
@@ -69,11 +49,11 @@ test "a change fixes only the warnings that no unchanged platform gave" {
   with_adopted_list(() => {
     build("x", base: "v1", [])
     skip_on("x", ["mac"])
-    expect shown("x", "status") == "waiting"
+    expect field_of("x", "status") == "waiting"
     _ = report(maintainer(), "x", "linux", [])
-    expect verdict("x") == ("passed", "", 1)
+    expect outcome_of("x") == Outcome { status: "passed", fixed: 1 }
     expect merge(maintainer(), "x").status() == 204
-    expect accepted() == ["B mac", "C mac"] and standing("m") == (2, 3, 1, 0)
+    expect accepted_list() == ["B mac", "C mac"] and standing("m") == (2, 3, 1, 0)
   })
 }
 
@@ -82,7 +62,7 @@ test "the platforms that build are charged as usual" {
     ann = issue_token("ann", "contributor")
     build("x", base: "v1", [("linux", "ABDE")])
     skip_on("x", ["mac"])
-    expect shown_to(ann, "x") == ("refused", "DE") and withheld_from(ann, "x") == 0
+    expect outcome_of("x", ann) == Outcome { status: "refused", introduced: "D E" }
   })
 }
 
@@ -91,9 +71,9 @@ test "an unchanged platform's warnings follow the declared renames" {
     renames = `"renames":[{"from":"src/a.c","to":"src/b.c"}]`
     _ = maintainer().put("/changes/x", `{"author":"ann","base":"v1","commit":"x",` + renames + "}")
     skip_on("x", ["linux", "mac"])
-    expect verdict("x") == ("passed", "", 0)
+    expect outcome_of("x") == no_charges
     expect merge(maintainer(), "x").status() == 204
-    expect accepted() == ["A linux", "B linux mac", "C mac"]
+    expect accepted_list() == ["A linux", "B linux mac", "C mac"]
     for at in 0..3 {
       expect maintainer().get("/warnings").text_at("warnings.{at}.file") == "src/b.c"
     }
@@ -105,30 +85,30 @@ test "a platform is unchanged from the change's own base, and not from the head"
     land("v2", base: "v1", [("linux", "AB"), ("mac", each("B", "BCD"))])
     build("x", base: "v1", [("linux", "AB")])
     skip_on("x", ["mac"])
-    expect verdict("x") == ("behind", "", 0)
+    expect outcome_of("x") == Outcome { status: "behind", behind_by: 1 }
   })
 }
 
 test "it replaces a report and is replaced, and can't come with a list" {
   with_adopted_list(() => {
     build("x", base: "v1", [("linux", "AB"), ("mac", "BCD")])
-    expect verdict("x") == ("passed", "D", 0)
+    expect outcome_of("x") == Outcome { status: "passed", introduced: "D" }
     skip_on("x", ["mac"])
-    expect verdict("x") == ("passed", "", 0)
+    expect outcome_of("x") == no_charges
     expect maintainer().put("/changes/x/reports/mac", `{"status":"failed"}`).status() == 204
-    expect shown("x", "status") == "waiting"
+    expect field_of("x", "status") == "waiting"
 
     with_list = json.object().put("status", "unchanged").put("warnings", warnings(each("", "B")))
     expect maintainer().put("/changes/x/reports/mac", with_list.finish()).status() == 400
-    expect shown("x", "platforms.mac") == "failed"
+    expect field_of("x", "platforms.mac") == "failed"
   })
 }
 
 test "a first change needs a build" {
   with_platforms(["linux"], () => {
     build("x", base: none, [("linux", "A")])
-    expect_needs_build(skip(maintainer(), "x", "linux"))
-    expect shown("x", "platforms.linux") == "built"
+    expect_conflict(skip(maintainer(), "x", "linux"), "needs_build")
+    expect field_of("x", "platforms.linux") == "built"
   })
 }
 
@@ -136,10 +116,10 @@ test "a platform that didn't build the change's base needs a build, even if it b
   with_adopted_list(() => {
     letters.add("aix")
     build("x", base: "v1", [])
-    expect_needs_build(skip(maintainer(), "x", "aix"))
+    expect_conflict(skip(maintainer(), "x", "aix"), "needs_build")
     land("v2", base: "v1", [("aix", ""), ("linux", "AB"), ("mac", "BC")])
-    expect_needs_build(skip(maintainer(), "x", "aix"))
-    expect shown("x", "platforms.aix") == "missing"
+    expect_conflict(skip(maintainer(), "x", "aix"), "needs_build")
+    expect field_of("x", "platforms.aix") == "missing"
   })
 }
 
@@ -156,10 +136,10 @@ test "a platform that was forgotten or missed a merge needs a build, except on a
 
     letters.add("mac")
     build("x", base: "v2", [])
-    expect_needs_build(skip(maintainer(), "x", "mac"))
+    expect_conflict(skip(maintainer(), "x", "mac"), "needs_build")
     build("y", base: "v1", [("linux", "")])
     skip_on("y", ["mac"])
-    expect verdict("y") == ("behind", "", 1)
+    expect outcome_of("y") == Outcome { status: "behind", fixed: 1, behind_by: 1 }
   })
 }
 
@@ -180,7 +160,7 @@ test "a shifted warning keeps the lines that only an unchanged platform sends" {
     build("x", base: "v1", [])
     _ = report(maintainer(), "x", "linux", bare)
     skip_on("x", ["mac"])
-    expect verdict("x") == ("passed", "", 0)
+    expect outcome_of("x") == no_charges
     expect merge(maintainer(), "x").status() == 204
 
     // It takes those lines to follow a rename that isn't declared.
@@ -193,7 +173,7 @@ test "a shifted warning keeps the lines that only an unchanged platform sends" {
       }))
     }
 
-    expect verdict("y") == ("passed", "", 0)
+    expect outcome_of("y") == no_charges
   })
 }
 
@@ -203,9 +183,10 @@ test "a platform can be added while the others skip their builds" {
     letters.add("win")
     build("x", base: "v1", [("win", "BCD")])
     skip_on("x", ["linux", "mac"])
-    expect verdict("x") == ("passed", "D", 0) and withheld_from(ann, "x") == 1
+    expect outcome_of("x") == Outcome { status: "passed", introduced: "D" }
+      and outcome_of("x", ann).withheld == 1
     expect merge(maintainer(), "x").status() == 204
-    expect accepted() == ["A linux", "B linux mac win", "C mac win", "D win"]
+    expect accepted_list() == ["A linux", "B linux mac win", "C mac win", "D win"]
   })
 }
 
