@@ -1,61 +1,14 @@
 // Runs the server on warnings that all have the same message and source.
 import json
 import server/scenarios
-import ./letters { with_platforms }
+import ./notation { at_place, build, judged, project, with_platforms, without_mac }
 import ./scenes {
-  accepted_list, field_of, maintainer, merge, no_charges, open_change, Outcome, outcome_of, report,
-  skip, standing,
+  accepted_list, field_of, maintainer, merge, no_charges, Outcome, refused_for, report, standing,
+  with_adopted,
 }
 import ./warning { Reported }
 
 with scenarios
-
-// "a.c:10:9(L)" is at line 10 and column 9 of src/a.c, with L's ten lines on each side. The column
-// and the letter may be left out, and different letters share no lines.
-fn unused(place: Str) -> Reported {
-  (position, letter) = place.trim_suffix(")").cut('(')
-  parts = position.split(':').list()
-  numbers = parts[1..].map(part => part.to_int() else panic("it's a line or a column"))
-  var lines = List<Text>()
-  if letter is some(name) { lines = List.filled_by(20, at => "{name}({at});") }
-  Reported {
-    file: "src/{parts[0]}",
-    line: numbers[0],
-    column: numbers.get(1),
-    message: "unused i",
-    source: "int i;",
-    before: lines.first_items(10),
-    after: lines.last_items(10),
-  }
-}
-
-// Opens a change on the head. Each platform gives the warnings at its places, or is "unchanged".
-fn propose(id: Str, given: [(Str, Str)]) {
-  head = json.decode<Text?>(maintainer().get("/warnings").json_at("head"))
-  expect open_change(maintainer(), id, head).status() == 201
-  for (platform, places) in given {
-    reply = if places == "unchanged" {
-      skip(maintainer(), id, platform)
-    } else {
-      report(maintainer(), id, platform, places.words().map(place => unused(place)))
-    }
-
-    expect reply.status() == 204
-  }
-}
-
-fn with_adopted(given: [(Str, Str)], scene: fn()) {
-  with_platforms(given.map(each => each.0), () => {
-    propose("v1", given)
-    expect maintainer().post("/changes/v1/adopt", "").status() == 204
-    scene()
-  })
-}
-
-fn judged(id: Str, given: [(Str, Str)]) -> Outcome {
-  propose(id, given)
-  outcome_of(id)
-}
 
 fn send(status: Str, warnings: Str) -> Int {
   body = "\{\"warnings\":{warnings},\"status\":\"{status}\"}"
@@ -63,8 +16,8 @@ fn send(status: Str, warnings: Str) -> Int {
 }
 
 test "a failed report with a malformed warning replaces a finished build" {
-  with_adopted([("linux", "a.c:10(A)")], () => {
-    propose("x", [("linux", "")])
+  with_adopted(project([("linux", "a.c:10(A)")]), () => {
+    build("x", base: "v1", [("linux", "")])
     malformed = `[{"file":"src/a.c","line":10,"column":-1,"message":"unused i","source":"int i;"}]`
     expect send("failed", malformed) == 204 and send("built", malformed) == 400
     expect field_of("x", "status") == "waiting"
@@ -74,7 +27,7 @@ test "a failed report with a malformed warning replaces a finished build" {
 
 fn expect_failure_is_taken(warnings: Str) {
   with_platforms(["linux"], () => {
-    propose("x", [("linux", "")])
+    build("x", base: none, [("linux", "")])
     expect send("failed", warnings) == 204
     expect field_of("x", "platforms.linux") == "failed"
   })
@@ -95,7 +48,7 @@ test "a failed report may even hold JSON that a strict reader refuses" {
 
 test "the rest of a failed report is still checked" {
   with_platforms(["linux"], () => {
-    propose("x", [])
+    build("x", base: none, [])
     expect send("failed", each("[1,]", `[],"log":1`, `[],"status":"built"`)) == 400
   })
 }
@@ -107,20 +60,20 @@ test "a copy is the new one if no lines tell it from the warning that kept its l
     ("a.c:50", "a.c:20(N) a.c:50(X)"),
   )
 
-  with_adopted([("linux", was)], () => {
-    expect judged("x", [("linux", current)]) == Outcome { status: "refused", introduced: "a.c:20" }
+  with_adopted(project([("linux", was)]), () => {
+    expect judged("x", [("linux", current)]) == refused_for("a.c:20")
   })
 }
 
 test "indenting with a tab has no charges, however the platforms count its columns" {
   spaces: List<(Str, Str)> = [("linux", "a.c:3:9(A)"), ("mac", "a.c:3:9(A)")]
-  with_adopted(spaces, () => {
+  with_adopted(project(spaces), () => {
     on_mac = each("a.c:3:6(A)", "a.c:3(A)")
     expect judged("tab", [("linux", "a.c:3:13(A)"), ("mac", on_mac)]) == no_charges
     expect merge(maintainer(), "tab").status() == 204 and accepted_list() == ["a.c:3:13 linux mac"]
     expect judged("spaces", spaces) == no_charges
     expect judged("two", [("linux", "a.c:3:13(A) a.c:3:24(A)"), ("mac", "a.c:3:6(A) a.c:3:17(A)")])
-      == Outcome { status: "refused", introduced: "a.c:3:24" }
+      == refused_for("a.c:3:24")
   })
 }
 
@@ -139,37 +92,31 @@ test "a warning that older data has twice is fixed once, when both of its platfo
 }
 
 test "an unchanged platform's warnings excuse as many at their spot, at any columns" {
-  with_adopted([("linux", ""), ("mac", "a.c:3:6(A) a.c:3:17(A)")], () => {
+  with_adopted(project([("linux", ""), ("mac", "a.c:3:6(A) a.c:3:17(A)")]), () => {
     two = "a.c:3:13(A) a.c:3:24(A)"
     expect judged("x", [("linux", two), ("mac", "unchanged")]) == no_charges
     expect judged("y", [("linux", "{two} a.c:3:35(A)"), ("mac", "unchanged")])
-      == Outcome { status: "refused", introduced: "a.c:3:35" }
+      == refused_for("a.c:3:35")
   })
 }
 
-fn without_mac(id: Str, linux: Str) -> Outcome {
-  judged(id, [("linux", linux), ("mac", "unchanged")])
-}
-
 test "an unchanged platform's warning doesn't excuse one on its line among other code" {
-  with_adopted([("linux", ""), ("mac", "a.c:10(M)")], () => {
-    expect without_mac("x", "a.c:10(N)") == Outcome { status: "refused", introduced: "a.c:10" }
+  with_adopted(project([("linux", ""), ("mac", "a.c:10(M)")]), () => {
+    expect without_mac("x", "a.c:10(N)") == refused_for("a.c:10")
     expect without_mac("y", "a.c:10(M)") == no_charges and without_mac("z", "a.c:10") == no_charges
   })
 }
 
 test "a warning that shifts onto an unchanged platform's line doesn't also excuse a new one" {
-  with_adopted([("linux", "a.c:10(L)"), ("mac", "a.c:40(M)")], () => {
-    expect without_mac("x", "a.c:40(L) a.c:200(N)")
-      == Outcome { status: "refused", introduced: "a.c:200" }
+  with_adopted(project([("linux", "a.c:10(L)"), ("mac", "a.c:40(M)")]), () => {
+    expect without_mac("x", "a.c:40(L) a.c:200(N)") == refused_for("a.c:200")
     expect without_mac("y", "a.c:40(L)") == no_charges and merge(maintainer(), "y").status() == 204
-    expect without_mac("z", "a.c:40(L) a.c:200(N)")
-      == Outcome { status: "refused", introduced: "a.c:200" }
+    expect without_mac("z", "a.c:40(L) a.c:200(N)") == refused_for("a.c:200")
   })
 }
 
 test "a warning that shifts onto an unchanged platform's line isn't fixed, even with no lines" {
-  with_adopted([("linux", "a.c:10"), ("mac", "a.c:40")], () => {
+  with_adopted(project([("linux", "a.c:10"), ("mac", "a.c:40")]), () => {
     expect without_mac("x", "a.c:40") == no_charges
     expect merge(maintainer(), "x").status() == 204 and standing("m") == (2, 2, 0, 0)
     expect judged("y", [("linux", "a.c:40"), ("mac", "a.c:70")]) == no_charges
@@ -177,20 +124,23 @@ test "a warning that shifts onto an unchanged platform's line isn't fixed, even 
 }
 
 test "a fix counts although the platform that sends the lines skips its build" {
-  with_adopted([("linux", "a.c:10 b.c:50"), ("mac", "a.c:10(A)")], () => {
-    expect without_mac("x", "a.c:10 a.c:90(N)")
-      == Outcome { status: "refused", introduced: "a.c:90", fixed: 1 }
+  with_adopted(project([("linux", "a.c:10 b.c:50"), ("mac", "a.c:10(A)")]), () => {
+    expect without_mac("x", "a.c:10 a.c:90(N)") == refused_for("a.c:90", fixed: 1)
     expect without_mac("y", "a.c:10") == Outcome { status: "passed", fixed: 1 }
     expect merge(maintainer(), "y").status() == 204
     expect accepted_list() == ["a.c:10 linux mac"] and standing("m") == (1, 1, 0, 0)
-    expect without_mac("z", "a.c:10 c.c:7") == Outcome { status: "refused", introduced: "c.c:7" }
+    expect without_mac("z", "a.c:10 c.c:7") == refused_for("c.c:7")
   })
 }
 
 test "a fix counts although it leaves a shared warning looking more like the fixed one" {
-  with_adopted([("linux", "a.c:9(Z) a.c:10(A)"), ("mac", "a.c:10(A)")], () => {
-    propose("x", [("mac", "unchanged")])
-    left = Reported { ..unused(each("a.c:10(A)", "a.c:10(X)")), before: unused("a.c:9(Z)").before }
+  with_adopted(project([("linux", "a.c:9(Z) a.c:10(A)"), ("mac", "a.c:10(A)")]), () => {
+    build("x", base: "v1", [("mac", "unchanged")])
+    left = Reported {
+      ..at_place(each("a.c:10(A)", "a.c:10(X)")),
+      before: at_place("a.c:9(Z)").before,
+    }
+
     expect report(maintainer(), "x", "linux", [left]).status() == 204
     expect merge(maintainer(), "x").status() == 204
     expect accepted_list() == ["a.c:10 linux mac"] and standing("m") == (1, 1, 0, 0)
@@ -198,7 +148,7 @@ test "a fix counts although it leaves a shared warning looking more like the fix
 }
 
 test "a warning with its own lines isn't fixed by shifting onto a shared one's line" {
-  with_adopted([("linux", "a.c:10(L) a.c:40(M)"), ("mac", "a.c:40(M)")], () => {
+  with_adopted(project([("linux", "a.c:10(L) a.c:40(M)"), ("mac", "a.c:40(M)")]), () => {
     expect without_mac("x", "a.c:40(L)") == no_charges
   })
 }

@@ -1,10 +1,10 @@
 // Runs the server while merges make new bases, and other changes fall behind.
 import tasks
-import server/scenarios { TestClient, kill, start }
-import ./letters { add, adopt, build, forget, land, retire, warnings, with_platforms }
+import server/scenarios { kill, start }
+import ./notation { build, land, project, warnings, with_platforms }
 import ./scenes {
-  expect_conflict, field_of, grant_waiver, issue_token, maintainer, merge, no_charges, open_change,
-  Outcome, outcome_of, report, standing,
+  add, adopt, expect_conflict, field_of, forget, grant_waiver, issue_token, maintainer, merge,
+  no_charges, open_change, Outcome, outcome_of, report, retire, standing, with_adopted,
 }
 import ./warning { Reported }
 
@@ -16,7 +16,7 @@ test "the adoption makes the first base, which lists its platforms and changes i
   with_platforms(["linux", "Mac"], () => {
     build("rival", base: none, [])
     expect issue_token("ci", "builder").get("/bases").body == `{"bases":[]}`
-    adopt([("linux", "A"), ("Mac", "A")])
+    adopt(project([("linux", "A"), ("Mac", "A")]))
     for id in ["p9", "p10", "Z", "p"] { build(id, base: "v1", []) }
     expect bases() == `[{"commit":"v1","platforms":["Mac","linux"],"open":["Z","p","p10","p9"]}]`
     expect field_of("rival", "status") == "stale"
@@ -24,8 +24,7 @@ test "the adoption makes the first base, which lists its platforms and changes i
 }
 
 test "an earlier base has the platforms that it last had as the head" {
-  with_platforms(["linux", "vax", "vms"], () => {
-    adopt([("linux", "A"), ("vax", "A"), ("vms", "A")])
+  with_adopted(project([("linux", "A"), ("vax", "A"), ("vms", "A")]), () => {
     retire("vms")
     expect forget("vms").status() == 200
     land("v2", base: "v1", [("linux", "A"), ("vax", "A")])
@@ -38,8 +37,7 @@ test "an earlier base has the platforms that it last had as the head" {
 }
 
 test "the latest 20 bases are kept, newest first, and survive a crash" {
-  with_platforms(["linux"], () => {
-    adopt([("linux", "A")])
+  with_adopted(project([("linux", "A")]), () => {
     for number in 2..=22 {
       land("v{number}", base: "v{number - 1}", [("linux", "A")])
       expect maintainer().get("/bases").int_at("bases.size") == min(number, 20)
@@ -55,9 +53,8 @@ test "the latest 20 bases are kept, newest first, and survive a crash" {
 }
 
 test "a change on an earlier base still inherits from a platform that the head has forgotten" {
-  with_platforms(["gcc12"], () => {
+  with_adopted(project([("gcc12", "A")]), () => {
     ann = issue_token("ann", "contributor")
-    adopt([("gcc12", "A")])
     add("gcc14")
     retire("gcc12")
     land("v2", base: "v1", [("gcc14", each("A", ""))])
@@ -72,8 +69,7 @@ test "a change on an earlier base still inherits from a platform that the head h
 }
 
 test "a change that isn't on the head is never merged, whatever its reports" {
-  with_platforms(["linux"], () => {
-    adopt([("linux", "AB")])
+  with_adopted(project([("linux", "AB")]), () => {
     land("v2", base: "v1", [("linux", "B")])
     given: List<(Str, Str)> = each([], [("linux", "B")], [("linux", "BC")])
     build("x", base: "v1", given)
@@ -88,7 +84,7 @@ test "only an open change with a base has `behind_by`" {
   with_platforms(["linux"], () => {
     build("rival", base: none, [("linux", "A")])
     expect not maintainer().get("/changes/rival").contains("behind_by")
-    adopt([("linux", "A")])
+    adopt(project([("linux", "A")]))
     expect_conflict(open_change(maintainer(), "late", base: none), "wrong_base")
     land("v2", base: "v1", [("linux", "A")])
     build("x", base: "v1", [])
@@ -101,8 +97,7 @@ test "only an open change with a base has `behind_by`" {
 }
 
 test "changes on earlier bases count toward the 1,000" {
-  with_platforms(["linux"], () => {
-    adopt([("linux", "A")])
+  with_adopted(project([("linux", "A")]), () => {
     land("v2", base: "v1", [("linux", "A")])
     for i in 0..1000 {
       build("p{i}", base: if i < 99 { "v1" } else { "v2" }, [])
@@ -114,17 +109,9 @@ test "changes on earlier bases count toward the 1,000" {
   })
 }
 
-// m has one spare place, and each platform gives these letters on v1. The scene is given ann.
-fn with_adopted(platforms: [Str], letters: Str, scene: fn(TestClient)) {
-  with_platforms(platforms, () => {
-    _ = maintainer().put("/modules/m", `{"paths":["src"],"spare":1}`)
-    adopt(platforms.map(platform => (platform, letters)))
-    scene(issue_token("ann", "contributor"))
-  })
-}
-
 test "a change isn't blamed for what others have since fixed, or credited for what they added" {
-  with_adopted(["linux"], "ABC", ann => {
+  with_adopted(project([("linux", "ABC")], spare: 1), () => {
+    ann = issue_token("ann", "contributor")
     build("x", base: "v1", [("linux", "ABCD")])
     expect outcome_of("x", ann) == Outcome { status: "passed", introduced: "D" }
     land("v2", base: "v1", [("linux", "BC")])
@@ -151,7 +138,8 @@ test "a change isn't blamed for what others have since fixed, or credited for wh
 }
 
 test "a change that's behind keeps its reports, and takes a slow platform's" {
-  with_adopted(["linux", "mac"], "A", ann => {
+  with_adopted(project([("linux", "A"), ("mac", "A")], spare: 1), () => {
+    ann = issue_token("ann", "contributor")
     build("x", base: "v1", [("linux", "AB")])
     _ = maintainer().put("/changes/x/reports/mac", `{"status":"failed"}`)
     land("v2", base: "v1", [("linux", ""), ("mac", "")])
@@ -164,7 +152,8 @@ test "a change that's behind keeps its reports, and takes a slow platform's" {
 }
 
 test "a platform is newly added for a change if it didn't build that change's base" {
-  with_adopted(["linux"], "A", ann => {
+  with_adopted(project([("linux", "A")], spare: 1), () => {
+    ann = issue_token("ann", "contributor")
     build("x", base: "v1", [("linux", "AB")])
     add("mac")
     _ = grant_waiver("m", 2, lasting: 1h)
@@ -178,7 +167,8 @@ test "a platform is newly added for a change if it didn't build that change's ba
 }
 
 test "a change goes stale when its base is no longer kept" {
-  with_adopted(["linux"], "A", ann => {
+  with_adopted(project([("linux", "A")], spare: 1), () => {
+    ann = issue_token("ann", "contributor")
     build("x", base: "v1", [("linux", "AB")])
     for number in 2..=20 { land("v{number}", base: "v{number - 1}", [("linux", "A")]) }
     expect outcome_of("x", ann) == Outcome { status: "behind", introduced: "B", behind_by: 19 }
@@ -194,7 +184,8 @@ test "a change goes stale when its base is no longer kept" {
 }
 
 test "of bases with one name, a new change takes the latest, and an open one keeps its own" {
-  with_adopted(["linux"], "AB", ann => {
+  with_adopted(project([("linux", "AB")], spare: 1), () => {
+    ann = issue_token("ann", "contributor")
     build("x", base: "v1", [("linux", "AB")])
     build("fix", base: "v1", [("linux", "B")])
     expect maintainer().post("/changes/fix/merge", `{"commit":"v1"}`).status() == 204
@@ -212,7 +203,7 @@ test "of bases with one name, a new change takes the latest, and an open one kee
 }
 
 test "at most 100 changes may be open on earlier bases" {
-  with_adopted(["linux"], "A", _ => {
+  with_adopted(project([("linux", "A")], spare: 1), () => {
     for i in reverse 0..101 { build("p{i.zero_pad(3)}", base: "v1", []) }
     land("v2", base: "v1", [("linux", "A")])
     for i in 0..101 {
@@ -235,7 +226,8 @@ test "at most 100 changes may be open on earlier bases" {
 }
 
 test "when two changes race to merge one fix, it lowers the allowance once" {
-  with_adopted(["linux"], "AB", ann => {
+  with_adopted(project([("linux", "AB")], spare: 1), () => {
+    ann = issue_token("ann", "contributor")
     for id in ["c0", "c1"] { build(id, base: "v1", [("linux", "B")]) }
     statuses = simulate(only: [], () => tasks.map_index(3, i => {
       if i < 2 { return merge(maintainer(), "c{i}").status() }
@@ -252,7 +244,8 @@ test "when two changes race to merge one fix, it lowers the allowance once" {
 }
 
 test "whatever fails during a merge, another change introduces the same warnings" {
-  with_adopted(["linux"], "AB", ann => {
+  with_adopted(project([("linux", "AB")], spare: 1), () => {
+    ann = issue_token("ann", "contributor")
     build("x", base: "v1", [("linux", "ABC")])
     build("v2", base: "v1", [("linux", "B")])
     _ = simulate(() => merge(maintainer(), "v2"))
@@ -263,7 +256,8 @@ test "whatever fails during a merge, another change introduces the same warnings
 }
 
 test "a change that's behind follows its own renames, and is charged by the present paths" {
-  with_adopted(["linux"], "A", ann => {
+  with_adopted(project([("linux", "A")], spare: 1), () => {
+    ann = issue_token("ann", "contributor")
     for (id, file) in [("x", "src/x.c"), ("v2", "src/v2.c")] {
       renames = "[\{\"from\":\"src/a.c\",\"to\":\"{file}\"}]"
       _ = maintainer()

@@ -1,20 +1,9 @@
 import random
 import ./budget { Budget }
 import ./modules { Module }
+import ./samples { warning_about }
 import ./survey { Report }
 import ./warning { Reported }
-
-fn unused(variable: Str, file: Str, line: Size, context: Str = "same") -> Warning {
-  Warning {
-    file,
-    line,
-    column: none,
-    message: "unused '{variable}'",
-    source: "int {variable};",
-    above: context,
-    below: context,
-  }
-}
 
 fn in_blas(warning: Warning, platforms: [Name] = ["linux"]) -> Entry {
   Entry { warning, platforms, charged_to: "blas" }
@@ -43,8 +32,8 @@ fn compare_with(
 }
 
 test "warnings are sorted into kept, fixed and introduced" {
-  (stays, goes) = (unused("i", "blas/dot.c", 5), unused("j", "blas/dot.c", 6))
-  (shifted, added) = (unused("i", "blas/dot.c", 50), unused("k", "lu/solve.c", 1))
+  (stays, goes) = (warning_about("i", "blas/dot.c", 5), warning_about("j", "blas/dot.c", 6))
+  (shifted, added) = (warning_about("i", "blas/dot.c", 50), warning_about("k", "lu/solve.c", 1))
   expect compare_with([in_blas(stays), in_blas(goes)], [shifted, added]) == Comparison {
     kept: [in_blas(shifted)],
     fixed: [in_blas(goes)],
@@ -53,21 +42,27 @@ test "warnings are sorted into kept, fixed and introduced" {
 }
 
 test "a warning that moves to another module stays charged to its first" {
-  moved = unused("i", "lu/dot.c", 70)
-  expect compare_with([in_blas(unused("i", "blas/dot.c", 5))], [moved])
+  moved = warning_about("i", "lu/dot.c", 70)
+  expect compare_with([in_blas(warning_about("i", "blas/dot.c", 5))], [moved])
     == Comparison { kept: [in_blas(moved)], fixed: [], introduced: [] }
 }
 
 test "a declared rename is followed even if the lines around a warning were edited" {
-  accepted = [in_blas(unused("i", "blas/a.c", 5)), in_blas(unused("j", "blas/b.c", 5))]
-  swapped = [unused("i", "blas/b.c", 5, "edited"), unused("j", "blas/a.c", 5, "edited")]
+  accepted = [
+    in_blas(warning_about("i", "blas/a.c", 5)),
+    in_blas(warning_about("j", "blas/b.c", 5)),
+  ]
+  swapped = [
+    warning_about("i", "blas/b.c", 5, "edited"),
+    warning_about("j", "blas/a.c", 5, "edited"),
+  ]
   renames: List<(Text, Text)> = [("blas/a.c", "blas/b.c"), ("blas/b.c", "blas/a.c")]
   expect compare_with(accepted, swapped, renames).introduced == []
   expect compare_with(accepted, swapped).introduced.size == 2
 }
 
 test "a warning on a platform that no longer reports isn't fixed" {
-  was = unused("i", "blas/dot.c", 5)
+  was = warning_about("i", "blas/dot.c", 5)
   accepted = [in_blas(was, ["linux", "vax"])]
   expect compare_with(accepted, [was]).kept == accepted
   expect compare_with(accepted, [])
@@ -75,7 +70,7 @@ test "a warning on a platform that no longer reports isn't fixed" {
 }
 
 test "a warning that an unchanged platform shares isn't new when it moves, or fixed when it goes" {
-  (was, shifted) = (unused("i", "blas/dot.c", 5), unused("i", "blas/dot.c", 9))
+  (was, shifted) = (warning_about("i", "blas/dot.c", 5), warning_about("i", "blas/dot.c", 9))
   accepted = [in_blas(was, ["aix", "linux", "hpux"])]
   expect compare_with(accepted, [shifted], unchanged: ["aix"])
     == Comparison { kept: [in_blas(shifted, ["aix", "linux", "hpux"])], fixed: [], introduced: [] }
@@ -86,9 +81,9 @@ test "a warning that an unchanged platform shares isn't new when it moves, or fi
 }
 
 test "a warning that only an unchanged platform gave excuses the same one, but not a copy" {
-  accepted = [in_blas(unused("i", "blas/a.c", 5), ["mac"])]
+  accepted = [in_blas(warning_about("i", "blas/a.c", 5), ["mac"])]
   renames: List<(Text, Text)> = [("blas/a.c", "blas/b.c")]
-  (same, copied) = (unused("i", "blas/b.c", 5), unused("i", "blas/b.c", 9))
+  (same, copied) = (warning_about("i", "blas/b.c", 5), warning_about("i", "blas/b.c", 9))
   expect compare_with(accepted, [same], renames, unchanged: ["mac"])
     == Comparison { kept: [in_blas(same, ["linux", "mac"])], fixed: [], introduced: [] }
   expect compare_with(accepted, [copied], renames, unchanged: ["mac"])
@@ -96,22 +91,23 @@ test "a warning that only an unchanged platform gave excuses the same one, but n
 }
 
 test "a warning isn't fixed by shifting onto the line of an unchanged platform's copy" {
-  on_mac = in_blas(unused("i", "blas/a.c", 9, "#else"), ["mac"])
-  shifted = unused("i", "blas/a.c", 9, "#if")
-  accepted = [in_blas(unused("i", "blas/a.c", each(5, 9), "#if")), on_mac]
+  on_mac = in_blas(warning_about("i", "blas/a.c", 9, "#else"), ["mac"])
+  shifted = warning_about("i", "blas/a.c", 9, "#if")
+  accepted = [in_blas(warning_about("i", "blas/a.c", each(5, 9), "#if")), on_mac]
   expect compare_with(accepted, [shifted], unchanged: ["mac"])
     == Comparison { kept: [in_blas(shifted), on_mac], fixed: [], introduced: [] }
 }
 
 test "an unchanged platform keeps both of two warnings that a rename puts at one spot" {
-  accepted = ["blas/a.c", "blas/b.c"].map(file => in_blas(unused("i", file, 5), ["mac"]))
+  accepted = ["blas/a.c", "blas/b.c"].map(file => in_blas(warning_about("i", file, 5), ["mac"]))
   expect compare_with(accepted, [], [("blas/a.c", "blas/b.c")], unchanged: ["mac"])
     == Comparison { kept: [accepted[1], accepted[1]], fixed: [], introduced: [] }
 }
 
 test "an unchanged platform's lines tell a warning from its copy, if no other sends any" {
-  accepted = [in_blas(unused("i", "blas/a.c", 5), ["linux", "mac"])]
-  (same, copied) = (unused("i", "blas/a.c", 5, ""), unused("i", "blas/a.c", each(1, 9), ""))
+  accepted = [in_blas(warning_about("i", "blas/a.c", 5), ["linux", "mac"])]
+  (same, copied) =
+    (warning_about("i", "blas/a.c", 5, ""), warning_about("i", "blas/a.c", each(1, 9), ""))
   expect compare_with(accepted, [same, copied], unchanged: ["mac"])
     == Comparison { kept: accepted, fixed: [], introduced: [in_blas(copied)] }
 }
@@ -119,11 +115,11 @@ test "an unchanged platform's lines tell a warning from its copy, if no other se
 test "tens of thousands of warnings at an unchanged platform's spot are compared in time" {
   set_time_limit(60s)
   accepted = List.filled_by(30_000, column => {
-    in_blas(Warning { ..unused("i", "blas/a.c", 5, "{column}"), column }, ["mac"])
+    in_blas(Warning { ..warning_about("i", "blas/a.c", 5, "{column}"), column }, ["mac"])
   })
 
   current = List.filled_by(30_000, column => {
-    Warning { ..unused("i", "blas/a.c", 5, "{50_000 - column}"), column }
+    Warning { ..warning_about("i", "blas/a.c", 5, "{50_000 - column}"), column }
   })
 
   expect compare_with(accepted, current, unchanged: ["mac"]).introduced.size == 20_001

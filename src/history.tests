@@ -3,8 +3,9 @@
 import json
 import random
 import server/scenarios { TestClient, kill, start, wait }
-import ./main
-import ./scenes { grant_waiver, maintainer, merge, open_change, report, skip, standing, unused }
+import ./library { set_up_library, unused }
+import ./samples { pick }
+import ./scenes { grant_waiver, maintainer, merge, open_change, report, skip, standing }
 
 with scenarios
 
@@ -168,8 +169,6 @@ fn Model.fix_those_without_platforms(edit self) {
     _ = @accepted.remove(at)
   }
 }
-
-fn pick(edit rng: random.Rng, names: [Text]) -> Text { names[rng.below(names.size)] }
 
 // Most accepted warnings stay, in any folder and on any platforms, and a few others are added.
 fn draw_flaws(edit rng: random.Rng, model: Model, base: Size, id: Str) -> List<Flaw> {
@@ -357,8 +356,8 @@ table Step        | usual: Size | unsettled: Size {
 
 fn run_history(seed: u64, weight: fn(Step) -> Size, may_skip: Bool = false) {
   steps = Step.all.flat_map(step => List.filled(weight(step), step))
-  scenarios.run(main.main, settings: scenes.settings, () => {
-    (ci, ann) = (scenes.set_up(), scenes.issue_token("ann", "contributor"))
+  scenes.with_server(() => {
+    (ci, ann) = (set_up_library(), scenes.issue_token("ann", "contributor"))
     var rng = random.new(seed), model = Model {}
     model.accounts["blas"].lasting = 1
     for number in 0..50 {

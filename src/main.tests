@@ -4,15 +4,14 @@ import server/access_test { Customer }
 import server/request_search
 import server/scenarios { Reply, TestClient, anonymous, kill, start, wait }
 import server/two_worlds
+import ./library { adopt_library, library, old_warnings, set_up_library, unused }
 import ./scenes {
-  merge, old_warnings, propose, set_up_and_adopt, grant_waiver, issue_token, maintainer,
-  open_change, report, set_up, standing, unused,
+  grant_waiver, issue_token, maintainer, merge, open_change, propose, report, standing,
+  with_adopted, with_server,
 }
 import ./warning { Reported }
 
 with scenarios
-
-fn with_server(scene: fn()) { scenarios.run(main, settings: scenes.settings, scene) }
 
 test "an issued token signs in until it's revoked, and never as a maintainer" {
   with_server(() => {
@@ -49,7 +48,7 @@ test "there are at most 16 platforms" {
 
 test "there may be 1,000 modules besides `other`, and any can be edited at that limit" {
   with_server(() => {
-    ci = set_up()
+    ci = set_up_library()
     if each(true, false) { expect define_module("other") == 200 }
     for i in 2..1000 { expect define_module("m{i}") == 200 }
     for is_adopted in [false, true] {
@@ -98,7 +97,7 @@ test "a waiver raises an allowance until it expires or is removed" {
 
 test "a change's id stands for one commit on one base, for good" {
   with_server(() => {
-    ci = set_up()
+    ci = set_up_library()
     expect open_change(ci, "v1", base: none).status() == 201
     expect open_change(ci, "v1", base: none).status() == 204
     expect open_change(ci, "v1", base: none, author: "bo").text_at("error") == "id_taken"
@@ -114,7 +113,7 @@ test "a change's id stands for one commit on one base, for good" {
 
 test "a report needs a known change and platform, and a finished build needs its list" {
   with_server(() => {
-    ci = set_up()
+    ci = set_up_library()
     _ = open_change(ci, "v1", base: none)
     expect report(ci, "v1", "linux", [unused("i", "blas/dot.c", 5)]).status() == 204
     expect report(ci, "v1", "vax", []).status() == 404
@@ -127,7 +126,7 @@ test "a report needs a known change and platform, and a finished build needs its
 
 test "adopting a complete build accepts its warnings, on top of each module's spare places" {
   with_server(() => {
-    ci = set_up()
+    ci = set_up_library()
     _ = open_change(ci, "v1", base: none)
     _ = report(ci, "v1", "linux", old_warnings())
     expect maintainer().post("/changes/v1/adopt", "").text_at("error") == "incomplete"
@@ -146,7 +145,7 @@ test "adopting a complete build accepts its warnings, on top of each module's sp
 
 test "neither a second adoption nor a module's definition can raise an allowance" {
   with_server(() => {
-    ci = set_up_and_adopt()
+    ci = adopt_library()
     propose(ci, "v2", base: "v1", old_warnings() + [unused("n", "lu/solve.c", 1)])
     expect maintainer().post("/changes/v2/adopt", "").text_at("error") == "already_adopted"
     expect maintainer().put("/modules/lu", `{"paths":["lu"],"spare":9}`).status() == 409
@@ -158,7 +157,7 @@ test "neither a second adoption nor a module's definition can raise an allowance
 
 test "a contributor sees only the warnings that they introduced" {
   with_server(() => {
-    ci = set_up_and_adopt()
+    ci = adopt_library()
     (ann, bo) = (issue_token("ann", "contributor"), issue_token("bo", "contributor"))
     moved = [unused("i", "blas/level1/dot.c", 80), unused("k", "lu/solve.c", 70)]
     propose(ci, "v2", base: "v1", moved + [unused("n", "blas/axpy.c", 3)])
@@ -179,7 +178,7 @@ test "a contributor sees only the warnings that they introduced" {
 
 test "a contributor can't tell that someone else has a change" {
   two_worlds.run(with_server, worlds => {
-    ci = set_up_and_adopt()
+    ci = adopt_library()
     (ann, bo) = (issue_token("ann", "contributor"), issue_token("bo", "contributor"))
     _ = open_change(ci, "own", base: "v1", author: "bo")
     for platform in ["linux", "mac"] { _ = report(ci, "own", platform, old_warnings()) }
@@ -197,7 +196,7 @@ test "a contributor can't tell that someone else has a change" {
 
 test "a contributor can't tell what the accepted warnings say, even one that they fixed" {
   two_worlds.run(with_server, worlds => {
-    (ci, ann) = (set_up(), issue_token("ann", "contributor"))
+    (ci, ann) = (set_up_library(), issue_token("ann", "contributor"))
     _ = worlds.secretly_either(
       owner: ci,
       outsiders: [ann],
@@ -214,7 +213,7 @@ test "a contributor can't tell what the accepted warnings say, even one that the
 
 test "a contributor can't tell what a withheld warning says, even after the merge" {
   two_worlds.run(with_server, worlds => {
-    (ci, ann) = (set_up_and_adopt(), issue_token("ann", "contributor"))
+    (ci, ann) = (adopt_library(), issue_token("ann", "contributor"))
     _ = maintainer().put("/platforms/aix", "")
     propose(ci, "v2", base: "v1", old_warnings())
     _ = worlds.secretly_either(
@@ -239,7 +238,7 @@ fn adopt_with(ci: TestClient, extra: Reported) -> Reply {
 
 test "a change is refused if any module lacks room, whatever else it fixes" {
   with_server(() => {
-    ci = set_up_and_adopt()
+    ci = adopt_library()
     propose(ci, "v2", base: "v1", [unused("n", each("lu/solve.c", "unlisted.c"), 3)])
     expect ci.get("/changes/v2").text_at("status") == "refused"
   })
@@ -247,7 +246,7 @@ test "a change is refused if any module lacks room, whatever else it fixes" {
 
 test "a change has no verdict while a platform is missing or has failed" {
   with_server(() => {
-    ci = set_up_and_adopt()
+    ci = adopt_library()
     _ = open_change(ci, "v2", base: "v1")
     _ = report(ci, "v2", "linux", [])
     waiting = ci.get("/changes/v2")
@@ -265,7 +264,7 @@ test "a change has no verdict while a platform is missing or has failed" {
 
 test "merged fixes lower the allowance, and a fixed warning that comes back is new" {
   with_server(() => {
-    ci = set_up_and_adopt()
+    ci = adopt_library()
     propose(ci, "v2", base: "v1", [unused("i", "lu/dot.c", 1)])
     expect standing("blas") == (2, 3, 1, 0)
     expect merge(ci, "v2").status() == 204
@@ -283,7 +282,7 @@ test "merged fixes lower the allowance, and a fixed warning that comes back is n
 
 test "a change can't be merged until every platform has built it, nor in place of an adoption" {
   with_server(() => {
-    ci = set_up()
+    ci = set_up_library()
     propose(ci, "v1", base: none, old_warnings())
     expect ci.get("/changes/v1").text_at("status") == "ready"
     expect merge(ci, "v1").text_at("error") == "not_adopted"
@@ -300,7 +299,7 @@ test "a change can't be merged until every platform has built it, nor in place o
 
 test "an expired waiver lets nothing in, and its warnings aren't blamed on later changes" {
   with_server(() => {
-    ci = set_up_and_adopt()
+    ci = adopt_library()
     waived = old_warnings() + [unused("n", "lu/solve.c", 1)]
     propose(ci, "v2", base: "v1", waived)
     _ = grant_waiver("lu", 2, lasting: 1h)
@@ -324,7 +323,7 @@ test "an expired waiver lets nothing in, and its warnings aren't blamed on later
 
 test "a fix still lowers the allowance after a waiver that nobody used has expired" {
   with_server(() => {
-    ci = set_up_and_adopt()
+    ci = adopt_library()
     waived = old_warnings() + [unused("n", "lu/solve.c", 1)]
     _ = grant_waiver("lu", 1, lasting: 72h)
     propose(ci, "v2", base: "v1", waived)
@@ -342,7 +341,7 @@ test "a fix still lowers the allowance after a waiver that nobody used has expir
 
 test "when two changes race for the last place, one is merged and the other has no room" {
   with_server(() => {
-    ci = set_up_and_adopt()
+    ci = adopt_library()
     for i in 0..2 {
       propose(ci, "c{i}", base: "v1", old_warnings() + [unused("n{i}", "blas/a.c", 1)])
     }
@@ -357,7 +356,7 @@ test "when two changes race for the last place, one is merged and the other has 
 
 test "whatever fails, a merge is kept once it's acknowledged, and a retry doesn't count it twice" {
   with_server(() => {
-    ci = set_up_and_adopt()
+    ci = adopt_library()
     propose(ci, "v2", base: "v1", [unused("i", "blas/dot.c", 5), unused("n", "blas/a.c", 1)])
     retrying = ci.with_header("idempotency-key", "merge-v2")
     first = simulate(() => merge(retrying, "v2"))
@@ -370,7 +369,7 @@ test "whatever fails, a merge is kept once it's acknowledged, and a retry doesn'
 
 test "a retired platform's warnings aren't counted as fixed, and aren't new when it returns" {
   with_server(() => {
-    ci = set_up_and_adopt()
+    ci = adopt_library()
     _ = open_change(ci, "v2", base: "v1")
     _ = report(ci, "v2", "linux", [])
     expect maintainer().delete("/platforms/mac").status() == 204
@@ -386,7 +385,7 @@ test "a retired platform's warnings aren't counted as fixed, and aren't new when
 
 test "a platform that returns has to report again on the changes that are open" {
   with_server(() => {
-    ci = set_up_and_adopt()
+    ci = adopt_library()
     propose(ci, "v2", base: "v1", [])
     _ = maintainer().delete("/platforms/mac")
     _ = maintainer().put("/platforms/mac", "")
@@ -397,7 +396,7 @@ test "a platform that returns has to report again on the changes that are open" 
 
 test "each route refuses the roles that may not use it" {
   with_server(() => {
-    ci = set_up_and_adopt()
+    ci = adopt_library()
     ann = issue_token("ann", "contributor")
     for_maintainers = [
       "GET /tokens",
@@ -472,13 +471,6 @@ fn set_up_contributor(name: Str) -> Customer {
   customer(contributor, ci)
 }
 
-fn with_adopted_list(scene: fn()) {
-  with_server(() => {
-    _ = set_up_and_adopt()
-    scene()
-  })
-}
-
 // Stops short of the adoption, so that spare places can still be set, and two changes are ready.
 fn set_up_before_adoption(name: Str) -> Customer {
   (contributor, ci) = (issue_token(name, "contributor"), issue_token("ci-{name}", "builder"))
@@ -498,7 +490,7 @@ fn set_up_before_adoption(name: Str) -> Customer {
 // This one can't get `spare` to work, since it starts after the adoption. The next one does.
 test "each route keeps contributors apart" {
   set_time_limit(5m)
-  access_test.run(with_adopted_list, set_up_contributor)
+  access_test.run(scene => with_adopted(library(), scene), set_up_contributor)
 }
 
 // Both customers share a server, so neither set-up may adopt its list.
@@ -514,7 +506,7 @@ test "each route keeps contributors apart before the adoption" {
 // These send thousands of generated requests, and fail if one breaks a rule, panics or gets a 500.
 // A route in `except` is still tried, but it's the other search that gets it to save.
 test "no sequence of requests breaks a rule" (seed: request_search.Seed) {
-  request_search.run(with_adopted_list, seed, set_up_contributor, except: [
+  request_search.run(scene => with_adopted(library(), scene), seed, set_up_contributor, except: [
     "POST /changes/:id/adopt",
   ])
 }

@@ -1,10 +1,10 @@
 // Runs the server while platforms differ, arrive and leave.
 import tasks
 import server/scenarios { TestClient, kill, start }
-import ./letters { add, adopt, build, forget, land, retire, warnings, with_platforms }
+import ./notation { build, land, project, warnings }
 import ./scenes {
-  expect_conflict, grant_waiver, issue_token, maintainer, merge, no_charges, Outcome, outcome_of,
-  report, standing,
+  add, expect_conflict, forget, grant_waiver, issue_token, maintainer, merge, no_charges, Outcome,
+  outcome_of, refused_for, report, retire, standing, with_adopted,
 }
 import ./warning { Reported }
 
@@ -12,8 +12,7 @@ with scenarios
 
 // gcc14 has inherited A, B and C from gcc12, and then A and B were fixed in v3.
 fn with_replaced_compiler(scene: fn()) {
-  with_platforms(["gcc12"], () => {
-    adopt([("gcc12", "ABC")])
+  with_adopted(project([("gcc12", "ABC")]), () => {
     add("gcc14")
     retire("gcc12")
     land("v2", base: "v1", [("gcc14", "ABC")])
@@ -48,8 +47,7 @@ fn expect_not_forgotten(platform: Str, reason: Str) {
 }
 
 test "a platform isn't forgotten until it's retired and its successor has inherited" {
-  with_platforms(["gcc12"], () => {
-    adopt([("gcc12", "ABC")])
+  with_adopted(project([("gcc12", "ABC")]), () => {
     expect_not_forgotten("gcc12", "still_listed")
     retire("gcc12")
     expect_not_forgotten("gcc12", "not_inherited")
@@ -62,8 +60,7 @@ test "a platform isn't forgotten until it's retired and its successor has inheri
 }
 
 test "a forgotten warning clears an overdue one before it lowers the allowance" {
-  with_platforms(["linux", "vax"], () => {
-    adopt([("linux", "A"), ("vax", "A")])
+  with_adopted(project([("linux", "A"), ("vax", "A")]), () => {
     waiver = grant_waiver("m", 1, lasting: 1h).text_at("id")
     land("v2", base: "v1", [("linux", "A"), ("vax", "AB")])
     _ = maintainer().delete("/modules/m/waivers/{waiver}")
@@ -75,8 +72,7 @@ test "a forgotten warning clears an overdue one before it lowers the allowance" 
 }
 
 test "a forgotten platform that's listed again is newly added, though it built the head" {
-  with_platforms(["linux", "vax"], () => {
-    adopt([("linux", "A"), ("vax", each("", "AB"))])
+  with_adopted(project([("linux", "A"), ("vax", each("", "AB"))]), () => {
     retire("vax")
     expect forget("vax").status() == 200
     add("vax")
@@ -109,7 +105,7 @@ test "a fixed warning doesn't come back free while a platform is newly added" {
   with_replaced_compiler(() => {
     add("mac")
     build("v4", base: "v3", [("gcc14", "AC"), ("mac", "")])
-    expect outcome_of("v4") == Outcome { status: "refused", introduced: "A" }
+    expect outcome_of("v4") == refused_for("A")
     expect merge(maintainer(), "v4").text_at("error") == "over_allowance"
 
     build("v5", base: "v3", [("gcc14", "AC"), ("mac", "A")])
@@ -118,9 +114,8 @@ test "a fixed warning doesn't come back free while a platform is newly added" {
 }
 
 test "what only a newly added platform gives is charged, but never shown to the contributor" {
-  with_platforms(["linux"], () => {
+  with_adopted(project([("linux", "A")]), () => {
     (ann, ci) = (issue_token("ann", "contributor"), issue_token("ci", "builder"))
-    adopt([("linux", "A")])
     add("mac")
     build("v2", base: "v1", [("linux", "AB"), ("mac", "ABC")])
     expect ann.get("/changes/v2").json_at("charges")
@@ -132,7 +127,7 @@ test "what only a newly added platform gives is charged, but never shown to the 
     expect_c_withheld(ann, ci, "merged")
 
     build("v3", base: "v2", [("linux", "AB"), ("mac", "ABCD")])
-    expect outcome_of("v3", ann) == Outcome { status: "refused", introduced: "D" }
+    expect outcome_of("v3", ann) == refused_for("D")
 
     gone = each("linux", "mac")
     retire(gone)
@@ -151,8 +146,7 @@ fn expect_c_withheld(author: TestClient, builder: TestClient, status: Text) {
 }
 
 test "a reply has `withheld` only where it has `introduced`" {
-  with_platforms(["linux"], () => {
-    adopt([("linux", "A")])
+  with_adopted(project([("linux", "A")]), () => {
     build("v2", base: "v1", [])
     expect not maintainer().get("/changes/{each("v1", "v2")}").contains("withheld")
   })
@@ -160,8 +154,7 @@ test "a reply has `withheld` only where it has `introduced`" {
 
 test "an undeclared rename is followed if either platform sends the lines, whatever its name" {
   other = each("aix", "win")
-  with_platforms([other, "linux"], () => {
-    adopt([(other, "A"), ("linux", "A")])
+  with_adopted(project([(other, "A"), ("linux", "A")]), () => {
     build("v2", base: "v1", [])
     (with_lines, without) = each(("linux", other), (other, "linux"))
     moved = Reported { ..warnings("A")[0], file: "src/b.c" }

@@ -3,11 +3,46 @@ import json
 import server/scenarios { Reply, TestClient, as_user }
 import ./main
 import ./views { WarningView }
-import ./warning { FilePath, Reported }
+import ./warning { Reported }
 
 const maintainer_token = "a-long-token-for-the-tests"
 
-pub const settings: List<Text> = ["MAINTAINER_TOKENS=mia:{maintainer_token}"]
+const settings: List<Text> = ["MAINTAINER_TOKENS=mia:{maintainer_token}"]
+
+pub fn with_server(scene: fn()) { scenarios.run(main.main, settings: settings, scene) }
+
+// A module with one path.
+pub data Folder { name: Text, path: Text, spare: Size = 0 }
+
+// A codebase, and the warnings that each of its platforms gives at first.
+pub data Project { modules: List<Folder>, reports: List<(Text, List<Reported>)> }
+
+// Lists the project's platforms and defines its modules.
+pub fn set_up(project: Project) {
+  for (platform, _) in project.reports { add(platform) }
+  for each in project.modules {
+    body = json.object().put("paths", List.filled(1, each.path)).put("spare", each.spare)
+    expect maintainer().put("/modules/{each.name}", body.finish()).status() == 200
+  }
+}
+
+// Adopts the project's warnings as the commit v1.
+pub fn adopt(project: Project) {
+  expect open_change(maintainer(), "v1", base: none).status() == 201
+  for (platform, warnings) in project.reports {
+    expect report(maintainer(), "v1", platform, warnings).status() == 204
+  }
+
+  expect maintainer().post("/changes/v1/adopt", "").status() == 204
+}
+
+pub fn with_adopted(project: Project, scene: fn()) {
+  with_server(() => {
+    set_up(project)
+    adopt(project)
+    scene()
+  })
+}
 
 // Starts the server on a data folder that an older release wrote.
 pub fn run_on(folder: [(Str, [u8])], scene: fn()) {
@@ -49,30 +84,20 @@ pub fn standing(name: Str) -> (Int, Int, Int, Int) {
   )
 }
 
-// Sets up the platforms linux and mac, the module blas with one spare place and lu with none.
-// Returns a build machine.
-pub fn set_up() -> TestClient {
-  for platform in ["linux", "mac"] { _ = maintainer().put("/platforms/{platform}", "") }
-  _ = maintainer().put("/modules/blas", `{"paths":["blas"],"spare":1}`)
-  _ = maintainer().put("/modules/lu", `{"paths":["lu"]}`)
-  issue_token("ci", "builder")
+pub fn add(platform: Str) {
+  expect maintainer().put("/platforms/{platform}", "").status() == 200
 }
+
+pub fn retire(platform: Str) {
+  expect maintainer().delete("/platforms/{platform}").status() == 204
+}
+
+pub fn forget(platform: Str) -> Reply { maintainer().post("/platforms/{platform}/forget", "") }
 
 // The change's commit has the same name as the change.
 pub fn open_change(builder: TestClient, id: Str, base: Text?, author: Str = "ann") -> Reply {
   body = json.object().put("author", author).put("base", base).put("commit", id)
   builder.put("/changes/{id}", body.finish())
-}
-
-pub fn unused(variable: Str, file: FilePath, line: Size) -> Reported {
-  Reported {
-    file,
-    line,
-    message: "unused variable '{variable}'",
-    source: "int {variable};",
-    before: ["void f() \{"],
-    after: ["}"],
-  }
 }
 
 pub fn report(builder: TestClient, id: Str, platform: Str, warnings: List<Reported>) -> Reply {
@@ -84,24 +109,18 @@ pub fn skip(builder: TestClient, id: Str, platform: Str) -> Reply {
   builder.put("/changes/{id}/reports/{platform}", `{"status":"unchanged"}`)
 }
 
-// Opens a change, which both platforms build with these warnings.
-pub fn propose(builder: TestClient, id: Str, base: Text?, warnings: List<Reported>) {
+// Opens a change, which each of the platforms builds with these warnings.
+pub fn propose(
+  builder: TestClient,
+  id: Str,
+  base: Text?,
+  warnings: List<Reported>,
+  platforms: [Str] = ["linux", "mac"],
+) {
   expect open_change(builder, id, base).status() == 201
-  for platform in ["linux", "mac"] {
+  for platform in platforms {
     expect report(builder, id, platform, warnings).status() == 204
   }
-}
-
-pub fn old_warnings() -> List<Reported> {
-  [unused("i", "blas/dot.c", 5), unused("j", "blas/dot.c", 9), unused("k", "lu/solve.c", 7)]
-}
-
-// Like `set_up`, and then the commit v1 is adopted with `old_warnings`.
-pub fn set_up_and_adopt() -> TestClient {
-  builder = set_up()
-  propose(builder, "v1", base: none, old_warnings())
-  expect maintainer().post("/changes/v1/adopt", "").status() == 204
-  builder
 }
 
 pub fn merge(builder: TestClient, id: Str) -> Reply {
@@ -114,6 +133,8 @@ pub fn expect_conflict(reply: Reply, code: Str) {
 
 pub fn field_of(id: Str, field: Str) -> Text { maintainer().get("/changes/{id}").text_at(field) }
 
+pub fn charges_of(id: Str) -> Text { maintainer().get("/changes/{id}").json_at("charges") }
+
 // What a caller is shown of a change that has a verdict. `fixed` is for all modules together.
 pub data Outcome {
   status: Text,
@@ -125,18 +146,25 @@ pub data Outcome {
 
 pub const no_charges = Outcome { status: "passed" }
 
+pub fn refused_for(introduced: Text, fixed: Int = 0) -> Outcome {
+  Outcome { status: "refused", introduced, fixed }
+}
+
 pub fn outcome_of(id: Str, caller: TestClient = maintainer()) -> Outcome {
   reply = caller.get("/changes/{id}")
   status = reply.text_at("status")
   introduced = json.decode<List<WarningView>>(reply.json_at("introduced"))
   fixes = List.filled_by(reply.int_at("charges.size"), at => reply.int_at("charges.{at}.fixed"))
-  Outcome {
+  outcome = Outcome {
     status,
     introduced: introduced.map(warning => label_of(warning)).join(" "),
     fixed: fixes.sum(),
     withheld: reply.int_at("withheld"),
     behind_by: if status == "merged" { 0 } else { reply.int_at("behind_by") },
   }
+
+  expect fixes.is_empty() == (introduced.size + outcome.withheld + outcome.fixed == 0)
+  outcome
 }
 
 // Each accepted warning's label and platforms.

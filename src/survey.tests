@@ -1,8 +1,9 @@
 import random
+import ./samples { warning_about }
 import ./warning { Reported }
 
-fn unused(file: Str, line: Size, column: Size) -> Warning {
-  Warning { file, line, column, message: "unused", source: "int i;", above: "", below: "" }
+fn at_column(file: Str, line: Size, column: Size) -> Warning {
+  Warning { ..warning_about("i", file, line, context: ""), column }
 }
 
 fn reports(linux: Report, mac: Report?) -> Map<Name, Report> {
@@ -21,19 +22,19 @@ test "there's no survey while a platform is missing or has failed" {
 }
 
 test "a repeated warning counts once, and one in another spot counts again" {
-  everywhere = unused("lu.h", 3, 1)
-  linux = Report.built([everywhere, unused("lu.h", 3, 9), everywhere, unused("a.c", 3, 1)])
-  mac = Report.built([unused("lu.h", 4, 1), everywhere])
+  everywhere = at_column("lu.h", 3, 1)
+  linux = Report.built([everywhere, at_column("lu.h", 3, 9), everywhere, at_column("a.c", 3, 1)])
+  mac = Report.built([at_column("lu.h", 4, 1), everywhere])
   survey = gather(["linux", "mac"], reports(linux, mac)) else panic("both have reported")
   expect survey.sightings == [
-    Sighting { warning: unused("a.c", 3, 1), platforms: ["linux"] },
+    Sighting { warning: at_column("a.c", 3, 1), platforms: ["linux"] },
     Sighting { warning: everywhere, platforms: ["linux", "mac"] },
-    Sighting { warning: unused("lu.h", 3, 9), platforms: ["linux"], rank: 1 },
-    Sighting { warning: unused("lu.h", 4, 1), platforms: ["mac"] },
+    Sighting { warning: at_column("lu.h", 3, 9), platforms: ["linux"], rank: 1 },
+    Sighting { warning: at_column("lu.h", 4, 1), platforms: ["mac"] },
   ]
 }
 
-fn saying(message: Str) -> Warning { Warning { ..unused("lu.h", 3, 1), message } }
+fn saying(message: Str) -> Warning { Warning { ..at_column("lu.h", 3, 1), message } }
 
 fn messages_found(linux: [Warning], mac: [Warning]) -> List<Text> {
   survey = gather(["linux", "mac"], reports(:built(linux), Report.built(mac)))
@@ -120,7 +121,7 @@ test "a line has as many alike warnings as any one platform gives, joined in ord
   for at in 0..3 {
     platform: Name = "p{at}"
     sent = List.filled_by(rng.below(5), _ => in_order[rng.below(4)])
-    all[platform] = :built(sent.map(column => Warning { ..unused("a.c", 3, 0), column }))
+    all[platform] = :built(sent.map(column => Warning { ..at_column("a.c", 3, 0), column }))
     for rank, column in in_order.filter(each => sent.has(each)) {
       if rank == expected.size { expected.push((column, [])) }
       expected[rank].1.push(platform)

@@ -2,30 +2,24 @@
 import json
 import tasks
 import server/scenarios { kill, start }
-import ./letters { adopt, build, land, warnings, with_platforms }
+import ./notation { build, land, project, warnings, with_platforms }
 import ./scenes {
-  accepted_list, expect_conflict, field_of, issue_token, maintainer, merge, no_charges, Outcome,
-  outcome_of, report, skip, standing,
+  accepted_list, add, expect_conflict, field_of, forget, issue_token, maintainer, merge, no_charges,
+  Outcome, outcome_of, Project, refused_for, report, retire, skip, standing, with_adopted,
 }
 import ./warning { Reported }
 
 with scenarios
 
 // The module m has three warnings and a spare place.
-fn with_adopted_list(scene: fn()) {
-  with_platforms(["linux", "mac"], () => {
-    _ = maintainer().put("/modules/m", `{"paths":["src"],"spare":1}`)
-    adopt([("linux", "AB"), ("mac", "BC")])
-    scene()
-  })
-}
+fn overlapping() -> Project { project([("linux", "AB"), ("mac", "BC")], spare: 1) }
 
 fn skip_on(id: Str, platforms: [Str]) {
   for platform in platforms { expect skip(maintainer(), id, platform).status() == 204 }
 }
 
 test "a change that affects no platform passes, and they all count as having built the new base" {
-  with_adopted_list(() => {
+  with_adopted(overlapping(), () => {
     before = maintainer().get("/warnings").json_at("warnings")
     build("x", base: "v1", [])
     skip_on("x", ["linux", "mac"])
@@ -46,7 +40,7 @@ test "a change that affects no platform passes, and they all count as having bui
 }
 
 test "a change fixes only the warnings that no unchanged platform gave" {
-  with_adopted_list(() => {
+  with_adopted(overlapping(), () => {
     build("x", base: "v1", [])
     skip_on("x", ["mac"])
     expect field_of("x", "status") == "waiting"
@@ -58,16 +52,16 @@ test "a change fixes only the warnings that no unchanged platform gave" {
 }
 
 test "the platforms that build are charged as usual" {
-  with_adopted_list(() => {
+  with_adopted(overlapping(), () => {
     ann = issue_token("ann", "contributor")
     build("x", base: "v1", [("linux", "ABDE")])
     skip_on("x", ["mac"])
-    expect outcome_of("x", ann) == Outcome { status: "refused", introduced: "D E" }
+    expect outcome_of("x", ann) == refused_for("D E")
   })
 }
 
 test "an unchanged platform's warnings follow the declared renames" {
-  with_adopted_list(() => {
+  with_adopted(overlapping(), () => {
     renames = `"renames":[{"from":"src/a.c","to":"src/b.c"}]`
     _ = maintainer().put("/changes/x", `{"author":"ann","base":"v1","commit":"x",` + renames + "}")
     skip_on("x", ["linux", "mac"])
@@ -81,7 +75,7 @@ test "an unchanged platform's warnings follow the declared renames" {
 }
 
 test "a platform is unchanged from the change's own base, and not from the head" {
-  with_adopted_list(() => {
+  with_adopted(overlapping(), () => {
     land("v2", base: "v1", [("linux", "AB"), ("mac", each("B", "BCD"))])
     build("x", base: "v1", [("linux", "AB")])
     skip_on("x", ["mac"])
@@ -90,7 +84,7 @@ test "a platform is unchanged from the change's own base, and not from the head"
 }
 
 test "it replaces a report and is replaced, and can't come with a list" {
-  with_adopted_list(() => {
+  with_adopted(overlapping(), () => {
     build("x", base: "v1", [("linux", "AB"), ("mac", "BCD")])
     expect outcome_of("x") == Outcome { status: "passed", introduced: "D" }
     skip_on("x", ["mac"])
@@ -113,8 +107,8 @@ test "a first change needs a build" {
 }
 
 test "a platform that didn't build the change's base needs a build, even if it built the head" {
-  with_adopted_list(() => {
-    letters.add("aix")
+  with_adopted(overlapping(), () => {
+    add("aix")
     build("x", base: "v1", [])
     expect_conflict(skip(maintainer(), "x", "aix"), "needs_build")
     land("v2", base: "v1", [("aix", ""), ("linux", "AB"), ("mac", "BC")])
@@ -124,17 +118,17 @@ test "a platform that didn't build the change's base needs a build, even if it b
 }
 
 test "a platform that was forgotten or missed a merge needs a build, except on a base that has it" {
-  with_adopted_list(() => {
+  with_adopted(overlapping(), () => {
     build("v2", base: "v1", [("linux", "AB"), ("mac", "BC")])
     is_forgotten = each(false, true)
-    if not is_forgotten { letters.retire("mac") }
+    if not is_forgotten { retire("mac") }
     expect merge(maintainer(), "v2").status() == 204
     if is_forgotten {
-      letters.retire("mac")
-      expect letters.forget("mac").status() == 200
+      retire("mac")
+      expect forget("mac").status() == 200
     }
 
-    letters.add("mac")
+    add("mac")
     build("x", base: "v2", [])
     expect_conflict(skip(maintainer(), "x", "mac"), "needs_build")
     build("y", base: "v1", [("linux", "")])
@@ -144,7 +138,7 @@ test "a platform that was forgotten or missed a merge needs a build, except on a
 }
 
 test "it's refused as any report is, for its caller, its change or its platform" {
-  with_adopted_list(() => {
+  with_adopted(overlapping(), () => {
     (ci, ann) = (issue_token("ci", "builder"), issue_token("ann", "contributor"))
     build("x", base: "v1", [])
     expect skip(ann, "x", "mac").status() == 403 and skip(ci, "x", "mac").status() == 204
@@ -154,7 +148,7 @@ test "it's refused as any report is, for its caller, its change or its platform"
 }
 
 test "a shifted warning keeps the lines that only an unchanged platform sends" {
-  with_adopted_list(() => {
+  with_adopted(overlapping(), () => {
     bare =
       warnings("AB").map(each => Reported { ..each, line: each.line + 3, before: [], after: [] })
     build("x", base: "v1", [])
@@ -178,9 +172,9 @@ test "a shifted warning keeps the lines that only an unchanged platform sends" {
 }
 
 test "a platform can be added while the others skip their builds" {
-  with_adopted_list(() => {
+  with_adopted(overlapping(), () => {
     ann = issue_token("ann", "contributor")
-    letters.add("win")
+    add("win")
     build("x", base: "v1", [("win", "BCD")])
     skip_on("x", ["linux", "mac"])
     expect outcome_of("x") == Outcome { status: "passed", introduced: "D" }
@@ -191,7 +185,7 @@ test "a platform can be added while the others skip their builds" {
 }
 
 test "when it races a merge, it counts exactly if it's acknowledged" {
-  with_adopted_list(() => {
+  with_adopted(overlapping(), () => {
     build("x", base: "v1", [("linux", "AB"), ("mac", "B")])
     statuses = simulate(only: [], () => tasks.map_index(2, i => {
       if i == 0 {

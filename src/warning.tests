@@ -1,4 +1,5 @@
 import random
+import ./samples { pick }
 
 fn signature_of(message: Filled, source: Str) -> Text {
   Reported { file: "a.c", line: 1, message, source }.to_warning().signature()
@@ -65,8 +66,6 @@ test "nor is any part of an unusual path or position" {
 
   expect signature_of(was, "x") == signature_of(now, "x")
 }
-
-fn pick(edit rng: random.Rng, choices: [Str]) -> Text { choices[rng.below(choices.size)] }
 
 // Each # stands for a number.
 fn with_numbers(edit rng: random.Rng, pattern: Str) -> Text {
