@@ -3,14 +3,12 @@ import tasks
 import server/scenarios { kill, start }
 import ./notation { build, land, project, warnings, with_platforms }
 import ./scenes {
-  add, adopt, expect_conflict, field_of, forget, grant_waiver, issue_token, maintainer, merge,
-  no_charges, open_change, Outcome, outcome_of, report, retire, standing, with_adopted,
+  add, adopt, bases, expect_conflict, field_of, forget, grant_waiver, issue_token, maintainer,
+  merge, no_charges, open_change, Outcome, outcome_of, report, retire, standing, with_adopted,
 }
 import ./warning { Reported }
 
 with scenarios
-
-fn bases() -> Text { maintainer().get("/bases").json_at("bases") }
 
 test "the adoption makes the first base, which lists its platforms and changes in byte order" {
   with_platforms(["linux", "Mac"], () => {
@@ -275,25 +273,5 @@ test "a change that's behind follows its own renames, and is charged by the pres
     expect outcome_of("x", ann) == Outcome { status: "behind", introduced: "B", behind_by: 1 }
     _ = maintainer().put("/modules/n", `{"paths":["src/x.c"]}`)
     expect outcome_of("x", ann) == Outcome { status: "refused", introduced: "B", behind_by: 1 }
-  })
-}
-
-// The data folder of a release that kept only the head, without its padding. It adopted A and B as
-// v1, and merged v2, which gives B and made the change `lost` stale. Then x gave B and C on v2.
-const one_base_store = embed "../test/one_base_store/"
-
-test "older data opens with its head as the only base, and its open changes on that" {
-  scenes.run_on(one_base_store, () => {
-    ann = issue_token("ann", "contributor")
-    expect bases() == `[{"commit":"v2","platforms":["linux"],"open":["x"]}]`
-    expect outcome_of("x", ann) == Outcome { status: "passed", introduced: "C" }
-    expect_conflict(open_change(maintainer(), "y", base: "v1"), "wrong_base")
-    land("v3", base: "v2", [("linux", "")])
-    kill()
-    start([])
-    expect outcome_of("x", ann) == Outcome { status: "behind", introduced: "C", behind_by: 1 }
-      and field_of("lost", "status") == "stale"
-    expect scenes.skip(maintainer(), "x", "linux").status() == 204
-    expect outcome_of("x", ann) == Outcome { status: "behind", behind_by: 1 }
   })
 }

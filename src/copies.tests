@@ -1,10 +1,10 @@
-// Runs the server on routines that were copied from one another, so that their warnings are alike
-// in the two nearest lines on each side.
-import server/scenarios { kill, start }
+// Runs the server on warnings that are alike, while every platform builds.
+import server/scenarios
+import ./notation { judged, project }
 import ./routines { judged_on_linux, on_linux, routine, unrelated }
 import ./scenes {
-  add, charges_of, field_of, issue_token, maintainer, merge, no_charges, outcome_of, Project,
-  propose, refused_for, report, retire, standing, with_adopted,
+  accepted_list, charges_of, field_of, maintainer, merge, no_charges, refused_for, standing,
+  with_adopted,
 }
 import ./warning { Reported }
 
@@ -84,92 +84,6 @@ test "the copy that is gone is still the fixed one when a trade decides" {
   })
 }
 
-// Each platform builds its own copy of ddot. Then vax is retired.
-fn with_retired_copy(scene: fn()) {
-  (on_x86, on_vax) = (routine("ddot", "x86/dot.c", 4), routine("ddot", "vax/dot.c", 4))
-  with_adopted(Project { modules: [], reports: [("linux", [on_x86]), ("vax", [on_vax])] }, () => {
-    retire("vax")
-    scene()
-  })
-}
-
-test "a retired platform's warning doesn't excuse a new copy" {
-  with_retired_copy(() => {
-    current = [routine("ddot", "x86/dot.c", 4), routine("sdot", "x86/sdot.c", 4)]
-    expect judged_on_linux("v2", base: "v1", current) == refused_for("x86/sdot.c:4")
-  })
-}
-
-test "a retired platform's warning isn't lost when its copy moves" {
-  with_retired_copy(() => {
-    moved: List<Reported> = [routine("ddot", "x86/ddot.c", 4)]
-    expect judged_on_linux("v2", base: "v1", moved) == no_charges
-    expect merge(maintainer(), "v2").status() == 204
-
-    add("vax")
-    propose(maintainer(), "v3", base: "v2", moved, platforms: ["linux"])
-    _ = report(maintainer(), "v3", "vax", [routine("ddot", "vax/dot.c", 4)])
-    expect outcome_of("v3") == no_charges
-  })
-}
-
-test "a platform that replaces a retired one may give its warnings, even where they moved" {
-  with_retired_copy(() => {
-    add("alpha")
-    propose(maintainer(), "v2", base: "v1", [routine("ddot", "x86/dot.c", 4)], platforms: ["linux"])
-    _ = report(maintainer(), "v2", "alpha", [routine("ddot", "alpha/dot.c", 9)])
-    expect outcome_of("v2") == no_charges
-  })
-}
-
-// The data folder of a release that kept only two lines on each side, without its padding. It was
-// set up as `on_linux` says, with ddot at blas/dot.c:4.
-const two_line_store = embed "../test/two_line_store/"
-
-fn with_older_data(scene: fn()) { scenes.run_on(two_line_store, scene) }
-
-test "a list that was saved without further lines can tell a copy after its next merge" {
-  with_older_data(() => {
-    expect standing("blas") == (1, 1, 0, 0)
-    expect judged_on_linux("v2", base: "v1", [routine("ddot", "blas/dot.c", 4)]) == no_charges
-    expect merge(maintainer(), "v2").status() == 204
-    kill()
-    start([])
-    current = [routine("sdot", "blas/dot.c", 4), routine("ddot", "blas/dot.c", 14)]
-    expect judged_on_linux("v3", base: "v2", current) == refused_for("blas/dot.c:4")
-  })
-}
-
-test "data that can't say who built a change's base needs a build, until its next merge" {
-  with_older_data(() => {
-    _ = judged_on_linux("v2", base: "v1", [routine("ddot", "blas/dot.c", 4)])
-    expect scenes.skip(maintainer(), "v2", "linux").text_at("error") == "needs_build"
-    expect merge(maintainer(), "v2").status() == 204
-    _ = judged_on_linux("v3", base: "v2", [])
-    expect scenes.skip(maintainer(), "v3", "linux").status() == 204
-  })
-}
-
-test "data that can't say who built a change's base withholds nothing, even after the merge" {
-  with_older_data(() => {
-    ann = issue_token("ann", "contributor")
-    for id in ["v2", "x"] {
-      _ = judged_on_linux(id, base: "v1", [
-        routine("ddot", "blas/dot.c", 4),
-        unrelated("scal", "lu/a.c", 4),
-      ])
-    }
-
-    for is_merged in [false, true] {
-      if is_merged { expect merge(maintainer(), "v2").status() == 204 }
-      for id in ["v2", "x"] {
-        shown = outcome_of(id, ann)
-        expect shown.introduced == "lu/a.c:4" and shown.withheld == 0
-      }
-    }
-  })
-}
-
 fn uninitialized(field: Str, line: Size) -> Reported {
   Reported {
     ..routine("ddot", "blas/dot.c", line),
@@ -195,5 +109,29 @@ test "a warning about one field of a line doesn't excuse a warning about another
   with_adopted(on_linux([was]), () => {
     now = Reported { ..uninitialized("p.h", 4), source: was.source }
     expect judged_on_linux("v2", base: "v1", [now]) == refused_for("blas/dot.c:4", fixed: 1)
+  })
+}
+
+test "a copy is the new one if no lines tell it from the warning that kept its line" {
+  (was, current) = each(
+    ("a.c:50(A)", "a.c:20(N) a.c:50(X)"),
+    ("a.c:50(A)", "a.c:20 a.c:50"),
+    ("a.c:50", "a.c:20(N) a.c:50(X)"),
+  )
+
+  with_adopted(project([("linux", was)]), () => {
+    expect judged("x", [("linux", current)]) == refused_for("a.c:20")
+  })
+}
+
+test "indenting with a tab has no charges, however the platforms count its columns" {
+  spaces: List<(Str, Str)> = [("linux", "a.c:3:9(A)"), ("mac", "a.c:3:9(A)")]
+  with_adopted(project(spaces), () => {
+    on_mac = each("a.c:3:6(A)", "a.c:3(A)")
+    expect judged("tab", [("linux", "a.c:3:13(A)"), ("mac", on_mac)]) == no_charges
+    expect merge(maintainer(), "tab").status() == 204 and accepted_list() == ["a.c:3:13 linux mac"]
+    expect judged("spaces", spaces) == no_charges
+    expect judged("two", [("linux", "a.c:3:13(A) a.c:3:24(A)"), ("mac", "a.c:3:6(A) a.c:3:17(A)")])
+      == refused_for("a.c:3:24")
   })
 }

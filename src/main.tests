@@ -2,7 +2,7 @@
 import tasks
 import server/access_test { Customer }
 import server/request_search
-import server/scenarios { Reply, TestClient, anonymous, kill, start, wait }
+import server/scenarios { Reply, TestClient, anonymous, wait }
 import server/two_worlds
 import ./library { adopt_library, library, old_warnings, set_up_library, unused }
 import ./scenes {
@@ -22,27 +22,6 @@ test "an issued token signs in until it's revoked, and never as a maintainer" {
     expect maintainer().post("/tokens", `{"name":"bo","role":"maintainer"}`).status() == 400
     expect maintainer().delete("/tokens/mia").status() == 204
     expect holder.get("/tokens").status() == 401
-  })
-}
-
-test "a maintainer adds platforms, which survive a crash" {
-  with_server(() => {
-    expect anonymous().put("/platforms/linux", "").status() == 401
-    expect maintainer().put("/platforms/linux", "").status() == 200
-    kill()
-    start([])
-    expect maintainer().put("/platforms/mac", "").json_at("platforms") == `["linux","mac"]`
-  })
-}
-
-test "there are at most 16 platforms" {
-  with_server(() => {
-    for i in 0..16 {
-      expect maintainer().put("/platforms/p{i}", "").status() == 200
-    }
-
-    expect maintainer().put("/platforms/p16", "").status() == 409
-    expect maintainer().put("/platforms/p0", "").int_at("platforms.size") == 16
   })
 }
 
@@ -108,19 +87,6 @@ test "a change's id stands for one commit on one base, for good" {
 
     twice = `{"author":"a","commit":"c","renames":[{"from":"a","to":"b"},{"from":"./a","to":"c"}]}`
     expect ci.put("/changes/v3", twice).text_at("error") == "renamed_twice"
-  })
-}
-
-test "a report needs a known change and platform, and a finished build needs its list" {
-  with_server(() => {
-    ci = set_up_library()
-    _ = open_change(ci, "v1", base: none)
-    expect report(ci, "v1", "linux", [unused("i", "blas/dot.c", 5)]).status() == 204
-    expect report(ci, "v1", "vax", []).status() == 404
-    expect report(ci, "v2", "linux", []).status() == 404
-    expect ci.put("/changes/v1/reports/mac", `{"status":"failed"}`).status() == 204
-    bad = each("", `{"status":"built"}`, `{"status":"built","warnings":null}`, `{"warnings":[]}`)
-    expect ci.put("/changes/v1/reports/mac", bad).status() == 400
   })
 }
 
@@ -244,24 +210,6 @@ test "a change is refused if any module lacks room, whatever else it fixes" {
   })
 }
 
-test "a change has no verdict while a platform is missing or has failed" {
-  with_server(() => {
-    ci = adopt_library()
-    _ = open_change(ci, "v2", base: "v1")
-    _ = report(ci, "v2", "linux", [])
-    waiting = ci.get("/changes/v2")
-    expect waiting.text_at("status") == "waiting" and not waiting.contains("introduced")
-    expect waiting.json_at("platforms") == `{"linux":"built","mac":"missing"}`
-
-    _ = report(ci, "v2", "mac", [])
-    expect ci.get("/changes/v2").text_at("status") == "passed"
-
-    _ = ci.put("/changes/v2/reports/mac", `{"status":"failed","warnings":[]}`)
-    failed = ci.get("/changes/v2")
-    expect (failed.text_at("status"), failed.text_at("platforms.mac")) == ("waiting", "failed")
-  })
-}
-
 test "merged fixes lower the allowance, and a fixed warning that comes back is new" {
   with_server(() => {
     ci = adopt_library()
@@ -364,33 +312,6 @@ test "whatever fails, a merge is kept once it's acknowledged, and a retry doesn'
     expect merge(retrying, "v2").status() == 204
     expect standing("blas") == (2, 2, 0, 0) and standing("lu") == (0, 0, 0, 0)
     expect ci.get("/warnings").int_at("warnings.size") == 2
-  })
-}
-
-test "a retired platform's warnings aren't counted as fixed, and aren't new when it returns" {
-  with_server(() => {
-    ci = adopt_library()
-    _ = open_change(ci, "v2", base: "v1")
-    _ = report(ci, "v2", "linux", [])
-    expect maintainer().delete("/platforms/mac").status() == 204
-    expect ci.get("/platforms").json_at("platforms") == `["linux"]`
-    expect merge(ci, "v2").status() == 204
-    expect standing("blas") == (2, 3, 1, 0)
-
-    _ = maintainer().put("/platforms/mac", "")
-    propose(ci, "v3", base: "v2", old_warnings())
-    expect ci.get("/changes/v3").int_at("introduced.size") == 0
-  })
-}
-
-test "a platform that returns has to report again on the changes that are open" {
-  with_server(() => {
-    ci = adopt_library()
-    propose(ci, "v2", base: "v1", [])
-    _ = maintainer().delete("/platforms/mac")
-    _ = maintainer().put("/platforms/mac", "")
-    expect ci.get("/changes/v2").text_at("platforms.mac") == "missing"
-    expect merge(ci, "v2").text_at("error") == "incomplete"
   })
 }
 

@@ -1,14 +1,103 @@
 // Runs the server while platforms differ, arrive and leave.
 import tasks
-import server/scenarios { TestClient, kill, start }
+import server/scenarios { anonymous, kill, start, TestClient }
+import ./library { adopt_library, old_warnings }
 import ./notation { build, land, project, warnings }
+import ./routines { judged_on_linux, routine }
 import ./scenes {
-  add, expect_conflict, forget, grant_waiver, issue_token, maintainer, merge, no_charges, Outcome,
-  outcome_of, refused_for, report, retire, standing, with_adopted,
+  add, expect_conflict, forget, grant_waiver, issue_token, maintainer, merge, no_charges,
+  open_change, Outcome, outcome_of, Project, propose, refused_for, report, retire, standing,
+  with_adopted, with_server,
 }
 import ./warning { Reported }
 
 with scenarios
+
+test "a maintainer adds platforms, which survive a crash" {
+  with_server(() => {
+    expect anonymous().put("/platforms/linux", "").status() == 401
+    expect maintainer().put("/platforms/linux", "").status() == 200
+    kill()
+    start([])
+    expect maintainer().put("/platforms/mac", "").json_at("platforms") == `["linux","mac"]`
+  })
+}
+
+test "there are at most 16 platforms" {
+  with_server(() => {
+    for i in 0..16 {
+      expect maintainer().put("/platforms/p{i}", "").status() == 200
+    }
+
+    expect maintainer().put("/platforms/p16", "").status() == 409
+    expect maintainer().put("/platforms/p0", "").int_at("platforms.size") == 16
+  })
+}
+
+test "a retired platform's warnings aren't counted as fixed, and aren't new when it returns" {
+  with_server(() => {
+    ci = adopt_library()
+    _ = open_change(ci, "v2", base: "v1")
+    _ = report(ci, "v2", "linux", [])
+    expect maintainer().delete("/platforms/mac").status() == 204
+    expect ci.get("/platforms").json_at("platforms") == `["linux"]`
+    expect merge(ci, "v2").status() == 204
+    expect standing("blas") == (2, 3, 1, 0)
+
+    _ = maintainer().put("/platforms/mac", "")
+    propose(ci, "v3", base: "v2", old_warnings())
+    expect ci.get("/changes/v3").int_at("introduced.size") == 0
+  })
+}
+
+test "a platform that returns has to report again on the changes that are open" {
+  with_server(() => {
+    ci = adopt_library()
+    propose(ci, "v2", base: "v1", [])
+    _ = maintainer().delete("/platforms/mac")
+    _ = maintainer().put("/platforms/mac", "")
+    expect ci.get("/changes/v2").text_at("platforms.mac") == "missing"
+    expect merge(ci, "v2").text_at("error") == "incomplete"
+  })
+}
+
+// Each platform builds its own copy of ddot. Then vax is retired.
+fn with_retired_copy(scene: fn()) {
+  (on_x86, on_vax) = (routine("ddot", "x86/dot.c", 4), routine("ddot", "vax/dot.c", 4))
+  with_adopted(Project { modules: [], reports: [("linux", [on_x86]), ("vax", [on_vax])] }, () => {
+    retire("vax")
+    scene()
+  })
+}
+
+test "a retired platform's warning doesn't excuse a new copy" {
+  with_retired_copy(() => {
+    current = [routine("ddot", "x86/dot.c", 4), routine("sdot", "x86/sdot.c", 4)]
+    expect judged_on_linux("v2", base: "v1", current) == refused_for("x86/sdot.c:4")
+  })
+}
+
+test "a retired platform's warning isn't lost when its copy moves" {
+  with_retired_copy(() => {
+    moved: List<Reported> = [routine("ddot", "x86/ddot.c", 4)]
+    expect judged_on_linux("v2", base: "v1", moved) == no_charges
+    expect merge(maintainer(), "v2").status() == 204
+
+    add("vax")
+    propose(maintainer(), "v3", base: "v2", moved, platforms: ["linux"])
+    _ = report(maintainer(), "v3", "vax", [routine("ddot", "vax/dot.c", 4)])
+    expect outcome_of("v3") == no_charges
+  })
+}
+
+test "a platform that replaces a retired one may give its warnings, even where they moved" {
+  with_retired_copy(() => {
+    add("alpha")
+    propose(maintainer(), "v2", base: "v1", [routine("ddot", "x86/dot.c", 4)], platforms: ["linux"])
+    _ = report(maintainer(), "v2", "alpha", [routine("ddot", "alpha/dot.c", 9)])
+    expect outcome_of("v2") == no_charges
+  })
+}
 
 // gcc14 has inherited A, B and C from gcc12, and then A and B were fixed in v3.
 fn with_replaced_compiler(scene: fn()) {

@@ -127,6 +127,8 @@ pub fn merge(builder: TestClient, id: Str) -> Reply {
   builder.post("/changes/{id}/merge", json.object().put("commit", id).finish())
 }
 
+pub fn bases() -> Text { maintainer().get("/bases").json_at("bases") }
+
 pub fn expect_conflict(reply: Reply, code: Str) {
   expect reply.status() == 409 and reply.text_at("error") == code
 }
