@@ -184,7 +184,7 @@ fn draw_flaws(edit rng: random.Rng, model: Model, base: Size, id: Str) -> List<F
   flaws
 }
 
-fn propose(edit rng: random.Rng, edit model: Model, ci: TestClient, id: Text, may_skip: Bool) {
+fn propose_any(edit rng: random.Rng, edit model: Model, ci: TestClient, id: Text, may_skip: Bool) {
   behind_by = if rng.below(6) > 0 { 0 } else { rng.below(min(model.earlier.size + 1, 20)) }
   base = model.earlier.size - behind_by
   var proposal = Proposal { id, base, flaws: draw_flaws(edit rng, model, base, id), built_on: [] }
@@ -204,23 +204,28 @@ fn propose(edit rng: random.Rng, edit model: Model, ci: TestClient, id: Text, ma
     match rng.below(12) {
       0 => {}
       1 => expect ci.put("/changes/{id}/reports/{platform}", `{"status":"failed"}`).status() == 204
-      else => {
-        given = proposal.flaws.filter(flaw => flaw.platforms.has(platform))
-        warnings = given.map(flaw => unused("v{flaw.variable}", flaw.file, line))
-        expect report(ci, id, platform, warnings).status() == 204
-        proposal.built_on.push(platform)
-      }
+      else => build_on(platform, edit proposal, ci)
     }
   }
 
   model.open.push(proposal)
 }
 
-fn try_to_land(edit rng: random.Rng, edit model: Model, ci: TestClient) {
+fn build_on(platform: Text, edit proposal: Proposal, ci: TestClient) {
+  given = proposal.flaws.filter(flaw => flaw.platforms.has(platform))
+  warnings = given.map(flaw => unused("v{flaw.variable}", flaw.file, flaw.line))
+  expect report(ci, proposal.id, platform, warnings).status() == 204
+  proposal.built_on.push(platform)
+}
+
+fn try_to_land_any(edit rng: random.Rng, edit model: Model, ci: TestClient) {
   if model.open.is_empty() { return }
   on_head = model.open.filter(each => each.base == model.earlier.size)
   choices = if on_head.is_empty() { model.open[..] } else { on_head.last_items(2) }
-  proposal = choices[rng.below(choices.size)]
+  try_to_land(choices[rng.below(choices.size)], edit model, ci)
+}
+
+fn try_to_land(proposal: Proposal, edit model: Model, ci: TestClient) {
   id = proposal.id
   reply = if model.head is none {
     maintainer().post("/changes/{id}/adopt", "")
@@ -354,16 +359,23 @@ table Step        | usual: Size | unsettled: Size {
   restart         | 1           | 1
 }
 
+// Starts the server and the model alike. The scene is given a builder and the changes' author.
+fn with_model(scene: fn(edit Model, TestClient, TestClient)) {
+  scenes.with_server(() => {
+    var model = Model {}
+    model.accounts["blas"].lasting = 1
+    scene(edit model, set_up_library(), scenes.issue_token("ann", "contributor"))
+  })
+}
+
 fn run_history(seed: u64, weight: fn(Step) -> Size, may_skip: Bool = false) {
   steps = Step.all.flat_map(step => List.filled(weight(step), step))
-  scenes.with_server(() => {
-    (ci, ann) = (set_up_library(), scenes.issue_token("ann", "contributor"))
-    var rng = random.new(seed), model = Model {}
-    model.accounts["blas"].lasting = 1
+  with_model((model, ci, ann) => {
+    var rng = random.new(seed)
     for number in 0..50 {
       match steps[rng.below(steps.size)] {
-        :propose => propose(edit rng, edit model, ci, "c{number}", may_skip)
-        :land => try_to_land(edit rng, edit model, ci)
+        :propose => propose_any(edit rng, edit model, ci, "c{number}", may_skip)
+        :land => try_to_land_any(edit rng, edit model, ci)
         :waive => waive(edit rng, edit model)
         :wait => {
           wait(24h)
@@ -390,14 +402,42 @@ test "the server agrees with a plain model of its allowances and verdicts" (seed
   run_history(seed, step => step.usual)
 }
 
-test "it agrees on a history where a line number decides which of two warnings is fixed" {
-  run_history(281474976710657, step => step.usual)
-}
-
 test "it also agrees while platforms keep arriving, leaving and being forgotten" (seed: u64) {
   run_history(seed, step => step.unsettled)
 }
 
 test "it also agrees while platforms skip builds" (seed: u64, is_unsettled: Bool) {
   run_history(seed, step => if is_unsettled { step.unsettled } else { step.usual }, may_skip: true)
+}
+
+// Lands a change on the head, which has just this warning and which every listed platform builds.
+fn land_with(flaw: Flaw, id: Text, edit model: Model, ci: TestClient, author: TestClient) {
+  var proposal = Proposal { id, base: model.earlier.size, flaws: [flaw], built_on: [] }
+  expect open_change(ci, id, model.head).status() == 201
+  for platform in model.platforms { build_on(platform, edit proposal, ci) }
+  model.open.push(proposal)
+  expect_agreement(model, author)
+  try_to_land(proposal, edit model, ci)
+  expect model.head == id
+  expect_agreement(model, author)
+}
+
+test "it agrees on a history where a line number decides which of two warnings is fixed" {
+  with_model((model, ci, ann) => {
+    first = Flaw { variable: 4, folder: "blas", file: "blas/a.c", line: 97, platforms: ["linux"] }
+    land_with(first, "v1", edit model, ci, ann)
+
+    // While linux is retired, its warning can't excuse mac's, so the list gets both.
+    retire_or_restore(edit model, "linux")
+    expect grant_waiver("lu", 1, lasting: 12h).status() == 201
+    model.accounts["lu"].loans.push(Loan { count: 1, last_day: 0 })
+    second = Flaw { ..first, folder: "lu", file: "lu/b.c", line: 45, platforms: ["mac"] }
+    land_with(second, "v2", edit model, ci, ann)
+
+    // Either may have moved to this one. Order would choose the first, but the second has its line.
+    retire_or_restore(edit model, "linux")
+    third = Flaw { ..first, file: "blas/c.c", line: 45, platforms: ["linux", "mac"] }
+    land_with(third, "v3", edit model, ci, ann)
+    expect standing("blas").0 == 0 and standing("lu").0 == 1
+  })
 }
