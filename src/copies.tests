@@ -135,3 +135,18 @@ test "indenting with a tab has no charges, however the platforms count its colum
       == refused_for("a.c:3:24")
   })
 }
+
+test "in twin files, a fix in one excuses a new look-alike in the other" {
+  with_adopted(project([("linux", "a.c:10(A) lib/d.c:10(A)")]), () => {
+    expect judged("x", [("linux", "lib/d.c:10(A) lib/d.c:90(N)")]) == no_charges
+    expect merge(maintainer(), "x").status() == 204
+    expect standing("m") == (1, 1, 0, 0) and standing("other") == (1, 1, 0, 0)
+  })
+}
+
+test "a warning isn't fixed in place of a look-alike when the platform that sent its lines drops it" {
+  with_adopted(project([("linux", "a.c:10 lib/b.c:50"), ("mac", "a.c:10(A)")]), () => {
+    expect judged("x", [("linux", "a.c:10"), ("mac", "")]).status == "passed"
+    expect charges_of("x") == `[{"module":"other","introduced":0,"fixed":1,"room":0,"fits":true}]`
+  })
+}

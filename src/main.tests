@@ -5,9 +5,10 @@ import server/request_search
 import server/scenarios { Reply, TestClient, anonymous, wait }
 import server/two_worlds
 import ./library { adopt_library, library, old_warnings, set_up_library, unused }
+import ./notation { project }
 import ./scenes {
-  grant_waiver, issue_token, maintainer, merge, open_change, propose, report, standing,
-  with_adopted, with_server,
+  expect_conflict, grant_waiver, issue_token, maintainer, merge, open_change, propose, report,
+  standing, with_adopted, with_server,
 }
 import ./warning { Reported }
 
@@ -71,6 +72,17 @@ test "a waiver raises an allowance until it expires or is removed" {
     expect grant_waiver("blas", 0, lasting: 1h).status() == 400
     expect grant_waiver("lu", 1, lasting: 1h).status() == 404
     expect maintainer().post("/modules/blas/waivers", `{"count":1,"reason":"a"}`).status() == 400
+  })
+}
+
+test "a module has at most 200 waivers" {
+  with_adopted(project([("linux", "a.c:10(A)")]), () => {
+    ids = List.filled_by(200, _ => grant_waiver("m", 1, lasting: 24h).text_at("id"))
+    expect standing("m") == (1, 201, 200, 0)
+    expect_conflict(grant_waiver("m", 1, lasting: 24h), "too_many_waivers")
+    expect standing("m") == (1, 201, 200, 0)
+    expect maintainer().delete("/modules/m/waivers/{ids[0]}").status() == 204
+    expect grant_waiver("m", 1, lasting: 24h).status() == 201
   })
 }
 

@@ -234,6 +234,14 @@ fn expect_c_withheld(author: TestClient, builder: TestClient, status: Text) {
   }
 }
 
+test "while a platform is newly added, an edit beside an old warning can show it in place of a copy" {
+  with_adopted(project([("linux", "a.c:50(A)")]), () => {
+    add("win")
+    build("x", base: "v1", [("linux", "a.c:50(X)"), ("win", "a.c:50(X) a.c:90(A)")])
+    expect outcome_of("x", issue_token("ann", "contributor")) == refused_for("a.c:50")
+  })
+}
+
 test "a reply has `withheld` only where it has `introduced`" {
   with_adopted(project([("linux", "A")]), () => {
     build("v2", base: "v1", [])
@@ -250,6 +258,5 @@ test "an undeclared rename is followed if either platform sends the lines, whate
     _ = report(maintainer(), "v2", with_lines, [moved])
     _ = report(maintainer(), "v2", without, [Reported { ..moved, before: [], after: [] }])
     expect outcome_of("v2") == no_charges
-    expect maintainer().get("/changes/v2").json_at("charges") == "[]"
   })
 }

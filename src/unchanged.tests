@@ -74,6 +74,16 @@ test "an unchanged platform's warnings follow the declared renames" {
   })
 }
 
+test "a rename of a folder is accepted, and does nothing" {
+  with_adopted(project([("linux", "src/d/a.c:10(A)")]), () => {
+    proposal = `{"author":"ann","base":"v1","commit":"x","renames":[{"from":"src/d","to":"src/e"}]}`
+    expect maintainer().put("/changes/x", proposal).status() == 201
+    skip_on("x", ["linux"])
+    expect outcome_of("x") == no_charges and merge(maintainer(), "x").status() == 204
+    expect accepted_list() == ["d/a.c:10 linux"]
+  })
+}
+
 test "a platform is unchanged from the change's own base, and not from the head" {
   with_adopted(overlapping(), () => {
     land("v2", base: "v1", [("linux", "AB"), ("mac", each("B", "BCD"))])

@@ -70,3 +70,23 @@ test "a warning with its own lines isn't fixed by shifting onto a shared one's l
     expect without_mac("x", "a.c:40(L)") == no_charges
   })
 }
+
+test "a skipped build misses a fix that leaves a shared warning looking just like the fixed one" {
+  with_adopted(project([("linux", "a.c:9(Z) a.c:10(A)"), ("mac", "a.c:10(A)")]), () => {
+    expect without_mac("x", "a.c:10(Z)") == no_charges
+    expect judged("y", [("linux", "a.c:10(Z)"), ("mac", "a.c:10(Z)")])
+      == Outcome { status: "passed", fixed: 1 }
+  })
+}
+
+test "a shared warning that linux no longer gives can still free another to excuse a new one" {
+  with_adopted(
+    project([("linux", "a.c:40(M)"), ("mac", "a.c:40(M)"), ("win", "a.c:10(L)")]),
+    () => {
+      on_win = "a.c:40(L) a.c:200(N)"
+      expect judged("x", [("linux", ""), ("mac", "unchanged"), ("win", on_win)]) == no_charges
+      expect judged("y", [("linux", ""), ("mac", "a.c:70(M)"), ("win", on_win)])
+        == refused_for("a.c:200")
+    },
+  )
+}
