@@ -1,6 +1,6 @@
 // The accepted list, which is stored by file.
 import server/store
-import ./comparison { Entry }
+import ./entry { Entry }
 
 pub type ByFile = store.Table<Text, List<Entry>>
 

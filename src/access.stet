@@ -7,7 +7,7 @@ import server/http
 import server/saved_state { Tx }
 import server/verbs
 import ./change { Change }
-import ./comparison { Entry }
+import ./entry { Entry }
 import ./names { Name }
 import ./state { database, maintainer_rank, Role }
 import ./verdict { Verdict }

@@ -1,7 +1,7 @@
 // The commits that were the head before this one, on which changes may still be built.
 import server/store
 import ./accepted { ByFile, listed }
-import ./comparison { Entry }
+import ./entry { Entry }
 import ./names { Name }
 import ./old_file {
   OldFile, put_together, Placed, restored, row_of, taken_apart, Version, version_of,

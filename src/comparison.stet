@@ -1,5 +1,6 @@
 // Compares a change's warnings with the accepted list.
 import ./clues { Pin, Trace, trace_of }
+import ./entry { charged, Entry, given_by }
 import ./homes { homes_of, right_to_home }
 import ./matching
 import ./modules { Owners }
@@ -11,27 +12,8 @@ import ./pins {
 import ./survey { Sighting, Survey }
 import ./warning { Warning }
 
-// A warning on the list. It stays charged to the same module wherever it moves.
-pub data Entry { warning: Warning, platforms: List<Name>, charged_to: Name }
-
-pub fn Entry.has_builder(self, survey: Survey) -> Bool {
-  @platforms.any(platform => survey.built.has(platform))
-}
-
-pub fn Entry.is_still_given(self, survey: Survey) -> Bool {
-  @platforms.any(platform => survey.unchanged.has(platform))
-}
-
 // Each accepted warning is kept or fixed. After a merge, the list is `kept` and `introduced`.
 pub data Comparison { kept: List<Entry>, fixed: List<Entry>, introduced: List<Entry> }
-
-pub spec fn charged(entries: [Entry], name: Name) -> Int {
-  entries.count(entry => entry.charged_to == name)
-}
-
-pub spec fn given_by(entries: [Entry], platform: Name) -> Int {
-  entries.count(entry => entry.platforms.has(platform))
-}
 
 // Each platform that gave the warning has built the change.
 spec fn is_heard_from(entry: Entry, survey: Survey) -> Bool {
@@ -135,23 +117,24 @@ spec fn excuses_fairly(
 }
 
 // It's that very warning, except that an unchanged platform may have added to its lines.
-spec fn Entry.records(self, sighting: Sighting, survey: Survey) -> Bool {
-  @warning == sighting.warning
-    or (@warning.spot() == sighting.warning.spot()
-      and @warning.shares(:core, sighting.warning)
-      and any platform in @platforms { survey.unchanged.has(platform) })
+spec fn records(entry: Entry, sighting: Sighting, survey: Survey) -> Bool {
+  entry.warning == sighting.warning
+    or (entry.warning.spot() == sighting.warning.spot()
+      and entry.warning.shares(:core, sighting.warning)
+      and any platform in entry.platforms { survey.unchanged.has(platform) })
 }
 
 // It's the same warning, wherever it now is, and still has that platform.
-pub spec fn Entry.continues(self, was: Entry, platform: Name) -> Bool {
-  @charged_to == was.charged_to
-    and @platforms.has(platform)
-    and (@warning.signature() == was.warning.signature() or @warning.spot() == was.warning.spot())
+pub spec fn continues(entry: Entry, was: Entry, platform: Name) -> Bool {
+  entry.charged_to == was.charged_to
+    and entry.platforms.has(platform)
+    and (entry.warning.signature() == was.warning.signature()
+      or entry.warning.spot() == was.warning.spot())
 }
 
 spec fn is_kept_for_silent(kept: [Entry], was: Entry, survey: Survey) -> Bool {
   every platform in was.platforms {
-    survey.built.has(platform) or any entry in kept { entry.continues(was, platform) }
+    survey.built.has(platform) or any entry in kept { continues(entry, was, platform) }
   }
 }
 
@@ -195,7 +178,7 @@ pub fn compare(
 
   // No current warning is left off the next list.
   claim every sighting in survey.sightings {
-    any entry in result.kept { entry.records(sighting, survey) }
+    any entry in result.kept { records(entry, sighting, survey) }
       or any entry in result.introduced { entry.warning == sighting.warning }
   }
 
@@ -396,11 +379,6 @@ proof fn renaming_first_is_the_same(
   }
 }
 
-pub fn Entry.after_renames(self, renames: Map<Text, Text>) -> Entry {
-  file = renames.get(@warning.file) else return self
-  Entry { ..self, warning: Warning { ..@warning, file } }
-}
-
 fn follow_renames(entries: [Entry], renames: Map<Text, Text>) -> List<Entry> {
   claim every name: Name {
     charged(result, name) == charged(entries, name)
@@ -433,7 +411,7 @@ fn kept_and_fixed(
   claim every partner in seen_at {
     if partner is some(at) {
       any entry in result.0 {
-        at < survey.sightings.size and entry.records(survey.sightings[at], survey)
+        at < survey.sightings.size and records(entry, survey.sightings[at], survey)
       }
     }
   }
@@ -454,7 +432,7 @@ fn kept_and_fixed(
     invariant every i in 0..at {
       if seen_at[i] is some(seen) {
         any each in kept {
-          seen < survey.sightings.size and each.records(survey.sightings[seen], survey)
+          seen < survey.sightings.size and records(each, survey.sightings[seen], survey)
         }
       }
     }
@@ -479,7 +457,7 @@ fn kept_and_fixed(
     // show that it's gone.
     silent = entry.platforms.filter(platform => not survey.built.has(platform))
     if seen_at[at] is some(sighting_at) {
-      kept.push(entry.seen_as(survey.sightings[sighting_at], survey))
+      kept.push(seen_as(entry, survey.sightings[sighting_at], survey))
     } else if silent.is_empty() and not survey.built.is_empty() {
       fixed.push(entry)
     } else {
@@ -496,7 +474,7 @@ spec fn stays(kept: [Entry], was: Entry, seen_at: Size?, survey: Survey) -> Bool
     survey.built.has(platform) or any entry in kept {
       entry.charged_to == was.charged_to and entry.platforms.has(platform) and match seen_at {
         none => entry.warning == was.warning
-        some(at) => at < survey.sightings.size and entry.records(survey.sightings[at], survey)
+        some(at) => at < survey.sightings.size and records(entry, survey.sightings[at], survey)
       }
     }
   }
@@ -520,32 +498,19 @@ proof fn staying_continues(
 }
 
 // It's now where it was seen, for all of its platforms. The listed ones come first, by name.
-fn Entry.seen_as(self, sighting: Sighting, survey: Survey) -> Entry {
-  claim result.records(sighting, survey) and result.charged_to == @charged_to
+fn seen_as(entry: Entry, sighting: Sighting, survey: Survey) -> Entry {
+  claim records(result, sighting, survey) and result.charged_to == entry.charged_to
   claim every platform: Name {
     result.platforms.has(platform)
       == (sighting.platforms.has(platform)
-        or (@platforms.has(platform) and not survey.built.has(platform)))
+        or (entry.platforms.has(platform) and not survey.built.has(platform)))
   }
 
-  unchanged = @platforms.filter(platform => survey.unchanged.has(platform))
-  retired = @platforms.filter(platform => not survey.lists(platform))
+  unchanged = entry.platforms.filter(platform => survey.unchanged.has(platform))
+  retired = entry.platforms.filter(platform => not survey.lists(platform))
 
   // An unchanged platform may be the only one that sends the surrounding lines.
   var warning = copy sighting.warning
-  if not unchanged.is_empty() { warning.widen(@warning) }
-  Entry { ..self, warning, platforms: (sighting.platforms + unchanged).sorted() + retired }
-}
-
-pub fn count_by_module(entries: [Entry]) -> Map<Name, Size> {
-  claim every name: Name { (result.get(name) else 0) == charged(entries, name) }
-
-  var counts = Map<Name, Size>()
-  for at, entry in entries {
-    invariant every name: Name { (counts.get(name) else 0) == charged(entries[..at], name) }
-
-    counts.get_or_insert(entry.charged_to, 0) += 1
-  }
-
-  counts
+  if not unchanged.is_empty() { warning.widen(entry.warning) }
+  Entry { ..entry, warning, platforms: (sighting.platforms + unchanged).sorted() + retired }
 }

@@ -1,7 +1,8 @@
 // Draws changes to alike warnings, and checks that what shouldn't matter to a verdict doesn't.
 import random
 import ./budget { Budget }
-import ./comparison { compare, Comparison, count_by_module, Entry }
+import ./comparison { compare, Comparison }
+import ./entry { count_by_module, Entry }
 import ./modules { Module, Owners }
 import ./names { Name }
 import ./survey { gather, Report }

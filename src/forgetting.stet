@@ -1,5 +1,5 @@
 // What it does to the accepted list when a platform is gone for good.
-import ./comparison { charged, Entry }
+import ./entry { charged, Entry }
 import ./names { Name }
 
 // Each warning that another platform gave, with just this platform taken off it.

@@ -2,7 +2,7 @@
 // report it. They may be the ones that sent its surrounding lines, and without those it can look
 // more like another warning than like itself.
 import ./clues { Home }
-import ./comparison { Entry }
+import ./entry { Entry }
 import ./matching { positions }
 import ./pairing { Pairing }
 import ./spots { pair_at_spots }

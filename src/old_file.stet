@@ -1,6 +1,6 @@
 // Stores a file's earlier warnings in terms of its next ones. The files that are edited most may
 // have most of the warnings, so one that has only changed its line mustn't be stored again.
-import ./comparison { Entry }
+import ./entry { Entry }
 import ./warning { Position, Warning }
 
 // A warning whose line is kept apart, so that the rest can be compared and shared.

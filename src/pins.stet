@@ -1,6 +1,6 @@
 // Tells the matching about the accepted warnings that an unchanged platform still gives.
 import ./clues { Pin, Trace }
-import ./comparison { Entry }
+import ./entry { Entry }
 import ./homes { are_homes, lacks_skipped_lines }
 import ./matching { positions, unpaired }
 import ./names { Name }

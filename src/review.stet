@@ -7,7 +7,8 @@ import ./accepted { listed }
 import ./bases { max_bases, max_behind }
 import ./budget { Budget }
 import ./change { Change, Stage }
-import ./comparison { charged, Comparison, Entry, fixes_in, given_by, lists_the_unexcused }
+import ./comparison { Comparison, continues, fixes_in, lists_the_unexcused }
+import ./entry { charged, count_by_module, Entry, given_by }
 import ./forgetting { spares_others, survivors }
 import ./modules { Module, Owners }
 import ./names { Name }
@@ -154,7 +155,7 @@ pub fn adopt(edit state: State, id: Name) {
     state.modules.insert(modules.other, Module { paths: [], budget: Budget { limit: 0 } })
   }
 
-  inherit_all(edit state.modules, comparison.count_by_module(inherited))
+  inherit_all(edit state.modules, count_by_module(inherited))
   state.bases.save_head(edit state.accepted, inherited)
   advance(edit state, id, :adopted, change.commit)
   make_stale(edit state, state.open_changes())
@@ -213,7 +214,7 @@ pub fn merge(edit state: State, id: Name, commit: Name, now: Moment) {
       every platform in was.platforms {
         if (old state).says_unchanged(id, platform) {
           any entry in listed(state.accepted) {
-            entry.continues(was.after_renames(declared), platform)
+            continues(entry, was.after_renames(declared), platform)
           }
         }
       }
@@ -367,7 +368,7 @@ pub fn forget(edit state: State, platform: Name, now: Moment) -> Size {
   }
 
   (kept, removed) = forgetting.take_off(accepted.load(state.accepted), platform)
-  settle_fixes(edit state.modules, comparison.count_by_module(removed), now)
+  settle_fixes(edit state.modules, count_by_module(removed), now)
   state.bases.save_head(edit state.accepted, kept)
 
   // If it's listed again, the list no longer has its warnings, so it has to count as newly added.

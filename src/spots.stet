@@ -1,5 +1,5 @@
 // Pairs accepted warnings with the current ones that are at their own spots.
-import ./comparison { Entry }
+import ./entry { Entry }
 import ./pairing { Pairing }
 import ./survey { Sighting }
 import ./warning { Spot, Warning }

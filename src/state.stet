@@ -6,7 +6,7 @@ import ./accepted { ByFile, listed }
 import ./bases { Base, Bases }
 import ./budget { Budget }
 import ./change { Change, Stage }
-import ./comparison { charged, Entry }
+import ./entry { charged, Entry }
 import ./forgetting { survivors }
 import ./modules { Module }
 import ./names { Name }

@@ -1,5 +1,6 @@
 // Charges a change's new warnings against the allowances.
-import ./comparison { charged, Comparison, count_by_module, Entry }
+import ./comparison { Comparison }
+import ./entry { charged, count_by_module, Entry }
 import ./modules { Module }
 import ./names { Name }
 

@@ -3,7 +3,7 @@ import error
 import json { Json }
 import ./access
 import ./change { Change }
-import ./comparison { Entry }
+import ./entry { Entry }
 import ./names { Name }
 import ./review
 import ./state { State }
