@@ -102,8 +102,8 @@ pub fn strongest_clue(was: Trace, now: Trace) -> Clue? {
   Clue.all.first_where(clue => clue.key(was) == clue.key(now))
 }
 
-// Ranks a move, by its strongest clue and then by its agreement. The greater is the closer pair.
+// Scores a move, by its strongest clue and then by its agreement. The greater is the closer pair.
 pub fn closeness(was: Trace, now: Trace) -> (Int, Agreement) {
-  clue = strongest_clue(was, now) else panic("only moves are ranked")
+  clue = strongest_clue(was, now) else panic("only moves are scored")
   (-Int(clue), agreement(was, now))
 }

@@ -1,14 +1,28 @@
 // Compilers count a tab's columns differently, so only the order of a report's columns matters.
-import ./warning { Columns, Spot, Warning }
+import ./places { without_folders }
+import ./warning { Spot, Warning }
 
-// The report gives just this many different columns at the warning's spot before the warning's own.
-pub spec fn has_rank(warning: Warning, rank: Int, report: [Warning]) -> Bool {
+// What tells apart one report's warnings at a spot. A missing column comes first. A message may
+// name columns too, and those at one spot differ in nothing else once their folders are gone.
+pub data Columns { own: Int, message: Text }
+pub Columns is Ordered
+
+pub fn Columns.new(warning: Warning) -> Columns {
+  claim if not warning.message.has('/') and not warning.message.has('\\') {
+    result.message == warning.message
+  }
+
+  Columns { own: warning.column else -1, message: without_folders(warning.message) }
+}
+
+// A warning's ordinal is how many different columns its report gives at its spot before its own.
+pub spec fn has_ordinal(warning: Warning, ordinal: Int, report: [Warning]) -> Bool {
   opaque
 
   any columns: List<Columns> {
     are_columns_at(columns, warning.file, warning.line, warning.spot(), report)
       and is_rising(columns)
-      and columns.get(rank) == warning.columns()
+      and columns.get(ordinal) == Columns(warning)
   }
 }
 
@@ -20,10 +34,10 @@ spec fn are_columns_at(
   report: [Warning],
 ) -> Bool {
   every column in columns {
-    any each in report { is_at(each, file, line, spot) and each.columns() == column }
+    any each in report { is_at(each, file, line, spot) and Columns(each) == column }
   }
     and every each in report {
-      not is_at(each, file, line, spot) or columns.has(each.columns())
+      not is_at(each, file, line, spot) or columns.has(Columns(each))
     }
 }
 
@@ -38,38 +52,39 @@ spec fn is_rising(columns: [Columns]) -> Bool {
   }
 }
 
-pub fn ranks_in(report: [Warning]) -> List<Size> {
+pub fn ordinals_in(report: [Warning]) -> List<Size> {
   claim result.size == report.size
-  claim every at, warning in report { has_rank(warning, result[at], report) }
+  claim every at, warning in report { has_ordinal(warning, result[at], report) }
 
   // Spots are slow to work out, and most warnings have their line to themselves.
   is_crowded = share_lines(report)
   by_spot = columns_by_spot(report, is_crowded)
-  var ranks = List<Size>()
+  var ordinals = List<Size>()
   for at, warning in report {
-    invariant ranks.size == at and every i in 0..at { has_rank(report[i], ranks[i], report) }
+    invariant ordinals.size == at
+      and every i in 0..at { has_ordinal(report[i], ordinals[i], report) }
 
     if is_crowded[at] {
-      ranks.push(rank_among(by_spot[warning.spot()], warning.columns()))
+      ordinals.push(ordinal_among(by_spot[warning.spot()], Columns(warning)))
     } else {
       proof alone_comes_first(report, at)
-      ranks.push(0)
+      ordinals.push(0)
     }
   }
 
-  ranks
+  ordinals
 }
 
 proof fn alone_comes_first(report: [Warning], at: Size) {
   require at < report.size, is_alone(report, at)
-  claim has_rank(report[at], 0, report)
+  claim has_ordinal(report[at], 0, report)
 
-  columns = [report[at].columns()]
+  columns = [Columns(report[at])]
   prove are_columns_at(columns, report[at].file, report[at].line, report[at].spot(), report)
     and is_rising(columns)
 }
 
-fn rank_among(columns: [Columns], own: Columns) -> Size {
+fn ordinal_among(columns: [Columns], own: Columns) -> Size {
   claim if is_rising(columns) and columns.has(own) { columns.get(result) == own }
 
   columns.partition_point(each => each < own)
@@ -89,19 +104,19 @@ fn columns_by_spot(report: [Warning], is_crowded: [Bool]) -> Map<Spot, List<Colu
       }
         and every column in columns {
           any each in report {
-            is_at(each, spot.file, spot.line, spot) and each.columns() == column
+            is_at(each, spot.file, spot.line, spot) and Columns(each) == column
           }
         }
     }
 
     invariant every i in 0..at {
       if is_crowded[i] {
-        by_spot.get(report[i].spot()) is some(columns) and columns.has(report[i].columns())
+        by_spot.get(report[i].spot()) is some(columns) and columns.has(Columns(report[i]))
       }
     }
 
     if is_crowded[at] {
-      by_spot.get_or_insert(warning.spot(), []).push(warning.columns())
+      by_spot.get_or_insert(warning.spot(), []).push(Columns(warning))
     }
   }
 

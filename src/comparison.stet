@@ -65,7 +65,7 @@ fn old_trace(entry: Entry, pin: Pin, home: Size?, survey: Survey) -> Trace {
 // But a platform that didn't build the base may be their successor, and give any warning. If only
 // such platforms give a copy, it mustn't win a tie, or the contributor would be shown its original.
 fn current_trace(sighting: Sighting, built_base: [Name]) -> Trace {
-  Sighting { warning, platforms, rank: _ } = sighting
+  Sighting { warning, platforms, ordinal: _ } = sighting
   Trace {
     ..trace_of(warning, is_restricted: platforms.all(each => built_base.has(each))),
     loses_ties: platforms.all(each => not built_base.has(each)),
@@ -228,7 +228,7 @@ pub fn compare(
     }
 
     if pairing.old_of[at] is not none { continue }
-    Sighting { warning, platforms, rank: _ } = sighting
+    Sighting { warning, platforms, ordinal: _ } = sighting
     introduced.push(Entry { warning, platforms, charged_to: owners.module_of(warning.file) })
   }
 

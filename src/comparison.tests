@@ -129,11 +129,11 @@ test "tens of thousands of warnings at an unchanged platform's spot are compared
 // that reads the lines as a builder sends them.
 
 // How well two warnings match. The first part that differs decides, and more is better.
-data Rank { by_nearest: Int, above: Int, below: Int, is_unmoved: Bool, is_worded_alike: Bool }
-Rank is Ordered
+data Likeness { by_nearest: Int, above: Int, below: Int, is_unmoved: Bool, is_worded_alike: Bool }
+Likeness is Ordered
 
 // Zero means that it can't be a move.
-table rank_by_nearest(same_file: Bool, same_above: Bool, same_below: Bool) -> Int {
+table likeness_by_nearest(same_file: Bool, same_above: Bool, same_below: Bool) -> Int {
   true  | true  | true  => 7
   true  | true  | false => 6
   true  | false | true  => 5
@@ -144,14 +144,14 @@ table rank_by_nearest(same_file: Bool, same_above: Bool, same_below: Bool) -> In
   false | false | false => 0
 }
 
-fn rank(was: Reported, now: Reported) -> Rank {
-  by_nearest = rank_by_nearest(
+fn likeness(was: Reported, now: Reported) -> Likeness {
+  by_nearest = likeness_by_nearest(
     was.file == now.file,
     was.before.last_items(2) == now.before.last_items(2),
     was.after.first_items(2) == now.after.first_items(2),
   )
 
-  Rank {
+  Likeness {
     by_nearest,
     above: min(was.before.common_suffix(now.before).size, 10),
     below: min(was.after.common_prefix(now.after).size, 10),
@@ -165,16 +165,16 @@ data Move { from: Int, to: Int }
 
 // Takes the best pair that is left until there is none, and never trades.
 fn best_first(olds: [Reported], currents: [Reported]) -> List<Move> {
-  var possible = List<(Rank, Move)>()
+  var possible = List<(Likeness, Move)>()
   for to, now in reverse currents {
-    for from, was in reverse olds { possible.push((rank(was, now), Move { from, to })) }
+    for from, was in reverse olds { possible.push((likeness(was, now), Move { from, to })) }
   }
 
   possible.sort_by(each => each.0)
   var taken = List<Move>()
-  for (ranked, move) in reverse possible {
+  for (alike, move) in reverse possible {
     is_free = taken.all(other => other.from != move.from and other.to != move.to)
-    if ranked.by_nearest > 0 and is_free { taken.push(move) }
+    if alike.by_nearest > 0 and is_free { taken.push(move) }
   }
 
   taken.sorted_by(move => move.from)
@@ -241,8 +241,8 @@ test "no warning is called new or fixed while a worse match takes its place" (se
     fixed = olds.filter(was => moves.all(move => was.column != move.from))
     for move in moves {
       (was, now) = (olds[move.from], currents[move.to])
-      for other in introduced { expect rank(was, other) <= rank(was, now) }
-      for other in fixed { expect rank(other, now) <= rank(was, now) }
+      for other in introduced { expect likeness(was, other) <= likeness(was, now) }
+      for other in fixed { expect likeness(other, now) <= likeness(was, now) }
     }
   })
 }

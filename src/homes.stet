@@ -5,7 +5,7 @@ import ./clues { Home }
 import ./entry { Entry }
 import ./matching { positions }
 import ./pairing { Pairing }
-import ./spots { pair_at_spots }
+import ./spot_pairing { pair_at_spots }
 import ./survey { Sighting, Survey }
 
 pub spec fn are_homes(homes: [Size?], accepted: [Entry], survey: Survey) -> Bool {

@@ -5,7 +5,7 @@ import ./homes { are_homes, lacks_skipped_lines }
 import ./matching { positions, unpaired }
 import ./names { Name }
 import ./pairing { Pairing }
-import ./spots { pair_at_spots }
+import ./spot_pairing { pair_at_spots }
 import ./survey { Sighting, Survey }
 import ./warning { Warning }
 

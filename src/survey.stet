@@ -1,5 +1,5 @@
 // Joins the platforms' reports on a change into one list of its warnings.
-import ./columns { has_rank, ranks_in }
+import ./columns { has_ordinal, ordinals_in }
 import ./names { Name }
 import ./warning { Part, Spot, Warning }
 
@@ -7,14 +7,14 @@ import ./warning { Part, Spot, Warning }
 // `unchanged` still gives the warnings that it gave on the change's base, and no others.
 pub type Report = built(List<Warning>) | failed | unchanged
 
-// A warning, and the platforms that give it. Each of them gives `rank` others at its spot that have
-// earlier columns.
-pub data Sighting { warning: Warning, platforms: List<Name>, rank: Size = 0 }
+// A warning, and the platforms that give it. Each of them gives `ordinal` others at its spot that
+// have earlier columns.
+pub data Sighting { warning: Warning, platforms: List<Name>, ordinal: Size = 0 }
 
 // Reported warnings with the same slot count once.
 type Slot = (Spot, Size)
 
-spec fn Sighting.slot(self) -> Slot { (@warning.spot(), @rank) }
+spec fn Sighting.slot(self) -> Slot { (@warning.spot(), @ordinal) }
 
 // All of a change's reports. Only `gather` makes one, so nothing can judge a change by less.
 pub type Survey {
@@ -66,7 +66,7 @@ spec fn Sighting.covers(
 }
 
 spec fn has_slot(warning: Warning, slot: Slot, report: [Warning]) -> Bool {
-  warning.spot() == slot.0 and has_rank(warning, slot.1, report)
+  warning.spot() == slot.0 and has_ordinal(warning, slot.1, report)
 }
 
 spec fn Sighting.comes_from(self, platforms: [Name], reports: Map<Name, Report>) -> Bool {
@@ -145,7 +145,7 @@ fn add_sightings(edit by_slot: Map<Slot, Sighting>, platform: Name, warnings: [W
   claim every slot, _ in old by_slot { by_slot.has(slot) }
   claim every warning in warnings { is_joined(by_slot, platform, warning, warnings) }
 
-  ranks = ranks_in(warnings)
+  ordinals = ordinals_in(warnings)
   for done, warning in warnings {
     invariant every slot, sighting in by_slot {
       sighting.grew_from((old by_slot).get(slot), slot, platform, warnings)
@@ -154,11 +154,11 @@ fn add_sightings(edit by_slot: Map<Slot, Sighting>, platform: Name, warnings: [W
     invariant every slot, _ in old by_slot { by_slot.has(slot) }
     invariant every earlier in warnings[..done] { is_joined(by_slot, platform, earlier, warnings) }
 
-    rank = ranks[done]
-    edit sighting = by_slot.get_or_insert_by((warning.spot(), rank), () => Sighting {
+    ordinal = ordinals[done]
+    edit sighting = by_slot.get_or_insert_by((warning.spot(), ordinal), () => Sighting {
       warning,
       platforms: [],
-      rank,
+      ordinal,
     })
 
     if sighting.platforms.size > 0 { sighting.warning.widen(warning) }

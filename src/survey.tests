@@ -29,7 +29,7 @@ test "a repeated warning counts once, and one in another spot counts again" {
   expect survey.sightings == [
     Sighting { warning: at_column("a.c", 3, 1), platforms: ["linux"] },
     Sighting { warning: everywhere, platforms: ["linux", "mac"] },
-    Sighting { warning: at_column("lu.h", 3, 9), platforms: ["linux"], rank: 1 },
+    Sighting { warning: at_column("lu.h", 3, 9), platforms: ["linux"], ordinal: 1 },
     Sighting { warning: at_column("lu.h", 4, 1), platforms: ["mac"] },
   ]
 }
@@ -122,9 +122,9 @@ test "a line has as many alike warnings as any one platform gives, joined in ord
     platform: Name = "p{at}"
     sent = List.filled_by(rng.below(5), _ => in_order[rng.below(4)])
     all[platform] = :built(sent.map(column => Warning { ..at_column("a.c", 3, 0), column }))
-    for rank, column in in_order.filter(each => sent.has(each)) {
-      if rank == expected.size { expected.push((column, [])) }
-      expected[rank].1.push(platform)
+    for ordinal, column in in_order.filter(each => sent.has(each)) {
+      if ordinal == expected.size { expected.push((column, [])) }
+      expected[ordinal].1.push(platform)
     }
   }
 

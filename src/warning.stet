@@ -1,4 +1,6 @@
 // A compiler's warning, and the parts of it that stay the same when its code moves.
+part spots
+
 import json { Json }
 import xxh
 import ./places { without_columns, without_folders, without_places }
@@ -132,38 +134,6 @@ pub fn Warning.signature(self) -> Text {
   code = without_spaces(@source)
   "{code}\n{without_places(@message, code)}"
 }
-
-// A header's warning is repeated for each file that includes it, and on each platform. Those with
-// the same spot are one warning, with one fix, unless a report's columns tell them apart.
-pub data Spot { file: Text, line: Int, code: Text, wording: Text }
-
-// The signature won't do here, since it takes the fields `p.c` and `p.h` for files, and blanks
-// both.
-pub fn Warning.spot(self) -> Spot {
-  claim result.file == @file and result.line == @line
-  claim if not @message.has('/')
-      and not @message.has('\\')
-      and not @message.bytes.any(b => b.is_digit()) {
-    result.wording == @message
-  }
-
-  Spot { file: @file, line: @line, code: without_spaces(@source), wording: @wording() }
-}
-
-fn Warning.wording(self) -> Text { without_columns(without_folders(@message)) }
-
-// What tells apart one report's warnings at a spot. A missing column comes first.
-pub data Columns { own: Int, in_message: Text }
-pub Columns is Ordered
-
-pub fn Warning.columns(self) -> Columns {
-  claim if not @message.has('/') and not @message.has('\\') { result.in_message == @message }
-
-  Columns { own: @column else -1, in_message: without_folders(@message) }
-}
-
-// Tells apart the warnings on one line that have the same signature.
-pub fn Warning.wording_hash(self) -> u64 { xxh.xxh64(@wording()) }
 
 // The further lines aren't kept as text, so the limit on how many warnings there are bounds them.
 pub fn Warning.text_size(self) -> Int {

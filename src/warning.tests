@@ -1,4 +1,5 @@
 import random
+import ./columns { Columns }
 import ./samples { pick }
 
 fn signature_of(message: Filled, source: Str) -> Text {
@@ -134,7 +135,7 @@ test "a spot ignores a file's folders, and nothing beside them" (seed: u64) {
 
   // The last number may be a line or a column.
   other = saying("ö", "{there}{place}0", 4)
-  expect (spot, saying("ö", here + place, 4).columns()) != (other.spot(), other.columns())
+  expect (spot, Columns(saying("ö", here + place, 4))) != (other.spot(), Columns(other))
 }
 
 test "a spot ignores the columns in a message, but not the line" (seed: u64) {
