@@ -122,7 +122,7 @@ fn report(
   database.write(request, builder.caller, (state, _) => {
     _ = review.open_change(state, id)
     if not state.platforms.has(platform) { fail error.not_found("There's no such platform.") }
-    if sent is :unchanged and not state.who_may_skip(id).has(platform) {
+    if sent is :unchanged and not state.who_may_say_unchanged(id).has(platform) {
       fail error.conflict("The platform didn't build this change's base.", code: "needs_build")
     }
 

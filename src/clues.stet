@@ -12,8 +12,9 @@ pub data Trace {
   lines_above: List<LineHash>,
   lines_below: List<LineHash>,
   wording: u64,
-  is_restricted: Bool = false,  // It can only be paired with a warning that isn't.
-  loses_ties: Bool = false,     // A current warning that's just as close is excused first.
+  is_only_retired: Bool = false,      // An accepted warning that only retired platforms gave.
+  is_only_established: Bool = false,  // A current one that no newly added platform gives.
+  loses_ties: Bool = false,           // A current warning that's just as close is excused first.
   pin: Pin = :loose,
   home: Home = :away,
 }
@@ -29,7 +30,7 @@ pub spec fn Pin.is_at(self, at: Int) -> Bool { self is :met(own) | :held(own) an
 // it's doubtful, a match that has the same nearest lines on both sides keeps it.
 pub type Home = away | sure(Size) | doubtful(Size)
 
-pub fn trace_of(warning: Warning, is_restricted: Bool) -> Trace {
+pub fn trace_of(warning: Warning) -> Trace {
   Trace {
     signature: warning.signature(),
     file: warning.file,
@@ -39,7 +40,6 @@ pub fn trace_of(warning: Warning, is_restricted: Bool) -> Trace {
     lines_above: warning.lines_above(),
     lines_below: warning.lines_below(),
     wording: warning.wording_hash(),
-    is_restricted,
   }
 }
 
@@ -58,13 +58,13 @@ pub table Clue   | file: Bool | above: Bool | below: Bool {
 pub spec fn shares(clue: Clue, was: Trace, now: Trace) -> Bool {
   was.signature == now.signature
     and was.pin is :loose
-    and not (was.is_restricted and now.is_restricted)
+    and not (was.is_only_retired and now.is_only_established)
     and (not clue.file or was.file == now.file)
     and (not clue.above or was.above == now.above)
     and (not clue.below or was.below == now.below)
 }
 
-// Two warnings share a clue if they have the same key for it, unless both are restricted.
+// Two warnings share a clue if they have the same key for it, unless their platforms forbid it.
 pub data ClueKey { clue: Clue, signature: Str, file: Str, above: Str, below: Str }
 
 pub fn Clue.key(self, trace: Trace) -> ClueKey {
@@ -98,7 +98,7 @@ pub fn agreement(one: Trace, other: Trace) -> Agreement {
 }
 
 pub fn strongest_clue(was: Trace, now: Trace) -> Clue? {
-  if was.is_restricted and now.is_restricted { return none }
+  if was.is_only_retired and now.is_only_established { return none }
   Clue.all.first_where(clue => clue.key(was) == clue.key(now))
 }
 

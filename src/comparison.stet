@@ -56,7 +56,8 @@ spec fn may_excuse(
 fn old_trace(entry: Entry, pin: Pin, home: Size?, survey: Survey) -> Trace {
   is_listed = entry.platforms.any(each => survey.lists(each))
   Trace {
-    ..trace_of(entry.warning, is_restricted: entry.platforms.size > 0 and not is_listed),
+    ..trace_of(entry.warning),
+    is_only_retired: entry.platforms.size > 0 and not is_listed,
     pin,
     home: right_to_home(entry, home, survey),
   }
@@ -67,7 +68,8 @@ fn old_trace(entry: Entry, pin: Pin, home: Size?, survey: Survey) -> Trace {
 fn current_trace(sighting: Sighting, built_base: [Name]) -> Trace {
   Sighting { warning, platforms, ordinal: _ } = sighting
   Trace {
-    ..trace_of(warning, is_restricted: platforms.all(each => built_base.has(each))),
+    ..trace_of(warning),
+    is_only_established: platforms.all(each => built_base.has(each)),
     loses_ties: platforms.all(each => not built_base.has(each)),
   }
 }
@@ -132,7 +134,7 @@ pub spec fn continues(entry: Entry, was: Entry, platform: Name) -> Bool {
       or entry.warning.spot() == was.warning.spot())
 }
 
-spec fn is_kept_for_silent(kept: [Entry], was: Entry, survey: Survey) -> Bool {
+spec fn is_kept_for_not_built(kept: [Entry], was: Entry, survey: Survey) -> Bool {
   every platform in was.platforms {
     survey.built.has(platform) or any entry in kept { continues(entry, was, platform) }
   }
@@ -200,7 +202,7 @@ pub fn compare(
   }
 
   claim every was in accepted {
-    is_kept_for_silent(result.kept, was.after_renames(renames), survey)
+    is_kept_for_not_built(result.kept, was.after_renames(renames), survey)
   }
 
   // Unless a platform is newly added, what only retired ones gave changes by nothing but a rename.
@@ -248,7 +250,7 @@ pub fn compare(
   }
 
   prove every at, was in accepted {
-    is_kept_for_silent(kept, was.after_renames(renames), survey)
+    is_kept_for_not_built(kept, was.after_renames(renames), survey)
   } by {
     staying_continues(kept, was, renames, pairing.current_of[at], survey, built_base)
   }
@@ -455,13 +457,13 @@ fn kept_and_fixed(
 
     // An unchanged platform still gives the warning. A retired one no longer reports, which doesn't
     // show that it's gone.
-    silent = entry.platforms.filter(platform => not survey.built.has(platform))
+    not_built = entry.platforms.filter(platform => not survey.built.has(platform))
     if seen_at[at] is some(sighting_at) {
       kept.push(seen_as(entry, survey.sightings[sighting_at], survey))
-    } else if silent.is_empty() and not survey.built.is_empty() {
+    } else if not_built.is_empty() and not survey.built.is_empty() {
       fixed.push(entry)
     } else {
-      kept.push(Entry { ..entry, platforms: silent })
+      kept.push(Entry { ..entry, platforms: not_built })
     }
   }
 
@@ -493,7 +495,7 @@ proof fn staying_continues(
         at < survey.sightings.size
           and may_excuse(was, renames, survey.sightings[at], survey, built_base)
       }) {
-    is_kept_for_silent(kept, was.after_renames(renames), survey)
+    is_kept_for_not_built(kept, was.after_renames(renames), survey)
   }
 }
 

@@ -6,11 +6,13 @@ import ./warning { Warning }
 // It stays charged to the same module wherever it moves.
 pub data Entry { warning: Warning, platforms: List<Name>, charged_to: Name }
 
-pub fn Entry.has_builder(self, survey: Survey) -> Bool {
+// A platform that gave it has built the change.
+pub fn Entry.is_from_built(self, survey: Survey) -> Bool {
   @platforms.any(platform => survey.built.has(platform))
 }
 
-pub fn Entry.is_still_given(self, survey: Survey) -> Bool {
+// A platform that gave it says `unchanged`, and so still gives it.
+pub fn Entry.is_from_unchanged(self, survey: Survey) -> Bool {
   @platforms.any(platform => survey.unchanged.has(platform))
 }
 

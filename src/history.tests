@@ -5,7 +5,7 @@ import random
 import server/scenarios { TestClient, kill, start, wait }
 import ./library { set_up_library, unused }
 import ./samples { pick }
-import ./scenes { grant_waiver, maintainer, merge, open_change, report, skip, standing }
+import ./scenes { grant_waiver, maintainer, merge, open_change, report, say_unchanged, standing }
 
 with scenarios
 
@@ -184,7 +184,13 @@ fn draw_flaws(edit rng: random.Rng, model: Model, base: Size, id: Str) -> List<F
   flaws
 }
 
-fn propose_any(edit rng: random.Rng, edit model: Model, ci: TestClient, id: Text, may_skip: Bool) {
+fn propose_any(
+  edit rng: random.Rng,
+  edit model: Model,
+  ci: TestClient,
+  id: Text,
+  may_say_unchanged: Bool,
+) {
   behind_by = if rng.below(6) > 0 { 0 } else { rng.below(min(model.earlier.size + 1, 20)) }
   base = model.earlier.size - behind_by
   var proposal = Proposal { id, base, flaws: draw_flaws(edit rng, model, base, id), built_on: [] }
@@ -192,9 +198,9 @@ fn propose_any(edit rng: random.Rng, edit model: Model, ci: TestClient, id: Text
   line = rng.below(100)
   for edit flaw in proposal.flaws { flaw.line = line }
   for platform in model.platforms {
-    if may_skip and rng.below(2) == 0 {
+    if may_say_unchanged and rng.below(2) == 0 {
       has_built_base = model.base(base).platforms.has(platform)
-      expect skip(ci, id, platform).status() == if has_built_base { 204 } else { 409 }
+      expect say_unchanged(ci, id, platform).status() == if has_built_base { 204 } else { 409 }
       if has_built_base {
         proposal.unchanged.push(platform)
         continue
@@ -368,13 +374,13 @@ fn with_model(scene: fn(edit Model, TestClient, TestClient)) {
   })
 }
 
-fn run_history(seed: u64, weight: fn(Step) -> Size, may_skip: Bool = false) {
+fn run_history(seed: u64, weight: fn(Step) -> Size, may_say_unchanged: Bool = false) {
   steps = Step.all.flat_map(step => List.filled(weight(step), step))
   with_model((model, ci, ann) => {
     var rng = random.new(seed)
     for number in 0..50 {
       match steps[rng.below(steps.size)] {
-        :propose => propose_any(edit rng, edit model, ci, "c{number}", may_skip)
+        :propose => propose_any(edit rng, edit model, ci, "c{number}", may_say_unchanged)
         :land => try_to_land_any(edit rng, edit model, ci)
         :waive => waive(edit rng, edit model)
         :wait => {
@@ -407,7 +413,11 @@ test "it also agrees while platforms keep arriving, leaving and being forgotten"
 }
 
 test "it also agrees while platforms skip builds" (seed: u64, is_unsettled: Bool) {
-  run_history(seed, step => if is_unsettled { step.unsettled } else { step.usual }, may_skip: true)
+  run_history(
+    seed,
+    step => if is_unsettled { step.unsettled } else { step.usual },
+    may_say_unchanged: true,
+  )
 }
 
 // Lands a change on the head, which has just this warning and which every listed platform builds.

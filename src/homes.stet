@@ -28,9 +28,9 @@ pub fn homes_of(accepted: [Entry], survey: Survey) -> List<Size?> {
     return List.filled(accepted.size, none)
   }
 
-  old_ats = positions(accepted, was => was.has_builder(survey))
-    .sorted_by(at => (not accepted[at].is_still_given(survey), -accepted[at].platforms.size))
-  prove every at in old_ats { at < accepted.size and accepted[at].has_builder(survey) }
+  old_ats = positions(accepted, was => was.is_from_built(survey))
+    .sorted_by(at => (not accepted[at].is_from_unchanged(survey), -accepted[at].platforms.size))
+  prove every at in old_ats { at < accepted.size and accepted[at].is_from_built(survey) }
   current_ats = positions(sightings, _ => true).sorted_by(at => -sightings[at].platforms.size)
   var homes = Pairing(accepted.size, sightings.size)
   pair_at_spots(edit homes, :spot_only, accepted, old_ats, sightings, current_ats)
@@ -52,9 +52,9 @@ fn has_line_with_fewer_platforms(accepted: [Entry], sightings: [Sighting]) -> Bo
 
 // Each of the warning's platforms is unchanged or gives it at its home, where all that's different
 // is that some of the nearest lines are missing.
-pub fn lacks_skipped_lines(was: Entry, home: Sighting, survey: Survey) -> Bool {
+pub fn lacks_unchanged_lines(was: Entry, home: Sighting, survey: Survey) -> Bool {
   (full, short) = (was.warning, home.warning)
-  was.is_still_given(survey)
+  was.is_from_unchanged(survey)
     and was.platforms.all(each => home.platforms.has(each) or not survey.built.has(each))
     and (full.above != short.above or full.below != short.below)
     and full.above.ends_with(short.above)
@@ -80,6 +80,6 @@ pub fn right_to_home(was: Entry, home: Size?, survey: Survey) -> Home {
     return :sure(at)
   }
 
-  if not was.is_still_given(survey) { return :away }
+  if not was.is_from_unchanged(survey) { return :away }
   if full.is_among_other_code(short) { :doubtful(at) } else { :sure(at) }
 }

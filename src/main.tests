@@ -391,7 +391,7 @@ fn set_up_contributor(name: Str) -> Customer {
   _ = grant_waiver("lu", 2, lasting: 24h)
   for id in ["{name}-merged", "{name}-open"] {
     _ = open_change(ci, id, base: "v1", author: name)
-    expect scenes.skip(ci, id, "mac").status() == 204
+    expect scenes.say_unchanged(ci, id, "mac").status() == 204
     warnings = old_warnings() + [unused(id, "lu/solve.c", 1)]
     for platform in ["linux", "mac"] { _ = report(ci, id, platform, warnings) }
     if id.ends_with("merged") {

@@ -8,7 +8,7 @@ import ./shelf { Shelf }
 pub spec fn may_have_moved(was: Trace, now: Trace) -> Bool {
   was.signature == now.signature
     and was.pin is :loose
-    and not (was.is_restricted and now.is_restricted)
+    and not (was.is_only_retired and now.is_only_established)
     and (was.file == now.file or was.above == now.above or was.below == now.below)
 }
 

@@ -209,8 +209,8 @@ test "a retired platform's warnings are handed to a newcomer's in time, though a
   var rng = random.new(1), olds = scattered(edit rng, 40_000, variety: 3)
   var currents = scattered(edit rng, 40_000, variety: 3)
   for at in 0..20_000 {
-    olds[at].is_restricted = true
-    currents[2 * at].is_restricted = true
+    olds[at].is_only_retired = true
+    currents[2 * at].is_only_established = true
   }
 
   expect new_ones(olds.reversed(), currents) == []

@@ -7,8 +7,8 @@
 //   the letter may be left out, and a path with a folder is given whole.
 import json
 import ./scenes {
-  Folder, maintainer, merge, open_change, Outcome, outcome_of, Project, report, set_up, skip,
-  with_server,
+  Folder, maintainer, merge, open_change, Outcome, outcome_of, Project, report, set_up,
+  say_unchanged, with_server,
 }
 import ./warning { Reported }
 
@@ -67,7 +67,7 @@ pub fn build(id: Str, base: Text?, given: [(Str, Str)]) {
   expect open_change(maintainer(), id, base).status() == 201
   for (platform, written) in given {
     reply = if written == "unchanged" {
-      skip(maintainer(), id, platform)
+      say_unchanged(maintainer(), id, platform)
     } else {
       report(maintainer(), id, platform, warnings(written))
     }

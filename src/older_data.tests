@@ -4,7 +4,7 @@ import ./notation { judged, land, without_mac }
 import ./routines { judged_on_linux, routine, unrelated }
 import ./scenes {
   bases, expect_conflict, field_of, issue_token, maintainer, merge, no_charges, open_change,
-  Outcome, outcome_of, refused_for, run_on, skip, standing,
+  Outcome, outcome_of, refused_for, run_on, say_unchanged, standing,
 }
 
 with scenarios
@@ -28,10 +28,10 @@ test "a list that was saved without further lines can tell a copy after its next
 test "data that can't say who built a change's base needs a build, until its next merge" {
   run_on(two_line_store, () => {
     _ = judged_on_linux("v2", base: "v1", [routine("ddot", "blas/dot.c", 4)])
-    expect skip(maintainer(), "v2", "linux").text_at("error") == "needs_build"
+    expect say_unchanged(maintainer(), "v2", "linux").text_at("error") == "needs_build"
     expect merge(maintainer(), "v2").status() == 204
     _ = judged_on_linux("v3", base: "v2", [])
-    expect skip(maintainer(), "v3", "linux").status() == 204
+    expect say_unchanged(maintainer(), "v3", "linux").status() == 204
   })
 }
 
@@ -70,7 +70,7 @@ test "older data opens with its head as the only base, and its open changes on t
     start([])
     expect outcome_of("x", ann) == Outcome { status: "behind", introduced: "C", behind_by: 1 }
       and field_of("lost", "status") == "stale"
-    expect skip(maintainer(), "x", "linux").status() == 204
+    expect say_unchanged(maintainer(), "x", "linux").status() == 204
     expect outcome_of("x", ann) == Outcome { status: "behind", behind_by: 1 }
   })
 }

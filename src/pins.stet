@@ -1,7 +1,7 @@
 // Tells the matching about the accepted warnings that an unchanged platform still gives.
 import ./clues { Pin, Trace }
 import ./entry { Entry }
-import ./homes { are_homes, lacks_skipped_lines }
+import ./homes { are_homes, lacks_unchanged_lines }
 import ./matching { positions, unpaired }
 import ./names { Name }
 import ./pairing { Pairing }
@@ -68,9 +68,9 @@ pub fn pins_of(accepted: [Entry], homes: [Size?], survey: Survey) -> List<Pin> {
   for old_at, was in accepted {
     invariant are_pins(pins, accepted[..old_at], survey)
 
-    if homes[old_at] is some(at) and lacks_skipped_lines(was, survey.sightings[at], survey) {
+    if homes[old_at] is some(at) and lacks_unchanged_lines(was, survey.sightings[at], survey) {
       pins.push(:held(at))
-    } else if not was.is_still_given(survey)
+    } else if not was.is_from_unchanged(survey)
         or (givers.get(was.warning.signature()) is some(alike)
           and was.platforms.any(platform => alike.has(platform))) {
       pins.push(:loose)
@@ -96,7 +96,7 @@ pub fn lend_lines(edit currents: [Trace], accepted: [Entry], homes: [Size?], sur
   }
 
   for old_at, was in accepted {
-    if not was.is_still_given(survey) { continue }
+    if not was.is_from_unchanged(survey) { continue }
     at = homes[old_at] else continue
     var joined = copy survey.sightings[at].warning
     joined.widen(was.warning)
@@ -151,7 +151,7 @@ pub fn excuse_at_pins(edit pairing: Pairing, accepted: [Entry], pins: [Pin], sur
   pair_at_spots(edit pairing, :spot_only, accepted, pinned, sightings, bare)
 
   lenient =
-    pinned.filter(at => not accepted[at].warning.has_lines() or accepted[at].has_builder(survey))
+    pinned.filter(at => not accepted[at].warning.has_lines() or accepted[at].is_from_built(survey))
   pair_at_spots(edit pairing, :spot_only, accepted, lenient, sightings, new)
 }
 

@@ -412,8 +412,8 @@ fn survey_of(state: State, id: Name) -> Survey? {
   platforms = state.platforms.all().keys()
   reports = platforms.map(platform => state.reports.get((id, platform)))
   gathered = try survey.gather(platforms, by_platform(platforms, reports))
-  may_skip = state.who_may_skip(id)
-  if gathered.unchanged.all(platform => may_skip.has(platform)) { gathered } else { none }
+  allowed = state.who_may_say_unchanged(id)
+  if gathered.unchanged.all(platform => allowed.has(platform)) { gathered } else { none }
 }
 
 fn by_platform(platforms: [Name], take reports: List<Report?>) -> Map<Name, Report> {

@@ -105,7 +105,7 @@ pub fn report(builder: TestClient, id: Str, platform: Str, warnings: List<Report
   builder.put("/changes/{id}/reports/{platform}", body.finish())
 }
 
-pub fn skip(builder: TestClient, id: Str, platform: Str) -> Reply {
+pub fn say_unchanged(builder: TestClient, id: Str, platform: Str) -> Reply {
   builder.put("/changes/{id}/reports/{platform}", `{"status":"unchanged"}`)
 }
 

@@ -39,12 +39,14 @@ pub spec fn Shelf.keeps(self, earlier: Shelf, taken_by: [Size?]) -> Bool {
 // `pile_for` says which of the other side's piles has a warning's possible partners.
 type Side { traces: [Trace], pile_for: List<Size?>, piles: List<Pile> }
 
-// Each group has a pile of all its warnings. If restrictions matter, the next pile has just its
-// unrestricted ones. That takes twice the memory, and most changes don't need it.
+// An old warning that only retired platforms gave can't excuse a current one that only established
+// platforms give. Call both kinds *choosy*, since each needs a partner that isn't. Each group has a
+// pile of all its warnings, and in the double layout, the next pile has just those that aren't
+// choosy. That takes twice the memory, and most changes don't need it.
 type Layout = single | double
 
-fn Layout.pile_of(self, group: Size, only_unrestricted: Bool) -> Int {
-  if self is :double { 2 * group + Int(only_unrestricted) } else { group }
+fn Layout.pile_of(self, group: Size, for_choosy: Bool) -> Int {
+  if self is :double { 2 * group + Int(for_choosy) } else { group }
 }
 
 spec fn Side.offers(self, pile_at: Int, at: Int) -> Bool {
@@ -70,7 +72,7 @@ pub fn Shelf.new(
     }
   }
 
-  layout = if olds.any(was => was.is_restricted) { Layout.double } else { Layout.single }
+  layout = if olds.any(was => was.is_only_retired) { Layout.double } else { Layout.single }
   var groups = Map<ClueKey, ()>(), old_side = Side(olds), current_side = Side(currents)
   for done, at in old_ats {
     invariant old_side.piles.size == layout.pile_of(groups.size, false)
@@ -80,7 +82,7 @@ pub fn Shelf.new(
           and olds[member].pin is :loose
           and groups.position(clue.key(olds[member])) is some(group)
           and (pile_at == layout.pile_of(group, false)
-            or pile_at == layout.pile_of(group, not olds[member].is_restricted))
+            or pile_at == layout.pile_of(group, not olds[member].is_only_retired))
       }
     }
 
@@ -89,12 +91,13 @@ pub fn Shelf.new(
         and if olds[old_at].pin is :loose {
           groups.position(clue.key(olds[old_at])) is some(group)
             and old_side.offers(layout.pile_of(group, false), old_at)
-            and old_side.offers(layout.pile_of(group, not olds[old_at].is_restricted), old_at)
+            and old_side.offers(layout.pile_of(group, not olds[old_at].is_only_retired), old_at)
         }
     }
 
     if olds[at].pin is not :loose { continue }
-    old_side.add(at, groups.position_or_insert(clue.key(olds[at]), ()), layout)
+    group = groups.position_or_insert(clue.key(olds[at]), ())
+    old_side.add(at, olds[at].is_only_retired, group, layout)
   }
 
   for done, at in current_ats {
@@ -104,13 +107,13 @@ pub fn Shelf.new(
         match groups.position(clue.key(currents[current_at])) {
           none => pile_at is none
           some(group) => pile_at is some(found)
-            and found == layout.pile_of(group, currents[current_at].is_restricted)
+            and found == layout.pile_of(group, currents[current_at].is_only_established)
         }
       }
     }
 
     if groups.position(clue.key(currents[at])) is some(group) {
-      current_side.add(at, group, layout)
+      current_side.add(at, currents[at].is_only_established, group, layout)
     }
   }
 
@@ -141,13 +144,12 @@ fn Side.new(traces: [Trace]) -> Side {
   Side { traces, pile_for: List.filled(traces.size, none), piles: [] }
 }
 
-fn Side.add(edit self, at: Size, group: Size, layout: Layout) {
-  is_restricted = @traces[at].is_restricted
-  (all, unrestricted) = (layout.pile_of(group, false), layout.pile_of(group, true))
-  @piles.grow_to(unrestricted + 1, Pile {})
+fn Side.add(edit self, at: Size, is_choosy: Bool, group: Size, layout: Layout) {
+  (all, for_choosy) = (layout.pile_of(group, false), layout.pile_of(group, true))
+  @piles.grow_to(for_choosy + 1, Pile {})
   @piles[all].members.push(at)
-  if layout is :double and not is_restricted { @piles[unrestricted].members.push(at) }
-  @pile_for[at] = if is_restricted { unrestricted } else { all }
+  if layout is :double and not is_choosy { @piles[for_choosy].members.push(at) }
+  @pile_for[at] = if is_choosy { for_choosy } else { all }
 }
 
 fn Side.closest(edit self, pile_at: Size, wanted: Trace, taken_by: [Size?]) -> Size? {

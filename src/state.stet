@@ -164,7 +164,7 @@ pub spec fn State.has_built_base(self, id: Name, platform: Name) -> Bool {
 }
 
 // Unless a platform built the change's base, the list doesn't say which warnings it gave there.
-pub fn State.who_may_skip(self, id: Name) -> List<Name> {
+pub fn State.who_may_say_unchanged(self, id: Name) -> List<Name> {
   claim every platform: Name { result.has(platform) == @has_built_base(id, platform) }
 
   change = @changes.get(id) else return []
@@ -398,6 +398,7 @@ fn platforms_of(entries: [Entry]) -> Set<Name> {
 fn State.is_reported_everywhere(self, id: Name) -> Bool {
   @platforms.size() > 0 and @platforms.all().keys().all(platform => {
     @reports.read((id, platform), report => report is :built(_)) == true
-      or (@reports.get((id, platform)) is some(:unchanged) and @who_may_skip(id).has(platform))
+      or (@reports.get((id, platform)) is some(:unchanged)
+        and @who_may_say_unchanged(id).has(platform))
   })
 }

@@ -61,8 +61,9 @@ fn judge_both(
 
   // These calls repeat a verdict's steps, so that the proof can compare them one at a time.
   (survey_before, survey_after) = (survey_of(before, id), survey_of(after, id))
-  (skippers_before, skippers_after) = (before.who_may_skip(id), after.who_may_skip(id))
-  prove skippers_before == skippers_after
+  (allowed_before, allowed_after) =
+    (before.who_may_say_unchanged(id), after.who_may_say_unchanged(id))
+  prove allowed_before == allowed_after
   prove identical(survey_before, survey_after)
   if survey_before is some(found) {
     (list_before, list_after) = (before.list_on(number), after.list_on(number))

@@ -5,7 +5,7 @@ import server/scenarios { kill, start }
 import ./notation { build, land, project, warnings, with_platforms }
 import ./scenes {
   accepted_list, add, expect_conflict, field_of, forget, issue_token, maintainer, merge, no_charges,
-  Outcome, outcome_of, Project, refused_for, report, retire, skip, standing, with_adopted,
+  Outcome, outcome_of, Project, refused_for, report, retire, say_unchanged, standing, with_adopted,
 }
 import ./warning { Reported }
 
@@ -14,15 +14,17 @@ with scenarios
 // The module m has three warnings and a spare place.
 fn overlapping() -> Project { project([("linux", "AB"), ("mac", "BC")], spare: 1) }
 
-fn skip_on(id: Str, platforms: [Str]) {
-  for platform in platforms { expect skip(maintainer(), id, platform).status() == 204 }
+fn say_unchanged_on(id: Str, platforms: [Str]) {
+  for platform in platforms {
+    expect say_unchanged(maintainer(), id, platform).status() == 204
+  }
 }
 
 test "a change that affects no platform passes, and they all count as having built the new base" {
   with_adopted(overlapping(), () => {
     before = maintainer().get("/warnings").json_at("warnings")
     build("x", base: "v1", [])
-    skip_on("x", ["linux", "mac"])
+    say_unchanged_on("x", ["linux", "mac"])
     kill()
     start([])
     reply = maintainer().get("/changes/x")
@@ -34,7 +36,7 @@ test "a change that affects no platform passes, and they all count as having bui
     expect maintainer().get("/bases").json_at("bases.0.platforms") == `["linux","mac"]`
     expect standing("m") == (3, 4, 1, 0)
     build("y", base: "x", [])
-    skip_on("y", ["linux", "mac"])
+    say_unchanged_on("y", ["linux", "mac"])
     expect outcome_of("y") == no_charges
   })
 }
@@ -42,7 +44,7 @@ test "a change that affects no platform passes, and they all count as having bui
 test "a change fixes only the warnings that no unchanged platform gave" {
   with_adopted(overlapping(), () => {
     build("x", base: "v1", [])
-    skip_on("x", ["mac"])
+    say_unchanged_on("x", ["mac"])
     expect field_of("x", "status") == "waiting"
     _ = report(maintainer(), "x", "linux", [])
     expect outcome_of("x") == Outcome { status: "passed", fixed: 1 }
@@ -55,7 +57,7 @@ test "the platforms that build are charged as usual" {
   with_adopted(overlapping(), () => {
     ann = issue_token("ann", "contributor")
     build("x", base: "v1", [("linux", "ABDE")])
-    skip_on("x", ["mac"])
+    say_unchanged_on("x", ["mac"])
     expect outcome_of("x", ann) == refused_for("D E")
   })
 }
@@ -64,7 +66,7 @@ test "an unchanged platform's warnings follow the declared renames" {
   with_adopted(overlapping(), () => {
     renames = `"renames":[{"from":"src/a.c","to":"src/b.c"}]`
     _ = maintainer().put("/changes/x", `{"author":"ann","base":"v1","commit":"x",` + renames + "}")
-    skip_on("x", ["linux", "mac"])
+    say_unchanged_on("x", ["linux", "mac"])
     expect outcome_of("x") == no_charges
     expect merge(maintainer(), "x").status() == 204
     expect accepted_list() == ["A linux", "B linux mac", "C mac"]
@@ -78,7 +80,7 @@ test "a rename of a folder is accepted, and does nothing" {
   with_adopted(project([("linux", "src/d/a.c:10(A)")]), () => {
     proposal = `{"author":"ann","base":"v1","commit":"x","renames":[{"from":"src/d","to":"src/e"}]}`
     expect maintainer().put("/changes/x", proposal).status() == 201
-    skip_on("x", ["linux"])
+    say_unchanged_on("x", ["linux"])
     expect outcome_of("x") == no_charges and merge(maintainer(), "x").status() == 204
     expect accepted_list() == ["d/a.c:10 linux"]
   })
@@ -88,7 +90,7 @@ test "a platform is unchanged from the change's own base, and not from the head"
   with_adopted(overlapping(), () => {
     land("v2", base: "v1", [("linux", "AB"), ("mac", each("B", "BCD"))])
     build("x", base: "v1", [("linux", "AB")])
-    skip_on("x", ["mac"])
+    say_unchanged_on("x", ["mac"])
     expect outcome_of("x") == Outcome { status: "behind", behind_by: 1 }
   })
 }
@@ -97,7 +99,7 @@ test "it replaces a report and is replaced, and can't come with a list" {
   with_adopted(overlapping(), () => {
     build("x", base: "v1", [("linux", "AB"), ("mac", "BCD")])
     expect outcome_of("x") == Outcome { status: "passed", introduced: "D" }
-    skip_on("x", ["mac"])
+    say_unchanged_on("x", ["mac"])
     expect outcome_of("x") == no_charges
     expect maintainer().put("/changes/x/reports/mac", `{"status":"failed"}`).status() == 204
     expect field_of("x", "status") == "waiting"
@@ -111,7 +113,7 @@ test "it replaces a report and is replaced, and can't come with a list" {
 test "a first change needs a build" {
   with_platforms(["linux"], () => {
     build("x", base: none, [("linux", "A")])
-    expect_conflict(skip(maintainer(), "x", "linux"), "needs_build")
+    expect_conflict(say_unchanged(maintainer(), "x", "linux"), "needs_build")
     expect field_of("x", "platforms.linux") == "built"
   })
 }
@@ -120,9 +122,9 @@ test "a platform that didn't build the change's base needs a build, even if it b
   with_adopted(overlapping(), () => {
     add("aix")
     build("x", base: "v1", [])
-    expect_conflict(skip(maintainer(), "x", "aix"), "needs_build")
+    expect_conflict(say_unchanged(maintainer(), "x", "aix"), "needs_build")
     land("v2", base: "v1", [("aix", ""), ("linux", "AB"), ("mac", "BC")])
-    expect_conflict(skip(maintainer(), "x", "aix"), "needs_build")
+    expect_conflict(say_unchanged(maintainer(), "x", "aix"), "needs_build")
     expect field_of("x", "platforms.aix") == "missing"
   })
 }
@@ -140,9 +142,9 @@ test "a platform that was forgotten or missed a merge needs a build, except on a
 
     add("mac")
     build("x", base: "v2", [])
-    expect_conflict(skip(maintainer(), "x", "mac"), "needs_build")
+    expect_conflict(say_unchanged(maintainer(), "x", "mac"), "needs_build")
     build("y", base: "v1", [("linux", "")])
-    skip_on("y", ["mac"])
+    say_unchanged_on("y", ["mac"])
     expect outcome_of("y") == Outcome { status: "behind", fixed: 1, behind_by: 1 }
   })
 }
@@ -151,9 +153,11 @@ test "it's refused as any report is, for its caller, its change or its platform"
   with_adopted(overlapping(), () => {
     (ci, ann) = (issue_token("ci", "builder"), issue_token("ann", "contributor"))
     build("x", base: "v1", [])
-    expect skip(ann, "x", "mac").status() == 403 and skip(ci, "x", "mac").status() == 204
-    expect skip(ci, "x", "vax").status() == 404 and skip(ci, "y", "mac").status() == 404
-    expect skip(ci, "v1", "mac").text_at("error") == "closed"
+    expect say_unchanged(ann, "x", "mac").status() == 403
+      and say_unchanged(ci, "x", "mac").status() == 204
+    expect say_unchanged(ci, "x", "vax").status() == 404
+      and say_unchanged(ci, "y", "mac").status() == 404
+    expect say_unchanged(ci, "v1", "mac").text_at("error") == "closed"
   })
 }
 
@@ -163,7 +167,7 @@ test "a shifted warning keeps the lines that only an unchanged platform sends" {
       warnings("AB").map(each => Reported { ..each, line: each.line + 3, before: [], after: [] })
     build("x", base: "v1", [])
     _ = report(maintainer(), "x", "linux", bare)
-    skip_on("x", ["mac"])
+    say_unchanged_on("x", ["mac"])
     expect outcome_of("x") == no_charges
     expect merge(maintainer(), "x").status() == 204
 
@@ -186,7 +190,7 @@ test "a platform can be added while the others skip their builds" {
     ann = issue_token("ann", "contributor")
     add("win")
     build("x", base: "v1", [("win", "BCD")])
-    skip_on("x", ["linux", "mac"])
+    say_unchanged_on("x", ["linux", "mac"])
     expect outcome_of("x") == Outcome { status: "passed", introduced: "D" }
       and outcome_of("x", ann).withheld == 1
     expect merge(maintainer(), "x").status() == 204
@@ -201,7 +205,7 @@ test "when it races a merge, it counts exactly if it's acknowledged" {
       if i == 0 {
         merge(maintainer(), "x").status()
       } else {
-        skip(maintainer(), "x", "mac").status()
+        say_unchanged(maintainer(), "x", "mac").status()
       }
     }))
 

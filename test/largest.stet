@@ -75,7 +75,7 @@ fn report_everywhere(api: web.Client, id: Str, folder: Str, count: Size = warnin
   }
 }
 
-fn skip(api: web.Client, id: Str, platform: Int) {
+fn say_unchanged(api: web.Client, id: Str, platform: Int) {
   send(api, "PUT", "/changes/{id}/reports/p{platform}", `{"status":"unchanged"}`, 204)
 }
 
@@ -122,7 +122,7 @@ fn main() {
   }
 
   // One platform shifts its lines, and the others skip their builds.
-  for platform in 1..platform_count { skip(api, "x", platform) }
+  for platform in 1..platform_count { say_unchanged(api, "x", platform) }
   send(api, "PUT", "/changes/x/reports/p0", build(0, "./src", warnings_each), 204)
   if api.get_json<Change>("/changes/x") != (Change { status: "behind", introduced: [] }) {
     panic("a skipped build made a warning new")
