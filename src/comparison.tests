@@ -3,7 +3,7 @@ import ./budget { Budget }
 import ./modules { Module }
 import ./samples { warning_about }
 import ./survey { Report }
-import ./warning { Reported }
+import ./warning { Reported, Warning }
 
 fn in_blas(warning: Warning, platforms: [Name] = ["linux"]) -> Entry {
   Entry { warning, platforms, charged_to: "blas" }

@@ -3,8 +3,7 @@
 // more like another warning than like itself.
 import ./clues { Home }
 import ./entry { Entry }
-import ./matching { positions }
-import ./pairing { Pairing }
+import ./pairing { Pairing, positions }
 import ./spot_pairing { pair_at_spots }
 import ./survey { Sighting, Survey }
 

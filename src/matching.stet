@@ -1,7 +1,15 @@
 // Finds the old warnings among the current ones, wherever they have moved.
-import ./clues { closeness, Clue, shares, strongest_clue, Trace }
-import ./pairing { Pairing }
+import ./clues { closeness, Clue, Pin, shares, strongest_clue, Trace, trace_of }
+import ./entry { Entry }
+import ./excusing {
+  comes_last, excuses_fairly, is_heard_from, is_move, is_only_retired, is_pinned, may_excuse,
+}
+import ./homes { homes_of, right_to_home }
+import ./names { Name }
+import ./pairing { Pairing, positions, unpaired }
+import ./pins { adds_meetings, are_pins, excuse_at_pins, lend_lines, pins_of }
 import ./shelf { Shelf }
+import ./survey { Sighting, Survey }
 
 // Within a file, a warning may move anywhere. In another file it needs the same code above it or
 // below it, or else fixing one `int i;` would excuse adding another anywhere in the codebase.
@@ -33,6 +41,130 @@ spec fn leaves_no_pair(clue: Clue, pairing: Pairing, olds: [Trace], currents: [T
         }
       }
     }
+}
+
+pub fn pair_up(renamed: [Entry], survey: Survey, built_base: [Name]) -> Pairing {
+  claim excuses_fairly(result, renamed, Map(), survey, built_base)
+  claim result.old_of.size == survey.sightings.size and result.current_of.size == renamed.size
+  claim every old_at, was in renamed {
+    every at, now in survey.sightings {
+      if result.current_of.get(old_at) is some(none)
+          and result.old_of.get(at) is some(none)
+          and is_heard_from(was, survey) {
+        not is_move(was.warning, Map(), now.warning)
+      }
+    }
+  }
+
+  homes = homes_of(renamed, survey)
+  pins = pins_of(renamed, homes, survey)
+  var pairing = pair_all_but_last(renamed, homes, pins, survey, built_base)
+  spec earlier = pairing
+  excuse_at_pins(edit pairing, renamed, pins, survey)
+  proof meeting_last_is_fair(pairing, earlier, renamed, survey, built_base)
+  prove every was in renamed {
+    if is_heard_from(was, survey) {
+      not is_pinned(was, survey) and not is_only_retired(was, survey)
+    }
+  } by {
+    prove if is_heard_from(was, survey) {
+      was.platforms.is_empty() or survey.lists(was.platforms[0])
+    }
+  }
+
+  pairing
+}
+
+spec fn matches_all_but_last(
+  pairing: Pairing,
+  renamed: [Entry],
+  survey: Survey,
+  built_base: [Name],
+) -> Bool {
+  pairing.old_of.size == survey.sightings.size
+    and pairing.current_of.size == renamed.size
+    and every at, now in survey.sightings {
+      if pairing.old_of[at] is some(old_at) {
+        may_excuse(renamed[old_at], Map(), now, survey, built_base)
+          and not comes_last(renamed[old_at], survey)
+      } else {
+        every old_at, was in renamed {
+          pairing.current_of[old_at] is not none
+            or is_pinned(was, survey)
+            or not may_excuse(was, Map(), now, survey, built_base)
+        }
+      }
+    }
+}
+
+fn pair_all_but_last(
+  renamed: [Entry],
+  homes: [Size?],
+  pins: [Pin],
+  survey: Survey,
+  built_base: [Name],
+) -> Pairing {
+  proved require are_pins(pins, renamed, survey)
+  claim matches_all_but_last(result, renamed, survey, built_base)
+
+  olds = List.filled_by(renamed.size, at => old_trace(renamed[at], pins[at], homes[at], survey))
+  var currents = survey.sightings.map(sighting => current_trace(sighting, built_base))
+  lend_lines(edit currents, renamed, homes, survey)
+  prove every at, entry in renamed {
+    every i, sighting in survey.sightings {
+      may_have_moved(olds[at], currents[i])
+        == (pins[at] is :loose and may_excuse(entry, Map(), sighting, survey, built_base))
+    }
+  }
+
+  prove every at, entry in renamed {
+    every i, sighting in survey.sightings {
+      if pins[at].is_at(i) { may_excuse(entry, Map(), sighting, survey, built_base) }
+    }
+  }
+
+  prove every at, was in renamed {
+    if comes_last(was, survey) { pins[at] is :alone }
+  }
+
+  pair(olds, currents)
+}
+
+proof fn meeting_last_is_fair(
+  pairing: Pairing,
+  earlier: Pairing,
+  renamed: [Entry],
+  survey: Survey,
+  built_base: [Name],
+) {
+  require matches_all_but_last(earlier, renamed, survey, built_base)
+  require adds_meetings(pairing, earlier, renamed, survey)
+  claim excuses_fairly(pairing, renamed, Map(), survey, built_base)
+
+  prove every was in renamed { was.after_renames(Map()) == was }
+}
+
+// Nobody reports a warning that only retired platforms gave, so its absence is no sign that it
+// moved.
+fn old_trace(entry: Entry, pin: Pin, home: Size?, survey: Survey) -> Trace {
+  is_listed = entry.platforms.any(each => survey.lists(each))
+  Trace {
+    ..trace_of(entry.warning),
+    is_only_retired: entry.platforms.size > 0 and not is_listed,
+    pin,
+    home: right_to_home(entry, home, survey),
+  }
+}
+
+// But a platform that didn't build the base may be their successor, and give any warning. If only
+// such platforms give a copy, it mustn't win a tie, or the contributor would be shown its original.
+fn current_trace(sighting: Sighting, built_base: [Name]) -> Trace {
+  Sighting { warning, platforms, ordinal: _ } = sighting
+  Trace {
+    ..trace_of(warning),
+    is_only_established: platforms.all(each => built_base.has(each)),
+    loses_ties: platforms.all(each => not built_base.has(each)),
+  }
 }
 
 pub fn pair(olds: [Trace], currents: [Trace]) -> Pairing {
@@ -219,23 +351,6 @@ spec fn is_still_to_come(
         }
       }
     }
-}
-
-pub fn unpaired(partners: [Size?]) -> List<Size> {
-  claim every at, partner in partners {
-    if partner is none { result.has(at) }
-  }
-
-  positions(partners, partner => partner is none)
-}
-
-pub fn positions<T>(items: [T], is_wanted: fn(T) -> Bool) -> List<Size> {
-  var found = List<Size>()
-  for at, item in items {
-    if is_wanted(item) { found.push(at) }
-  }
-
-  found
 }
 
 // Finds a current and an old warning that are each other's closest, by going from a warning to its

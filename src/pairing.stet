@@ -43,3 +43,20 @@ pub spec fn Pairing.extends(self, earlier: Pairing) -> Bool {
       if @current_of[at] is none { earlier.current_of[at] is none }
     }
 }
+
+pub fn unpaired(partners: [Size?]) -> List<Size> {
+  claim every at, partner in partners {
+    if partner is none { result.has(at) }
+  }
+
+  positions(partners, partner => partner is none)
+}
+
+pub fn positions<T>(items: [T], is_wanted: fn(T) -> Bool) -> List<Size> {
+  var found = List<Size>()
+  for at, item in items {
+    if is_wanted(item) { found.push(at) }
+  }
+
+  found
+}

@@ -1,40 +1,12 @@
 // Tells the matching about the accepted warnings that an unchanged platform still gives.
 import ./clues { Pin, Trace }
 import ./entry { Entry }
+import ./excusing { comes_last, gives, is_pinned, may_meet }
 import ./homes { are_homes, lacks_unchanged_lines }
-import ./matching { positions, unpaired }
 import ./names { Name }
-import ./pairing { Pairing }
+import ./pairing { Pairing, unpaired }
 import ./spot_pairing { pair_at_spots }
 import ./survey { Sighting, Survey }
-import ./warning { Warning }
-
-// Such a warning can't also excuse a copy somewhere else. But other platforms' code may have
-// shifted its line, so it may move if one of those gave it too, and still gives one like it.
-pub spec fn is_pinned(was: Entry, survey: Survey) -> Bool {
-  any platform in was.platforms { survey.unchanged.has(platform) }
-    and every platform in was.platforms {
-      not gives(survey.sightings, platform, was.warning.signature())
-    }
-}
-
-// No build says where such a warning now is, so all the others are matched without it.
-pub spec fn comes_last(was: Entry, survey: Survey) -> Bool {
-  any platform in was.platforms { survey.unchanged.has(platform) }
-    and every platform in was.platforms { not survey.built.has(platform) }
-}
-
-// The README's rule for what a pinned warning may excuse.
-pub spec fn may_meet(was: Entry, now: Warning, survey: Survey) -> Bool {
-  was.warning.spot() == now.spot()
-    and not (comes_last(was, survey) and was.warning.is_among_other_code(now))
-}
-
-spec fn gives(sightings: [Sighting], platform: Name, signature: Str) -> Bool {
-  any now in sightings {
-    now.platforms.has(platform) and now.warning.signature() == signature
-  }
-}
 
 pub spec fn are_pins(pins: [Pin], accepted: [Entry], survey: Survey) -> Bool {
   pins.size == accepted.size and every at, was in accepted { is_pin_of(pins[at], was, survey) }

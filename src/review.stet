@@ -7,11 +7,13 @@ import ./accepted { listed }
 import ./bases { max_bases, max_behind }
 import ./budget { Budget }
 import ./change { Change, Stage }
-import ./comparison { Comparison, continues, fixes_in, lists_the_unexcused }
+import ./comparison { Comparison }
 import ./entry { charged, count_by_module, Entry, given_by }
+import ./excusing { fixes_in, lists_the_unexcused }
 import ./forgetting { spares_others, survivors }
 import ./modules { Module, Owners }
 import ./names { Name }
+import ./next_list { continues }
 import ./pairing { Pairing }
 import ./state { budget_of, State }
 import ./survey { Report, Survey }
