@@ -1,4 +1,5 @@
 // What a warning is recognized by, and what two warnings may have in common.
+import ./anchors { Anchor }
 import ./warning { LineHash, Warning }
 
 // `above` and `below` are the nearest lines, which say whether a warning may have moved. The lists
@@ -15,20 +16,8 @@ pub data Trace {
   is_only_retired: Bool = false,      // An accepted warning that only retired platforms gave.
   is_only_established: Bool = false,  // A current one that no newly added platform gives.
   loses_ties: Bool = false,           // A current warning that's just as close is excused first.
-  pin: Pin = :loose,
-  home: Home = :away,
+  anchor: Anchor = :loose,
 }
-
-// An old warning that's known not to have moved is pinned. The matching either leaves it alone, or
-// has it meet the current warning at this position, which is the only one that it can excuse. A
-// closer match may take its place there, unless it's held.
-pub type Pin = loose | alone | met(Size) | held(Size)
-
-pub spec fn Pin.is_at(self, at: Int) -> Bool { self is :met(own) | :held(own) and own == at }
-
-// An old warning that's left over takes the current one at this position from a closer match. If
-// it's doubtful, a match that has the same nearest lines on both sides keeps it.
-pub type Home = away | sure(Size) | doubtful(Size)
 
 pub fn trace_of(warning: Warning) -> Trace {
   Trace {
@@ -57,7 +46,7 @@ pub table Clue   | file: Bool | above: Bool | below: Bool {
 
 pub spec fn shares(clue: Clue, was: Trace, now: Trace) -> Bool {
   was.signature == now.signature
-    and was.pin is :loose
+    and was.anchor.may_move()
     and not (was.is_only_retired and now.is_only_established)
     and (not clue.file or was.file == now.file)
     and (not clue.above or was.above == now.above)

@@ -1,21 +1,22 @@
 // Finds the old warnings among the current ones, wherever they have moved.
-import ./clues { closeness, Clue, Pin, shares, strongest_clue, Trace, trace_of }
+import ./anchors { Anchor, anchors_of, are_anchors }
+import ./clues { closeness, Clue, shares, strongest_clue, Trace, trace_of }
 import ./entry { Entry }
 import ./excusing {
   comes_last, excuses_fairly, is_heard_from, is_move, is_only_retired, is_pinned, may_excuse,
+  may_meet,
 }
-import ./homes { homes_of, right_to_home }
 import ./names { Name }
 import ./pairing { Pairing, positions, unpaired }
-import ./pins { adds_meetings, are_pins, excuse_at_pins, lend_lines, pins_of }
 import ./shelf { Shelf }
+import ./spot_pairing { pair_at_spots }
 import ./survey { Sighting, Survey }
 
 // Within a file, a warning may move anywhere. In another file it needs the same code above it or
 // below it, or else fixing one `int i;` would excuse adding another anywhere in the codebase.
 pub spec fn may_have_moved(was: Trace, now: Trace) -> Bool {
   was.signature == now.signature
-    and was.pin is :loose
+    and was.anchor.may_move()
     and not (was.is_only_retired and now.is_only_established)
     and (was.file == now.file or was.above == now.above or was.below == now.below)
 }
@@ -26,9 +27,13 @@ spec fn pairs_only_moves(pairing: Pairing, olds: [Trace], currents: [Trace]) -> 
     and every at in 0..currents.size {
       if pairing.old_of[at] is some(old_at) {
         old_at < olds.size
-          and (may_have_moved(olds[old_at], currents[at]) or olds[old_at].pin.is_at(at))
+          and (may_have_moved(olds[old_at], currents[at]) or starts_at(olds[old_at].anchor, at))
       }
     }
+}
+
+spec fn starts_at(anchor: Anchor, at: Int) -> Bool {
+  anchor is :pinned(some(home)) | :certain(home) and home == at
 }
 
 spec fn leaves_no_pair(clue: Clue, pairing: Pairing, olds: [Trace], currents: [Trace]) -> Bool {
@@ -56,11 +61,10 @@ pub fn pair_up(renamed: [Entry], survey: Survey, built_base: [Name]) -> Pairing 
     }
   }
 
-  homes = homes_of(renamed, survey)
-  pins = pins_of(renamed, homes, survey)
-  var pairing = pair_all_but_last(renamed, homes, pins, survey, built_base)
+  anchors = anchors_of(renamed, survey)
+  var pairing = pair_all_but_last(renamed, anchors, survey, built_base)
   spec earlier = pairing
-  excuse_at_pins(edit pairing, renamed, pins, survey)
+  excuse_at_pins(edit pairing, renamed, anchors, survey)
   proof meeting_last_is_fair(pairing, earlier, renamed, survey, built_base)
   prove every was in renamed {
     if is_heard_from(was, survey) {
@@ -99,32 +103,31 @@ spec fn matches_all_but_last(
 
 fn pair_all_but_last(
   renamed: [Entry],
-  homes: [Size?],
-  pins: [Pin],
+  anchors: [Anchor],
   survey: Survey,
   built_base: [Name],
 ) -> Pairing {
-  proved require are_pins(pins, renamed, survey)
+  proved require are_anchors(anchors, renamed, survey)
   claim matches_all_but_last(result, renamed, survey, built_base)
 
-  olds = List.filled_by(renamed.size, at => old_trace(renamed[at], pins[at], homes[at], survey))
+  olds = List.filled_by(renamed.size, at => old_trace(renamed[at], anchors[at], survey))
   var currents = survey.sightings.map(sighting => current_trace(sighting, built_base))
-  lend_lines(edit currents, renamed, homes, survey)
+  lend_lines(edit currents, renamed, anchors, survey)
   prove every at, entry in renamed {
     every i, sighting in survey.sightings {
       may_have_moved(olds[at], currents[i])
-        == (pins[at] is :loose and may_excuse(entry, Map(), sighting, survey, built_base))
+        == (anchors[at].may_move() and may_excuse(entry, Map(), sighting, survey, built_base))
     }
   }
 
   prove every at, entry in renamed {
     every i, sighting in survey.sightings {
-      if pins[at].is_at(i) { may_excuse(entry, Map(), sighting, survey, built_base) }
+      if starts_at(anchors[at], i) { may_excuse(entry, Map(), sighting, survey, built_base) }
     }
   }
 
   prove every at, was in renamed {
-    if comes_last(was, survey) { pins[at] is :alone }
+    if comes_last(was, survey) { anchors[at] is :pinned(none) }
   }
 
   pair(olds, currents)
@@ -146,13 +149,12 @@ proof fn meeting_last_is_fair(
 
 // Nobody reports a warning that only retired platforms gave, so its absence is no sign that it
 // moved.
-fn old_trace(entry: Entry, pin: Pin, home: Size?, survey: Survey) -> Trace {
+fn old_trace(entry: Entry, anchor: Anchor, survey: Survey) -> Trace {
   is_listed = entry.platforms.any(each => survey.lists(each))
   Trace {
     ..trace_of(entry.warning),
     is_only_retired: entry.platforms.size > 0 and not is_listed,
-    pin,
-    home: right_to_home(entry, home, survey),
+    anchor,
   }
 }
 
@@ -181,19 +183,19 @@ pub fn pair(olds: [Trace], currents: [Trace]) -> Pairing {
 
   // Nor is one that's at a pinned warning's spot.
   claim every was in olds {
-    if was.pin is :met(at) { result.old_of.get(at) is some(some(_)) }
+    if was.anchor is :pinned(some(at)) { result.old_of.get(at) is some(some(_)) }
   }
 
-  claim uses_held(result, olds)
+  claim uses_certain(result, olds)
 
   var pairing = Pairing(olds.size, currents.size)
   for old_at, was in olds {
-    invariant pairs_only_moves(pairing, olds, currents) and uses_held(pairing, olds[..old_at])
+    invariant pairs_only_moves(pairing, olds, currents) and uses_certain(pairing, olds[..old_at])
     invariant every done in olds[..old_at] {
-      if done.pin is :met(at) { pairing.old_of.get(at) is some(some(_)) }
+      if done.anchor is :pinned(some(at)) { pairing.old_of.get(at) is some(some(_)) }
     }
 
-    if was.pin is :met(at) | :held(at) {
+    if was.anchor is :pinned(some(at)) | :certain(at) {
       if pairing.old_of[at] is not none { panic("no two warnings have the same home") }
       pairing.link(at, old_at)
     }
@@ -206,9 +208,9 @@ pub fn pair(olds: [Trace], currents: [Trace]) -> Pairing {
   pairing
 }
 
-spec fn uses_held(pairing: Pairing, olds: [Trace]) -> Bool {
+spec fn uses_certain(pairing: Pairing, olds: [Trace]) -> Bool {
   every old_at, was in olds {
-    if was.pin is :held(_) { pairing.current_of.get(old_at) is some(some(_)) }
+    if was.anchor is :certain(_) { pairing.current_of.get(old_at) is some(some(_)) }
   }
 }
 
@@ -229,24 +231,20 @@ fn pair_leftovers(olds: [Trace], currents: [Trace], edit pairing: Pairing) {
 // Gives each leftover old warning its home, and then does the same for the one that this frees.
 // Returns whether it changed anything.
 fn send_home(olds: [Trace], currents: [Trace], edit pairing: Pairing) -> Bool {
-  proved require pairs_only_moves(pairing, olds, currents), uses_held(pairing, olds)
-  claim pairs_only_moves(pairing, olds, currents) and uses_held(pairing, olds)
+  proved require pairs_only_moves(pairing, olds, currents), uses_certain(pairing, olds)
+  claim pairs_only_moves(pairing, olds, currents) and uses_certain(pairing, olds)
   claim still_excuses(pairing, old pairing) and (result or pairing == old pairing)
 
   var leftovers = unpaired(pairing.current_of), has_changed = false
   while leftovers.pop() is some(old_at) {
     invariant still_excuses(pairing, old pairing) and (has_changed or pairing == old pairing)
 
-    home = olds[old_at].home
-    at = match home {
-      :away => continue
-      :sure(own) | :doubtful(own) => own
-    }
-
+    anchor = olds[old_at].anchor
+    :likely(at) | :doubtful(at) = anchor else continue
     if olds[old_at].signature != currents[at].signature { continue }
     if pairing.old_of[at] is some(freed) {
-      if olds[freed].pin is not :loose { panic("no two warnings have the same home") }
-      if home is :doubtful(_)
+      if not olds[freed].anchor.may_move() { panic("no two warnings have the same home") }
+      if anchor is :doubtful(_)
           and strongest_clue(olds[freed], currents[at]) is some(:file_and_both | :both_sides) {
         continue
       }
@@ -268,13 +266,16 @@ fn prefer_closer_to_pinned(olds: [Trace], currents: [Trace], edit pairing: Pairi
   claim pairs_only_moves(pairing, olds, currents)
   claim frees_only_pinned(pairing, old pairing, olds)
 
-  met = positions(pairing.old_of, partner => partner is some(at) and olds[at].pin is :met(_))
+  met = positions(
+    pairing.old_of,
+    partner => partner is some(at) and olds[at].anchor is :pinned(some(_)),
+  )
   if met.is_empty() { return }
 
   free = unpaired(pairing.current_of)
   var shelves = Clue.all.map(clue => Shelf(clue, olds, free, currents, met))
   for old_at, pinned in olds {
-    if pinned.pin is not :met(_) { continue }
+    if pinned.anchor is not :pinned(some(_)) { continue }
     at = pairing.current_of[old_at] else continue
     rival = closest_old(edit shelves, at, pairing.current_of) else continue
     now = currents[at]
@@ -294,7 +295,7 @@ spec fn still_excuses(pairing: Pairing, earlier: Pairing) -> Bool {
 
 spec fn frees_only_pinned(pairing: Pairing, earlier: Pairing, olds: [Trace]) -> Bool {
   still_excuses(pairing, earlier) and every at, was in olds {
-    if was.pin is :loose | :held(_) and pairing.current_of.get(at) is some(none) {
+    if was.anchor is not :pinned(_) and pairing.current_of.get(at) is some(none) {
       earlier.current_of.get(at) is some(none)
     }
   }
@@ -303,7 +304,7 @@ spec fn frees_only_pinned(pairing: Pairing, earlier: Pairing, olds: [Trace]) -> 
 // The searches that lead to a trade aren't proved, so this checks each one.
 fn trade(at: Size, old_at: Size, olds: [Trace], currents: [Trace], edit pairing: Pairing) {
   was = olds[old_at]
-  if was.pin is not :loose or strongest_clue(was, currents[at]) is none {
+  if not was.anchor.may_move() or strongest_clue(was, currents[at]) is none {
     panic("each trade is a move")
   }
 
@@ -512,4 +513,75 @@ fn pass_down(
   }
 
   panic("a chain starts with a warning that has no old one")
+}
+
+// Only an unchanged platform may have sent the lines that tell a warning from its copy. These are
+// lent to the current warning at the same spot, just to choose among moves.
+pub fn lend_lines(edit currents: [Trace], accepted: [Entry], anchors: [Anchor], survey: Survey) {
+  claim every at, now in currents {
+    now == (Trace {
+      ..(old currents)[at],
+      lines_above: now.lines_above,
+      lines_below: now.lines_below,
+    })
+  }
+
+  for old_at, was in accepted {
+    if not was.is_from_unchanged(survey) { continue }
+    at = anchors[old_at].home() else continue
+    var joined = copy survey.sightings[at].warning
+    joined.widen(was.warning)
+    currents[at].lines_above = joined.lines_above()
+    currents[at].lines_below = joined.lines_below()
+  }
+}
+
+// Once all else is matched, the pinned warnings that are left excuse any new ones at their spots.
+pub fn excuse_at_pins(edit pairing: Pairing, accepted: [Entry], anchors: [Anchor], survey: Survey) {
+  proved require are_anchors(anchors, accepted, survey)
+  claim adds_meetings(pairing, old pairing, accepted, survey)
+
+  sightings = survey.sightings
+  pinned = unpaired(pairing.current_of).filter(at => anchors[at] is :pinned(_))
+  new = unpaired(pairing.old_of)
+  prove every at, was in accepted {
+    if is_pinned(was, survey) and pairing.current_of.get(at) is some(none) { pinned.has(at) }
+  }
+
+  prove every at in pinned { at < accepted.size and is_pinned(accepted[at], survey) }
+  pair_at_spots(edit pairing, :spot_and_above, accepted, pinned, sightings, new)
+  pair_at_spots(edit pairing, :spot_and_below, accepted, pinned, sightings, new)
+
+  bare = new.filter(at => not sightings[at].warning.has_lines())
+  pair_at_spots(edit pairing, :spot_only, accepted, pinned, sightings, bare)
+
+  lenient =
+    pinned.filter(at => not accepted[at].warning.has_lines() or accepted[at].is_from_built(survey))
+  pair_at_spots(edit pairing, :spot_only, accepted, lenient, sightings, new)
+}
+
+// Each added pair is of a pinned warning and one that it may meet, and no such pair is left to add.
+pub spec fn adds_meetings(
+  pairing: Pairing,
+  earlier: Pairing,
+  accepted: [Entry],
+  survey: Survey,
+) -> Bool {
+  pairing.extends(earlier)
+    and pairing.current_of.size == accepted.size
+    and pairing.old_of.size == survey.sightings.size
+    and every at, now in survey.sightings {
+      if pairing.old_of[at] is some(old_at) {
+        earlier.old_of[at] == old_at
+          or (earlier.old_of[at] is none
+            and is_pinned(accepted[old_at], survey)
+            and may_meet(accepted[old_at], now.warning, survey))
+      } else {
+        every old_at, was in accepted {
+          if pairing.current_of[old_at] is none and is_pinned(was, survey) {
+            not may_meet(was, now.warning, survey)
+          }
+        }
+      }
+    }
 }

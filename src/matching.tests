@@ -151,12 +151,12 @@ test "no other pairing excuses more warnings, and each pair is a move" (seed: u6
 
 test "a pinned warning excuses only the one at its spot" {
   (was, copied) = (at("a.c", 10, "up", "down"), at("a.c", 30, "up", "down"))
-  expect new_ones([Trace { ..was, pin: :alone }], [copied]) == [0]
-  expect new_ones([Trace { ..was, pin: :met(1) }], [copied, at("a.c", 10, "x", "y")]) == [0]
+  expect new_ones([Trace { ..was, anchor: :pinned(none) }], [copied]) == [0]
+  expect new_ones([Trace { ..was, anchor: :pinned(1) }], [copied, at("a.c", 10, "x", "y")]) == [0]
 }
 
 test "a warning may move onto a pinned copy's spot, if it's the closer match" {
-  olds = [at("a.c", 10, "up", "down"), Trace { ..at("a.c", 20, "x", "y"), pin: :met(0) }]
+  olds = [at("a.c", 10, "up", "down"), Trace { ..at("a.c", 20, "x", "y"), anchor: :pinned(0) }]
   expect pair(olds, [at("a.c", 20, "up", "down")]).old_of[0] == 0
   expect pair(olds, [at("a.c", 20, each("x", "edited"), "edited")]).old_of[0] == 1
 
@@ -168,7 +168,7 @@ test "each warning at a pinned one's spot is excused, and as many others as can 
   var rng = random.new(seed)
   for _ in 0..10 {
     (loose, currents) = (random_traces(edit rng), random_traces(edit rng))
-    var pinned = random_traces(edit rng).map(was => Trace { ..was, pin: :alone })
+    var pinned = random_traces(edit rng).map(was => Trace { ..was, anchor: :pinned(none) })
     var others = List<Trace>()
     for current_at, now in currents {
       if rng.below(3) == 0 {
@@ -176,7 +176,7 @@ test "each warning at a pinned one's spot is excused, and as many others as can 
           ..now,
           above: "{rng.below(5)}",
           below: "edited",
-          pin: :met(current_at),
+          anchor: :pinned(current_at),
         })
       } else {
         others.push(now)

@@ -53,7 +53,7 @@ spec fn Side.offers(self, pile_at: Int, at: Int) -> Bool {
   @piles.get(pile_at) is some(pile) and pile.offers(at)
 }
 
-// Shelves the warnings at these positions, unless they're pinned. Of two that are equally close,
+// Shelves the warnings at these positions, unless they can't move. Of two that are equally close,
 // the earlier one here wins.
 pub fn Shelf.new(
   clue: Clue,
@@ -79,7 +79,7 @@ pub fn Shelf.new(
     invariant every pile_at, pile in old_side.piles {
       pile.start == 0 and every member in pile.members {
         member < olds.size
-          and olds[member].pin is :loose
+          and olds[member].anchor.may_move()
           and groups.position(clue.key(olds[member])) is some(group)
           and (pile_at == layout.pile_of(group, false)
             or pile_at == layout.pile_of(group, not olds[member].is_only_retired))
@@ -88,14 +88,14 @@ pub fn Shelf.new(
 
     invariant every old_at in old_ats[..done] {
       old_at < olds.size
-        and if olds[old_at].pin is :loose {
+        and if olds[old_at].anchor.may_move() {
           groups.position(clue.key(olds[old_at])) is some(group)
             and old_side.offers(layout.pile_of(group, false), old_at)
             and old_side.offers(layout.pile_of(group, not olds[old_at].is_only_retired), old_at)
         }
     }
 
-    if olds[at].pin is not :loose { continue }
+    if not olds[at].anchor.may_move() { continue }
     group = groups.position_or_insert(clue.key(olds[at]), ())
     old_side.add(at, olds[at].is_only_retired, group, layout)
   }

@@ -78,7 +78,7 @@ pub fn Warning.lines_below(self) -> List<LineHash> {
 
 pub fn Warning.has_lines(self) -> Bool { not @above.is_empty() or not @below.is_empty() }
 
-pub fn Warning.has_lines_of(self, other: Warning) -> Bool {
+pub fn Warning.has_same_lines(self, other: Warning) -> Bool {
   @above == other.above
     and @further_above == other.further_above
     and @below == other.below
