@@ -9,17 +9,15 @@ import ./spot_pairing { pair_at_spots }
 import ./survey { Sighting, Survey }
 import ./warning { Warning }
 
-// How firmly an accepted warning is tied to its spot, from the weakest to the strongest. Each Size
-// is its *home*, which is the position of a current warning at that spot. No two have the same
-// home.
+// How firmly an accepted warning is tied to its spot, from the weakest to the strongest. A case's
+// value is the warning's *home*: the position of a current one at that spot, which no other has.
 pub type Anchor =
   | loose           // It has no home.
   | unlikely(Size)  // It has no more right to its home than any other warning has.
-  // As `likely`, but not from a match that has the same nearest lines on both sides.
-  | doubtful(Size)
-  | likely(Size)   // If it's left over, it takes its home back from a closer match.
-  | certain(Size)  // It hasn't moved, and keeps its home.
-  | pinned(Size?)  // It may not move, and gives up any home to a closer match that's left over.
+  | doubtful(Size)  // As `likely`, unless that match has the same nearest lines on both sides.
+  | likely(Size)    // If it's left over, it takes its home back from a closer match.
+  | certain(Size)   // It hasn't moved, and keeps its home.
+  | pinned(Size?)   // It may not move, and gives up any home to a closer match that's left over.
 
 pub fn Anchor.may_move(self) -> Bool { self is not :certain(_) | :pinned(_) }
 
