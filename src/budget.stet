@@ -107,13 +107,12 @@ pub fn Budget.grant(edit self, take waiver: Waiver) {
 pub fn Budget.settle(edit self, fixed: Size, added: Size, now: Moment) {
   require fixed <= @warnings, added <= @room(now)
   require @waivers.is_sorted_by(waiver => waiver.expires)
-  claim @warnings == old @warnings - fixed + added
-  claim @allowance(now) == (old self).allowance(now) - max(fixed - (old self).overdue(now), 0)
+  claim @is_settled(old self, fixed, added, now)
+
+  // Whatever that rule says, nobody gains by a fix, and nobody is left further behind.
   claim @never_has_more_room(old self, now)
   claim @room(now) == (old self).room(now) - added
   claim @overdue(now) <= (old self).overdue(now)
-  claim @is_settled(old self, fixed, added, now)
-  claim @limit <= old @limit
   claim every time: Moment { @allowance(time) <= (old self).allowance(time) }
 
   fall = max(fixed - @overdue(now), 0)

@@ -31,6 +31,7 @@ pub spec fn given_by(entries: [Entry], platform: Name) -> Int {
 
 pub fn count_by_module(entries: [Entry]) -> Map<Name, Size> {
   claim every name: Name { (result.get(name) else 0) == charged(entries, name) }
+  claim every _, count in result { count > 0 }
 
   var counts = Map<Name, Size>()
   for at, entry in entries {

@@ -4,8 +4,8 @@ import json { Json }
 import server/http { Request, Response }
 import server/verbs { Verbs }
 import ./access { Builder, Maintainer }
-import ./budget { Budget, Waiver }
-import ./modules { Module, Owners }
+import ./budget { Waiver }
+import ./modules { budget_of, Module, Owners }
 import ./names { Name }
 import ./state { database }
 import ./warning { FilePath, Filled, plain_path }
@@ -77,12 +77,7 @@ fn define(caller: Maintainer, request: Request, name: Name, definition: Definiti
       fail error.conflict("Another module lists one of these paths.", code: "path_taken")
     }
 
-    var budget = if state.modules.get(name) is some(known) {
-      known.budget
-    } else {
-      Budget { limit: 0 }
-    }
-
+    var budget = budget_of(state.modules.get(name))
     if definition.spare is some(spare) {
       if state.head is not none {
         fail error.conflict("Only a waiver can add room now.", code: "already_adopted")

@@ -5,6 +5,11 @@ import ./names { Name }
 // `paths` are the folders and files that belong to the module.
 pub data Module { paths: List<Text>, budget: Budget }
 
+// A module that doesn't exist has no allowance.
+pub fn budget_of(entry: Module?) -> Budget {
+  if entry is some(known) { known.budget } else { Budget { limit: 0 } }
+}
+
 // The module of any file that no module lists.
 pub const other: Name = "other"
 

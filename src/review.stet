@@ -2,20 +2,20 @@
 part steadiness
 
 import error
-import server/store
 import ./accepted { listed }
+import ./allowances { inherit_all, paths_in, settle_all }
 import ./bases { max_bases, max_behind }
 import ./budget { Budget }
 import ./change { Change, Stage }
 import ./comparison { Comparison }
-import ./entry { charged, count_by_module, Entry, given_by }
+import ./entry { charged, Entry, given_by }
 import ./excusing { fixes_in, lists_the_unexcused }
 import ./forgetting { spares_others, survivors }
-import ./modules { Module, Owners }
+import ./modules { budget_of, Module, Owners }
 import ./names { Name }
 import ./next_list { continues }
 import ./pairing { Pairing }
-import ./state { budget_of, State }
+import ./state { State }
 import ./survey { Report, Survey }
 import ./verdict { Charge, Verdict }
 import ./warning { Warning }
@@ -157,7 +157,7 @@ pub fn adopt(edit state: State, id: Name) {
     state.modules.insert(modules.other, Module { paths: [], budget: Budget { limit: 0 } })
   }
 
-  inherit_all(edit state.modules, count_by_module(inherited))
+  inherit_all(edit state.modules, inherited)
   state.bases.save_head(edit state.accepted, inherited)
   advance(edit state, id, :adopted, change.commit)
   make_stale(edit state, state.open_changes())
@@ -256,7 +256,7 @@ pub fn merge(edit state: State, id: Name, commit: Name, now: Moment) {
     fail error.conflict("A module has no room for the new warnings.", code: "over_allowance")
   }
 
-  settle_all(edit state.modules, found.charges, now)
+  settle_all(edit state.modules, compared.fixed, compared.introduced, now)
   state.bases.push(state.head_base() else panic("a change has a base only after the adoption"))
   state.bases.save_head(edit state.accepted, compared.kept + compared.introduced)
   prove every sighting in reported.sightings {
@@ -304,10 +304,6 @@ spec fn none_on_dropped_base(state: State) -> Bool {
       change.base_number != state.bases.head_number - max_bases
     }
   }
-}
-
-spec fn paths_in(table: store.Table<Name, Module>) -> [(Name, List<Text>)] {
-  table.entries().map(((name, entry)) => (name, entry.paths))
 }
 
 spec fn goes_stale(before: State, after: State, id: Name) -> Bool {
@@ -370,7 +366,7 @@ pub fn forget(edit state: State, platform: Name, now: Moment) -> Size {
   }
 
   (kept, removed) = forgetting.take_off(accepted.load(state.accepted), platform)
-  settle_fixes(edit state.modules, count_by_module(removed), now)
+  settle_all(edit state.modules, fixed: removed, introduced: [], now)
   state.bases.save_head(edit state.accepted, kept)
 
   // If it's listed again, the list no longer has its warnings, so it has to count as newly added.
@@ -447,59 +443,10 @@ fn compare(state: State, base_number: Size, renames: Map<Text, Text>, found: Sur
   comparison.compare(list, renames, found, state.built(base_number), owners)
 }
 
-fn inherit_all(edit table: store.Table<Name, Module>, counts: Map<Name, Size>) {
-  claim every name: Name {
-    inherits(table.row(name), (old table).row(name), counts.get(name))
-  }
-
-  for name, count in counts {
-    change_budget(edit table, name, budget => budget.inherit(count))
-  }
-}
-
-spec fn inherits(now: Module?, was: Module?, count: Size?) -> Bool {
-  added = count else return now == was
-  budget_of(now).warnings == budget_of(was).warnings + added
-    and budget_of(now).limit == budget_of(was).limit + added
-}
-
-fn settle_all(edit table: store.Table<Name, Module>, charges: Map<Name, Charge>, now: Moment) {
-  claim every name: Name {
-    settles(table.row(name), (old table).row(name), charges.get(name), now)
-  }
-
-  claim paths_in(table) == paths_in(old table)
-
-  for name, charge in charges {
-    invariant paths_in(table) == paths_in(old table)
-
-    // allow(slow-guard): it adds up one module's few waivers.
-    change_budget(edit table, name, budget => budget.settle(charge.fixed, charge.introduced, now))
-  }
-}
-
 // A module that has no charge is left as it was.
 spec fn settles(now: Module?, was: Module?, charge: Charge?, time: Moment) -> Bool {
   Charge { fixed, introduced, .. } = charge else return now == was
   budget_of(now).is_settled(budget_of(was), fixed, introduced, time)
-}
-
-fn settle_fixes(edit table: store.Table<Name, Module>, counts: Map<Name, Size>, now: Moment) {
-  claim every name: Name {
-    budget_of(table.row(name))
-      .is_settled(budget_of((old table).row(name)), counts.get(name) else 0, 0, now)
-  }
-
-  for name, fixed in counts {
-    // allow(slow-guard): it adds up one module's few waivers.
-    change_budget(edit table, name, budget => budget.settle(fixed, 0, now))
-  }
-}
-
-fn change_budget(edit table: store.Table<Name, Module>, name: Name, apply: fn(edit Budget)) {
-  var entry = table.get(name) else panic("a warning's module is never removed")
-  apply(edit entry.budget)
-  table.put(name, entry)
 }
 
 fn advance(edit state: State, id: Name, stage: Stage, commit: Name) {

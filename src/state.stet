@@ -8,7 +8,7 @@ import ./budget { Budget }
 import ./change { Change, Stage }
 import ./entry { charged, Entry }
 import ./forgetting { survivors }
-import ./modules { Module }
+import ./modules { budget_of, Module }
 import ./names { Name }
 import ./survey { Report, warnings_in }
 import ./verdict { Charge }
@@ -338,11 +338,6 @@ pub State is saved_state.Stored {
 }
 
 fn has_landed(change: Change?) -> Bool { change?.stage is some(:adopted | :merged(_)) }
-
-// A module that doesn't exist has no allowance.
-pub fn budget_of(entry: Module?) -> Budget {
-  if entry is some(known) { known.budget } else { Budget { limit: 0 } }
-}
 
 fn rises_only_by_waiver(was: Budget, now: Budget, is_maintainer: Bool, time: Moment) -> Bool {
   now.limit <= was.limit and (is_maintainer or now.stays_within(was, time))
