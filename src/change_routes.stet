@@ -7,7 +7,6 @@ import ./access { Builder }
 import ./bases { max_behind }
 import ./change { Change }
 import ./names { Name }
-import ./review
 import ./state { database, State }
 import ./survey { Report }
 import ./warning { FilePath, plain_path, Reported }
@@ -120,7 +119,7 @@ fn report(
 ) -> Response {
   sent = read_build(body, checked).to_report()
   database.write(request, builder.caller, (state, _) => {
-    _ = review.open_change(state, id)
+    _ = state.open_change(id)
     if not state.platforms.has(platform) { fail error.not_found("There's no such platform.") }
     if sent is :unchanged and not state.who_may_say_unchanged(id).has(platform) {
       fail error.conflict("The platform didn't build this change's base.", code: "needs_build")
@@ -147,7 +146,7 @@ fn check_size(state: State, id: Name) {
 
 fn withdraw(builder: Builder, request: Request, id: Name) -> Response {
   database.write(request, builder.caller, (state, _) => {
-    _ = review.open_change(state, id)
+    _ = state.open_change(id)
     state.close_change(id, :withdrawn)
     http.empty(204)
   })

@@ -1,47 +1,61 @@
-// What it does to the accepted list when a platform is gone for good.
-import ./entry { charged, Entry }
+// Forgets a platform, which is the only edit of the accepted list that no change makes.
+import error
+import ./accepted { listed }
+import ./allowances { settle_all }
+import ./entry { charged }
 import ./names { Name }
+import ./state { State }
+import ./without_platform { spares_others, survivors, take_off }
 
-// Each warning that another platform gave, with just this platform taken off it.
-pub spec fn survivors(entries: [Entry], platform: Name) -> [Entry] {
-  entries
-    .filter(entry => entry.platforms.any(other => other != platform))
-    .map(entry => Entry { ..entry, platforms: entry.platforms.filter(other => other != platform) })
-}
+// Takes a platform that's gone for good off the list. Returns how many warnings only it gave.
+pub fn forget(edit state: State, platform: Name, now: Moment) -> Size {
+  claim succeeds == (old state).may_forget(platform)
+  claim if fails { identical(state, old state) }
+  claim if succeeds {
+    is_permutation(listed(state.accepted), survivors(listed((old state).accepted), platform))
+      and result == listed((old state).accepted).size - listed(state.accepted).size
+  }
 
-// No other platform has lost a warning.
-pub spec fn spares_others(before: [Entry], after: [Entry], platform: Name) -> Bool {
-  every was in before {
-    every other in was.platforms {
-      other == platform
-        or any entry in after { entry.warning == was.warning and entry.platforms.has(other) }
+  claim spares_others(listed((old state).accepted), listed(state.accepted), platform)
+
+  // Each warning that leaves the list counts as a merged fix.
+  claim if succeeds {
+    every name: Name {
+      state.budget(name).is_settled(
+        (old state).budget(name),
+        charged(listed((old state).accepted), name) - charged(listed(state.accepted), name),
+        0,
+        now,
+      )
     }
   }
-}
 
-// Returns the list without the platform, and the warnings that have left it.
-pub fn take_off(entries: [Entry], platform: Name) -> (List<Entry>, List<Entry>) {
-  claim result.0 == survivors(entries, platform) and spares_others(entries, result.0, platform)
-  claim result.0.size + result.1.size == entries.size
+  // Nobody gains by it, now or later.
   claim every name: Name {
-    charged(result.0, name) + charged(result.1, name) == charged(entries, name)
+    state.budget(name).never_exceeds((old state).budget(name), now)
+      and state.budget(name).never_has_more_room((old state).budget(name), now)
   }
 
-  var kept = List<Entry>(), removed = List<Entry>()
-  for at, entry in entries {
-    invariant kept == survivors(entries[..at], platform) and kept.size + removed.size == at
-    invariant spares_others(entries[..at], kept, platform)
-    invariant every name: Name {
-      charged(kept, name) + charged(removed, name) == charged(entries[..at], name)
-    }
-
-    others = entry.platforms.filter(other => other != platform)
-    if others.is_empty() {
-      removed.push(entry)
-    } else {
-      kept.push(Entry { ..entry, platforms: others })
+  claim identical(state.changes, old state.changes) and identical(state.reports, old state.reports)
+  claim if succeeds {
+    every name: Name {
+      state.built_head.has(name) == (name != platform and (old state).built_head.has(name))
     }
   }
 
-  (kept, removed)
+  if not state.may_forget(platform) {
+    if state.platforms.has(platform) {
+      fail error.conflict("Retire the platform first.", code: "still_listed")
+    }
+
+    fail error.conflict("List its successor, and merge a change first.", code: "not_inherited")
+  }
+
+  (kept, removed) = take_off(accepted.load(state.accepted), platform)
+  settle_all(edit state.modules, fixed: removed, introduced: [], now)
+  state.bases.save_head(edit state.accepted, kept)
+
+  // If it's listed again, the list no longer has its warnings, so it has to count as newly added.
+  state.built_head.retain(each => each != platform)
+  removed.size
 }

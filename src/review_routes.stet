@@ -3,8 +3,9 @@ import json { Json }
 import server/http { Request, Response }
 import server/verbs { Verbs }
 import ./access { Builder, Maintainer }
+import ./forgetting
+import ./landing
 import ./names { Name }
-import ./review
 import ./state { database }
 import ./views { warning_view, WarningView }
 
@@ -49,16 +50,16 @@ fn list_accepted(_: Builder, request: Request, wanted: Wanted) -> AcceptedPage {
 
 fn adopt(caller: Maintainer, request: Request, id: Name) -> Response {
   database.write(request, caller, (state, _) => {
-    review.adopt(edit state, id)
+    landing.adopt(edit state, id)
     http.empty(204)
   })
 }
 
 data Landing is Json { commit: Name }
 
-fn merge(builder: Builder, request: Request, id: Name, landing: Landing) -> Response {
+fn merge(builder: Builder, request: Request, id: Name, merged: Landing) -> Response {
   database.write(request, builder.caller, (state, tx) => {
-    review.merge(edit state, id, landing.commit, tx.now)
+    landing.merge(edit state, id, merged.commit, tx.now)
     http.empty(204)
   })
 }
@@ -67,6 +68,6 @@ data Forgotten is Json { removed: Int }
 
 fn forget(caller: Maintainer, request: Request, name: Name) -> Response {
   database.write(request, caller, (state, tx) => {
-    http.json_of(200, Forgotten { removed: review.forget(edit state, name, tx.now) })
+    http.json_of(200, Forgotten { removed: forgetting.forget(edit state, name, tx.now) })
   })
 }

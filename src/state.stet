@@ -7,12 +7,12 @@ import ./bases { Base, Bases }
 import ./budget { Budget }
 import ./change { Change, Stage }
 import ./entry { charged, Entry }
-import ./forgetting { survivors }
 import ./modules { budget_of, Module }
 import ./names { Name }
 import ./survey { Report, warnings_in }
 import ./verdict { Charge }
 import ./warning { Part, Warning }
+import ./without_platform { survivors, take_off }
 
 // The roles that a maintainer can issue a token for. A higher rank may do all that a lower one may.
 pub table Role | rank: Int {
@@ -199,6 +199,14 @@ pub fn State.may_forget(self, platform: Name) -> Bool {
   not names.is_empty() and names.all(name => name != platform and @built_head.has(name))
 }
 
+// Returns the change and its renames, and fails unless it's open.
+pub fn State.open_change(self, id: Name) -> (Change, Map<Text, Text>) {
+  change = error.found(@changes.get(id))
+  :open(renames) =
+    change.stage else fail error.conflict("The change is no longer open.", code: "closed")
+  (change, renames)
+}
+
 pub fn State.close_change(edit self, id: Name, stage: Stage) {
   is_known = @changes.update(id, change => {
     change.stage = stage
@@ -381,7 +389,7 @@ fn explains_list(before: State, after: State) -> Bool {
 fn is_forgetting(before: State, after: State) -> Bool {
   (was, now) = (accepted.load(before.accepted), accepted.load(after.accepted))
   [gone] = platforms_of(was).difference(platforms_of(now)).keys() else return false
-  before.may_forget(gone) and now == forgetting.take_off(was, gone).0
+  before.may_forget(gone) and now == take_off(was, gone).0
 }
 
 fn platforms_of(entries: [Entry]) -> Set<Name> {

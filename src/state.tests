@@ -1,7 +1,8 @@
 // These tests break each rule in `State.rules` on purpose. The routes never do, so nothing else
 // would notice if a rule were weakened or removed.
 import ./budget { Waiver }
-import ./review
+import ./forgetting
+import ./judging
 import ./verdict { Verdict }
 import ./warning { Warning }
 
@@ -204,7 +205,7 @@ test "a change lands only once every platform has built it, and there is one" {
 test "an unchanged platform counts only if it built the change's base" {
   var before = adopted()
   before.reports.put(("v2", "mac"), :unchanged)
-  expect review.is_complete(before, "v2")
+  expect judging.is_complete(before, "v2")
   expect broken_rule(before, builder_rank, state => state.merge_v2(fixed: 0, introduced: 0)) is none
 
   match each("newly added", "first change") {
@@ -212,7 +213,7 @@ test "an unchanged platform counts only if it built the change's base" {
     else => _ = before.changes.update("v2", change => { change.base = none })
   }
 
-  expect not review.is_complete(before, "v2")
+  expect not judging.is_complete(before, "v2")
   expect broken_rule(before, builder_rank, state => state.merge_v2(fixed: 0, introduced: 0))
     == all_reported
 }
@@ -292,12 +293,12 @@ test "the accepted list can't be edited, even if each module's count is right" {
 test "forgetting may change the list, but nothing else may come with it" {
   before = with_retired_platforms()
   expect broken_rule(before, maintainer_rank, state => {
-    _ = review.forget(edit state, "vax", Moment.epoch())
+    _ = forgetting.forget(edit state, "vax", Moment.epoch())
   }) is none
 
   tampering = each(Tampering.all)
   expect broken_rule(before, maintainer_rank, state => {
-    _ = review.forget(edit state, "vax", Moment.epoch())
+    _ = forgetting.forget(edit state, "vax", Moment.epoch())
     state.edit_lu(entries => tampering.apply(edit entries))
   }) == only_by_landing
 }
@@ -312,6 +313,6 @@ test "no route may forget a platform while it's listed, none is, or any is newly
   }
 
   expect broken_rule(before, maintainer_rank, state => {
-    state.edit_lu(entries => { entries = forgetting.take_off(entries, "vax").0 })
+    state.edit_lu(entries => { entries = take_off(entries, "vax").0 })
   }) == only_by_landing
 }

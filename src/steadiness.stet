@@ -1,5 +1,5 @@
 // Proves that a merge alters no other change's warnings. Nothing calls this code.
-part of review
+part of landing
 
 // While a change stays open, it introduces the same warnings, has the same ones withheld, and is
 // credited with as many fixes in each module.
@@ -34,12 +34,6 @@ spec fn have_same_warnings(one: Verdict?, other: Verdict?) -> Bool {
     and every name: Name {
       (now.charges.get(name)?.fixed else 0) == (was.charges.get(name)?.fixed else 0)
     }
-}
-
-spec fn is_judged_from(found: Verdict, compared: Comparison, built_base: [Name]) -> Bool {
-  found.introduced == compared.introduced and found.built_base == built_base and every name: Name {
-    (found.charges.get(name)?.fixed else 0) == charged(compared.fixed, name)
-  }
 }
 
 fn judge_both(

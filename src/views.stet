@@ -4,8 +4,8 @@ import json { Json }
 import ./access
 import ./change { Change }
 import ./entry { Entry }
+import ./judging
 import ./names { Name }
-import ./review
 import ./state { State }
 import ./verdict { Verdict }
 
@@ -101,7 +101,7 @@ spec fn shown_verdict(state: State, id: Name, now: Moment) -> Verdict? {
   change = try state.changes.row(id)
   match change.stage {
     :open(renames) if change.base is not none =>
-      review.verdict_on(state, id, change.base_number, renames, now)
+      judging.verdict_on(state, id, change.base_number, renames, now)
     :merged(found) => found
     else => none
   }
@@ -116,11 +116,11 @@ fn change_view(state: State, rank: Int, id: Name, change: Change, now: Moment) -
       view.platforms =
         Map.of_pairs(platforms.map(platform => (platform, progress_of(state, id, platform))))
       if base is none {
-        if review.is_complete(state, id) { view.status = :ready }
+        if judging.is_complete(state, id) { view.status = :ready }
       } else {
         behind_by = state.bases.head_number - base_number
         view.behind_by = behind_by
-        if review.verdict_on(state, id, base_number, renames, now) is some(found) {
+        if judging.verdict_on(state, id, base_number, renames, now) is some(found) {
           view.show(status_of(found, behind_by), found, rank)
         }
       }

@@ -1,6 +1,7 @@
 // Edits a small codebase at random, builds it with a toy compiler, and merges each edit.
 import random
-import ./budget { Waiver }
+import ./change { Change }
+import ./entry { Entry }
 import ./state { Platform, Role }
 import ./views { ChangeView }
 import ./warning { Reported, Warning }
