@@ -41,8 +41,25 @@ pub fn settle_all(edit table: Modules, fixed: [Entry], introduced: [Entry], now:
   claim paths_in(table) == paths_in(old table)
 
   (fixes, additions) = (count_by_module(fixed), count_by_module(introduced))
-  for name in Set.of(fixes.keys() + additions.keys()) {
+  names = Set.of(fixes.keys() + additions.keys())
+  prove every name: Name {
+    names.has(name) == (charged(fixed, name) + charged(introduced, name) > 0)
+  }
+
+  for name in names {
     invariant paths_in(table) == paths_in(old table)
+    invariant every each: Name {
+      if names.has(each) and not _rest.has(each) {
+        budget_of(table.row(each)).is_settled(
+          budget_of((old table).row(each)),
+          charged(fixed, each),
+          charged(introduced, each),
+          now,
+        )
+      } else {
+        table.row(each) == (old table).row(each)
+      }
+    }
 
     (fewer, more) = (fixes.get(name) else 0, additions.get(name) else 0)
 

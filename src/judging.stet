@@ -8,7 +8,7 @@ import ./modules { Owners }
 import ./names { Name }
 import ./pairing { Pairing }
 import ./state { State }
-import ./survey { Report, Survey }
+import ./survey { Report, Survey, warnings_in }
 import ./verdict { Verdict }
 import ./warning { Warning }
 
@@ -160,7 +160,14 @@ pub fn survey_of(state: State, id: Name) -> Survey? {
 
   platforms = state.platforms.all().keys()
   reports = platforms.map(platform => state.reports.get((id, platform)))
-  gathered = try survey.gather(platforms, by_platform(platforms, reports))
+  sent = by_platform(platforms, reports)
+  prove every platform in platforms { sent.get(platform) == state.reports.row((id, platform)) }
+  gathered = try survey.gather(platforms, sent)
+  prove every platform in gathered.built {
+    state.platforms.row(platform) is not none
+      and warnings_in(sent.get(platform)) == warnings_in(state.reports.row((id, platform)))
+  }
+
   allowed = state.who_may_say_unchanged(id)
   if gathered.unchanged.all(platform => allowed.has(platform)) { gathered } else { none }
 }

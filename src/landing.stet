@@ -157,9 +157,26 @@ pub fn merge(edit state: State, id: Name, commit: Name, now: Moment) {
     fail error.conflict("A module has no room for the new warnings.", code: "over_allowance")
   }
 
+  spec kept = compared.kept
+  prove every was in listed(state.accepted) {
+    every platform in was.platforms {
+      if state.says_unchanged(id, platform) {
+        any entry in kept { continues(entry, was.after_renames(renames), platform) }
+      }
+    }
+  }
+
+  prove every was in listed(state.accepted) {
+    was.platforms.is_empty() or kept.has(was.after_renames(renames)) or any platform: Name {
+      reported.lists(platform)
+        and (was.platforms.has(platform) or not state.built_head.has(platform))
+    }
+  }
+
   settle_all(edit state.modules, compared.fixed, compared.introduced, now)
   state.bases.push(state.head_base() else panic("a change has a base only after the adoption"))
   state.bases.save_head(edit state.accepted, compared.kept + compared.introduced)
+  prove every entry in kept { listed(state.accepted).has(entry) }
   prove every sighting in reported.sightings {
     any entry in listed(state.accepted) { entry.warning.spot() == sighting.warning.spot() }
   }

@@ -1,10 +1,7 @@
-// The rules that every change to the stored data has to follow. `State.rules` applies them.
+// The rules that every change to the stored data has to follow, which `State.rules` applies.
 part of state
 
 fn allowance_rules(before: State, after: State, edit tx: Tx) {
-  kept_head = tx.keeps_rule("the accepted list is never started again", after.head is not none)
-  proved require kept_head
-
   is_maintainer = tx.role >= maintainer_rank
   only_by_waiver = after.modules.all_changes(before.modules, (_, was, now) => {
     rises_only_by_waiver(budget_of(was), budget_of(now), is_maintainer, tx.now)
@@ -128,9 +125,6 @@ fn State.is_reported_everywhere(self, id: Name) -> Bool {
 }
 
 fn list_rules(before: State, after: State, edit tx: Tx) {
-  // This one is only proved, since a check would have to work out every base's list.
-  proved require tx.skips_proof or after.keeps_bases_of(before)
-
   // This check works out which change or platform it was, so again the prover has other words.
   tx.guard_rule(
     "the accepted list changes only when a change lands, or by forgetting",
@@ -144,6 +138,9 @@ fn list_rules(before: State, after: State, edit tx: Tx) {
       before.may_forget(platform)
         and is_permutation(listed(after.accepted), survivors(listed(before.accepted), platform))
     }
+
+  // This one is only proved, since a check would have to work out every base's list.
+  proved require tx.skips_proof or after.keeps_bases_of(before)
 }
 
 fn explains_list(before: State, after: State) -> Bool {

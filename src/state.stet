@@ -235,14 +235,21 @@ pub State is saved_state.Stored {
       modules: _,
       changes: _,
       reports: _,
-      head: _,
+      head,
       accepted: _,
       built_head: _,
       bases: _,
     } = after
 
     // The allowances are set before the first list is adopted, and bind from then on.
-    if before.head is not none { allowance_rules(before, after, edit tx) }
+    if before.head is not none {
+      // One rule has to stay here, or the groups' proofs wouldn't be passed on to the routes.
+      kept_head = tx.keeps_rule("the accepted list is never started again", head is not none)
+      proved require kept_head
+
+      allowance_rules(before, after, edit tx)
+    }
+
     settling_rules(before, after, edit tx)
     landing_rules(before, after, edit tx)
     list_rules(before, after, edit tx)

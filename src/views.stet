@@ -149,7 +149,11 @@ fn progress_of(state: State, id: Name, platform: Name) -> Progress {
 }
 
 fn ChangeView.show(edit self, status: Status, found: Verdict, rank: Int) {
+  claim @status == status and @introduced == shown_to(rank, found).map(entry => warning_view(entry))
+  claim @withheld is some(count) and count == found.introduced.size - shown_to(rank, found).size
+
   shown = found.introduced.filter(entry => access.may_see_warning(rank, found, entry))
+  prove shown == shown_to(rank, found)
   @status = status
   @introduced = shown.map(entry => warning_view(entry))
   @withheld = found.introduced.size - shown.size
