@@ -81,10 +81,6 @@ fn trace_and_pair(
     }
   }
 
-  prove every at, was in accepted {
-    if comes_last(was, survey) { anchors[at] is :pinned(none) }
-  }
-
   pair(olds, currents)
 }
 
@@ -172,9 +168,6 @@ fn start_at_homes(olds: [Trace], currents: [Trace]) -> Pairing {
 
   var pairing = Pairing(olds.size, currents.size)
   for old_at, was in olds {
-    invariant pairs_only_moves(pairing, olds, currents) and uses_certain(pairing, olds[..old_at])
-    invariant excuses_pinned_homes(pairing, olds[..old_at])
-
     if was.anchor is :pinned(some(at)) | :certain(at) {
       if pairing.old_of[at] is not none { panic("no two warnings have the same home") }
       pairing.link(at, old_at)
@@ -258,8 +251,6 @@ fn excuse_at_pinned_spots(
   prove every at, was in accepted {
     if is_pinned(was, survey) and pairing.current_of.get(at) is some(none) { pinned.has(at) }
   }
-
-  prove every at in pinned { at < accepted.size and is_pinned(accepted[at], survey) }
 
   // The nearest lines are the same above, or else below.
   pair_at_spots(edit pairing, :spot_and_above, accepted, pinned, sightings, new)

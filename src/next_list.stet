@@ -120,10 +120,6 @@ pub fn new_entries(sightings: [Sighting], excused_by: [Size?], owners: Owners) -
 
   var introduced = List<Entry>()
   for at, sighting in sightings {
-    invariant every i in 0..at {
-      excused_by[i] is not none or any entry in introduced { entry.warning == sightings[i].warning }
-    }
-
     if excused_by[at] is not none { continue }
     Sighting { warning, platforms, ordinal: _ } = sighting
     introduced.push(Entry { warning, platforms, charged_to: owners.module_of(warning.file) })

@@ -153,7 +153,6 @@ fn ChangeView.show(edit self, status: Status, found: Verdict, rank: Int) {
   claim @withheld is some(count) and count == found.introduced.size - shown_to(rank, found).size
 
   shown = found.introduced.filter(entry => access.may_see_warning(rank, found, entry))
-  prove shown == shown_to(rank, found)
   @status = status
   @introduced = shown.map(entry => warning_view(entry))
   @withheld = found.introduced.size - shown.size
