@@ -77,8 +77,8 @@ pub fn compare(
   renamed = follow_renames(accepted, renames)
   pairing = pair_up(renamed, survey, built_base)
   (kept, fixed) = kept_and_fixed(renamed, pairing.current_of, survey)
-
   introduced = new_entries(survey.sightings, pairing.old_of, owners)
+
   proof renaming_first_is_the_same(pairing, accepted, renames, survey, built_base)
   proof staying_continues(kept, pairing, accepted, renames, survey, built_base)
   prove lists_the_unexcused(introduced, pairing, accepted, renames, survey, built_base)

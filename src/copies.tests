@@ -144,7 +144,7 @@ test "in twin files, a fix in one excuses a new look-alike in the other" {
   })
 }
 
-test "a warning isn't fixed in place of a look-alike when the platform that sent its lines drops it" {
+test "a look-alike is the fixed one, though the platform that sent a warning's lines drops it" {
   with_adopted(project([("linux", "a.c:10 lib/b.c:50"), ("mac", "a.c:10(A)")]), () => {
     expect judged("x", [("linux", "a.c:10"), ("mac", "")]).status == "passed"
     expect charges_of("x") == `[{"module":"other","introduced":0,"fixed":1,"room":0,"fits":true}]`

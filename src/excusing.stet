@@ -6,6 +6,7 @@ import ./pairing { Pairing }
 import ./survey { Sighting, Survey }
 import ./warning { Warning }
 
+// `built_base` has the platforms that built the change's base.
 pub spec fn may_excuse(
   was: Entry,
   renames: Map<Text, Text>,

@@ -1,12 +1,13 @@
 // Finds the accepted warnings among the current ones, wherever they have moved.
 //
 // Steps 4 and 6 make most pairs. The others are for a warning that some of its platforms don't
-// report, most often because they say `unchanged`. anchors.stet explains an anchor and a home.
+// report, most often because they say `unchanged`. anchors.stet explains an anchor and a home,
+// and excusing.stet says when a warning is pinned or comes last.
 //
 // 1. Anchor each accepted warning, which says whether it's still at its spot.
 // 2. Trace both lists. A warning at an unchanged platform's spot borrows the accepted lines, since
 //    that platform may be the only one to send those that tell it from a copy.
-// 3. Give the warnings that can't move their homes, so that none of those is taken for a copy.
+// 3. Pair each warning that can't move with its home, before any look-alike can take that.
 // 4. Pair the rest, the closest pairs first, so that a copy is called new and not its original.
 // 5. Let a leftover warning take its home back, since it may have lost that only for want of lines.
 //    Otherwise it would be called fixed in place of a look-alike. Then repeat step 4 for any that
@@ -15,8 +16,8 @@
 // 7. Give a pinned warning's home to a closer one that's left over. The pinned one's line may be
 //    out of date, and a warning that has shifted onto it mustn't be called fixed. This waits for
 //    the trades, so that just as many current warnings stay excused.
-// 8. Let the pinned warnings that are left excuse new ones at their own spots. Those that only
-//    unchanged platforms gave take part in no earlier step, so they never free another warning.
+// 8. Let the pinned warnings that are left excuse new ones at their own spots. Those that come last
+//    are paired in no earlier step, so they never free another warning to excuse a new one.
 part proofs/matching
 
 import ./anchors { Anchor, anchors_of, are_anchors }

@@ -234,7 +234,7 @@ fn expect_c_withheld(author: TestClient, builder: TestClient, status: Text) {
   }
 }
 
-test "while a platform is newly added, an edit beside an old warning can show it in place of a copy" {
+test "an edit beside an old warning can show it in place of a newly added platform's copy" {
   with_adopted(project([("linux", "a.c:50(A)")]), () => {
     add("win")
     build("x", base: "v1", [("linux", "a.c:50(X)"), ("win", "a.c:50(X) a.c:90(A)")])
