@@ -342,8 +342,10 @@ The service has to trust a builder that says `unchanged`. If the builder is wron
 charged or credited to the next change that the platform builds.
 
 Even if it's right, **the verdict may differ from that of a full build,** since the reports can't tell
-a shifted warning from a copy. Where lines have shifted, a new warning can pass, a fix can be missed
-or made up, and the list can hold one warning twice. Say that mac is unchanged, and linux builds.
+a shifted warning from a copy. An unchanged platform's warning may stay on the list, and also excuse
+another platform's with the same message and source. So where lines have shifted, a new warning can
+pass, a fix can be missed or made up, and the list can hold one warning twice. Say that mac is
+unchanged, and linux builds.
 
 - If both gave a warning, and linux now reports it on another line, it's taken to have moved. If it
   was a copy, the next change that both build is charged with it.
@@ -352,7 +354,8 @@ or made up, and the list can hold one warning twice. Say that mac is unchanged, 
 - If both gave it, and a fix edits the lines around it so that it looks more like a copy that's gone
   than like itself, the reports are those of a real move. The fix may then be missed.
 - If both gave it, it doesn't come last, even if linux now gives none like it. So it can excuse
-  another warning that has shifted onto its spot, and leave that one's own entry to excuse a new one.
+  another warning that has shifted onto its spot, which frees the accepted one that really moved to
+  excuse a new one.
 
 ## Measurements
 
